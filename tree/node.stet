@@ -1,0 +1,104 @@
+// A B-tree of items in list order. Each node has a tally of the items under it, so a search at any
+// threshold can step over a whole subtree.
+
+import ./item { Item, Threshold }
+import ./tally { Tally }
+
+// The most items in a leaf, and the most children of a branch.
+const leaf_capacity = 64
+const branch_capacity = 16
+
+pub type Node<T: Owned> { tally: Tally, content: Content<T> }
+
+// All leaves are at the same depth.
+type Content<T: Owned> = leaf(List<Item<T>>) | branch(List<Node<T>>)
+
+pub fn Node.empty() -> Node<T> { Node.leaf([]) }
+
+fn Node.leaf(take items: List<Item<T>>) -> Node<T> {
+  var tally = Tally.new()
+  for item in items { tally.add(item.importance) }
+  Node { tally, content: :leaf(items) }
+}
+
+fn Node.branch(take children: List<Node<T>>) -> Node<T> {
+  var tally = Tally.new()
+  for child in children { tally.add_all(child.tally) }
+  Node { tally, content: :branch(children) }
+}
+
+pub fn Node.size(self) -> Size { @visible_count(0) }
+
+pub fn Node.visible_count(self, threshold: Threshold) -> Size { @tally.visible(threshold) }
+
+pub fn Node.get(self, position: Size) -> read Item<T> {
+  match @content {
+    :leaf(items) => items[position]
+    :branch(children) => {
+      (index, offset) = locate(children, position)
+      children[index].get(offset)
+    }
+  }
+}
+
+// Returns which child has a position, and the position within that child. The position just past
+// the last item belongs to the last child.
+fn locate<T: Owned>(children: [Node<T>], position: Size) -> (Size, Size) {
+  var index: Size = 0, offset = position
+  while index < children.size - 1 and offset >= children[index].size() {
+    offset -= children[index].size()
+    index += 1
+  }
+
+  (index, offset)
+}
+
+// Inserts an item under the root, and adds a level if the root overflows.
+pub fn Node.insert(edit self, position: Size, take item: Item<T>) {
+  @insert_below(position, item)
+  if @is_overfull() {
+    (left, right) = replace(edit self, Node.empty()).halves()
+    self = Node.branch([left, right])
+  }
+}
+
+// This may leave the node overfull, for its parent to split.
+fn Node.insert_below(edit self, position: Size, take item: Item<T>) {
+  @tally.add(item.importance)
+  match edit @content {
+    :leaf(items) => items.insert(position, item)
+    :branch(children) => {
+      (index, offset) = locate(children, position)
+      children[index].insert_below(offset, item)
+      if children[index].is_overfull() { split_child(edit children, index) }
+    }
+  }
+}
+
+fn Node.is_overfull(self) -> Bool {
+  match @content {
+    :leaf(items) => items.size > leaf_capacity
+    :branch(children) => children.size > branch_capacity
+  }
+}
+
+fn split_child<T: Owned>(edit children: List<Node<T>>, index: Size) {
+  (left, right) = children.remove(index).halves()
+  children.insert(index, left)
+  children.insert(index + 1, right)
+}
+
+fn Node.halves(take self) -> (Node<T>, Node<T>) {
+  match take @content {
+    :leaf(items) => {
+      var left = items
+      right = left.split_off(left.size / 2)
+      (Node.leaf(left), Node.leaf(right))
+    }
+    :branch(children) => {
+      var left = children
+      right = left.split_off(left.size / 2)
+      (Node.branch(left), Node.branch(right))
+    }
+  }
+}
