@@ -37,3 +37,32 @@ pub fn ThresholdList.insert(edit self, position: Int, take value: T, importance:
 pub fn ThresholdList.push(edit self, take value: T, importance: Importance) {
   @insert(@size(), value, importance)
 }
+
+// Removes the item at a position and returns it. The later items each move down by one.
+pub fn ThresholdList.remove(edit self, position: Int) -> ignorable Item<T> {
+  require 0 <= position < @size()
+
+  @root.remove(position)
+}
+
+// Removes the items from `start` up to, but not including, `end`.
+pub fn ThresholdList.remove_range(edit self, start: Int, end: Int) {
+  require 0 <= start <= end <= @size()
+
+  for _ in start..end { _ = @remove(start) }
+}
+
+// Replaces the value at a position, keeping its importance, and returns the value that it had.
+pub fn ThresholdList.set_value(edit self, position: Int, take value: T) -> ignorable T {
+  require 0 <= position < @size()
+
+  item = @remove(position)
+  @insert(position, value, item.importance)
+  item.value
+}
+
+pub fn ThresholdList.set_importance(edit self, position: Int, importance: Importance) {
+  require 0 <= position < @size()
+
+  @insert(position, @remove(position).value, importance)
+}

@@ -1,3 +1,6 @@
+import sim
+import tasks
+
 test "an item can be inserted at the start, in the middle or at the end" {
   var list = ThresholdList<Text>.new()
   list.push("b", 1)
@@ -14,4 +17,77 @@ test "there's no item outside the list" {
   expect list.get(0) is none
   list.push("a", 0)
   expect list.get(each(Int.min_value(), -1, 1, Int.max_value())) is none
+}
+
+// Each item's value is the position that it starts at.
+fn list_of(importances: [Importance]) -> ThresholdList<Int> {
+  var list = ThresholdList<Int>.new()
+  for position, importance in importances { list.push(position, importance) }
+  list
+}
+
+fn pairs(list: ThresholdList<Int>) -> List<(Int, Int)> {
+  List.filled_by(list.size(), position => {
+    item = list.get(position) else panic("the position is in the list")
+    (item.value, Int(item.importance))
+  })
+}
+
+test "an edit changes only what it names" {
+  var list = list_of([5, 6, 7, 8, 9])
+  expect list.remove(1) == Item<Int> { value: 1, importance: 6 }
+  expect list.set_value(0, 10) == 0
+  list.set_importance(3, 0)
+  expect pairs(list) == [(10, 5), (2, 7), (3, 8), (4, 0)]
+  list.remove_range(1, 3)
+  list.remove_range(2, 2)
+  expect pairs(list) == [(10, 5), (4, 0)]
+}
+
+type Edit =
+  | insert(Int)
+  | remove(Int)
+  | remove_range(Int, Int)
+  | set_value(Int)
+  | set_importance(Int)
+
+fn edit_a_list_of_two(change: Edit) {
+  var list = list_of([1, 2])
+  match change {
+    :insert(position) => list.insert(position, 0, 0)
+    :remove(position) => list.remove(position)
+    :remove_range(start, end) => list.remove_range(start, end)
+    :set_value(position) => list.set_value(position, 0)
+    :set_importance(position) => list.set_importance(position, 0)
+  }
+}
+
+test "an edit outside the list panics" {
+  mistakes: List<Edit> = [
+    :insert(-1),
+    :insert(3),
+    :remove(-1),
+    :remove(2),
+    :set_value(2),
+    :set_importance(2),
+    :remove_range(-1, 0),
+    :remove_range(1, 0),
+    :remove_range(1, 3),
+  ]
+
+  sim.allow_panics(mistakes.size)
+  for mistake in mistakes {
+    expect tasks.isolated(() => edit_a_list_of_two(mistake)) fails tasks.StopReport { .. }
+  }
+}
+
+unique type Ticket { number: Int }
+
+test "the list can hold values that can't be copied" {
+  var list = ThresholdList<Ticket>.new()
+  for number in 0..2000 { list.push(Ticket { number }, 0) }
+  list.set_importance(1500, 3)
+  list.remove_range(0, 1500)
+  expect list.set_value(0, Ticket { number: -1 }).number == 1500
+  expect list.remove(0).importance == 3
 }

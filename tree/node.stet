@@ -102,3 +102,68 @@ fn Node.halves(take self) -> (Node<T>, Node<T>) {
     }
   }
 }
+
+// Removes an item from under the root, and drops a level if the root is left with one child.
+pub fn Node.remove(edit self, position: Size) -> Item<T> {
+  item = @remove_below(position)
+  if edit @content is :branch(children) and children.size == 1 {
+    only_child = children.remove(0)
+    self = only_child
+  }
+
+  item
+}
+
+// This may leave the node sparse, for its parent to refill.
+fn Node.remove_below(edit self, position: Size) -> Item<T> {
+  item = match edit @content {
+    :leaf(items) => items.remove(position)
+    :branch(children) => remove_from_child(edit children, position)
+  }
+
+  @tally.remove(item.importance)
+  item
+}
+
+fn remove_from_child<T: Owned>(edit children: List<Node<T>>, position: Size) -> Item<T> {
+  (index, offset) = locate(children, position)
+  item = children[index].remove_below(offset)
+  if children[index].is_sparse() {
+    // The child joins a neighbor. If that's too much for one node, the two share it evenly.
+    first = max(index - 1, 0)
+    join_children(edit children, first)
+    if children[first].is_overfull() { split_child(edit children, first) }
+  }
+
+  item
+}
+
+// A split leaves nodes half full. The limit is well below that, so that inserting and removing at
+// one spot doesn't split and join the same nodes over and over.
+fn Node.is_sparse(self) -> Bool {
+  match @content {
+    :leaf(items) => items.size < leaf_capacity / 4
+    :branch(children) => children.size < branch_capacity / 4
+  }
+}
+
+// Makes one child of the one at `index` and the next.
+fn join_children<T: Owned>(edit children: List<Node<T>>, index: Size) {
+  right = children.remove(index + 1)
+  left = children.remove(index)
+  children.insert(index, left.joined(right))
+}
+
+fn Node.joined(take self, take next: Node<T>) -> Node<T> {
+  match (take @content, take next.content) {
+    (:leaf(left), :leaf(right)) => Node.leaf(concatenated(left, right))
+    (:branch(left), :branch(right)) => Node.branch(concatenated(left, right))
+    else => panic("a leaf and a branch can't be neighbors")
+  }
+}
+
+// Unlike `+`, this works for items that can't be copied.
+fn concatenated<T: Owned>(take left: List<T>, take right: List<T>) -> List<T> {
+  left.append(right)
+  left
+}

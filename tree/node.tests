@@ -55,3 +55,25 @@ test "the tree stays balanced and in order, wherever it grows" {
   expect flattened(root) == model
   for position, item in model { expect root.get(position) == item }
 }
+
+test "the tree stays balanced and in order, wherever it shrinks" {
+  spot = each(Spot.all)
+  var rng = random.new(2), root = Node<Int>.empty(), model = List<Item<Int>>()
+  for value in 0..15_000 {
+    position = rng.below(model.size + 1)
+    item = Item { value, importance: rng.below(8) }
+    root.insert(position, item)
+    model.insert(position, item)
+  }
+
+  while not model.is_empty() {
+    position = spot.pick(model.size, edit rng)
+    expect root.remove(position) == model.remove(position)
+    if model.size % 499 == 0 {
+      _ = checked_height(root)
+      expect flattened(root) == model
+    }
+  }
+
+  expect checked_height(root) == 1
+}
