@@ -1,7 +1,7 @@
 // A list of items with importance levels, which can be indexed as though everything below any
 // chosen level were removed.
 //
-// A position counts all the items, from 0.
+// A position counts all the items, and a row counts only the visible ones. Both start at 0.
 
 pub module
 
@@ -10,6 +10,9 @@ import ./tree/node { Node }
 
 // From 0 to 255. A higher number is more important.
 pub type Importance = items.Importance
+
+// The least importance that's shown. So 0 shows everything, and 256 or more shows nothing.
+pub type Threshold = items.Threshold
 
 // A `value` and its `importance`.
 pub type Item<T: Owned> = items.Item<T>
@@ -24,6 +27,37 @@ pub fn ThresholdList.size(self) -> Size { @root.size() }
 // Returns the item at a position, or none if the position is outside the list.
 pub fn ThresholdList.get(self, position: Int) -> read Item<T>? {
   if 0 <= position < @size() { @root.get(position) } else { none }
+}
+
+pub fn ThresholdList.visible_count(self, threshold: Threshold) -> Size {
+  @root.visible_count(threshold)
+}
+
+// Returns the visible item in a row, or none if there's no such row.
+pub fn ThresholdList.nth_visible(self, row: Int, threshold: Threshold) -> read Item<T>? {
+  @get(try @position_of(row, threshold))
+}
+
+// Returns the position of the visible item in a row, or none if there's no such row.
+pub fn ThresholdList.position_of(self, row: Int, threshold: Threshold) -> Size? {
+  if 0 <= row < @visible_count(threshold) { @root.position_of(row, threshold) } else { none }
+}
+
+// Counts the visible items before a position. If the item there is visible, that's its row.
+pub fn ThresholdList.visible_before(self, position: Int, threshold: Threshold) -> Size {
+  require 0 <= position <= @size()
+
+  @root.visible_before(position, threshold)
+}
+
+// Counts the items that are hidden between a row and the one before it. Row 0 gives those at the
+// start of the list, and the row just past the last gives those at its end. Any other row that
+// doesn't exist gives none.
+pub fn ThresholdList.hidden_before(self, row: Int, threshold: Threshold) -> Size? {
+  if not (0 <= row <= @visible_count(threshold)) { return none }
+  start = if @position_of(row - 1, threshold) is some(previous) { previous + 1 } else { 0 }
+  end = @position_of(row, threshold) else @size()
+  end - start
 }
 
 // Inserts an item at a position. The items from there on each move up by one.

@@ -91,3 +91,26 @@ test "the list can hold values that can't be copied" {
   expect list.set_value(0, Ticket { number: -1 }).number == 1500
   expect list.remove(0).importance == 3
 }
+
+test "rows skip the items that are below the threshold" {
+  list = list_of([0, 3, 1, 1, 2, 2, 0])
+  expect list.visible_count(2) == 3
+  expect [0, 1, 2, 3].map(row => list.position_of(row, 2)) == [1, 4, 5, none]
+  expect list.nth_visible(1, 2) == Item<Int> { value: 4, importance: 2 }
+  expect list.visible_before(4, 2) == 1 and list.visible_before(7, 2) == 3
+  expect [0, 1, 2, 3, 4].map(row => list.hidden_before(row, 2)) == [1, 2, 0, 1, none]
+}
+
+test "when nothing is visible, the whole list is one gap" {
+  list = list_of([0, 255, 7])
+  threshold = each(256, 1 << 56)
+  expect list.visible_count(threshold) == 0 and list.nth_visible(0, threshold) is none
+  expect list.hidden_before(0, threshold) == 3
+  expect list_of([]).hidden_before(0, threshold) == 0
+}
+
+test "there's no row far outside the list" {
+  list = list_of([1])
+  row = each(Int.min_value(), -1, 2, Int.max_value())
+  expect list.nth_visible(row, 0) is none and list.hidden_before(row, 0) is none
+}

@@ -41,6 +41,41 @@ pub fn Node.get(self, position: Size) -> read Item<T> {
   }
 }
 
+// Counts the visible items that come before a position.
+pub fn Node.visible_before(self, position: Size, threshold: Threshold) -> Size {
+  match @content {
+    :leaf(items) => items[..position].count(item => item.is_visible(threshold))
+    :branch(children) => {
+      (index, offset) = locate(children, position)
+      in_earlier_children = children[..index].sum(child => child.visible_count(threshold))
+      in_earlier_children + children[index].visible_before(offset, threshold)
+    }
+  }
+}
+
+// Finds the visible item that has `row` visible items before it. There has to be one.
+pub fn Node.position_of(self, row: Size, threshold: Threshold) -> Size {
+  var rows_left = row
+  match @content {
+    :leaf(items) => for position, item in items {
+      if not item.is_visible(threshold) { continue }
+      if rows_left == 0 { return position }
+      rows_left -= 1
+    }
+    :branch(children) => {
+      var start: Size = 0
+      for child in children {
+        rows = child.visible_count(threshold)
+        if rows_left < rows { return start + child.position_of(rows_left, threshold) }
+        rows_left -= rows
+        start += child.size()
+      }
+    }
+  }
+
+  panic("the node has fewer visible items than its tally says")
+}
+
 // Returns which child has a position, and the position within that child. The position just past
 // the last item belongs to the last child.
 fn locate<T: Owned>(children: [Node<T>], position: Size) -> (Size, Size) {

@@ -1,0 +1,128 @@
+// Compares the package with a plain List that's filtered afresh for each question.
+
+import random
+import thresholds { Importance, Item, ThresholdList }
+
+type Model { items: List<Item<Int>> = [] }
+
+// The positions of the visible items.
+fn Model.shown(self, threshold: Int) -> List<Int> {
+  List
+    .filled_by(@items.size, position => Int(position))
+    .filter(position => @items[position].importance >= threshold)
+}
+
+// The lengths of the runs of hidden items, including empty ones.
+fn Model.gaps(self, threshold: Int) -> List<Int> {
+  var gaps: List<Int> = [0]
+  for item in @items {
+    if item.importance >= threshold { gaps.push(0) } else { gaps[gaps.size - 1] += 1 }
+  }
+
+  gaps
+}
+
+fn expect_same_rows(list: ThresholdList<Int>, model: Model, threshold: Size) {
+  shown = model.shown(threshold)
+  gaps = model.gaps(threshold)
+  expect list.size() == model.items.size
+  expect list.visible_count(threshold) == shown.size
+  expect list.visible_before(list.size(), threshold) == shown.size
+  for row in -1..=shown.size + 1 {
+    expect list.position_of(row, threshold) == shown.get(row)
+    expect list.hidden_before(row, threshold) == gaps.get(row)
+    if shown.get(row) is some(position) {
+      expect list.nth_visible(row, threshold) == model.items[position]
+      expect list.visible_before(position, threshold) == row
+      expect list.visible_before(position + 1, threshold) == row + 1
+    } else {
+      expect list.nth_visible(row, threshold) is none
+    }
+  }
+}
+
+// A step's first number picks a position. A run is long enough to split or join leaves.
+type Step =
+  | insert_run(u16, u8, Importance)
+  | push(Importance)
+  | remove(u16)
+  | remove_run(u16, u8)
+  | set_value(u16)
+  | set_importance(u16, Importance)
+
+// Makes the same edits to both. Each value is new, so that no two items can be confused.
+type Pair { list: ThresholdList<Int>, model: Model = Model {}, last_value: Int = 0 }
+
+fn Pair.new() -> Pair { Pair { list: ThresholdList<Int>.new() } }
+
+fn Pair.new_value(edit self) -> Int {
+  @last_value += 1
+  @last_value
+}
+
+fn Pair.apply(edit self, step: Step) {
+  size = @model.items.size
+  match step {
+    :insert_run(pick, length, importance) => for offset in 0..=Int(length) {
+      position = Int(pick) % (size + 1) + offset
+      value = @new_value()
+      @list.insert(position, value, importance)
+      @model.items.insert(position, Item { value, importance })
+    }
+    :push(importance) => {
+      value = @new_value()
+      @list.push(value, importance)
+      @model.items.push(Item { value, importance })
+    }
+    :remove(pick) => if size > 0 {
+      expect @list.remove(Int(pick) % size) == @model.items.remove(Int(pick) % size)
+    }
+    :remove_run(pick, length) => {
+      start = Int(pick) % (size + 1)
+      end = min(start + length, size)
+      @list.remove_range(start, end)
+      @model.items.remove_range(start, end)
+    }
+    :set_value(pick) => if size > 0 {
+      value = @new_value()
+      expect @list.set_value(Int(pick) % size, value) == @model.items[Int(pick) % size].value
+      @model.items[Int(pick) % size].value = value
+    }
+    :set_importance(pick, importance) => if size > 0 {
+      @list.set_importance(Int(pick) % size, importance)
+      @model.items[Int(pick) % size].importance = importance
+    }
+  }
+}
+
+test "every answer matches filtering, after any edits" (steps: List<Step>, level: Importance) {
+  var pair = Pair.new()
+  for step in steps { pair.apply(step) }
+  for threshold in [0, level, level + 1] { expect_same_rows(pair.list, pair.model, threshold) }
+}
+
+// Each level is half as common as the one below, so the high ones leave whole subtrees hidden.
+fn rare_importance(edit rng: random.Rng) -> Importance {
+  var importance: Importance = 0
+  while importance < 255 and rng.below(2) == 0 { importance += 1 }
+  importance
+}
+
+fn random_step(edit rng: random.Rng) -> Step {
+  pick = u16(rng.below(1 << 16))
+  match rng.below(10) {
+    0 => :push(rare_importance(edit rng))
+    1 => :remove(pick)
+    2 => :remove_run(pick, u8(rng.below(8)))
+    3 => :set_value(pick)
+    4 => :set_importance(pick, rare_importance(edit rng))
+    else => :insert_run(pick, u8(rng.below(4)), rare_importance(edit rng))
+  }
+}
+
+test "every answer matches filtering, on a long list" {
+  var rng = random.new(3), pair = Pair.new()
+  for _ in 0..20_000 { pair.apply(random_step(edit rng)) }
+  expect pair.list.size() > 15_000
+  for threshold in 0..20 { expect_same_rows(pair.list, pair.model, threshold) }
+}
