@@ -17,6 +17,9 @@ pub type Threshold = items.Threshold
 // A `value` and its `importance`.
 pub type Item<T: Owned> = items.Item<T>
 
+// This is above every importance.
+const hide_everything = 256
+
 pub type ThresholdList<T: Owned> { root: Node<T> }
 
 pub fn ThresholdList.new() -> ThresholdList<T> { ThresholdList { root: Node.empty() } }
@@ -50,6 +53,13 @@ pub fn ThresholdList.visible_before(self, position: Int, threshold: Threshold) -
   @root.visible_before(position, threshold)
 }
 
+// Counts the visible items from position `start` up to, but not including, `end`.
+pub fn ThresholdList.visible_in(self, start: Int, end: Int, threshold: Threshold) -> Size {
+  require 0 <= start <= end <= @size()
+
+  @visible_before(end, threshold) - @visible_before(start, threshold)
+}
+
 // Counts the items that are hidden between a row and the one before it. Row 0 gives those at the
 // start of the list, and the row just past the last gives those at its end. Any other row that
 // doesn't exist gives none.
@@ -58,6 +68,20 @@ pub fn ThresholdList.hidden_before(self, row: Int, threshold: Threshold) -> Size
   start = if @position_of(row - 1, threshold) is some(previous) { previous + 1 } else { 0 }
   end = @position_of(row, threshold) else @size()
   end - start
+}
+
+// Returns the lowest threshold that shows at most `budget` of the items from position `start` up
+// to, but not including, `end`. If the most important of them are too many, it shows none.
+pub fn ThresholdList.threshold_to_fit(self, start: Int, end: Int, budget: Size) -> Threshold {
+  require 0 <= start <= end <= @size()
+
+  var low: Threshold = 0, high: Threshold = hide_everything
+  while low < high {
+    middle = (low + high) / 2
+    if @visible_in(start, end, middle) <= budget { high = middle } else { low = middle + 1 }
+  }
+
+  low
 }
 
 // Inserts an item at a position. The items from there on each move up by one.

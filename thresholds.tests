@@ -114,3 +114,20 @@ test "there's no row far outside the list" {
   row = each(Int.min_value(), -1, 2, Int.max_value())
   expect list.nth_visible(row, 0) is none and list.hidden_before(row, 0) is none
 }
+
+test "the chosen threshold is the lowest that fits, even if no item has that importance" {
+  list = list_of([9, 0, 5, 5, 0, 9, 7])
+  budgets: List<Size> = [7, 6, 5, 4, 3, 2, 1, 0]
+  expect budgets.map(budget => list.threshold_to_fit(0, 7, budget)) == [0, 1, 1, 6, 6, 8, 10, 10]
+}
+
+test "only the items in the range count against the budget" {
+  list = list_of([9, 0, 5, 5, 0, 9, 7])
+  expect list.threshold_to_fit(1, 5, 1) == 6
+  expect list.threshold_to_fit(3, 3, 0) == 0
+  expect list_of([]).threshold_to_fit(0, 0, 0) == 0
+}
+
+test "the budget is kept even when too many items have the highest importance" {
+  expect list_of([255, 255]).threshold_to_fit(0, 2, 1) == 256
+}

@@ -22,6 +22,12 @@ fn Model.gaps(self, threshold: Int) -> List<Int> {
   gaps
 }
 
+fn Model.lowest_fit(self, start: Int, end: Int, budget: Int) -> Int {
+  var threshold = 0
+  while @items[start..end].count(item => item.importance >= threshold) > budget { threshold += 1 }
+  threshold
+}
+
 fn expect_same_rows(list: ThresholdList<Int>, model: Model, threshold: Size) {
   shown = model.shown(threshold)
   gaps = model.gaps(threshold)
@@ -39,6 +45,16 @@ fn expect_same_rows(list: ThresholdList<Int>, model: Model, threshold: Size) {
       expect list.nth_visible(row, threshold) is none
     }
   }
+}
+
+fn expect_same_fit(list: ThresholdList<Int>, model: Model, edit rng: random.Rng) {
+  end = rng.below(model.items.size + 1)
+  start = rng.below(end + 1)
+  budget = rng.below(end - start + 2) >> rng.below(12)
+  threshold = list.threshold_to_fit(start, end, budget)
+  expect threshold == model.lowest_fit(start, end, budget)
+  expect list.visible_in(start, end, threshold)
+    == model.items[start..end].count(item => item.importance >= threshold)
 }
 
 // A step's first number picks a position. A run is long enough to split or join leaves.
@@ -96,9 +112,10 @@ fn Pair.apply(edit self, step: Step) {
 }
 
 test "every answer matches filtering, after any edits" (steps: List<Step>, level: Importance) {
-  var pair = Pair.new()
+  var pair = Pair.new(), rng = random.new(u64(level))
   for step in steps { pair.apply(step) }
   for threshold in [0, level, level + 1] { expect_same_rows(pair.list, pair.model, threshold) }
+  for _ in 0..3 { expect_same_fit(pair.list, pair.model, edit rng) }
 }
 
 // Each level is half as common as the one below, so the high ones leave whole subtrees hidden.
@@ -125,4 +142,5 @@ test "every answer matches filtering, on a long list" {
   for _ in 0..20_000 { pair.apply(random_step(edit rng)) }
   expect pair.list.size() > 15_000
   for threshold in 0..20 { expect_same_rows(pair.list, pair.model, threshold) }
+  for _ in 0..200 { expect_same_fit(pair.list, pair.model, edit rng) }
 }
