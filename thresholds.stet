@@ -84,6 +84,31 @@ pub fn ThresholdList.threshold_to_fit(self, start: Int, end: Int, budget: Size) 
   low
 }
 
+// Returns the position of the visible item that's nearest to a position, and the earlier one on a
+// tie, or none if nothing is visible. The position may be the list's size, as it is for a reader
+// whose item was the last and has been removed.
+pub fn ThresholdList.nearest_visible(self, position: Int, threshold: Threshold) -> Size? {
+  require 0 <= position <= @size()
+
+  row = @visible_before(position, threshold)
+  earlier = @position_of(row - 1, threshold) else return @position_of(row, threshold)
+  later = @position_of(row, threshold) else return earlier
+  if position - earlier <= later - position { earlier } else { later }
+}
+
+// Returns the row at the new threshold for a reader who was on `row` at the old one. That's the row
+// of the same item, or else of the nearest visible one. It's none if there was no such row, or if
+// nothing is visible now.
+pub fn ThresholdList.keep_place(
+  self,
+  row: Int,
+  old_threshold: Threshold,
+  new_threshold: Threshold,
+) -> Size? {
+  position = try @position_of(row, old_threshold)
+  @visible_before(try @nearest_visible(position, new_threshold), new_threshold)
+}
+
 // Inserts an item at a position. The items from there on each move up by one.
 pub fn ThresholdList.insert(edit self, position: Int, take value: T, importance: Importance) {
   require 0 <= position <= @size()

@@ -131,3 +131,26 @@ test "only the items in the range count against the budget" {
 test "the budget is kept even when too many items have the highest importance" {
   expect list_of([255, 255]).threshold_to_fit(0, 2, 1) == 256
 }
+
+test "a hidden place moves to the nearest visible item, and to the earlier one on a tie" {
+  list = list_of([0, 1, 0, 0, 0, 1, 1, 0])
+  expect List.filled_by(9, position => list.nearest_visible(position, 1))
+    == [1, 1, 1, 1, 5, 5, 6, 6, 6]
+}
+
+test "a reader keeps their item when its row changes" {
+  list = list_of([0, 1, 0, 2])
+  expect list.keep_place(1, 1, 0) == 3 and list.keep_place(3, 0, 2) == 0
+}
+
+test "distance counts hidden items too, and not the rows that the reader had" {
+  // At threshold 1 the reader has an important row on each side, but the later one is closer.
+  expect list_of([2, 0, 0, 1, 2]).keep_place(1, 1, 2) == 1
+}
+
+test "there's no place when nothing is visible, or the row doesn't exist" {
+  list = list_of([0, 1])
+  expect list.nearest_visible(0, 2) is none and list.keep_place(0, 0, 2) is none
+  expect list.keep_place(1, 1, 0) is none
+  expect list_of([]).nearest_visible(0, 0) is none
+}

@@ -28,6 +28,22 @@ fn Model.lowest_fit(self, start: Int, end: Int, budget: Int) -> Int {
   threshold
 }
 
+// Looks outward from the position, and at the earlier side first.
+fn Model.nearest(self, position: Int, threshold: Int) -> Int? {
+  for distance in 0..=@items.size {
+    for candidate in [position - distance, position + distance] {
+      if @items.get(candidate) is some(item) and item.importance >= threshold { return candidate }
+    }
+  }
+
+  none
+}
+
+fn Model.new_row(self, row: Int, old_threshold: Int, new_threshold: Int) -> Int? {
+  position = try @shown(old_threshold).get(row)
+  try @shown(new_threshold).find(try @nearest(position, new_threshold))
+}
+
 fn expect_same_rows(list: ThresholdList<Int>, model: Model, threshold: Size) {
   shown = model.shown(threshold)
   gaps = model.gaps(threshold)
@@ -55,6 +71,20 @@ fn expect_same_fit(list: ThresholdList<Int>, model: Model, edit rng: random.Rng)
   expect threshold == model.lowest_fit(start, end, budget)
   expect list.visible_in(start, end, threshold)
     == model.items[start..end].count(item => item.importance >= threshold)
+}
+
+fn expect_same_place(
+  list: ThresholdList<Int>,
+  model: Model,
+  old_threshold: Size,
+  new_threshold: Size,
+  edit rng: random.Rng,
+) {
+  position = rng.below(model.items.size + 1)
+  expect list.nearest_visible(position, new_threshold) == model.nearest(position, new_threshold)
+  row = rng.below(model.shown(old_threshold).size + 1)
+  expect list.keep_place(row, old_threshold, new_threshold)
+    == model.new_row(row, old_threshold, new_threshold)
 }
 
 // A step's first number picks a position. A run is long enough to split or join leaves.
@@ -115,7 +145,10 @@ test "every answer matches filtering, after any edits" (steps: List<Step>, level
   var pair = Pair.new(), rng = random.new(u64(level))
   for step in steps { pair.apply(step) }
   for threshold in [0, level, level + 1] { expect_same_rows(pair.list, pair.model, threshold) }
-  for _ in 0..3 { expect_same_fit(pair.list, pair.model, edit rng) }
+  for _ in 0..3 {
+    expect_same_fit(pair.list, pair.model, edit rng)
+    expect_same_place(pair.list, pair.model, rng.below(257), level, edit rng)
+  }
 }
 
 // Each level is half as common as the one below, so the high ones leave whole subtrees hidden.
@@ -142,5 +175,8 @@ test "every answer matches filtering, on a long list" {
   for _ in 0..20_000 { pair.apply(random_step(edit rng)) }
   expect pair.list.size() > 15_000
   for threshold in 0..20 { expect_same_rows(pair.list, pair.model, threshold) }
-  for _ in 0..200 { expect_same_fit(pair.list, pair.model, edit rng) }
+  for _ in 0..200 {
+    expect_same_fit(pair.list, pair.model, edit rng)
+    expect_same_place(pair.list, pair.model, rng.below(20), rng.below(20), edit rng)
+  }
 }
