@@ -172,8 +172,8 @@ fn random_step(edit rng: random.Rng) -> Step {
 
 test "every answer matches filtering, on a long list" {
   var rng = random.new(3), pair = Pair.new()
-  for _ in 0..20_000 { pair.apply(random_step(edit rng)) }
-  expect pair.list.size() > 15_000
+  for _ in 0..40_000 { pair.apply(random_step(edit rng)) }
+  expect pair.list.size() > 30_000
   for threshold in 0..20 { expect_same_rows(pair.list, pair.model, threshold) }
   for _ in 0..200 {
     expect_same_fit(pair.list, pair.model, edit rng)

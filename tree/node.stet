@@ -5,7 +5,7 @@ import ./item { Item, Threshold }
 import ./tally { Tally }
 
 // The most items in a leaf, and the most children of a branch.
-const leaf_capacity = 64
+const leaf_capacity = 128
 const branch_capacity = 16
 
 pub type Node<T: Owned> { tally: Tally, content: Content<T> }

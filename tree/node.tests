@@ -43,7 +43,7 @@ fn Spot.pick(self, choices: Size, edit rng: random.Rng) -> Size {
 test "the tree stays balanced and in order, wherever it grows" {
   spot = each(Spot.all)
   var rng = random.new(1), root = Node<Int>.empty(), model = List<Item<Int>>()
-  for value in 0..15_000 {
+  for value in 0..30_000 {
     position = spot.pick(model.size + 1, edit rng)
     item = Item { value, importance: rng.below(8) }
     root.insert(position, item)
@@ -59,7 +59,7 @@ test "the tree stays balanced and in order, wherever it grows" {
 test "the tree stays balanced and in order, wherever it shrinks" {
   spot = each(Spot.all)
   var rng = random.new(2), root = Node<Int>.empty(), model = List<Item<Int>>()
-  for value in 0..15_000 {
+  for value in 0..30_000 {
     position = rng.below(model.size + 1)
     item = Item { value, importance: rng.below(8) }
     root.insert(position, item)
