@@ -22,13 +22,26 @@ const hide_everything = 256
 
 pub type ThresholdList<T: Owned> { root: Node<T> }
 
-pub fn ThresholdList.new() -> ThresholdList<T> { ThresholdList { root: Node.empty() } }
+// All the items, in order. The claims below compare each call with this plain list.
+pub spec fn ThresholdList.items(self) -> [Item<T>] { @root.items() }
+
+pub fn ThresholdList.new() -> ThresholdList<T> {
+  claim result.items().size == 0
+
+  ThresholdList { root: Node.empty() }
+}
 
 // The number of items, whether visible or hidden.
-pub fn ThresholdList.size(self) -> Size { @root.size() }
+pub fn ThresholdList.size(self) -> Size {
+  claim result == @items().size
+
+  @root.size()
+}
 
 // Returns the item at a position, or none if the position is outside the list.
 pub fn ThresholdList.get(self, position: Int) -> read Item<T>? {
+  claim identical(result, @items().get(position))
+
   if 0 <= position < @size() { @root.get(position) } else { none }
 }
 
@@ -112,18 +125,27 @@ pub fn ThresholdList.keep_place(
 // Inserts an item at a position. The items from there on each move up by one.
 pub fn ThresholdList.insert(edit self, position: Int, take value: T, importance: Importance) {
   require 0 <= position <= @size()
+  spec before = (old self).items()
+  claim identical(
+    @items(),
+    before[..position] + [Item { value: old value, importance }] + before[position..],
+  )
 
   @root.insert(position, Item { value, importance })
 }
 
 // Adds an item at the end.
 pub fn ThresholdList.push(edit self, take value: T, importance: Importance) {
+  claim identical(@items(), (old self).items() + [Item { value: old value, importance }])
+
   @insert(@size(), value, importance)
 }
 
 // Removes the item at a position and returns it. The later items each move down by one.
 pub fn ThresholdList.remove(edit self, position: Int) -> ignorable Item<T> {
   require 0 <= position < @size()
+  claim identical(result, (old self).items()[position])
+  claim identical(@items(), (old self).items().without(position))
 
   @root.remove(position)
 }
@@ -131,13 +153,24 @@ pub fn ThresholdList.remove(edit self, position: Int) -> ignorable Item<T> {
 // Removes the items from `start` up to, but not including, `end`.
 pub fn ThresholdList.remove_range(edit self, start: Int, end: Int) {
   require 0 <= start <= end <= @size()
+  claim identical(@items(), (old self).items()[..start] + (old self).items()[end..])
 
-  for _ in start..end { _ = @remove(start) }
+  for next in start..end {
+    invariant identical(@items(), (old self).items()[..start] + (old self).items()[next..])
+
+    _ = @remove(start)
+  }
 }
 
 // Replaces the value at a position, keeping its importance, and returns the value that it had.
 pub fn ThresholdList.set_value(edit self, position: Int, take value: T) -> ignorable T {
   require 0 <= position < @size()
+  spec before = (old self).items()
+  claim identical(result, before[position].value)
+  claim identical(
+    @items(),
+    before.with_item_at(position, Item { ..before[position], value: old value }),
+  )
 
   item = @remove(position)
   @insert(position, value, item.importance)
@@ -146,6 +179,8 @@ pub fn ThresholdList.set_value(edit self, position: Int, take value: T) -> ignor
 
 pub fn ThresholdList.set_importance(edit self, position: Int, importance: Importance) {
   require 0 <= position < @size()
+  spec before = (old self).items()
+  claim identical(@items(), before.with_item_at(position, Item { ..before[position], importance }))
 
   @insert(position, @remove(position).value, importance)
 }

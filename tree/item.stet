@@ -9,3 +9,8 @@ pub type Threshold = Size
 pub data Item<T: Owned> { value: T, importance: Importance }
 
 pub fn Item.is_visible(self, threshold: Threshold) -> Bool { @importance >= threshold }
+
+// How many of the items are visible. Claims use this, and it shares nothing with the code.
+pub spec fn count_visible<T: Owned>(items: [Item<T>], threshold: Int) -> Int {
+  items.count(item => item.importance >= threshold)
+}

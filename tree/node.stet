@@ -1,7 +1,7 @@
 // A B-tree of items in list order. Each node has a tally of the items under it, so a search at any
 // threshold can step over a whole subtree.
 
-import ./item { Item, Threshold }
+import ./item { Item, Threshold, count_visible }
 import ./tally { Tally }
 
 // The most items in a leaf, and the most children of a branch.
@@ -9,29 +9,81 @@ const leaf_capacity = 128
 const branch_capacity = 16
 
 pub type Node<T: Owned> { tally: Tally, content: Content<T> }
+  claim every threshold: Threshold {
+    @tally.visible(threshold) == count_visible(@content.items(), threshold)
+  }
+  claim if @content is :branch(children) { children.size > 0 }
 
 // All leaves are at the same depth.
 type Content<T: Owned> = leaf(List<Item<T>>) | branch(List<Node<T>>)
 
-pub fn Node.empty() -> Node<T> { Node.leaf([]) }
+// The items under a node, in order.
+pub spec fn Node.items(self) -> [Item<T>] { @content.items() }
+
+spec fn Content.items(self) -> [Item<T>] {
+  match self {
+    :leaf(items) => items
+    :branch(children) => children.flat_map(child => child.content.items())
+  }
+}
+
+spec fn items_under<T: Owned>(nodes: [Node<T>]) -> [Item<T>] {
+  nodes.flat_map(node => node.content.items())
+}
+
+pub fn Node.empty() -> Node<T> {
+  claim result.items().size == 0
+
+  Node.leaf([])
+}
 
 fn Node.leaf(take items: List<Item<T>>) -> Node<T> {
+  claim identical(result.items(), old items)
+
   var tally = Tally.new()
-  for item in items { tally.add(item.importance) }
+  for at, item in items {
+    invariant every threshold: Threshold {
+      tally.visible(threshold) == count_visible(items[..at], threshold)
+    }
+
+    tally.add(item.importance)
+  }
+
   Node { tally, content: :leaf(items) }
 }
 
 fn Node.branch(take children: List<Node<T>>) -> Node<T> {
+  proved require children.size > 0
+  claim identical(result.items(), items_under(old children))
+
   var tally = Tally.new()
-  for child in children { tally.add_all(child.tally) }
+  for at, child in children {
+    invariant every threshold: Threshold {
+      tally.visible(threshold) == count_visible(items_under(children[..at]), threshold)
+    }
+
+    tally.add_all(child.tally)
+  }
+
   Node { tally, content: :branch(children) }
 }
 
-pub fn Node.size(self) -> Size { @visible_count(0) }
+pub fn Node.size(self) -> Size {
+  claim result == @items().size
 
-pub fn Node.visible_count(self, threshold: Threshold) -> Size { @tally.visible(threshold) }
+  @visible_count(0)
+}
+
+pub fn Node.visible_count(self, threshold: Threshold) -> Size {
+  claim result == count_visible(@items(), threshold)
+
+  @tally.visible(threshold)
+}
 
 pub fn Node.get(self, position: Size) -> read Item<T> {
+  proved require position < @items().size
+  claim identical(result, @items()[position])
+
   match @content {
     :leaf(items) => items[position]
     :branch(children) => {
@@ -43,6 +95,8 @@ pub fn Node.get(self, position: Size) -> read Item<T> {
 
 // Counts the visible items that come before a position.
 pub fn Node.visible_before(self, position: Size, threshold: Threshold) -> Size {
+  proved require position <= @items().size
+
   match @content {
     :leaf(items) => items[..position].count(item => item.is_visible(threshold))
     :branch(children) => {
@@ -79,8 +133,16 @@ pub fn Node.position_of(self, row: Size, threshold: Threshold) -> Size {
 // Returns which child has a position, and the position within that child. The position just past
 // the last item belongs to the last child.
 fn locate<T: Owned>(children: [Node<T>], position: Size) -> (Size, Size) {
+  proved require children.size > 0 and position <= items_under(children).size
+  claim result.0 < children.size
+  claim position == items_under(children[..result.0]).size + result.1
+  claim result.1 <= children[result.0].items().size
+  claim if position < items_under(children).size { result.1 < children[result.0].items().size }
+
   var index: Size = 0, offset = position
   while index < children.size - 1 and offset >= children[index].size() {
+    invariant index < children.size and position == items_under(children[..index]).size + offset
+
     offset -= children[index].size()
     index += 1
   }
@@ -90,6 +152,12 @@ fn locate<T: Owned>(children: [Node<T>], position: Size) -> (Size, Size) {
 
 // Inserts an item under the root, and adds a level if the root overflows.
 pub fn Node.insert(edit self, position: Size, take item: Item<T>) {
+  proved require position <= @items().size
+  claim identical(
+    @items(),
+    (old self).items()[..position] + [old item] + (old self).items()[position..],
+  )
+
   @insert_below(position, item)
   if @is_overfull() {
     (left, right) = replace(edit self, Node.empty()).halves()
@@ -99,12 +167,20 @@ pub fn Node.insert(edit self, position: Size, take item: Item<T>) {
 
 // This may leave the node overfull, for its parent to split.
 fn Node.insert_below(edit self, position: Size, take item: Item<T>) {
+  proved require position <= @items().size
+  claim identical(
+    @items(),
+    (old self).items()[..position] + [old item] + (old self).items()[position..],
+  )
+
   @tally.add(item.importance)
   match edit @content {
     :leaf(items) => items.insert(position, item)
     :branch(children) => {
       (index, offset) = locate(children, position)
+      spec before = children
       children[index].insert_below(offset, item)
+      proof spliced_into_child(before, children, index, offset, offset, [old item])
       if children[index].is_overfull() { split_child(edit children, index) }
     }
   }
@@ -118,12 +194,23 @@ fn Node.is_overfull(self) -> Bool {
 }
 
 fn split_child<T: Owned>(edit children: List<Node<T>>, index: Size) {
+  proved require index < children.size and children[index].is_overfull()
+  claim children.size == old children.size + 1
+  claim identical(items_under(children), items_under(old children))
+
   (left, right) = children.remove(index).halves()
   children.insert(index, left)
   children.insert(index + 1, right)
+  proof split_around(old children, index, index + 1)
+  proof split_around(children, index, index + 2)
+  prove identical(children[..index], (old children)[..index])
+  prove identical(children[index + 2..], (old children)[index + 1..])
 }
 
 fn Node.halves(take self) -> (Node<T>, Node<T>) {
+  proved require @is_overfull()
+  claim identical(result.0.items() + result.1.items(), (old self).items())
+
   match take @content {
     :leaf(items) => {
       var left = items
@@ -140,6 +227,10 @@ fn Node.halves(take self) -> (Node<T>, Node<T>) {
 
 // Removes an item from under the root, and drops a level if the root is left with one child.
 pub fn Node.remove(edit self, position: Size) -> Item<T> {
+  proved require position < @items().size
+  claim identical(result, (old self).items()[position])
+  claim identical(@items(), (old self).items().without(position))
+
   item = @remove_below(position)
   if edit @content is :branch(children) and children.size == 1 {
     only_child = children.remove(0)
@@ -151,6 +242,10 @@ pub fn Node.remove(edit self, position: Size) -> Item<T> {
 
 // This may leave the node sparse, for its parent to refill.
 fn Node.remove_below(edit self, position: Size) -> Item<T> {
+  proved require position < @items().size
+  claim identical(result, (old self).items()[position])
+  claim identical(@items(), (old self).items().without(position))
+
   item = match edit @content {
     :leaf(items) => items.remove(position)
     :branch(children) => remove_from_child(edit children, position)
@@ -161,8 +256,13 @@ fn Node.remove_below(edit self, position: Size) -> Item<T> {
 }
 
 fn remove_from_child<T: Owned>(edit children: List<Node<T>>, position: Size) -> Item<T> {
+  proved require position < items_under(children).size
+  claim identical(result, items_under(old children)[position])
+  claim identical(items_under(children), items_under(old children).without(position))
+
   (index, offset) = locate(children, position)
   item = children[index].remove_below(offset)
+  proof spliced_into_child(old children, children, index, offset, offset + 1, [])
   if children[index].is_sparse() {
     // The child joins a neighbor. If that's too much for one node, the two share it evenly.
     first = max(index - 1, 0)
@@ -184,12 +284,20 @@ fn Node.is_sparse(self) -> Bool {
 
 // Makes one child of the one at `index` and the next.
 fn join_children<T: Owned>(edit children: List<Node<T>>, index: Size) {
+  claim identical(items_under(children), items_under(old children))
+
   right = children.remove(index + 1)
   left = children.remove(index)
   children.insert(index, left.joined(right))
+  proof split_around(old children, index, index + 2)
+  proof split_around(children, index, index + 1)
+  prove identical(children[..index], (old children)[..index])
+  prove identical(children[index + 1..], (old children)[index + 2..])
 }
 
 fn Node.joined(take self, take next: Node<T>) -> Node<T> {
+  claim identical(result.items(), (old self).items() + (old next).items())
+
   match (take @content, take next.content) {
     (:leaf(left), :leaf(right)) => Node.leaf(concatenated(left, right))
     (:branch(left), :branch(right)) => Node.branch(concatenated(left, right))
@@ -201,4 +309,47 @@ fn Node.joined(take self, take next: Node<T>) -> Node<T> {
 fn concatenated<T: Owned>(take left: List<T>, take right: List<T>) -> List<T> {
   left.append(right)
   left
+}
+
+proof fn split_around<T: Owned>(nodes: [Node<T>], start: Int, end: Int) {
+  require 0 <= start < end <= nodes.size
+
+  spec before = items_under(nodes[..start])
+  spec after = items_under(nodes[end..])
+  claim if end == start + 1 {
+    identical(items_under(nodes), before + nodes[start].items() + after)
+  }
+
+  claim if end == start + 2 {
+    identical(
+      items_under(nodes),
+      before + (nodes[start].items() + nodes[start + 1].items()) + after,
+    )
+  }
+}
+
+// Replacing some of one child's items does the same to the items under all the children.
+proof fn spliced_into_child<T: Owned>(
+  before: [Node<T>],
+  after: [Node<T>],
+  index: Int,
+  start: Int,
+  end: Int,
+  added: [Item<T>],
+) {
+  spec inside = before[index].items()
+  spec offset = items_under(before[..index]).size
+  spec all = items_under(before)
+
+  require 0 <= index < before.size, after.size == before.size, 0 <= start <= end <= inside.size
+  require identical(after, before.with_item_at(index, after[index]))
+  require identical(after[index].items(), inside[..start] + added + inside[end..])
+
+  claim offset + end <= all.size
+  claim identical(items_under(after), all[..offset + start] + added + all[offset + end..])
+
+  split_around(before, index, index + 1)
+  split_around(after, index, index + 1)
+  prove identical(after[..index], before[..index])
+  prove identical(after[index + 1..], before[index + 1..])
 }
