@@ -5,7 +5,7 @@
 
 pub module
 
-import ./tree/item as items
+import ./tree/item as items { count_visible, filtered, visible_positions }
 import ./tree/node { Node }
 
 // From 0 to 255. A higher number is more important.
@@ -46,22 +46,41 @@ pub fn ThresholdList.get(self, position: Int) -> read Item<T>? {
 }
 
 pub fn ThresholdList.visible_count(self, threshold: Threshold) -> Size {
+  claim result == filtered(@items(), threshold).size
+
   @root.visible_count(threshold)
 }
 
 // Returns the visible item in a row, or none if there's no such row.
 pub fn ThresholdList.nth_visible(self, row: Int, threshold: Threshold) -> read Item<T>? {
-  @get(try @position_of(row, threshold))
+  claim identical(result, filtered(@items(), threshold).get(row))
+
+  position = try @position_of(row, threshold)
+  proof items.row_is_the_count_before(@items(), position, threshold)
+  @get(position)
 }
 
 // Returns the position of the visible item in a row, or none if there's no such row.
 pub fn ThresholdList.position_of(self, row: Int, threshold: Threshold) -> Size? {
-  if 0 <= row < @visible_count(threshold) { @root.position_of(row, threshold) } else { none }
+  claim result == visible_positions(@items(), threshold).get(row)
+  claim (result is none) == not (0 <= row < count_visible(@items(), threshold))
+  claim if result is some(position) {
+    position < @items().size
+      and @items()[position].importance >= threshold
+      and count_visible(@items()[..position], threshold) == row
+  }
+
+  proof items.filtering_keeps_the_count(@items(), threshold)
+  if not (0 <= row < @visible_count(threshold)) { return none }
+  position = @root.position_of(row, threshold)
+  proof items.row_is_the_count_before(@items(), position, threshold)
+  position
 }
 
 // Counts the visible items before a position. If the item there is visible, that's its row.
 pub fn ThresholdList.visible_before(self, position: Int, threshold: Threshold) -> Size {
   require 0 <= position <= @size()
+  claim result == filtered(@items()[..position], threshold).size
 
   @root.visible_before(position, threshold)
 }
@@ -69,6 +88,7 @@ pub fn ThresholdList.visible_before(self, position: Int, threshold: Threshold) -
 // Counts the visible items from position `start` up to, but not including, `end`.
 pub fn ThresholdList.visible_in(self, start: Int, end: Int, threshold: Threshold) -> Size {
   require 0 <= start <= end <= @size()
+  claim result == filtered(@items()[start..end], threshold).size
 
   @visible_before(end, threshold) - @visible_before(start, threshold)
 }
@@ -77,6 +97,13 @@ pub fn ThresholdList.visible_in(self, start: Int, end: Int, threshold: Threshold
 // start of the list, and the row just past the last gives those at its end. Any other row that
 // doesn't exist gives none.
 pub fn ThresholdList.hidden_before(self, row: Int, threshold: Threshold) -> Size? {
+  // The two ends of the list count as neighbors too.
+  spec neighbors = [-1] + visible_positions(@items(), threshold) + [@items().size]
+
+  claim (result is not none) == (0 <= row < neighbors.size - 1)
+  claim if result is some(hidden) { hidden == neighbors[row + 1] - neighbors[row] - 1 }
+
+  proof items.filtering_keeps_the_count(@items(), threshold)
   if not (0 <= row <= @visible_count(threshold)) { return none }
   start = if @position_of(row - 1, threshold) is some(previous) { previous + 1 } else { 0 }
   end = @position_of(row, threshold) else @size()

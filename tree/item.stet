@@ -10,7 +10,41 @@ pub data Item<T: Owned> { value: T, importance: Importance }
 
 pub fn Item.is_visible(self, threshold: Threshold) -> Bool { @importance >= threshold }
 
-// How many of the items are visible. Claims use this, and it shares nothing with the code.
+// Claims use these definitions, which share nothing with the code.
+
+pub spec fn filtered<T: Owned>(items: [Item<T>], threshold: Int) -> [Item<T>] {
+  items.filter(item => item.importance >= threshold)
+}
+
+pub spec fn visible_positions<T: Owned>(items: [Item<T>], threshold: Int) -> [Int] {
+  range_list(0, items.size).filter(position => items[position].importance >= threshold)
+}
+
 pub spec fn count_visible<T: Owned>(items: [Item<T>], threshold: Int) -> Int {
   items.count(item => item.importance >= threshold)
+}
+
+pub proof fn filtering_keeps_the_count<T: Owned>(items: [Item<T>], threshold: Int) {
+  claim filtered(items, threshold).size == count_visible(items, threshold)
+  claim visible_positions(items, threshold).size == count_visible(items, threshold)
+}
+
+// A visible item's row is the number of visible items before it.
+pub proof fn row_is_the_count_before<T: Owned>(items: [Item<T>], position: Int, threshold: Int) {
+  spec row = count_visible(items[..position], threshold)
+
+  require 0 <= position < items.size, items[position].importance >= threshold
+
+  claim identical(filtered(items, threshold).get(row), some(items[position]))
+  claim visible_positions(items, threshold).get(row) == position
+
+  positions_before(items, position, threshold)
+  prove range_list(0, items.size)
+    == range_list(0, position) + [position] + range_list(position + 1, items.size)
+}
+
+proof fn positions_before<T: Owned>(items: [Item<T>], end: Int, threshold: Int) {
+  require 0 <= end <= items.size
+  claim range_list(0, end).filter(position => items[position].importance >= threshold).size
+    == count_visible(items[..end], threshold)
 }

@@ -96,11 +96,14 @@ pub fn Node.get(self, position: Size) -> read Item<T> {
 // Counts the visible items that come before a position.
 pub fn Node.visible_before(self, position: Size, threshold: Threshold) -> Size {
   proved require position <= @items().size
+  claim result == count_visible(@items()[..position], threshold)
 
   match @content {
     :leaf(items) => items[..position].count(item => item.is_visible(threshold))
     :branch(children) => {
       (index, offset) = locate(children, position)
+      proof prefix_ends_in_child(children, index, offset)
+      proof counts_add_up(children[..index], threshold)
       in_earlier_children = children[..index].sum(child => child.visible_count(threshold))
       in_earlier_children + children[index].visible_before(offset, threshold)
     }
@@ -109,16 +112,33 @@ pub fn Node.visible_before(self, position: Size, threshold: Threshold) -> Size {
 
 // Finds the visible item that has `row` visible items before it. There has to be one.
 pub fn Node.position_of(self, row: Size, threshold: Threshold) -> Size {
+  proved require row < count_visible(@items(), threshold)
+  claim result < @items().size and @items()[result].importance >= threshold
+  claim count_visible(@items()[..result], threshold) == row
+
   var rows_left = row
   match @content {
     :leaf(items) => for position, item in items {
+      invariant rows_left == row - count_visible(items[..position], threshold)
+
       if not item.is_visible(threshold) { continue }
       if rows_left == 0 { return position }
       rows_left -= 1
     }
     :branch(children) => {
       var start: Size = 0
-      for child in children {
+      for index, child in children {
+        invariant start == items_under(children[..index]).size
+        invariant rows_left == row - count_visible(items_under(children[..index]), threshold)
+
+        proof split_around(children, index, index + 1)
+        prove every offset in 0..child.items().size {
+          count_visible(@items()[..start + offset], threshold)
+            == row - rows_left + count_visible(child.items()[..offset], threshold)
+        } by {
+          prefix_ends_in_child(children, index, offset)
+        }
+
         rows = child.visible_count(threshold)
         if rows_left < rows { return start + child.position_of(rows_left, threshold) }
         rows_left -= rows
@@ -352,4 +372,23 @@ proof fn spliced_into_child<T: Owned>(
   split_around(after, index, index + 1)
   prove identical(after[..index], before[..index])
   prove identical(after[index + 1..], before[index + 1..])
+}
+
+proof fn prefix_ends_in_child<T: Owned>(nodes: [Node<T>], index: Int, offset: Int) {
+  spec before = items_under(nodes[..index])
+
+  require 0 <= index < nodes.size, 0 <= offset <= nodes[index].items().size
+
+  claim before.size + offset <= items_under(nodes).size
+  claim identical(
+    items_under(nodes)[..before.size + offset],
+    before + nodes[index].items()[..offset],
+  )
+
+  split_around(nodes, index, index + 1)
+}
+
+proof fn counts_add_up<T: Owned>(nodes: [Node<T>], threshold: Threshold) {
+  claim nodes.sum(node => count_visible(node.items(), threshold))
+    == count_visible(items_under(nodes), threshold)
 }
