@@ -114,10 +114,26 @@ pub fn ThresholdList.hidden_before(self, row: Int, threshold: Threshold) -> Size
 // to, but not including, `end`. If the most important of them are too many, it shows none.
 pub fn ThresholdList.threshold_to_fit(self, start: Int, end: Int, budget: Size) -> Threshold {
   require 0 <= start <= end <= @size()
+  spec range = @items()[start..end]
+
+  claim filtered(range, result).size <= budget
+  claim every lower in 0..result { filtered(range, lower).size > budget }
+
+  // Nothing is hidden if there's room for everything.
+  claim if end - start <= budget { result == 0 }
 
   var low: Threshold = 0, high: Threshold = hide_everything
   while low < high {
+    invariant count_visible(@items()[start..end], high) <= budget
+    invariant every lower in 0..low { count_visible(@items()[start..end], lower) > budget }
+
     middle = (low + high) / 2
+    prove every lower in 0..=middle {
+      count_visible(@items()[start..end], lower) >= count_visible(@items()[start..end], middle)
+    } by {
+      items.lower_thresholds_show_more(@items()[start..end], lower, middle)
+    }
+
     if @visible_in(start, end, middle) <= budget { high = middle } else { low = middle + 1 }
   }
 

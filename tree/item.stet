@@ -48,3 +48,8 @@ proof fn positions_before<T: Owned>(items: [Item<T>], end: Int, threshold: Int) 
   claim range_list(0, end).filter(position => items[position].importance >= threshold).size
     == count_visible(items[..end], threshold)
 }
+
+pub proof fn lower_thresholds_show_more<T: Owned>(items: [Item<T>], lower: Int, higher: Int) {
+  require lower <= higher
+  claim count_visible(items, lower) >= count_visible(items, higher)
+}
