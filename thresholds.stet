@@ -5,7 +5,7 @@
 
 pub module
 
-import ./tree/item as items { count_visible, filtered, visible_positions }
+import ./tree/item as items { count_visible, filtered, is_nearest, visible_positions }
 import ./tree/node { Node }
 
 // From 0 to 255. A higher number is more important.
@@ -145,8 +145,16 @@ pub fn ThresholdList.threshold_to_fit(self, start: Int, end: Int, budget: Size) 
 // whose item was the last and has been removed.
 pub fn ThresholdList.nearest_visible(self, position: Int, threshold: Threshold) -> Size? {
   require 0 <= position <= @size()
+  claim (result is none) == (filtered(@items(), threshold).size == 0)
+  claim if result is some(nearest) { is_nearest(@items(), position, threshold, nearest) }
+
+  // A reader whose item is visible is never moved.
+  claim if position < @items().size and @items()[position].importance >= threshold {
+    result == position
+  }
 
   row = @visible_before(position, threshold)
+  proof items.counts_only_grow(@items(), threshold)
   earlier = @position_of(row - 1, threshold) else return @position_of(row, threshold)
   later = @position_of(row, threshold) else return earlier
   if position - earlier <= later - position { earlier } else { later }
@@ -161,8 +169,25 @@ pub fn ThresholdList.keep_place(
   old_threshold: Threshold,
   new_threshold: Threshold,
 ) -> Size? {
+  spec old_rows = visible_positions(@items(), old_threshold)
+  spec new_rows = visible_positions(@items(), new_threshold)
+
+  claim (result is not none) == (0 <= row < old_rows.size and new_rows.size > 0)
+  claim if result is some(new_row) {
+    new_row < new_rows.size
+      and is_nearest(@items(), old_rows[row], new_threshold, new_rows[new_row])
+  }
+
+  // Lowering the threshold never moves a reader off their item.
+  claim if new_threshold <= old_threshold and result is some(new_row) {
+    new_rows[new_row] == old_rows[row]
+  }
+
   position = try @position_of(row, old_threshold)
-  @visible_before(try @nearest_visible(position, new_threshold), new_threshold)
+  proof items.filtering_keeps_the_count(@items(), new_threshold)
+  nearest = try @nearest_visible(position, new_threshold)
+  proof items.row_is_the_count_before(@items(), nearest, new_threshold)
+  @visible_before(nearest, new_threshold)
 }
 
 // Inserts an item at a position. The items from there on each move up by one.

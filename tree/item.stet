@@ -24,6 +24,28 @@ pub spec fn count_visible<T: Owned>(items: [Item<T>], threshold: Int) -> Int {
   items.count(item => item.importance >= threshold)
 }
 
+// The item at `nearest` is visible, and any other that's visible is further from the position, or
+// is as far and comes later.
+pub spec fn is_nearest<T: Owned>(
+  items: [Item<T>],
+  position: Int,
+  threshold: Int,
+  nearest: Int,
+) -> Bool {
+  0 <= nearest < items.size
+    and items[nearest].importance >= threshold
+    and every other, item in items {
+      if item.importance >= threshold and other != nearest {
+        distance(other, position) > distance(nearest, position)
+          or (distance(other, position) == distance(nearest, position) and other > nearest)
+      }
+    }
+}
+
+spec fn distance(a: Int, b: Int) -> Int {
+  if a < b { b - a } else { a - b }
+}
+
 pub proof fn filtering_keeps_the_count<T: Owned>(items: [Item<T>], threshold: Int) {
   claim filtered(items, threshold).size == count_visible(items, threshold)
   claim visible_positions(items, threshold).size == count_visible(items, threshold)
@@ -52,4 +74,14 @@ proof fn positions_before<T: Owned>(items: [Item<T>], end: Int, threshold: Int) 
 pub proof fn lower_thresholds_show_more<T: Owned>(items: [Item<T>], lower: Int, higher: Int) {
   require lower <= higher
   claim count_visible(items, lower) >= count_visible(items, higher)
+}
+
+// The count of visible items never falls along the list, and it rises past each visible item.
+pub proof fn counts_only_grow<T: Owned>(items: [Item<T>], threshold: Int) {
+  claim every end in 0..=items.size {
+    every position in 0..end {
+      count_visible(items[..position], threshold) + Int(items[position].importance >= threshold)
+        <= count_visible(items[..end], threshold)
+    }
+  }
 }
