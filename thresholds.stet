@@ -21,6 +21,8 @@ pub type Item<T: Owned> = items.Item<T>
 const hide_everything = 256
 
 pub type ThresholdList<T: Owned> { root: Node<T> }
+  // With the claims on a Node, this says that the tree is always balanced.
+  claim @root.is_root()
 
 // All the items, in order. The claims below compare each call with this plain list.
 pub spec fn ThresholdList.items(self) -> [Item<T>] { @root.items() }

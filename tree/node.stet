@@ -12,9 +12,10 @@ pub type Node<T: Owned> { tally: Tally, content: Content<T> }
   claim every threshold: Threshold {
     @tally.visible(threshold) == count_visible(@content.items(), threshold)
   }
-  claim if @content is :branch(children) { children.size > 0 }
+  claim if @content is :branch(children) {
+    children.size > 0 and are_balanced(children, @height() - 1)
+  }
 
-// All leaves are at the same depth.
 type Content<T: Owned> = leaf(List<Item<T>>) | branch(List<Node<T>>)
 
 // The items under a node, in order.
@@ -31,14 +32,47 @@ spec fn items_under<T: Owned>(nodes: [Node<T>]) -> [Item<T>] {
   nodes.flat_map(node => node.content.items())
 }
 
+spec fn Node.height(self) -> Int { @content.height() }
+
+spec fn Content.height(self) -> Int {
+  claim result >= 0
+
+  if self is :branch(children) and children.size > 0 { children[0].content.height() + 1 } else { 0 }
+}
+
+spec fn Node.width(self) -> Int {
+  match @content {
+    :leaf(items) => items.size
+    :branch(children) => children.size
+  }
+}
+
+spec fn capacity_at(height: Int) -> Int {
+  if height == 0 { leaf_capacity } else { branch_capacity }
+}
+
+// A node below the root is at least a quarter full, and has the same height as its siblings.
+spec fn Node.is_balanced(self, height: Int) -> Bool {
+  @height() == height and capacity_at(height) / 4 <= @width() <= capacity_at(height)
+}
+
+spec fn are_balanced<T: Owned>(nodes: [Node<T>], height: Int) -> Bool {
+  every node in nodes { node.is_balanced(height) }
+}
+
+// The root may be nearly empty, but never has just one child.
+pub spec fn Node.is_root(self) -> Bool {
+  @width() <= capacity_at(@height()) and (@height() == 0 or @width() >= 2)
+}
+
 pub fn Node.empty() -> Node<T> {
-  claim result.items().size == 0
+  claim result.items().size == 0 and result.is_root()
 
   Node.leaf([])
 }
 
 fn Node.leaf(take items: List<Item<T>>) -> Node<T> {
-  claim identical(result.items(), old items)
+  claim identical(result.content, :leaf(old items))
 
   var tally = Tally.new()
   for at, item in items {
@@ -53,8 +87,8 @@ fn Node.leaf(take items: List<Item<T>>) -> Node<T> {
 }
 
 fn Node.branch(take children: List<Node<T>>) -> Node<T> {
-  proved require children.size > 0
-  claim identical(result.items(), items_under(old children))
+  proved require children.size > 0 and are_balanced(children, children[0].height())
+  claim identical(result.content, :branch(old children))
 
   var tally = Tally.new()
   for at, child in children {
@@ -172,7 +206,8 @@ fn locate<T: Owned>(children: [Node<T>], position: Size) -> (Size, Size) {
 
 // Inserts an item under the root, and adds a level if the root overflows.
 pub fn Node.insert(edit self, position: Size, take item: Item<T>) {
-  proved require position <= @items().size
+  proved require @is_root() and position <= @items().size
+  claim @is_root()
   claim identical(
     @items(),
     (old self).items()[..position] + [old item] + (old self).items()[position..],
@@ -188,6 +223,7 @@ pub fn Node.insert(edit self, position: Size, take item: Item<T>) {
 // This may leave the node overfull, for its parent to split.
 fn Node.insert_below(edit self, position: Size, take item: Item<T>) {
   proved require position <= @items().size
+  claim @height() == (old self).height() and 0 <= @width() - (old self).width() <= 1
   claim identical(
     @items(),
     (old self).items()[..position] + [old item] + (old self).items()[position..],
@@ -214,8 +250,11 @@ fn Node.is_overfull(self) -> Bool {
 }
 
 fn split_child<T: Owned>(edit children: List<Node<T>>, index: Size) {
-  proved require index < children.size and children[index].is_overfull()
-  claim children.size == old children.size + 1
+  spec height = (old children)[index].height()
+
+  proved require index < children.size and children[index].can_be_halved()
+  proved require every other, child in children { other == index or child.is_balanced(height) }
+  claim children.size == old children.size + 1 and are_balanced(children, height)
   claim identical(items_under(children), items_under(old children))
 
   (left, right) = children.remove(index).halves()
@@ -227,8 +266,13 @@ fn split_child<T: Owned>(edit children: List<Node<T>>, index: Size) {
   prove identical(children[index + 2..], (old children)[index + 1..])
 }
 
+spec fn Node.can_be_halved(self) -> Bool {
+  capacity_at(@height()) < @width() <= 2 * capacity_at(@height())
+}
+
 fn Node.halves(take self) -> (Node<T>, Node<T>) {
-  proved require @is_overfull()
+  proved require @can_be_halved()
+  claim result.0.is_balanced((old self).height()) and result.1.is_balanced((old self).height())
   claim identical(result.0.items() + result.1.items(), (old self).items())
 
   match take @content {
@@ -247,7 +291,8 @@ fn Node.halves(take self) -> (Node<T>, Node<T>) {
 
 // Removes an item from under the root, and drops a level if the root is left with one child.
 pub fn Node.remove(edit self, position: Size) -> Item<T> {
-  proved require position < @items().size
+  proved require @is_root() and position < @items().size
+  claim @is_root()
   claim identical(result, (old self).items()[position])
   claim identical(@items(), (old self).items().without(position))
 
@@ -262,7 +307,8 @@ pub fn Node.remove(edit self, position: Size) -> Item<T> {
 
 // This may leave the node sparse, for its parent to refill.
 fn Node.remove_below(edit self, position: Size) -> Item<T> {
-  proved require position < @items().size
+  proved require position < @items().size and (@height() == 0 or @width() >= 2)
+  claim @height() == (old self).height() and 0 <= (old self).width() - @width() <= 1
   claim identical(result, (old self).items()[position])
   claim identical(@items(), (old self).items().without(position))
 
@@ -276,7 +322,11 @@ fn Node.remove_below(edit self, position: Size) -> Item<T> {
 }
 
 fn remove_from_child<T: Owned>(edit children: List<Node<T>>, position: Size) -> Item<T> {
+  spec height = (old children)[0].height()
+
+  proved require children.size >= 2 and are_balanced(children, height)
   proved require position < items_under(children).size
+  claim 0 <= old children.size - children.size <= 1 and are_balanced(children, height)
   claim identical(result, items_under(old children)[position])
   claim identical(items_under(children), items_under(old children).without(position))
 
@@ -304,6 +354,13 @@ fn Node.is_sparse(self) -> Bool {
 
 // Makes one child of the one at `index` and the next.
 fn join_children<T: Owned>(edit children: List<Node<T>>, index: Size) {
+  spec before = old children
+
+  proved require index + 1 < children.size
+    and children[index].height() == children[index + 1].height()
+  claim identical(children, before[..index] + [children[index]] + before[index + 2..])
+  claim children[index].height() == before[index].height()
+  claim children[index].width() == before[index].width() + before[index + 1].width()
   claim identical(items_under(children), items_under(old children))
 
   right = children.remove(index + 1)
@@ -316,6 +373,9 @@ fn join_children<T: Owned>(edit children: List<Node<T>>, index: Size) {
 }
 
 fn Node.joined(take self, take next: Node<T>) -> Node<T> {
+  proved require @height() == next.height()
+  claim result.height() == (old self).height()
+  claim result.width() == (old self).width() + (old next).width()
   claim identical(result.items(), (old self).items() + (old next).items())
 
   match (take @content, take next.content) {
