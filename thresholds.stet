@@ -5,6 +5,8 @@
 
 pub module
 
+must only panic explicitly
+
 import ./tree/item as items { count_visible, filtered, is_nearest, visible_positions }
 import ./tree/node { Node }
 

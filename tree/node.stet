@@ -2,7 +2,7 @@
 // threshold can step over a whole subtree.
 
 import ./item { Item, Threshold, count_visible }
-import ./tally { Tally }
+import ./tally { Tally, max_count }
 
 // The most items in a leaf, and the most children of a branch.
 const leaf_capacity = 128
@@ -88,6 +88,7 @@ fn Node.leaf(take items: List<Item<T>>) -> Node<T> {
 
 fn Node.branch(take children: List<Node<T>>) -> Node<T> {
   proved require children.size > 0 and are_balanced(children, children[0].height())
+  proved require items_under(children).size <= max_count
   claim identical(result.content, :branch(old children))
 
   var tally = Tally.new()
@@ -132,14 +133,21 @@ pub fn Node.visible_before(self, position: Size, threshold: Threshold) -> Size {
   proved require position <= @items().size
   claim result == count_visible(@items()[..position], threshold)
 
+  proof size_is_counted(self)
   match @content {
     :leaf(items) => items[..position].count(item => item.is_visible(threshold))
     :branch(children) => {
       (index, offset) = locate(children, position)
       proof prefix_ends_in_child(children, index, offset)
-      proof counts_add_up(children[..index], threshold)
-      in_earlier_children = children[..index].sum(child => child.visible_count(threshold))
-      in_earlier_children + children[index].visible_before(offset, threshold)
+      var rows: Size = 0
+      for earlier in 0..index {
+        invariant rows == count_visible(items_under(children[..earlier]), threshold)
+
+        proof split_around(children, earlier, earlier + 1)
+        rows += children[earlier].visible_count(threshold)
+      }
+
+      rows + children[index].visible_before(offset, threshold)
     }
   }
 }
@@ -150,6 +158,7 @@ pub fn Node.position_of(self, row: Size, threshold: Threshold) -> Size {
   claim result < @items().size and @items()[result].importance >= threshold
   claim count_visible(@items()[..result], threshold) == row
 
+  proof size_is_counted(self)
   var rows_left = row
   match @content {
     :leaf(items) => for position, item in items {
@@ -181,7 +190,7 @@ pub fn Node.position_of(self, row: Size, threshold: Threshold) -> Size {
     }
   }
 
-  panic("the node has fewer visible items than its tally says")
+  never
 }
 
 // Returns which child has a position, and the position within that child. The position just past
@@ -215,7 +224,9 @@ pub fn Node.insert(edit self, position: Size, take item: Item<T>) {
 
   @insert_below(position, item)
   if @is_overfull() {
+    proof size_is_counted(self)
     (left, right) = replace(edit self, Node.empty()).halves()
+    proof split_around([left, right], 0, 2)
     self = Node.branch([left, right])
   }
 }
@@ -275,6 +286,7 @@ fn Node.halves(take self) -> (Node<T>, Node<T>) {
   claim result.0.is_balanced((old self).height()) and result.1.is_balanced((old self).height())
   claim identical(result.0.items() + result.1.items(), (old self).items())
 
+  proof size_is_counted(self)
   match take @content {
     :leaf(items) => {
       var left = items
@@ -312,6 +324,7 @@ fn Node.remove_below(edit self, position: Size) -> Item<T> {
   claim identical(result, (old self).items()[position])
   claim identical(@items(), (old self).items().without(position))
 
+  proof size_is_counted(self)
   item = match edit @content {
     :leaf(items) => items.remove(position)
     :branch(children) => remove_from_child(edit children, position)
@@ -325,7 +338,7 @@ fn remove_from_child<T: Owned>(edit children: List<Node<T>>, position: Size) -> 
   spec height = (old children)[0].height()
 
   proved require children.size >= 2 and are_balanced(children, height)
-  proved require position < items_under(children).size
+  proved require position < items_under(children).size <= max_count
   claim 0 <= old children.size - children.size <= 1 and are_balanced(children, height)
   claim identical(result, items_under(old children)[position])
   claim identical(items_under(children), items_under(old children).without(position))
@@ -358,22 +371,23 @@ fn join_children<T: Owned>(edit children: List<Node<T>>, index: Size) {
 
   proved require index + 1 < children.size
     and children[index].height() == children[index + 1].height()
+  proved require items_under(children).size <= max_count
   claim identical(children, before[..index] + [children[index]] + before[index + 2..])
   claim children[index].height() == before[index].height()
   claim children[index].width() == before[index].width() + before[index + 1].width()
   claim identical(items_under(children), items_under(old children))
 
+  proof split_around(children, index, index + 2)
   right = children.remove(index + 1)
   left = children.remove(index)
   children.insert(index, left.joined(right))
-  proof split_around(old children, index, index + 2)
   proof split_around(children, index, index + 1)
   prove identical(children[..index], (old children)[..index])
   prove identical(children[index + 1..], (old children)[index + 2..])
 }
 
 fn Node.joined(take self, take next: Node<T>) -> Node<T> {
-  proved require @height() == next.height()
+  proved require @height() == next.height() and @items().size + next.items().size <= max_count
   claim result.height() == (old self).height()
   claim result.width() == (old self).width() + (old next).width()
   claim identical(result.items(), (old self).items() + (old next).items())
@@ -381,7 +395,7 @@ fn Node.joined(take self, take next: Node<T>) -> Node<T> {
   match (take @content, take next.content) {
     (:leaf(left), :leaf(right)) => Node.leaf(concatenated(left, right))
     (:branch(left), :branch(right)) => Node.branch(concatenated(left, right))
-    else => panic("a leaf and a branch can't be neighbors")
+    else => never
   }
 }
 
@@ -448,7 +462,6 @@ proof fn prefix_ends_in_child<T: Owned>(nodes: [Node<T>], index: Int, offset: In
   split_around(nodes, index, index + 1)
 }
 
-proof fn counts_add_up<T: Owned>(nodes: [Node<T>], threshold: Threshold) {
-  claim nodes.sum(node => count_visible(node.items(), threshold))
-    == count_visible(items_under(nodes), threshold)
+proof fn size_is_counted<T: Owned>(node: Node<T>) {
+  claim node.items().size == node.tally.visible(0) <= max_count
 }

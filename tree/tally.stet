@@ -2,6 +2,9 @@
 
 import ./item { Importance, Threshold }
 
+// The largest Size.
+pub const max_count = 1 << 56
+
 // There's a count for each threshold up to the highest importance that was added, so a list that
 // uses few levels only pays for those.
 pub type Tally { counts: List<Size> }
@@ -27,6 +30,7 @@ pub fn Tally.add(edit self, importance: Importance) {
 
 // Takes away an item that was counted.
 pub fn Tally.remove(edit self, importance: Importance) {
+  proved require every threshold in 0..=importance { @visible(threshold) > 0 }
   claim every threshold: Threshold {
     @visible(threshold) == (old self).visible(threshold) - Int(importance >= threshold)
   }
@@ -35,6 +39,10 @@ pub fn Tally.remove(edit self, importance: Importance) {
 }
 
 pub fn Tally.add_all(edit self, other: Tally) {
+  proved require every threshold: Threshold {
+    @visible(threshold) + other.visible(threshold) <= max_count
+  }
+
   claim every threshold: Threshold {
     @visible(threshold) == (old self).visible(threshold) + other.visible(threshold)
   }
