@@ -74,7 +74,6 @@ pub fn ThresholdList.position_of(self, row: Int, threshold: Threshold) -> Size? 
       and count_visible(@items()[..position], threshold) == row
   }
 
-  proof items.filtering_keeps_the_count(@items(), threshold)
   if not (0 <= row < @visible_count(threshold)) { return none }
   position = @root.position_of(row, threshold)
   proof items.row_is_the_count_before(@items(), position, threshold)
@@ -128,14 +127,11 @@ pub fn ThresholdList.threshold_to_fit(self, start: Int, end: Int, budget: Size) 
 
   var low: Threshold = 0, high: Threshold = hide_everything
   while low < high {
-    invariant count_visible(@items()[start..end], high) <= budget
     invariant every lower in 0..low { count_visible(@items()[start..end], lower) > budget }
 
     middle = (low + high) / 2
     prove every lower in 0..=middle {
       count_visible(@items()[start..end], lower) >= count_visible(@items()[start..end], middle)
-    } by {
-      items.lower_thresholds_show_more(@items()[start..end], lower, middle)
     }
 
     if @visible_in(start, end, middle) <= budget { high = middle } else { low = middle + 1 }

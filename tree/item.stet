@@ -71,11 +71,6 @@ proof fn positions_before<T: Owned>(items: [Item<T>], end: Int, threshold: Int) 
     == count_visible(items[..end], threshold)
 }
 
-pub proof fn lower_thresholds_show_more<T: Owned>(items: [Item<T>], lower: Int, higher: Int) {
-  require lower <= higher
-  claim count_visible(items, lower) >= count_visible(items, higher)
-}
-
 // The count of visible items never falls along the list, and it rises past each visible item.
 pub proof fn counts_only_grow<T: Owned>(items: [Item<T>], threshold: Int) {
   claim every end in 0..=items.size {

@@ -75,14 +75,7 @@ fn Node.leaf(take items: List<Item<T>>) -> Node<T> {
   claim identical(result.content, :leaf(old items))
 
   var tally = Tally.new()
-  for at, item in items {
-    invariant every threshold: Threshold {
-      tally.visible(threshold) == count_visible(items[..at], threshold)
-    }
-
-    tally.add(item.importance)
-  }
-
+  for item in items { tally.add(item.importance) }
   Node { tally, content: :leaf(items) }
 }
 
@@ -133,7 +126,6 @@ pub fn Node.visible_before(self, position: Size, threshold: Threshold) -> Size {
   proved require position <= @items().size
   claim result == count_visible(@items()[..position], threshold)
 
-  proof size_is_counted(self)
   match @content {
     :leaf(items) => items[..position].count(item => item.is_visible(threshold))
     :branch(children) => {
@@ -143,7 +135,6 @@ pub fn Node.visible_before(self, position: Size, threshold: Threshold) -> Size {
       for earlier in 0..index {
         invariant rows == count_visible(items_under(children[..earlier]), threshold)
 
-        proof split_around(children, earlier, earlier + 1)
         rows += children[earlier].visible_count(threshold)
       }
 
@@ -204,8 +195,6 @@ fn locate<T: Owned>(children: [Node<T>], position: Size) -> (Size, Size) {
 
   var index: Size = 0, offset = position
   while index < children.size - 1 and offset >= children[index].size() {
-    invariant index < children.size and position == items_under(children[..index]).size + offset
-
     offset -= children[index].size()
     index += 1
   }
@@ -226,7 +215,6 @@ pub fn Node.insert(edit self, position: Size, take item: Item<T>) {
   if @is_overfull() {
     proof size_is_counted(self)
     (left, right) = replace(edit self, Node.empty()).halves()
-    proof split_around([left, right], 0, 2)
     self = Node.branch([left, right])
   }
 }
@@ -273,8 +261,6 @@ fn split_child<T: Owned>(edit children: List<Node<T>>, index: Size) {
   children.insert(index + 1, right)
   proof split_around(old children, index, index + 1)
   proof split_around(children, index, index + 2)
-  prove identical(children[..index], (old children)[..index])
-  prove identical(children[index + 2..], (old children)[index + 1..])
 }
 
 spec fn Node.can_be_halved(self) -> Bool {
@@ -381,9 +367,6 @@ fn join_children<T: Owned>(edit children: List<Node<T>>, index: Size) {
   right = children.remove(index + 1)
   left = children.remove(index)
   children.insert(index, left.joined(right))
-  proof split_around(children, index, index + 1)
-  prove identical(children[..index], (old children)[..index])
-  prove identical(children[index + 1..], (old children)[index + 2..])
 }
 
 fn Node.joined(take self, take next: Node<T>) -> Node<T> {
@@ -444,8 +427,6 @@ proof fn spliced_into_child<T: Owned>(
 
   split_around(before, index, index + 1)
   split_around(after, index, index + 1)
-  prove identical(after[..index], before[..index])
-  prove identical(after[index + 1..], before[index + 1..])
 }
 
 proof fn prefix_ends_in_child<T: Owned>(nodes: [Node<T>], index: Int, offset: Int) {
@@ -458,8 +439,6 @@ proof fn prefix_ends_in_child<T: Owned>(nodes: [Node<T>], index: Int, offset: In
     items_under(nodes)[..before.size + offset],
     before + nodes[index].items()[..offset],
   )
-
-  split_around(nodes, index, index + 1)
 }
 
 proof fn size_is_counted<T: Owned>(node: Node<T>) {
