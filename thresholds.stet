@@ -5,8 +5,6 @@
 
 pub module
 
-must only panic explicitly
-
 import ./tree/item as items { count_visible, filtered, is_nearest, visible_positions }
 import ./tree/node { Node }
 
@@ -125,14 +123,18 @@ pub fn ThresholdList.threshold_to_fit(self, start: Int, end: Int, budget: Size) 
   // Nothing is hidden if there's room for everything.
   claim if end - start <= budget { result == 0 }
 
+  // The highest threshold always fits.
+  proof count_range(@items()[start..end], item => item.importance >= hide_everything)
   var low: Threshold = 0, high: Threshold = hide_everything
   while low < high {
+    // The answer is always from `low` to `high`.
+    invariant count_visible(@items()[start..end], high) <= budget
     invariant every lower in 0..low { count_visible(@items()[start..end], lower) > budget }
 
     middle = (low + high) / 2
-    prove every lower in 0..=middle {
-      count_visible(@items()[start..end], lower) >= count_visible(@items()[start..end], middle)
-    }
+
+    // If this one shows too many, so does each that's lower.
+    proof items.lower_thresholds_show_more(@items()[start..end], middle)
 
     if @visible_in(start, end, middle) <= budget { high = middle } else { low = middle + 1 }
   }

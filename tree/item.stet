@@ -60,6 +60,8 @@ pub proof fn row_is_the_count_before<T: Owned>(items: [Item<T>], position: Int, 
   claim identical(filtered(items, threshold).get(row), some(items[position]))
   claim visible_positions(items, threshold).get(row) == position
 
+  // Both lists are filtered in three pieces: before the item, the item itself, and after it.
+  prove identical(items, items[..position] + [items[position]] + items[position + 1..])
   positions_before(items, position, threshold)
   prove range_list(0, items.size)
     == range_list(0, position) + [position] + range_list(position + 1, items.size)
@@ -69,6 +71,12 @@ proof fn positions_before<T: Owned>(items: [Item<T>], end: Int, threshold: Int) 
   require 0 <= end <= items.size
   claim range_list(0, end).filter(position => items[position].importance >= threshold).size
     == count_visible(items[..end], threshold)
+}
+
+pub proof fn lower_thresholds_show_more<T: Owned>(items: [Item<T>], threshold: Int) {
+  claim every lower in 0..threshold {
+    count_visible(items, lower) >= count_visible(items, threshold)
+  }
 }
 
 // The count of visible items never falls along the list, and it rises past each visible item.

@@ -240,6 +240,8 @@ fn Node.halves(take self) -> (Node<T>, Node<T>) {
       (Node.leaf(left), Node.leaf(right))
     }
     :branch(children) => {
+      // Without this step the search is long, and may give up in a user's release.
+      proof split_at(children, children.size / 2)
       var left = children
       right = left.split_off(left.size / 2)
       (Node.branch(left), Node.branch(right))

@@ -46,6 +46,11 @@ spec fn Node.can_be_halved(self) -> Bool {
   capacity_at(@height()) < @width() <= 2 * capacity_at(@height())
 }
 
+proof fn split_at<T: Owned>(nodes: [Node<T>], index: Int) {
+  require 0 <= index <= nodes.size
+  claim identical(items_under(nodes), items_under(nodes[..index]) + items_under(nodes[index..]))
+}
+
 // The items under some nodes are those before, under and after any one node, or any two neighbors.
 proof fn split_around<T: Owned>(nodes: [Node<T>], start: Int, end: Int) {
   require 0 <= start < end <= nodes.size

@@ -1,0 +1,54 @@
+// This file is only here for its proof, and the package's users can't import it.
+//
+// A `must only panic explicitly` line in thresholds.stet would be shorter, but a user's release
+// would then be refused, since it doesn't prove the guards that need this package's claims.
+
+import ./thresholds { Importance, Threshold, ThresholdList }
+import ./tree/tally { Tally }
+
+// No question panics if its arguments are in range.
+pub fn ask_everything(
+  list: ThresholdList<Text>,
+  start: Size,
+  end: Size,
+  row: Int,
+  threshold: Threshold,
+  other: Size,
+) {
+  require start <= end <= list.size()
+  claim never panics except ["deep recursion"]
+
+  _ = list.get(row)
+  _ = list.visible_count(threshold)
+  _ = list.nth_visible(row, threshold)
+  _ = list.position_of(row, threshold)
+  _ = list.visible_before(end, threshold)
+  _ = list.visible_in(start, end, threshold)
+  _ = list.hidden_before(row, threshold)
+  _ = list.threshold_to_fit(start, end, other)
+  _ = list.nearest_visible(end, threshold)
+  _ = list.keep_place(row, threshold, other)
+}
+
+pub type Edit =
+  | push
+  | insert(Size)
+  | remove(Size)
+  | remove_range(Size, Size)
+  | set_value(Size)
+  | set_importance(Size)
+
+// Nor does an edit, apart from counting an item when there are 2^56 already.
+pub fn make_edit(edit list: ThresholdList<Text>, change: Edit, importance: Importance) {
+  claim never panics except ["deep recursion", Tally.add]
+
+  size = list.size()
+  match change {
+    :push => list.push("", importance)
+    :insert(position) => if position <= size { list.insert(position, "", importance) }
+    :remove(position) => if position < size { list.remove(position) }
+    :remove_range(start, end) => if start <= end <= size { list.remove_range(start, end) }
+    :set_value(position) => if position < size { list.set_value(position, "") }
+    :set_importance(position) => if position < size { list.set_importance(position, importance) }
+  }
+}
