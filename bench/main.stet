@@ -49,7 +49,10 @@ fn run(size: Size, levels: Size) {
     1
   })
 
-  time("remove the first", size, () => list.remove(0).value)
+  time("remove_range of 100", size.ceil_div(100), () => {
+    list.remove_range(0, min(100, list.size()))
+    1
+  })
 
   plain = List.filled_by(size, value => (value, Importance(rng.below(levels))))
   time("filter a plain List", 10, () => {

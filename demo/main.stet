@@ -53,4 +53,9 @@ fn main() {
   log.set_value(2, "error: disk is full")
   log.set_importance(2, Severity.error.importance)
   draw(log, Severity.error.importance, place)
+
+  // A place is a position, so it has to be shifted when earlier lines go.
+  Console.print("\nEverything, once the three oldest lines have been dropped:")
+  log.remove_range(0, 3)
+  draw(log, Severity.debug.importance, place - 3)
 }

@@ -31,5 +31,12 @@ test "the arrow stays near the reader's line" {
       error: backup failed
         (1 hidden)
 
+    Everything, once the three oldest lines have been dropped:
+    > debug: opening the journal
+      info: backup started
+      debug: copying the journal
+      error: backup failed
+      debug: closing the journal
+
     """
 }
