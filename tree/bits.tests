@@ -1,0 +1,22 @@
+fn expect_each_bit_is_found(word: u64) {
+  var rank = 0
+  for bit in 0..64 {
+    expect (word & lowest(bit)).count_ones() == rank
+    if (word >> bit) & 1 == 0 { continue }
+    expect nth_set(word, rank) == bit
+    rank += 1
+  }
+
+  expect word & lowest(64) == word
+}
+
+test "each set bit is found by its rank" (word: u64) { expect_each_bit_is_found(word) }
+
+test "a bit is found in every byte, whether the others are empty or full" {
+  for byte in 0..256 {
+    for shift in 0..64 by 8 {
+      expect_each_bit_is_found(u64(byte) << shift)
+      expect_each_bit_is_found(~(u64(byte) << shift))
+    }
+  }
+}
