@@ -1,0 +1,178 @@
+// Counts the visible items before each child of a node, at every threshold at once.
+//
+// The counts are running totals, so one vector comparison finds the child that has a row. There's a
+// level for each importance that the node holds, so the gaps between importances cost nothing.
+
+import ./item { Importance }
+
+// A count's type. A node near the leaves has few items, and a narrow count makes its rows shorter.
+pub trait Count: Number {
+  of_size(size: Size) -> Self
+  as_size(self) -> Size
+}
+
+u16 is Count {
+  fn of_size(size: Size) -> u16 { u16(size) }
+  fn as_size(self) -> Size { self }
+}
+
+Int is Count {
+  fn of_size(size: Size) -> Int { size }
+  fn as_size(self) -> Size { self }
+}
+
+// There's room for `n - 1` children. In each row of `starts`, the places past the last child have
+// the total, as if there were empty children there.
+pub type Counts<C: Count, n> {
+  // For each threshold, the lowest level that it shows, or the number of levels if it shows none.
+  level_at: [u8; 256],
+  // The importance of each level, in rising order.
+  importances: List<u8>,
+  // For each level and child, the number of items before that child at that level or a higher one.
+  starts: List<[C; n]>,
+}
+
+pub fn Counts.new() -> Counts<C, n> { Counts { level_at: [0; 256], importances: [], starts: [] } }
+
+pub inline fn Counts.size(self) -> Size {
+  if @starts.first() is some(starts) { starts[n - 1].as_size() } else { 0 }
+}
+
+pub inline fn Counts.visible_count(self, threshold: Importance) -> Size {
+  @visible_before(n - 1, threshold)
+}
+
+pub inline fn Counts.visible_before(self, child: Size, threshold: Importance) -> Size {
+  if @starts.get(@level_at[threshold]) is some(starts) { starts[child].as_size() } else { 0 }
+}
+
+// The position of a child's first item.
+pub inline fn Counts.start_of(self, child: Size) -> Size { @starts[0][child].as_size() }
+
+// Returns which child has a position, and the position within that child.
+pub inline fn Counts.child_at(self, position: Size) -> (Size, Size) { search(@starts[0], position) }
+
+// Returns which child has a row, and the row within that child.
+pub inline fn Counts.child_with_row(self, row: Size, threshold: Importance) -> (Size, Size) {
+  search(@starts[@level_at[threshold]], row)
+}
+
+inline fn search<C: Count, n>(starts: [C; n], wanted: Size) -> (Size, Size) {
+  limit = C.of_size(wanted)
+  var later: u64 = 0
+  for k in 0..n {
+    later |= if starts[k] > limit { u64(1) << k } else { 0 }
+  }
+
+  child = later.trailing_zeros() - 1
+  (child, wanted - starts[child].as_size())
+}
+
+// Counts one more item in a child.
+pub inline fn Counts.add(edit self, child: Size, importance: Importance) {
+  @make_level(importance)
+  for edit starts in @starts[..=@level_at[importance]] { raise(edit starts, child, C.of_size(1)) }
+}
+
+// Takes away an item that was counted in a child.
+pub inline fn Counts.remove(edit self, child: Size, importance: Importance) {
+  for edit starts in @starts[..=@level_at[importance]] { lower(edit starts, child, C.of_size(1)) }
+}
+
+// Counts more items in a child, given how many of them each threshold shows. Their importances need
+// to have levels already.
+pub inline fn Counts.add_many(edit self, child: Size, visible: fn(Importance) -> Size) {
+  for level, importance in @importances {
+    raise(edit @starts[level], child, C.of_size(visible(importance)))
+  }
+}
+
+// Counts a child again once it has lost items, given how many each threshold still shows.
+pub inline fn Counts.shrink(edit self, child: Size, visible: fn(Importance) -> Size) {
+  for level, importance in @importances {
+    edit starts = @starts[level]
+    lower(edit starts, child, starts[child + 1] - starts[child] - C.of_size(visible(importance)))
+  }
+}
+
+inline fn raise<C: Count, n>(edit starts: [C; n], child: Size, amount: C) {
+  edited = C.of_size(child)
+  for k in 0..n {
+    starts[k] += if C.of_size(k) > edited { amount } else { 0 }
+  }
+}
+
+inline fn lower<C: Count, n>(edit starts: [C; n], child: Size, amount: C) {
+  edited = C.of_size(child)
+  for k in 0..n {
+    starts[k] -= if C.of_size(k) > edited { amount } else { 0 }
+  }
+}
+
+// Makes two children of one, given how many items each threshold shows in the first of them.
+pub inline fn Counts.split(edit self, child: Size, visible: fn(Importance) -> Size) {
+  for level, importance in @importances {
+    edit starts = @starts[level]
+    starts.copy_items(child + 1, child + 2, n - child - 2)
+    starts[child + 1] = starts[child] + C.of_size(visible(importance))
+  }
+}
+
+// Makes one child of a child and the next.
+pub fn Counts.join(edit self, child: Size) {
+  for edit starts in @starts { starts.copy_items(child + 2, child + 1, n - child - 2) }
+}
+
+// Forgets the children from `first` up to, but not including, `end`, and any level that's left
+// empty.
+pub simd fn Counts.remove_children(edit self, first: Size, end: Size) {
+  for edit starts in @starts {
+    gone = starts[end] - starts[first]
+    total = starts[n - 1]
+    starts.copy_items(end, first, n - end)
+    starts[first + n - end..].fill(total)
+    if first > 0 {
+      lower(edit starts, first - 1, gone)
+    } else {
+      for edit start in starts { start -= gone }
+    }
+  }
+
+  for level in reverse 0..@starts.size {
+    higher: C = if @starts.get(level + 1) is some(starts) { starts[n - 1] } else { 0 }
+    if @starts[level][n - 1] == higher { @remove_level(level) }
+  }
+}
+
+// Adds another node's children after this one's, of which there are `width`.
+pub fn Counts.append(edit self, width: Size, next: Counts<C, n>) {
+  for importance in next.importances { @make_level(importance) }
+  for level, importance in @importances {
+    edit starts = @starts[level]
+    for child in width + 1..n {
+      starts[child] += C.of_size(next.visible_before(child - width, importance))
+    }
+  }
+}
+
+pub inline fn Counts.make_level(edit self, importance: Importance) {
+  // An importance has a level if the next threshold hides it. This spares reading `importances`.
+  end = if importance == 255 { @starts.size } else { Int(@level_at[importance + 1]) }
+  if end == @level_at[importance] { @insert_level(importance) }
+}
+
+fn Counts.insert_level(edit self, importance: Importance) {
+  level = Int(@level_at[importance])
+  zero: C = 0
+  higher = if @starts.get(level) is some(starts) { starts } else { [zero; n] }
+  @starts.reserve_exact(1)
+  @starts.insert(level, higher)
+  @importances.insert(level, u8(importance))
+  for edit later in @level_at[importance + 1..] { later += 1 }
+}
+
+fn Counts.remove_level(edit self, level: Size) {
+  importance = Int(@importances.remove(level))
+  @starts.remove(level)
+  for edit later in @level_at[importance + 1..] { later -= 1 }
+}
