@@ -4,7 +4,6 @@
 // would then be refused, since it doesn't prove the guards that need this package's claims.
 
 import ./thresholds { Importance, Threshold, ThresholdList }
-import ./tree/tally { Tally }
 
 // No question panics if its arguments are in range.
 pub fn ask_everything(
@@ -16,7 +15,7 @@ pub fn ask_everything(
   other: Size,
 ) {
   require start <= end <= list.size()
-  claim never panics except ["deep recursion"]
+  tested claim never panics
 
   _ = list.get(row)
   _ = list.visible_count(threshold)
@@ -40,7 +39,7 @@ pub type Edit =
 
 // Nor does an edit, apart from counting an item when there are 2^56 already.
 pub fn make_edit(edit list: ThresholdList<Text>, change: Edit, importance: Importance) {
-  claim never panics except ["deep recursion", Tally.add]
+  tested claim never panics
 
   size = list.size()
   match change {

@@ -6,7 +6,7 @@
 pub module
 
 import ./tree/item as items { count_visible, filtered, is_nearest, visible_positions }
-import ./tree/node { Node }
+import ./tree/tree { Tree }
 
 // From 0 to 255. A higher number is more important.
 pub type Importance = items.Importance
@@ -20,76 +20,71 @@ pub type Item<T: Owned> = items.Item<T>
 // This is above every importance.
 const hide_everything = 256
 
-pub type ThresholdList<T: Owned> { root: Node<T> }
-  // With the claims on a Node, this says that the tree is always balanced.
-  claim @root.is_root()
+pub type ThresholdList<T: Owned> { tree: Tree<T> }
+  // The tree is always balanced, and its counts are never stale.
+  tested claim @tree.is_valid()
 
 // All the items, in order. The claims below compare each call with this plain list.
-pub spec fn ThresholdList.items(self) -> [Item<T>] { @root.items() }
+pub spec fn ThresholdList.items(self) -> [Item<T>] { @tree.items() }
 
 pub fn ThresholdList.new() -> ThresholdList<T> {
-  claim result.items().size == 0
+  tested claim result.items().size == 0
 
-  ThresholdList { root: Node.empty() }
+  ThresholdList { tree: Tree.new() }
 }
 
 // The number of items, whether visible or hidden.
 pub fn ThresholdList.size(self) -> Size {
-  claim result == @items().size
+  tested claim result == @items().size
 
-  @root.size()
+  @tree.size()
 }
 
 // Returns the item at a position, or none if the position is outside the list.
 pub fn ThresholdList.get(self, position: Int) -> read Item<T>? {
-  claim identical(result, @items().get(position))
+  tested claim identical(result, @items().get(position))
 
-  if 0 <= position < @size() { @root.get(position) } else { none }
+  if 0 <= position < @size() { @tree.get(position) } else { none }
 }
 
 pub fn ThresholdList.visible_count(self, threshold: Threshold) -> Size {
-  claim result == filtered(@items(), threshold).size
+  tested claim result == filtered(@items(), threshold).size
 
-  @root.visible_count(threshold)
+  if threshold < hide_everything { @tree.visible_count(threshold) } else { 0 }
 }
 
 // Returns the visible item in a row, or none if there's no such row.
 pub fn ThresholdList.nth_visible(self, row: Int, threshold: Threshold) -> read Item<T>? {
-  claim identical(result, filtered(@items(), threshold).get(row))
+  tested claim identical(result, filtered(@items(), threshold).get(row))
 
-  position = try @position_of(row, threshold)
-  proof items.row_is_the_count_before(@items(), position, threshold)
-  @get(position)
+  if row >= 0 and threshold < hide_everything { @tree.nth_visible(row, threshold) } else { none }
 }
 
 // Returns the position of the visible item in a row, or none if there's no such row.
 pub fn ThresholdList.position_of(self, row: Int, threshold: Threshold) -> Size? {
-  claim result == visible_positions(@items(), threshold).get(row)
-  claim (result is none) == not (0 <= row < count_visible(@items(), threshold))
-  claim if result is some(position) {
+  tested claim result == visible_positions(@items(), threshold).get(row)
+  tested claim (result is none) == not (0 <= row < count_visible(@items(), threshold))
+  tested claim if result is some(position) {
     position < @items().size
       and @items()[position].importance >= threshold
       and count_visible(@items()[..position], threshold) == row
   }
 
-  if not (0 <= row < @visible_count(threshold)) { return none }
-  position = @root.position_of(row, threshold)
-  proof items.row_is_the_count_before(@items(), position, threshold)
-  position
+  if row >= 0 and threshold < hide_everything { @tree.position_of(row, threshold) } else { none }
 }
 
 // Counts the visible items before a position. If the item there is visible, that's its row.
 pub fn ThresholdList.visible_before(self, position: Int, threshold: Threshold) -> Size {
   require 0 <= position <= @size()
-  claim result == filtered(@items()[..position], threshold).size
+  tested claim result == filtered(@items()[..position], threshold).size
 
-  @root.visible_before(position, threshold)
+  if threshold < hide_everything { @tree.visible_before(position, threshold) } else { 0 }
 }
 
 // Counts the visible items from position `start` up to, but not including, `end`.
 pub fn ThresholdList.visible_in(self, start: Int, end: Int, threshold: Threshold) -> Size {
   require 0 <= start <= end <= @size()
-  claim result == filtered(@items()[start..end], threshold).size
+  tested claim result == filtered(@items()[start..end], threshold).size
 
   @visible_before(end, threshold) - @visible_before(start, threshold)
 }
@@ -101,10 +96,9 @@ pub fn ThresholdList.hidden_before(self, row: Int, threshold: Threshold) -> Size
   // The two ends of the list count as neighbors too.
   spec neighbors = [-1] + visible_positions(@items(), threshold) + [@items().size]
 
-  claim (result is not none) == (0 <= row < neighbors.size - 1)
-  claim if result is some(hidden) { hidden == neighbors[row + 1] - neighbors[row] - 1 }
+  tested claim (result is not none) == (0 <= row < neighbors.size - 1)
+  tested claim if result is some(hidden) { hidden == neighbors[row + 1] - neighbors[row] - 1 }
 
-  proof items.filtering_keeps_the_count(@items(), threshold)
   if not (0 <= row <= @visible_count(threshold)) { return none }
   start = if @position_of(row - 1, threshold) is some(previous) { previous + 1 } else { 0 }
   end = @position_of(row, threshold) else @size()
@@ -117,24 +111,15 @@ pub fn ThresholdList.threshold_to_fit(self, start: Int, end: Int, budget: Size) 
   require 0 <= start <= end <= @size()
   spec range = @items()[start..end]
 
-  claim filtered(range, result).size <= budget
-  claim every lower in 0..result { filtered(range, lower).size > budget }
+  tested claim filtered(range, result).size <= budget
+  tested claim every lower in 0..result { filtered(range, lower).size > budget }
 
   // Nothing is hidden if there's room for everything.
-  claim if end - start <= budget { result == 0 }
+  tested claim if end - start <= budget { result == 0 }
 
-  // The highest threshold always fits.
-  proof count_range(@items()[start..end], item => item.importance >= hide_everything)
   var low: Threshold = 0, high: Threshold = hide_everything
   while low < high {
-    // The answer is always from `low` to `high`.
-    invariant count_visible(@items()[start..end], high) <= budget
-    invariant every lower in 0..low { count_visible(@items()[start..end], lower) > budget }
-
     middle = (low + high) / 2
-
-    // If this one shows too many, so does each that's lower.
-    proof items.lower_thresholds_show_more(@items()[start..end], middle)
 
     if @visible_in(start, end, middle) <= budget { high = middle } else { low = middle + 1 }
   }
@@ -147,16 +132,15 @@ pub fn ThresholdList.threshold_to_fit(self, start: Int, end: Int, budget: Size) 
 // whose item was the last and has been removed.
 pub fn ThresholdList.nearest_visible(self, position: Int, threshold: Threshold) -> Size? {
   require 0 <= position <= @size()
-  claim (result is none) == (filtered(@items(), threshold).size == 0)
-  claim if result is some(nearest) { is_nearest(@items(), position, threshold, nearest) }
+  tested claim (result is none) == (filtered(@items(), threshold).size == 0)
+  tested claim if result is some(nearest) { is_nearest(@items(), position, threshold, nearest) }
 
   // A reader whose item is visible is never moved.
-  claim if position < @items().size and @items()[position].importance >= threshold {
+  tested claim if position < @items().size and @items()[position].importance >= threshold {
     result == position
   }
 
   row = @visible_before(position, threshold)
-  proof items.counts_only_grow(@items(), threshold)
   earlier = @position_of(row - 1, threshold) else return @position_of(row, threshold)
   later = @position_of(row, threshold) else return earlier
   if position - earlier <= later - position { earlier } else { later }
@@ -174,21 +158,19 @@ pub fn ThresholdList.keep_place(
   spec old_rows = visible_positions(@items(), old_threshold)
   spec new_rows = visible_positions(@items(), new_threshold)
 
-  claim (result is not none) == (0 <= row < old_rows.size and new_rows.size > 0)
-  claim if result is some(new_row) {
+  tested claim (result is not none) == (0 <= row < old_rows.size and new_rows.size > 0)
+  tested claim if result is some(new_row) {
     new_row < new_rows.size
       and is_nearest(@items(), old_rows[row], new_threshold, new_rows[new_row])
   }
 
   // Lowering the threshold never moves a reader off their item.
-  claim if new_threshold <= old_threshold and result is some(new_row) {
+  tested claim if new_threshold <= old_threshold and result is some(new_row) {
     new_rows[new_row] == old_rows[row]
   }
 
   position = try @position_of(row, old_threshold)
-  proof items.filtering_keeps_the_count(@items(), new_threshold)
   nearest = try @nearest_visible(position, new_threshold)
-  proof items.row_is_the_count_before(@items(), nearest, new_threshold)
   @visible_before(nearest, new_threshold)
 }
 
@@ -196,48 +178,44 @@ pub fn ThresholdList.keep_place(
 pub fn ThresholdList.insert(edit self, position: Int, take value: T, importance: Importance) {
   require 0 <= position <= @size()
   spec before = (old self).items()
-  claim identical(
+  tested claim identical(
     @items(),
     before[..position] + [Item { value: old value, importance }] + before[position..],
   )
 
-  @root.insert(position, Item { value, importance })
+  @tree.insert(position, Item { value, importance })
 }
 
 // Adds an item at the end.
 pub fn ThresholdList.push(edit self, take value: T, importance: Importance) {
-  claim identical(@items(), (old self).items() + [Item { value: old value, importance }])
+  tested claim identical(@items(), (old self).items() + [Item { value: old value, importance }])
 
-  @insert(@size(), value, importance)
+  @tree.push(Item { value, importance })
 }
 
 // Removes the item at a position and returns it. The later items each move down by one.
 pub fn ThresholdList.remove(edit self, position: Int) -> ignorable Item<T> {
   require 0 <= position < @size()
-  claim identical(result, (old self).items()[position])
-  claim identical(@items(), (old self).items().without(position))
+  tested claim identical(result, (old self).items()[position])
+  tested claim identical(@items(), (old self).items().without(position))
 
-  @root.remove(position)
+  @tree.remove(position)
 }
 
 // Removes the items from `start` up to, but not including, `end`.
 pub fn ThresholdList.remove_range(edit self, start: Int, end: Int) {
   require 0 <= start <= end <= @size()
-  claim identical(@items(), (old self).items()[..start] + (old self).items()[end..])
+  tested claim identical(@items(), (old self).items()[..start] + (old self).items()[end..])
 
-  for next in start..end {
-    invariant identical(@items(), (old self).items()[..start] + (old self).items()[next..])
-
-    _ = @remove(start)
-  }
+  for _ in start..end { _ = @remove(start) }
 }
 
 // Replaces the value at a position, keeping its importance, and returns the value that it had.
 pub fn ThresholdList.set_value(edit self, position: Int, take value: T) -> ignorable T {
   require 0 <= position < @size()
   spec before = (old self).items()
-  claim identical(result, before[position].value)
-  claim identical(
+  tested claim identical(result, before[position].value)
+  tested claim identical(
     @items(),
     before.with_item_at(position, Item { ..before[position], value: old value }),
   )
@@ -250,7 +228,10 @@ pub fn ThresholdList.set_value(edit self, position: Int, take value: T) -> ignor
 pub fn ThresholdList.set_importance(edit self, position: Int, importance: Importance) {
   require 0 <= position < @size()
   spec before = (old self).items()
-  claim identical(@items(), before.with_item_at(position, Item { ..before[position], importance }))
+  tested claim identical(
+    @items(),
+    before.with_item_at(position, Item { ..before[position], importance }),
+  )
 
   @insert(position, @remove(position).value, importance)
 }

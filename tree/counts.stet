@@ -27,12 +27,36 @@ pub type Counts<C: Count, n> {
   // For each threshold, the lowest level that it shows, or the number of levels if it shows none.
   level_at: [u8; 256],
   // The importance of each level, in rising order.
-  importances: List<u8>,
+  pub readonly importances: List<u8>,
   // For each level and child, the number of items before that child at that level or a higher one.
   starts: List<[C; n]>,
 }
 
 pub fn Counts.new() -> Counts<C, n> { Counts { level_at: [0; 256], importances: [], starts: [] } }
+
+// These are the counts of some children, given the importances of each one's items.
+pub spec fn Counts.are_of(self, children: [[Int]]) -> Bool {
+  @starts.size == @importances.size
+    and (every level in 1..@importances.size { @importances[level - 1] < @importances[level] })
+    and (every threshold in 0..256 {
+      @level_at[threshold] == @importances.count(importance => importance < threshold)
+    })
+    and (every child in children {
+      every importance in child { @importances.any(known => known == importance) }
+    })
+    and every level, starts in @starts {
+      starts[0] == 0 and every child in 0..n - 1 {
+        starts[child + 1]
+          == starts[child] + C.of_size(
+            if child < children.size {
+              children[child].count(importance => importance >= @importances[level])
+            } else {
+              0
+            }
+          )
+      }
+    }
+}
 
 pub inline fn Counts.size(self) -> Size {
   if @starts.first() is some(starts) { starts[n - 1].as_size() } else { 0 }
@@ -79,9 +103,14 @@ pub inline fn Counts.remove(edit self, child: Size, importance: Importance) {
   for edit starts in @starts[..=@level_at[importance]] { lower(edit starts, child, C.of_size(1)) }
 }
 
-// Counts more items in a child, given how many of them each threshold shows. Their importances need
-// to have levels already.
-pub inline fn Counts.add_many(edit self, child: Size, visible: fn(Importance) -> Size) {
+// Counts more items in a child, given their importances and how many of them each threshold shows.
+pub inline fn Counts.add_many(
+  edit self,
+  child: Size,
+  importances: [u8],
+  visible: fn(Importance) -> Size,
+) {
+  for importance in importances { @make_level(importance) }
   for level, importance in @importances {
     raise(edit @starts[level], child, C.of_size(visible(importance)))
   }
@@ -155,7 +184,7 @@ pub fn Counts.append(edit self, width: Size, next: Counts<C, n>) {
   }
 }
 
-pub inline fn Counts.make_level(edit self, importance: Importance) {
+inline fn Counts.make_level(edit self, importance: Importance) {
   // An importance has a level if the next threshold hides it. This spares reading `importances`.
   end = if importance == 255 { @starts.size } else { Int(@level_at[importance + 1]) }
   if end == @level_at[importance] { @insert_level(importance) }

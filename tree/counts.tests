@@ -53,8 +53,7 @@ fn expect_change_is_counted<C: Count>(change: Change, take children: Children, c
     :remove_one => if children[child].pop() is some(importance) { counts.remove(child, importance) }
     :add_many => {
       more: List<Importance> = [255, 0, 7, 7]
-      for importance in more { counts.make_level(importance) }
-      counts.add_many(child, threshold => shown(more, threshold))
+      counts.add_many(child, [255, 0, 7], threshold => shown(more, threshold))
       children[child].append(more)
     }
     :shrink => {

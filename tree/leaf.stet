@@ -32,6 +32,15 @@ pub spec fn Leaf.items(self) -> [Item<T>] {
   range_list(0, @stored.size).map(offset => @stored[Int(@slots[offset])])
 }
 
+// Each item is in its own slot, and has its own importance listed.
+pub spec fn Leaf.is_valid(self) -> Bool {
+  @stored.size <= leaf_capacity and every offset in 0..@stored.size {
+    @slots[offset] < @stored.size
+      and not @slots[..offset].has(@slots[offset])
+      and @importances[offset] == @stored[Int(@slots[offset])].importance
+  }
+}
+
 pub fn Leaf.size(self) -> Size { @stored.size }
 
 pub fn Leaf.get(self, offset: Bit) -> read Item<T> { @stored[Int(@slots[offset])] }

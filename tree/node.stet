@@ -1,351 +1,333 @@
-// A B-tree of items in list order. Each node has a tally of the items under it, so a search at any
-// threshold can step over a whole subtree.
+// A B-tree of leaves in list order. Each node counts the items before each of its children, so a
+// search at any threshold goes straight to one leaf.
 
-part node_proofs
+import ./bits { Bit }
+import ./counts { Count, Counts }
+import ./item { Importance, Item }
+import ./leaf { Leaf, leaf_capacity }
 
-import ./item { Item, Threshold, count_visible }
-import ./tally { Tally, max_count }
+pub type Node<T: Owned> = twig(Twig<T>) | branch(Branch<T>)
 
-// The most items in a leaf, and the most children of a branch.
-const leaf_capacity = 128
-const branch_capacity = 16
+// A twig has a few thousand items at most, so its counts can be narrow.
+type Twig<T: Owned> = Parent<Leaf<T>, u16, 64>
+type Branch<T: Owned> = Parent<Node<T>, Int, 32>
 
-pub type Node<T: Owned> { tally: Tally, content: Content<T> }
-  // The tally is never stale.
-  claim every threshold: Threshold {
-    @tally.visible(threshold) == count_visible(@content.items(), threshold)
+// The counts have room for `n - 1` children. The last of those makes the node overfull, and is only
+// there until the node's own parent has split it.
+pub type Parent<Child: Subtree, C: Count, n> { counts: Counts<C, n>, children: List<Child> }
+
+// What a parent needs of its children, to keep them balanced.
+pub trait Subtree: Owned {
+  // The number of its own items or children, and not of all that's under it.
+  width(self) -> Size
+  capacity(self) -> Size
+
+  // A split usually leaves nodes half full. This is well below that, so that inserting and removing
+  // at one spot doesn't split and join the same nodes over and over.
+  least_width(self) -> Size
+  shown_at(self, threshold: Importance) -> Size
+
+  // Keeps the first `width` of its items or children, and returns the rest.
+  cut(edit self, width: Size) -> Self
+  join(edit self, take next: Self)
+}
+
+fn Subtree.is_sparse(self) -> Bool { @width() < @least_width() }
+
+Leaf<T: Owned> is Subtree {
+  fn width(self) -> Size { @size() }
+  fn capacity(self) -> Size { leaf_capacity }
+  fn least_width(self) -> Size { leaf_capacity / 4 }
+  inline fn shown_at(self, threshold: Importance) -> Size { @visible_count(threshold) }
+  fn cut(edit self, width: Size) -> Leaf<T> { @split_off(width) }
+  fn join(edit self, take next: Leaf<T>) { @append(next) }
+}
+
+Node<T: Owned> is Subtree {
+  fn width(self) -> Size {
+    match self {
+      :twig(twig) => twig.children.size
+      :branch(branch) => branch.children.size
+    }
   }
-  claim if @content is :branch(children) {
-    children.size > 0 and are_balanced(children, @height() - 1)
+
+  fn capacity(self) -> Size {
+    match self {
+      :twig(twig) => twig.capacity()
+      :branch(branch) => branch.capacity()
+    }
   }
 
-type Content<T: Owned> = leaf(List<Item<T>>) | branch(List<Node<T>>)
+  fn least_width(self) -> Size { @capacity() / 8 }
+  fn shown_at(self, threshold: Importance) -> Size { @visible_count(threshold) }
+
+  fn cut(edit self, width: Size) -> Node<T> {
+    match edit self {
+      :twig(twig) => :twig(twig.split_off(width))
+      :branch(branch) => :branch(branch.split_off(width))
+    }
+  }
+
+  fn join(edit self, take next: Node<T>) {
+    match take next {
+      :twig(right) => if edit self is :twig(left) { return left.append(right) }
+      :branch(right) => if edit self is :branch(left) { return left.append(right) }
+    }
+
+    panic("siblings have the same height")
+  }
+}
+
+pub fn Node.empty() -> Node<T> { :twig(Parent { counts: Counts.new(), children: [] }) }
 
 // The items under a node, in order.
-pub spec fn Node.items(self) -> [Item<T>] { @content.items() }
-
-// The root may be nearly empty, but never has just one child.
-pub spec fn Node.is_root(self) -> Bool {
-  @width() <= capacity_at(@height()) and (@height() == 0 or @width() >= 2)
-}
-
-pub fn Node.empty() -> Node<T> {
-  claim result.items().size == 0 and result.is_root()
-
-  Node.leaf([])
-}
-
-fn Node.leaf(take items: List<Item<T>>) -> Node<T> {
-  claim identical(result.content, :leaf(old items))
-
-  var tally = Tally.new()
-  for item in items { tally.add(item.importance) }
-  Node { tally, content: :leaf(items) }
-}
-
-fn Node.branch(take children: List<Node<T>>) -> Node<T> {
-  proved require children.size > 0 and are_balanced(children, children[0].height())
-  proved require items_under(children).size <= max_count
-  claim identical(result.content, :branch(old children))
-
-  var tally = Tally.new()
-  for at, child in children {
-    invariant every threshold: Threshold {
-      tally.visible(threshold) == count_visible(items_under(children[..at]), threshold)
-    }
-
-    tally.add_all(child.tally)
-  }
-
-  Node { tally, content: :branch(children) }
-}
-
-pub fn Node.size(self) -> Size {
-  claim result == @items().size
-
-  @visible_count(0)
-}
-
-pub fn Node.visible_count(self, threshold: Threshold) -> Size {
-  claim result == count_visible(@items(), threshold)
-
-  @tally.visible(threshold)
-}
-
-pub fn Node.get(self, position: Size) -> read Item<T> {
-  proved require position < @items().size
-  claim identical(result, @items()[position])
-
-  match @content {
-    :leaf(items) => items[position]
-    :branch(children) => {
-      (index, offset) = locate(children, position)
-      children[index].get(offset)
-    }
+pub spec fn Node.items(self) -> [Item<T>] {
+  match self {
+    :twig(twig) => twig.children.flat_map(leaf => leaf.items())
+    :branch(branch) => branch.children.flat_map(child => child.items())
   }
 }
 
-// Counts the visible items that come before a position.
-pub fn Node.visible_before(self, position: Size, threshold: Threshold) -> Size {
-  proved require position <= @items().size
-  claim result == count_visible(@items()[..position], threshold)
+// The tree under a node is balanced, and its counts are right. The root may be nearly empty, but is
+// never a branch with just one child.
+pub spec fn Node.is_valid(self) -> Bool {
+  @width() <= @capacity() and match self {
+    :twig(twig) => (every leaf in twig.children {
+      leaf.is_valid() and 0 < leaf.size() < leaf_capacity
+    })
+      and (twig.children.size == 1 or every leaf in twig.children { not leaf.is_sparse() })
+      and twig.counts.are_of(twig.children.map(leaf => importances_of(leaf.items())))
+    :branch(branch) => branch.children.size >= 2
+      and (every child in branch.children {
+        child.is_valid() and not child.is_sparse() and child.height() == @height() - 1
+      })
+      and branch.counts.are_of(branch.children.map(child => importances_of(child.items())))
+  }
+}
 
-  match @content {
-    :leaf(items) => items[..position].count(item => item.is_visible(threshold))
-    :branch(children) => {
-      (index, offset) = locate(children, position)
-      proof prefix_ends_in_child(children, index, offset)
-      var rows: Size = 0
-      for earlier in 0..index {
-        invariant rows == count_visible(items_under(children[..earlier]), threshold)
+spec fn Node.height(self) -> Int {
+  if self is :branch(branch) and branch.children.size > 0 {
+    branch.children[0].height() + 1
+  } else {
+    0
+  }
+}
 
-        rows += children[earlier].visible_count(threshold)
+spec fn importances_of<T: Owned>(items: [Item<T>]) -> [Int] {
+  items.map(item => Int(item.importance))
+}
+
+pub inline fn Node.size(self) -> Size {
+  match self {
+    :twig(twig) => twig.counts.size()
+    :branch(branch) => branch.counts.size()
+  }
+}
+
+pub inline fn Node.visible_count(self, threshold: Importance) -> Size {
+  match self {
+    :twig(twig) => twig.counts.visible_count(threshold)
+    :branch(branch) => branch.counts.visible_count(threshold)
+  }
+}
+
+// Returns the leaf that has a position, the offset there, and the number of visible items before
+// the leaf.
+pub inline fn Node.leaf_at(
+  self,
+  position: Size,
+  threshold: Importance,
+) -> (read Leaf<T>, Bit, Int) {
+  var node: read Node<T> = self, left = position, rows = 0
+  loop {
+    match node {
+      :branch(branch) => {
+        (index, offset) = branch.counts.child_at(left)
+        rows += branch.counts.visible_before(index, threshold)
+        (node, left) = (branch.children[index], offset)
       }
-
-      rows + children[index].visible_before(offset, threshold)
-    }
-  }
-}
-
-// Finds the visible item that has `row` visible items before it. There has to be one.
-pub fn Node.position_of(self, row: Size, threshold: Threshold) -> Size {
-  proved require row < count_visible(@items(), threshold)
-  claim result < @items().size and @items()[result].importance >= threshold
-  claim count_visible(@items()[..result], threshold) == row
-
-  proof size_is_counted(self)
-  var rows_left = row
-  match @content {
-    :leaf(items) => for position, item in items {
-      invariant rows_left == row - count_visible(items[..position], threshold)
-
-      if not item.is_visible(threshold) { continue }
-      if rows_left == 0 { return position }
-      rows_left -= 1
-    }
-    :branch(children) => {
-      var start: Size = 0
-      for index, child in children {
-        invariant start == items_under(children[..index]).size
-        invariant rows_left == row - count_visible(items_under(children[..index]), threshold)
-
-        proof split_around(children, index, index + 1)
-        prove every offset in 0..child.items().size {
-          count_visible(@items()[..start + offset], threshold)
-            == row - rows_left + count_visible(child.items()[..offset], threshold)
-        } by {
-          prefix_ends_in_child(children, index, offset)
-        }
-
-        rows = child.visible_count(threshold)
-        if rows_left < rows { return start + child.position_of(rows_left, threshold) }
-        rows_left -= rows
-        start += child.size()
+      :twig(twig) => {
+        (index, offset) = twig.counts.child_at(left)
+        return (twig.children[index], offset, rows + twig.counts.visible_before(index, threshold))
       }
     }
   }
-
-  never
 }
 
-// Returns which child has a position, and the position within that child. The position just past
-// the last item belongs to the last child.
-fn locate<T: Owned>(children: [Node<T>], position: Size) -> (Size, Size) {
-  proved require children.size > 0 and position <= items_under(children).size
-  claim result.0 < children.size
-  claim position == items_under(children[..result.0]).size + result.1
-  claim result.1 <= children[result.0].items().size
-  claim if position < items_under(children).size { result.1 < children[result.0].items().size }
-
-  var index: Size = 0, offset = position
-  while index < children.size - 1 and offset >= children[index].size() {
-    offset -= children[index].size()
-    index += 1
-  }
-
-  (index, offset)
-}
-
-// Inserts an item under the root, and adds a level if the root overflows.
-pub fn Node.insert(edit self, position: Size, take item: Item<T>) {
-  proved require @is_root() and position <= @items().size
-  claim @is_root()
-  claim identical(
-    @items(),
-    (old self).items()[..position] + [old item] + (old self).items()[position..],
-  )
-
-  @insert_below(position, item)
-  if @is_overfull() {
-    proof size_is_counted(self)
-    (left, right) = replace(edit self, Node.empty()).halves()
-    self = Node.branch([left, right])
-  }
-}
-
-// This may leave the node overfull, for its parent to split.
-fn Node.insert_below(edit self, position: Size, take item: Item<T>) {
-  proved require position <= @items().size
-  claim @height() == (old self).height() and 0 <= @width() - (old self).width() <= 1
-  claim identical(
-    @items(),
-    (old self).items()[..position] + [old item] + (old self).items()[position..],
-  )
-
-  @tally.add(item.importance)
-  match edit @content {
-    :leaf(items) => items.insert(position, item)
-    :branch(children) => {
-      (index, offset) = locate(children, position)
-      spec before = children
-      children[index].insert_below(offset, item)
-      proof spliced_into_child(before, children, index, offset, offset, [old item])
-      if children[index].is_overfull() { split_child(edit children, index) }
+// Returns the leaf that has a row, the row there, and the position of the leaf's first item.
+pub inline fn Node.leaf_with_row(
+  self,
+  row: Size,
+  threshold: Importance,
+) -> (read Leaf<T>, Bit, Int) {
+  var node: read Node<T> = self, left = row, start = 0
+  loop {
+    match node {
+      :branch(branch) => {
+        (index, inner_row) = branch.counts.child_with_row(left, threshold)
+        start += branch.counts.start_of(index)
+        (node, left) = (branch.children[index], inner_row)
+      }
+      :twig(twig) => {
+        (index, inner_row) = twig.counts.child_with_row(left, threshold)
+        return (twig.children[index], inner_row, start + twig.counts.start_of(index))
+      }
     }
   }
 }
 
-fn Node.is_overfull(self) -> Bool {
-  match @content {
-    :leaf(items) => items.size > leaf_capacity
-    :branch(children) => children.size > branch_capacity
-  }
+// Inserts an item under the root, before the one that's at a position.
+pub inline fn Node.insert(edit self, position: Size, take item: Item<T>) {
+  if @insert_below(position, item) { @add_height(@width() / 2) }
 }
 
-fn split_child<T: Owned>(edit children: List<Node<T>>, index: Size) {
-  spec height = (old children)[index].height()
-
-  proved require index < children.size and children[index].can_be_halved()
-  proved require every other, child in children { other == index or child.is_balanced(height) }
-  claim children.size == old children.size + 1 and are_balanced(children, height)
-  claim identical(items_under(children), items_under(old children))
-
-  (left, right) = children.remove(index).halves()
-  children.insert(index, left)
-  children.insert(index + 1, right)
-  proof split_around(old children, index, index + 1)
-  proof split_around(children, index, index + 2)
-}
-
-fn Node.halves(take self) -> (Node<T>, Node<T>) {
-  proved require @can_be_halved()
-  claim result.0.is_balanced((old self).height()) and result.1.is_balanced((old self).height())
-  claim identical(result.0.items() + result.1.items(), (old self).items())
-
-  proof size_is_counted(self)
-  match take @content {
-    :leaf(items) => {
-      var left = items
-      right = left.split_off(left.size / 2)
-      (Node.leaf(left), Node.leaf(right))
+// Returns whether that left the node overfull.
+simd fn Node.insert_below(edit self, position: Size, take item: Item<T>) -> Bool {
+  match edit self {
+    :branch(branch) => {
+      (index, offset) = branch.counts.child_at(position)
+      branch.counts.add(index, item.importance)
+      if branch.children[index].insert_below(offset, item) { branch.halve_child(index) }
+      branch.is_overfull()
     }
-    :branch(children) => {
-      // Without this step the search is long, and may give up in a user's release.
-      proof split_at(children, children.size / 2)
-      var left = children
-      right = left.split_off(left.size / 2)
-      (Node.branch(left), Node.branch(right))
+    :twig(twig) => {
+      (index, offset) = twig.counts.child_at(position)
+      twig.counts.add(index, item.importance)
+      twig.children[index].insert(offset, item)
+      if twig.children[index].size() == leaf_capacity { twig.halve_child(index) }
+      twig.is_overfull()
     }
   }
 }
 
-// Removes an item from under the root, and drops a level if the root is left with one child.
+// Adds a leaf after all the others under the root.
+pub simd fn Node.push(edit self, take leaf: Leaf<T>) {
+  var importances = [u8(0); leaf_capacity], count: Size = 0
+  leaf.each_importance(importance => {
+    importances[count] = u8(importance)
+    count += 1
+  })
+
+  if @push_below(leaf, importances[..count]) { @add_height(@width() - @least_width()) }
+}
+
+// Returns whether that left the node overfull. A node that overflows here is split near its end,
+// since a list that's pushed to would never fill the first half.
+simd fn Node.push_below(edit self, take leaf: Leaf<T>, importances: [u8]) -> Bool {
+  match edit self {
+    :branch(branch) => {
+      last = branch.children.size - 1
+      branch.counts.add_many(last, importances, threshold => leaf.visible_count(threshold))
+      edit child = branch.children[last]
+      if child.push_below(leaf, importances) {
+        branch.split_child(last, child.width() - child.least_width())
+      }
+
+      branch.is_overfull()
+    }
+    :twig(twig) => {
+      twig.counts.add_many(
+        twig.children.size,
+        importances,
+        threshold => leaf.visible_count(threshold),
+      )
+      twig.children.push(leaf)
+
+      // The root's first leaf may be sparse for as long as it's alone.
+      if twig.children.size == 2 { twig.mend() }
+      twig.is_overfull()
+    }
+  }
+}
+
+// Splits the root, and puts a new one above the two parts.
+fn Node.add_height(edit self, width: Size) {
+  var root = Branch<T> { counts: Counts.new(), children: [] }
+  importances = match self {
+    :twig(twig) => twig.counts.importances
+    :branch(branch) => branch.counts.importances
+  }
+
+  root.counts.add_many(0, importances, threshold => @visible_count(threshold))
+  root.children.push(replace(edit self, Node.empty()))
+  root.split_child(0, width)
+  self = :branch(root)
+}
+
+// Removes an item from under the root.
 pub fn Node.remove(edit self, position: Size) -> Item<T> {
-  proved require @is_root() and position < @items().size
-  claim @is_root()
-  claim identical(result, (old self).items()[position])
-  claim identical(@items(), (old self).items().without(position))
-
   item = @remove_below(position)
-  if edit @content is :branch(children) and children.size == 1 {
-    only_child = children.remove(0)
+  @drop_spare_height()
+  item
+}
+
+// This may leave the node sparse, for its parent to mend.
+simd fn Node.remove_below(edit self, position: Size) -> Item<T> {
+  match edit self {
+    :branch(branch) => {
+      (index, offset) = branch.counts.child_at(position)
+      item = branch.children[index].remove_below(offset)
+      branch.note_removal(index, item.importance)
+      item
+    }
+    :twig(twig) => {
+      (index, offset) = twig.counts.child_at(position)
+      item = twig.children[index].remove(offset)
+      twig.note_removal(index, item.importance)
+      item
+    }
+  }
+}
+
+fn Node.drop_spare_height(edit self) {
+  if @size() == 0 { self = Node.empty() }
+  while edit self is :branch(branch) and branch.children.size == 1 {
+    only_child = branch.children.remove(0)
     self = only_child
   }
-
-  item
 }
 
-// This may leave the node sparse, for its parent to refill.
-fn Node.remove_below(edit self, position: Size) -> Item<T> {
-  proved require position < @items().size and (@height() == 0 or @width() >= 2)
-  claim @height() == (old self).height() and 0 <= (old self).width() - @width() <= 1
-  claim identical(result, (old self).items()[position])
-  claim identical(@items(), (old self).items().without(position))
+fn Parent.capacity(self) -> Size { n - 2 }
 
-  proof size_is_counted(self)
-  item = match edit @content {
-    :leaf(items) => items.remove(position)
-    :branch(children) => remove_from_child(edit children, position)
-  }
+fn Parent.is_overfull(self) -> Bool { @children.size > @capacity() }
 
-  @tally.remove(item.importance)
-  item
+inline fn Parent.note_removal(edit self, index: Size, importance: Importance) {
+  @counts.remove(index, importance)
+  if @children[index].is_sparse() { @mend() }
 }
 
-fn remove_from_child<T: Owned>(edit children: List<Node<T>>, position: Size) -> Item<T> {
-  spec height = (old children)[0].height()
+fn Parent.halve_child(edit self, index: Size) { @split_child(index, @children[index].width() / 2) }
 
-  proved require children.size >= 2 and are_balanced(children, height)
-  proved require position < items_under(children).size <= max_count
-  claim 0 <= old children.size - children.size <= 1 and are_balanced(children, height)
-  claim identical(result, items_under(old children)[position])
-  claim identical(items_under(children), items_under(old children).without(position))
-
-  (index, offset) = locate(children, position)
-  item = children[index].remove_below(offset)
-  proof spliced_into_child(old children, children, index, offset, offset + 1, [])
-  if children[index].is_sparse() {
-    // The child joins a neighbor. If that's too much for one node, the two share it evenly.
-    first = max(index - 1, 0)
-    join_children(edit children, first)
-    if children[first].is_overfull() { split_child(edit children, first) }
-  }
-
-  item
+simd fn Parent.split_child(edit self, index: Size, width: Size) {
+  rest = @children[index].cut(width)
+  @counts.split(index, threshold => @children[index].shown_at(threshold))
+  @children.insert(index + 1, rest)
 }
 
-// A split leaves nodes half full. The limit is well below that, so that inserting and removing at
-// one spot doesn't split and join the same nodes over and over.
-fn Node.is_sparse(self) -> Bool {
-  match @content {
-    :leaf(items) => items.size < leaf_capacity / 4
-    :branch(children) => children.size < branch_capacity / 4
+// Joins each sparse child to a neighbor, unless it has none.
+fn Parent.mend(edit self) {
+  while @children.size > 1 and @children.find_where(child => child.is_sparse()) is some(sparse) {
+    var first = max(sparse - 1, 0)
+    if @children[first].width() + @children[first + 1].width() >= @children[first].capacity() {
+      // That's too much for one node, so the child only takes the nearer half of its neighbor.
+      @halve_child(if sparse == 0 { 1 } else { first })
+      first = sparse
+    }
+
+    next = @children.remove(first + 1)
+    @children[first].join(next)
+    @counts.join(first)
   }
 }
 
-// Makes one child of the one at `index` and the next.
-fn join_children<T: Owned>(edit children: List<Node<T>>, index: Size) {
-  spec before = old children
-
-  proved require index + 1 < children.size
-    and children[index].height() == children[index + 1].height()
-  proved require items_under(children).size <= max_count
-  claim identical(children, before[..index] + [children[index]] + before[index + 2..])
-  claim children[index].height() == before[index].height()
-  claim children[index].width() == before[index].width() + before[index + 1].width()
-  claim identical(items_under(children), items_under(old children))
-
-  proof split_around(children, index, index + 2)
-  right = children.remove(index + 1)
-  left = children.remove(index)
-  children.insert(index, left.joined(right))
+fn Parent.split_off(edit self, width: Size) -> Parent<Child, C, n> {
+  var counts = @counts
+  counts.remove_children(0, width)
+  @counts.remove_children(width, @children.size)
+  Parent { counts, children: @children.split_off(width) }
 }
 
-fn Node.joined(take self, take next: Node<T>) -> Node<T> {
-  proved require @height() == next.height() and @items().size + next.items().size <= max_count
-  claim result.height() == (old self).height()
-  claim result.width() == (old self).width() + (old next).width()
-  claim identical(result.items(), (old self).items() + (old next).items())
-
-  match (take @content, take next.content) {
-    (:leaf(left), :leaf(right)) => Node.leaf(concatenated(left, right))
-    (:branch(left), :branch(right)) => Node.branch(concatenated(left, right))
-    else => never
-  }
-}
-
-// Unlike `+`, this works for items that can't be copied.
-fn concatenated<T: Owned>(take left: List<T>, take right: List<T>) -> List<T> {
-  left.append(right)
-  left
+fn Parent.append(edit self, take next: Parent<Child, C, n>) {
+  @counts.append(@children.size, next.counts)
+  @children.append(take next.children)
 }
