@@ -207,7 +207,7 @@ pub fn ThresholdList.remove_range(edit self, start: Int, end: Int) {
   require 0 <= start <= end <= @size()
   tested claim identical(@items(), (old self).items()[..start] + (old self).items()[end..])
 
-  for _ in start..end { _ = @remove(start) }
+  @tree.remove_range(start, end)
 }
 
 // Replaces the value at a position, keeping its importance, and returns the value that it had.

@@ -105,6 +105,10 @@ pub inline fn Leaf.remove(edit self, offset: Bit) -> Item<T> {
   item
 }
 
+pub simd fn Leaf.remove_range(edit self, start: Size, end: Size) {
+  for _ in start..end { _ = @remove(start) }
+}
+
 // Removes the items from an offset on, and returns them as a leaf.
 pub simd fn Leaf.split_off(edit self, offset: Bit) -> Leaf<T> {
   var rest = Leaf<T>.with_room()

@@ -30,6 +30,9 @@ pub trait Subtree: Owned {
   // Keeps the first `width` of its items or children, and returns the rest.
   cut(edit self, width: Size) -> Self
   join(edit self, take next: Self)
+
+  // Removes some of the items under it, but not all. That may leave it sparse.
+  trim(edit self, start: Size, end: Size)
 }
 
 fn Subtree.is_sparse(self) -> Bool { @width() < @least_width() }
@@ -41,6 +44,7 @@ Leaf<T: Owned> is Subtree {
   inline fn shown_at(self, threshold: Importance) -> Size { @visible_count(threshold) }
   fn cut(edit self, width: Size) -> Leaf<T> { @split_off(width) }
   fn join(edit self, take next: Leaf<T>) { @append(next) }
+  fn trim(edit self, start: Size, end: Size) { @remove_range(start, end) }
 }
 
 Node<T: Owned> is Subtree {
@@ -75,6 +79,13 @@ Node<T: Owned> is Subtree {
     }
 
     panic("siblings have the same height")
+  }
+
+  fn trim(edit self, start: Size, end: Size) {
+    match edit self {
+      :twig(twig) => twig.remove_range(start, end)
+      :branch(branch) => branch.remove_range(start, end)
+    }
   }
 }
 
@@ -279,6 +290,14 @@ simd fn Node.remove_below(edit self, position: Size) -> Item<T> {
   }
 }
 
+// Removes a range of items from under the root.
+pub fn Node.remove_range(edit self, start: Size, end: Size) {
+  require start < end
+
+  @trim(start, end)
+  @drop_spare_height()
+}
+
 fn Node.drop_spare_height(edit self) {
   if @size() == 0 { self = Node.empty() }
   while edit self is :branch(branch) and branch.children.size == 1 {
@@ -294,6 +313,30 @@ fn Parent.is_overfull(self) -> Bool { @children.size > @capacity() }
 inline fn Parent.note_removal(edit self, index: Size, importance: Importance) {
   @counts.remove(index, importance)
   if @children[index].is_sparse() { @mend() }
+}
+
+// Drops the children that are wholly in the range, and trims the one or two that are partly in it.
+simd fn Parent.remove_range(edit self, start: Size, end: Size) {
+  (first, _) = @counts.child_at(start)
+  (last, _) = @counts.child_at(end - 1)
+  keeps_first = start > @counts.start_of(first)
+  keeps_last = end < @counts.start_of(last + 1)
+
+  // The last child goes first, so that the first one's positions stay as they were.
+  if keeps_last { @trim_child(last, start, end) }
+  if keeps_first and not (keeps_last and first == last) { @trim_child(first, start, end) }
+
+  first_dropped = first + Int(keeps_first)
+  end_of_dropped = max(last + Int(not keeps_last), first_dropped)
+  @counts.remove_children(first_dropped, end_of_dropped)
+  @children.remove_range(first_dropped, end_of_dropped)
+  @mend()
+}
+
+inline fn Parent.trim_child(edit self, index: Size, start: Size, end: Size) {
+  offset = @counts.start_of(index)
+  @children[index].trim(max(start - offset, 0), min(end, @counts.start_of(index + 1)) - offset)
+  @counts.shrink(index, threshold => @children[index].shown_at(threshold))
 }
 
 fn Parent.halve_child(edit self, index: Size) { @split_child(index, @children[index].width() / 2) }
@@ -330,4 +373,7 @@ fn Parent.split_off(edit self, width: Size) -> Parent<Child, C, n> {
 fn Parent.append(edit self, take next: Parent<Child, C, n>) {
   @counts.append(@children.size, next.counts)
   @children.append(take next.children)
+
+  // Either of the two may have had a sparse child with no neighbor.
+  @mend()
 }

@@ -118,3 +118,28 @@ test "the tree stays balanced and in order, wherever it shrinks" {
 
   expect checked_height(root) == 2
 }
+
+test "the tree stays balanced and in order, whatever range is removed" {
+  spot = each(Spot.all)
+  var rng = random.new(each(1, 2, 3))
+  var (root, model) = pushed(1900, each(16, 30), edit rng)
+  while not model.is_empty() {
+    length = max(rng.below(model.size + 1) >> rng.below(12), 1)
+    start = spot.pick(model.size - length + 1, edit rng)
+    root.remove_range(start, start + length)
+    model.remove_range(start, start + length)
+    _ = checked_height(root)
+    expect flattened(root) == model
+  }
+}
+
+test "removing all but the ends of a tall tree leaves a balanced one" {
+  var rng = random.new(4)
+  var (root, model) = pushed(1900, 16, edit rng)
+  start = each(0, 1, 16, 17, 900)
+  end = model.size - each(0, 1, 16, 17, 900)
+  root.remove_range(start, end)
+  model.remove_range(start, end)
+  _ = checked_height(root)
+  expect flattened(root) == model
+}

@@ -86,3 +86,12 @@ pub simd fn Tree.remove(edit self, position: Size) -> Item<T> {
   @root_size -= 1
   @root.remove(position)
 }
+
+pub fn Tree.remove_range(edit self, start: Size, end: Size) {
+  @tail.remove_range(max(start - @root_size, 0), max(end - @root_size, 0))
+  end_in_root = min(end, @root_size)
+  if start < end_in_root {
+    @root.remove_range(start, end_in_root)
+    @root_size -= end_in_root - start
+  }
+}
