@@ -163,7 +163,9 @@ fn run<S: Source + Owned>(name: Str, take source: S) {
   Console.print("{name}: checksum {viewer.checksum}")
 }
 
+// With no arguments it runs both sessions, and otherwise those that they name.
 fn main() {
-  run("log", LogFile {})
-  run("timeline", Timeline {})
+  names = Env.args()
+  if names.is_empty() or names.any(name => name == "log") { run("log", LogFile {}) }
+  if names.is_empty() or names.any(name => name == "timeline") { run("timeline", Timeline {}) }
 }

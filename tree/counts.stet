@@ -7,18 +7,18 @@ import ./item { Importance }
 
 // A count's type. A node near the leaves has few items, and a narrow count makes its rows shorter.
 pub trait Count: Number {
-  of_size(size: Size) -> Self
-  as_size(self) -> Size
+  of_int(count: Int) -> Self
+  as_int(self) -> Int
 }
 
 u16 is Count {
-  fn of_size(size: Size) -> u16 { u16(size) }
-  fn as_size(self) -> Size { self }
+  fn of_int(count: Int) -> u16 { u16(count) }
+  fn as_int(self) -> Int { self }
 }
 
 Int is Count {
-  fn of_size(size: Size) -> Int { size }
-  fn as_size(self) -> Size { self }
+  fn of_int(count: Int) -> Int { count }
+  fn as_int(self) -> Int { self }
 }
 
 // There's room for `n - 1` children. In each row of `starts`, the places past the last child have
@@ -47,7 +47,7 @@ pub spec fn Counts.are_of(self, children: [[Int]]) -> Bool {
     and every level, starts in @starts {
       starts[0] == 0 and every child in 0..n - 1 {
         starts[child + 1]
-          == starts[child] + C.of_size(
+          == starts[child] + C.of_int(
             if child < children.size {
               children[child].count(importance => importance >= @importances[level])
             } else {
@@ -58,103 +58,114 @@ pub spec fn Counts.are_of(self, children: [[Int]]) -> Bool {
     }
 }
 
-pub inline fn Counts.size(self) -> Size {
-  if @starts.first() is some(starts) { starts[n - 1].as_size() } else { 0 }
+pub inline fn Counts.size(self) -> Int {
+  if @starts.first() is some(starts) { starts[n - 1].as_int() } else { 0 }
 }
 
-pub inline fn Counts.visible_count(self, threshold: Importance) -> Size {
+pub inline fn Counts.visible_count(self, threshold: Importance) -> Int {
   @visible_before(n - 1, threshold)
 }
 
-pub inline fn Counts.visible_before(self, child: Size, threshold: Importance) -> Size {
-  if @starts.get(@level_at[threshold]) is some(starts) { starts[child].as_size() } else { 0 }
+pub inline fn Counts.visible_before(self, child: Int, threshold: Importance) -> Int {
+  if @starts.get(@level_at[threshold]) is some(starts) { starts[child].as_int() } else { 0 }
 }
 
 // The position of a child's first item.
-pub inline fn Counts.start_of(self, child: Size) -> Size { @starts[0][child].as_size() }
+pub inline fn Counts.start_of(self, child: Int) -> Int { @starts[0][child].as_int() }
 
 // Returns which child has a position, and the position within that child.
-pub inline fn Counts.child_at(self, position: Size) -> (Size, Size) { search(@starts[0], position) }
+pub inline fn Counts.child_at(self, position: Int) -> (Int, Int) { search(@starts[0], position) }
 
 // Returns which child has a row, and the row within that child.
-pub inline fn Counts.child_with_row(self, row: Size, threshold: Importance) -> (Size, Size) {
+pub inline fn Counts.child_with_row(self, row: Int, threshold: Importance) -> (Int, Int) {
   search(@starts[@level_at[threshold]], row)
 }
 
-inline fn search<C: Count, n>(starts: [C; n], wanted: Size) -> (Size, Size) {
-  limit = C.of_size(wanted)
+// Gives the same answer by branches, which the processor can predict and run ahead of. That's
+// quicker high in the tree, where the rows of a screen nearly all go the same way.
+pub inline fn Counts.usual_child_with_row(self, row: Int, threshold: Importance) -> (Int, Int) {
+  starts = @starts[@level_at[threshold]]
+  limit = C.of_int(row)
+  var child = 0
+  while child + 8 < n and starts[child + 8] <= limit { child += 8 }
+  while starts[child + 1] <= limit { child += 1 }
+  (child, row - starts[child].as_int())
+}
+
+inline fn search<C: Count, n>(starts: [C; n], wanted: Int) -> (Int, Int) {
+  limit = C.of_int(wanted)
   var later: u64 = 0
   for k in 0..n {
     later |= if starts[k] > limit { u64(1) << k } else { 0 }
   }
 
   child = later.trailing_zeros() - 1
-  (child, wanted - starts[child].as_size())
+  (child, wanted - starts[child].as_int())
 }
 
 // Counts one more item in a child.
-pub inline fn Counts.add(edit self, child: Size, importance: Importance) {
+pub inline fn Counts.add(edit self, child: Int, importance: Importance) {
   @make_level(importance)
-  for edit starts in @starts[..=@level_at[importance]] { raise(edit starts, child, C.of_size(1)) }
+  for edit starts in @starts[..=@level_at[importance]] { raise(edit starts, child, C.of_int(1)) }
 }
 
 // Takes away an item that was counted in a child.
-pub inline fn Counts.remove(edit self, child: Size, importance: Importance) {
-  for edit starts in @starts[..=@level_at[importance]] { lower(edit starts, child, C.of_size(1)) }
+pub inline fn Counts.remove(edit self, child: Int, importance: Importance) {
+  for edit starts in @starts[..=@level_at[importance]] { lower(edit starts, child, C.of_int(1)) }
 }
 
 // Counts more items in a child, given their importances and how many of them each threshold shows.
 pub inline fn Counts.add_many(
   edit self,
-  child: Size,
+  child: Int,
   importances: [u8],
-  visible: fn(Importance) -> Size,
+  visible: fn(Importance) -> Int,
 ) {
   for importance in importances { @make_level(importance) }
   for level, importance in @importances {
-    raise(edit @starts[level], child, C.of_size(visible(importance)))
+    raise(edit @starts[level], child, C.of_int(visible(importance)))
   }
 }
 
 // Counts a child again once it has lost items, given how many each threshold still shows.
-pub inline fn Counts.shrink(edit self, child: Size, visible: fn(Importance) -> Size) {
+pub inline fn Counts.shrink(edit self, child: Int, visible: fn(Importance) -> Int) {
   for level, importance in @importances {
     edit starts = @starts[level]
-    lower(edit starts, child, starts[child + 1] - starts[child] - C.of_size(visible(importance)))
+    lower(edit starts, child, starts[child + 1] - starts[child] - C.of_int(visible(importance)))
   }
 }
 
-inline fn raise<C: Count, n>(edit starts: [C; n], child: Size, amount: C) {
-  edited = C.of_size(child)
+inline fn raise<C: Count, n>(edit starts: [C; n], child: Int, amount: C) {
+  edited = C.of_int(child)
   for k in 0..n {
-    starts[k] += if C.of_size(k) > edited { amount } else { 0 }
+    starts[k] += if C.of_int(k) > edited { amount } else { 0 }
   }
 }
 
-inline fn lower<C: Count, n>(edit starts: [C; n], child: Size, amount: C) {
-  edited = C.of_size(child)
+inline fn lower<C: Count, n>(edit starts: [C; n], child: Int, amount: C) {
+  edited = C.of_int(child)
   for k in 0..n {
-    starts[k] -= if C.of_size(k) > edited { amount } else { 0 }
+    starts[k] -= if C.of_int(k) > edited { amount } else { 0 }
   }
 }
 
 // Makes two children of one, given how many items each threshold shows in the first of them.
-pub inline fn Counts.split(edit self, child: Size, visible: fn(Importance) -> Size) {
+pub inline fn Counts.split(edit self, child: Int, visible: fn(Importance) -> Int) {
   for level, importance in @importances {
     edit starts = @starts[level]
     starts.copy_items(child + 1, child + 2, n - child - 2)
-    starts[child + 1] = starts[child] + C.of_size(visible(importance))
+    starts[child + 1] = starts[child] + C.of_int(visible(importance))
   }
 }
 
 // Makes one child of a child and the next.
-pub fn Counts.join(edit self, child: Size) {
+pub fn Counts.join(edit self, child: Int) {
   for edit starts in @starts { starts.copy_items(child + 2, child + 1, n - child - 2) }
 }
 
 // Forgets the children from `first` up to, but not including, `end`, and any level that's left
 // empty.
-pub simd fn Counts.remove_children(edit self, first: Size, end: Size) {
+pub simd fn Counts.remove_children(edit self, first: Int, end: Int) {
   for edit starts in @starts {
     gone = starts[end] - starts[first]
     total = starts[n - 1]
@@ -174,12 +185,12 @@ pub simd fn Counts.remove_children(edit self, first: Size, end: Size) {
 }
 
 // Adds another node's children after this one's, of which there are `width`.
-pub fn Counts.append(edit self, width: Size, next: Counts<C, n>) {
+pub fn Counts.append(edit self, width: Int, next: Counts<C, n>) {
   for importance in next.importances { @make_level(importance) }
   for level, importance in @importances {
     edit starts = @starts[level]
     for child in width + 1..n {
-      starts[child] += C.of_size(next.visible_before(child - width, importance))
+      starts[child] += C.of_int(next.visible_before(child - width, importance))
     }
   }
 }
@@ -200,7 +211,7 @@ fn Counts.insert_level(edit self, importance: Importance) {
   for edit later in @level_at[importance + 1..] { later += 1 }
 }
 
-fn Counts.remove_level(edit self, level: Size) {
+fn Counts.remove_level(edit self, level: Int) {
   importance = Int(@importances.remove(level))
   @starts.remove(level)
   for edit later in @level_at[importance + 1..] { later -= 1 }

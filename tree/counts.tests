@@ -25,6 +25,7 @@ fn expect_same<C: Count>(counts: Counts<C, places>, children: Children) {
       expect counts.visible_before(child, threshold) == row
       for offset in 0..shown(importances, threshold) {
         expect counts.child_with_row(row, threshold) == (child, offset)
+        expect counts.usual_child_with_row(row, threshold) == (child, offset)
         if threshold == 0 {
           expect counts.child_at(row) == (child, offset) and counts.start_of(child) == row - offset
         }

@@ -10,7 +10,7 @@ pub type Node<T: Owned> = twig(Twig<T>) | branch(Branch<T>)
 
 // A twig has a few thousand items at most, so its counts can be narrow.
 type Twig<T: Owned> = Parent<Leaf<T>, u16, 64>
-type Branch<T: Owned> = Parent<Node<T>, Int, 32>
+type Branch<T: Owned> = Parent<Node<T>, Int, 64>
 
 // The counts have room for `n - 1` children. The last of those makes the node overfull, and is only
 // there until the node's own parent has split it.
@@ -19,53 +19,53 @@ pub type Parent<Child: Subtree, C: Count, n> { counts: Counts<C, n>, children: L
 // What a parent needs of its children, to keep them balanced.
 pub trait Subtree: Owned {
   // The number of its own items or children, and not of all that's under it.
-  width(self) -> Size
-  capacity(self) -> Size
+  width(self) -> Int
+  capacity(self) -> Int
 
   // A split usually leaves nodes half full. This is well below that, so that inserting and removing
   // at one spot doesn't split and join the same nodes over and over.
-  least_width(self) -> Size
-  shown_at(self, threshold: Importance) -> Size
+  least_width(self) -> Int
+  shown_at(self, threshold: Importance) -> Int
 
   // Keeps the first `width` of its items or children, and returns the rest.
-  cut(edit self, width: Size) -> Self
+  cut(edit self, width: Int) -> Self
   join(edit self, take next: Self)
 
   // Removes some of the items under it, but not all. That may leave it sparse.
-  trim(edit self, start: Size, end: Size)
+  trim(edit self, start: Int, end: Int)
 }
 
 fn Subtree.is_sparse(self) -> Bool { @width() < @least_width() }
 
 Leaf<T: Owned> is Subtree {
-  fn width(self) -> Size { @size() }
-  fn capacity(self) -> Size { leaf_capacity }
-  fn least_width(self) -> Size { leaf_capacity / 4 }
-  inline fn shown_at(self, threshold: Importance) -> Size { @visible_count(threshold) }
-  fn cut(edit self, width: Size) -> Leaf<T> { @split_off(width) }
+  fn width(self) -> Int { @size() }
+  fn capacity(self) -> Int { leaf_capacity }
+  fn least_width(self) -> Int { leaf_capacity / 4 }
+  inline fn shown_at(self, threshold: Importance) -> Int { @visible_count(threshold) }
+  fn cut(edit self, width: Int) -> Leaf<T> { @split_off(width) }
   fn join(edit self, take next: Leaf<T>) { @append(next) }
-  fn trim(edit self, start: Size, end: Size) { @remove_range(start, end) }
+  fn trim(edit self, start: Int, end: Int) { @remove_range(start, end) }
 }
 
 Node<T: Owned> is Subtree {
-  fn width(self) -> Size {
+  fn width(self) -> Int {
     match self {
       :twig(twig) => twig.children.size
       :branch(branch) => branch.children.size
     }
   }
 
-  fn capacity(self) -> Size {
+  fn capacity(self) -> Int {
     match self {
       :twig(twig) => twig.capacity()
       :branch(branch) => branch.capacity()
     }
   }
 
-  fn least_width(self) -> Size { @capacity() / 8 }
-  fn shown_at(self, threshold: Importance) -> Size { @visible_count(threshold) }
+  fn least_width(self) -> Int { @capacity() / 8 }
+  fn shown_at(self, threshold: Importance) -> Int { @visible_count(threshold) }
 
-  fn cut(edit self, width: Size) -> Node<T> {
+  fn cut(edit self, width: Int) -> Node<T> {
     match edit self {
       :twig(twig) => :twig(twig.split_off(width))
       :branch(branch) => :branch(branch.split_off(width))
@@ -81,7 +81,7 @@ Node<T: Owned> is Subtree {
     panic("siblings have the same height")
   }
 
-  fn trim(edit self, start: Size, end: Size) {
+  fn trim(edit self, start: Int, end: Int) {
     match edit self {
       :twig(twig) => twig.remove_range(start, end)
       :branch(branch) => branch.remove_range(start, end)
@@ -128,14 +128,14 @@ spec fn importances_of<T: Owned>(items: [Item<T>]) -> [Int] {
   items.map(item => Int(item.importance))
 }
 
-pub inline fn Node.size(self) -> Size {
+pub inline fn Node.size(self) -> Int {
   match self {
     :twig(twig) => twig.counts.size()
     :branch(branch) => branch.counts.size()
   }
 }
 
-pub inline fn Node.visible_count(self, threshold: Importance) -> Size {
+pub inline fn Node.visible_count(self, threshold: Importance) -> Int {
   match self {
     :twig(twig) => twig.counts.visible_count(threshold)
     :branch(branch) => branch.counts.visible_count(threshold)
@@ -144,11 +144,7 @@ pub inline fn Node.visible_count(self, threshold: Importance) -> Size {
 
 // Returns the leaf that has a position, the offset there, and the number of visible items before
 // the leaf.
-pub inline fn Node.leaf_at(
-  self,
-  position: Size,
-  threshold: Importance,
-) -> (read Leaf<T>, Bit, Int) {
+pub inline fn Node.leaf_at(self, position: Int, threshold: Importance) -> (read Leaf<T>, Bit, Int) {
   var node: read Node<T> = self, left = position, rows = 0
   loop {
     match node {
@@ -168,14 +164,14 @@ pub inline fn Node.leaf_at(
 // Returns the leaf that has a row, the row there, and the position of the leaf's first item.
 pub inline fn Node.leaf_with_row(
   self,
-  row: Size,
+  row: Int,
   threshold: Importance,
 ) -> (read Leaf<T>, Bit, Int) {
   var node: read Node<T> = self, left = row, start = 0
   loop {
     match node {
       :branch(branch) => {
-        (index, inner_row) = branch.counts.child_with_row(left, threshold)
+        (index, inner_row) = branch.counts.usual_child_with_row(left, threshold)
         start += branch.counts.start_of(index)
         (node, left) = (branch.children[index], inner_row)
       }
@@ -188,12 +184,12 @@ pub inline fn Node.leaf_with_row(
 }
 
 // Inserts an item under the root, before the one that's at a position.
-pub inline fn Node.insert(edit self, position: Size, take item: Item<T>) {
+pub inline fn Node.insert(edit self, position: Int, take item: Item<T>) {
   if @insert_below(position, item) { @add_height(@width() / 2) }
 }
 
 // Returns whether that left the node overfull.
-simd fn Node.insert_below(edit self, position: Size, take item: Item<T>) -> Bool {
+simd fn Node.insert_below(edit self, position: Int, take item: Item<T>) -> Bool {
   match edit self {
     :branch(branch) => {
       (index, offset) = branch.counts.child_at(position)
@@ -213,7 +209,7 @@ simd fn Node.insert_below(edit self, position: Size, take item: Item<T>) -> Bool
 
 // Adds a leaf after all the others under the root.
 pub simd fn Node.push(edit self, take leaf: Leaf<T>) {
-  var importances = [u8(0); leaf_capacity], count: Size = 0
+  var importances = [u8(0); leaf_capacity], count: Int = 0
   leaf.each_importance(importance => {
     importances[count] = u8(importance)
     count += 1
@@ -252,7 +248,7 @@ simd fn Node.push_below(edit self, take leaf: Leaf<T>, importances: [u8]) -> Boo
 }
 
 // Splits the root, and puts a new one above the two parts.
-fn Node.add_height(edit self, width: Size) {
+fn Node.add_height(edit self, width: Int) {
   var root = Branch<T> { counts: Counts.new(), children: [] }
   importances = match self {
     :twig(twig) => twig.counts.importances
@@ -266,14 +262,14 @@ fn Node.add_height(edit self, width: Size) {
 }
 
 // Removes an item from under the root.
-pub fn Node.remove(edit self, position: Size) -> Item<T> {
+pub fn Node.remove(edit self, position: Int) -> Item<T> {
   item = @remove_below(position)
   @drop_spare_height()
   item
 }
 
 // This may leave the node sparse, for its parent to mend.
-simd fn Node.remove_below(edit self, position: Size) -> Item<T> {
+simd fn Node.remove_below(edit self, position: Int) -> Item<T> {
   match edit self {
     :branch(branch) => {
       (index, offset) = branch.counts.child_at(position)
@@ -291,7 +287,7 @@ simd fn Node.remove_below(edit self, position: Size) -> Item<T> {
 }
 
 // Removes a range of items from under the root.
-pub fn Node.remove_range(edit self, start: Size, end: Size) {
+pub fn Node.remove_range(edit self, start: Int, end: Int) {
   require start < end
 
   @trim(start, end)
@@ -306,17 +302,17 @@ fn Node.drop_spare_height(edit self) {
   }
 }
 
-fn Parent.capacity(self) -> Size { n - 2 }
+fn Parent.capacity(self) -> Int { n - 2 }
 
 fn Parent.is_overfull(self) -> Bool { @children.size > @capacity() }
 
-inline fn Parent.note_removal(edit self, index: Size, importance: Importance) {
+inline fn Parent.note_removal(edit self, index: Int, importance: Importance) {
   @counts.remove(index, importance)
   if @children[index].is_sparse() { @mend() }
 }
 
 // Drops the children that are wholly in the range, and trims the one or two that are partly in it.
-simd fn Parent.remove_range(edit self, start: Size, end: Size) {
+simd fn Parent.remove_range(edit self, start: Int, end: Int) {
   (first, _) = @counts.child_at(start)
   (last, _) = @counts.child_at(end - 1)
   keeps_first = start > @counts.start_of(first)
@@ -333,15 +329,15 @@ simd fn Parent.remove_range(edit self, start: Size, end: Size) {
   @mend()
 }
 
-inline fn Parent.trim_child(edit self, index: Size, start: Size, end: Size) {
+inline fn Parent.trim_child(edit self, index: Int, start: Int, end: Int) {
   offset = @counts.start_of(index)
   @children[index].trim(max(start - offset, 0), min(end, @counts.start_of(index + 1)) - offset)
   @counts.shrink(index, threshold => @children[index].shown_at(threshold))
 }
 
-fn Parent.halve_child(edit self, index: Size) { @split_child(index, @children[index].width() / 2) }
+fn Parent.halve_child(edit self, index: Int) { @split_child(index, @children[index].width() / 2) }
 
-simd fn Parent.split_child(edit self, index: Size, width: Size) {
+simd fn Parent.split_child(edit self, index: Int, width: Int) {
   rest = @children[index].cut(width)
   @counts.split(index, threshold => @children[index].shown_at(threshold))
   @children.insert(index + 1, rest)
@@ -363,7 +359,7 @@ fn Parent.mend(edit self) {
   }
 }
 
-fn Parent.split_off(edit self, width: Size) -> Parent<Child, C, n> {
+fn Parent.split_off(edit self, width: Int) -> Parent<Child, C, n> {
   var counts = @counts
   counts.remove_children(0, width)
   @counts.remove_children(width, @children.size)

@@ -81,8 +81,8 @@ test "the tree stays balanced and in order, wherever it grows" {
   var rng = random.new(1)
 
   // The larger one starts with a root that's nearly full.
-  (leaves, height) = each((1, 3), (1670, 4))
-  var (root, model) = pushed(leaves, 48, edit rng)
+  (leaves, height) = each((1, 3), (3470, 4))
+  var (root, model) = pushed(leaves, 58, edit rng)
   expect checked_height(root) < height
   for value in 0..30_000 {
     position = spot.pick(model.size, edit rng)
@@ -105,7 +105,7 @@ test "the tree stays balanced and in order, wherever it shrinks" {
   var rng = random.new(2)
 
   // Small leaves make a tall tree from few items.
-  var (root, model) = pushed(1900, 16, edit rng)
+  var (root, model) = pushed(3600, 16, edit rng)
   expect checked_height(root) == 4
   while not model.is_empty() {
     position = spot.pick(model.size, edit rng)
@@ -122,7 +122,7 @@ test "the tree stays balanced and in order, wherever it shrinks" {
 test "the tree stays balanced and in order, whatever range is removed" {
   spot = each(Spot.all)
   var rng = random.new(each(1, 2, 3))
-  var (root, model) = pushed(1900, each(16, 30), edit rng)
+  var (root, model) = pushed(3600, each(16, 30), edit rng)
   while not model.is_empty() {
     length = max(rng.below(model.size + 1) >> rng.below(12), 1)
     start = spot.pick(model.size - length + 1, edit rng)
@@ -135,7 +135,7 @@ test "the tree stays balanced and in order, whatever range is removed" {
 
 test "removing all but the ends of a tall tree leaves a balanced one" {
   var rng = random.new(4)
-  var (root, model) = pushed(1900, 16, edit rng)
+  var (root, model) = pushed(3600, 16, edit rng)
   start = each(0, 1, 16, 17, 900)
   end = model.size - each(0, 1, 16, 17, 900)
   root.remove_range(start, end)

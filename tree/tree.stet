@@ -9,7 +9,7 @@ import ./node { Node }
 // This leaves a little room, or each late item would split a leaf and leave it half empty.
 const tail_capacity = leaf_capacity - 4
 
-pub type Tree<T: Owned> { root: Node<T>, root_size: Size, tail: Leaf<T> }
+pub type Tree<T: Owned> { root: Node<T>, root_size: Int, tail: Leaf<T> }
 
 pub fn Tree.new() -> Tree<T> { Tree { root: Node.empty(), root_size: 0, tail: Leaf.new() } }
 
@@ -22,20 +22,20 @@ pub spec fn Tree.is_valid(self) -> Bool {
     and @tail.size() < tail_capacity
 }
 
-pub fn Tree.size(self) -> Size { @root_size + @tail.size() }
+pub fn Tree.size(self) -> Int { @root_size + @tail.size() }
 
-pub simd fn Tree.visible_count(self, threshold: Importance) -> Size {
+pub simd fn Tree.visible_count(self, threshold: Importance) -> Int {
   @root.visible_count(threshold) + @tail.visible_count(threshold)
 }
 
-pub simd fn Tree.get(self, position: Size) -> read Item<T> {
+pub simd fn Tree.get(self, position: Int) -> read Item<T> {
   if position >= @root_size { return @tail.get(position - @root_size) }
   (leaf, offset, _) = @root.leaf_at(position, 0)
   leaf.get(offset)
 }
 
 // Counts the visible items that come before a position.
-pub simd fn Tree.visible_before(self, position: Size, threshold: Importance) -> Size {
+pub simd fn Tree.visible_before(self, position: Int, threshold: Importance) -> Int {
   if position >= @root_size {
     return @root.visible_count(threshold) + @tail.visible_before(position - @root_size, threshold)
   }
@@ -49,7 +49,7 @@ pub simd fn Tree.nth_visible(self, row: Int, threshold: Importance) -> read Item
   leaf.get(leaf.offset_of(inner_row, threshold))
 }
 
-pub simd fn Tree.position_of(self, row: Int, threshold: Importance) -> Size? {
+pub simd fn Tree.position_of(self, row: Int, threshold: Importance) -> Int? {
   (leaf, inner_row, start) = try @leaf_with_row(row, threshold)
   start + leaf.offset_of(inner_row, threshold)
 }
@@ -66,7 +66,7 @@ pub inline fn Tree.push(edit self, take item: Item<T>) {
   if @tail.size() == tail_capacity { @start_new_tail() }
 }
 
-pub simd fn Tree.insert(edit self, position: Size, take item: Item<T>) {
+pub simd fn Tree.insert(edit self, position: Int, take item: Item<T>) {
   if position < @root_size {
     @root_size += 1
     @root.insert(position, item)
@@ -81,13 +81,13 @@ fn Tree.start_new_tail(edit self) {
   @root.push(replace(edit @tail, Leaf.with_room()))
 }
 
-pub simd fn Tree.remove(edit self, position: Size) -> Item<T> {
+pub simd fn Tree.remove(edit self, position: Int) -> Item<T> {
   if position >= @root_size { return @tail.remove(position - @root_size) }
   @root_size -= 1
   @root.remove(position)
 }
 
-pub fn Tree.remove_range(edit self, start: Size, end: Size) {
+pub fn Tree.remove_range(edit self, start: Int, end: Int) {
   @tail.remove_range(max(start - @root_size, 0), max(end - @root_size, 0))
   end_in_root = min(end, @root_size)
   if start < end_in_root {
