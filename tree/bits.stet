@@ -9,6 +9,8 @@ pub inline fn lowest(count: Int) -> u64 {
   if count == 64 { u64.max_value() } else { (u64(1) << count) - 1 }
 }
 
+pub inline fn count_below(word: u64, bit: Int) -> Int { (word & lowest(bit)).count_ones() }
+
 // Finds the set bit that has `rank` set bits below it. There has to be one.
 pub inline fn nth_set(word: u64, rank: Bit) -> Bit {
   // Each byte of `totals` counts the bits in that byte of the word and the bytes below it.

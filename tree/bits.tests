@@ -1,7 +1,7 @@
 fn expect_each_bit_is_found(word: u64) {
   var rank = 0
   for bit in 0..64 {
-    expect (word & lowest(bit)).count_ones() == rank
+    expect count_below(word, bit) == rank
     if (word >> bit) & 1 == 0 { continue }
     expect nth_set(word, rank) == bit
     rank += 1

@@ -16,6 +16,11 @@ u16 is Count {
   fn as_int(self) -> Int { self }
 }
 
+u32 is Count {
+  fn of_int(count: Int) -> u32 { u32(count) }
+  fn as_int(self) -> Int { self }
+}
+
 Int is Count {
   fn of_int(count: Int) -> Int { count }
   fn as_int(self) -> Int { self }
@@ -24,15 +29,15 @@ Int is Count {
 // There's room for `n - 1` children. In each row of `starts`, the places past the last child have
 // the total, as if there were empty children there.
 pub type Counts<C: Count, n> {
-  // For each threshold, the lowest level that it shows, or the number of levels if it shows none.
-  level_at: [u8; 256],
   // The importance of each level, in rising order.
   pub readonly importances: List<u8>,
   // For each level and child, the number of items before that child at that level or a higher one.
   starts: List<[C; n]>,
+  // For each threshold, the lowest level that it shows, or the number of levels if it shows none.
+  level_at: [u8; 256],
 }
 
-pub fn Counts.new() -> Counts<C, n> { Counts { level_at: [0; 256], importances: [], starts: [] } }
+pub fn Counts.new() -> Counts<C, n> { Counts { importances: [], starts: [], level_at: [0; 256] } }
 
 // These are the counts of some children, given the importances of each one's items.
 pub spec fn Counts.are_of(self, children: [[Int]]) -> Bool {
@@ -72,6 +77,8 @@ pub inline fn Counts.visible_before(self, child: Int, threshold: Importance) -> 
 
 // The position of a child's first item.
 pub inline fn Counts.start_of(self, child: Int) -> Int { @starts[0][child].as_int() }
+
+pub inline fn Counts.size_of(self, child: Int) -> Int { @start_of(child + 1) - @start_of(child) }
 
 // Returns which child has a position, and the position within that child.
 pub inline fn Counts.child_at(self, position: Int) -> (Int, Int) { search(@starts[0], position) }

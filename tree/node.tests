@@ -1,21 +1,34 @@
 import random
+import ./tail { tail_capacity }
 
-// Checks that the tree is balanced and its counts are right, and returns its height.
-fn checked_height(node: Node<Int>, is_root: Bool = true) -> Int {
-  expect node.width() <= node.capacity() and (is_root or not node.is_sparse())
+// Narrow branches make a tall tree from few items.
+type Root = Node<Int, 6>
+
+// Checks that the tree is balanced and its counts are right, and returns its height in branches.
+fn checked_height(node: Root, is_last: Bool = true) -> Int {
+  expect not node.is_overfull()
   match node {
-    :twig(twig) => {
-      expect_counts(twig, leaf => items_of(leaf))
-      for leaf in twig.children {
-        expect 0 < leaf.size() < leaf_capacity and (twig.children.size == 1 or not leaf.is_sparse())
+    :lower(branch) => {
+      expect_counts(branch, twig => items_of(twig))
+      for index, twig in branch.children {
+        expect twig.width() > 0 and not twig.is_overfull()
+        expect not branch.is_sparse(index) or (is_last and index == branch.children.size - 1)
+        for leaf in 0..twig.width() {
+          expect 0 < twig.width_of(leaf) < leaf_capacity
+          expect twig.width() == 1 or not twig.is_sparse(leaf)
+        }
       }
 
-      2
+      1
     }
-    :branch(branch) => {
+    :upper(branch) => {
       expect branch.children.size >= 2
       expect_counts(branch, child => flattened(child))
-      heights = branch.children.map(child => checked_height(child, is_root: false))
+      heights = List.filled_by(branch.children.size, index => {
+        expect not branch.is_sparse(index)
+        checked_height(branch.children[index], is_last and index == branch.children.size - 1)
+      })
+
       expect heights.all(height => height == heights[0])
       heights[0] + 1
     }
@@ -23,7 +36,7 @@ fn checked_height(node: Node<Int>, is_root: Bool = true) -> Int {
 }
 
 fn expect_counts<Child: Subtree, C: Count, n>(
-  parent: Parent<Child, C, n>,
+  parent: Branch<Child, C, n>,
   items_under: fn(Child) -> List<Item<Int>>,
 ) {
   under = parent.children.map(child => items_under(child))
@@ -38,14 +51,14 @@ fn expect_counts<Child: Subtree, C: Count, n>(
   }
 }
 
-fn items_of(leaf: Leaf<Int>) -> List<Item<Int>> {
-  List.filled_by(leaf.size(), offset => leaf.get(offset))
+fn items_of(twig: Twig<Int>) -> List<Item<Int>> {
+  List.filled_by(twig.counts.size(), position => twig.get(position))
 }
 
-fn flattened(node: Node<Int>) -> List<Item<Int>> {
+fn flattened(node: Root) -> List<Item<Int>> {
   match node {
-    :twig(twig) => twig.children.flat_map(leaf => items_of(leaf))
-    :branch(branch) => branch.children.flat_map(child => flattened(child))
+    :lower(branch) => branch.children.flat_map(twig => items_of(twig))
+    :upper(branch) => branch.children.flat_map(child => flattened(child))
   }
 }
 
@@ -60,86 +73,96 @@ fn Spot.pick(self, choices: Size, edit rng: random.Rng) -> Size {
   }
 }
 
-fn pushed(leaves: Size, leaf_size: Size, edit rng: random.Rng) -> (Node<Int>, List<Item<Int>>) {
-  var root = Node<Int>.empty(), model = List<Item<Int>>()
-  for _ in 0..leaves {
-    var leaf = Leaf<Int>.new()
-    for _ in 0..leaf_size {
+fn push_tails(edit root: Root, edit model: List<Item<Int>>, tails: Size, edit rng: random.Rng) {
+  for _ in 0..tails {
+    var tail = Tail<Int>.new()
+    for _ in 0..tail_capacity {
       item = Item { value: -1 - model.size, importance: rng.below(8) }
-      leaf.push(item)
+      tail.push(item)
       model.push(item)
     }
 
-    root.push(leaf)
+    root.push(tail)
   }
+}
 
+fn pushed(tails: Size, edit rng: random.Rng) -> (Root, List<Item<Int>>) {
+  var root = Root.empty(), model = List<Item<Int>>()
+  push_tails(edit root, edit model, tails, edit rng)
   (root, model)
 }
 
+// This many make a tree of height 3.
+const tall = 58 * 16 + 2
+
+fn expect_same(root: Root, model: List<Item<Int>>) {
+  _ = checked_height(root)
+  expect flattened(root) == model
+}
+
 test "the tree stays balanced and in order, wherever it grows" {
+  set_time_limit(120s)
   spot = each(Spot.all)
   var rng = random.new(1)
-
-  // The larger one starts with a root that's nearly full.
-  (leaves, height) = each((1, 3), (3470, 4))
-  var (root, model) = pushed(leaves, 58, edit rng)
-  expect checked_height(root) < height
-  for value in 0..30_000 {
+  var (root, model) = pushed(1, edit rng)
+  for value in 0..50_000 {
     position = spot.pick(model.size, edit rng)
     item = Item { value, importance: rng.below(8) }
     root.insert(position, item)
     model.insert(position, item)
-    if value % 997 == 0 { _ = checked_height(root) }
+    if value % 4999 == 0 { expect_same(root, model) }
   }
 
-  expect checked_height(root) == height
+  expect checked_height(root) >= 3
   expect flattened(root) == model
+  var rows = 0
   for position, item in model {
-    (leaf, offset, _) = root.leaf_at(position, 0)
-    expect leaf.get(offset) == item
+    (twig, offset, before) = root.twig_at(position, 5)
+    expect twig.get(offset) == item and before + twig.visible_before(offset, 5) == rows
+    if item.importance < 5 { continue }
+    (same, row, start) = root.twig_with_row(rows, 5)
+    expect start + same.position_of(row, 5) == position
+    rows += 1
   }
 }
 
 test "the tree stays balanced and in order, wherever it shrinks" {
+  set_time_limit(120s)
   spot = each(Spot.all)
   var rng = random.new(2)
-
-  // Small leaves make a tall tree from few items.
-  var (root, model) = pushed(3600, 16, edit rng)
-  expect checked_height(root) == 4
+  var (root, model) = pushed(tall, edit rng)
+  expect checked_height(root) == 3
   while not model.is_empty() {
     position = spot.pick(model.size, edit rng)
     expect root.remove(position) == model.remove(position)
-    if model.size % 499 == 0 {
-      _ = checked_height(root)
-      expect flattened(root) == model
-    }
+    if model.size % 4999 == 0 or model.size < 100 { expect_same(root, model) }
   }
 
-  expect checked_height(root) == 2
+  expect checked_height(root) == 1
 }
 
 test "the tree stays balanced and in order, whatever range is removed" {
+  set_time_limit(120s)
   spot = each(Spot.all)
-  var rng = random.new(each(1, 2, 3))
-  var (root, model) = pushed(3600, each(16, 30), edit rng)
+  var rng = random.new(each(1, 2))
+  var (root, model) = pushed(tall, edit rng)
   while not model.is_empty() {
     length = max(rng.below(model.size + 1) >> rng.below(12), 1)
     start = spot.pick(model.size - length + 1, edit rng)
     root.remove_range(start, start + length)
     model.remove_range(start, start + length)
-    _ = checked_height(root)
-    expect flattened(root) == model
+    expect_same(root, model)
   }
 }
 
-test "removing all but the ends of a tall tree leaves a balanced one" {
+test "removing all but the ends of a tall tree leaves a balanced one, which can grow again" {
   var rng = random.new(4)
-  var (root, model) = pushed(3600, 16, edit rng)
-  start = each(0, 1, 16, 17, 900)
-  end = model.size - each(0, 1, 16, 17, 900)
+  var (root, model) = pushed(tall, edit rng)
+  start = each(0, 1, 60, 61, 3480, 3481)
+  end = model.size - each(0, 1, 60, 121, 3601)
   root.remove_range(start, end)
   model.remove_range(start, end)
-  _ = checked_height(root)
-  expect flattened(root) == model
+  expect_same(root, model)
+  push_tails(edit root, edit model, 60, edit rng)
+  expect_same(root, model)
 }

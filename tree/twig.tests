@@ -1,0 +1,69 @@
+import random
+
+fn expect_same(twig: Twig<Int>, model: [Item<Int>], threshold: Importance) {
+  expect twig.counts.size() == model.size and twig.pool.size() == model.size
+  var row = 0
+  for position, item in model {
+    expect twig.get(position) == item and twig.visible_before(position, threshold) == row
+    if item.importance < threshold { continue }
+    expect twig.position_of(row, threshold) == position and twig.nth_visible(row, threshold) == item
+    row += 1
+  }
+
+  expect twig.counts.visible_count(threshold) == row
+}
+
+fn push_tail(edit twig: Twig<Int>, edit model: List<Item<Int>>, edit rng: random.Rng) {
+  var tail = Tail<Int>.new(), importances = List<u8>()
+  for _ in 0..tail_capacity {
+    item = Item { value: rng.below(1 << 40), importance: rng.below(4) * 85 }
+    tail.push(item)
+    model.push(item)
+  }
+
+  tail.each_importance(importance => importances.push(importance))
+  expect importances == Set.of(tail.items.map(item => u8(item.importance))).keys()
+  twig.push(tail, importances)
+}
+
+// A step's first number picks a position.
+type Step =
+  | push
+  | insert_run(u16, u8, Importance)
+  | remove(u16)
+  | remove_run(u16, u8)
+  | split_and_join(u16)
+
+test "a twig matches a plain List" (steps: List<Step>, threshold: Importance) {
+  var twig = Twig<Int>.new(), model = List<Item<Int>>(), rng = random.new(1)
+  push_tail(edit twig, edit model, edit rng)
+
+  // A twig's parent never lets it be empty or overfull.
+  for step in steps {
+    match step {
+      :push => if twig.has_room_to_push() { push_tail(edit twig, edit model, edit rng) }
+      :insert_run(pick, length, importance) => for _ in 0..=length % 40 {
+        if twig.width() == twig_capacity { break }
+        item = Item { value: rng.below(1 << 40), importance }
+        twig.insert(Int(pick) % model.size, item)
+        model.insert(Int(pick) % model.size, item)
+      }
+      :remove(pick) => if model.size > 1 {
+        expect twig.remove(Int(pick) % model.size) == model.remove(Int(pick) % model.size)
+      }
+      :remove_run(pick, length) => if model.size > 1 {
+        start = Int(pick) % model.size
+        end = min(start + min(Int(length) + 1, model.size - 1), model.size)
+        twig.remove_range(start, end)
+        model.remove_range(start, end)
+      }
+      :split_and_join(pick) => if twig.width() > 1 {
+        rest = twig.split_off(1 + Int(pick) % (twig.width() - 1))
+        expect_same(rest, model[twig.counts.size()..], threshold)
+        twig.append(rest)
+      }
+    }
+
+    expect_same(twig, model, threshold)
+  }
+}
