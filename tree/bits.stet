@@ -11,6 +11,11 @@ pub inline fn lowest(count: Int) -> u64 {
 
 pub inline fn count_below(word: u64, bit: Int) -> Int { (word & lowest(bit)).count_ones() }
 
+// Moves the bits from one on up by one, losing the highest, and puts a new bit in the gap.
+pub inline fn inserted(word: u64, bit: Bit, is_set: Bool) -> u64 {
+  (word & lowest(bit)) | (u64(is_set) << bit) | ((word & ~lowest(bit)) <<% 1)
+}
+
 // Finds the set bit that has `rank` set bits below it. There has to be one.
 pub inline fn nth_set(word: u64, rank: Bit) -> Bit {
   // Each byte of `totals` counts the bits in that byte of the word and the bytes below it.

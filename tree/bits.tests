@@ -20,3 +20,11 @@ test "a bit is found in every byte, whether the others are empty or full" {
     }
   }
 }
+
+test "an inserted bit moves the higher ones up" (word: u64, at: Bit, is_set: Bool) {
+  result = inserted(word, at, is_set)
+  for bit in 0..64 {
+    expected = if bit == at { u64(is_set) } else { (word >> (bit - Int(bit > at))) & 1 }
+    expect (result >> bit) & 1 == expected
+  }
+}

@@ -1,5 +1,6 @@
 // A few thousand items in list order: some leaves, their counts, and the pool that has their items.
 
+import hint
 import ./bits { Bit }
 import ./counts { Counts }
 import ./item { Importance, Item }
@@ -14,9 +15,15 @@ pub const twig_capacity = 62
 // Pushing stops here, so that a few leaves can split without splitting the twig.
 const pushed_capacity = twig_capacity - 4
 
+// Waiting for a leaf to come from memory would be most of an insert's time. So an insert only
+// starts fetching it, and the twig's next edit makes the change. The counts and the pool already
+// have the item, and a question allows for it as it reads the leaf.
+type Insertion { index: u8, offset: u8, importance: u8, slot: Slot }
+
 pub type Twig<T: Owned> {
   pool: Pool<T>,
   leaves: List<Leaf>,
+  deferred: Insertion? = none,
   pub readonly counts: Counts<u16, twig_capacity + 2>,
 }
 
@@ -40,36 +47,63 @@ pub fn Twig.with_room() -> Twig<T> {
 pub spec fn Twig.items(self) -> [Item<T>] { @slots().map(slot => @pool.get(slot)) }
 
 spec fn Twig.slots(self) -> [Slot] {
-  range_list(0, @leaves.size).flat_map(index => @leaves[index].slots[..@width_of(index)])
+  range_list(0, @leaves.size)
+    .flat_map(index => range_list(0, @width_of(index)).map(offset => @slot_at(index, offset)))
+}
+
+spec fn Twig.importances_in(self, index: Int) -> [Int] {
+  listed = @leaves[index].importances[..].map(importance => Int(importance))
+  if @deferred is some(late) and late.index == index {
+    listed[..Int(late.offset)]
+      + [Int(late.importance)]
+      + listed[Int(late.offset)..@width_of(index) - 1]
+  } else {
+    listed[..@width_of(index)]
+  }
 }
 
 // The leaves are balanced, they list each of the pool's items once, and the counts are right.
 pub spec fn Twig.is_valid(self) -> Bool {
+  indexes = range_list(0, @leaves.size)
   @leaves.size <= twig_capacity
-    and @counts.are_of(
-      range_list(0, @leaves.size).map(
-        index => @leaves[index].importances[..@width_of(index)].map(importance => Int(importance))
-      )
-    )
+    and (every index in indexes { 0 < @width_of(index) < leaf_capacity })
+    and (@leaves.size == 1 or every index in indexes { not @is_sparse(index) })
+    and (if @deferred is some(late) {
+      late.index < @leaves.size and late.offset < @width_of(late.index)
+    } else {
+      true
+    })
+    and @counts.are_of(indexes.map(index => @importances_in(index)))
     and @pool.is_valid()
+    and (every slot in @slots() { @pool.has(slot) })
     and Set.of(@slots()).size == @slots().size
     and @slots().size == @pool.size()
-    and every index, leaf in @leaves {
-      0 < @width_of(index) < leaf_capacity
-        and (@leaves.size == 1 or not @is_sparse(index))
-        and every offset, slot in leaf.slots[..@width_of(index)] {
-          @pool.has(slot) and @pool.get(slot).importance == leaf.importances[offset]
-        }
-    }
+    and @items().map(item => Int(item.importance))
+      == indexes.flat_map(index => @importances_in(index))
 }
 
 // Has a bit for each of a leaf's visible items. The bits past its last item mean nothing.
 inline fn Twig.visible_bits(self, index: Int, threshold: Importance) -> u64 {
-  leaf.visible_bits(@leaves[index].importances, threshold)
+  visible = leaf.visible_bits(@leaves[index].importances, threshold)
+  if @deferred is some(late) and late.index == index {
+    hint.cold_path()
+    return bits.inserted(visible, late.offset, late.importance >= threshold)
+  }
+
+  visible
+}
+
+inline fn Twig.slot_at(self, index: Int, offset: Bit) -> Slot {
+  if @deferred is some(late) and late.index == index and offset >= late.offset {
+    hint.cold_path()
+    return if offset == late.offset { late.slot } else { @leaves[index].slots[offset - 1] }
+  }
+
+  @leaves[index].slots[offset]
 }
 
 inline fn Twig.item_at(self, index: Int, offset: Bit) -> read Item<T> {
-  @pool.get(@leaves[index].slots[offset])
+  @pool.get(@slot_at(index, offset))
 }
 
 pub inline fn Twig.get(self, position: Int) -> read Item<T> {
@@ -103,16 +137,27 @@ pub inline fn Twig.position_of(self, row: Int, threshold: Importance) -> Int {
 // Inserts an item before the one that's at a position. That may leave the twig overfull.
 pub inline fn Twig.insert(edit self, position: Int, take item: Item<T>) {
   (index, offset) = @counts.child_at(position)
+  @leaves.prefetch(index)
   importance = item.importance
+  slot = @pool.add(item)
+  @catch_up()
   @counts.add(index, importance)
-  @leaves[index].insert(offset, importance, @pool.add(item))
+  @deferred = Insertion { index: u8(index), offset: u8(offset), importance: u8(importance), slot }
   if @width_of(index) == leaf_capacity { @halve_child(index) }
+}
+
+// Every edit of the leaves has to begin with this.
+inline fn Twig.catch_up(edit self) {
+  if @deferred.take() is some(late) {
+    @leaves[Int(late.index)].insert(late.offset, late.importance, late.slot)
+  }
 }
 
 pub fn Twig.has_room_to_push(self) -> Bool { @leaves.size < pushed_capacity }
 
 // Adds a leaf at the end, with a full tail's items and the importances that they have.
 pub inline fn Twig.push(edit self, take tail: Tail<T>, importances: [u8]) {
+  @catch_up()
   @counts.add_many(@leaves.size, importances, threshold => tail.visible_count(threshold))
   var slots = [Slot(0); leaf_capacity]
   listed = tail.importances
@@ -124,6 +169,7 @@ pub inline fn Twig.push(edit self, take tail: Tail<T>, importances: [u8]) {
 }
 
 pub fn Twig.remove(edit self, position: Int) -> Item<T> {
+  @catch_up()
   (index, offset) = @counts.child_at(position)
   item = @pool.remove(@leaves[index].slots[offset])
   @leaves[index].remove_range(offset, offset + 1)
@@ -134,6 +180,7 @@ pub fn Twig.remove(edit self, position: Int) -> Item<T> {
 }
 
 pub fn Twig.remove_range(edit self, start: Int, end: Int) {
+  @catch_up()
   @cut_out(start, end)
   @give_back_memory()
 }
@@ -146,6 +193,7 @@ fn Twig.give_back_memory(edit self) {
 // Keeps the first `width` leaves, and returns the rest. Their pool has room for as many items as
 // this one had, since they'll probably grow to that.
 pub fn Twig.split_off(edit self, width: Int) -> Twig<T> {
+  @catch_up()
   var rest = Twig { pool: Pool<T>.with_room(@pool.size()), leaves: [], counts: @counts }
   rest.counts.remove_children(0, width)
   @counts.remove_children(width, @leaves.size)
@@ -157,6 +205,8 @@ pub fn Twig.split_off(edit self, width: Int) -> Twig<T> {
 }
 
 pub fn Twig.append(edit self, take next: Twig<T>) {
+  @catch_up()
+  next.catch_up()
   width = @leaves.size
   @counts.append(width, next.counts)
   @leaves.extend(next.leaves)
@@ -182,6 +232,7 @@ pub Twig<T: Owned> is Parent {
   fn least_width_of(self, _index: Int) -> Int { leaf_capacity / 4 }
 
   simd fn split_child(edit self, index: Int, width: Int) {
+    @catch_up()
     var rest = @leaves[index]
     rest.remove_range(0, width)
     @counts.split(
