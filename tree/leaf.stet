@@ -7,9 +7,10 @@
 import masks
 import ./bits { Bit }
 import ./item { Importance }
-import ./pool { Slot }
 
 pub const leaf_capacity = 64
+
+pub type Slot = u16
 
 pub type Leaf {
   pub readonly importances: [u8; leaf_capacity],
@@ -42,9 +43,16 @@ pub fn Leaf.append(edit self, size: Int, next: Leaf) {
   @slots[size..].copy_from(next.slots[..leaf_capacity - size])
 }
 
-// Gives each of the first `size` items the slot that `moved` returns for its old one.
-pub inline fn Leaf.move_slots(edit self, size: Int, moved: fn(Slot) -> Slot) {
-  for edit slot in @slots[..size] { slot = moved(slot) }
+// Has a bit for each offset whose slot passes a test.
+pub inline fn Leaf.slot_bits(self, test: fn(Slot) -> Bool) -> u64 {
+  masks.bitmask_x64(offset => test(@slots[offset]))
+}
+
+pub inline fn Leaf.set_slot(edit self, offset: Bit, slot: Slot) { @slots[offset] = slot }
+
+// Adds an amount to the slots of the first `size` items.
+pub inline fn Leaf.shift_slots(edit self, size: Int, amount: Int) {
+  for edit slot in @slots[..size] { slot = Slot(slot + amount) }
 }
 
 pub inline fn insert_into<N: Plain>(edit row: [N; leaf_capacity], offset: Bit, value: N) {

@@ -1,12 +1,12 @@
 // A few thousand items in list order: some leaves, their counts, and the pool that has their items.
 
 import hint
+import masks
 import ./bits { Bit }
 import ./counts { Counts }
 import ./item { Importance, Item }
-import ./leaf { Leaf, leaf_capacity }
+import ./leaf { Leaf, Slot, leaf_capacity }
 import ./parent { Parent }
-import ./pool { Pool, Slot }
 import ./tail { Tail, tail_capacity }
 
 // One more leaf makes the twig overfull, and is only there until its parent has split it.
@@ -15,36 +15,48 @@ pub const twig_capacity = 62
 // Pushing stops here, so that a few leaves can split without splitting the twig.
 const pushed_capacity = twig_capacity - 4
 
+// The pool grows by this many items, since doubling could leave half of it unused.
+const pool_growth = 256
+
 // Waiting for a leaf to come from memory would be most of an insert's time. So an insert only
 // starts fetching it, and the twig's next edit makes the change. The counts and the pool already
 // have the item, and a question allows for it as it reads the leaf.
 type Insertion { index: u8, offset: u8, importance: u8, slot: Slot }
 
 pub type Twig<T: Owned> {
-  pool: Pool<T>,
+  // The items, in no order. Each leaf lists the slots of its own.
+  pool: List<Item<T>>,
+  // How many items the pool has been given room for.
+  room: Int = 0,
   leaves: List<Leaf>,
   deferred: Insertion? = none,
   pub readonly counts: Counts<u16, twig_capacity + 2>,
 }
 
-pub fn Twig.new() -> Twig<T> {
-  Twig { pool: Pool.with_room(0), leaves: [], counts: Counts.new() }
-}
+pub fn Twig.new() -> Twig<T> { Twig { pool: [], leaves: [], counts: Counts.new() } }
 
 // This allocates once for all that will be pushed, where a new twig would grow in steps.
 pub fn Twig.with_room() -> Twig<T> {
-  var twig = Twig<T> {
-    pool: Pool.with_room(pushed_capacity * tail_capacity),
-    leaves: [],
-    counts: Counts.new(),
-  }
-
+  var twig = Twig<T>.new()
+  twig.make_room(pushed_capacity * tail_capacity)
   twig.leaves.reserve_exact(twig_capacity + 1)
   twig
 }
 
+inline fn Twig.make_room(edit self, more: Int) {
+  if @pool.size + more <= @room { return }
+  @room = (@pool.size + more).round_up(pool_growth)
+  @pool.reserve_exact(@room - @pool.size)
+}
+
+fn Twig.give_back_room(edit self) {
+  if @pool.size >= @room / 4 { return }
+  @pool.shrink_to_fit()
+  @room = @pool.size
+}
+
 // The items, in order.
-pub spec fn Twig.items(self) -> [Item<T>] { @slots().map(slot => @pool.get(slot)) }
+pub spec fn Twig.items(self) -> [Item<T>] { @slots().map(slot => @pool[Int(slot)]) }
 
 spec fn Twig.slots(self) -> [Slot] {
   range_list(0, @leaves.size)
@@ -74,10 +86,9 @@ pub spec fn Twig.is_valid(self) -> Bool {
       true
     })
     and @counts.are_of(indexes.map(index => @importances_in(index)))
-    and @pool.is_valid()
-    and (every slot in @slots() { @pool.has(slot) })
+    and (every slot in @slots() { slot < @pool.size })
     and Set.of(@slots()).size == @slots().size
-    and @slots().size == @pool.size()
+    and @slots().size == @pool.size
     and @items().map(item => Int(item.importance))
       == indexes.flat_map(index => @importances_in(index))
 }
@@ -103,7 +114,7 @@ inline fn Twig.slot_at(self, index: Int, offset: Bit) -> Slot {
 }
 
 inline fn Twig.item_at(self, index: Int, offset: Bit) -> read Item<T> {
-  @pool.get(@slot_at(index, offset))
+  @pool[Int(@slot_at(index, offset))]
 }
 
 pub inline fn Twig.get(self, position: Int) -> read Item<T> {
@@ -139,7 +150,9 @@ pub inline fn Twig.insert(edit self, position: Int, take item: Item<T>) {
   (index, offset) = @counts.child_at(position)
   @leaves.prefetch(index)
   importance = item.importance
-  slot = @pool.add(item)
+  slot = Slot(@pool.size)
+  @make_room(1)
+  @pool.push(item)
   @catch_up()
   @counts.add(index, importance)
   @deferred = Insertion { index: u8(index), offset: u8(offset), importance: u8(importance), slot }
@@ -159,68 +172,115 @@ pub fn Twig.has_room_to_push(self) -> Bool { @leaves.size < pushed_capacity }
 pub inline fn Twig.push(edit self, take tail: Tail<T>, importances: [u8]) {
   @catch_up()
   @counts.add_many(@leaves.size, importances, threshold => tail.visible_count(threshold))
-  var slots = [Slot(0); leaf_capacity]
-  listed = tail.importances
-  for offset, item in take tail.into_items() { slots[offset] = @pool.add(item) }
-  @leaves.push(Leaf.new(listed, slots))
+  first = Slot(@pool.size)
+  var slots = [first; leaf_capacity]
+  for offset in 0..leaf_capacity { slots[offset] += Slot(offset) }
+  @leaves.push(Leaf.new(tail.importances, slots))
+  @make_room(tail.items.size)
+  @pool.append(tail.into_items())
 
   // The first leaf may be sparse for as long as it's alone.
   if @leaves.size == 2 { @mend() }
 }
 
-pub fn Twig.remove(edit self, position: Int) -> Item<T> {
+pub simd fn Twig.remove(edit self, position: Int) -> Item<T> {
   @catch_up()
   (index, offset) = @counts.child_at(position)
-  item = @pool.remove(@leaves[index].slots[offset])
+  item = @take_item(index, offset)
   @leaves[index].remove_range(offset, offset + 1)
   @counts.remove(index, item.importance)
   if @is_sparse(index) { @mend() }
-  @give_back_memory()
+  @give_back_room()
   item
 }
 
 pub fn Twig.remove_range(edit self, start: Int, end: Int) {
   @catch_up()
   @cut_out(start, end)
-  @give_back_memory()
+  @give_back_room()
 }
 
-fn Twig.give_back_memory(edit self) {
-  // An empty twig is about to be dropped.
-  if @pool.is_mostly_empty() and @pool.size() > 0 { self = @split_off(0) }
+// Takes an item out of the pool, and moves the pool's last one to its slot. Its leaf is left with a
+// slot that no item has.
+inline fn Twig.take_item(edit self, index: Int, offset: Bit) -> Item<T> {
+  freed = @leaves[index].slots[offset]
+  last = Slot(@pool.size - 1)
+  for other, edit holder in @leaves {
+    found = holder.slot_bits(slot => slot == last) & bits.lowest(@counts.size_of(other))
+    if found != 0 {
+      holder.set_slot(found.trailing_zeros(), freed)
+      break
+    }
+  }
+
+  @leaves[index].set_slot(offset, Slot.max_value())
+  @pool.swap_remove(Int(freed))
+}
+
+// Swaps items until those of the leaves from `first` up to `end` have the pool's last slots, and
+// returns the first of those slots.
+simd fn Twig.move_to_end_of_pool(edit self, first: Int, end: Int) -> Int {
+  boundary = Slot(@pool.size - (@counts.start_of(end) - @counts.start_of(first)))
+
+  // The other leaves' items that are in the way.
+  var blockers = List<(u8, u8)>()
+  blockers.reserve_exact(@pool.size - boundary)
+  for index, other in @leaves {
+    if first <= index < end { continue }
+    var late = other.slot_bits(slot => slot >= boundary) & bits.lowest(@counts.size_of(index))
+    while late != 0 {
+      blockers.push((u8(index), u8(late.trailing_zeros())))
+      late = masks.clear_first_set_bit(late)
+    }
+  }
+
+  for index in first..end {
+    var early =
+      @leaves[index].slot_bits(slot => slot < boundary) & bits.lowest(@counts.size_of(index))
+    while early != 0 {
+      offset = early.trailing_zeros()
+      (other, other_offset) =
+        blockers.pop() else panic("each early item has a late one to swap with")
+      early_slot = @leaves[index].slots[offset]
+      late_slot = @leaves[Int(other)].slots[Int(other_offset)]
+      @pool.swap(early_slot, late_slot)
+      @leaves[index].set_slot(offset, late_slot)
+      @leaves[Int(other)].set_slot(other_offset, early_slot)
+      early = masks.clear_first_set_bit(early)
+    }
+  }
+
+  boundary
 }
 
 // Keeps the first `width` leaves, and returns the rest. Their pool has room for as many items as
 // this one had, since they'll probably grow to that.
-pub fn Twig.split_off(edit self, width: Int) -> Twig<T> {
+pub simd fn Twig.split_off(edit self, width: Int) -> Twig<T> {
   @catch_up()
-  var rest = Twig { pool: Pool<T>.with_room(@pool.size()), leaves: [], counts: @counts }
+  boundary = @move_to_end_of_pool(width, @leaves.size)
+  var rest = Twig<T> { pool: [], leaves: [], counts: @counts }
+  rest.make_room(@pool.size)
+  rest.pool.append(@pool.split_off(boundary))
   rest.counts.remove_children(0, width)
   @counts.remove_children(width, @leaves.size)
   rest.leaves.reserve_exact(twig_capacity + 1)
   rest.leaves.extend(@leaves[width..])
   @leaves.truncate(width)
-  rest.take_items(0, edit @pool)
+  for index, edit moved in rest.leaves { moved.shift_slots(rest.counts.size_of(index), -boundary) }
   rest
 }
 
-pub fn Twig.append(edit self, take next: Twig<T>) {
+pub simd fn Twig.append(edit self, take next: Twig<T>) {
   @catch_up()
   next.catch_up()
-  width = @leaves.size
-  @counts.append(width, next.counts)
+  for index, edit moved in next.leaves { moved.shift_slots(next.counts.size_of(index), @pool.size) }
+  @counts.append(@leaves.size, next.counts)
   @leaves.extend(next.leaves)
-  @take_items(width, edit next.pool)
+  @make_room(next.pool.size)
+  @pool.append(take next.pool)
 
   // Either of the two may have had a sparse leaf with no neighbor.
   @mend()
-}
-
-// Moves the items of the leaves from `first` on out of the pool that they came with.
-fn Twig.take_items(edit self, first: Int, edit source: Pool<T>) {
-  for index in first..@leaves.size {
-    @leaves[index].move_slots(@counts.size_of(index), slot => @pool.add(source.remove(slot)))
-  }
 }
 
 pub Twig<T: Owned> is Parent {
@@ -253,8 +313,8 @@ pub Twig<T: Owned> is Parent {
 
   simd fn trim_child(edit self, index: Int, start: Int, end: Int) {
     size = @width_of(index) - (end - start)
+    for offset in start..end { _ = @take_item(index, offset) }
     edit trimmed = @leaves[index]
-    for slot in trimmed.slots[start..end] { _ = @pool.remove(slot) }
     trimmed.remove_range(start, end)
     @counts.shrink(
       index,
@@ -263,10 +323,7 @@ pub Twig<T: Owned> is Parent {
   }
 
   fn drop_children(edit self, first: Int, end: Int) {
-    for index in first..end {
-      for slot in @leaves[index].slots[..@counts.size_of(index)] { _ = @pool.remove(slot) }
-    }
-
+    @pool.truncate(@move_to_end_of_pool(first, end))
     @leaves.remove_range(first, end)
     @counts.remove_children(first, end)
   }

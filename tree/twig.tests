@@ -1,7 +1,7 @@
 import random
 
 fn expect_same(twig: Twig<Int>, model: [Item<Int>], threshold: Importance) {
-  expect twig.counts.size() == model.size and twig.pool.size() == model.size
+  expect twig.counts.size() == model.size and twig.pool.size == model.size
   var row = 0
   for position, item in model {
     expect twig.get(position) == item and twig.visible_before(position, threshold) == row
