@@ -99,10 +99,9 @@ pub fn ThresholdList.hidden_before(self, row: Int, threshold: Threshold) -> Size
   tested claim (result is not none) == (0 <= row < neighbors.size - 1)
   tested claim if result is some(hidden) { hidden == neighbors[row + 1] - neighbors[row] - 1 }
 
-  if not (0 <= row <= @visible_count(threshold)) { return none }
-  start = if @position_of(row - 1, threshold) is some(previous) { previous + 1 } else { 0 }
-  end = @position_of(row, threshold) else @size()
-  end - start
+  if row < 0 { return none }
+  if threshold < hide_everything { return try @tree.hidden_before(row, threshold) }
+  if row == 0 { @size() } else { none }
 }
 
 // Returns the lowest threshold that shows at most `budget` of the items from position `start` up

@@ -11,6 +11,11 @@ pub inline fn lowest(count: Int) -> u64 {
 
 pub inline fn count_below(word: u64, bit: Int) -> Int { (word & lowest(bit)).count_ones() }
 
+// Counts the clear bits between a bit and the set one below it. There has to be one.
+pub inline fn clear_below(word: u64, bit: Bit) -> Int {
+  ((word <<% 1) <<% (63 - bit)).leading_zeros()
+}
+
 // Moves the bits from one on up by one, losing the highest, and puts a new bit in the gap.
 pub inline fn inserted(word: u64, bit: Bit, is_set: Bool) -> u64 {
   (word & lowest(bit)) | (u64(is_set) << bit) | ((word & ~lowest(bit)) <<% 1)

@@ -1,10 +1,11 @@
 fn expect_each_bit_is_found(word: u64) {
-  var rank = 0
+  var rank = 0, previous = 0
   for bit in 0..64 {
     expect count_below(word, bit) == rank
     if (word >> bit) & 1 == 0 { continue }
     expect nth_set(word, rank) == bit
-    rank += 1
+    if rank > 0 { expect clear_below(word, bit) == bit - previous - 1 }
+    (rank, previous) = (rank + 1, bit)
   }
 
   expect word & lowest(64) == word

@@ -52,6 +52,22 @@ pub simd fn Tree.position_of(self, row: Int, threshold: Importance) -> Int? {
   start + twig.position_of(inner_row, threshold)
 }
 
+// Counts the items that are hidden before a row, which may be the one just past the last.
+pub simd fn Tree.hidden_before(self, row: Int, threshold: Importance) -> Int? {
+  if row < @root.visible_count(threshold) {
+    (twig, inner_row, _) = @root.twig_with_row(row, threshold)
+    if inner_row > 0 { return twig.hidden_before(inner_row, threshold) }
+  }
+
+  @hidden_between_twigs(row, threshold)
+}
+
+fn Tree.hidden_between_twigs(self, row: Int, threshold: Importance) -> Int? {
+  start = if row == 0 { 0 } else { try @position_of(row - 1, threshold) + 1 }
+  end = @position_of(row, threshold) else @size()
+  end - start
+}
+
 inline fn Tree.offset_in_tail(self, row: Int, threshold: Importance) -> Int? {
   visible = @tail.visible_bits(threshold)
   if row < visible.count_ones() { bits.nth_set(visible, row) } else { none }

@@ -145,6 +145,16 @@ pub inline fn Twig.position_of(self, row: Int, threshold: Importance) -> Int {
   @counts.start_of(index) + offset
 }
 
+// Counts the items that are hidden before a row, back to the previous row or the twig's start.
+pub inline fn Twig.hidden_before(self, row: Int, threshold: Importance) -> Int {
+  (index, inner_row) = @counts.child_with_row(row, threshold)
+  visible = @visible_bits(index, threshold)
+  offset = bits.nth_set(visible, inner_row)
+  if inner_row > 0 { return bits.clear_below(visible, offset) }
+  position = @counts.start_of(index) + offset
+  if row == 0 { position } else { position - @position_of(row - 1, threshold) - 1 }
+}
+
 // Inserts an item before the one that's at a position. That may leave the twig overfull.
 pub inline fn Twig.insert(edit self, position: Int, take item: Item<T>) {
   (index, offset) = @counts.child_at(position)

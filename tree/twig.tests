@@ -2,12 +2,13 @@ import random
 
 fn expect_same(twig: Twig<Int>, model: [Item<Int>], threshold: Importance) {
   expect twig.counts.size() == model.size and twig.pool.size == model.size
-  var row = 0
+  var row = 0, gap_start = 0
   for position, item in model {
     expect twig.get(position) == item and twig.visible_before(position, threshold) == row
     if item.importance < threshold { continue }
     expect twig.position_of(row, threshold) == position and twig.nth_visible(row, threshold) == item
-    row += 1
+    expect twig.hidden_before(row, threshold) == position - gap_start
+    (row, gap_start) = (row + 1, position + 1)
   }
 
   expect twig.counts.visible_count(threshold) == row
