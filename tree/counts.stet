@@ -75,6 +75,9 @@ pub inline fn Counts.visible_before(self, child: Int, threshold: Importance) -> 
   if @starts.get(@level_at[threshold]) is some(starts) { starts[child].as_int() } else { 0 }
 }
 
+// This may be false even though nothing is hidden, if the lowest level has been emptied.
+pub inline fn Counts.shows_all(self, threshold: Importance) -> Bool { @level_at[threshold] == 0 }
+
 // The position of a child's first item.
 pub inline fn Counts.start_of(self, child: Int) -> Int { @starts[0][child].as_int() }
 

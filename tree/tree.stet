@@ -1,5 +1,6 @@
 // The items in list order: a B-tree, and then a short tail that goes into it once it has filled.
 
+import cpu/simd512
 import ./bits
 import ./item { Importance, Item }
 import ./node { Node }
@@ -39,22 +40,34 @@ pub simd fn Tree.visible_before(self, position: Int, threshold: Importance) -> I
 }
 
 pub simd fn Tree.nth_visible(self, row: Int, threshold: Importance) -> read Item<T>? {
-  tail_row = row - @root.visible_count(threshold)
-  if tail_row >= 0 { return @tail.items[try @offset_in_tail(tail_row, threshold)] }
+  simd512.enable()
+  rows = @root.visible_count(threshold)
+  if row >= rows {
+    return @tail.items[try @offset_in_tail(row - rows, threshold)]
+  }
+
   (twig, inner_row, _) = @root.twig_with_row(row, threshold)
   twig.nth_visible(inner_row, threshold)
 }
 
 pub simd fn Tree.position_of(self, row: Int, threshold: Importance) -> Int? {
-  tail_row = row - @root.visible_count(threshold)
-  if tail_row >= 0 { return @root_size + try @offset_in_tail(tail_row, threshold) }
+  simd512.enable()
+  rows = @root.visible_count(threshold)
+  if row >= rows {
+    return @root_size + try @offset_in_tail(row - rows, threshold)
+  }
+
+  if rows == @root_size { return row }
   (twig, inner_row, start) = @root.twig_with_row(row, threshold)
   start + twig.position_of(inner_row, threshold)
 }
 
 // Counts the items that are hidden before a row, which may be the one just past the last.
 pub simd fn Tree.hidden_before(self, row: Int, threshold: Importance) -> Int? {
-  if row < @root.visible_count(threshold) {
+  simd512.enable()
+  rows = @root.visible_count(threshold)
+  if row < rows {
+    if rows == @root_size { return 0 }
     (twig, inner_row, _) = @root.twig_with_row(row, threshold)
     if inner_row > 0 { return twig.hidden_before(inner_row, threshold) }
   }

@@ -136,6 +136,7 @@ inline fn Twig.find(self, row: Int, threshold: Importance) -> (Int, Bit) {
 }
 
 pub inline fn Twig.nth_visible(self, row: Int, threshold: Importance) -> read Item<T> {
+  if @counts.shows_all(threshold) { return @get(row) }
   (index, offset) = @find(row, threshold)
   @item_at(index, offset)
 }
