@@ -24,6 +24,7 @@ pub fn ask_everything(
   _ = list.visible_before(end, threshold)
   _ = list.visible_in(start, end, threshold)
   _ = list.hidden_before(row, threshold)
+  _ = list.visible_rows(row, end, threshold)
   _ = list.threshold_to_fit(start, end, other)
   _ = list.nearest_visible(end, threshold)
   _ = list.keep_place(row, threshold, other)

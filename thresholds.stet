@@ -17,6 +17,9 @@ pub type Threshold = items.Threshold
 // A `value` and its `importance`.
 pub type Item<T: Owned> = items.Item<T>
 
+// A visible `item`, its `position`, and the number of items that are `hidden_before` it.
+pub type Row<T: Owned> = items.Row<T>
+
 // This is above every importance.
 const hide_everything = 256
 
@@ -102,6 +105,29 @@ pub fn ThresholdList.hidden_before(self, row: Int, threshold: Threshold) -> Size
   if row < 0 { return none }
   if threshold < hide_everything { return try @tree.hidden_before(row, threshold) }
   if row == 0 { @size() } else { none }
+}
+
+// Returns the rows from `start` up to, but not including, `end`, leaving out those that don't
+// exist. For a screen of rows, that's several times quicker than asking about each.
+pub fn ThresholdList.visible_rows(
+  self,
+  start: Int,
+  end: Int,
+  threshold: Threshold,
+) -> List<Row<T>> {
+  spec neighbors = [-1] + visible_positions(@items(), threshold)
+  spec skipped = max(start, 0)
+
+  tested claim result.size == max(min(end, neighbors.size - 1) - skipped, 0)
+  tested claim every at, row in result {
+    row.position == neighbors[skipped + at + 1]
+      and identical(row.item, @items()[row.position])
+      and row.hidden_before == row.position - neighbors[skipped + at] - 1
+  }
+
+  first = max(start, 0)
+  limit = min(end, @visible_count(threshold))
+  if first < limit { @tree.visible_rows(first, limit, threshold) } else { [] }
 }
 
 // Returns the lowest threshold that shows at most `budget` of the items from position `start` up

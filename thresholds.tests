@@ -115,6 +115,15 @@ test "there's no row far outside the list" {
   expect list.nth_visible(row, 0) is none and list.hidden_before(row, 0) is none
 }
 
+test "a screen has the rows that exist, each with its position and the gap before it" {
+  list = list_of([0, 3, 1, 1, 2, 2, 0])
+  expect list.visible_rows(1, 60, 2).map(row => (row.item.value, row.position, row.hidden_before))
+    == [(4, 4, 2), (5, 5, 0)]
+  expect list.visible_rows(Int.min_value(), Int.max_value(), 2).size == 3
+  expect list.visible_rows(2, 1, 2).is_empty() and list.visible_rows(3, 9, 2).is_empty()
+  expect list.visible_rows(0, 60, 256).is_empty()
+}
+
 test "the chosen threshold is the lowest that fits, even if no item has that importance" {
   list = list_of([9, 0, 5, 5, 0, 9, 7])
   budgets: List<Size> = [7, 6, 5, 4, 3, 2, 1, 0]

@@ -128,6 +128,15 @@ fn Viewer.change_threshold(edit self) {
 }
 
 fn Viewer.read_screen(edit self) {
+  var sum = @list.visible_count(@threshold)
+  for row in @list.visible_rows(@top_row, @top_row + screen_rows, @threshold) {
+    sum += S.digest(row.item.value) + row.item.importance + row.position + 3 * row.hidden_before
+  }
+
+  @note(sum)
+}
+
+fn Viewer.read_screen_by_row(edit self) {
   count = @list.visible_count(@threshold)
   var sum = count
   for row in @top_row..min(@top_row + screen_rows, count) {
@@ -142,7 +151,7 @@ fn Viewer.read_screen(edit self) {
 
 fn Viewer.note(edit self, answer: Int) { @checksum = @checksum *% 31 +% answer }
 
-fn run<S: Source + Owned>(name: Str, take source: S) {
+fn run<S: Source + Owned>(name: Str, take source: S, is_by_row: Bool) {
   start = Clock.monotonic()
   var viewer = Viewer { source, list: ThresholdList<S.Value>.new() }
   for _ in 0..S.initial_items { viewer.push() }
@@ -154,7 +163,7 @@ fn run<S: Source + Owned>(name: Str, take source: S) {
     if frame % 1000 == 0 { viewer.list.remove_range(0, 100_000) }
     viewer.scroll()
     viewer.change_threshold()
-    viewer.read_screen()
+    if is_by_row { viewer.read_screen_by_row() } else { viewer.read_screen() }
   }
 
   Log.line(
@@ -163,9 +172,12 @@ fn run<S: Source + Owned>(name: Str, take source: S) {
   Console.print("{name}: checksum {viewer.checksum}")
 }
 
-// With no arguments it runs both sessions, and otherwise those that they name.
+// It runs both sessions, unless an argument names one. With `by-row`, it asks three questions about
+// each row, and doesn't use `visible_rows`.
 fn main() {
-  names = Env.args()
-  if names.is_empty() or names.any(name => name == "log") { run("log", LogFile {}) }
-  if names.is_empty() or names.any(name => name == "timeline") { run("timeline", Timeline {}) }
+  is_by_row = has_argument("by-row")
+  if not has_argument("timeline") { run("log", LogFile {}, is_by_row) }
+  if not has_argument("log") { run("timeline", Timeline {}, is_by_row) }
 }
+
+fn has_argument(word: Str) -> Bool { Env.args().any(argument => argument == word) }

@@ -50,6 +50,7 @@ fn expect_same_rows(list: ThresholdList<Int>, model: Model, threshold: Size) {
   expect list.size() == model.items.size
   expect list.visible_count(threshold) == shown.size
   expect list.visible_before(list.size(), threshold) == shown.size
+  expect_same_screen(list, model, threshold, -1, shown.size + 1)
   for row in -1..=shown.size + 1 {
     expect list.position_of(row, threshold) == shown.get(row)
     expect list.hidden_before(row, threshold) == gaps.get(row)
@@ -60,6 +61,27 @@ fn expect_same_rows(list: ThresholdList<Int>, model: Model, threshold: Size) {
     } else {
       expect list.nth_visible(row, threshold) is none
     }
+  }
+}
+
+fn expect_same_screen(
+  list: ThresholdList<Int>,
+  model: Model,
+  threshold: Size,
+  start: Int,
+  end: Int,
+) {
+  gaps = model.gaps(threshold)
+  var expected = List<(Item<Int>, Int, Int)>()
+  for row, position in model.shown(threshold) {
+    if start <= row < end { expected.push((model.items[position], position, gaps[row])) }
+  }
+
+  rows = list.visible_rows(start, end, threshold)
+  expect rows.size == expected.size
+  for at, row in rows {
+    (item, position, hidden) = expected[at]
+    expect row.item == item and row.position == position and row.hidden_before == hidden
   }
 }
 
@@ -83,6 +105,7 @@ fn expect_same_place(
   position = rng.below(model.items.size + 1)
   expect list.nearest_visible(position, new_threshold) == model.nearest(position, new_threshold)
   row = rng.below(model.shown(old_threshold).size + 1)
+  expect_same_screen(list, model, old_threshold, row, row + rng.below(100))
   expect list.keep_place(row, old_threshold, new_threshold)
     == model.new_row(row, old_threshold, new_threshold)
 }

@@ -8,7 +8,8 @@ pub type Threshold = Size
 
 pub data Item<T: Owned> { value: T, importance: Importance }
 
-pub fn Item.is_visible(self, threshold: Threshold) -> Bool { @importance >= threshold }
+// A visible item, its position, and the number of items hidden between it and the previous row.
+pub data Row<T: Owned> { item: read Item<T>, position: Size, hidden_before: Size }
 
 // Claims use these definitions, which share nothing with the code.
 

@@ -2,7 +2,7 @@
 
 import cpu/simd512
 import ./bits
-import ./item { Importance, Item }
+import ./item { Importance, Item, Row }
 import ./node { Node }
 import ./tail { Tail, tail_capacity }
 
@@ -79,6 +79,41 @@ fn Tree.hidden_between_twigs(self, row: Int, threshold: Importance) -> Int? {
   start = if row == 0 { 0 } else { try @position_of(row - 1, threshold) + 1 }
   end = @position_of(row, threshold) else @size()
   end - start
+}
+
+// Returns the rows from `first` up to `end`, which all have to exist.
+pub simd fn Tree.visible_rows(self, first: Int, end: Int, threshold: Importance) -> List<Row<T>> {
+  simd512.enable()
+  var found = List<Row<T>>()
+  found.reserve_exact(end - first)
+  var gap_start = if first > 0 and @position_of(first - 1, threshold) is some(previous) {
+    previous + 1
+  } else {
+    0
+  }
+
+  rows = @root.visible_count(threshold)
+  var row = first
+  while row < min(end, rows) {
+    (twig, inner_row, start) = @root.twig_with_row(row, threshold)
+    count = min(twig.counts.visible_count(threshold) - inner_row, end - row)
+    twig.each_row(inner_row, inner_row + count, threshold, (offset, slot) => {
+      position = start + offset
+      found.push(Row { item: twig.item_in(slot), position, hidden_before: position - gap_start })
+      gap_start = position + 1
+    })
+
+    row += count
+  }
+
+  for tail_row in row - rows..end - rows {
+    offset = bits.nth_set(@tail.visible_bits(threshold), tail_row)
+    position = @root_size + offset
+    found.push(Row { item: @tail.items[offset], position, hidden_before: position - gap_start })
+    gap_start = position + 1
+  }
+
+  found
 }
 
 inline fn Tree.offset_in_tail(self, row: Int, threshold: Importance) -> Int? {

@@ -113,13 +113,11 @@ inline fn Twig.slot_at(self, index: Int, offset: Bit) -> Slot {
   @leaves[index].slots[offset]
 }
 
-inline fn Twig.item_at(self, index: Int, offset: Bit) -> read Item<T> {
-  @pool[Int(@slot_at(index, offset))]
-}
+pub inline fn Twig.item_in(self, slot: Slot) -> read Item<T> { @pool[Int(slot)] }
 
 pub inline fn Twig.get(self, position: Int) -> read Item<T> {
   (index, offset) = @counts.child_at(position)
-  @item_at(index, offset)
+  @item_in(@slot_at(index, offset))
 }
 
 // Counts the visible items that come before a position.
@@ -138,7 +136,7 @@ inline fn Twig.find(self, row: Int, threshold: Importance) -> (Int, Bit) {
 pub inline fn Twig.nth_visible(self, row: Int, threshold: Importance) -> read Item<T> {
   if @counts.shows_all(threshold) { return @get(row) }
   (index, offset) = @find(row, threshold)
-  @item_at(index, offset)
+  @item_in(@slot_at(index, offset))
 }
 
 pub inline fn Twig.position_of(self, row: Int, threshold: Importance) -> Int {
@@ -154,6 +152,32 @@ pub inline fn Twig.hidden_before(self, row: Int, threshold: Importance) -> Int {
   if inner_row > 0 { return bits.clear_below(visible, offset) }
   position = @counts.start_of(index) + offset
   if row == 0 { position } else { position - @position_of(row - 1, threshold) - 1 }
+}
+
+// Calls `visit` with the position and the slot of each row from `first` up to `end`. The counts
+// decide each branch, so the processor can fetch several leaves at once.
+pub inline fn Twig.each_row(
+  self,
+  first: Int,
+  end: Int,
+  threshold: Importance,
+  visit: fn(Int, Slot),
+) {
+  var row = first
+  while row < end {
+    (index, inner_row) = @counts.child_with_row(row, threshold)
+    var visible = @visible_bits(index, threshold)
+    if inner_row > 0 { visible &= ~bits.lowest(bits.nth_set(visible, inner_row)) }
+    start = @counts.start_of(index)
+    leaf_end = min(@counts.visible_before(index + 1, threshold), end)
+    for _ in row..leaf_end {
+      offset = visible.trailing_zeros()
+      visit(start + offset, @slot_at(index, offset))
+      visible = masks.clear_first_set_bit(visible)
+    }
+
+    row = leaf_end
+  }
 }
 
 // Inserts an item before the one that's at a position. That may leave the twig overfull.
