@@ -11,14 +11,17 @@ import ./parent { Parent }
 import ./tail { Tail }
 import ./twig { Twig, twig_capacity }
 
-// A branch of twigs has too few items to need wide counts.
-pub type Node<T: Owned, n> = lower(Branch<Twig<T>, u32, n>) | upper(Branch<Node<T, n>, Int, n>)
+// A branch of twigs has too few items to need wide counts, so it can have more children for the
+// same work. `twigs` and `nodes` are the `n` of the two kinds.
+pub type Node<T: Owned, twigs, nodes> =
+  | lower(Branch<Twig<T>, u32, twigs>)
+  | upper(Branch<Node<T, twigs, nodes>, Int, nodes>)
 
 pub type Branch<Child: Subtree, C: Count, n> { children: List<Child>, counts: Counts<C, n> }
 
 // What a branch needs of its children.
 pub trait Subtree: Owned {
-  const greatest_width: Int
+  greatest_width(self) -> Int
   child_count(self) -> Int
   shown_at(self, threshold: Importance) -> Int
 
@@ -30,12 +33,12 @@ pub trait Subtree: Owned {
   trim(edit self, start: Int, end: Int)
 }
 
-fn Subtree.is_overfull(self) -> Bool { @child_count() > Self.greatest_width }
+fn Subtree.is_overfull(self) -> Bool { @child_count() > @greatest_width() }
 
 fn least_width(greatest_width: Int) -> Int { max(greatest_width / 8, 2) }
 
 Twig<T: Owned> is Subtree {
-  greatest_width = twig_capacity
+  fn greatest_width(self) -> Int { twig_capacity }
   fn child_count(self) -> Int { @width() }
   fn shown_at(self, threshold: Importance) -> Int { @counts.visible_count(threshold) }
   fn cut(edit self, width: Int) -> Twig<T> { @split_off(width) }
@@ -43,8 +46,10 @@ Twig<T: Owned> is Subtree {
   fn trim(edit self, start: Int, end: Int) { @remove_range(start, end) }
 }
 
-Node<T: Owned, n> is Subtree {
-  greatest_width = n - 2
+Node<T: Owned, twigs, nodes> is Subtree {
+  fn greatest_width(self) -> Int {
+    if self is :lower(_) { twigs - 2 } else { nodes - 2 }
+  }
 
   fn child_count(self) -> Int {
     match self {
@@ -55,14 +60,14 @@ Node<T: Owned, n> is Subtree {
 
   fn shown_at(self, threshold: Importance) -> Int { @visible_count(threshold) }
 
-  fn cut(edit self, width: Int) -> Node<T, n> {
+  fn cut(edit self, width: Int) -> Node<T, twigs, nodes> {
     match edit self {
       :lower(branch) => :lower(branch.split_off(width))
       :upper(branch) => :upper(branch.split_off(width))
     }
   }
 
-  fn join(edit self, take next: Node<T, n>) {
+  fn join(edit self, take next: Node<T, twigs, nodes>) {
     match take next {
       :lower(right) => if edit self is :lower(left) { return left.append(right) }
       :upper(right) => if edit self is :upper(left) { return left.append(right) }
@@ -79,7 +84,9 @@ Node<T: Owned, n> is Subtree {
   }
 }
 
-pub fn Node.empty() -> Node<T, n> { :lower(Branch { children: [], counts: Counts.new() }) }
+pub fn Node.empty() -> Node<T, twigs, nodes> {
+  :lower(Branch { children: [], counts: Counts.new() })
+}
 
 // The items under a node, in order.
 pub spec fn Node.items(self) -> [Item<T>] {
@@ -126,7 +133,7 @@ pub inline fn Node.visible_count(self, threshold: Importance) -> Int {
 // Returns the twig that has a position, the position there, and the number of visible items before
 // the twig.
 pub inline fn Node.twig_at(self, position: Int, threshold: Importance) -> (read Twig<T>, Int, Int) {
-  var node: read Node<T, n> = self, left = position, rows = 0
+  var node: read Node<T, twigs, nodes> = self, left = position, rows = 0
   loop {
     match node {
       :upper(branch) => {
@@ -152,7 +159,7 @@ pub inline fn Node.twig_with_row(
   row: Int,
   threshold: Importance,
 ) -> (read Twig<T>, Int, Int) {
-  var node: read Node<T, n> = self, left = row, start = 0
+  var node: read Node<T, twigs, nodes> = self, left = row, start = 0
   loop {
     match node {
       :upper(branch) => {
@@ -201,7 +208,7 @@ pub simd fn Node.push(edit self, take tail: Tail<T>) {
   })
 
   @push_below(tail, importances[..count])
-  if @is_overfull() { @add_height(n - 1 - least_width(n - 2)) }
+  if @is_overfull() { @add_height(@child_count() - least_width(@greatest_width())) }
 }
 
 // This may leave the node overfull. It's then split near its end, since a list that's pushed to
@@ -213,7 +220,7 @@ simd fn Node.push_below(edit self, take tail: Tail<T>, importances: [u8]) {
       branch.counts.add_many(last, importances, threshold => tail.visible_count(threshold))
       branch.children[last].push_below(tail, importances)
       if branch.children[last].is_overfull() {
-        branch.split_child(last, n - 1 - least_width(n - 2))
+        branch.split_child(last, branch.width_of(last) - branch.least_width_of(last))
       }
     }
     :lower(branch) => {
@@ -231,7 +238,7 @@ simd fn Node.push_below(edit self, take tail: Tail<T>, importances: [u8]) {
 
 // Splits the root, and puts a new one above the two parts.
 fn Node.add_height(edit self, width: Int) {
-  var root = Branch<Node<T, n>, Int, n> { children: [], counts: Counts.new() }
+  var root = Branch<Node<T, twigs, nodes>, Int, nodes> { children: [], counts: Counts.new() }
   importances = match self {
     :lower(branch) => branch.counts.importances
     :upper(branch) => branch.counts.importances
@@ -307,8 +314,8 @@ Branch<Child: Subtree, C: Count, n> is Parent {
   fn start_of(self, index: Int) -> Int { @counts.start_of(index) }
   fn index_at(self, position: Int) -> Int { @counts.child_at(position).0 }
   fn width_of(self, index: Int) -> Int { @children[index].child_count() }
-  fn greatest_width_of(self, _index: Int) -> Int { Child.greatest_width }
-  fn least_width_of(self, _index: Int) -> Int { least_width(Child.greatest_width) }
+  fn greatest_width_of(self, index: Int) -> Int { @children[index].greatest_width() }
+  fn least_width_of(self, index: Int) -> Int { least_width(@greatest_width_of(index)) }
 
   fn split_child(edit self, index: Int, width: Int) {
     rest = @children[index].cut(width)

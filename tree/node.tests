@@ -2,7 +2,7 @@ import random
 import ./tail { tail_capacity }
 
 // Narrow branches make a tall tree from few items.
-type Root = Node<Int, 6>
+type Root = Node<Int, 6, 6>
 
 // Checks that the tree is balanced and its counts are right, and returns its height in branches.
 fn checked_height(node: Root, is_last: Bool = true) -> Int {

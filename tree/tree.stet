@@ -6,7 +6,7 @@ import ./item { Importance, Item, Row }
 import ./node { Node }
 import ./tail { Tail, tail_capacity }
 
-pub type Tree<T: Owned> { root_size: Int, root: Node<T, 64>, tail: Tail<T> }
+pub type Tree<T: Owned> { root_size: Int, root: Node<T, 64, 32>, tail: Tail<T> }
 
 pub fn Tree.new() -> Tree<T> { Tree { root_size: 0, root: Node.empty(), tail: Tail.new() } }
 
