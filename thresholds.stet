@@ -245,9 +245,7 @@ pub fn ThresholdList.set_value(edit self, position: Int, take value: T) -> ignor
     before.with_item_at(position, Item { ..before[position], value: old value }),
   )
 
-  item = @remove(position)
-  @insert(position, value, item.importance)
-  item.value
+  @tree.set_value(position, value)
 }
 
 pub fn ThresholdList.set_importance(edit self, position: Int, importance: Importance) {
@@ -258,5 +256,5 @@ pub fn ThresholdList.set_importance(edit self, position: Int, importance: Import
     before.with_item_at(position, Item { ..before[position], importance }),
   )
 
-  @insert(position, @remove(position).value, importance)
+  @tree.set_importance(position, importance)
 }

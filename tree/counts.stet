@@ -124,6 +124,12 @@ pub inline fn Counts.remove(edit self, child: Int, importance: Importance) {
   for edit starts in @starts[..=@level_at[importance]] { lower(edit starts, child, C.of_int(1)) }
 }
 
+// Counts one of a child's items at another importance.
+pub inline fn Counts.change(edit self, child: Int, previous: Importance, importance: Importance) {
+  @remove(child, previous)
+  @add(child, importance)
+}
+
 // Counts more items in a child, given their importances and how many of them each threshold shows.
 pub inline fn Counts.add_many(
   edit self,

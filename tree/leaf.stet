@@ -48,6 +48,10 @@ pub inline fn Leaf.slot_bits(self, test: fn(Slot) -> Bool) -> u64 {
   masks.bitmask_x64(offset => test(@slots[offset]))
 }
 
+pub inline fn Leaf.set_importance(edit self, offset: Bit, importance: Importance) {
+  @importances[offset] = u8(importance)
+}
+
 pub inline fn Leaf.set_slot(edit self, offset: Bit, slot: Slot) { @slots[offset] = slot }
 
 // Adds an amount to the slots of the first `size` items.

@@ -250,6 +250,37 @@ fn Node.add_height(edit self, width: Int) {
   self = :upper(root)
 }
 
+pub simd fn Node.set_value(edit self, position: Int, take value: T) -> T {
+  match edit self {
+    :upper(branch) => {
+      (index, offset) = branch.counts.child_at(position)
+      branch.children[index].set_value(offset, value)
+    }
+    :lower(branch) => {
+      (index, offset) = branch.counts.child_at(position)
+      branch.children[index].set_value(offset, value)
+    }
+  }
+}
+
+// Returns the importance that the item had.
+pub simd fn Node.set_importance(edit self, position: Int, importance: Importance) -> Importance {
+  match edit self {
+    :upper(branch) => {
+      (index, offset) = branch.counts.child_at(position)
+      previous = branch.children[index].set_importance(offset, importance)
+      branch.counts.change(index, previous, importance)
+      previous
+    }
+    :lower(branch) => {
+      (index, offset) = branch.counts.child_at(position)
+      previous = branch.children[index].set_importance(offset, importance)
+      branch.counts.change(index, previous, importance)
+      previous
+    }
+  }
+}
+
 // Removes an item from under the root.
 pub fn Node.remove(edit self, position: Int) -> Item<T> {
   item = @remove_below(position)

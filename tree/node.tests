@@ -166,3 +166,17 @@ test "removing all but the ends of a tall tree leaves a balanced one, which can 
   push_tails(edit root, edit model, 60, edit rng)
   expect_same(root, model)
 }
+
+test "the counts at every height follow a change of importance" {
+  var rng = random.new(5)
+  var (root, model) = pushed(tall, edit rng)
+  for value in 0..2000 {
+    position = rng.below(model.size)
+    importance = rng.below(10)
+    expect root.set_importance(position, importance) == model[position].importance
+    expect root.set_value(position, value) == model[position].value
+    model[position] = Item { value, importance }
+  }
+
+  expect_same(root, model)
+}

@@ -59,6 +59,15 @@ pub simd fn Tail.insert(edit self, offset: Bit, take item: Item<T>) {
   @items.insert(offset, item)
 }
 
+pub fn Tail.set_value(edit self, offset: Bit, take value: T) -> T {
+  replace(edit @items[offset].value, value)
+}
+
+pub fn Tail.set_importance(edit self, offset: Bit, importance: Importance) {
+  @importances[offset] = u8(importance)
+  @items[offset].importance = importance
+}
+
 pub fn Tail.remove(edit self, offset: Bit) -> Item<T> {
   @importances.copy_items(offset + 1, offset, leaf_capacity - offset - 1)
   @items.remove(offset)

@@ -141,6 +141,19 @@ fn Tree.start_new_tail(edit self) {
   @root.push(replace(edit @tail, Tail.with_room()))
 }
 
+pub fn Tree.set_value(edit self, position: Int, take value: T) -> T {
+  if position >= @root_size { return @tail.set_value(position - @root_size, value) }
+  @root.set_value(position, value)
+}
+
+pub fn Tree.set_importance(edit self, position: Int, importance: Importance) {
+  if position >= @root_size {
+    return @tail.set_importance(position - @root_size, importance)
+  }
+
+  _ = @root.set_importance(position, importance)
+}
+
 pub fn Tree.remove(edit self, position: Int) -> Item<T> {
   if position >= @root_size { return @tail.remove(position - @root_size) }
   @root_size -= 1

@@ -189,9 +189,10 @@ pub inline fn Twig.insert(edit self, position: Int, take item: Item<T>) {
   @make_room(1)
   @pool.push(item)
   @catch_up()
+  fills_leaf = @width_of(index) == leaf_capacity - 1
   @counts.add(index, importance)
   @deferred = Insertion { index: u8(index), offset: u8(offset), importance: u8(importance), slot }
-  if @width_of(index) == leaf_capacity { @halve_child(index) }
+  if fills_leaf { @halve_child(index) }
 }
 
 // Every edit of the leaves has to begin with this.
@@ -218,6 +219,23 @@ pub inline fn Twig.push(edit self, take tail: Tail<T>, importances: [u8]) {
   if @leaves.size == 2 { @mend() }
 }
 
+pub inline fn Twig.set_value(edit self, position: Int, take value: T) -> T {
+  (index, offset) = @counts.child_at(position)
+  slot = @slot_at(index, offset)
+  replace(edit @pool[Int(slot)].value, value)
+}
+
+// Returns the importance that the item had.
+pub inline fn Twig.set_importance(edit self, position: Int, importance: Importance) -> Importance {
+  @catch_up()
+  (index, offset) = @counts.child_at(position)
+  previous = Int(@leaves[index].importances[offset])
+  @leaves[index].set_importance(offset, importance)
+  @pool[Int(@leaves[index].slots[offset])].importance = importance
+  @counts.change(index, previous, importance)
+  previous
+}
+
 pub simd fn Twig.remove(edit self, position: Int) -> Item<T> {
   @catch_up()
   (index, offset) = @counts.child_at(position)
@@ -240,7 +258,10 @@ pub fn Twig.remove_range(edit self, start: Int, end: Int) {
 inline fn Twig.take_item(edit self, index: Int, offset: Bit) -> Item<T> {
   freed = @leaves[index].slots[offset]
   last = Slot(@pool.size - 1)
-  for other, edit holder in @leaves {
+
+  // Pushing gives the last slots to the last leaves.
+  for other in reverse 0..@leaves.size {
+    edit holder = @leaves[other]
     found = holder.slot_bits(slot => slot == last) & bits.lowest(@counts.size_of(other))
     if found != 0 {
       holder.set_slot(found.trailing_zeros(), freed)

@@ -33,6 +33,8 @@ type Step =
   | insert_run(u16, u8, Importance)
   | remove(u16)
   | remove_run(u16, u8)
+  | set_value(u16)
+  | set_importance(u16, Importance)
   | split_and_join(u16)
 
 test "a twig matches a plain List" (steps: List<Step>, threshold: Importance) {
@@ -57,6 +59,15 @@ test "a twig matches a plain List" (steps: List<Step>, threshold: Importance) {
         end = min(start + min(Int(length) + 1, model.size - 1), model.size)
         twig.remove_range(start, end)
         model.remove_range(start, end)
+      }
+      :set_value(pick) => {
+        position = Int(pick) % model.size
+        expect twig.set_value(position, pick) == replace(edit model[position].value, pick)
+      }
+      :set_importance(pick, importance) => {
+        position = Int(pick) % model.size
+        expect twig.set_importance(position, importance) == model[position].importance
+        model[position].importance = importance
       }
       :split_and_join(pick) => if twig.width() > 1 {
         rest = twig.split_off(1 + Int(pick) % (twig.width() - 1))
