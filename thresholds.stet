@@ -142,6 +142,7 @@ pub fn ThresholdList.threshold_to_fit(self, start: Int, end: Int, budget: Size) 
   // Nothing is hidden if there's room for everything.
   tested claim if end - start <= budget { result == 0 }
 
+  if end - start <= budget { return 0 }
   var low: Threshold = 0, high: Threshold = hide_everything
   while low < high {
     middle = (low + high) / 2

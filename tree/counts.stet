@@ -139,7 +139,9 @@ pub inline fn Counts.add_many(
 ) {
   for importance in importances { @make_level(importance) }
   for level, importance in @importances {
-    raise(edit @starts[level], child, C.of_int(visible(importance)))
+    count = visible(importance)
+    if count == 0 { break }
+    raise(edit @starts[level], child, C.of_int(count))
   }
 }
 

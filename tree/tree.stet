@@ -30,11 +30,13 @@ pub simd fn Tree.get(self, position: Int) -> read Item<T> {
 
 // Counts the visible items that come before a position.
 pub simd fn Tree.visible_before(self, position: Int, threshold: Importance) -> Int {
+  rows_in_root = @root.visible_count(threshold)
   if position >= @root_size {
-    in_tail = bits.count_below(@tail.visible_bits(threshold), position - @root_size)
-    return @root.visible_count(threshold) + in_tail
+    return rows_in_root + bits.count_below(@tail.visible_bits(threshold), position - @root_size)
   }
 
+  if rows_in_root == 0 { return 0 }
+  if rows_in_root == @root_size { return position }
   (twig, offset, rows) = @root.twig_at(position, threshold)
   rows + twig.visible_before(offset, threshold)
 }
