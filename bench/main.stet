@@ -49,9 +49,21 @@ fn run(size: Size, levels: Size) {
     1
   })
 
+  time("remove_range of 2", min(calls, size / 4) + 1, () => {
+    start = rng.below(list.size() + 1)
+    list.remove_range(start, min(start + 2, list.size()))
+    1
+  })
+
   time("remove_range of 100", size.ceil_div(100), () => {
     list.remove_range(0, min(100, list.size()))
     1
+  })
+
+  time("a new list of 5", calls, () => {
+    var tiny = ThresholdList<Int>.new()
+    for value in 0..5 { tiny.push(value, rng.below(levels)) }
+    tiny.position_of(0, rng.below(levels)) else 0
   })
 
   plain = List.filled_by(size, value => (value, Importance(rng.below(levels))))

@@ -126,8 +126,10 @@ pub inline fn Counts.remove(edit self, child: Int, importance: Importance) {
 
 // Counts one of a child's items at another importance.
 pub inline fn Counts.change(edit self, child: Int, previous: Importance, importance: Importance) {
-  @remove(child, previous)
-  @add(child, importance)
+  @make_level(importance)
+  (from, to) = (Int(@level_at[previous]), Int(@level_at[importance]))
+  for level in from + 1..=to { raise(edit @starts[level], child, C.of_int(1)) }
+  for level in to + 1..=from { lower(edit @starts[level], child, C.of_int(1)) }
 }
 
 // Counts more items in a child, given their importances and how many of them each threshold shows.
@@ -149,7 +151,9 @@ pub inline fn Counts.add_many(
 pub inline fn Counts.shrink(edit self, child: Int, visible: fn(Importance) -> Int) {
   for level, importance in @importances {
     edit starts = @starts[level]
-    lower(edit starts, child, starts[child + 1] - starts[child] - C.of_int(visible(importance)))
+    lost = starts[child + 1] - starts[child] - C.of_int(visible(importance))
+    if lost == 0 { break }
+    lower(edit starts, child, lost)
   }
 }
 

@@ -45,13 +45,18 @@ fn dealt(items: List<(u8, Importance)>) -> Children {
   children
 }
 
-type Change = remove_one | add_many | shrink | split | join | remove_children | append
+type Change = remove_one | change_one | add_many | shrink | split | join | remove_children | append
 
 fn expect_change_is_counted<C: Count>(change: Change, take children: Children, child: Size) {
   var counts = counts_of<C>(children)
   expect_same(counts, children)
   match change {
     :remove_one => if children[child].pop() is some(importance) { counts.remove(child, importance) }
+    :change_one => if children[child].pop() is some(previous) {
+      importance = (previous + 128) % 256
+      counts.change(child, previous, importance)
+      children[child].push(importance)
+    }
     :add_many => {
       more: List<Importance> = [255, 0, 7, 7]
       counts.add_many(child, [255, 0, 7], threshold => shown(more, threshold))

@@ -360,7 +360,7 @@ Branch<Child: Subtree, C: Count, n> is Parent {
     @counts.join(index)
   }
 
-  fn trim_child(edit self, index: Int, start: Int, end: Int) {
+  simd fn trim_child(edit self, index: Int, start: Int, end: Int) {
     @children[index].trim(start, end)
     @counts.shrink(index, threshold => @children[index].shown_at(threshold))
   }
