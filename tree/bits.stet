@@ -23,16 +23,20 @@ pub inline fn inserted(word: u64, bit: Bit, is_set: Bool) -> u64 {
 
 // Finds the set bit that has `rank` set bits below it. There has to be one.
 pub inline fn nth_set(word: u64, rank: Bit) -> Bit {
+  tested claim if rank < word.count_ones() {
+    (word >> result) & 1 == 1 and count_below(word, result) == rank
+  }
+
   // Each byte of `totals` counts the bits in that byte of the word and the bytes below it.
-  pairs = word -% ((word >> 1) & 0x5555_5555_5555_5555)
-  nibbles = (pairs & 0x3333_3333_3333_3333) +% ((pairs >> 2) & 0x3333_3333_3333_3333)
-  totals = ((nibbles +% (nibbles >> 4)) & 0x0f0f_0f0f_0f0f_0f0f) *% every_byte
+  pairs = word - ((word >> 1) & 0x5555_5555_5555_5555)
+  nibbles = (pairs & 0x3333_3333_3333_3333) + ((pairs >> 2) & 0x3333_3333_3333_3333)
+  totals = ((nibbles + (nibbles >> 4)) & 0x0f0f_0f0f_0f0f_0f0f) *% every_byte
 
   // This sets the top bit of each byte whose total is above the rank.
-  passed = (totals +% u64(127 - rank) *% every_byte) & (every_byte << 7)
-  shift = passed.trailing_zeros() & 56
-  rank_in_byte = (u64(rank) -% ((totals <<% 8) >> shift)) & 7
-  shift + nth_in_byte[Int((word >> shift) & 255)][Int(rank_in_byte)]
+  passed = (totals + u64(127 - rank) * every_byte) & (every_byte << 7)
+  shift = passed.trailing_zeros() - 7
+  rank_in_byte = rank - Int(((totals <<% 8) >> shift) & 255)
+  shift + nth_in_byte[Int((word >> shift) & 255)][rank_in_byte]
 }
 
 const every_byte: u64 = 0x0101_0101_0101_0101

@@ -52,6 +52,7 @@ inline fn Twig.make_room(edit self, more: Int) {
 fn Twig.give_back_room(edit self) {
   if @pool.size >= @room / 4 { return }
   @pool.shrink_to_fit()
+  @leaves.shrink_to_fit()
   @room = @pool.size
 }
 
