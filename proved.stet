@@ -1,4 +1,4 @@
-// This file is only here for its proof, and the package's users can't import it.
+// This file is only here for its claims, and the package's users can't import it.
 //
 // A `must only panic explicitly` line in thresholds.stet would be shorter, but a user's release
 // would then be refused, since it doesn't prove the guards that need this package's claims.
@@ -38,7 +38,7 @@ pub type Edit =
   | set_value(Size)
   | set_importance(Size)
 
-// Nor does an edit, apart from counting an item when there are 2^56 already.
+// Nor does an edit.
 pub fn make_edit(edit list: ThresholdList<Text>, change: Edit, importance: Importance) {
   tested claim never panics
 

@@ -140,7 +140,7 @@ pub fn ThresholdList.threshold_to_fit(self, start: Int, end: Int, budget: Size) 
   tested claim every lower in 0..result { filtered(range, lower).size > budget }
 
   // Nothing is hidden if there's room for everything.
-  tested claim if end - start <= budget { result == 0 }
+  claim if end - start <= budget { result == 0 }
 
   if end - start <= budget { return 0 }
   var low: Threshold = 0, high: Threshold = hide_everything

@@ -21,11 +21,10 @@ pub inline fn inserted(word: u64, bit: Bit, is_set: Bool) -> u64 {
   (word & lowest(bit)) | (u64(is_set) << bit) | ((word & ~lowest(bit)) <<% 1)
 }
 
-// Finds the set bit that has `rank` set bits below it. There has to be one.
+// Finds the set bit that has `rank` set bits below it.
 pub inline fn nth_set(word: u64, rank: Bit) -> Bit {
-  tested claim if rank < word.count_ones() {
-    (word >> result) & 1 == 1 and count_below(word, result) == rank
-  }
+  require rank < word.count_ones()
+  tested claim (word >> result) & 1 == 1 and count_below(word, result) == rank
 
   // Each byte of `totals` counts the bits in that byte of the word and the bytes below it.
   pairs = word - ((word >> 1) & 0x5555_5555_5555_5555)

@@ -1,6 +1,5 @@
 // A few thousand items in list order: some leaves, their counts, and the pool that has their items.
 
-import hint
 import masks
 import ./bits { Bit }
 import ./counts { Counts }
@@ -98,7 +97,6 @@ pub spec fn Twig.is_valid(self) -> Bool {
 inline fn Twig.visible_bits(self, index: Int, threshold: Importance) -> u64 {
   visible = leaf.visible_bits(@leaves[index].importances, threshold)
   if @deferred is some(late) and late.index == index {
-    hint.cold_path()
     return bits.inserted(visible, late.offset, late.importance >= threshold)
   }
 
@@ -107,7 +105,6 @@ inline fn Twig.visible_bits(self, index: Int, threshold: Importance) -> u64 {
 
 inline fn Twig.slot_at(self, index: Int, offset: Bit) -> Slot {
   if @deferred is some(late) and late.index == index and offset >= late.offset {
-    hint.cold_path()
     return if offset == late.offset { late.slot } else { @leaves[index].slots[offset - 1] }
   }
 

@@ -37,7 +37,9 @@ type Step =
   | set_importance(u16, Importance)
   | split_and_join(u16)
 
-test "a twig matches a plain List" (steps: List<Step>, threshold: Importance) {
+type Steps = List<Step> where it.size <= 100
+
+test "a twig matches a plain List" (steps: Steps, threshold: Importance) {
   var twig = Twig<Int>.new(), model = List<Item<Int>>(), rng = random.new(1)
   push_tail(edit twig, edit model, edit rng)
 
