@@ -15,12 +15,9 @@ fn main() {
 
   // Show as much of the log as fits in three lines.
   threshold = log.threshold_to_fit(0, log.size(), 3)  // 1
-  for row in 0..log.visible_count(threshold) {
-    if log.hidden_before(row, threshold) is some(hidden) and hidden > 0 {
-      Console.print("({hidden} hidden)")
-    }
-
-    if log.nth_visible(row, threshold) is some(line) { Console.print(line.value) }
+  for row in log.visible_rows(0, 3, threshold) {
+    if row.hidden_before > 0 { Console.print("({row.hidden_before} hidden)") }
+    Console.print(row.item.value)
   }
 
   // The reader was on "cache warmed", which is row 1 at threshold 0. Its neighbors are equally
@@ -43,6 +40,7 @@ An **importance** is from 0 to 255, and an item is visible if its importance is 
 | `visible_before(position, threshold)` | The number of visible items before a position, which is a visible item's row |
 | `visible_in(start, end, threshold)` | The number of visible items in a range |
 | `hidden_before(row, threshold)` | The number hidden between a row and the one before it. Row 0 gives those at the start, and the row just past the last gives those at the end |
+| `visible_rows(start_row, end_row, threshold)` | A List of those rows, each with its `item`, `position` and `hidden_before`. It leaves out `end_row`, and any rows that don't exist. Use it to draw a screen, since it's much quicker than asking about each row |
 | `threshold_to_fit(start, end, budget)` | The lowest threshold that shows at most `budget` items of a range. If even its most important items are too many, that shows none |
 | `nearest_visible(position, threshold)` | The position of the nearest visible item, and the earlier one on a tie |
 | `keep_place(row, old_threshold, new_threshold)` | The same, from a row at one threshold to a row at another |
@@ -54,16 +52,26 @@ A question returns none for a row that doesn't exist, or if there's no visible i
 `keep_place` doesn't remember where a reader started. To return them to their item when they slide back, keep its position and ask `nearest_visible`, as the demo does.
 
 ## Speed
-The items are in one B-tree, whose nodes count their visible items at each level up to the highest that they've held. `size` and `visible_count` take constant time, and the other calls take logarithmic time, which `remove_range` takes for each item. Edits and memory also grow with the highest importance, so prefer small numbers.
+The items are in one B-tree, whose nodes count their visible items at each importance that they hold. `size` and `visible_count` take constant time, and the other calls take logarithmic time. `visible_rows` takes at most that for each row, and `remove_range` also has to drop each item. Edits and memory grow with the number of different importances, but not with how large they are. The top of tree/tree.stet describes the layout.
 
-With ten million Ints on 8 levels, a lookup or an edit at a random place took about 1 µs, and `threshold_to_fit` about 3 µs, where filtering a List once took over 10 ms. The whole run used about 37 bytes an item. With all 256 levels, the times were up to twice as long, and it used about 95 bytes an item. bench/main.stet measures the times.
+bench/session.stet runs a viewer's session of 100,000 frames, as TICKET.md describes it. These times include making the items, and are from a shared machine with AVX-512, where they vary by a quarter.
+
+| Session | With `visible_rows` | With three calls for each row | Peak memory |
+|-|-|-|-|
+| A log of ten million Ints, which are pushed | 0.6 s | 0.9 s | 205 MB |
+| A timeline of a million Texts, with ten million more inserted anywhere | 2.5 s | 3.7 s | 100 MB |
+
+bench/main.stet times single calls at random places. With ten million Ints on 8 levels, a push took 15 ns, and a question or another edit of one item took 0.2 to 0.8 µs, where filtering a List once took about 50 ms. With all 256 levels equally common, a question took up to 1 µs, and such an edit 3 to 5 µs.
 
 ## What's proved
+Very little is proved since the tree was rewritten for speed: only that a range whose items all fit the budget gets threshold 0.
+
+The rest of the rules are written as `tested claim`s, in thresholds.stet and proved.stet. So these are only tested:
 - Each edit changes just the items that it names, and keeps the rest in order.
-- After any edits, the visible counts, the nth visible item, its position and the number hidden between neighbors are those of the filtered list.
+- After any edits, the visible counts, the rows, their positions and the number hidden between neighbors are those of the filtered list.
 - The chosen threshold fits the budget, and no lower one does.
 - A reader whose item is visible stays on it. Otherwise they move to the nearest visible item, and to the earlier one on a tie. They only have no place if nothing is visible, or their row didn't exist.
-- The tree stays balanced: its leaves are all at one depth, and each node below the root is at least a quarter full, and never overfull.
-- Given valid arguments, no index or arithmetic inside the package can fail, apart from adding to a count of items, which has room for 2^56 (proved.stet).
+- The tree stays balanced, and its counts are right.
+- Given valid arguments, no call panics.
 
-The proofs are checked for lists of Text, and most of them for Int too. The tests also compare every call with a plain List, and try values that can't be copied. A caller's arguments are checked as the program runs. Time and memory are only measured.
+The tests also compare every call with a plain List, and try values that can't be copied. test/session.sh checks a checksum of the answers in both sessions, at full size, against the one that the earlier, proved tree gave. A caller's arguments, and the indexes and sums inside the package, are checked as the program runs. Time and memory are only measured.

@@ -26,8 +26,8 @@ Int is Count {
   fn as_int(self) -> Int { self }
 }
 
-// There's room for `n - 1` children. In each row of `starts`, the places past the last child have
-// the total, as if there were empty children there.
+// There's room for `n - 1` children, and `n` is at most 64. In each row of `starts`, the places
+// past the last child have the total, as if there were empty children there.
 pub type Counts<C: Count, n> {
   // The importance of each level, in rising order.
   pub readonly importances: List<u8>,

@@ -1,4 +1,12 @@
 // The items in list order: a B-tree, and then a short tail that goes into it once it has filled.
+//
+// From the top down, the tree has:
+// - branches (node.stet), each with up to a few dozen children;
+// - twigs (twig.stet), which each own a few thousand items, in no order;
+// - leaves (leaf.stet), which each give the order and the importances of up to 63 of those.
+// Each branch and twig counts the items before each of its children (counts.stet).
+//
+// A function that would have no version for AVX-512 asks for one, where that was measured to help.
 
 import cpu/simd512
 import ./bits
