@@ -34,6 +34,31 @@ pub proof fn masking_counts(word: u64, bit: Int) {
   }
 }
 
+pub proof fn all_ones_are_below(word: u64) {
+  claim word.count_ones() == ones_below(word, 64)
+
+  masking_counts(word, 64)
+}
+
+pub proof fn ranks_rise(word: u64) {
+  claim every high in 0..=64 {
+    every low in 0..high {
+      ones_below(word, low) + Int(has_bit(word, low)) <= ones_below(word, high)
+    }
+  } by {
+    rank_rises(word, low, high)
+  }
+}
+
+proof fn rank_rises(word: u64, low: Int, high: Int) {
+  require 0 <= low < high
+  decreases high
+  claim ones_below(word, low) + Int(has_bit(word, low)) <= ones_below(word, high)
+
+  unfold ones_below(word, high)
+  if low < high - 1 { rank_rises(word, low, high - 1) }
+}
+
 proof fn one_more_bit(word: u64, bit: Int) {
   require 0 <= bit < 64
   claim (word & lowest(bit + 1)).count_ones()

@@ -3,8 +3,15 @@ type Children = List<List<Importance>>
 
 const places = 16
 
-fn shown(importances: [Importance], threshold: Importance) -> Size {
+fn visible(importances: [Importance], threshold: Importance) -> Size {
   importances.count(importance => importance >= threshold)
+}
+
+data Run { importances: List<Importance> }
+
+Run is Tally {
+  spec fn shown(self, threshold: Int) -> Int { @importances.count(level => level >= threshold) }
+  fn shown_at(self, threshold: Importance) -> Int { visible(@importances, threshold) }
 }
 
 fn counts_of<C: Count>(children: Children) -> Counts<C, places> {
@@ -23,7 +30,7 @@ fn expect_same<C: Count>(counts: Counts<C, places>, children: Children) {
     var row = 0
     for child, importances in children {
       expect counts.visible_before(child, threshold) == row
-      for offset in 0..shown(importances, threshold) {
+      for offset in 0..visible(importances, threshold) {
         expect counts.child_with_row(row, threshold) == (child, offset)
         expect counts.usual_child_with_row(row, threshold) == (child, offset)
         if threshold == 0 {
@@ -59,17 +66,17 @@ fn expect_change_is_counted<C: Count>(change: Change, take children: Children, c
     }
     :add_many => {
       more: List<Importance> = [255, 0, 7, 7]
-      counts.add_many(child, [255, 0, 7], threshold => shown(more, threshold))
+      counts.add_many(child, [255, 0, 7], Run { importances: more })
       children[child].append(more)
     }
     :shrink => {
       children[child].truncate(1)
-      counts.shrink(child, threshold => shown(children[child], threshold))
+      counts.shrink(child, Run { importances: children[child] })
     }
     :split => {
       rest = children[child].split_off(children[child].size / 2)
       children.insert(child + 1, rest)
-      counts.split(child, threshold => shown(children[child], threshold))
+      counts.split(child, Run { importances: children[child] })
     }
     :join => {
       next = children.remove(child + 1)

@@ -47,8 +47,6 @@ spec fn distance(a: Int, b: Int) -> Int {
   if a < b { b - a } else { a - b }
 }
 
-// The list's claims are only tested for now. These lemmas are kept for proving them again.
-
 pub proof fn filtering_keeps_the_count<T: Owned>(items: [Item<T>], threshold: Int) {
   claim filtered(items, threshold).size == count_visible(items, threshold)
   claim visible_positions(items, threshold).size == count_visible(items, threshold)

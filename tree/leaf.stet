@@ -6,6 +6,7 @@
 
 import masks
 import ./bits { Bit }
+import ./counts { Tally }
 import ./item { Importance }
 
 pub const leaf_capacity = 64
@@ -25,6 +26,19 @@ pub inline fn Leaf.new(importances: [u8; leaf_capacity], slots: [Slot; leaf_capa
 pub inline fn visible_bits(importances: [u8; leaf_capacity], threshold: Importance) -> u64 {
   least = u8(threshold)
   masks.bitmask_x64(offset => importances[offset] >= least)
+}
+
+// A leaf's first few items.
+pub data Prefix { leaf: read Leaf, size: Int } where 0 <= size <= leaf_capacity
+
+pub Prefix is Tally {
+  spec fn shown(self, threshold: Int) -> Int {
+    @leaf.importances[..@size].count(importance => importance >= threshold)
+  }
+
+  inline fn shown_at(self, threshold: Importance) -> Int {
+    bits.count_below(visible_bits(@leaf.importances, threshold), @size)
+  }
 }
 
 pub inline fn Leaf.insert(edit self, offset: Bit, importance: Importance, slot: Slot) {

@@ -4,10 +4,11 @@
 // A branch has up to `n - 2` children. One more makes it overfull, and is only there until its own
 // parent has split it.
 
-import ./counts { Count, Counts }
+import ./counts { Count, Counts, Tally }
 import ./item { Importance, Item }
 import ./leaf { leaf_capacity }
 import ./parent { Parent }
+import ./parts { are_counts_of }
 import ./tail { Tail }
 import ./twig { Twig, twig_capacity }
 
@@ -20,10 +21,9 @@ pub type Node<T: Owned, twigs, nodes> =
 pub type Branch<Child: Subtree, C: Count, n> { children: List<Child>, counts: Counts<C, n> }
 
 // What a branch needs of its children.
-pub trait Subtree: Owned {
+pub trait Subtree: Owned + Tally {
   greatest_width(self) -> Int
   child_count(self) -> Int
-  shown_at(self, threshold: Importance) -> Int
 
   // Keeps the first `width` of its children, and returns the rest.
   cut(edit self, width: Int) -> Self
@@ -40,10 +40,20 @@ fn least_width(greatest_width: Int) -> Int { max(greatest_width / 8, 2) }
 Twig<T: Owned> is Subtree {
   fn greatest_width(self) -> Int { twig_capacity }
   fn child_count(self) -> Int { @width() }
-  fn shown_at(self, threshold: Importance) -> Int { @counts.visible_count(threshold) }
   fn cut(edit self, width: Int) -> Twig<T> { @split_off(width) }
   fn join(edit self, take next: Twig<T>) { @append(next) }
   fn trim(edit self, start: Int, end: Int) { @remove_range(start, end) }
+}
+
+Node<T: Owned, twigs, nodes> is Tally {
+  spec fn shown(self, threshold: Int) -> Int {
+    match self {
+      :lower(branch) => branch.counts.before(twigs - 1, threshold)
+      :upper(branch) => branch.counts.before(nodes - 1, threshold)
+    }
+  }
+
+  fn shown_at(self, threshold: Importance) -> Int { @visible_count(threshold) }
 }
 
 Node<T: Owned, twigs, nodes> is Subtree {
@@ -57,8 +67,6 @@ Node<T: Owned, twigs, nodes> is Subtree {
       :upper(branch) => branch.children.size
     }
   }
-
-  fn shown_at(self, threshold: Importance) -> Int { @visible_count(threshold) }
 
   fn cut(edit self, width: Int) -> Node<T, twigs, nodes> {
     match edit self {
@@ -102,12 +110,12 @@ pub spec fn Node.is_valid(self) -> Bool {
   not @is_overfull() and match self {
     :lower(branch) => (every twig in branch.children { twig.is_valid() and twig.width() > 0 })
       and (every index in 0..branch.children.size - 1 { not branch.is_sparse(index) })
-      and branch.counts.are_of(branch.children.map(twig => importances_of(twig.items())))
+      and are_counts_of(branch.counts, branch.children.map(twig => twig.items()))
     :upper(branch) => branch.children.size >= 2
       and (every index, child in branch.children {
         child.is_valid() and not branch.is_sparse(index) and child.height() == @height() - 1
       })
-      and branch.counts.are_of(branch.children.map(child => importances_of(child.items())))
+      and are_counts_of(branch.counts, branch.children.map(child => child.items()))
   }
 }
 
@@ -117,10 +125,6 @@ spec fn Node.height(self) -> Int {
   } else {
     0
   }
-}
-
-spec fn importances_of<T: Owned>(items: [Item<T>]) -> [Int] {
-  items.map(item => Int(item.importance))
 }
 
 pub inline fn Node.visible_count(self, threshold: Importance) -> Int {
@@ -217,7 +221,7 @@ simd fn Node.push_below(edit self, take tail: Tail<T>, importances: [u8]) {
   match edit self {
     :upper(branch) => {
       last = branch.children.size - 1
-      branch.counts.add_many(last, importances, threshold => tail.visible_count(threshold))
+      branch.counts.add_many(last, importances, tail)
       branch.children[last].push_below(tail, importances)
       if branch.children[last].is_overfull() {
         branch.split_child(last, branch.width_of(last) - branch.least_width_of(last))
@@ -230,7 +234,7 @@ simd fn Node.push_below(edit self, take tail: Tail<T>, importances: [u8]) {
       }
 
       last = branch.children.size - 1
-      branch.counts.add_many(last, importances, threshold => tail.visible_count(threshold))
+      branch.counts.add_many(last, importances, tail)
       branch.children[last].push(tail, importances)
     }
   }
@@ -244,7 +248,7 @@ fn Node.add_height(edit self, width: Int) {
     :upper(branch) => branch.counts.importances
   }
 
-  root.counts.add_many(0, importances, threshold => @visible_count(threshold))
+  root.counts.add_many(0, importances, self)
   root.children.push(replace(edit self, Node.empty()))
   root.split_child(0, width)
   self = :upper(root)
@@ -350,7 +354,7 @@ Branch<Child: Subtree, C: Count, n> is Parent {
 
   fn split_child(edit self, index: Int, width: Int) {
     rest = @children[index].cut(width)
-    @counts.split(index, threshold => @children[index].shown_at(threshold))
+    @counts.split(index, @children[index])
     @children.insert(index + 1, rest)
   }
 
@@ -362,7 +366,7 @@ Branch<Child: Subtree, C: Count, n> is Parent {
 
   simd fn trim_child(edit self, index: Int, start: Int, end: Int) {
     @children[index].trim(start, end)
-    @counts.shrink(index, threshold => @children[index].shown_at(threshold))
+    @counts.shrink(index, @children[index])
   }
 
   fn drop_children(edit self, first: Int, end: Int) {

@@ -2,7 +2,8 @@
 
 import masks
 import ./bits { Bit }
-import ./item { Importance, Item }
+import ./counts { Tally }
+import ./item { Importance, Item, count_visible }
 import ./leaf { leaf_capacity }
 
 // A full tail becomes a leaf. This leaves it a little room, or each late item would split one.
@@ -37,6 +38,11 @@ pub inline fn Tail.visible_bits(self, threshold: Importance) -> u64 {
 
 pub inline fn Tail.visible_count(self, threshold: Importance) -> Int {
   @visible_bits(threshold).count_ones()
+}
+
+pub Tail<T: Owned> is Tally {
+  spec fn shown(self, threshold: Int) -> Int { count_visible(@items, threshold) }
+  inline fn shown_at(self, threshold: Importance) -> Int { @visible_count(threshold) }
 }
 
 // Calls `visit` once with each importance that an item has.

@@ -2,10 +2,11 @@
 
 import masks
 import ./bits { Bit }
-import ./counts { Counts }
+import ./counts { Counts, Tally }
 import ./item { Importance, Item }
-import ./leaf { Leaf, Slot, leaf_capacity }
+import ./leaf { Leaf, Prefix, Slot, leaf_capacity }
 import ./parent { Parent }
+import ./parts { are_counts_of }
 import ./tail { Tail, tail_capacity }
 
 // One more leaf makes the twig overfull, and is only there until its parent has split it.
@@ -85,7 +86,10 @@ pub spec fn Twig.is_valid(self) -> Bool {
     } else {
       true
     })
-    and @counts.are_of(indexes.map(index => @importances_in(index)))
+    and are_counts_of(
+      @counts,
+      indexes.map(index => @items()[@start_of(index)..@start_of(index + 1)]),
+    )
     and (every slot in @slots() { slot < @pool.size })
     and Set.of(@slots()).size == @slots().size
     and @slots().size == @pool.size
@@ -205,7 +209,7 @@ pub fn Twig.has_room_to_push(self) -> Bool { @leaves.size < pushed_capacity }
 // Adds a leaf at the end, with a full tail's items and the importances that they have.
 pub inline fn Twig.push(edit self, take tail: Tail<T>, importances: [u8]) {
   @catch_up()
-  @counts.add_many(@leaves.size, importances, threshold => tail.visible_count(threshold))
+  @counts.add_many(@leaves.size, importances, tail)
   first = Slot(@pool.size)
   var slots = [first; leaf_capacity]
   for offset in 0..leaf_capacity { slots[offset] += Slot(offset) }
@@ -337,6 +341,11 @@ pub simd fn Twig.append(edit self, take next: Twig<T>) {
   @mend()
 }
 
+pub Twig<T: Owned> is Tally {
+  spec fn shown(self, threshold: Int) -> Int { @counts.before(twig_capacity + 1, threshold) }
+  fn shown_at(self, threshold: Importance) -> Int { @counts.visible_count(threshold) }
+}
+
 pub Twig<T: Owned> is Parent {
   fn width(self) -> Int { @leaves.size }
   fn start_of(self, index: Int) -> Int { @counts.start_of(index) }
@@ -349,13 +358,7 @@ pub Twig<T: Owned> is Parent {
     @catch_up()
     var rest = @leaves[index]
     rest.remove_range(0, width)
-    @counts.split(
-      index,
-      threshold => bits.count_below(
-        leaf.visible_bits(@leaves[index].importances, threshold),
-        width,
-      ),
-    )
+    @counts.split(index, Prefix { leaf: @leaves[index], size: width })
     @leaves.insert(index + 1, rest)
   }
 
@@ -370,10 +373,7 @@ pub Twig<T: Owned> is Parent {
     for offset in start..end { _ = @take_item(index, offset) }
     edit trimmed = @leaves[index]
     trimmed.remove_range(start, end)
-    @counts.shrink(
-      index,
-      threshold => bits.count_below(leaf.visible_bits(trimmed.importances, threshold), size),
-    )
+    @counts.shrink(index, Prefix { leaf: trimmed, size })
   }
 
   fn drop_children(edit self, first: Int, end: Int) {

@@ -1,0 +1,281 @@
+// How a node's items and counts follow from its parts, which are the items under each child. None
+// of this is compiled.
+
+import ./counts { Count, Counts }
+import ./item { Item, count_visible }
+import ./rows { is_run }
+
+pub type Parts<T: Owned> = List<List<Item<T>>>
+
+pub spec fn joined<T: Owned>(parts: Parts<T>) -> [Item<T>] {
+  opaque
+  parts.flat_map(part => part)
+}
+
+// The position of a part's first item.
+pub spec fn start_in<T: Owned>(parts: Parts<T>, index: Int) -> Int {
+  opaque
+  joined(parts[..max(min(index, parts.size), 0)]).size
+}
+
+// Every edit replaces a range of the items with some others.
+pub spec fn spliced<T: Owned>(
+  items: [Item<T>],
+  start: Int,
+  end: Int,
+  added: [Item<T>],
+) -> [Item<T>] {
+  require 0 <= start <= end <= items.size
+
+  items[..start] + added + items[end..]
+}
+
+pub spec fn are_counts_of<T: Owned, C: Count, n>(counts: Counts<C, n>, parts: Parts<T>) -> Bool {
+  parts.size < n and every index in 0..n - 1 {
+    every threshold in 0..=256 {
+      counts.within(index, threshold)
+        == if index < parts.size { count_visible(parts[index], threshold) } else { 0 }
+    }
+  }
+}
+
+pub proof fn few_parts<T: Owned>(parts: Parts<T>) {
+  claim if parts.size == 0 { joined(parts).size == 0 }
+  claim if parts.size == 1 { identical(joined(parts), parts[0]) }
+  claim if parts.size == 2 { identical(joined(parts), parts[0] + parts[1]) }
+
+  unfold joined(parts)
+}
+
+pub proof fn joined_in_turn<T: Owned>(first: Parts<T>, second: Parts<T>) {
+  claim identical(joined(first + second), joined(first) + joined(second))
+
+  unfold joined(first + second)
+  unfold joined(first)
+  unfold joined(second)
+}
+
+pub proof fn cut_at<T: Owned>(parts: Parts<T>, index: Int) {
+  require 0 <= index <= parts.size
+  claim identical(joined(parts), joined(parts[..index]) + joined(parts[index..]))
+  claim start_in(parts, index) == joined(parts[..index]).size
+
+  prove identical(parts, parts[..index] + parts[index..])
+
+  joined_in_turn(parts[..index], parts[index..])
+  unfold start_in(parts, index)
+}
+
+proof fn one_more_part<T: Owned>(parts: Parts<T>, index: Int) {
+  require 0 <= index < parts.size
+  claim identical(joined(parts[..index + 1]), joined(parts[..index]) + parts[index])
+
+  prove identical(parts[..index + 1], parts[..index] + [parts[index]])
+
+  joined_in_turn(parts[..index], [parts[index]])
+  few_parts([parts[index]])
+}
+
+pub proof fn cut_around<T: Owned>(parts: Parts<T>, index: Int) {
+  require 0 <= index < parts.size
+  claim identical(joined(parts), joined(parts[..index]) + parts[index] + joined(parts[index + 1..]))
+  claim start_in(parts, index) == joined(parts[..index]).size
+  claim start_in(parts, index + 1) == start_in(parts, index) + parts[index].size
+
+  cut_at(parts, index)
+  cut_at(parts, index + 1)
+  one_more_part(parts, index)
+}
+
+// Putting some parts in place of others does the same with their items.
+pub proof fn parts_replaced<T: Owned>(parts: Parts<T>, first: Int, end: Int, others: Parts<T>) {
+  spec (earlier, later) = (joined(parts[..first]), joined(parts[end..]))
+
+  require 0 <= first <= end <= parts.size
+
+  claim identical(joined(parts), earlier + joined(parts[first..end]) + later)
+  claim identical(joined(parts[..first] + others + parts[end..]), earlier + joined(others) + later)
+
+  prove identical(parts, parts[..first] + parts[first..end] + parts[end..])
+  joined_in_turn(parts[..first], parts[first..end])
+  joined_in_turn(parts[..first] + parts[first..end], parts[end..])
+  joined_in_turn(parts[..first], others)
+  joined_in_turn(parts[..first] + others, parts[end..])
+}
+
+pub spec fn with_part_split<T: Owned>(parts: Parts<T>, index: Int, size: Int) -> Parts<T> {
+  require 0 <= index < parts.size and 0 <= size <= parts[index].size
+
+  parts[..index] + [parts[index][..size], parts[index][size..]] + parts[index + 1..]
+}
+
+pub spec fn with_parts_joined<T: Owned>(parts: Parts<T>, index: Int) -> Parts<T> {
+  require 0 <= index < parts.size - 1
+
+  parts[..index] + [parts[index] + parts[index + 1]] + parts[index + 2..]
+}
+
+pub proof fn splitting_keeps_the_items<T: Owned>(parts: Parts<T>, index: Int, size: Int) {
+  require 0 <= index < parts.size, 0 <= size <= parts[index].size
+  claim identical(joined(with_part_split(parts, index, size)), joined(parts))
+
+  spec halves: Parts<T> = [parts[index][..size], parts[index][size..]]
+  parts_replaced(parts, index, index + 1, halves)
+  few_parts(halves)
+  few_parts(parts[index..index + 1])
+  prove identical(joined(halves), joined(parts[index..index + 1]))
+}
+
+pub proof fn joining_keeps_the_items<T: Owned>(parts: Parts<T>, index: Int) {
+  require 0 <= index < parts.size - 1
+  claim identical(joined(with_parts_joined(parts, index)), joined(parts))
+
+  spec whole: Parts<T> = [parts[index] + parts[index + 1]]
+  parts_replaced(parts, index, index + 2, whole)
+  few_parts(whole)
+  few_parts(parts[index..index + 2])
+  prove identical(joined(whole), joined(parts[index..index + 2]))
+}
+
+// An edit of one part is the same edit of all the items.
+pub proof fn part_spliced<T: Owned>(
+  parts: Parts<T>,
+  index: Int,
+  start: Int,
+  end: Int,
+  added: [Item<T>],
+) {
+  spec offset = start_in(parts, index)
+  spec after = parts.with_item_at(index, spliced(parts[index], start, end, added))
+
+  require 0 <= index < parts.size, 0 <= start <= end <= parts[index].size
+
+  claim 0 <= offset and offset + parts[index].size <= joined(parts).size
+  claim identical(joined(after), spliced(joined(parts), offset + start, offset + end, added))
+
+  cut_around(parts, index)
+  cut_around(after, index)
+  prove identical(after[..index], parts[..index])
+    and identical(after[index + 1..], parts[index + 1..])
+  spliced_in_the_middle(
+    joined(parts[..index]),
+    parts[index],
+    joined(parts[index + 1..]),
+    start,
+    end,
+    added,
+  )
+}
+
+pub proof fn spliced_in_the_middle<T: Owned>(
+  earlier: [Item<T>],
+  inner: [Item<T>],
+  later: [Item<T>],
+  start: Int,
+  end: Int,
+  added: [Item<T>],
+) {
+  require 0 <= start <= end <= inner.size
+  claim identical(
+    earlier + spliced(inner, start, end, added) + later,
+    spliced(earlier + inner + later, earlier.size + start, earlier.size + end, added),
+  )
+}
+
+pub proof fn splicing_counts<T: Owned>(items: [Item<T>], start: Int, end: Int, added: [Item<T>]) {
+  require 0 <= start <= end <= items.size
+  claim every threshold in 0..=256 {
+    count_visible(spliced(items, start, end, added), threshold)
+      == count_visible(items, threshold)
+        - count_visible(items[start..end], threshold)
+        + count_visible(added, threshold)
+  }
+
+  prove identical(items, items[..start] + items[start..end] + items[end..])
+}
+
+proof fn totals_before<T: Owned, C: Count, n>(
+  counts: Counts<C, n>,
+  parts: Parts<T>,
+  index: Int,
+  threshold: Int,
+) {
+  require are_counts_of(counts, parts), 0 <= index < n, 0 <= threshold <= 256
+  decreases index
+  claim counts.before(index, threshold)
+    == count_visible(joined(parts[..min(index, parts.size)]), threshold)
+
+  if index == 0 {
+    few_parts(parts[..0])
+  } else {
+    totals_before(counts, parts, index - 1, threshold)
+    prove counts.within(index - 1, threshold)
+      == counts.before(index, threshold) - counts.before(index - 1, threshold)
+    if index <= parts.size { one_more_part(parts, index - 1) }
+  }
+}
+
+pub proof fn totals<T: Owned, C: Count, n>(counts: Counts<C, n>, parts: Parts<T>) {
+  require are_counts_of(counts, parts)
+  claim every threshold in 0..=256 {
+    counts.before(n - 1, threshold) == count_visible(joined(parts), threshold)
+  } by {
+    totals_before(counts, parts, n - 1, threshold)
+    prove identical(parts[..parts.size], parts)
+  }
+
+  claim counts.before(n - 1, 0) == joined(parts).size by {
+    rows.thresholds_at_the_ends(joined(parts))
+  }
+}
+
+pub proof fn start_is_counted<T: Owned, C: Count, n>(
+  counts: Counts<C, n>,
+  parts: Parts<T>,
+  index: Int,
+) {
+  require are_counts_of(counts, parts), 0 <= index <= parts.size
+  claim counts.before(index, 0) == start_in(parts, index)
+
+  totals_before(counts, parts, index, 0)
+  cut_at(parts, index)
+  rows.thresholds_at_the_ends(joined(parts[..index]))
+}
+
+pub proof fn size_is_counted<T: Owned, C: Count, n>(
+  counts: Counts<C, n>,
+  parts: Parts<T>,
+  index: Int,
+) {
+  require are_counts_of(counts, parts), 0 <= index < parts.size
+  claim counts.within(index, 0) == parts[index].size
+
+  rows.thresholds_at_the_ends(parts[index])
+}
+
+// What the counts say about a part, once a search has found a row or a position in it.
+pub proof fn part_is_a_run<T: Owned, C: Count, n>(
+  counts: Counts<C, n>,
+  parts: Parts<T>,
+  index: Int,
+  threshold: Int,
+) {
+  require are_counts_of(counts, parts), 0 <= index < n - 1, 0 <= threshold <= 256
+  require counts.within(index, 0) > 0 or counts.within(index, threshold) > 0
+  claim index < parts.size and counts.before(index, 0) == start_in(parts, index)
+  claim counts.within(index, 0) == parts[index].size
+  claim counts.within(index, threshold) == count_visible(parts[index], threshold)
+  claim is_run(
+    parts[index],
+    joined(parts),
+    counts.before(index, 0),
+    threshold,
+    counts.before(index, threshold),
+  )
+
+  start_is_counted(counts, parts, index)
+  size_is_counted(counts, parts, index)
+  totals_before(counts, parts, index, threshold)
+  cut_around(parts, index)
+  rows.middle_is_a_run(joined(parts[..index]), parts[index], joined(parts[index + 1..]), threshold)
+}
