@@ -16,6 +16,32 @@ pub inline fn lowest(count: Int) -> u64 {
   if count == 64 { u64.max_value() } else { (u64(1) << count) - 1 }
 }
 
+// The bits that two words both have.
+pub inline fn both(word: u64, other: u64) -> u64 {
+  claim every bit in 0..64 {
+    has_bit(result, bit) == (has_bit(word, bit) and has_bit(other, bit))
+  }
+
+  word & other
+}
+
+// Clears the bits from `end` on.
+pub inline fn only_below(word: u64, end: Int) -> u64 {
+  require 0 <= end <= 64
+  claim every bit in 0..64 { has_bit(result, bit) == (bit < end and has_bit(word, bit)) }
+
+  word & lowest(end)
+}
+
+// Clears the bits below `start`.
+pub inline fn only_from(word: u64, start: Bit) -> u64 {
+  claim every bit in 0..64 {
+    has_bit(result, bit) == (bit >= start and has_bit(word, bit))
+  }
+
+  word & ~lowest(start)
+}
+
 pub inline fn count_below(word: u64, bit: Int) -> Int {
   require 0 <= bit <= 64
   claim result == ones_below(word, bit)

@@ -70,6 +70,13 @@ pub spec fn lists(importances: [u8], importance: Int) -> Bool {
   any listed in importances { listed == importance }
 }
 
+// Each of the items has one of these importances.
+pub spec fn has_only<S: Tally>(items: S, importances: [u8]) -> Bool {
+  every threshold in 0..256 {
+    items.shown(threshold) == items.shown(threshold + 1) or lists(importances, threshold)
+  }
+}
+
 // A higher threshold never shows more.
 pub spec fn is_falling<S: Tally>(items: S) -> Bool {
   items.shown(256) == 0 and every high in 0..=256 {
@@ -308,9 +315,7 @@ pub inline fn Counts.add_many<C: Count, n, S: Tally>(
   items: S,
 ) {
   proved require 0 <= child < n - 1 and @before(n - 1, 0) + items.shown(0) <= C.greatest
-  proved require is_falling(items) and every threshold in 0..256 {
-    items.shown(threshold) == items.shown(threshold + 1) or lists(importances, threshold)
-  }
+  proved require is_falling(items) and has_only(items, importances)
 
   claim every other in 0..n - 1 {
     every threshold in 0..=256 {

@@ -205,12 +205,8 @@ simd fn Node.insert_below(edit self, position: Int, take item: Item<T>) {
 
 // Adds a full tail's items after all the others under the root.
 pub simd fn Node.push(edit self, take tail: Tail<T>) {
-  var importances = [u8(0); leaf_capacity], count = 0
-  tail.each_importance(importance => {
-    importances[count] = importance
-    count += 1
-  })
-
+  var importances = [u8(0); leaf_capacity]
+  count = tail.list_importances(edit importances)
   @push_below(tail, importances[..count])
   if @is_overfull() { @add_height(@child_count() - least_width(@greatest_width())) }
 }

@@ -105,6 +105,11 @@ pub proof fn counts_fall<T: Owned>(items: [Item<T>]) {
   thresholds_at_the_ends(items)
 }
 
+pub proof fn counts_skip_an_unused_importance<T: Owned>(items: [Item<T>], importance: Int) {
+  claim count_visible(items, importance) == count_visible(items, importance + 1)
+    or any position in 0..items.size { items[position].importance == importance }
+}
+
 pub proof fn rows_are_positions<T: Owned>(items: [Item<T>], threshold: Int, row: Int) {
   require count_visible(items, threshold) == items.size, -1 <= row < items.size
   claim place(items, threshold, row) == row

@@ -9,7 +9,6 @@
 // A function that would have no version for AVX-512 asks for one, where that was measured to help.
 
 import cpu/simd512
-import ./bits
 import ./item { Importance, Item, Row }
 import ./node { Node }
 import ./tail { Tail, tail_capacity }
@@ -21,7 +20,7 @@ pub fn Tree.new() -> Tree<T> { Tree { root_size: 0, root: Node.empty(), tail: Ta
 pub spec fn Tree.items(self) -> [Item<T>] { @root.items() + @tail.items }
 
 pub spec fn Tree.is_valid(self) -> Bool {
-  @root.is_valid() and @root_size == @root.items().size and @tail.is_valid()
+  @root.is_valid() and @root_size == @root.items().size and @tail.items.size < tail_capacity
 }
 
 pub fn Tree.size(self) -> Int { @root_size + @tail.items.size }
@@ -40,7 +39,7 @@ pub simd fn Tree.get(self, position: Int) -> read Item<T> {
 pub simd fn Tree.visible_before(self, position: Int, threshold: Importance) -> Int {
   rows_in_root = @root.visible_count(threshold)
   if position >= @root_size {
-    return rows_in_root + bits.count_below(@tail.visible_bits(threshold), position - @root_size)
+    return rows_in_root + @tail.visible_before(position - @root_size, threshold)
   }
 
   if rows_in_root == 0 { return 0 }
@@ -53,7 +52,7 @@ pub simd fn Tree.nth_visible(self, row: Int, threshold: Importance) -> read Item
   simd512.enable()
   rows = @root.visible_count(threshold)
   if row >= rows {
-    return @tail.items[try @offset_in_tail(row - rows, threshold)]
+    return @tail.items[try @tail.offset_of(row - rows, threshold)]
   }
 
   (twig, inner_row, _) = @root.twig_with_row(row, threshold)
@@ -64,7 +63,7 @@ pub simd fn Tree.position_of(self, row: Int, threshold: Importance) -> Int? {
   simd512.enable()
   rows = @root.visible_count(threshold)
   if row >= rows {
-    return @root_size + try @offset_in_tail(row - rows, threshold)
+    return @root_size + try @tail.offset_of(row - rows, threshold)
   }
 
   if rows == @root_size { return row }
@@ -117,18 +116,13 @@ pub simd fn Tree.visible_rows(self, first: Int, end: Int, threshold: Importance)
   }
 
   for tail_row in row - rows..end - rows {
-    offset = bits.nth_set(@tail.visible_bits(threshold), tail_row)
+    offset = @tail.offset_of(tail_row, threshold) else never
     position = @root_size + offset
     found.push(Row { item: @tail.items[offset], position, hidden_before: position - gap_start })
     gap_start = position + 1
   }
 
   found
-}
-
-inline fn Tree.offset_in_tail(self, row: Int, threshold: Importance) -> Int? {
-  visible = @tail.visible_bits(threshold)
-  if row < visible.count_ones() { bits.nth_set(visible, row) } else { none }
 }
 
 pub inline fn Tree.push(edit self, take item: Item<T>) {

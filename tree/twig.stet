@@ -210,10 +210,7 @@ pub fn Twig.has_room_to_push(self) -> Bool { @leaves.size < pushed_capacity }
 pub inline fn Twig.push(edit self, take tail: Tail<T>, importances: [u8]) {
   @catch_up()
   @counts.add_many(@leaves.size, importances, tail)
-  first = Slot(@pool.size)
-  var slots = [first; leaf_capacity]
-  for offset in 0..leaf_capacity { slots[offset] += Slot(offset) }
-  @leaves.push(Leaf.new(tail.importances, slots))
+  @leaves.push(Leaf.in_order(tail.importances, Slot(@pool.size)))
   @make_room(tail.items.size)
   @pool.append(tail.into_items())
 
@@ -264,7 +261,7 @@ inline fn Twig.take_item(edit self, index: Int, offset: Bit) -> Item<T> {
   // Pushing gives the last slots to the last leaves.
   for other in reverse 0..@leaves.size {
     edit holder = @leaves[other]
-    found = holder.slot_bits(slot => slot == last) & bits.lowest(@counts.size_of(other))
+    found = holder.with_slot(@counts.size_of(other), last)
     if found != 0 {
       holder.set_slot(found.trailing_zeros(), freed)
       break
@@ -285,7 +282,7 @@ simd fn Twig.move_to_end_of_pool(edit self, first: Int, end: Int) -> Int {
   blockers.reserve_exact(@pool.size - boundary)
   for index, other in @leaves {
     if first <= index < end { continue }
-    var late = other.slot_bits(slot => slot >= boundary) & bits.lowest(@counts.size_of(index))
+    var late = other.with_slots_from(@counts.size_of(index), boundary)
     while late != 0 {
       blockers.push((u8(index), u8(late.trailing_zeros())))
       late = masks.clear_first_set_bit(late)
@@ -293,8 +290,7 @@ simd fn Twig.move_to_end_of_pool(edit self, first: Int, end: Int) -> Int {
   }
 
   for index in first..end {
-    var early =
-      @leaves[index].slot_bits(slot => slot < boundary) & bits.lowest(@counts.size_of(index))
+    var early = @leaves[index].with_slots_below(@counts.size_of(index), boundary)
     while early != 0 {
       offset = early.trailing_zeros()
       (other, other_offset) =

@@ -15,14 +15,15 @@ fn expect_same(twig: Twig<Int>, model: [Item<Int>], threshold: Importance) {
 }
 
 fn push_tail(edit twig: Twig<Int>, edit model: List<Item<Int>>, edit rng: random.Rng) {
-  var tail = Tail<Int>.new(), importances = List<u8>()
+  var tail = Tail<Int>.new(), found = [u8(0); leaf_capacity]
   for _ in 0..tail_capacity {
     item = Item { value: rng.below(1 << 40), importance: rng.below(4) * 85 }
     tail.push(item)
     model.push(item)
   }
 
-  tail.each_importance(importance => importances.push(importance))
+  count = tail.list_importances(edit found)
+  importances = found[..count]
   expect importances == Set.of(tail.items.map(item => u8(item.importance))).keys()
   twig.push(tail, importances)
 }
