@@ -24,8 +24,6 @@ pub type Row<T: Owned> = items.Row<T>
 const hide_everything = 256
 
 pub type ThresholdList<T: Owned> { tree: Tree<T> }
-  // The tree is always balanced, and its counts are never stale.
-  tested claim @tree.is_valid()
 
 // All the items, in order. The claims below compare each call with this plain list.
 pub spec fn ThresholdList.items(self) -> [Item<T>] { @tree.items() }

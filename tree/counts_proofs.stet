@@ -91,6 +91,15 @@ proof fn next_level<C: Count, n>(counts: Counts<C, n>, importance: Int) {
   if next < counts.importances.size { prove counts.importances[next] > importance }
 }
 
+pub proof fn levels_are_listed<C: Count, n>(counts: Counts<C, n>) {
+  claim every threshold in 0..256 {
+    counts.before(n - 1, threshold) == counts.before(n - 1, threshold + 1)
+      or lists(counts.importances, threshold)
+  } by {
+    next_level(counts, threshold)
+  }
+}
+
 proof fn counted_has_level<C: Count, n>(counts: Counts<C, n>, child: Int, importance: Int) {
   require 0 <= importance < 256,
     counts.within(child, importance) != counts.within(child, importance + 1)

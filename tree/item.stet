@@ -6,6 +6,9 @@ pub type Importance = Int where 0 <= it <= 255
 // The least importance that's shown. So 0 shows everything, and 256 or more shows nothing.
 pub type Threshold = Size
 
+// The most items that a list can count. No machine has the memory for so many.
+pub const max_items = 1 << 56
+
 pub data Item<T: Owned> { value: T, importance: Importance }
 
 // A visible item, its position, and the number of items hidden between it and the previous row.

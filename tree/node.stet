@@ -1,16 +1,18 @@
 // A B-tree of twigs in list order. Each node counts the items before each of its children, so a
 // search at any threshold goes straight to one twig.
-//
-// A branch has up to `n - 2` children. One more makes it overfull, and is only there until its own
-// parent has split it.
 
-import ./counts { Count, Counts, Tally }
-import ./item { Importance, Item }
+part branch
+
+import ./counts { Count, Counts, Tally, has_only }
+import ./item { Importance, Item, count_visible, max_items }
 import ./leaf { leaf_capacity }
 import ./parent { Parent }
-import ./parts { are_counts_of }
-import ./tail { Tail }
-import ./twig { Twig, twig_capacity }
+import ./parts {
+  Parts, are_counts_of, joined, spliced, start_in, with_part_split, with_parts_joined,
+}
+import ./rows as runs { is_run }
+import ./tail { Tail, tail_capacity }
+import ./twig { Twig, max_twig_items, pushed_capacity, twig_capacity }
 
 // A branch of twigs has too few items to need wide counts, so it can have more children for the
 // same work. `twigs` and `nodes` are the `n` of the two kinds.
@@ -18,45 +20,71 @@ pub type Node<T: Owned, twigs, nodes> =
   | lower(Branch<Twig<T>, u32, twigs>)
   | upper(Branch<Node<T, twigs, nodes>, Int, nodes>)
 
-pub type Branch<Child: Subtree, C: Count, n> { children: List<Child>, counts: Counts<C, n> }
-
-// What a branch needs of its children.
-pub trait Subtree: Owned + Tally {
-  greatest_width(self) -> Int
-  child_count(self) -> Int
-
-  // Keeps the first `width` of its children, and returns the rest.
-  cut(edit self, width: Int) -> Self
-  join(edit self, take next: Self)
-
-  // Removes a range of the items under it. That may leave it sparse.
-  trim(edit self, start: Int, end: Int)
-}
-
-fn Subtree.is_overfull(self) -> Bool { @child_count() > @greatest_width() }
-
-fn least_width(greatest_width: Int) -> Int { max(greatest_width / 8, 2) }
-
 Twig<T: Owned> is Subtree {
+  Value = T
+
+  spec fn contents(self) -> [Item<T>] { @items() }
+  spec fn depth(self) -> Int { 0 }
+  spec fn span(self) -> Int { @breadth() }
+  spec fn is_sound(self) -> Bool { @is_tidy() }
+  spec fn can_have_depth(depth: Int) -> Bool { depth == 0 }
+  spec fn greatest_span(_depth: Int) -> Int { twig_capacity }
+
   fn greatest_width(self) -> Int { twig_capacity }
-  fn child_count(self) -> Int { @width() }
+  fn child_count(self) -> Int { @leaf_count() }
+  inline fn put(edit self, position: Int, take item: Item<T>) { @insert(position, item) }
+  inline fn take_out(edit self, position: Int) -> Item<T> { @remove(position) }
+
+  inline fn replace_value(edit self, position: Int, take value: T) -> T {
+    @set_value(position, value)
+  }
+
+  inline fn replace_importance(edit self, position: Int, importance: Importance) -> Importance {
+    @set_importance(position, importance)
+  }
+
   fn cut(edit self, width: Int) -> Twig<T> { @split_off(width) }
   fn join(edit self, take next: Twig<T>) { @append(next) }
   fn trim(edit self, start: Int, end: Int) { @remove_range(start, end) }
 }
 
 Node<T: Owned, twigs, nodes> is Tally {
-  spec fn shown(self, threshold: Int) -> Int {
-    match self {
-      :lower(branch) => branch.counts.before(twigs - 1, threshold)
-      :upper(branch) => branch.counts.before(nodes - 1, threshold)
-    }
-  }
-
+  spec fn shown(self, threshold: Int) -> Int { count_visible(@items(), threshold) }
   fn shown_at(self, threshold: Importance) -> Int { @visible_count(threshold) }
 }
 
 Node<T: Owned, twigs, nodes> is Subtree {
+  Value = T
+
+  spec fn contents(self) -> [Item<T>] { @items() }
+
+  spec fn depth(self) -> Int {
+    match self {
+      :lower(branch) => branch.depth.levels
+      :upper(branch) => branch.depth.levels
+    }
+  }
+
+  spec fn span(self) -> Int {
+    match self {
+      :lower(branch) => branch.children.size
+      :upper(branch) => branch.children.size
+    }
+  }
+
+  spec fn is_sound(self) -> Bool {
+    match self {
+      :lower(branch) => branch.is_settled()
+      :upper(branch) => branch.is_settled()
+    }
+  }
+
+  spec fn can_have_depth(depth: Int) -> Bool { depth >= 1 }
+
+  spec fn greatest_span(depth: Int) -> Int {
+    if depth == 1 { twigs - 2 } else { nodes - 2 }
+  }
+
   fn greatest_width(self) -> Int {
     if self is :lower(_) { twigs - 2 } else { nodes - 2 }
   }
@@ -68,6 +96,34 @@ Node<T: Owned, twigs, nodes> is Subtree {
     }
   }
 
+  simd fn put(edit self, position: Int, take item: Item<T>) {
+    match edit self {
+      :lower(branch) => branch.insert(position, item)
+      :upper(branch) => branch.insert(position, item)
+    }
+  }
+
+  simd fn take_out(edit self, position: Int) -> Item<T> {
+    match edit self {
+      :lower(branch) => branch.remove(position)
+      :upper(branch) => branch.remove(position)
+    }
+  }
+
+  simd fn replace_value(edit self, position: Int, take value: T) -> T {
+    match edit self {
+      :lower(branch) => branch.set_value(position, value)
+      :upper(branch) => branch.set_value(position, value)
+    }
+  }
+
+  simd fn replace_importance(edit self, position: Int, importance: Importance) -> Importance {
+    match edit self {
+      :lower(branch) => branch.set_importance(position, importance)
+      :upper(branch) => branch.set_importance(position, importance)
+    }
+  }
+
   fn cut(edit self, width: Int) -> Node<T, twigs, nodes> {
     match edit self {
       :lower(branch) => :lower(branch.split_off(width))
@@ -76,6 +132,13 @@ Node<T: Owned, twigs, nodes> is Subtree {
   }
 
   fn join(edit self, take next: Node<T, twigs, nodes>) {
+    decreases (@depth(), 3)
+    claim @is_sound()
+      and @depth() == (old self).depth()
+      and @span() <= (old self).span() + (old next).span()
+    claim identical(@items(), (old self).items() + (old next).items())
+    claim never panics except ["deep recursion"]
+
     match take next {
       :lower(right) => if edit self is :lower(left) { return left.append(right) }
       :upper(right) => if edit self is :upper(left) { return left.append(right) }
@@ -85,6 +148,10 @@ Node<T: Owned, twigs, nodes> is Subtree {
   }
 
   fn trim(edit self, start: Int, end: Int) {
+    decreases (@depth(), 3)
+    claim @is_edit_of(old self, start, end, []) and @span() <= (old self).span()
+    claim never panics except ["deep recursion"]
+
     match edit self {
       :lower(branch) => branch.cut_out(start, end)
       :upper(branch) => branch.cut_out(start, end)
@@ -92,66 +159,64 @@ Node<T: Owned, twigs, nodes> is Subtree {
   }
 }
 
-pub fn Node.empty() -> Node<T, twigs, nodes> {
-  :lower(Branch { children: [], counts: Counts.new() })
-}
-
 // The items under a node, in order.
 pub spec fn Node.items(self) -> [Item<T>] {
   match self {
-    :lower(branch) => branch.children.flat_map(twig => twig.items())
-    :upper(branch) => branch.children.flat_map(child => child.items())
+    :lower(branch) => branch.items()
+    :upper(branch) => branch.items()
   }
 }
 
-// The tree under a node is balanced, and its counts are right. Only a twig that's last may be
-// sparse, since that's where a new one starts.
-pub spec fn Node.is_valid(self) -> Bool {
-  not @is_overfull() and match self {
-    :lower(branch) => (every twig in branch.children { twig.is_valid() and twig.width() > 0 })
-      and (every index in 0..branch.children.size - 1 { not branch.is_sparse(index) })
-      and are_counts_of(branch.counts, branch.children.map(twig => twig.items()))
-    :upper(branch) => branch.children.size >= 2
-      and (every index, child in branch.children {
-        child.is_valid() and not branch.is_sparse(index) and child.height() == @height() - 1
-      })
-      and are_counts_of(branch.counts, branch.children.map(child => child.items()))
-  }
+// With the claims on a Branch, this says that the whole tree is balanced. The root may be nearly
+// empty, but it has no level that it could do without.
+pub spec fn Node.is_root(self) -> Bool {
+  @is_in_order() and (@depth() == 1 or @span() >= 2) and (@span() == 0 or @items().size > 0)
 }
 
-spec fn Node.height(self) -> Int {
-  if self is :upper(branch) and branch.children.size > 0 {
-    branch.children[0].height() + 1
-  } else {
-    0
-  }
+pub fn Node.empty() -> Node<T, twigs, nodes> {
+  claim result.is_root() and result.items().size == 0 and result.depth() == 1 and result.span() == 0
+  claim never panics
+
+  proof parts.few_parts<T>([])
+  :lower(Branch { children: [], counts: Counts.new(), depth: proof_only(Depth { levels: 1 }) })
 }
 
 pub inline fn Node.visible_count(self, threshold: Importance) -> Int {
+  claim result == count_visible(@items(), threshold)
+  claim never panics
+
   match self {
-    :lower(branch) => branch.counts.visible_count(threshold)
-    :upper(branch) => branch.counts.visible_count(threshold)
+    :lower(branch) => branch.visible_count(threshold)
+    :upper(branch) => branch.visible_count(threshold)
   }
 }
 
 // Returns the twig that has a position, the position there, and the number of visible items before
 // the twig.
 pub inline fn Node.twig_at(self, position: Int, threshold: Importance) -> (read Twig<T>, Int, Int) {
+  proved require 0 <= position < @items().size
+  claim result.0.is_tidy() and 0 <= result.1 < result.0.items().size
+  claim is_run(result.0.items(), @items(), position - result.1, threshold, result.2)
+  claim never panics
+  claim terminates
+
   var node: read Node<T, twigs, nodes> = self, left = position, rows = 0
+  proof runs.whole_is_a_run(@items(), threshold)
   loop {
+    invariant 0 <= left < node.items().size
+    invariant is_run(node.items(), @items(), position - left, threshold, rows)
+    decreases node.depth()
+
     match node {
       :upper(branch) => {
-        (index, offset) = branch.counts.child_at(left)
-        rows += branch.counts.visible_before(index, threshold)
-        (node, left) = (branch.children[index], offset)
+        (index, offset, earlier) =
+          branch.step_to_position(left, threshold, rows, proof_only(@items()), proof_only(position))
+        (node, left, rows) = (branch.children[index], offset, earlier)
       }
       :lower(branch) => {
-        (index, offset) = branch.counts.child_at(left)
-        return (
-          branch.children[index],
-          offset,
-          rows + branch.counts.visible_before(index, threshold),
-        )
+        (index, offset, earlier) =
+          branch.step_to_position(left, threshold, rows, proof_only(@items()), proof_only(position))
+        return (branch.children[index], offset, earlier)
       }
     }
   }
@@ -163,17 +228,29 @@ pub inline fn Node.twig_with_row(
   row: Int,
   threshold: Importance,
 ) -> (read Twig<T>, Int, Int) {
+  proved require 0 <= row < count_visible(@items(), threshold) and @items().size <= max_items
+  claim result.0.is_tidy() and 0 <= result.1 < count_visible(result.0.items(), threshold)
+  claim is_run(result.0.items(), @items(), result.2, threshold, row - result.1)
+  claim never panics
+  claim terminates
+
   var node: read Node<T, twigs, nodes> = self, left = row, start = 0
+  proof runs.whole_is_a_run(@items(), threshold)
   loop {
+    invariant 0 <= left < count_visible(node.items(), threshold)
+    invariant is_run(node.items(), @items(), start, threshold, row - left)
+    decreases node.depth()
+
     match node {
       :upper(branch) => {
-        (index, inner_row) = branch.counts.usual_child_with_row(left, threshold)
-        start += branch.counts.start_of(index)
-        (node, left) = (branch.children[index], inner_row)
+        (index, inner_row, inner_start) =
+          branch.step_to_row(left, threshold, start, proof_only(@items()), proof_only(row))
+        (node, left, start) = (branch.children[index], inner_row, inner_start)
       }
       :lower(branch) => {
-        (index, inner_row) = branch.counts.usual_child_with_row(left, threshold)
-        return (branch.children[index], inner_row, start + branch.counts.start_of(index))
+        (index, inner_row, inner_start) =
+          branch.step_to_row(left, threshold, start, proof_only(@items()), proof_only(row))
+        return (branch.children[index], inner_row, inner_start)
       }
     }
   }
@@ -181,30 +258,21 @@ pub inline fn Node.twig_with_row(
 
 // Inserts an item under the root, before the one that's at a position.
 pub inline fn Node.insert(edit self, position: Int, take item: Item<T>) {
-  @insert_below(position, item)
-  if @is_overfull() { @add_height(@child_count() / 2) }
-}
+  proved require @is_root() and 0 <= position < @items().size < max_items
+  claim @is_root()
+    and identical(@items(), spliced((old self).items(), position, position, [old item]))
+  claim never panics except ["deep recursion"]
 
-// This may leave the node overfull, for its parent to split.
-simd fn Node.insert_below(edit self, position: Int, take item: Item<T>) {
-  match edit self {
-    :upper(branch) => {
-      (index, offset) = branch.counts.child_at(position)
-      branch.counts.add(index, item.importance)
-      branch.children[index].insert_below(offset, item)
-      if branch.children[index].is_overfull() { branch.halve_child(index) }
-    }
-    :lower(branch) => {
-      (index, offset) = branch.counts.child_at(position)
-      branch.counts.add(index, item.importance)
-      branch.children[index].insert(offset, item)
-      if branch.children[index].is_overfull() { branch.halve_child(index) }
-    }
-  }
+  @put(position, item)
+  if @is_overfull() { @add_height(@child_count() / 2) }
 }
 
 // Adds a full tail's items after all the others under the root.
 pub simd fn Node.push(edit self, take tail: Tail<T>) {
+  proved require @is_root() and tail.items.size == tail_capacity and @items().size < max_items
+  claim @is_root() and identical(@items(), (old self).items() + old tail.items)
+  claim never panics except ["deep recursion"]
+
   var importances = [u8(0); leaf_capacity]
   count = tail.list_importances(edit importances)
   @push_below(tail, importances[..count])
@@ -214,159 +282,221 @@ pub simd fn Node.push(edit self, take tail: Tail<T>) {
 // This may leave the node overfull. It's then split near its end, since a list that's pushed to
 // would never fill the first half.
 simd fn Node.push_below(edit self, take tail: Tail<T>, importances: [u8]) {
-  match edit self {
-    :upper(branch) => {
-      last = branch.children.size - 1
-      branch.counts.add_many(last, importances, tail)
-      branch.children[last].push_below(tail, importances)
-      if branch.children[last].is_overfull() {
-        branch.split_child(last, branch.width_of(last) - branch.least_width_of(last))
-      }
-    }
-    :lower(branch) => {
-      match branch.children.last() {
-        none => branch.children.push(Twig.new())
-        some(twig) => if not twig.has_room_to_push() { branch.children.push(Twig.with_room()) }
-      }
+  proved require @is_in_order() and (@depth() == 1 or @span() >= 2) and @items().size < max_items
+  proved require tail.items.size == tail_capacity and has_only(tail, importances)
+  decreases @depth()
+  claim @is_sound() and @depth() == (old self).depth() and 0 <= @span() - (old self).span() <= 1
+  claim identical(@items(), (old self).items() + old tail.items)
+  claim never panics except ["deep recursion"]
 
-      last = branch.children.size - 1
-      branch.counts.add_many(last, importances, tail)
-      branch.children[last].push(tail, importances)
+  match edit self {
+    :upper(branch) => push_to_nodes(edit branch, tail, importances)
+    :lower(branch) => {
+      start_twig(edit branch)
+      push_to_twigs(edit branch, tail, importances)
     }
   }
 }
 
+inline fn push_to_nodes<T: Owned, twigs, nodes>(
+  edit branch: Branch<Node<T, twigs, nodes>, Int, nodes>,
+  take tail: Tail<T>,
+  importances: [u8],
+) {
+  proved require branch.is_settled()
+    and 2 <= branch.children.size <= nodes - 2
+    and branch.items().size < max_items
+  proved require tail.items.size == tail_capacity and has_only(tail, importances)
+  claim branch.is_settled() and branch.depth == old branch.depth
+  claim 0 <= branch.children.size - old branch.children.size <= 1
+  claim identical(branch.items(), (old branch).items() + old tail.items)
+  claim never panics except ["deep recursion"]
+
+  last = branch.children.size - 1
+  prove branch.child_width(last) == branch.children[last].span() >= 2
+  proof parts.totals(branch.counts, branch.parts)
+  proof parts.last_part_extended(branch.parts, tail.items)
+  proof runs.counts_fall(tail.items)
+  branch.counts.add_many(last, importances, tail)
+  branch.children[last].push_below(tail, importances)
+  branch.parts = proof_only(branch.parts.with_item_at(last, branch.children[last].items()))
+  prove every other in 0..last { branch.child_width(other) == (old branch).child_width(other) }
+  if branch.children[last].is_overfull() {
+    branch.split_child(last, branch.width_of(last) - branch.least_width_of(last))
+  }
+}
+
+// Adds an empty twig at the end, unless the last one has room.
+inline fn start_twig<T: Owned, twigs>(edit branch: Branch<Twig<T>, u32, twigs>) {
+  proved require branch.is_settled() and branch.children.size <= twigs - 2
+  claim is_open(branch)
+    and identical(branch.items(), (old branch).items())
+    and branch.depth == old branch.depth
+  claim 0 <= branch.children.size - old branch.children.size <= 1
+  claim never panics
+
+  if branch.children.last() is some(twig) and twig.has_room_to_push() { return }
+  fresh = if branch.children.is_empty() { Twig<T>.new() } else { Twig<T>.with_room() }
+  proof parts.joined_in_turn(branch.parts, [fresh.items()])
+  proof parts.few_parts([fresh.items()])
+  branch.parts = proof_only(branch.parts + [fresh.items()])
+  branch.children.push(fresh)
+  prove every other in 0..old branch.children.size {
+    branch.child_width(other) == (old branch).child_width(other)
+  }
+}
+
+// The last twig has room for a tail, and the others are balanced.
+spec fn is_open<T: Owned, twigs>(branch: Branch<Twig<T>, u32, twigs>) -> Bool {
+  last = branch.children.size - 1
+  last >= 0 and branch.child_width(last) < pushed_capacity and every index in 0..last {
+    least_span(twig_capacity) <= branch.child_width(index) <= twig_capacity
+  }
+}
+
+inline fn push_to_twigs<T: Owned, twigs>(
+  edit branch: Branch<Twig<T>, u32, twigs>,
+  take tail: Tail<T>,
+  importances: [u8],
+) {
+  proved require is_open(branch)
+    and tail.items.size == tail_capacity
+    and has_only(tail, importances)
+  claim branch.is_settled()
+    and branch.depth == old branch.depth
+    and branch.children.size == old branch.children.size
+  claim identical(branch.items(), (old branch).items() + old tail.items)
+  claim never panics except ["deep recursion"]
+
+  last = branch.children.size - 1
+  proof branch_totals(branch)
+  proof parts.last_part_extended(branch.parts, tail.items)
+  proof runs.counts_fall(tail.items)
+  branch.counts.add_many(last, importances, tail)
+  branch.children[last].push(tail, importances)
+  branch.parts = proof_only(branch.parts.with_item_at(last, branch.children[last].items()))
+  prove every other in 0..last { branch.child_width(other) == (old branch).child_width(other) }
+}
+
 // Splits the root, and puts a new one above the two parts.
 fn Node.add_height(edit self, width: Int) {
-  var root = Branch<Node<T, twigs, nodes>, Int, nodes> { children: [], counts: Counts.new() }
+  spec greatest = Node<T, twigs, nodes>.greatest_span((old self).depth())
+  proved require @is_sound() and @span() == greatest + 1 and @items().size > 0
+  proved require least_span(greatest) <= width <= @span() - least_span(greatest)
+  claim @is_root() and identical(@items(), (old self).items())
+  claim never panics
+
+  var counts = Counts<Int, nodes>.new()
   importances = match self {
     :lower(branch) => branch.counts.importances
     :upper(branch) => branch.counts.importances
   }
 
-  root.counts.add_many(0, importances, self)
-  root.children.push(replace(edit self, Node.empty()))
+  proof importances_are_listed(self)
+  proof runs.counts_fall(@items())
+  proof parts.few_parts<T>([])
+  proof parts.totals<T, Int, nodes>(counts, [])
+  counts.add_many(0, importances, self)
+  proof parts.few_parts([@items()])
+  var root = Branch<Node<T, twigs, nodes>, Int, nodes> {
+    parts: proof_only([@items()]),
+    depth: proof_only(Depth { levels: @depth() + 1 }),
+    children: [replace(edit self, Node.empty())],
+    counts,
+  }
+
   root.split_child(0, width)
   self = :upper(root)
 }
 
-pub simd fn Node.set_value(edit self, position: Int, take value: T) -> T {
-  match edit self {
-    :upper(branch) => {
-      (index, offset) = branch.counts.child_at(position)
-      branch.children[index].set_value(offset, value)
-    }
-    :lower(branch) => {
-      (index, offset) = branch.counts.child_at(position)
-      branch.children[index].set_value(offset, value)
-    }
+proof fn importances_are_listed<T: Owned, twigs, nodes>(node: Node<T, twigs, nodes>) {
+  claim node.items().size <= Int.max_value()
+  claim match node {
+    :lower(branch) => has_only(node, branch.counts.importances)
+    :upper(branch) => has_only(node, branch.counts.importances)
+  }
+
+  if node is :lower(branch) {
+    branch_totals(branch)
+    counts.levels_are_listed(branch.counts)
+  }
+
+  if node is :upper(branch) {
+    branch_totals(branch)
+    counts.levels_are_listed(branch.counts)
   }
 }
 
+pub fn Node.set_value(edit self, position: Int, take value: T) -> T {
+  spec previous = (old self).items()[position]
+  proved require @is_root() and 0 <= position < @items().size
+  claim @is_root() and identical(result, previous.value)
+  claim identical(
+    @items(),
+    spliced((old self).items(), position, position + 1, [Item { ..previous, value: old value }]),
+  )
+  claim never panics except ["deep recursion"]
+
+  @replace_value(position, value)
+}
+
 // Returns the importance that the item had.
-pub simd fn Node.set_importance(edit self, position: Int, importance: Importance) -> Importance {
-  match edit self {
-    :upper(branch) => {
-      (index, offset) = branch.counts.child_at(position)
-      previous = branch.children[index].set_importance(offset, importance)
-      branch.counts.change(index, previous, importance)
-      previous
-    }
-    :lower(branch) => {
-      (index, offset) = branch.counts.child_at(position)
-      previous = branch.children[index].set_importance(offset, importance)
-      branch.counts.change(index, previous, importance)
-      previous
-    }
-  }
+pub fn Node.set_importance(edit self, position: Int, importance: Importance) -> Importance {
+  spec previous = (old self).items()[position]
+  proved require @is_root() and 0 <= position < @items().size <= max_items
+  claim @is_root()
+  claim identical(
+    @items(),
+    spliced((old self).items(), position, position + 1, [Item { ..previous, importance }]),
+  )
+  claim never panics except ["deep recursion"]
+
+  @replace_importance(position, importance)
 }
 
 // Removes an item from under the root.
 pub fn Node.remove(edit self, position: Int) -> Item<T> {
-  item = @remove_below(position)
+  proved require @is_root() and 0 <= position < @items().size
+  claim @is_root() and identical(result, (old self).items()[position])
+  claim identical(@items(), spliced((old self).items(), position, position + 1, []))
+  claim never panics except ["deep recursion"]
+
+  item = @take_out(position)
   @drop_spare_height()
   item
 }
 
-// This may leave the node sparse, for its parent to mend.
-simd fn Node.remove_below(edit self, position: Int) -> Item<T> {
-  match edit self {
-    :upper(branch) => {
-      (index, offset) = branch.counts.child_at(position)
-      item = branch.children[index].remove_below(offset)
-      branch.note_removal(index, item.importance)
-      item
-    }
-    :lower(branch) => {
-      (index, offset) = branch.counts.child_at(position)
-      item = branch.children[index].remove(offset)
-      branch.note_removal(index, item.importance)
-      item
-    }
-  }
-}
-
 // Removes a range of items from under the root.
 pub fn Node.remove_range(edit self, start: Int, end: Int) {
+  proved require @is_root() and 0 <= start < end <= @items().size
+  claim @is_root() and identical(@items(), spliced((old self).items(), start, end, []))
+  claim never panics except ["deep recursion"]
+
   @trim(start, end)
   @drop_spare_height()
 }
 
 fn Node.drop_spare_height(edit self) {
-  if @visible_count(0) == 0 { self = Node.empty() }
+  proved require @is_in_order()
+  claim @is_root() and identical(@items(), (old self).items())
+  claim never panics
+  claim terminates
+
+  proof runs.thresholds_at_the_ends(@items())
+  if @visible_count(0) == 0 {
+    self = Node.empty()
+    return
+  }
+
   while edit self is :upper(branch) and branch.children.size == 1 {
+    invariant @is_in_order() and identical(@items(), (old self).items())
+    decreases @depth()
+
+    proof parts.few_parts(branch.parts)
+    prove branch.child_width(0) == branch.children[0].span()
     only_child = branch.children.remove(0)
     self = only_child
   }
-}
 
-inline fn Branch.note_removal(edit self, index: Int, importance: Importance) {
-  @counts.remove(index, importance)
-  if @is_sparse(index) { @mend() }
-}
-
-fn Branch.split_off(edit self, width: Int) -> Branch<Child, C, n> {
-  var counts = @counts
-  counts.remove_children(0, width)
-  @counts.remove_children(width, @children.size)
-  Branch { children: @children.split_off(width), counts }
-}
-
-fn Branch.append(edit self, take next: Branch<Child, C, n>) {
-  @counts.append(@children.size, next.counts)
-  @children.append(take next.children)
-
-  // Either of the two may have had a sparse child with no neighbor.
-  @mend()
-}
-
-Branch<Child: Subtree, C: Count, n> is Parent {
-  fn width(self) -> Int { @children.size }
-  fn start_of(self, index: Int) -> Int { @counts.start_of(index) }
-  fn index_at(self, position: Int) -> Int { @counts.child_at(position).0 }
-  fn width_of(self, index: Int) -> Int { @children[index].child_count() }
-  fn greatest_width_of(self, index: Int) -> Int { @children[index].greatest_width() }
-  fn least_width_of(self, index: Int) -> Int { least_width(@greatest_width_of(index)) }
-
-  fn split_child(edit self, index: Int, width: Int) {
-    rest = @children[index].cut(width)
-    @counts.split(index, @children[index])
-    @children.insert(index + 1, rest)
-  }
-
-  fn join_children(edit self, index: Int) {
-    next = @children.remove(index + 1)
-    @children[index].join(next)
-    @counts.join(index)
-  }
-
-  simd fn trim_child(edit self, index: Int, start: Int, end: Int) {
-    @children[index].trim(start, end)
-    @counts.shrink(index, @children[index])
-  }
-
-  fn drop_children(edit self, first: Int, end: Int) {
-    @children.remove_range(first, end)
-    @counts.remove_children(first, end)
-  }
+  proof if self is :upper(root) { parts.few_parts(root.parts) }
 }

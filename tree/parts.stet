@@ -1,7 +1,7 @@
 // How a node's items and counts follow from its parts, which are the items under each child. None
 // of this is compiled.
 
-import ./counts { Count, Counts }
+import ./counts { Count, Counts, Tally }
 import ./item { Item, count_visible }
 import ./rows { is_run }
 
@@ -180,6 +180,209 @@ pub proof fn spliced_in_the_middle<T: Owned>(
     earlier + spliced(inner, start, end, added) + later,
     spliced(earlier + inner + later, earlier.size + start, earlier.size + end, added),
   )
+}
+
+pub proof fn starts_rise<T: Owned>(parts: Parts<T>) {
+  claim start_in(parts, 0) == 0 and start_in(parts, parts.size) == joined(parts).size
+  claim every end in 0..=parts.size {
+    every first in 0..=end {
+      0 <= start_in(parts, first) <= start_in(parts, end) <= joined(parts).size
+    }
+  } by {
+    start_rises(parts, first, end)
+    cut_at(parts, first)
+    cut_at(parts, end)
+  }
+
+  cut_at(parts, 0)
+  cut_at(parts, parts.size)
+  few_parts(parts[..0])
+  few_parts(parts[parts.size..])
+}
+
+proof fn start_rises<T: Owned>(parts: Parts<T>, first: Int, end: Int) {
+  require 0 <= first <= end <= parts.size
+  decreases end
+  claim start_in(parts, first) <= start_in(parts, end)
+
+  if first < end {
+    start_rises(parts, first, end - 1)
+    cut_around(parts, end - 1)
+  }
+}
+
+pub proof fn size_is_bounded<T: Owned>(parts: Parts<T>, most: Int) {
+  require every index in 0..parts.size { parts[index].size <= most }
+  decreases parts.size
+  claim joined(parts).size <= parts.size * most
+
+  few_parts(parts)
+  if parts.size > 0 {
+    size_is_bounded(parts[..parts.size - 1], most)
+    one_more_part(parts, parts.size - 1)
+    prove identical(parts[..parts.size], parts)
+  }
+}
+
+pub proof fn part_trimmed<T: Owned>(parts: Parts<T>, index: Int, start: Int, end: Int) {
+  spec offset = start_in(parts, index)
+  spec after = parts.with_item_at(index, spliced(parts[index], start, end, []))
+
+  require 0 <= index < parts.size, 0 <= start <= end <= parts[index].size
+
+  claim 0 <= offset and offset + parts[index].size <= joined(parts).size
+  claim identical(joined(after), spliced(joined(parts), offset + start, offset + end, []))
+  claim every other in 0..=parts.size {
+    start_in(after, other) == start_in(parts, other) - if other > index { end - start } else { 0 }
+  } by {
+    cut_at(after, other)
+    cut_at(parts, other)
+    prove if other > index {
+      identical(after[other..], parts[other..])
+    } else {
+      identical(after[..other], parts[..other])
+    }
+  }
+
+  part_spliced(parts, index, start, end, [])
+}
+
+pub proof fn last_part_extended<T: Owned>(parts: Parts<T>, added: [Item<T>]) {
+  spec last = parts.size - 1
+  spec after = parts.with_item_at(last, parts[last] + added)
+
+  require parts.size > 0
+
+  claim identical(joined(after), joined(parts) + added) and parts[last].size <= joined(parts).size
+
+  one_more_part(parts, last)
+  one_more_part(after, last)
+  prove identical(after[..last], parts[..last])
+  prove identical(after[..last + 1], after) and identical(parts[..last + 1], parts)
+}
+
+pub proof fn parts_dropped<T: Owned>(parts: Parts<T>, first: Int, end: Int) {
+  require 0 <= first <= end <= parts.size
+  claim 0 <= start_in(parts, first) <= start_in(parts, end) <= joined(parts).size
+  claim identical(
+    joined(parts[..first] + parts[end..]),
+    spliced(joined(parts), start_in(parts, first), start_in(parts, end), []),
+  )
+
+  starts_rise(parts)
+  cut_at(parts, first)
+  cut_at(parts, end)
+  joined_in_turn(parts[..first], parts[end..])
+}
+
+// A range can be removed by taking off its end, then its start, and then what was between.
+pub proof fn three_cuts_are_one<T: Owned>(
+  items: [Item<T>],
+  start: Int,
+  first_cut: Int,
+  last_cut: Int,
+  end: Int,
+) {
+  require 0 <= start <= first_cut <= last_cut <= end <= items.size
+  claim identical(
+    spliced(
+      spliced(spliced(items, last_cut, end, []), start, first_cut, []),
+      start,
+      start + last_cut - first_cut,
+      [],
+    ),
+    spliced(items, start, end, []),
+  )
+}
+
+// What's left of a part has no more of any importance than the part had.
+pub proof fn rest_is_covered<T: Owned, C: Count, n, S: Tally>(
+  counts: Counts<C, n>,
+  parts: Parts<T>,
+  index: Int,
+  start: Int,
+  end: Int,
+  rest: S,
+) {
+  spec kept = spliced(parts[index], start, end, [])
+
+  require are_counts_of(counts, parts),
+    0 <= index < parts.size,
+    0 <= start <= end <= parts[index].size
+  require every threshold in 0..=256 { rest.shown(threshold) == count_visible(kept, threshold) }
+
+  claim counts.covers(index, rest)
+
+  splicing_counts(parts[index], start, end, [])
+  rows.counts_fall(kept)
+  rows.counts_fall(parts[index][start..end])
+  prove every threshold in 0..=256 {
+    counts.within(index, threshold)
+      == rest.shown(threshold) + count_visible(parts[index][start..end], threshold)
+  }
+}
+
+pub proof fn first_half_is_covered<T: Owned, C: Count, n, S: Tally>(
+  counts: Counts<C, n>,
+  parts: Parts<T>,
+  index: Int,
+  size: Int,
+  half: S,
+) {
+  spec part = parts[index]
+
+  require are_counts_of(counts, parts), 0 <= index < parts.size, 0 <= size <= part.size
+  require every threshold in 0..=256 {
+    half.shown(threshold) == count_visible(part[..size], threshold)
+  }
+
+  claim counts.covers(index, half)
+  claim every threshold in 0..=256 {
+    count_visible(part[size..], threshold)
+      == counts.within(index, threshold) - half.shown(threshold)
+  }
+
+  prove identical(spliced(part, size, part.size, []), part[..size])
+  rest_is_covered(counts, parts, index, size, part.size, half)
+  prove identical(part, part[..size] + part[size..])
+}
+
+pub proof fn item_replaced<T: Owned>(parts: Parts<T>, index: Int, offset: Int, item: Item<T>) {
+  spec part = parts[index]
+  spec position = start_in(parts, index) + offset
+
+  require 0 <= index < parts.size, 0 <= offset < part.size
+
+  claim 0 <= position < joined(parts).size
+  claim identical(part.with_item_at(offset, item), spliced(part, offset, offset + 1, [item]))
+  claim identical(
+    joined(parts.with_item_at(index, part.with_item_at(offset, item))),
+    spliced(joined(parts), position, position + 1, [item]),
+  )
+  claim every threshold in 0..=256 {
+    count_visible(part.with_item_at(offset, item), threshold)
+      == count_visible(part, threshold)
+        + Int(threshold <= item.importance)
+        - Int(threshold <= part[offset].importance)
+  }
+
+  prove identical(part.with_item_at(offset, item), spliced(part, offset, offset + 1, [item]))
+  part_spliced(parts, index, offset, offset + 1, [item])
+}
+
+pub proof fn item_is_counted<T: Owned>(items: [Item<T>], position: Int) {
+  spec importance = items[position].importance
+
+  require 0 <= position < items.size
+
+  claim count_visible(items, importance) > count_visible(items, importance + 1)
+  claim every threshold in 0..=256 {
+    count_visible(items[position..position + 1], threshold) == Int(threshold <= importance)
+  }
+
+  prove identical(items[position..position + 1], [items[position]])
+  splicing_counts(items, position, position + 1, [])
+  rows.counts_fall(spliced(items, position, position + 1, []))
 }
 
 pub proof fn splicing_counts<T: Owned>(items: [Item<T>], start: Int, end: Int, added: [Item<T>]) {

@@ -1,5 +1,6 @@
 // How rows and positions relate in a plain list. None of this is compiled.
 
+import masks
 import ./bits { ones_below }
 import ./item { Item, count_visible, filtered, visible_positions }
 
@@ -210,6 +211,25 @@ pub proof fn row_in_a_run<T: Owned>(
   row_has_its_place(items, threshold, first_row + row, start + offset)
 }
 
+pub proof fn no_gap_while_all_are_visible<T: Owned>(
+  first: [Item<T>],
+  items: [Item<T>],
+  threshold: Int,
+  row: Int,
+) {
+  require is_run(first, items, 0, threshold, 0),
+    0 <= row < count_visible(first, threshold) == first.size
+  claim gap_before(items, threshold, row) == 0
+
+  places_at_the_ends(items, threshold)
+  rows_are_positions(first, threshold, row)
+  row_in_a_run(first, items, 0, threshold, 0, row)
+  if row > 0 {
+    rows_are_positions(first, threshold, row - 1)
+    row_in_a_run(first, items, 0, threshold, 0, row - 1)
+  }
+}
+
 pub proof fn run_in_a_run<T: Owned>(
   inner: [Item<T>],
   middle: [Item<T>],
@@ -244,6 +264,33 @@ pub proof fn marks_count<T: Owned>(word: u64, items: [Item<T>], threshold: Int, 
 
   unfold ones_below(word, end)
   if end > 0 { marks_count(word, items, threshold, end - 1) }
+}
+
+// Once the marks of the earlier rows have been cleared, a row's is the first.
+pub proof fn first_mark_left<T: Owned>(
+  word: u64,
+  items: [Item<T>],
+  threshold: Int,
+  row: Int,
+  first: Int,
+) {
+  require items.size <= 64,
+    0 <= row < count_visible(items, threshold),
+    first == masks.first_set_bit(word)
+  require every at in 0..items.size {
+    has_bit(word, at)
+      == (items[at].importance >= threshold and at > place(items, threshold, row - 1))
+  }
+
+  claim first == place(items, threshold, row)
+    and place(items, threshold, row - 1) < first < items.size
+  claim every at in place(items, threshold, row - 1) + 1..first {
+    0 <= at and items[at].importance < threshold
+  }
+
+  gap_is_hidden(items, threshold, row)
+  place_has_its_row(items, threshold, row)
+  prove has_bit(word, place(items, threshold, row))
 }
 
 // A row's mark is the only one that has that many others below it.
