@@ -4,6 +4,7 @@
 // would then be refused, since it doesn't prove the guards that need this package's claims.
 
 import ./thresholds { Importance, Threshold, ThresholdList }
+import ./tree/tree
 
 // No question panics if its arguments are in range.
 pub fn ask_everything(
@@ -15,7 +16,8 @@ pub fn ask_everything(
   other: Size,
 ) {
   require start <= end <= list.size()
-  tested claim never panics
+  claim never panics
+  claim terminates
 
   _ = list.get(row)
   _ = list.visible_count(threshold)
@@ -40,7 +42,8 @@ pub type Edit =
 
 // Nor does an edit.
 pub fn make_edit(edit list: ThresholdList<Text>, change: Edit, importance: Importance) {
-  tested claim never panics
+  claim never panics except ["deep recursion", tree.count_more]
+  claim terminates
 
   size = list.size()
   match change {

@@ -6,6 +6,7 @@
 pub module
 
 import ./tree/item as items { count_visible, filtered, is_nearest, visible_positions }
+import ./tree/rows
 import ./tree/tree { Tree }
 
 // From 0 to 255. A higher number is more important.
@@ -29,46 +30,53 @@ pub type ThresholdList<T: Owned> { tree: Tree<T> }
 pub spec fn ThresholdList.items(self) -> [Item<T>] { @tree.items() }
 
 pub fn ThresholdList.new() -> ThresholdList<T> {
-  tested claim result.items().size == 0
+  claim result.items().size == 0
 
   ThresholdList { tree: Tree.new() }
 }
 
 // The number of items, whether visible or hidden.
 pub fn ThresholdList.size(self) -> Size {
-  tested claim result == @items().size
+  claim result == @items().size
 
   @tree.size()
 }
 
 // Returns the item at a position, or none if the position is outside the list.
 pub fn ThresholdList.get(self, position: Int) -> read Item<T>? {
-  tested claim identical(result, @items().get(position))
+  claim identical(result, @items().get(position))
 
   if 0 <= position < @size() { @tree.get(position) } else { none }
 }
 
 pub fn ThresholdList.visible_count(self, threshold: Threshold) -> Size {
-  tested claim result == filtered(@items(), threshold).size
+  claim result == filtered(@items(), threshold).size
 
+  proof rows.rows_are_places(@items(), threshold)
   if threshold < hide_everything { @tree.visible_count(threshold) } else { 0 }
 }
 
 // Returns the visible item in a row, or none if there's no such row.
 pub fn ThresholdList.nth_visible(self, row: Int, threshold: Threshold) -> read Item<T>? {
-  tested claim identical(result, filtered(@items(), threshold).get(row))
+  claim identical(result, filtered(@items(), threshold).get(row))
 
+  proof rows.rows_are_places(@items(), threshold)
   if row >= 0 and threshold < hide_everything { @tree.nth_visible(row, threshold) } else { none }
 }
 
 // Returns the position of the visible item in a row, or none if there's no such row.
 pub fn ThresholdList.position_of(self, row: Int, threshold: Threshold) -> Size? {
-  tested claim result == visible_positions(@items(), threshold).get(row)
-  tested claim (result is none) == not (0 <= row < count_visible(@items(), threshold))
-  tested claim if result is some(position) {
+  claim result == visible_positions(@items(), threshold).get(row)
+  claim (result is none) == not (0 <= row < count_visible(@items(), threshold))
+  claim if result is some(position) {
     position < @items().size
       and @items()[position].importance >= threshold
       and count_visible(@items()[..position], threshold) == row
+  }
+
+  proof rows.rows_are_places(@items(), threshold)
+  proof if 0 <= row < count_visible(@items(), threshold) {
+    rows.place_has_its_row(@items(), threshold, row)
   }
 
   if row >= 0 and threshold < hide_everything { @tree.position_of(row, threshold) } else { none }
@@ -77,15 +85,16 @@ pub fn ThresholdList.position_of(self, row: Int, threshold: Threshold) -> Size? 
 // Counts the visible items before a position. If the item there is visible, that's its row.
 pub fn ThresholdList.visible_before(self, position: Int, threshold: Threshold) -> Size {
   require 0 <= position <= @size()
-  tested claim result == filtered(@items()[..position], threshold).size
+  claim result == filtered(@items()[..position], threshold).size
 
+  proof rows.rows_are_places(@items()[..position], threshold)
   if threshold < hide_everything { @tree.visible_before(position, threshold) } else { 0 }
 }
 
 // Counts the visible items from position `start` up to, but not including, `end`.
 pub fn ThresholdList.visible_in(self, start: Int, end: Int, threshold: Threshold) -> Size {
   require 0 <= start <= end <= @size()
-  tested claim result == filtered(@items()[start..end], threshold).size
+  claim result == filtered(@items()[start..end], threshold).size
 
   @visible_before(end, threshold) - @visible_before(start, threshold)
 }
@@ -97,10 +106,16 @@ pub fn ThresholdList.hidden_before(self, row: Int, threshold: Threshold) -> Size
   // The two ends of the list count as neighbors too.
   spec neighbors = [-1] + visible_positions(@items(), threshold) + [@items().size]
 
-  tested claim (result is not none) == (0 <= row < neighbors.size - 1)
-  tested claim if result is some(hidden) { hidden == neighbors[row + 1] - neighbors[row] - 1 }
+  claim (result is not none) == (0 <= row < neighbors.size - 1)
+  claim if result is some(hidden) { hidden == neighbors[row + 1] - neighbors[row] - 1 }
 
+  proof rows.rows_are_places(@items(), threshold)
+  proof rows.places_at_the_ends(@items(), threshold)
   if row < 0 { return none }
+  proof if row <= count_visible(@items(), threshold) {
+    rows.gap_is_hidden(@items(), threshold, row)
+  }
+
   if threshold < hide_everything { return try @tree.hidden_before(row, threshold) }
   if row == 0 { @size() } else { none }
 }
@@ -116,13 +131,15 @@ pub fn ThresholdList.visible_rows(
   spec neighbors = [-1] + visible_positions(@items(), threshold)
   spec skipped = max(start, 0)
 
-  tested claim result.size == max(min(end, neighbors.size - 1) - skipped, 0)
-  tested claim every at, row in result {
+  claim result.size == max(min(end, neighbors.size - 1) - skipped, 0)
+  claim every at, row in result {
     row.position == neighbors[skipped + at + 1]
       and identical(row.item, @items()[row.position])
       and row.hidden_before == row.position - neighbors[skipped + at] - 1
   }
 
+  proof rows.rows_are_places(@items(), threshold)
+  proof rows.places_at_the_ends(@items(), threshold)
   first = max(start, 0)
   limit = min(end, @visible_count(threshold))
   if first < limit { @tree.visible_rows(first, limit, threshold) } else { [] }
@@ -134,16 +151,26 @@ pub fn ThresholdList.threshold_to_fit(self, start: Int, end: Int, budget: Size) 
   require 0 <= start <= end <= @size()
   spec range = @items()[start..end]
 
-  tested claim filtered(range, result).size <= budget
-  tested claim every lower in 0..result { filtered(range, lower).size > budget }
+  claim filtered(range, result).size <= budget
+  claim every lower in 0..result { filtered(range, lower).size > budget }
 
   // Nothing is hidden if there's room for everything.
   claim if end - start <= budget { result == 0 }
 
   if end - start <= budget { return 0 }
+
+  // The highest threshold always fits.
+  proof rows.thresholds_at_the_ends(range)
   var low: Threshold = 0, high: Threshold = hide_everything
   while low < high {
+    // The answer is always from `low` to `high`.
+    invariant count_visible(range, high) <= budget
+    invariant every lower in 0..low { count_visible(range, lower) > budget }
+
     middle = (low + high) / 2
+
+    // If this one shows too many, so does each that's lower.
+    proof items.lower_thresholds_show_more(range, middle)
 
     if @visible_in(start, end, middle) <= budget { high = middle } else { low = middle + 1 }
   }
@@ -156,15 +183,17 @@ pub fn ThresholdList.threshold_to_fit(self, start: Int, end: Int, budget: Size) 
 // whose item was the last and has been removed.
 pub fn ThresholdList.nearest_visible(self, position: Int, threshold: Threshold) -> Size? {
   require 0 <= position <= @size()
-  tested claim (result is none) == (filtered(@items(), threshold).size == 0)
-  tested claim if result is some(nearest) { is_nearest(@items(), position, threshold, nearest) }
+  claim (result is none) == (filtered(@items(), threshold).size == 0)
+  claim if result is some(nearest) { is_nearest(@items(), position, threshold, nearest) }
 
   // A reader whose item is visible is never moved.
-  tested claim if position < @items().size and @items()[position].importance >= threshold {
+  claim if position < @items().size and @items()[position].importance >= threshold {
     result == position
   }
 
   row = @visible_before(position, threshold)
+  proof items.filtering_keeps_the_count(@items(), threshold)
+  proof items.counts_only_grow(@items(), threshold)
   earlier = @position_of(row - 1, threshold) else return @position_of(row, threshold)
   later = @position_of(row, threshold) else return earlier
   if position - earlier <= later - position { earlier } else { later }
@@ -182,19 +211,21 @@ pub fn ThresholdList.keep_place(
   spec old_rows = visible_positions(@items(), old_threshold)
   spec new_rows = visible_positions(@items(), new_threshold)
 
-  tested claim (result is not none) == (0 <= row < old_rows.size and new_rows.size > 0)
-  tested claim if result is some(new_row) {
+  claim (result is not none) == (0 <= row < old_rows.size and new_rows.size > 0)
+  claim if result is some(new_row) {
     new_row < new_rows.size
       and is_nearest(@items(), old_rows[row], new_threshold, new_rows[new_row])
   }
 
   // Lowering the threshold never moves a reader off their item.
-  tested claim if new_threshold <= old_threshold and result is some(new_row) {
+  claim if new_threshold <= old_threshold and result is some(new_row) {
     new_rows[new_row] == old_rows[row]
   }
 
   position = try @position_of(row, old_threshold)
+  proof items.filtering_keeps_the_count(@items(), new_threshold)
   nearest = try @nearest_visible(position, new_threshold)
+  proof items.row_is_the_count_before(@items(), nearest, new_threshold)
   @visible_before(nearest, new_threshold)
 }
 
@@ -202,7 +233,7 @@ pub fn ThresholdList.keep_place(
 pub fn ThresholdList.insert(edit self, position: Int, take value: T, importance: Importance) {
   require 0 <= position <= @size()
   spec before = (old self).items()
-  tested claim identical(
+  claim identical(
     @items(),
     before[..position] + [Item { value: old value, importance }] + before[position..],
   )
@@ -212,7 +243,7 @@ pub fn ThresholdList.insert(edit self, position: Int, take value: T, importance:
 
 // Adds an item at the end.
 pub fn ThresholdList.push(edit self, take value: T, importance: Importance) {
-  tested claim identical(@items(), (old self).items() + [Item { value: old value, importance }])
+  claim identical(@items(), (old self).items() + [Item { value: old value, importance }])
 
   @tree.push(Item { value, importance })
 }
@@ -220,8 +251,8 @@ pub fn ThresholdList.push(edit self, take value: T, importance: Importance) {
 // Removes the item at a position and returns it. The later items each move down by one.
 pub fn ThresholdList.remove(edit self, position: Int) -> ignorable Item<T> {
   require 0 <= position < @size()
-  tested claim identical(result, (old self).items()[position])
-  tested claim identical(@items(), (old self).items().without(position))
+  claim identical(result, (old self).items()[position])
+  claim identical(@items(), (old self).items().without(position))
 
   @tree.remove(position)
 }
@@ -229,7 +260,7 @@ pub fn ThresholdList.remove(edit self, position: Int) -> ignorable Item<T> {
 // Removes the items from `start` up to, but not including, `end`.
 pub fn ThresholdList.remove_range(edit self, start: Int, end: Int) {
   require 0 <= start <= end <= @size()
-  tested claim identical(@items(), (old self).items()[..start] + (old self).items()[end..])
+  claim identical(@items(), (old self).items()[..start] + (old self).items()[end..])
 
   @tree.remove_range(start, end)
 }
@@ -238,8 +269,8 @@ pub fn ThresholdList.remove_range(edit self, start: Int, end: Int) {
 pub fn ThresholdList.set_value(edit self, position: Int, take value: T) -> ignorable T {
   require 0 <= position < @size()
   spec before = (old self).items()
-  tested claim identical(result, before[position].value)
-  tested claim identical(
+  claim identical(result, before[position].value)
+  claim identical(
     @items(),
     before.with_item_at(position, Item { ..before[position], value: old value }),
   )
@@ -250,10 +281,7 @@ pub fn ThresholdList.set_value(edit self, position: Int, take value: T) -> ignor
 pub fn ThresholdList.set_importance(edit self, position: Int, importance: Importance) {
   require 0 <= position < @size()
   spec before = (old self).items()
-  tested claim identical(
-    @items(),
-    before.with_item_at(position, Item { ..before[position], importance }),
-  )
+  claim identical(@items(), before.with_item_at(position, Item { ..before[position], importance }))
 
   @tree.set_importance(position, importance)
 }

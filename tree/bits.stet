@@ -1,15 +1,15 @@
 // Counts and finds the set bits of a word, without a branch.
 
-pub type Bit = Int where 0 <= it < 64
+internal type Bit = Int where 0 <= it < 64
 
 // The number of set bits below a bit, counted one at a time.
-pub spec fn ones_below(word: u64, bit: Int) -> Int {
+internal spec fn ones_below(word: u64, bit: Int) -> Int {
   opaque
   if bit <= 0 { 0 } else { ones_below(word, bit - 1) + Int(has_bit(word, bit - 1)) }
 }
 
 // A word with the lowest `count` bits set.
-pub inline fn lowest(count: Int) -> u64 {
+internal inline fn lowest(count: Int) -> u64 {
   require 0 <= count <= 64
   claim every bit in 0..64 { has_bit(result, bit) == (bit < count) }
 
@@ -17,7 +17,7 @@ pub inline fn lowest(count: Int) -> u64 {
 }
 
 // The bits that two words both have.
-pub inline fn both(word: u64, other: u64) -> u64 {
+internal inline fn both(word: u64, other: u64) -> u64 {
   claim every bit in 0..64 {
     has_bit(result, bit) == (has_bit(word, bit) and has_bit(other, bit))
   }
@@ -26,7 +26,7 @@ pub inline fn both(word: u64, other: u64) -> u64 {
 }
 
 // Clears the bits from `end` on.
-pub inline fn only_below(word: u64, end: Int) -> u64 {
+internal inline fn only_below(word: u64, end: Int) -> u64 {
   require 0 <= end <= 64
   claim every bit in 0..64 { has_bit(result, bit) == (bit < end and has_bit(word, bit)) }
 
@@ -34,7 +34,7 @@ pub inline fn only_below(word: u64, end: Int) -> u64 {
 }
 
 // Clears the bits below `start`.
-pub inline fn only_from(word: u64, start: Bit) -> u64 {
+internal inline fn only_from(word: u64, start: Bit) -> u64 {
   claim every bit in 0..64 {
     has_bit(result, bit) == (bit >= start and has_bit(word, bit))
   }
@@ -42,7 +42,7 @@ pub inline fn only_from(word: u64, start: Bit) -> u64 {
   word & ~lowest(start)
 }
 
-pub inline fn count_below(word: u64, bit: Int) -> Int {
+internal inline fn count_below(word: u64, bit: Int) -> Int {
   require 0 <= bit <= 64
   claim result == ones_below(word, bit)
 
@@ -50,7 +50,7 @@ pub inline fn count_below(word: u64, bit: Int) -> Int {
   (word & lowest(bit)).count_ones()
 }
 
-pub proof fn masking_counts(word: u64, bit: Int) {
+internal proof fn masking_counts(word: u64, bit: Int) {
   require 0 <= bit <= 64
   claim (word & lowest(bit)).count_ones() == ones_below(word, bit)
 
@@ -60,13 +60,13 @@ pub proof fn masking_counts(word: u64, bit: Int) {
   }
 }
 
-pub proof fn all_ones_are_below(word: u64) {
+internal proof fn all_ones_are_below(word: u64) {
   claim word.count_ones() == ones_below(word, 64)
 
   masking_counts(word, 64)
 }
 
-pub proof fn ranks_rise(word: u64) {
+internal proof fn ranks_rise(word: u64) {
   claim every high in 0..=64 {
     every low in 0..high {
       ones_below(word, low) + Int(has_bit(word, low)) <= ones_below(word, high)
@@ -92,7 +92,7 @@ proof fn one_more_bit(word: u64, bit: Int) {
 }
 
 // Counts the clear bits between a bit and the set one below it. There has to be one.
-pub inline fn clear_below(word: u64, bit: Bit) -> Int {
+internal inline fn clear_below(word: u64, bit: Bit) -> Int {
   claim every lower in 0..64 {
     if lower < bit and has_bit(word, lower) {
       lower < bit - result and has_bit(word, bit - result - 1)
@@ -103,7 +103,7 @@ pub inline fn clear_below(word: u64, bit: Bit) -> Int {
 }
 
 // Moves the bits from one on up by one, losing the highest, and puts a new bit in the gap.
-pub inline fn inserted(word: u64, bit: Bit, is_set: Bool) -> u64 {
+internal inline fn inserted(word: u64, bit: Bit, is_set: Bool) -> u64 {
   claim every other in 0..64 {
     has_bit(result, other)
       == if other == bit { is_set } else { has_bit(word, other - Int(other > bit)) }
@@ -113,14 +113,14 @@ pub inline fn inserted(word: u64, bit: Bit, is_set: Bool) -> u64 {
 }
 
 // Finds the set bit that has `rank` set bits below it.
-pub inline fn nth_set(word: u64, rank: Bit) -> Bit {
+internal inline fn nth_set(word: u64, rank: Bit) -> Bit {
   require rank < word.count_ones()
   claim has_bit(word, result) and ones_below(word, result) == rank
   claim never panics
 
   (shift, rank_in_byte) = find_byte(word, rank)
   byte = Int((word >> shift) & 255)
-  proof table_finds_the_bit(byte, rank_in_byte)
+  proof table_finds_the_bit(nth_in_byte, byte, rank_in_byte)
   bit = Int(nth_in_byte[byte][rank_in_byte])
   proof bit_of_a_byte(word, shift, bit)
   proof ones_of_a_byte(word, shift, bit)
@@ -213,17 +213,31 @@ proof fn bit_of_a_byte(word: u64, shift: Int, bit: Int) {
   claim has_bit(word, shift + bit) == has_bit((word >> shift) & 255, bit)
 }
 
-proof fn table_finds_the_bit(byte: Int, rank: Int) {
+proof fn table_finds_the_bit(table: ByteTable, byte: Int, rank: Int) {
   require 0 <= byte < 256, 0 <= rank < u64(byte).count_ones(), rank < 8
-  claim has_bit(u64(byte), nth_in_byte[byte][rank]) by bits
-  claim (u64(byte) & lowest(nth_in_byte[byte][rank])).count_ones() == rank by bits
+  claim has_bit(u64(byte), table[byte][rank])
+  claim (u64(byte) & lowest(table[byte][rank])).count_ones() == rank
+
+  prove is_nth(byte, rank, table[byte][rank])
 }
 
 const every_byte: u64 = 0x0101_0101_0101_0101
 
 type BitOfByte = u8 where it < 8
 
-const nth_in_byte: [[BitOfByte; 8]; 256] = set_bits_of_each_byte()
+// The build tests every entry.
+type ByteTable = [[BitOfByte; 8]; 256]
+  where every byte in 0..256 {
+    every rank in 0..8 { is_nth(byte, rank, it[byte][rank]) }
+  }
+
+fn is_nth(byte: Int, rank: Int, bit: BitOfByte) -> Bool {
+  word = u64.wrap(byte)
+  rank >= word.count_ones()
+    or ((word >> bit) & 1 == 1 and (word & lowest(bit)).count_ones() == rank)
+}
+
+const nth_in_byte: ByteTable = set_bits_of_each_byte()
 
 fn set_bits_of_each_byte() -> [[BitOfByte; 8]; 256] {
   var found = [[BitOfByte(0); 8]; 256]

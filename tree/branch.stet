@@ -5,32 +5,34 @@
 
 part of node
 
-// The number of branches on the way from a node down to any of its twigs.
-spec data Depth { levels: Int }
+// Any narrower, and half of a full branch could be sparse.
+const least_n = 6
 
-pub type Branch<Child: Subtree, C: Count, n> {
+// The number of branches on the way from a node down to any of its twigs.
+type Height = Int where 1 <= it <= 64
+
+internal type Branch<Child: Subtree, C: Count, n> {
   children: List<Child>,
   counts: Counts<C, n>,
+  height: Height,
   // The items under each child.
   parts: ProofOnly<Parts<Child.Value>> = proof_only([]),
-  depth: ProofOnly<Depth>,
-} where 6 <= n <= 64
+} where least_n <= n <= 64
   // The counts are never stale.
   claim @parts.size == @children.size and are_counts_of(@counts, @parts)
   claim every index in 0..@children.size { identical(@children[index].contents(), @parts[index]) }
   // All that's below the children is balanced, and the twigs are all at one depth.
-  claim Child.can_have_depth(@depth.levels - 1)
+  claim Child.can_have_depth(@height - 1)
   claim every index in 0..@children.size {
-    @children[index].is_sound() and @children[index].depth() == @depth.levels - 1
+    @children[index].is_sound() and @children[index].depth() == @height - 1
   }
 
 // What a branch needs of its children. An edit may leave one sparse or overfull, for the branch to
 // mend.
-pub trait Subtree: Owned + Tally {
+internal trait Subtree: Owned + Tally {
   type Value: Owned
 
   spec contents(self) -> [Item<Self.Value>]
-  spec depth(self) -> Int
 
   // The number of its own children.
   spec span(self) -> Int
@@ -40,6 +42,9 @@ pub trait Subtree: Owned + Tally {
 
   spec can_have_depth(depth: Int) -> Bool
   spec greatest_span(depth: Int) -> Int
+
+  // Its height, which is 0 for a twig.
+  depth(self) -> Int
 
   greatest_width(self) -> Int
     claim result == Self.greatest_span(@depth())
@@ -89,17 +94,23 @@ pub trait Subtree: Owned + Tally {
     claim identical(@contents() + result.contents(), (old self).contents())
     claim never panics
 
-  // These two leave their claims to what answers for them, as Parent's recursive members do.
-  // allow(deep-input): each call is a level lower in a balanced tree.
-  join(edit self, take next: Self)
+  // These two have defaults for the same reason as Parent's recursive members.
+  join(edit self, take next: Self) {
     proved require @is_sound() and next.is_sound() and @depth() == next.depth()
     proved require @span() + next.span() <= Self.greatest_span(@depth())
     proved require @contents().size + next.contents().size <= Int.max_value()
+    decreases 6 * @depth() + 5
+
+    panic("each line answers for this")
+  }
 
   // Removes a range of the items under it.
-  // allow(deep-input): each call is a level lower in a balanced tree.
-  trim(edit self, start: Int, end: Int)
+  trim(edit self, start: Int, end: Int) {
     proved require @is_in_order() and 0 <= start < end <= @contents().size
+    decreases 6 * @depth() + 5
+
+    panic("each line answers for this")
+  }
 }
 
 spec fn Subtree.is_in_order(self) -> Bool {
@@ -369,7 +380,7 @@ fn Branch.split_off(edit self, width: Int) -> Branch<Child, C, n> {
     children: @children.split_off(width),
     counts,
     parts: proof_only(@parts[width..]),
-    depth: @depth,
+    height: @height,
   }
 
   @parts = proof_only(@parts[..width])
@@ -387,7 +398,7 @@ fn Branch.append(edit self, take next: Branch<Child, C, n>) {
     and @height() == next.height()
   proved require @children.size + next.children.size <= n - 2
   proved require @items().size + next.items().size <= Int.max_value()
-  decreases (@height(), 2)
+  decreases 6 * @height() + 3
   claim @is_settled() and @height() == (old self).height()
   claim @children.size <= old @children.size + old next.children.size
   claim identical(@items(), (old self).items() + (old next).items())
@@ -419,7 +430,7 @@ Branch<Child: Subtree, C: Count, n> is Parent {
 
   spec fn parts(self) -> Parts<Child.Value> { @parts }
   spec fn is_ready(self) -> Bool { true }
-  spec fn height(self) -> Int { @depth.levels }
+  fn height(self) -> Int { @height }
 
   spec fn child_width(self, index: Int) -> Int {
     if 0 <= index < @children.size { @children[index].span() } else { 0 }
@@ -482,29 +493,36 @@ Branch<Child: Subtree, C: Count, n> is Parent {
   }
 
   fn join_children(edit self, index: Int) {
-    decreases (@height(), 0)
+    decreases 6 * @height()
     claim @is_joined(old self, index)
     claim never panics except ["deep recursion"]
     claim terminates
 
-    proof branch_totals(self)
-    proof parts.starts_rise(@parts)
-    proof parts.cut_around(@parts, index)
-    proof parts.cut_around(@parts, index + 1)
+    prove @parts[index].size + @parts[index + 1].size <= Int.max_value() by {
+      branch_totals(self)
+      parts.two_parts_fit(@parts, index)
+    }
+
     proof parts.joining_keeps_the_items(@parts, index)
     next = @children.remove(index + 1)
+    check_is_lower(@children[index].depth(), @height)
     @children[index].join(next)
     @counts.join(index)
+    proof parts.joining_keeps_the_counts(old @counts, @counts, @parts, index)
     @parts = proof_only(with_parts_joined(@parts, index))
+    prove every other in 0..@children.size {
+      other == index or identical(@children[other], (old @children)[other + Int(other > index)])
+    }
   }
 
   simd fn trim_child(edit self, index: Int, start: Int, end: Int) {
-    decreases (@height(), 0)
+    decreases 6 * @height()
     claim @is_trimmed(old self, index, start, end)
     claim never panics except ["deep recursion"]
     claim terminates
 
     prove @child_width(index) == @children[index].span()
+    check_is_lower(@children[index].depth(), @height)
     @children[index].trim(start, end)
     proof parts.rest_is_covered(@counts, @parts, index, start, end, @children[index])
     @counts.shrink(index, @children[index])
@@ -524,3 +542,7 @@ Branch<Child: Subtree, C: Count, n> is Parent {
     }
   }
 }
+
+// This is proved too. Testing it lets a program that uses none of the claims see that a recursion
+// ends, and is shallow.
+inline fn check_is_lower(child_height: Int, height: Height) { require 0 <= child_height < height }

@@ -9,7 +9,7 @@ import masks
 import ./item { Importance }
 
 // A count's type. A node near the leaves has few items, and a narrow count makes its rows shorter.
-pub trait Count: Number {
+internal trait Count: Number {
   const greatest: Int
   of_int(count: Int) -> Self
   as_int(self) -> Int
@@ -35,7 +35,7 @@ Int is Count {
 
 // There's room for `n - 1` children, and `n` is at most 64. In each row of `starts`, the places
 // past the last child have the total, as if there were empty children there.
-pub type Counts<C: Count, n> {
+internal type Counts<C: Count, n> {
   // The importance of each level, in rising order.
   pub readonly importances: List<u8>,
   // For each level and child, the number of items before that child at that level or a higher one.
@@ -48,17 +48,17 @@ pub type Counts<C: Count, n> {
   claim are_ordered(@starts, @level_at)
 
 // The number of visible items before a child.
-pub spec fn Counts.before(self, child: Int, threshold: Int) -> Int {
+internal spec fn Counts.before(self, child: Int, threshold: Int) -> Int {
   cell(@starts, level_of(@level_at, threshold), child)
 }
 
 // The number of visible items in a child. The claims below say how each edit changes this.
-pub spec fn Counts.within(self, child: Int, threshold: Int) -> Int {
+internal spec fn Counts.within(self, child: Int, threshold: Int) -> Int {
   step(@starts, @level_at, child, threshold)
 }
 
 // Some items that can say how many of them each threshold shows.
-pub trait Tally {
+internal trait Tally {
   spec shown(self, threshold: Int) -> Int
 
   shown_at(self, threshold: Importance) -> Int
@@ -66,26 +66,26 @@ pub trait Tally {
     claim never panics
 }
 
-pub spec fn lists(importances: [u8], importance: Int) -> Bool {
+internal spec fn lists(importances: [u8], importance: Int) -> Bool {
   any listed in importances { listed == importance }
 }
 
 // Each of the items has one of these importances.
-pub spec fn has_only<S: Tally>(items: S, importances: [u8]) -> Bool {
+internal spec fn has_only<S: Tally>(items: S, importances: [u8]) -> Bool {
   every threshold in 0..256 {
     items.shown(threshold) == items.shown(threshold + 1) or lists(importances, threshold)
   }
 }
 
 // A higher threshold never shows more.
-pub spec fn is_falling<S: Tally>(items: S) -> Bool {
+internal spec fn is_falling<S: Tally>(items: S) -> Bool {
   items.shown(256) == 0 and every high in 0..=256 {
     every low in 0..=high { items.shown(low) >= items.shown(high) }
   }
 }
 
 // A child has at least as many of each importance as these items do.
-pub spec fn Counts.covers<C: Count, n, S: Tally>(self, child: Int, items: S) -> Bool {
+internal spec fn Counts.covers<C: Count, n, S: Tally>(self, child: Int, items: S) -> Bool {
   is_falling(items) and every high in 0..=256 {
     every low in 0..=high {
       items.shown(low) - items.shown(high) <= @within(child, low) - @within(child, high)
@@ -93,7 +93,7 @@ pub spec fn Counts.covers<C: Count, n, S: Tally>(self, child: Int, items: S) -> 
   }
 }
 
-pub fn Counts.new() -> Counts<C, n> {
+internal fn Counts.new() -> Counts<C, n> {
   claim every child in 0..n - 1 {
     every threshold in 0..=256 { result.within(child, threshold) == 0 }
   }
@@ -101,19 +101,19 @@ pub fn Counts.new() -> Counts<C, n> {
   Counts { importances: [], starts: [], level_at: [0; 256] }
 }
 
-pub inline fn Counts.size(self) -> Int {
+internal inline fn Counts.size(self) -> Int {
   claim result == @before(n - 1, 0)
 
   @start_of(n - 1)
 }
 
-pub inline fn Counts.visible_count(self, threshold: Importance) -> Int {
+internal inline fn Counts.visible_count(self, threshold: Importance) -> Int {
   claim result == @before(n - 1, threshold)
 
   @visible_before(n - 1, threshold)
 }
 
-pub inline fn Counts.visible_before(self, child: Int, threshold: Importance) -> Int {
+internal inline fn Counts.visible_before(self, child: Int, threshold: Importance) -> Int {
   proved require 0 <= child < n
   claim result == @before(child, threshold)
   claim never panics
@@ -122,14 +122,14 @@ pub inline fn Counts.visible_before(self, child: Int, threshold: Importance) -> 
 }
 
 // This may be false even though nothing is hidden, if the lowest level has been emptied.
-pub inline fn Counts.shows_all(self, threshold: Importance) -> Bool {
+internal inline fn Counts.shows_all(self, threshold: Importance) -> Bool {
   claim if result { @before(n - 1, threshold) == @before(n - 1, 0) }
 
   @level_at[threshold] == 0
 }
 
 // The position of a child's first item. A node that has no levels has no items.
-pub inline fn Counts.start_of(self, child: Int) -> Int {
+internal inline fn Counts.start_of(self, child: Int) -> Int {
   proved require 0 <= child < n
   claim result == @before(child, 0)
   claim never panics
@@ -137,7 +137,7 @@ pub inline fn Counts.start_of(self, child: Int) -> Int {
   if @starts.first() is some(starts) { starts[child].as_int() } else { 0 }
 }
 
-pub inline fn Counts.size_of(self, child: Int) -> Int {
+internal inline fn Counts.size_of(self, child: Int) -> Int {
   proved require 0 <= child < n - 1
   claim result == @within(child, 0)
   claim never panics
@@ -147,14 +147,20 @@ pub inline fn Counts.size_of(self, child: Int) -> Int {
 }
 
 // A row is in a child, and has another number there.
-pub spec fn Counts.locates(self, row: Int, threshold: Int, child: Int, inner_row: Int) -> Bool {
+internal spec fn Counts.locates(
+  self,
+  row: Int,
+  threshold: Int,
+  child: Int,
+  inner_row: Int,
+) -> Bool {
   0 <= child < n - 1
     and @before(child, threshold) + inner_row == row
     and 0 <= inner_row < @within(child, threshold)
 }
 
 // Returns which child has a position, and the position within that child.
-pub inline fn Counts.child_at(self, position: Int) -> (Int, Int) {
+internal inline fn Counts.child_at(self, position: Int) -> (Int, Int) {
   proved require 0 <= position < @before(n - 1, 0)
   claim @locates(position, 0, result.0, result.1)
   claim never panics
@@ -164,7 +170,7 @@ pub inline fn Counts.child_at(self, position: Int) -> (Int, Int) {
 }
 
 // Returns which child has a row, and the row within that child.
-pub inline fn Counts.child_with_row(self, row: Int, threshold: Importance) -> (Int, Int) {
+internal inline fn Counts.child_with_row(self, row: Int, threshold: Importance) -> (Int, Int) {
   proved require 0 <= row < @before(n - 1, threshold)
   claim @locates(row, threshold, result.0, result.1)
   claim never panics
@@ -175,7 +181,11 @@ pub inline fn Counts.child_with_row(self, row: Int, threshold: Importance) -> (I
 
 // Gives the same answer by branches, which the processor can predict and run ahead of. That's
 // quicker high in the tree, where the rows of a screen nearly all go the same way.
-pub inline fn Counts.usual_child_with_row(self, row: Int, threshold: Importance) -> (Int, Int) {
+internal inline fn Counts.usual_child_with_row(
+  self,
+  row: Int,
+  threshold: Importance,
+) -> (Int, Int) {
   proved require 0 <= row < @before(n - 1, threshold)
   claim @locates(row, threshold, result.0, result.1)
   claim never panics
@@ -225,7 +235,7 @@ inline fn search<C: Count, n>(starts: [C; n], wanted: Int) -> (Int, Int) {
 }
 
 // Counts one more item in a child.
-pub inline fn Counts.add(edit self, child: Int, importance: Importance) {
+internal inline fn Counts.add(edit self, child: Int, importance: Importance) {
   proved require 0 <= child < n - 1 and @before(n - 1, 0) < C.greatest
   claim every other in 0..n - 1 {
     every threshold in 0..=256 {
@@ -250,7 +260,7 @@ pub inline fn Counts.add(edit self, child: Int, importance: Importance) {
 }
 
 // Takes away an item that was counted in a child.
-pub inline fn Counts.remove(edit self, child: Int, importance: Importance) {
+internal inline fn Counts.remove(edit self, child: Int, importance: Importance) {
   proved require 0 <= child < n - 1 and @within(child, importance) > @within(child, importance + 1)
   claim every other in 0..n - 1 {
     every threshold in 0..=256 {
@@ -274,7 +284,12 @@ pub inline fn Counts.remove(edit self, child: Int, importance: Importance) {
 }
 
 // Counts one of a child's items at another importance.
-pub inline fn Counts.change(edit self, child: Int, previous: Importance, importance: Importance) {
+internal inline fn Counts.change(
+  edit self,
+  child: Int,
+  previous: Importance,
+  importance: Importance,
+) {
   proved require 0 <= child < n - 1 and @within(child, previous) > @within(child, previous + 1)
   proved require @before(n - 1, 0) < C.greatest
   claim every other in 0..n - 1 {
@@ -308,7 +323,7 @@ pub inline fn Counts.change(edit self, child: Int, previous: Importance, importa
 }
 
 // Counts more items in a child, given the importances that they have.
-pub inline fn Counts.add_many<C: Count, n, S: Tally>(
+internal inline fn Counts.add_many<C: Count, n, S: Tally>(
   edit self,
   child: Int,
   importances: [u8],
@@ -369,7 +384,7 @@ pub inline fn Counts.add_many<C: Count, n, S: Tally>(
 }
 
 // Counts a child again once it has lost items, given those that it still has.
-pub inline fn Counts.shrink<C: Count, n, S: Tally>(edit self, child: Int, items: S) {
+internal inline fn Counts.shrink<C: Count, n, S: Tally>(edit self, child: Int, items: S) {
   proved require 0 <= child < n - 1 and @covers(child, items)
   claim every other in 0..n - 1 {
     every threshold in 0..=256 {
@@ -510,7 +525,7 @@ inline fn lower<C: Count, n>(edit starts: [C; n], child: Int, amount: C) {
 }
 
 // Makes two children of one, given the items of the first of them.
-pub inline fn Counts.split<C: Count, n, S: Tally>(edit self, child: Int, items: S) {
+internal inline fn Counts.split<C: Count, n, S: Tally>(edit self, child: Int, items: S) {
   proved require 0 <= child < n - 2 and @covers(child, items)
   claim every other in 0..n - 1 {
     every threshold in 0..=256 {
@@ -563,16 +578,9 @@ pub inline fn Counts.split<C: Count, n, S: Tally>(edit self, child: Int, items: 
 }
 
 // Makes one child of a child and the next.
-pub fn Counts.join(edit self, child: Int) {
+internal fn Counts.join(edit self, child: Int) {
   proved require 0 <= child < n - 2
-  claim every other in 0..n - 1 {
-    every threshold in 0..=256 {
-      @within(other, threshold)
-        == (if other <= child { (old self).within(other, threshold) } else { 0 })
-          + if child <= other < n - 2 { (old self).within(other + 1, threshold) } else { 0 }
-    }
-  }
-
+  claim @are_joined(old self, child)
   claim never panics
 
   for level, edit starts in @starts {
@@ -587,18 +595,22 @@ pub fn Counts.join(edit self, child: Int) {
     starts.copy_items(child + 2, child + 1, n - child - 2)
   }
 
-  prove every other in 0..n - 1 {
+  prove @are_joined(old self, child)
+}
+
+internal spec fn Counts.are_joined(self, before: Counts<C, n>, child: Int) -> Bool {
+  every other in 0..n - 1 {
     every threshold in 0..=256 {
       @within(other, threshold)
-        == (if other <= child { (old self).within(other, threshold) } else { 0 })
-          + if child <= other < n - 2 { (old self).within(other + 1, threshold) } else { 0 }
+        == (if other <= child { before.within(other, threshold) } else { 0 })
+          + if child <= other < n - 2 { before.within(other + 1, threshold) } else { 0 }
     }
   }
 }
 
 // Forgets the children from `first` up to, but not including, `end`, and any level that's left
 // empty.
-pub simd fn Counts.remove_children(edit self, first: Int, end: Int) {
+internal simd fn Counts.remove_children(edit self, first: Int, end: Int) {
   proved require 0 <= first <= end < n
   claim every child in 0..n - 1 {
     every threshold in 0..=256 {
@@ -695,7 +707,7 @@ inline fn Counts.remove_empty_levels(edit self) {
 }
 
 // Adds another node's children after this one's, of which there are `width`.
-pub fn Counts.append(edit self, width: Int, next: Counts<C, n>) {
+internal fn Counts.append(edit self, width: Int, next: Counts<C, n>) {
   proved require 0 <= width < n and @before(n - 1, 0) + next.before(n - 1, 0) <= C.greatest
   claim every child in 0..n - 1 {
     every threshold in 0..=256 {
@@ -809,6 +821,23 @@ fn Counts.insert_level(edit self, importance: Importance) {
   @starts.reserve_exact(1)
   @starts.insert(level, higher)
   list_level(edit @importances, edit @level_at, importance)
+  proof levels_are_few(@importances)
+  prove every other in 0..=256 {
+    every k in 0..n {
+      cell(@starts, other, k) == cell(old @starts, other - Int(other > level), k)
+    }
+  }
+
+  prove every threshold in 0..256 {
+    if threshold > importance {
+      (old @level_at)[threshold] >= level
+    } else {
+      (old @level_at)[threshold] <= level
+    }
+  } by {
+    levels_rise(old self, min(threshold, importance), max(threshold, importance))
+  }
+
   prove every k in 0..n {
     every threshold in 0..=256 { @before(k, threshold) == (old self).before(k, threshold) }
   }

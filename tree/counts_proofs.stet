@@ -91,7 +91,7 @@ proof fn next_level<C: Count, n>(counts: Counts<C, n>, importance: Int) {
   if next < counts.importances.size { prove counts.importances[next] > importance }
 }
 
-pub proof fn levels_are_listed<C: Count, n>(counts: Counts<C, n>) {
+internal proof fn levels_are_listed<C: Count, n>(counts: Counts<C, n>) {
   claim every threshold in 0..256 {
     counts.before(n - 1, threshold) == counts.before(n - 1, threshold + 1)
       or lists(counts.importances, threshold)
@@ -115,6 +115,14 @@ proof fn level_is_shown<C: Count, n>(counts: Counts<C, n>, importance: Int) {
     (level_of(counts.level_at, threshold) <= counts.level_at[importance])
       == (threshold <= importance)
   }
+}
+
+proof fn levels_rise<C: Count, n>(counts: Counts<C, n>, low: Int, high: Int) {
+  require 0 <= low <= high < 256
+  claim counts.level_at[low] <= counts.level_at[high]
+
+  spec level = counts.level_at[high]
+  if level < counts.importances.size { prove counts.importances[level] >= high }
 }
 
 proof fn levels_are_their_own<C: Count, n>(counts: Counts<C, n>) {

@@ -9,17 +9,17 @@ import ./bits { Bit, ones_below }
 import ./counts { Tally }
 import ./item { Importance, Item, count_visible }
 
-pub const leaf_capacity = 64
+internal const leaf_capacity = 64
 
-pub type Slot = u16
+internal type Slot = u16
 
-pub type Leaf {
+internal type Leaf {
   pub readonly importances: [u8; leaf_capacity],
   pub readonly slots: [Slot; leaf_capacity],
 }
 
 // A leaf whose items have the slots from `first` on, in order.
-pub inline fn Leaf.in_order(importances: [u8; leaf_capacity], first: Slot) -> Leaf {
+internal inline fn Leaf.in_order(importances: [u8; leaf_capacity], first: Slot) -> Leaf {
   proved require first <= Slot.max_value() - leaf_capacity
   claim result.importances == importances
   claim every offset in 0..leaf_capacity { result.slots[offset] == first + offset }
@@ -31,7 +31,7 @@ pub inline fn Leaf.in_order(importances: [u8; leaf_capacity], first: Slot) -> Le
 }
 
 // Has a bit for each offset whose item is visible.
-pub inline fn visible_bits(importances: [u8; leaf_capacity], threshold: Importance) -> u64 {
+internal inline fn visible_bits(importances: [u8; leaf_capacity], threshold: Importance) -> u64 {
   claim every offset in 0..leaf_capacity {
     has_bit(result, offset) == (importances[offset] >= threshold)
   }
@@ -43,7 +43,7 @@ pub inline fn visible_bits(importances: [u8; leaf_capacity], threshold: Importan
 }
 
 // A leaf's first few items.
-pub data Prefix { leaf: read Leaf, size: Int } where 0 <= size <= leaf_capacity
+internal data Prefix { leaf: read Leaf, size: Int } where 0 <= size <= leaf_capacity
 
 pub Prefix is Tally {
   spec fn shown(self, threshold: Int) -> Int { shown_before(@leaf.importances, @size, threshold) }
@@ -55,7 +55,7 @@ pub Prefix is Tally {
   }
 }
 
-pub spec fn shown_before(importances: [u8; leaf_capacity], end: Int, threshold: Int) -> Int {
+internal spec fn shown_before(importances: [u8; leaf_capacity], end: Int, threshold: Int) -> Int {
   opaque
   if 0 < end <= leaf_capacity {
     shown_before(importances, end - 1, threshold) + Int(importances[end - 1] >= threshold)
@@ -83,7 +83,10 @@ proof fn bits_count_the_shown(
   if end > 0 { bits_count_the_shown(word, importances, end - 1, threshold) }
 }
 
-pub proof fn prefix_shows_its_items<T: Owned>(importances: [u8; leaf_capacity], items: [Item<T>]) {
+internal proof fn prefix_shows_its_items<T: Owned>(
+  importances: [u8; leaf_capacity],
+  items: [Item<T>],
+) {
   require items.size <= leaf_capacity
   require every offset in 0..items.size { importances[offset] == items[offset].importance }
   claim every threshold in 0..=256 {
@@ -108,7 +111,7 @@ proof fn shown_before_counts<T: Owned>(
   if end > 0 { shown_before_counts(importances, items, end - 1, threshold) }
 }
 
-pub inline fn Leaf.insert(edit self, offset: Bit, importance: Importance, slot: Slot) {
+internal inline fn Leaf.insert(edit self, offset: Bit, importance: Importance, slot: Slot) {
   claim every at in 0..leaf_capacity {
     @importances[at]
       == if at == offset { u8(importance) } else { (old @importances)[at - Int(at > offset)] }
@@ -124,7 +127,7 @@ pub inline fn Leaf.insert(edit self, offset: Bit, importance: Importance, slot: 
   insert_into(edit @slots, offset, slot)
 }
 
-pub fn Leaf.remove_range(edit self, start: Int, end: Int) {
+internal fn Leaf.remove_range(edit self, start: Int, end: Int) {
   spec gone = end - start
   proved require 0 <= start <= end <= leaf_capacity
   claim every at in 0..leaf_capacity - gone {
@@ -142,7 +145,7 @@ pub fn Leaf.remove_range(edit self, start: Int, end: Int) {
 }
 
 // Puts as much of another leaf as fits after this one's first `size` items.
-pub fn Leaf.append(edit self, size: Int, next: Leaf) {
+internal fn Leaf.append(edit self, size: Int, next: Leaf) {
   proved require 0 <= size <= leaf_capacity
   claim every at in 0..leaf_capacity {
     @importances[at] == if at < size { (old @importances)[at] } else { next.importances[at - size] }
@@ -159,7 +162,7 @@ pub fn Leaf.append(edit self, size: Int, next: Leaf) {
 }
 
 // These have a bit for each of the first `size` items whose slot is, is below, or is at least one.
-pub inline fn Leaf.with_slot(self, size: Int, slot: Slot) -> u64 {
+internal inline fn Leaf.with_slot(self, size: Int, slot: Slot) -> u64 {
   proved require 0 <= size <= leaf_capacity
   claim every at in 0..leaf_capacity { has_bit(result, at) == (at < size and @slots[at] == slot) }
   claim never panics
@@ -167,7 +170,7 @@ pub inline fn Leaf.with_slot(self, size: Int, slot: Slot) -> u64 {
   bits.only_below(masks.bitmask_x64(offset => @slots[offset] == slot), size)
 }
 
-pub inline fn Leaf.with_slots_below(self, size: Int, slot: Slot) -> u64 {
+internal inline fn Leaf.with_slots_below(self, size: Int, slot: Slot) -> u64 {
   proved require 0 <= size <= leaf_capacity
   claim every at in 0..leaf_capacity { has_bit(result, at) == (at < size and @slots[at] < slot) }
   claim never panics
@@ -175,7 +178,7 @@ pub inline fn Leaf.with_slots_below(self, size: Int, slot: Slot) -> u64 {
   bits.only_below(masks.bitmask_x64(offset => @slots[offset] < slot), size)
 }
 
-pub inline fn Leaf.with_slots_from(self, size: Int, slot: Slot) -> u64 {
+internal inline fn Leaf.with_slots_from(self, size: Int, slot: Slot) -> u64 {
   proved require 0 <= size <= leaf_capacity
   claim every at in 0..leaf_capacity { has_bit(result, at) == (at < size and @slots[at] >= slot) }
   claim never panics
@@ -183,14 +186,14 @@ pub inline fn Leaf.with_slots_from(self, size: Int, slot: Slot) -> u64 {
   bits.only_below(masks.bitmask_x64(offset => @slots[offset] >= slot), size)
 }
 
-pub inline fn Leaf.set_importance(edit self, offset: Bit, importance: Importance) {
+internal inline fn Leaf.set_importance(edit self, offset: Bit, importance: Importance) {
   @importances[offset] = u8(importance)
 }
 
-pub inline fn Leaf.set_slot(edit self, offset: Bit, slot: Slot) { @slots[offset] = slot }
+internal inline fn Leaf.set_slot(edit self, offset: Bit, slot: Slot) { @slots[offset] = slot }
 
 // Adds an amount to the slots of the first `size` items.
-pub inline fn Leaf.shift_slots(edit self, size: Int, amount: Int) {
+internal inline fn Leaf.shift_slots(edit self, size: Int, amount: Int) {
   proved require 0 <= size <= leaf_capacity
   proved require every at in 0..size { 0 <= @slots[at] + amount <= Slot.max_value() }
   claim @importances == old @importances
@@ -200,7 +203,7 @@ pub inline fn Leaf.shift_slots(edit self, size: Int, amount: Int) {
   for edit slot in @slots[..size] { slot = Slot(slot + amount) }
 }
 
-pub inline fn insert_into<N: Plain>(edit row: [N; leaf_capacity], offset: Bit, value: N) {
+internal inline fn insert_into<N: Plain>(edit row: [N; leaf_capacity], offset: Bit, value: N) {
   claim every at in 0..leaf_capacity {
     identical(row[at], if at == offset { value } else { (old row)[at - Int(at > offset)] })
   }

@@ -15,16 +15,17 @@ import ./tail { Tail, tail_capacity }
 import ./twig { Twig, max_twig_items, pushed_capacity, twig_capacity }
 
 // A branch of twigs has too few items to need wide counts, so it can have more children for the
-// same work. `twigs` and `nodes` are the `n` of the two kinds.
-pub type Node<T: Owned, twigs, nodes> =
-  | lower(Branch<Twig<T>, u32, twigs>)
-  | upper(Branch<Node<T, twigs, nodes>, Int, nodes>)
+// same work. `twigs` and `nodes` are the `n` of the two kinds. They're raised to the least that
+// works, since the prover also tries a generic type's lines at small sizes of its own choosing.
+internal type Node<T: Owned, twigs, nodes> =
+  | lower(Branch<Twig<T>, u32, max(twigs, least_n)>)
+  | upper(Branch<Node<T, twigs, nodes>, Int, max(nodes, least_n)>)
 
 Twig<T: Owned> is Subtree {
   Value = T
 
   spec fn contents(self) -> [Item<T>] { @items() }
-  spec fn depth(self) -> Int { 0 }
+  fn depth(self) -> Int { 0 }
   spec fn span(self) -> Int { @breadth() }
   spec fn is_sound(self) -> Bool { @is_tidy() }
   spec fn can_have_depth(depth: Int) -> Bool { depth == 0 }
@@ -44,7 +45,9 @@ Twig<T: Owned> is Subtree {
   }
 
   fn cut(edit self, width: Int) -> Twig<T> { @split_off(width) }
+
   fn join(edit self, take next: Twig<T>) { @append(next) }
+
   fn trim(edit self, start: Int, end: Int) { @remove_range(start, end) }
 }
 
@@ -58,10 +61,10 @@ Node<T: Owned, twigs, nodes> is Subtree {
 
   spec fn contents(self) -> [Item<T>] { @items() }
 
-  spec fn depth(self) -> Int {
+  fn depth(self) -> Int {
     match self {
-      :lower(branch) => branch.depth.levels
-      :upper(branch) => branch.depth.levels
+      :lower(branch) => branch.height
+      :upper(branch) => branch.height
     }
   }
 
@@ -82,11 +85,11 @@ Node<T: Owned, twigs, nodes> is Subtree {
   spec fn can_have_depth(depth: Int) -> Bool { depth >= 1 }
 
   spec fn greatest_span(depth: Int) -> Int {
-    if depth == 1 { twigs - 2 } else { nodes - 2 }
+    if depth == 1 { max(twigs, least_n) - 2 } else { max(nodes, least_n) - 2 }
   }
 
   fn greatest_width(self) -> Int {
-    if self is :lower(_) { twigs - 2 } else { nodes - 2 }
+    if self is :lower(_) { max(twigs, least_n) - 2 } else { max(nodes, least_n) - 2 }
   }
 
   fn child_count(self) -> Int {
@@ -132,7 +135,7 @@ Node<T: Owned, twigs, nodes> is Subtree {
   }
 
   fn join(edit self, take next: Node<T, twigs, nodes>) {
-    decreases (@depth(), 3)
+    decreases 6 * @depth() + 4
     claim @is_sound()
       and @depth() == (old self).depth()
       and @span() <= (old self).span() + (old next).span()
@@ -148,7 +151,7 @@ Node<T: Owned, twigs, nodes> is Subtree {
   }
 
   fn trim(edit self, start: Int, end: Int) {
-    decreases (@depth(), 3)
+    decreases 6 * @depth() + 4
     claim @is_edit_of(old self, start, end, []) and @span() <= (old self).span()
     claim never panics except ["deep recursion"]
 
@@ -160,7 +163,7 @@ Node<T: Owned, twigs, nodes> is Subtree {
 }
 
 // The items under a node, in order.
-pub spec fn Node.items(self) -> [Item<T>] {
+internal spec fn Node.items(self) -> [Item<T>] {
   match self {
     :lower(branch) => branch.items()
     :upper(branch) => branch.items()
@@ -169,19 +172,19 @@ pub spec fn Node.items(self) -> [Item<T>] {
 
 // With the claims on a Branch, this says that the whole tree is balanced. The root may be nearly
 // empty, but it has no level that it could do without.
-pub spec fn Node.is_root(self) -> Bool {
+internal spec fn Node.is_root(self) -> Bool {
   @is_in_order() and (@depth() == 1 or @span() >= 2) and (@span() == 0 or @items().size > 0)
 }
 
-pub fn Node.empty() -> Node<T, twigs, nodes> {
+internal fn Node.empty() -> Node<T, twigs, nodes> {
   claim result.is_root() and result.items().size == 0 and result.depth() == 1 and result.span() == 0
   claim never panics
 
   proof parts.few_parts<T>([])
-  :lower(Branch { children: [], counts: Counts.new(), depth: proof_only(Depth { levels: 1 }) })
+  :lower(Branch { children: [], counts: Counts.new(), height: 1 })
 }
 
-pub inline fn Node.visible_count(self, threshold: Importance) -> Int {
+internal inline fn Node.visible_count(self, threshold: Importance) -> Int {
   claim result == count_visible(@items(), threshold)
   claim never panics
 
@@ -193,7 +196,11 @@ pub inline fn Node.visible_count(self, threshold: Importance) -> Int {
 
 // Returns the twig that has a position, the position there, and the number of visible items before
 // the twig.
-pub inline fn Node.twig_at(self, position: Int, threshold: Importance) -> (read Twig<T>, Int, Int) {
+internal inline fn Node.twig_at(
+  self,
+  position: Int,
+  threshold: Importance,
+) -> (read Twig<T>, Int, Int) {
   proved require 0 <= position < @items().size
   claim result.0.is_tidy() and 0 <= result.1 < result.0.items().size
   claim is_run(result.0.items(), @items(), position - result.1, threshold, result.2)
@@ -223,7 +230,7 @@ pub inline fn Node.twig_at(self, position: Int, threshold: Importance) -> (read 
 }
 
 // Returns the twig that has a row, the row there, and the position of the twig's first item.
-pub inline fn Node.twig_with_row(
+internal inline fn Node.twig_with_row(
   self,
   row: Int,
   threshold: Importance,
@@ -257,7 +264,7 @@ pub inline fn Node.twig_with_row(
 }
 
 // Inserts an item under the root, before the one that's at a position.
-pub inline fn Node.insert(edit self, position: Int, take item: Item<T>) {
+internal inline fn Node.insert(edit self, position: Int, take item: Item<T>) {
   proved require @is_root() and 0 <= position < @items().size < max_items
   claim @is_root()
     and identical(@items(), spliced((old self).items(), position, position, [old item]))
@@ -268,7 +275,7 @@ pub inline fn Node.insert(edit self, position: Int, take item: Item<T>) {
 }
 
 // Adds a full tail's items after all the others under the root.
-pub simd fn Node.push(edit self, take tail: Tail<T>) {
+internal simd fn Node.push(edit self, take tail: Tail<T>) {
   proved require @is_root() and tail.items.size == tail_capacity and @items().size < max_items
   claim @is_root() and identical(@items(), (old self).items() + old tail.items)
   claim never panics except ["deep recursion"]
@@ -284,7 +291,7 @@ pub simd fn Node.push(edit self, take tail: Tail<T>) {
 simd fn Node.push_below(edit self, take tail: Tail<T>, importances: [u8]) {
   proved require @is_in_order() and (@depth() == 1 or @span() >= 2) and @items().size < max_items
   proved require tail.items.size == tail_capacity and has_only(tail, importances)
-  decreases @depth()
+  decreases 2 * @depth() + 1
   claim @is_sound() and @depth() == (old self).depth() and 0 <= @span() - (old self).span() <= 1
   claim identical(@items(), (old self).items() + old tail.items)
   claim never panics except ["deep recursion"]
@@ -298,16 +305,17 @@ simd fn Node.push_below(edit self, take tail: Tail<T>, importances: [u8]) {
   }
 }
 
-inline fn push_to_nodes<T: Owned, twigs, nodes>(
-  edit branch: Branch<Node<T, twigs, nodes>, Int, nodes>,
+inline fn push_to_nodes<T: Owned, twigs, nodes, n>(
+  edit branch: Branch<Node<T, twigs, nodes>, Int, n>,
   take tail: Tail<T>,
   importances: [u8],
 ) {
   proved require branch.is_settled()
-    and 2 <= branch.children.size <= nodes - 2
+    and 2 <= branch.children.size <= n - 2
     and branch.items().size < max_items
   proved require tail.items.size == tail_capacity and has_only(tail, importances)
-  claim branch.is_settled() and branch.depth == old branch.depth
+  decreases 2 * branch.height
+  claim branch.is_settled() and branch.height == old branch.height
   claim 0 <= branch.children.size - old branch.children.size <= 1
   claim identical(branch.items(), (old branch).items() + old tail.items)
   claim never panics except ["deep recursion"]
@@ -318,6 +326,7 @@ inline fn push_to_nodes<T: Owned, twigs, nodes>(
   proof parts.last_part_extended(branch.parts, tail.items)
   proof runs.counts_fall(tail.items)
   branch.counts.add_many(last, importances, tail)
+  check_is_lower(branch.children[last].depth(), branch.height)
   branch.children[last].push_below(tail, importances)
   branch.parts = proof_only(branch.parts.with_item_at(last, branch.children[last].items()))
   prove every other in 0..last { branch.child_width(other) == (old branch).child_width(other) }
@@ -331,7 +340,7 @@ inline fn start_twig<T: Owned, twigs>(edit branch: Branch<Twig<T>, u32, twigs>) 
   proved require branch.is_settled() and branch.children.size <= twigs - 2
   claim is_open(branch)
     and identical(branch.items(), (old branch).items())
-    and branch.depth == old branch.depth
+    and branch.height == old branch.height
   claim 0 <= branch.children.size - old branch.children.size <= 1
   claim never panics
 
@@ -363,10 +372,10 @@ inline fn push_to_twigs<T: Owned, twigs>(
     and tail.items.size == tail_capacity
     and has_only(tail, importances)
   claim branch.is_settled()
-    and branch.depth == old branch.depth
+    and branch.height == old branch.height
     and branch.children.size == old branch.children.size
   claim identical(branch.items(), (old branch).items() + old tail.items)
-  claim never panics except ["deep recursion"]
+  claim never panics
 
   last = branch.children.size - 1
   proof branch_totals(branch)
@@ -381,32 +390,54 @@ inline fn push_to_twigs<T: Owned, twigs>(
 // Splits the root, and puts a new one above the two parts.
 fn Node.add_height(edit self, width: Int) {
   spec greatest = Node<T, twigs, nodes>.greatest_span((old self).depth())
-  proved require @is_sound() and @span() == greatest + 1 and @items().size > 0
+  proved require @is_sound() and @span() == greatest + 1 and 0 < @items().size < 2 * max_items
   proved require least_span(greatest) <= width <= @span() - least_span(greatest)
   claim @is_root() and identical(@items(), (old self).items())
   claim never panics
 
-  var counts = Counts<Int, nodes>.new()
+  var counts = Counts<Int, max(nodes, least_n)>.new()
   importances = match self {
     :lower(branch) => branch.counts.importances
     :upper(branch) => branch.counts.importances
   }
 
   proof importances_are_listed(self)
+  proof height_is_logarithmic(self)
   proof runs.counts_fall(@items())
   proof parts.few_parts<T>([])
-  proof parts.totals<T, Int, nodes>(counts, [])
+  proof parts.totals<T, Int, max(nodes, least_n)>(counts, [])
   counts.add_many(0, importances, self)
   proof parts.few_parts([@items()])
-  var root = Branch<Node<T, twigs, nodes>, Int, nodes> {
+  var root = Branch<Node<T, twigs, nodes>, Int, max(nodes, least_n)> {
     parts: proof_only([@items()]),
-    depth: proof_only(Depth { levels: @depth() + 1 }),
+    height: @depth() + 1,
     children: [replace(edit self, Node.empty())],
     counts,
   }
 
   root.split_child(0, width)
   self = :upper(root)
+}
+
+// Each level has at least twice the items of the one below.
+internal proof fn height_is_logarithmic<T: Owned, twigs, nodes>(node: Node<T, twigs, nodes>) {
+  require node.is_sound() and node.span() >= 2
+  decreases node.depth()
+  claim 1 << node.depth() <= node.items().size
+
+  if node is :lower(branch) {
+    prove branch.child_width(0) == branch.children[0].span()
+    twig.wide_twig_has_items(branch.children[0])
+    parts.two_parts_fit(branch.parts, 0)
+  }
+
+  if node is :upper(branch) {
+    prove branch.child_width(0) == branch.children[0].span()
+      and branch.child_width(1) == branch.children[1].span()
+    height_is_logarithmic(branch.children[0])
+    height_is_logarithmic(branch.children[1])
+    parts.two_parts_fit(branch.parts, 0)
+  }
 }
 
 proof fn importances_are_listed<T: Owned, twigs, nodes>(node: Node<T, twigs, nodes>) {
@@ -427,7 +458,7 @@ proof fn importances_are_listed<T: Owned, twigs, nodes>(node: Node<T, twigs, nod
   }
 }
 
-pub fn Node.set_value(edit self, position: Int, take value: T) -> T {
+internal fn Node.set_value(edit self, position: Int, take value: T) -> T {
   spec previous = (old self).items()[position]
   proved require @is_root() and 0 <= position < @items().size
   claim @is_root() and identical(result, previous.value)
@@ -441,7 +472,7 @@ pub fn Node.set_value(edit self, position: Int, take value: T) -> T {
 }
 
 // Returns the importance that the item had.
-pub fn Node.set_importance(edit self, position: Int, importance: Importance) -> Importance {
+internal fn Node.set_importance(edit self, position: Int, importance: Importance) -> Importance {
   spec previous = (old self).items()[position]
   proved require @is_root() and 0 <= position < @items().size <= max_items
   claim @is_root()
@@ -455,7 +486,7 @@ pub fn Node.set_importance(edit self, position: Int, importance: Importance) -> 
 }
 
 // Removes an item from under the root.
-pub fn Node.remove(edit self, position: Int) -> Item<T> {
+internal fn Node.remove(edit self, position: Int) -> Item<T> {
   proved require @is_root() and 0 <= position < @items().size
   claim @is_root() and identical(result, (old self).items()[position])
   claim identical(@items(), spliced((old self).items(), position, position + 1, []))
@@ -467,7 +498,7 @@ pub fn Node.remove(edit self, position: Int) -> Item<T> {
 }
 
 // Removes a range of items from under the root.
-pub fn Node.remove_range(edit self, start: Int, end: Int) {
+internal fn Node.remove_range(edit self, start: Int, end: Int) {
   proved require @is_root() and 0 <= start < end <= @items().size
   claim @is_root() and identical(@items(), spliced((old self).items(), start, end, []))
   claim never panics except ["deep recursion"]

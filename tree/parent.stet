@@ -5,7 +5,7 @@
 import ./item { Item }
 import ./parts { Parts, joined, spliced, start_in, with_part_split, with_parts_joined }
 
-pub trait Parent {
+internal trait Parent {
   type Value: Owned
 
   // It has room for one more child than this, for as long as it takes to split it.
@@ -17,10 +17,12 @@ pub trait Parent {
   // Its counts are right, and all that's below its children is balanced.
   spec is_ready(self) -> Bool
 
-  spec height(self) -> Int
   spec child_width(self, index: Int) -> Int
   spec greatest_child_width(height: Int) -> Int
   spec least_child_width(height: Int) -> Int
+
+  // The number of branches on the way from here down to any twig.
+  height(self) -> Int
 
   width(self) -> Int
     proved require @is_ready()
@@ -63,19 +65,28 @@ pub trait Parent {
     claim @is_split(old self, index, width)
     claim never panics
 
-  // The next two are recursive, and the prover can't show that a recursion ends if it goes through
-  // a member that has claims. So what answers for them claims `is_joined` or `is_trimmed` itself.
+  // The next two are recursive. A member needs a `decreases` for the compiler to see that such a
+  // recursion ends, and can only have one in a default, which no line uses. What answers for them
+  // claims `is_joined` or `is_trimmed`.
 
   // Makes one child of a child and the next.
-  join_children(edit self, index: Int)
+  join_children(edit self, index: Int) {
     proved require @is_ready() and 0 <= index < @parts().size - 1
     proved require @child_width(index) + @child_width(index + 1)
       <= Self.greatest_child_width(@height())
+    decreases 6 * @height() + 1
+
+    panic("each line answers for this")
+  }
 
   // Removes some of a child's items but not all, by their positions in that child.
-  trim_child(edit self, index: Int, start: Int, end: Int)
+  trim_child(edit self, index: Int, start: Int, end: Int) {
     proved require @is_ready() and 0 <= index < @parts().size and @has_no_overfull_child()
     proved require 0 <= start < end <= @parts()[index].size
+    decreases 6 * @height() + 1
+
+    panic("each line answers for this")
+  }
 
   drop_children(edit self, first: Int, end: Int)
     proved require @is_ready() and 0 <= first < end <= @parts().size and @has_no_overfull_child()
@@ -84,25 +95,25 @@ pub trait Parent {
     claim never panics
 }
 
-pub spec fn Parent.has_no_overfull_child(self) -> Bool {
+internal spec fn Parent.has_no_overfull_child(self) -> Bool {
   every index in 0..@parts().size { @child_width(index) <= Self.greatest_child_width(@height()) }
 }
 
 // A child may be sparse if it has no neighbor to join.
-pub spec fn Parent.is_balanced(self) -> Bool {
+internal spec fn Parent.is_balanced(self) -> Bool {
   @has_no_overfull_child()
     and (@parts().size == 1 or every index in 0..@parts().size {
       @child_width(index) >= Self.least_child_width(@height())
     })
 }
 
-pub spec fn Parent.has_same_items(self, before: Self) -> Bool {
+internal spec fn Parent.has_same_items(self, before: Self) -> Bool {
   @is_ready()
     and @height() == before.height()
     and identical(joined(@parts()), joined(before.parts()))
 }
 
-pub spec fn Parent.is_split(self, before: Self, index: Int, width: Int) -> Bool {
+internal spec fn Parent.is_split(self, before: Self, index: Int, width: Int) -> Bool {
   @has_same_items(before)
     and @parts().size == before.parts().size + 1
     and 0 <= index < before.parts().size
@@ -117,7 +128,7 @@ pub spec fn Parent.is_split(self, before: Self, index: Int, width: Int) -> Bool 
     }
 }
 
-pub spec fn Parent.is_joined(self, before: Self, index: Int) -> Bool {
+internal spec fn Parent.is_joined(self, before: Self, index: Int) -> Bool {
   @has_same_items(before)
     and @parts().size == before.parts().size - 1
     and @child_width(index) <= before.child_width(index) + before.child_width(index + 1)
@@ -126,7 +137,7 @@ pub spec fn Parent.is_joined(self, before: Self, index: Int) -> Bool {
     }
 }
 
-pub spec fn Parent.is_trimmed(self, before: Self, index: Int, start: Int, end: Int) -> Bool {
+internal spec fn Parent.is_trimmed(self, before: Self, index: Int, start: Int, end: Int) -> Bool {
   @is_ready()
     and @height() == before.height()
     and @has_no_overfull_child()
@@ -138,7 +149,7 @@ pub spec fn Parent.is_trimmed(self, before: Self, index: Int, start: Int, end: I
     )
 }
 
-pub fn Parent.is_sparse(self, index: Int) -> Bool {
+internal fn Parent.is_sparse(self, index: Int) -> Bool {
   proved require @is_ready() and 0 <= index < @parts().size
   claim result == (@child_width(index) < Self.least_child_width(@height()))
   claim never panics
@@ -146,7 +157,7 @@ pub fn Parent.is_sparse(self, index: Int) -> Bool {
   @width_of(index) < @least_width_of(index)
 }
 
-pub fn Parent.halve_child(edit self, index: Int) {
+internal fn Parent.halve_child(edit self, index: Int) {
   proved require @is_ready() and 0 <= index < @parts().size <= Self.capacity
   proved require @child_width(index) >= 2
   claim @is_split(old self, index, (old self).child_width(index) / 2)
@@ -162,11 +173,12 @@ spec fn Parent.is_crowded(self, index: Int) -> Bool {
 }
 
 // Joins each sparse child to a neighbor, unless it has none.
-pub fn Parent.mend(edit self) {
+internal fn Parent.mend(edit self) {
   proved require @is_ready() and @parts().size <= Self.capacity and @has_no_overfull_child()
-  decreases (@height(), 1)
+  decreases 6 * @height() + 2
   claim @has_same_items(old self) and @is_balanced() and @parts().size <= (old self).parts().size
   claim never panics except ["deep recursion"]
+  claim terminates
 
   var index = 0
   while index < @width() and @width() > 1 {
@@ -199,12 +211,12 @@ pub fn Parent.mend(edit self) {
 }
 
 // Drops the children that are wholly in a range, and trims the one or two that are partly in it.
-pub fn Parent.cut_out(edit self, start: Int, end: Int) {
+internal fn Parent.cut_out(edit self, start: Int, end: Int) {
   spec all = joined((old self).parts())
   require start < end
   proved require @is_ready() and @parts().size <= Self.capacity and @has_no_overfull_child()
   proved require 0 <= start < end <= all.size
-  decreases (@height(), 2)
+  decreases 6 * @height() + 3
   claim @is_ready() and @height() == (old self).height() and @is_balanced()
   claim @parts().size <= (old self).parts().size
   claim identical(joined(@parts()), spliced(all, start, end, []))

@@ -5,21 +5,21 @@ import ./counts { Count, Counts, Tally }
 import ./item { Item, count_visible }
 import ./rows { is_run }
 
-pub type Parts<T: Owned> = List<List<Item<T>>>
+internal type Parts<T: Owned> = List<List<Item<T>>>
 
-pub spec fn joined<T: Owned>(parts: Parts<T>) -> [Item<T>] {
+internal spec fn joined<T: Owned>(parts: Parts<T>) -> [Item<T>] {
   opaque
   parts.flat_map(part => part)
 }
 
 // The position of a part's first item.
-pub spec fn start_in<T: Owned>(parts: Parts<T>, index: Int) -> Int {
+internal spec fn start_in<T: Owned>(parts: Parts<T>, index: Int) -> Int {
   opaque
   joined(parts[..max(min(index, parts.size), 0)]).size
 }
 
 // Every edit replaces a range of the items with some others.
-pub spec fn spliced<T: Owned>(
+internal spec fn spliced<T: Owned>(
   items: [Item<T>],
   start: Int,
   end: Int,
@@ -30,7 +30,10 @@ pub spec fn spliced<T: Owned>(
   items[..start] + added + items[end..]
 }
 
-pub spec fn are_counts_of<T: Owned, C: Count, n>(counts: Counts<C, n>, parts: Parts<T>) -> Bool {
+internal spec fn are_counts_of<T: Owned, C: Count, n>(
+  counts: Counts<C, n>,
+  parts: Parts<T>,
+) -> Bool {
   parts.size < n and every index in 0..n - 1 {
     every threshold in 0..=256 {
       counts.within(index, threshold)
@@ -39,7 +42,7 @@ pub spec fn are_counts_of<T: Owned, C: Count, n>(counts: Counts<C, n>, parts: Pa
   }
 }
 
-pub proof fn few_parts<T: Owned>(parts: Parts<T>) {
+internal proof fn few_parts<T: Owned>(parts: Parts<T>) {
   claim if parts.size == 0 { joined(parts).size == 0 }
   claim if parts.size == 1 { identical(joined(parts), parts[0]) }
   claim if parts.size == 2 { identical(joined(parts), parts[0] + parts[1]) }
@@ -47,7 +50,7 @@ pub proof fn few_parts<T: Owned>(parts: Parts<T>) {
   unfold joined(parts)
 }
 
-pub proof fn joined_in_turn<T: Owned>(first: Parts<T>, second: Parts<T>) {
+internal proof fn joined_in_turn<T: Owned>(first: Parts<T>, second: Parts<T>) {
   claim identical(joined(first + second), joined(first) + joined(second))
 
   unfold joined(first + second)
@@ -55,7 +58,7 @@ pub proof fn joined_in_turn<T: Owned>(first: Parts<T>, second: Parts<T>) {
   unfold joined(second)
 }
 
-pub proof fn cut_at<T: Owned>(parts: Parts<T>, index: Int) {
+internal proof fn cut_at<T: Owned>(parts: Parts<T>, index: Int) {
   require 0 <= index <= parts.size
   claim identical(joined(parts), joined(parts[..index]) + joined(parts[index..]))
   claim start_in(parts, index) == joined(parts[..index]).size
@@ -76,7 +79,7 @@ proof fn one_more_part<T: Owned>(parts: Parts<T>, index: Int) {
   few_parts([parts[index]])
 }
 
-pub proof fn cut_around<T: Owned>(parts: Parts<T>, index: Int) {
+internal proof fn cut_around<T: Owned>(parts: Parts<T>, index: Int) {
   require 0 <= index < parts.size
   claim identical(joined(parts), joined(parts[..index]) + parts[index] + joined(parts[index + 1..]))
   claim start_in(parts, index) == joined(parts[..index]).size
@@ -88,7 +91,12 @@ pub proof fn cut_around<T: Owned>(parts: Parts<T>, index: Int) {
 }
 
 // Putting some parts in place of others does the same with their items.
-pub proof fn parts_replaced<T: Owned>(parts: Parts<T>, first: Int, end: Int, others: Parts<T>) {
+internal proof fn parts_replaced<T: Owned>(
+  parts: Parts<T>,
+  first: Int,
+  end: Int,
+  others: Parts<T>,
+) {
   spec (earlier, later) = (joined(parts[..first]), joined(parts[end..]))
 
   require 0 <= first <= end <= parts.size
@@ -103,19 +111,25 @@ pub proof fn parts_replaced<T: Owned>(parts: Parts<T>, first: Int, end: Int, oth
   joined_in_turn(parts[..first] + others, parts[end..])
 }
 
-pub spec fn with_part_split<T: Owned>(parts: Parts<T>, index: Int, size: Int) -> Parts<T> {
+internal spec fn with_part_split<T: Owned>(parts: Parts<T>, index: Int, size: Int) -> Parts<T> {
   require 0 <= index < parts.size and 0 <= size <= parts[index].size
 
   parts[..index] + [parts[index][..size], parts[index][size..]] + parts[index + 1..]
 }
 
-pub spec fn with_parts_joined<T: Owned>(parts: Parts<T>, index: Int) -> Parts<T> {
+internal spec fn with_parts_joined<T: Owned>(parts: Parts<T>, index: Int) -> Parts<T> {
+  opaque
+
   require 0 <= index < parts.size - 1
+  claim result.size == parts.size - 1 and identical(result[index], parts[index] + parts[index + 1])
+  claim every other in 0..result.size {
+    other == index or identical(result[other], parts[other + Int(other > index)])
+  }
 
   parts[..index] + [parts[index] + parts[index + 1]] + parts[index + 2..]
 }
 
-pub proof fn splitting_keeps_the_items<T: Owned>(parts: Parts<T>, index: Int, size: Int) {
+internal proof fn splitting_keeps_the_items<T: Owned>(parts: Parts<T>, index: Int, size: Int) {
   require 0 <= index < parts.size, 0 <= size <= parts[index].size
   claim identical(joined(with_part_split(parts, index, size)), joined(parts))
 
@@ -126,10 +140,11 @@ pub proof fn splitting_keeps_the_items<T: Owned>(parts: Parts<T>, index: Int, si
   prove identical(joined(halves), joined(parts[index..index + 1]))
 }
 
-pub proof fn joining_keeps_the_items<T: Owned>(parts: Parts<T>, index: Int) {
+internal proof fn joining_keeps_the_items<T: Owned>(parts: Parts<T>, index: Int) {
   require 0 <= index < parts.size - 1
   claim identical(joined(with_parts_joined(parts, index)), joined(parts))
 
+  unfold with_parts_joined(parts, index)
   spec whole: Parts<T> = [parts[index] + parts[index + 1]]
   parts_replaced(parts, index, index + 2, whole)
   few_parts(whole)
@@ -137,8 +152,23 @@ pub proof fn joining_keeps_the_items<T: Owned>(parts: Parts<T>, index: Int) {
   prove identical(joined(whole), joined(parts[index..index + 2]))
 }
 
+internal proof fn joining_keeps_the_counts<T: Owned, C: Count, n>(
+  before: Counts<C, n>,
+  after: Counts<C, n>,
+  parts: Parts<T>,
+  index: Int,
+) {
+  require are_counts_of(before, parts), 0 <= index < parts.size - 1, after.are_joined(before, index)
+  claim are_counts_of(after, with_parts_joined(parts, index))
+
+  prove every threshold in 0..=256 {
+    count_visible(with_parts_joined(parts, index)[index], threshold)
+      == before.within(index, threshold) + before.within(index + 1, threshold)
+  }
+}
+
 // An edit of one part is the same edit of all the items.
-pub proof fn part_spliced<T: Owned>(
+internal proof fn part_spliced<T: Owned>(
   parts: Parts<T>,
   index: Int,
   start: Int,
@@ -167,7 +197,7 @@ pub proof fn part_spliced<T: Owned>(
   )
 }
 
-pub proof fn spliced_in_the_middle<T: Owned>(
+internal proof fn spliced_in_the_middle<T: Owned>(
   earlier: [Item<T>],
   inner: [Item<T>],
   later: [Item<T>],
@@ -182,7 +212,7 @@ pub proof fn spliced_in_the_middle<T: Owned>(
   )
 }
 
-pub proof fn starts_rise<T: Owned>(parts: Parts<T>) {
+internal proof fn starts_rise<T: Owned>(parts: Parts<T>) {
   claim start_in(parts, 0) == 0 and start_in(parts, parts.size) == joined(parts).size
   claim every end in 0..=parts.size {
     every first in 0..=end {
@@ -211,7 +241,15 @@ proof fn start_rises<T: Owned>(parts: Parts<T>, first: Int, end: Int) {
   }
 }
 
-pub proof fn size_is_bounded<T: Owned>(parts: Parts<T>, most: Int) {
+internal proof fn two_parts_fit<T: Owned>(parts: Parts<T>, index: Int) {
+  require 0 <= index < parts.size - 1
+  claim parts[index].size + parts[index + 1].size <= joined(parts).size
+
+  cut_around(parts, index)
+  cut_around(parts, index + 1)
+}
+
+internal proof fn size_is_bounded<T: Owned>(parts: Parts<T>, most: Int) {
   require every index in 0..parts.size { parts[index].size <= most }
   decreases parts.size
   claim joined(parts).size <= parts.size * most
@@ -224,7 +262,7 @@ pub proof fn size_is_bounded<T: Owned>(parts: Parts<T>, most: Int) {
   }
 }
 
-pub proof fn part_trimmed<T: Owned>(parts: Parts<T>, index: Int, start: Int, end: Int) {
+internal proof fn part_trimmed<T: Owned>(parts: Parts<T>, index: Int, start: Int, end: Int) {
   spec offset = start_in(parts, index)
   spec after = parts.with_item_at(index, spliced(parts[index], start, end, []))
 
@@ -247,7 +285,7 @@ pub proof fn part_trimmed<T: Owned>(parts: Parts<T>, index: Int, start: Int, end
   part_spliced(parts, index, start, end, [])
 }
 
-pub proof fn last_part_extended<T: Owned>(parts: Parts<T>, added: [Item<T>]) {
+internal proof fn last_part_extended<T: Owned>(parts: Parts<T>, added: [Item<T>]) {
   spec last = parts.size - 1
   spec after = parts.with_item_at(last, parts[last] + added)
 
@@ -261,7 +299,7 @@ pub proof fn last_part_extended<T: Owned>(parts: Parts<T>, added: [Item<T>]) {
   prove identical(after[..last + 1], after) and identical(parts[..last + 1], parts)
 }
 
-pub proof fn parts_dropped<T: Owned>(parts: Parts<T>, first: Int, end: Int) {
+internal proof fn parts_dropped<T: Owned>(parts: Parts<T>, first: Int, end: Int) {
   require 0 <= first <= end <= parts.size
   claim 0 <= start_in(parts, first) <= start_in(parts, end) <= joined(parts).size
   claim identical(
@@ -276,7 +314,7 @@ pub proof fn parts_dropped<T: Owned>(parts: Parts<T>, first: Int, end: Int) {
 }
 
 // A range can be removed by taking off its end, then its start, and then what was between.
-pub proof fn three_cuts_are_one<T: Owned>(
+internal proof fn three_cuts_are_one<T: Owned>(
   items: [Item<T>],
   start: Int,
   first_cut: Int,
@@ -296,7 +334,7 @@ pub proof fn three_cuts_are_one<T: Owned>(
 }
 
 // What's left of a part has no more of any importance than the part had.
-pub proof fn rest_is_covered<T: Owned, C: Count, n, S: Tally>(
+internal proof fn rest_is_covered<T: Owned, C: Count, n, S: Tally>(
   counts: Counts<C, n>,
   parts: Parts<T>,
   index: Int,
@@ -322,7 +360,7 @@ pub proof fn rest_is_covered<T: Owned, C: Count, n, S: Tally>(
   }
 }
 
-pub proof fn first_half_is_covered<T: Owned, C: Count, n, S: Tally>(
+internal proof fn first_half_is_covered<T: Owned, C: Count, n, S: Tally>(
   counts: Counts<C, n>,
   parts: Parts<T>,
   index: Int,
@@ -347,7 +385,7 @@ pub proof fn first_half_is_covered<T: Owned, C: Count, n, S: Tally>(
   prove identical(part, part[..size] + part[size..])
 }
 
-pub proof fn item_replaced<T: Owned>(parts: Parts<T>, index: Int, offset: Int, item: Item<T>) {
+internal proof fn item_replaced<T: Owned>(parts: Parts<T>, index: Int, offset: Int, item: Item<T>) {
   spec part = parts[index]
   spec position = start_in(parts, index) + offset
 
@@ -370,7 +408,7 @@ pub proof fn item_replaced<T: Owned>(parts: Parts<T>, index: Int, offset: Int, i
   part_spliced(parts, index, offset, offset + 1, [item])
 }
 
-pub proof fn item_is_counted<T: Owned>(items: [Item<T>], position: Int) {
+internal proof fn item_is_counted<T: Owned>(items: [Item<T>], position: Int) {
   spec importance = items[position].importance
 
   require 0 <= position < items.size
@@ -385,7 +423,12 @@ pub proof fn item_is_counted<T: Owned>(items: [Item<T>], position: Int) {
   rows.counts_fall(spliced(items, position, position + 1, []))
 }
 
-pub proof fn splicing_counts<T: Owned>(items: [Item<T>], start: Int, end: Int, added: [Item<T>]) {
+internal proof fn splicing_counts<T: Owned>(
+  items: [Item<T>],
+  start: Int,
+  end: Int,
+  added: [Item<T>],
+) {
   require 0 <= start <= end <= items.size
   claim every threshold in 0..=256 {
     count_visible(spliced(items, start, end, added), threshold)
@@ -418,7 +461,7 @@ proof fn totals_before<T: Owned, C: Count, n>(
   }
 }
 
-pub proof fn totals<T: Owned, C: Count, n>(counts: Counts<C, n>, parts: Parts<T>) {
+internal proof fn totals<T: Owned, C: Count, n>(counts: Counts<C, n>, parts: Parts<T>) {
   require are_counts_of(counts, parts)
   claim every threshold in 0..=256 {
     counts.before(n - 1, threshold) == count_visible(joined(parts), threshold)
@@ -432,7 +475,7 @@ pub proof fn totals<T: Owned, C: Count, n>(counts: Counts<C, n>, parts: Parts<T>
   }
 }
 
-pub proof fn start_is_counted<T: Owned, C: Count, n>(
+internal proof fn start_is_counted<T: Owned, C: Count, n>(
   counts: Counts<C, n>,
   parts: Parts<T>,
   index: Int,
@@ -445,7 +488,7 @@ pub proof fn start_is_counted<T: Owned, C: Count, n>(
   rows.thresholds_at_the_ends(joined(parts[..index]))
 }
 
-pub proof fn size_is_counted<T: Owned, C: Count, n>(
+internal proof fn size_is_counted<T: Owned, C: Count, n>(
   counts: Counts<C, n>,
   parts: Parts<T>,
   index: Int,
@@ -457,7 +500,7 @@ pub proof fn size_is_counted<T: Owned, C: Count, n>(
 }
 
 // What the counts say about a part, once a search has found a row or a position in it.
-pub proof fn part_is_a_run<T: Owned, C: Count, n>(
+internal proof fn part_is_a_run<T: Owned, C: Count, n>(
   counts: Counts<C, n>,
   parts: Parts<T>,
   index: Int,

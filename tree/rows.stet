@@ -59,6 +59,24 @@ proof fn some_item_has_the_row<T: Owned>(items: [Item<T>], threshold: Int, row: 
   }
 }
 
+// The filtered list, in terms of the places of its rows.
+pub proof fn rows_are_places<T: Owned>(items: [Item<T>], threshold: Int) {
+  spec count = count_visible(items, threshold)
+  claim filtered(items, threshold).size == count
+    and visible_positions(items, threshold).size == count
+  claim count <= items.size and if threshold > 255 { count == 0 } else { true }
+  claim every row in 0..count {
+    position = place(items, threshold, row)
+    visible_positions(items, threshold).get(row) == position
+      and identical(filtered(items, threshold).get(row), items.get(position))
+  } by {
+    place_has_its_row(items, threshold, row)
+    item.row_is_the_count_before(items, place(items, threshold, row), threshold)
+  }
+
+  item.filtering_keeps_the_count(items, threshold)
+}
+
 pub proof fn places_at_the_ends<T: Owned>(items: [Item<T>], threshold: Int) {
   claim place(items, threshold, -1) == -1
   claim place(items, threshold, count_visible(items, threshold)) == items.size

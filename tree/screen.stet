@@ -4,9 +4,9 @@ import ./item { Item, Row, count_visible, max_items }
 import ./rows { gap_before, place }
 
 // The list and the threshold that the rows are of, and the first of them.
-pub spec data View<T: Owned> { items: List<Item<T>>, threshold: Int, first_row: Int }
+internal spec data View<T: Owned> { items: List<Item<T>>, threshold: Int, first_row: Int }
 
-pub type Screen<T: Owned> {
+internal type Screen<T: Owned> {
   rows: List<Row<T>>,
   // The position after the last row's.
   gap_start: Size,
@@ -15,7 +15,7 @@ pub type Screen<T: Owned> {
   claim are_rows_of(@rows, @view.items, @view.threshold, @view.first_row)
   claim @gap_start == place(@view.items, @view.threshold, @view.first_row + @rows.size - 1) + 1
 
-pub spec fn are_rows_of<T: Owned>(
+internal spec fn are_rows_of<T: Owned>(
   rows: [Row<T>],
   items: [Item<T>],
   threshold: Int,
@@ -29,9 +29,9 @@ pub spec fn are_rows_of<T: Owned>(
   }
 }
 
-pub spec fn Screen.next_row(self) -> Int { @view.first_row + @rows.size }
+internal spec fn Screen.next_row(self) -> Int { @view.first_row + @rows.size }
 
-pub inline fn Screen.new(height: Int, gap_start: Size, view: ProofOnly<View<T>>) -> Screen<T> {
+internal inline fn Screen.new(height: Int, gap_start: Size, view: ProofOnly<View<T>>) -> Screen<T> {
   proved require gap_start == place(view.items, view.threshold, view.first_row - 1) + 1
   claim identical(result.view, view) and result.next_row() == view.first_row
   claim never panics
@@ -41,7 +41,7 @@ pub inline fn Screen.new(height: Int, gap_start: Size, view: ProofOnly<View<T>>)
   Screen { rows: found, gap_start, view }
 }
 
-pub inline fn Screen.add(edit self, take item: read Item<T>, position: Size) {
+internal inline fn Screen.add(edit self, take item: read Item<T>, position: Size) {
   spec all = (old self).view.items
   proved require 0 <= @next_row() < count_visible(all, @view.threshold) and all.size <= max_items
   proved require position == place(all, @view.threshold, @next_row())
@@ -54,7 +54,7 @@ pub inline fn Screen.add(edit self, take item: read Item<T>, position: Size) {
   @gap_start = position + 1
 }
 
-pub inline fn Screen.into_rows(take self) -> List<Row<T>> {
+internal inline fn Screen.into_rows(take self) -> List<Row<T>> {
   claim result.size == @next_row() - @view.first_row
   claim are_rows_of(result, @view.items, @view.threshold, @view.first_row)
 

@@ -9,20 +9,20 @@ import ./parts { spliced }
 import ./rows { marks, place }
 
 // A full tail becomes a leaf. This leaves it a little room, or each late item would split one.
-pub const tail_capacity = leaf_capacity - 4
+internal const tail_capacity = leaf_capacity - 4
 
 // The importances past the last item mean nothing.
-pub type Tail<T: Owned> {
+internal type Tail<T: Owned> {
   pub readonly importances: [u8; leaf_capacity] = [0; leaf_capacity],
   pub readonly items: List<Item<T>> = [],
 }
   claim @items.size <= tail_capacity
   claim every offset in 0..@items.size { @importances[offset] == @items[offset].importance }
 
-pub fn Tail.new() -> Tail<T> { Tail {} }
+internal fn Tail.new() -> Tail<T> { Tail {} }
 
 // This allocates once, where a new tail would grow in steps.
-pub fn Tail.with_room() -> Tail<T> {
+internal fn Tail.with_room() -> Tail<T> {
   claim result.items.size == 0
 
   var tail = Tail<T> {}
@@ -30,7 +30,7 @@ pub fn Tail.with_room() -> Tail<T> {
   tail
 }
 
-pub fn Tail.into_items(take self) -> List<Item<T>> { take @items }
+internal fn Tail.into_items(take self) -> List<Item<T>> { take @items }
 
 // Has a bit for each visible item.
 inline fn Tail.visible_bits(self, threshold: Importance) -> u64 {
@@ -43,14 +43,14 @@ inline fn Tail.visible_bits(self, threshold: Importance) -> u64 {
   bits.only_below(all, @items.size)
 }
 
-pub inline fn Tail.visible_count(self, threshold: Importance) -> Int {
+internal inline fn Tail.visible_count(self, threshold: Importance) -> Int {
   claim result == count_visible(@items, threshold)
   claim never panics
 
   @visible_bits(threshold).count_ones()
 }
 
-pub inline fn Tail.visible_before(self, offset: Int, threshold: Importance) -> Int {
+internal inline fn Tail.visible_before(self, offset: Int, threshold: Importance) -> Int {
   proved require 0 <= offset <= @items.size
   claim result == count_visible(@items[..offset], threshold)
   claim never panics
@@ -60,7 +60,7 @@ pub inline fn Tail.visible_before(self, offset: Int, threshold: Importance) -> I
   bits.count_below(visible, offset)
 }
 
-pub inline fn Tail.offset_of(self, row: Int, threshold: Importance) -> Int? {
+internal inline fn Tail.offset_of(self, row: Int, threshold: Importance) -> Int? {
   proved require row >= 0
   claim (result is none) == (row >= count_visible(@items, threshold))
   claim if result is some(offset) {
@@ -81,7 +81,7 @@ pub Tail<T: Owned> is Tally {
 }
 
 // Puts each importance that an item has in `found`, once, and returns how many there are.
-pub inline fn Tail.list_importances(self, edit found: [u8; leaf_capacity]) -> Int {
+internal inline fn Tail.list_importances(self, edit found: [u8; leaf_capacity]) -> Int {
   claim 0 <= result <= leaf_capacity and has_only(self, found[..result])
   claim never panics
   claim terminates
@@ -116,7 +116,7 @@ pub inline fn Tail.list_importances(self, edit found: [u8; leaf_capacity]) -> In
   count
 }
 
-pub inline fn Tail.push(edit self, take item: Item<T>) {
+internal inline fn Tail.push(edit self, take item: Item<T>) {
   proved require @items.size < tail_capacity
   claim identical(@items, old @items + [old item])
   claim never panics
@@ -125,7 +125,7 @@ pub inline fn Tail.push(edit self, take item: Item<T>) {
   @items.push(item)
 }
 
-pub simd fn Tail.insert(edit self, offset: Bit, take item: Item<T>) {
+internal simd fn Tail.insert(edit self, offset: Bit, take item: Item<T>) {
   proved require offset <= @items.size < tail_capacity
   claim identical(@items, spliced(old @items, offset, offset, [old item]))
   claim never panics
@@ -134,7 +134,7 @@ pub simd fn Tail.insert(edit self, offset: Bit, take item: Item<T>) {
   @items.insert(offset, item)
 }
 
-pub fn Tail.set_value(edit self, offset: Bit, take value: T) -> T {
+internal fn Tail.set_value(edit self, offset: Bit, take value: T) -> T {
   spec previous = (old @items)[offset]
   proved require offset < @items.size
   claim identical(result, previous.value)
@@ -144,7 +144,7 @@ pub fn Tail.set_value(edit self, offset: Bit, take value: T) -> T {
   replace(edit @items[offset].value, value)
 }
 
-pub fn Tail.set_importance(edit self, offset: Bit, importance: Importance) {
+internal fn Tail.set_importance(edit self, offset: Bit, importance: Importance) {
   proved require offset < @items.size
   claim identical(@items, (old @items).with_item_at(offset, Item {
     ..(old @items)[offset],
@@ -157,7 +157,7 @@ pub fn Tail.set_importance(edit self, offset: Bit, importance: Importance) {
   @items[offset].importance = importance
 }
 
-pub fn Tail.remove(edit self, offset: Bit) -> Item<T> {
+internal fn Tail.remove(edit self, offset: Bit) -> Item<T> {
   proved require offset < @items.size
   claim identical(result, (old @items)[offset])
   claim identical(@items, spliced(old @items, offset, offset + 1, []))
@@ -167,7 +167,7 @@ pub fn Tail.remove(edit self, offset: Bit) -> Item<T> {
   @items.remove(offset)
 }
 
-pub fn Tail.remove_range(edit self, start: Int, end: Int) {
+internal fn Tail.remove_range(edit self, start: Int, end: Int) {
   proved require 0 <= start <= end <= @items.size
   claim identical(@items, spliced(old @items, start, end, []))
   claim never panics

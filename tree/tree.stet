@@ -50,7 +50,7 @@ pub simd fn Tree.visible_count(self, threshold: Importance) -> Int {
 }
 
 pub simd fn Tree.get(self, position: Int) -> read Item<T> {
-  proved require 0 <= position < @items().size
+  require 0 <= position < @size()
   claim identical(result, @items()[position])
   claim never panics
 
@@ -62,7 +62,7 @@ pub simd fn Tree.get(self, position: Int) -> read Item<T> {
 
 // Counts the visible items that come before a position.
 pub simd fn Tree.visible_before(self, position: Int, threshold: Importance) -> Int {
-  proved require 0 <= position <= @items().size
+  require 0 <= position <= @size()
   claim result == count_visible(@items()[..position], threshold)
   claim never panics
 
@@ -97,7 +97,7 @@ pub simd fn Tree.visible_before(self, position: Int, threshold: Importance) -> I
 }
 
 pub simd fn Tree.nth_visible(self, row: Int, threshold: Importance) -> read Item<T>? {
-  proved require row >= 0
+  require row >= 0
   claim (result is none) == (row >= count_visible(@items(), threshold))
   claim result is none or identical(result, @items().get(place(@items(), threshold, row)))
   claim never panics
@@ -117,7 +117,7 @@ pub simd fn Tree.nth_visible(self, row: Int, threshold: Importance) -> read Item
 }
 
 pub simd fn Tree.position_of(self, row: Int, threshold: Importance) -> Int? {
-  proved require row >= 0
+  require row >= 0
   claim (result is none) == (row >= count_visible(@items(), threshold))
   claim if result is some(position) {
     position == place(@items(), threshold, row) and 0 <= position < @items().size
@@ -147,7 +147,7 @@ pub simd fn Tree.position_of(self, row: Int, threshold: Importance) -> Int? {
 
 // Counts the items that are hidden before a row, which may be the one just past the last.
 pub simd fn Tree.hidden_before(self, row: Int, threshold: Importance) -> Int? {
-  proved require row >= 0
+  require row >= 0
   claim (result is none) == (row > count_visible(@items(), threshold))
   claim if result is some(hidden) { hidden == gap_before(@items(), threshold, row) }
   claim never panics
@@ -180,7 +180,7 @@ pub simd fn Tree.hidden_before(self, row: Int, threshold: Importance) -> Int? {
 }
 
 fn Tree.hidden_between_twigs(self, row: Int, threshold: Importance) -> Int? {
-  proved require row >= 0
+  require row >= 0
   claim (result is none) == (row > count_visible(@items(), threshold))
   claim if result is some(hidden) { hidden == gap_before(@items(), threshold, row) }
   claim never panics
@@ -193,7 +193,7 @@ fn Tree.hidden_between_twigs(self, row: Int, threshold: Importance) -> Int? {
 
 // Returns the rows from `first` up to `end`, which all have to exist.
 pub simd fn Tree.visible_rows(self, first: Int, end: Int, threshold: Importance) -> List<Row<T>> {
-  proved require 0 <= first < end <= count_visible(@items(), threshold)
+  require 0 <= first < end <= @visible_count(threshold)
   claim result.size == end - first and are_rows_of(result, @items(), threshold, first)
   claim never panics
   claim terminates
@@ -276,7 +276,7 @@ pub inline fn Tree.push(edit self, take item: Item<T>) {
 }
 
 pub fn Tree.insert(edit self, position: Int, take item: Item<T>) {
-  proved require 0 <= position <= @items().size
+  require 0 <= position <= @size()
   claim identical(@items(), spliced((old self).items(), position, position, [old item]))
   claim never panics except ["deep recursion", count_more]
 
@@ -312,7 +312,7 @@ inline fn count_more(edit root_size: Int, more: Int) {
 
 pub fn Tree.set_value(edit self, position: Int, take value: T) -> T {
   spec previous = (old self).items()[position]
-  proved require 0 <= position < @items().size
+  require 0 <= position < @size()
   claim identical(result, previous.value)
   claim identical(
     @items(),
@@ -326,7 +326,7 @@ pub fn Tree.set_value(edit self, position: Int, take value: T) -> T {
 
 pub fn Tree.set_importance(edit self, position: Int, importance: Importance) {
   spec previous = (old self).items()[position]
-  proved require 0 <= position < @items().size
+  require 0 <= position < @size()
   claim identical(
     @items(),
     (old self).items().with_item_at(position, Item { ..previous, importance }),
@@ -341,7 +341,7 @@ pub fn Tree.set_importance(edit self, position: Int, importance: Importance) {
 }
 
 pub fn Tree.remove(edit self, position: Int) -> Item<T> {
-  proved require 0 <= position < @items().size
+  require 0 <= position < @size()
   claim identical(result, (old self).items()[position])
   claim identical(@items(), spliced((old self).items(), position, position + 1, []))
   claim never panics except ["deep recursion"]
@@ -352,7 +352,7 @@ pub fn Tree.remove(edit self, position: Int) -> Item<T> {
 }
 
 pub fn Tree.remove_range(edit self, start: Int, end: Int) {
-  proved require 0 <= start <= end <= @items().size
+  require 0 <= start <= end <= @size()
   claim identical(@items(), spliced((old self).items(), start, end, []))
   claim never panics except ["deep recursion"]
 

@@ -16,12 +16,12 @@ import ./screen { Screen }
 import ./tail { Tail, tail_capacity }
 
 // One more leaf makes the twig overfull, and is only there until its parent has split it.
-pub const twig_capacity = 62
+internal const twig_capacity = 62
 
-pub const max_twig_items = (twig_capacity + 1) * leaf_capacity
+internal const max_twig_items = (twig_capacity + 1) * leaf_capacity
 
 // Pushing stops here, so that a few leaves can split without splitting the twig.
-pub const pushed_capacity = twig_capacity - 4
+internal const pushed_capacity = twig_capacity - 4
 
 const least_leaf_width = leaf_capacity / 4
 
@@ -30,7 +30,7 @@ const least_leaf_width = leaf_capacity / 4
 // have the item, and a question allows for it as it reads the leaf.
 type Insertion { index: u8, offset: u8, importance: u8, slot: Slot }
 
-pub type Twig<T: Owned> {
+internal type Twig<T: Owned> {
   // The items, in no order. Each leaf lists the slots of its own.
   pool: List<Item<T>>,
   // How many items the pool has been given room for.
@@ -43,12 +43,12 @@ pub type Twig<T: Owned> {
 }
 
 // The items, in order.
-pub spec fn Twig.items(self) -> [Item<T>] { joined(@parts) }
+internal spec fn Twig.items(self) -> [Item<T>] { joined(@parts) }
 
-pub spec fn Twig.breadth(self) -> Int { @leaves.size }
+internal spec fn Twig.breadth(self) -> Int { @leaves.size }
 
 // The leaves are balanced, they list each of the pool's items once, and the counts are right.
-pub spec fn Twig.is_tidy(self) -> Bool {
+internal spec fn Twig.is_tidy(self) -> Bool {
   opaque
 
   claim if result {
@@ -62,7 +62,7 @@ pub spec fn Twig.is_tidy(self) -> Bool {
   @is_valid() and are_balanced(@parts)
 }
 
-pub fn Twig.new() -> Twig<T> {
+internal fn Twig.new() -> Twig<T> {
   claim result.is_tidy() and result.breadth() == 0 and result.items().size == 0
   claim never panics
 
@@ -71,7 +71,7 @@ pub fn Twig.new() -> Twig<T> {
 }
 
 // This allocates once for all that will be pushed, where a new twig would grow in steps.
-pub fn Twig.with_room() -> Twig<T> {
+internal fn Twig.with_room() -> Twig<T> {
   claim result.is_tidy() and result.breadth() == 0 and result.items().size == 0
   claim never panics
 
@@ -82,7 +82,7 @@ pub fn Twig.with_room() -> Twig<T> {
   twig
 }
 
-pub inline fn Twig.leaf_count(self) -> Int {
+internal inline fn Twig.leaf_count(self) -> Int {
   claim result == @breadth()
 
   @leaves.size
@@ -173,7 +173,7 @@ inline fn Twig.offset_of(self, index: Int, visible: u64, row: Int, threshold: Im
   bits.nth_set(visible, row)
 }
 
-pub inline fn Twig.get(self, position: Int) -> read Item<T> {
+internal inline fn Twig.get(self, position: Int) -> read Item<T> {
   proved require @is_tidy() and 0 <= position < @items().size
   claim identical(result, @items()[position])
   claim never panics
@@ -184,7 +184,7 @@ pub inline fn Twig.get(self, position: Int) -> read Item<T> {
 }
 
 // Counts the visible items that come before a position.
-pub inline fn Twig.visible_before(self, position: Int, threshold: Importance) -> Int {
+internal inline fn Twig.visible_before(self, position: Int, threshold: Importance) -> Int {
   proved require @is_tidy() and 0 <= position < @items().size
   claim result == count_visible(@items()[..position], threshold)
   claim never panics
@@ -228,7 +228,7 @@ inline fn Twig.find(self, row: Int, threshold: Importance) -> (Int, Bit) {
   (index, @offset_of(index, @visible_bits(index, threshold), inner_row, threshold))
 }
 
-pub inline fn Twig.nth_visible(self, row: Int, threshold: Importance) -> read Item<T> {
+internal inline fn Twig.nth_visible(self, row: Int, threshold: Importance) -> read Item<T> {
   proved require @is_tidy() and 0 <= row < count_visible(@items(), threshold)
   claim identical(some(result), @items().get(place(@items(), threshold, row)))
   claim never panics
@@ -244,7 +244,7 @@ pub inline fn Twig.nth_visible(self, row: Int, threshold: Importance) -> read It
   @item_at(index, offset)
 }
 
-pub inline fn Twig.position_of(self, row: Int, threshold: Importance) -> Int {
+internal inline fn Twig.position_of(self, row: Int, threshold: Importance) -> Int {
   proved require @is_tidy() and 0 <= row < count_visible(@items(), threshold)
   claim result == place(@items(), threshold, row) and 0 <= result < @items().size
   claim never panics
@@ -254,7 +254,7 @@ pub inline fn Twig.position_of(self, row: Int, threshold: Importance) -> Int {
 }
 
 // Counts the items that are hidden before a row, back to the previous row or the twig's start.
-pub inline fn Twig.hidden_before(self, row: Int, threshold: Importance) -> Int {
+internal inline fn Twig.hidden_before(self, row: Int, threshold: Importance) -> Int {
   proved require @is_tidy() and 0 <= row < count_visible(@items(), threshold)
   claim result == gap_before(@items(), threshold, row)
   claim never panics
@@ -279,7 +279,7 @@ pub inline fn Twig.hidden_before(self, row: Int, threshold: Importance) -> Int {
 
 // Adds the rows from `first` up to `end` to a screen, given the position of the twig's first item.
 // The counts decide each branch, so the processor can fetch several leaves at once.
-pub inline fn Twig.show_rows(
+internal inline fn Twig.show_rows(
   self,
   first: Int,
   end: Int,
@@ -290,6 +290,7 @@ pub inline fn Twig.show_rows(
   from self
   spec all = (old screen).view.items
   spec skipped = (old screen).next_row() - first
+  require first < end
   proved require @is_tidy() and 0 <= first <= end <= count_visible(@items(), threshold)
   proved require screen.view.threshold == threshold and all.size <= max_items
   proved require is_run(@items(), all, start, threshold, skipped)
@@ -348,6 +349,7 @@ inline fn Twig.show_leaf(
   spec all = (old screen).view.items
   spec skipped = (old screen).next_row() - first
   spec part = @parts[index]
+  require first < end
   proved require @is_tidy() and 0 <= index < @parts.size
   proved require 0 <= first < end <= count_visible(part, threshold)
   proved require screen.view.threshold == threshold and all.size <= max_items
@@ -379,7 +381,7 @@ inline fn Twig.show_leaf(
 }
 
 // Inserts an item before the one that's at a position. That may leave the twig overfull.
-pub inline fn Twig.insert(edit self, position: Int, take item: Item<T>) {
+internal inline fn Twig.insert(edit self, position: Int, take item: Item<T>) {
   proved require @is_tidy() and @breadth() <= twig_capacity and 0 <= position < @items().size
   claim @is_tidy() and 0 <= @breadth() - (old self).breadth() <= 1
   claim identical(@items(), spliced((old self).items(), position, position, [old item]))
@@ -493,19 +495,19 @@ inline fn Twig.apply_deferred(edit self) {
   }
 }
 
-pub fn Twig.has_room_to_push(self) -> Bool {
+internal fn Twig.has_room_to_push(self) -> Bool {
   claim result == (@breadth() < pushed_capacity)
 
   @leaves.size < pushed_capacity
 }
 
 // Adds a leaf at the end, with a full tail's items and the importances that they have.
-pub inline fn Twig.push(edit self, take tail: Tail<T>, importances: [u8]) {
+internal inline fn Twig.push(edit self, take tail: Tail<T>, importances: [u8]) {
   proved require @is_tidy() and @breadth() < pushed_capacity
   proved require tail.items.size == tail_capacity and has_only(tail, importances)
   claim @is_tidy() and @breadth() <= pushed_capacity
   claim identical(@items(), (old self).items() + old tail.items)
-  claim never panics except ["deep recursion"]
+  claim never panics
 
   proof unfold @is_tidy()
   @catch_up()
@@ -555,13 +557,13 @@ inline fn Twig.mend_leaves(edit self) {
   proved require every index in 0..@parts.size { @parts[index].size < leaf_capacity }
   claim @is_ready() and are_balanced(@parts) and @parts.size <= old @parts.size
   claim identical(@items(), (old self).items())
-  claim never panics except ["deep recursion"]
+  claim never panics
 
   @mend()
   prove every index in 0..@parts.size { @parts[index].size == @child_width(index) }
 }
 
-pub inline fn Twig.set_value(edit self, position: Int, take value: T) -> T {
+internal inline fn Twig.set_value(edit self, position: Int, take value: T) -> T {
   spec previous = (old self).items()[position]
   spec item = Item { ..previous, value: old value }
   proved require @is_tidy() and 0 <= position < @items().size
@@ -581,7 +583,11 @@ pub inline fn Twig.set_value(edit self, position: Int, take value: T) -> T {
 }
 
 // Returns the importance that the item had.
-pub inline fn Twig.set_importance(edit self, position: Int, importance: Importance) -> Importance {
+internal inline fn Twig.set_importance(
+  edit self,
+  position: Int,
+  importance: Importance,
+) -> Importance {
   spec before = (old self).items()[position]
   spec item = Item { ..before, importance }
   proved require @is_tidy() and 0 <= position < @items().size
@@ -624,12 +630,12 @@ pub inline fn Twig.set_importance(edit self, position: Int, importance: Importan
   previous
 }
 
-pub simd fn Twig.remove(edit self, position: Int) -> Item<T> {
+internal simd fn Twig.remove(edit self, position: Int) -> Item<T> {
   proved require @is_tidy() and @breadth() <= twig_capacity and 0 <= position < @items().size
   claim @is_tidy() and @breadth() <= (old self).breadth()
   claim identical(result, (old self).items()[position])
   claim identical(@items(), spliced((old self).items(), position, position + 1, []))
-  claim never panics except ["deep recursion"]
+  claim never panics
 
   proof unfold @is_tidy()
   @catch_up()
@@ -658,11 +664,11 @@ inline fn Twig.remove_from_leaf(edit self, index: Int, offset: Bit) -> Item<T> {
   item
 }
 
-pub fn Twig.remove_range(edit self, start: Int, end: Int) {
+internal fn Twig.remove_range(edit self, start: Int, end: Int) {
   proved require @is_tidy() and @breadth() <= twig_capacity and 0 <= start < end <= @items().size
   claim @is_tidy() and @breadth() <= (old self).breadth()
   claim identical(@items(), spliced((old self).items(), start, end, []))
-  claim never panics except ["deep recursion"]
+  claim never panics
 
   proof unfold @is_tidy()
   @catch_up()
@@ -674,7 +680,7 @@ pub fn Twig.remove_range(edit self, start: Int, end: Int) {
 
 // Keeps the first `width` leaves, and returns the rest. Their pool has room for as many items as
 // this one had, since they'll probably grow to that.
-pub simd fn Twig.split_off(edit self, width: Int) -> Twig<T> {
+internal simd fn Twig.split_off(edit self, width: Int) -> Twig<T> {
   proved require @is_tidy() and 0 < width < @breadth()
   claim @is_tidy() and @breadth() == width
   claim result.is_tidy() and result.breadth() == (old self).breadth() - width
@@ -710,11 +716,11 @@ pub simd fn Twig.split_off(edit self, width: Int) -> Twig<T> {
   rest
 }
 
-pub simd fn Twig.append(edit self, take next: Twig<T>) {
+internal simd fn Twig.append(edit self, take next: Twig<T>) {
   proved require @is_tidy() and next.is_tidy() and @breadth() + next.breadth() <= twig_capacity
   claim @is_tidy() and @breadth() <= (old self).breadth() + (old next).breadth()
   claim identical(@items(), (old self).items() + (old next).items())
-  claim never panics except ["deep recursion"]
+  claim never panics
 
   proof unfold @is_tidy()
   proof unfold next.is_tidy()
@@ -780,7 +786,7 @@ pub Twig<T: Owned> is Parent {
 
   spec fn parts(self) -> Parts<T> { @parts }
   spec fn is_ready(self) -> Bool { @is_valid() and @deferred is none }
-  spec fn height(self) -> Int { 0 }
+  fn height(self) -> Int { 0 }
 
   spec fn child_width(self, index: Int) -> Int {
     if 0 <= index < @parts.size { @parts[index].size } else { 0 }
@@ -851,6 +857,7 @@ pub Twig<T: Owned> is Parent {
     next = @leaves.remove(index + 1)
     @leaves[index].append(@counts.size_of(index), next)
     @counts.join(index)
+    proof parts.joining_keeps_the_counts(old @counts, @counts, @parts, index)
     @parts = proof_only(with_parts_joined(@parts, index))
     prove every other in 0..@parts.size {
       every at in 0..@parts[other].size {

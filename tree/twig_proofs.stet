@@ -110,6 +110,14 @@ spec fn Twig.keeps_the_counts(self, before: Twig<T>) -> Bool {
     and @leaves.size == before.leaves.size
 }
 
+internal proof fn wide_twig_has_items<T: Owned>(twig: Twig<T>) {
+  require twig.is_tidy() and twig.breadth() >= 2
+  claim twig.items().size >= 2 * least_leaf_width
+
+  unfold twig.is_tidy()
+  parts.two_parts_fit(twig.parts, 0)
+}
+
 proof fn sizes_are_counted<T: Owned>(counts: Counts<u16, twig_capacity + 2>, all: Parts<T>) {
   require are_counts_of(counts, all)
   claim every index in 0..all.size { counts.within(index, 0) == all[index].size } by {
