@@ -310,8 +310,12 @@ internal inline fn Counts.change(
   proof level_is_shown(self, importance)
   proof level_is_shown(self, previous)
   (from, to) = (Int(@level_at[previous]), Int(@level_at[importance]))
-  raise_levels(edit @starts, from + 1, to + 1, child)
-  lower_levels(edit @starts, to + 1, from + 1, child)
+  if from < to {
+    raise_levels(edit @starts, from + 1, to + 1, child)
+  } else {
+    lower_levels(edit @starts, to + 1, from + 1, child)
+  }
+
   prove every other in 0..n - 1 {
     every threshold in 0..=256 {
       @within(other, threshold)
@@ -439,7 +443,7 @@ internal inline fn Counts.shrink<C: Count, n, S: Tally>(edit self, child: Int, i
 
 // Counts one more item in a child, at each level from `first` up to `end`.
 inline fn raise_levels<C: Count, n>(edit starts: List<[C; n]>, first: Int, end: Int, child: Int) {
-  proved require 0 <= first and end <= starts.size and 0 <= child < n - 1
+  proved require 0 <= first <= end <= starts.size and 0 <= child < n - 1
   proved require every level in first..end {
     every k in 0..n { cell(starts, level, k) < C.greatest }
   }
@@ -453,21 +457,21 @@ inline fn raise_levels<C: Count, n>(edit starts: List<[C; n]>, first: Int, end: 
 
   claim never panics
 
-  for level in first..end {
+  for at, edit row in starts[first..end] {
     invariant starts.size == old starts.size
     invariant every done in 0..starts.size {
       every k in 0..n {
         cell(starts, done, k)
-          == cell(old starts, done, k) + Int(first <= done < level and k > child)
+          == cell(old starts, done, k) + Int(first <= done < first + at and k > child)
       }
     }
 
-    raise(edit starts[level], child, C.of_int(1))
+    raise(edit row, child, C.of_int(1))
   }
 }
 
 inline fn lower_levels<C: Count, n>(edit starts: List<[C; n]>, first: Int, end: Int, child: Int) {
-  proved require 0 <= first and end <= starts.size and 0 <= child < n - 1
+  proved require 0 <= first <= end <= starts.size and 0 <= child < n - 1
   proved require every level in first..end {
     every k in child + 1..n { cell(starts, level, k) > 0 }
   }
@@ -481,16 +485,16 @@ inline fn lower_levels<C: Count, n>(edit starts: List<[C; n]>, first: Int, end: 
 
   claim never panics
 
-  for level in first..end {
+  for at, edit row in starts[first..end] {
     invariant starts.size == old starts.size
     invariant every done in 0..starts.size {
       every k in 0..n {
         cell(starts, done, k)
-          == cell(old starts, done, k) - Int(first <= done < level and k > child)
+          == cell(old starts, done, k) - Int(first <= done < first + at and k > child)
       }
     }
 
-    lower(edit starts[level], child, C.of_int(1))
+    lower(edit row, child, C.of_int(1))
   }
 }
 
