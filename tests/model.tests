@@ -2,6 +2,7 @@
 
 import random
 import thresholds { Importance, Item, ThresholdList }
+import /tree/node { items_for_three_levels, items_for_two_levels }
 
 type Model { items: List<Item<Int>> = [] }
 
@@ -202,4 +203,115 @@ test "every answer matches filtering, on a long list" {
     expect_same_fit(pair.list, pair.model, edit rng)
     expect_same_place(pair.list, pair.model, rng.below(20), rng.below(20), edit rng)
   }
+}
+
+// A tall list's edits come in runs that are long enough to split and join its branches.
+type Run = insert | push | remove | remove_range | set_value | set_importance
+
+fn Pair.edit_a_run(edit self, run: Run, edit rng: random.Rng) {
+  size = @model.items.size
+  start = rng.below(size + 1)
+  end = min(start + rng.below(20_000), size)
+  match run {
+    :insert => @insert_many(start, rng.below(20_000), edit rng)
+    :push => @push_many(rng.below(20_000), edit rng)
+    :remove => {
+      for position in start..end { expect @list.remove(start) == @model.items[position] }
+      @model.items.remove_range(start, end)
+    }
+    :remove_range =>
+      @remove_range(start, start + (rng.below(size - start + 1) >> (3 + rng.below(9))))
+    :set_value => for position in start..end by 7 {
+      value = @new_value()
+      expect @list.set_value(position, value) == replace(edit @model.items[position].value, value)
+    }
+    :set_importance => for position in start..end {
+      // This leaves several twigs in a row with nothing to show.
+      importance = if position == start { rare_importance(edit rng) + 8 } else { 0 }
+      @list.set_importance(position, importance)
+      @model.items[position].importance = importance
+    }
+  }
+}
+
+fn Pair.new_item(edit self, edit rng: random.Rng) -> Item<Int> {
+  Item { value: @new_value(), importance: rare_importance(edit rng) }
+}
+
+fn Pair.push_many(edit self, count: Size, edit rng: random.Rng) {
+  for _ in 0..count {
+    item = @new_item(edit rng)
+    @list.push(item.value, item.importance)
+    @model.items.push(item)
+  }
+}
+
+fn Pair.insert_many(edit self, start: Size, count: Size, edit rng: random.Rng) {
+  added = List.filled_by(count, _ => @new_item(edit rng))
+  for offset, item in added { @list.insert(start + offset, item.value, item.importance) }
+  @model.items.replace_range(start, start, added)
+}
+
+fn Pair.remove_range(edit self, start: Int, end: Int) {
+  @list.remove_range(start, end)
+  @model.items.remove_range(start, end)
+}
+
+// Compares every item, and every row at two thresholds that leave some thousands of them or fewer.
+// At a low one, it asks about a sample.
+fn Pair.expect_same_when_tall(self, edit rng: random.Rng) {
+  items = @model.items
+  expect @list.size() == items.size
+  for start in 0..items.size by 5000 {
+    rows = @list.visible_rows(start, start + 5000, 0)
+    expect rows.size == min(5000, items.size - start)
+    for at, row in rows { expect row.item == items[start + at] }
+  }
+
+  rare = 64 - u64(items.size >> 13).leading_zeros()
+  for threshold in [rare, rare + 8] { expect_same_rows(@list, @model, threshold) }
+  shown = @model.shown(1)
+  for _ in 0..min(shown.size, 2000) {
+    row = rng.below(shown.size)
+    position = shown[row]
+    expect @list.get(position) == items[position] and @list.nth_visible(row, 1) == items[position]
+    expect @list.position_of(row, 1) == position and @list.visible_before(position, 1) == row
+    expect @list.hidden_before(row, 1) == position - (shown.get(row - 1) else -1) - 1
+  }
+
+  expect_same_fit(@list, @model, edit rng)
+  expect_same_place(@list, @model, rare, rare + 6, edit rng)
+}
+
+test "every answer matches filtering, on a list that's tall enough for upper branches" {
+  set_time_limit(300s)
+  var rng = random.new(6), pair = Pair.new()
+  pair.push_many(each(items_for_two_levels, items_for_three_levels), edit rng)
+  for _ in 0..8 {
+    for run in Run.all { pair.edit_a_run(run, edit rng) }
+  }
+
+  pair.expect_same_when_tall(edit rng)
+
+  // It then loses its levels again, one at a time.
+  while pair.list.size() > 100 {
+    size = pair.list.size()
+    start = rng.below(size / 16)
+    pair.remove_range(start, start + size - size / 16)
+    pair.expect_same_when_tall(edit rng)
+  }
+}
+
+test "every answer matches filtering, on a tall list that was made by inserting" {
+  set_time_limit(300s)
+  var rng = random.new(7), pair = Pair.new()
+
+  // A twig that's split by an insert is half full, so this is taller than if it were pushed.
+  while pair.list.size() < items_for_two_levels {
+    pair.insert_many(rng.below(pair.list.size() + 1), rng.below(4000), edit rng)
+  }
+
+  pair.expect_same_when_tall(edit rng)
+  while pair.list.size() > 50_000 { pair.edit_a_run(:remove, edit rng) }
+  pair.expect_same_when_tall(edit rng)
 }

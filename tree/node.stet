@@ -21,6 +21,9 @@ internal type Node<T: Owned, twigs, nodes> =
   | lower(Branch<Twig<T>, u32, max(twigs, least_n)>)
   | upper(Branch<Node<T, twigs, nodes>, Int, max(nodes, least_n)>)
 
+// The widths that a list uses. Tests use narrower ones too.
+internal type WideNode<T: Owned> = Node<T, 64, 32>
+
 Twig<T: Owned> is Subtree {
   Value = T
 

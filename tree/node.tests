@@ -180,3 +180,24 @@ test "the counts at every height follow a change of importance" {
 
   expect_same(root, model)
 }
+
+// Pushing this many items gives a list one upper level of branches, or two.
+pub const items_for_two_levels = 450_000
+pub const items_for_three_levels = 6_500_000
+
+fn height_after_pushing(size: Size) -> Int {
+  var root = WideNode<Int>.empty()
+  for _ in 0..size / tail_capacity {
+    var tail = Tail<Int>.new()
+    for value in 0..tail_capacity { tail.push(Item { value, importance: 0 }) }
+    root.push(tail)
+  }
+
+  root.depth()
+}
+
+test "the tall lists that other tests make are as tall as they think" {
+  set_time_limit(120s)
+  expect height_after_pushing(items_for_two_levels) == 2
+  expect height_after_pushing(items_for_three_levels) == 3
+}

@@ -16,14 +16,14 @@
 import cpu/simd512
 import ./counts { Tally }
 import ./item { Importance, Item, Row, count_visible, max_items }
-import ./node { Node }
+import ./node { Node, WideNode }
 import ./parts { spliced }
 import ./rows as runs { gap_before, is_run, place }
 import ./screen { Screen, View, are_rows_of }
 import ./tail { Tail, tail_capacity }
 import ./twig { Twig }
 
-pub type Tree<T: Owned> { root_size: Int, root: Node<T, 64, 32>, tail: Tail<T> }
+pub type Tree<T: Owned> { root_size: Int, root: WideNode<T>, tail: Tail<T> }
   claim @root.is_root() and @root_size == @root.items().size <= max_items - tail_capacity
   claim @tail.items.size < tail_capacity
 
@@ -289,7 +289,7 @@ pub fn Tree.insert(edit self, position: Int, take item: Item<T>) {
   }
 }
 
-fn start_new_tail<T: Owned>(edit root: Node<T, 64, 32>, edit root_size: Int, edit tail: Tail<T>) {
+fn start_new_tail<T: Owned>(edit root: WideNode<T>, edit root_size: Int, edit tail: Tail<T>) {
   proved require root.is_root()
     and root_size == root.items().size
     and tail.items.size == tail_capacity
