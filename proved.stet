@@ -19,6 +19,9 @@ pub fn ask_everything(
   claim never panics
   claim terminates
 
+  // So none of them builds a view of a level.
+  claim never allocates
+
   _ = list.get(row)
   _ = list.visible_count(threshold)
   _ = list.nth_visible(row, threshold)
@@ -26,10 +29,17 @@ pub fn ask_everything(
   _ = list.visible_before(end, threshold)
   _ = list.visible_in(start, end, threshold)
   _ = list.hidden_before(row, threshold)
-  _ = list.visible_rows(row, end, threshold)
   _ = list.threshold_to_fit(start, end, other)
   _ = list.nearest_visible(end, threshold)
   _ = list.keep_place(row, threshold, other)
+}
+
+// This only allocates the rows that it returns.
+pub fn read_a_screen(list: ThresholdList<Text>, start: Int, end: Int, threshold: Threshold) {
+  claim never panics
+  claim terminates
+
+  _ = list.visible_rows(start, end, threshold)
 }
 
 pub type Edit =

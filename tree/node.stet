@@ -422,8 +422,17 @@ fn Node.add_height(edit self, width: Int) {
   self = :upper(root)
 }
 
+internal spec fn Node.levels(self) -> Int { @depth() }
+
+internal proof fn root_is_shallow<T: Owned>(root: WideNode<T>) {
+  require root.is_root()
+  claim root.levels() == 1 or 1 << root.levels() <= root.items().size
+
+  if root.depth() > 1 { height_is_logarithmic(root) }
+}
+
 // Each level has at least twice the items of the one below.
-internal proof fn height_is_logarithmic<T: Owned, twigs, nodes>(node: Node<T, twigs, nodes>) {
+proof fn height_is_logarithmic<T: Owned, twigs, nodes>(node: Node<T, twigs, nodes>) {
   require node.is_sound() and node.span() >= 2
   decreases node.depth()
   claim 1 << node.depth() <= node.items().size

@@ -254,6 +254,13 @@ inline fn Tree.twig_with_row(self, row: Int, threshold: Importance) -> (read Twi
   (twig, inner_row, start)
 }
 
+// A search goes through one branch at each level, so this keeps it short.
+pub proof fn tree_is_shallow<T: Owned>(tree: Tree<T>) {
+  claim tree.root.levels() == 1 or 1 << tree.root.levels() <= tree.items().size
+
+  node.root_is_shallow(tree.root)
+}
+
 proof fn root_then_tail<T: Owned>(tree: Tree<T>, threshold: Int) {
   spec in_root = tree.root.items()
   spec rows = count_visible(in_root, threshold)

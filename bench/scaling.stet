@@ -1,0 +1,131 @@
+// Times each call on a short list and on one that's 400 times as long, and fails if the long one is
+// much slower. A call that walked the list, or even just its twigs, would be.
+
+import random
+import thresholds { Importance, ThresholdList }
+
+const short_size = 20_000
+const long_size = 400 * short_size
+
+// The long list's tree has three levels of branches and the short one's has one, so its calls take
+// two to four times as long. Most would take a hundred times as long if they walked its twigs.
+const greatest_ratio = 15
+
+// The calls keep to a few places, so that the times show the work and not the cache misses.
+const places = 16
+const calls_in_a_round = 1024
+
+// Other work on the machine can only slow a round, so the quickest is the one that counts.
+const rounds = 40
+
+// Only the items at the two ends have this, so it leaves a gap as long as the list.
+const rare: Importance = 200
+
+type Call =
+  | size
+  | get
+  | visible_count
+  | nth_visible
+  | position_of
+  | visible_before
+  | visible_in
+  | hidden_before
+  | visible_rows
+  | threshold_to_fit
+  | nearest_visible
+  | keep_place
+  | across_a_long_gap
+  | push_and_remove
+  | insert_and_remove
+  | insert_and_remove_range
+  | set_value
+  | set_importance
+  | edit_and_slide
+
+fn list_of(size: Size) -> ThresholdList<Int> {
+  var list = ThresholdList<Int>.new(), rng = random.new(1)
+  for value in 0..size { list.push(value, rng.below(8)) }
+  list.set_importance(0, rare)
+  list.set_importance(size - 1, rare)
+  list
+}
+
+// The threshold is different each time, as it is while the slider moves.
+fn make_call(edit list: ThresholdList<Int>, call: Call, turn: Size) -> Int {
+  size = list.size()
+  position = size / places * (turn % places) + size / places / 2
+  threshold = turn % 7 + 1
+  row = position / 10
+  match call {
+    :size => list.size()
+    :get => list.get(position)?.value else 0
+    :visible_count => list.visible_count(threshold)
+    :nth_visible => list.nth_visible(row, threshold)?.value else 0
+    :position_of => list.position_of(row, threshold) else 0
+    :visible_before => list.visible_before(position, threshold)
+    :visible_in => list.visible_in(position / 2, position, threshold)
+    :hidden_before => list.hidden_before(row, threshold) else 0
+    :visible_rows => list.visible_rows(row, row + 10, threshold).size
+    :threshold_to_fit => list.threshold_to_fit(position / 2, position, position / 8)
+    :nearest_visible => list.nearest_visible(position, threshold) else 0
+    :keep_place => list.keep_place(row, threshold, 8 - threshold) else 0
+    :across_a_long_gap => (list.hidden_before(1, rare) else 0)
+      + (list.nearest_visible(position, rare) else 0)
+      + list.visible_rows(0, 2, rare).size
+    :push_and_remove => {
+      // Enough of them to fill the tail now and then.
+      for value in 0..10 { list.push(value, threshold) }
+      if turn % 16 == 15 {
+        for _ in 0..160 { _ = list.remove(list.size() - 1) }
+      }
+
+      0
+    }
+    :insert_and_remove => {
+      list.insert(position, 0, threshold)
+      list.remove(position).value
+    }
+    :insert_and_remove_range => {
+      list.insert(position, 0, threshold)
+      list.remove_range(position, position + 1)
+      0
+    }
+    :set_value => list.set_value(position, turn)
+    :set_importance => {
+      list.set_importance(position, threshold)
+      0
+    }
+    // A view that was kept for each level would have to be built again here.
+    :edit_and_slide => {
+      list.set_importance(position, threshold)
+      list.position_of(row, threshold) else 0
+    }
+  }
+}
+
+// Adds the answers to a sum, so that the compiler can't drop the work.
+fn time_a_round(edit list: ThresholdList<Int>, call: Call, edit sum: Int) -> Duration {
+  start = Clock.monotonic()
+  for turn in 0..calls_in_a_round { sum +%= make_call(edit list, call, turn) }
+  Clock.monotonic() - start
+}
+
+fn main() -> u8 {
+  var short = list_of(short_size), long = list_of(long_size), sum = 0, has_failed = false
+  for call in Call.all {
+    var short_time = 1h, long_time = 1h
+    for _ in 0..rounds {
+      short_time = min(short_time, time_a_round(edit short, call, edit sum))
+      long_time = min(long_time, time_a_round(edit long, call, edit sum))
+    }
+
+    // The clock may only count microseconds.
+    is_slow = long_time > (short_time + 1us) * greatest_ratio
+    verdict = if is_slow { "  TOO SLOW" } else { "" }
+    Console.print("{call.name.pad_end(24)}{short_time} and {long_time}{verdict}")
+    if is_slow { has_failed = true }
+  }
+
+  Console.print("(sum {sum})")
+  u8(has_failed)
+}

@@ -1,0 +1,7 @@
+#!/bin/sh
+# Checks that no question and no edit of one item costs much more on a long list than on a short one.
+set -eu
+
+mkdir -p tmp
+stet build bench/scaling.stet -o tmp/test-scaling
+tmp/test-scaling
