@@ -215,7 +215,6 @@ internal inline fn Node.twig_at(
   loop {
     invariant 0 <= left < node.items().size
     invariant is_run(node.items(), @items(), position - left, threshold, rows)
-    decreases node.depth()
 
     match node {
       :upper(branch) => {
@@ -249,7 +248,6 @@ internal inline fn Node.twig_with_row(
   loop {
     invariant 0 <= left < count_visible(node.items(), threshold)
     invariant is_run(node.items(), @items(), start, threshold, row - left)
-    decreases node.depth()
 
     match node {
       :upper(branch) => {
@@ -533,7 +531,6 @@ fn Node.drop_spare_height(edit self) {
 
   while edit self is :upper(branch) and branch.children.size == 1 {
     invariant @is_in_order() and identical(@items(), (old self).items())
-    decreases @depth()
 
     proof parts.few_parts(branch.parts)
     prove branch.child_width(0) == branch.children[0].span()

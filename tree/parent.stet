@@ -180,33 +180,34 @@ internal fn Parent.mend(edit self) {
   claim never panics except ["deep recursion"]
   claim terminates
 
-  var index = 0
-  while index < @width() and @width() > 1 {
+  var index = 0, width = @width(), has_just_halved = false
+  while index < width and width > 1 {
     invariant @has_same_items(old self) and @has_no_overfull_child()
-    invariant 0 <= index <= @parts().size <= (old self).parts().size
+    invariant 0 <= index <= width <= (old self).parts().size and width == @parts().size
     invariant every done in 0..index { @child_width(done) >= Self.least_child_width(@height()) }
 
-    // A child that takes half of its neighbor has room for the other half.
-    decreases (
-      @parts().size,
-      @parts().size - index,
-      Int(@is_crowded(index) and @child_width(index) < Self.least_child_width(@height())),
-    )
+    // A child that has taken half of its neighbor, and is still sparse, has room for the rest.
+    invariant if has_just_halved and @child_width(index) < Self.least_child_width(@height()) {
+      not @is_crowded(index)
+    }
+
+    decreases (width, width - index, if has_just_halved { 0 } else { 1 })
 
     if not @is_sparse(index) {
-      index += 1
+      (index, has_just_halved) = (index + 1, false)
       continue
     }
 
-    var first = max(index - 1, 0)
-    if @width_of(first) + @width_of(first + 1) > @greatest_width_of(first) {
+    first = max(index - 1, 0)
+    if not has_just_halved and @width_of(first) + @width_of(first + 1) > @greatest_width_of(first) {
       // That's too much for one node, so the child only takes the nearer half of its neighbor.
       @halve_child(if index == 0 { 1 } else { first })
-      first = index
+      @join_children(index)
+      has_just_halved = true
+    } else {
+      @join_children(first)
+      (index, width, has_just_halved) = (first, width - 1, false)
     }
-
-    @join_children(first)
-    index = first
   }
 }
 
