@@ -1,0 +1,67 @@
+#!/bin/sh
+# Releases a program that says `must terminate`, and whose own claims rest on the package's. That
+# proves the tree again for the program's type, without proofs/found/, so it fails if a proof has
+# come to depend on a saved search.
+# Run it from the project's top after a change to the proofs. It takes a few minutes.
+set -eu
+
+package=$(pwd)
+program=$(mktemp -d)
+trap 'rm -rf "$program"' EXIT
+cd "$program"
+stet new . tool empty >/dev/null
+stet add "$package" local/thresholds >/dev/null
+
+cat >src/main.stet <<'END'
+must terminate
+
+import local/thresholds { ThresholdList }
+
+unique type Ticket { number: Int, title: Text }
+
+// An urgent ticket goes to the top, and no other is lost.
+fn add_urgent(edit queue: ThresholdList<Ticket>, take ticket: Ticket) {
+  claim queue.items().size == (old queue).items().size + 1 and queue.items()[0].importance == 9
+
+  queue.insert(0, ticket, 9)
+}
+
+// Every edit leaves the list with the size that it should have.
+fn shuffle_the_top(edit queue: ThresholdList<Ticket>, take ticket: Ticket) {
+  require queue.size() >= 2
+  claim queue.items().size == (old queue).items().size - 1
+
+  previous = queue.set_value(0, ticket)
+  queue.push(previous, 0)
+  queue.set_importance(0, 1)
+  _ = queue.remove(1)
+  queue.remove_range(0, 1)
+}
+
+// The screen never overflows.
+fn rows_that_fit(queue: ThresholdList<Ticket>, height: Size) -> Size {
+  claim result <= height
+
+  queue.visible_in(0, queue.size(), queue.threshold_to_fit(0, queue.size(), height))
+}
+
+// The reader's row is always on the screen that starts there.
+fn can_follow(queue: ThresholdList<Ticket>, row: Size, from: Size, to: Size) -> Bool {
+  claim result
+
+  new_row = queue.keep_place(row, from, to) else return true
+  queue.visible_rows(new_row, new_row + 1, to).size == 1
+    and queue.nth_visible(new_row, to) is not none
+    and queue.hidden_before(new_row, to) is not none
+}
+
+fn main() {
+  var queue = ThresholdList<Ticket>.new()
+  for number in 0..3 { add_urgent(edit queue, Ticket { number, title: "" }) }
+  shuffle_the_top(edit queue, Ticket { number: 3, title: "" })
+  Console.print("{rows_that_fit(queue, 1)} {can_follow(queue, 0, 0, 5)}")
+}
+END
+
+stet release
+[ "$(out/main)" = "1 true" ]
