@@ -6,7 +6,7 @@
 import ./thresholds { Importance, Threshold, ThresholdList }
 import ./tree/tree
 
-// No question panics if its arguments are in range.
+// No question panics or runs forever if its arguments are in range.
 pub fn ask_everything(
   list: ThresholdList<Text>,
   start: Size,
@@ -34,6 +34,13 @@ pub fn ask_everything(
   _ = list.keep_place(row, threshold, other)
 }
 
+pub fn make_a_list() -> ThresholdList<Text> {
+  claim never panics
+  claim terminates
+
+  ThresholdList<Text>.new()
+}
+
 // This only allocates the rows that it returns.
 pub fn read_a_screen(list: ThresholdList<Text>, start: Int, end: Int, threshold: Threshold) {
   claim never panics
@@ -50,7 +57,7 @@ pub type Edit =
   | set_value(Size)
   | set_importance(Size)
 
-// Nor does an edit.
+// Nor does an edit, unless the stack is already nearly full, or the list has about 2^56 items.
 pub fn make_edit(edit list: ThresholdList<Text>, change: Edit, importance: Importance) {
   claim never panics except ["deep recursion", tree.count_more]
   claim terminates

@@ -138,8 +138,17 @@ pub fn ThresholdList.visible_rows(
       and row.hidden_before == row.position - neighbors[skipped + at] - 1
   }
 
+  // A screen never shows an item that the reader has hidden.
+  claim every row in result { row.item.importance >= threshold }
+
   proof rows.rows_are_places(@items(), threshold)
   proof rows.places_at_the_ends(@items(), threshold)
+  prove every row in 0..count_visible(@items(), threshold) {
+    rows.is_row(@items(), threshold, row, rows.place(@items(), threshold, row))
+  } by {
+    rows.place_has_its_row(@items(), threshold, row)
+  }
+
   first = max(start, 0)
   limit = min(end, @visible_count(threshold))
   if first < limit { @tree.visible_rows(first, limit, threshold) } else { [] }
