@@ -74,7 +74,6 @@ pub fn ThresholdList.position_of(self, row: Int, threshold: Threshold) -> Size? 
       and count_visible(@items()[..position], threshold) == row
   }
 
-  proof rows.rows_are_places(@items(), threshold)
   proof if 0 <= row < count_visible(@items(), threshold) {
     rows.place_has_its_row(@items(), threshold, row)
   }
@@ -112,9 +111,6 @@ pub fn ThresholdList.hidden_before(self, row: Int, threshold: Threshold) -> Size
   proof rows.rows_are_places(@items(), threshold)
   proof rows.places_at_the_ends(@items(), threshold)
   if row < 0 { return none }
-  proof if row <= count_visible(@items(), threshold) {
-    rows.gap_is_hidden(@items(), threshold, row)
-  }
 
   if threshold < hide_everything { return try @tree.hidden_before(row, threshold) }
   if row == 0 { @size() } else { none }

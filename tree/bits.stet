@@ -60,29 +60,14 @@ internal proof fn masking_counts(word: u64, bit: Int) {
   }
 }
 
-internal proof fn all_ones_are_below(word: u64) {
-  claim word.count_ones() == ones_below(word, 64)
-
-  masking_counts(word, 64)
-}
+internal proof fn all_ones_are_below(word: u64) { claim word.count_ones() == ones_below(word, 64) }
 
 internal proof fn ranks_rise(word: u64) {
   claim every high in 0..=64 {
     every low in 0..high {
       ones_below(word, low) + Int(has_bit(word, low)) <= ones_below(word, high)
     }
-  } by {
-    rank_rises(word, low, high)
   }
-}
-
-proof fn rank_rises(word: u64, low: Int, high: Int) {
-  require 0 <= low < high
-  decreases high
-  claim ones_below(word, low) + Int(has_bit(word, low)) <= ones_below(word, high)
-
-  unfold ones_below(word, high)
-  if low < high - 1 { rank_rises(word, low, high - 1) }
 }
 
 proof fn one_more_bit(word: u64, bit: Int) {
@@ -120,12 +105,9 @@ internal inline fn nth_set(word: u64, rank: Bit) -> Bit {
 
   (shift, rank_in_byte) = find_byte(word, rank)
   byte = Int((word >> shift) & 255)
-  proof table_finds_the_bit(nth_in_byte, byte, rank_in_byte)
   bit = Int(nth_in_byte[byte][rank_in_byte])
-  proof bit_of_a_byte(word, shift, bit)
   proof ones_of_a_byte(word, shift, bit)
   proof masking_counts(word, shift)
-  proof masking_counts((word >> shift) & 255, bit)
   shift + bit
 }
 
@@ -182,9 +164,7 @@ proof fn one_more_byte(word: u64, shift: Int) {
 
   masking_counts(word, shift)
   masking_counts(word, shift + 8)
-  masking_counts((word >> shift) & 255, 8)
   ones_of_a_byte(word, shift, 8)
-  prove ((word >> shift) & 255) & lowest(8) == (word >> shift) & 255 by bits
 }
 
 proof fn ones_of_a_byte(word: u64, shift: Int, bit: Int) {
@@ -211,14 +191,6 @@ inline fn running_totals(word: u64) -> u64 {
 proof fn bit_of_a_byte(word: u64, shift: Int, bit: Int) {
   require 0 <= shift <= 56, 0 <= bit < 8
   claim has_bit(word, shift + bit) == has_bit((word >> shift) & 255, bit)
-}
-
-proof fn table_finds_the_bit(table: ByteTable, byte: Int, rank: Int) {
-  require 0 <= byte < 256, 0 <= rank < u64(byte).count_ones(), rank < 8
-  claim has_bit(u64(byte), table[byte][rank])
-  claim (u64(byte) & lowest(table[byte][rank])).count_ones() == rank
-
-  prove is_nth(byte, rank, table[byte][rank])
 }
 
 const every_byte: u64 = 0x0101_0101_0101_0101

@@ -178,13 +178,7 @@ proof fn branch_totals<Child: Subtree, C: Count, n>(branch: Branch<Child, C, n>)
   claim if branch.height() == 1 { branch.items().size <= branch.children.size * max_twig_items }
 
   parts.totals(branch.counts, branch.parts)
-  if branch.height() == 1 {
-    prove every index in 0..branch.children.size {
-      branch.children[index].contents().size <= max_twig_items
-    }
-
-    parts.size_is_bounded(branch.parts, max_twig_items)
-  }
+  if branch.height() == 1 { parts.size_is_bounded(branch.parts, max_twig_items) }
 }
 
 inline fn Branch.visible_count(self, threshold: Importance) -> Int {
@@ -207,7 +201,6 @@ inline fn Branch.child_at(self, position: Int) -> (Int, Int) {
   proof branch_totals(self)
   (index, offset) = @counts.child_at(position)
   proof parts.part_is_a_run(@counts, @parts, index, 0)
-  proof parts.cut_around(@parts, index)
   (index, offset)
 }
 
@@ -229,7 +222,6 @@ inline fn Branch.step_to_position(
 
   (index, offset) = @child_at(position)
   earlier = @counts.visible_before(index, threshold)
-  proof parts.size_is_counted(@counts, @parts, index)
   proof parts.part_is_a_run(@counts, @parts, index, threshold)
   proof runs.run_in_a_run(
     @parts[index],
@@ -241,7 +233,6 @@ inline fn Branch.step_to_position(
     wanted - position,
     rows,
   )
-  proof runs.run_fits(@parts[index], all, wanted - offset, threshold, rows + earlier)
   (index, offset, rows + earlier)
 }
 
@@ -276,7 +267,6 @@ inline fn Branch.step_to_row(
     start,
     wanted - row,
   )
-  proof runs.run_fits(@parts[index], all, start + offset, threshold, wanted - inner_row)
   (index, inner_row, start + offset)
 }
 
@@ -313,14 +303,9 @@ inline fn Branch.remove(edit self, position: Int) -> Item<Child.Value> {
   proof parts.part_spliced(@parts, index, offset, offset + 1, [])
   proof parts.splicing_counts(@parts[index], offset, offset + 1, [])
   proof parts.item_is_counted(@parts[index], offset)
-  prove @child_width(index) == @children[index].span()
   item = @children[index].take_out(offset)
   @counts.remove(index, item.importance)
   @parts = proof_only(@parts.with_item_at(index, @children[index].contents()))
-  prove every other in 0..@children.size { @child_width(other) <= (old self).child_width(other) }
-  prove every other in 0..@children.size {
-    other == index or @child_width(other) == (old self).child_width(other)
-  }
 
   if @is_sparse(index) { @mend() }
   item
@@ -339,7 +324,6 @@ inline fn Branch.set_value(edit self, position: Int, take value: Child.Value) ->
   proof parts.item_replaced(@parts, index, offset, item)
   replaced = @children[index].replace_value(offset, value)
   @parts = proof_only(@parts.with_item_at(index, @children[index].contents()))
-  prove every other in 0..@children.size { @child_width(other) == (old self).child_width(other) }
   replaced
 }
 
@@ -359,7 +343,6 @@ inline fn Branch.set_importance(edit self, position: Int, importance: Importance
   previous = @children[index].replace_importance(offset, importance)
   @counts.change(index, previous, importance)
   @parts = proof_only(@parts.with_item_at(index, @children[index].contents()))
-  prove every other in 0..@children.size { @child_width(other) == (old self).child_width(other) }
   previous
 }
 
@@ -372,7 +355,6 @@ fn Branch.split_off(edit self, width: Int) -> Branch<Child, C, n> {
   claim identical(@items() + result.items(), (old self).items())
   claim never panics
 
-  proof parts.cut_at(@parts, width)
   var counts = @counts
   counts.remove_children(0, width)
   @counts.remove_children(width, @children.size)
@@ -384,10 +366,6 @@ fn Branch.split_off(edit self, width: Int) -> Branch<Child, C, n> {
   }
 
   @parts = proof_only(@parts[..width])
-  prove every index in 0..width { @child_width(index) == (old self).child_width(index) }
-  prove every index in 0..rest.children.size {
-    rest.child_width(index) == (old self).child_width(width + index)
-  }
 
   rest
 }
@@ -407,18 +385,9 @@ fn Branch.append(edit self, take next: Branch<Child, C, n>) {
   proof branch_totals(self)
   proof branch_totals(next)
   proof parts.joined_in_turn(@parts, next.parts)
-  spec width = @children.size
   @counts.append(@children.size, next.counts)
   @parts = proof_only(@parts + next.parts)
   @children.append(take next.children)
-  prove every index in 0..@children.size {
-    @child_width(index)
-      == if index < width {
-        (old self).child_width(index)
-      } else {
-        (old next).child_width(index - width)
-      }
-  }
 
   // Either of the two may have had a sparse child with no neighbor.
   @mend()
@@ -483,8 +452,6 @@ Branch<Child: Subtree, C: Count, n> is Parent {
 
     rest = @children[index].cut(width)
     spec size = @children[index].contents().size
-    prove identical(@children[index].contents(), @parts[index][..size])
-    prove identical(rest.contents(), @parts[index][size..])
     proof parts.first_half_is_covered(@counts, @parts, index, size, @children[index])
     proof parts.splitting_keeps_the_items(@parts, index, size)
     @counts.split(index, @children[index])
@@ -510,9 +477,6 @@ Branch<Child: Subtree, C: Count, n> is Parent {
     @counts.join(index)
     proof parts.joining_keeps_the_counts(old @counts, @counts, @parts, index)
     @parts = proof_only(with_parts_joined(@parts, index))
-    prove every other in 0..@children.size {
-      other == index or identical(@children[other], (old @children)[other + Int(other > index)])
-    }
   }
 
   simd fn trim_child(edit self, index: Int, start: Int, end: Int) {
@@ -521,13 +485,11 @@ Branch<Child: Subtree, C: Count, n> is Parent {
     claim never panics except ["deep recursion"]
     claim terminates
 
-    prove @child_width(index) == @children[index].span()
     check_is_lower(@children[index].depth(), @height)
     @children[index].trim(start, end)
     proof parts.rest_is_covered(@counts, @parts, index, start, end, @children[index])
     @counts.shrink(index, @children[index])
     @parts = proof_only(@parts.with_item_at(index, @children[index].contents()))
-    prove every other in 0..@children.size { @child_width(other) <= (old self).child_width(other) }
   }
 
   fn drop_children(edit self, first: Int, end: Int) {
@@ -536,10 +498,6 @@ Branch<Child: Subtree, C: Count, n> is Parent {
     @children.remove_range(first, end)
     @counts.remove_children(first, end)
     @parts = proof_only(@parts[..first] + @parts[end..])
-    prove every index in 0..@children.size {
-      @child_width(index)
-        == (old self).child_width(if index < first { index } else { index + end - first })
-    }
   }
 }
 

@@ -142,7 +142,6 @@ internal inline fn Counts.size_of(self, child: Int) -> Int {
   claim result == @within(child, 0)
   claim never panics
 
-  proof totals_rise(self)
   @start_of(child + 1) - @start_of(child)
 }
 
@@ -175,7 +174,6 @@ internal inline fn Counts.child_with_row(self, row: Int, threshold: Importance) 
   claim @locates(row, threshold, result.0, result.1)
   claim never panics
 
-  proof totals_rise(self)
   search(@starts[@level_at[threshold]], row)
 }
 
@@ -201,7 +199,6 @@ internal inline fn Counts.usual_child_with_row(
   }
 
   while starts[child + 1] <= limit {
-    invariant 0 <= child < n - 1 and starts[child] <= limit
     decreases n - child
 
     child += 1
@@ -224,13 +221,10 @@ inline fn search<C: Count, n>(starts: [C; n], wanted: Int) -> (Int, Int) {
   for k in 0..n {
     invariant every bit in 0..64 { has_bit(later, bit) == (bit < k and starts[bit] > limit) }
 
-    proof set_bit_if(later, k, starts[k] > limit)
     later |= if starts[k] > limit { u64(1) << k } else { 0 }
   }
 
-  prove has_bit(later, n - 1) and not has_bit(later, 0)
   child = masks.first_set_bit(later) - 1
-  prove not has_bit(later, child) and has_bit(later, child + 1)
   (child, wanted - starts[child].as_int())
 }
 
@@ -247,16 +241,8 @@ internal inline fn Counts.add(edit self, child: Int, importance: Importance) {
   claim never panics
 
   @make_level(importance)
-  spec leveled = self
   proof totals_rise(self)
-  proof level_is_shown(self, importance)
   raise_levels(edit @starts, 0, Int(@level_at[importance]) + 1, child)
-  prove every other in 0..n - 1 {
-    every threshold in 0..=256 {
-      @within(other, threshold)
-        == leveled.within(other, threshold) + Int(other == child and threshold <= importance)
-    }
-  }
 }
 
 // Takes away an item that was counted in a child.
@@ -273,14 +259,7 @@ internal inline fn Counts.remove(edit self, child: Int, importance: Importance) 
 
   proof totals_rise(self)
   proof counted_has_level(self, child, importance)
-  proof level_is_shown(self, importance)
   lower_levels(edit @starts, 0, Int(@level_at[importance]) + 1, child)
-  prove every other in 0..n - 1 {
-    every threshold in 0..=256 {
-      @within(other, threshold)
-        == (old self).within(other, threshold) - Int(other == child and threshold <= importance)
-    }
-  }
 }
 
 // Counts one of a child's items at another importance.
@@ -304,7 +283,6 @@ internal inline fn Counts.change(
   claim never panics
 
   @make_level(importance)
-  spec leveled = self
   proof totals_rise(self)
   proof counted_has_level(self, child, previous)
   proof level_is_shown(self, importance)
@@ -314,15 +292,6 @@ internal inline fn Counts.change(
     raise_levels(edit @starts, from + 1, to + 1, child)
   } else {
     lower_levels(edit @starts, to + 1, from + 1, child)
-  }
-
-  prove every other in 0..n - 1 {
-    every threshold in 0..=256 {
-      @within(other, threshold)
-        == leveled.within(other, threshold)
-          + Int(other == child and threshold <= importance)
-          - Int(other == child and threshold <= previous)
-    }
   }
 }
 
@@ -350,7 +319,6 @@ internal inline fn Counts.add_many<C: Count, n, S: Tally>(
   spec leveled = self
   proof totals_rise(self)
   for level, importance in @importances {
-    invariant @starts.size == leveled.starts.size
     invariant every done in 0..@starts.size {
       every k in 0..n {
         cell(@starts, done, k)
@@ -401,7 +369,6 @@ internal inline fn Counts.shrink<C: Count, n, S: Tally>(edit self, child: Int, i
 
   proof totals_rise(self)
   for level, importance in @importances {
-    invariant @starts.size == old @starts.size
     invariant every done in 0..@starts.size {
       every k in 0..n {
         cell(@starts, done, k)
@@ -433,12 +400,6 @@ internal inline fn Counts.shrink<C: Count, n, S: Tally>(edit self, child: Int, i
   }
 
   proof covered_at_levels(old self, child, items)
-  prove every other in 0..n - 1 {
-    every threshold in 0..=256 {
-      @within(other, threshold)
-        == if other == child { items.shown(threshold) } else { (old self).within(other, threshold) }
-    }
-  }
 }
 
 // Counts one more item in a child, at each level from `first` up to `end`.
@@ -457,17 +418,7 @@ inline fn raise_levels<C: Count, n>(edit starts: List<[C; n]>, first: Int, end: 
 
   claim never panics
 
-  for at, edit row in starts[first..end] {
-    invariant starts.size == old starts.size
-    invariant every done in 0..starts.size {
-      every k in 0..n {
-        cell(starts, done, k)
-          == cell(old starts, done, k) + Int(first <= done < first + at and k > child)
-      }
-    }
-
-    raise(edit row, child, C.of_int(1))
-  }
+  for edit row in starts[first..end] { raise(edit row, child, C.of_int(1)) }
 }
 
 inline fn lower_levels<C: Count, n>(edit starts: List<[C; n]>, first: Int, end: Int, child: Int) {
@@ -485,17 +436,7 @@ inline fn lower_levels<C: Count, n>(edit starts: List<[C; n]>, first: Int, end: 
 
   claim never panics
 
-  for at, edit row in starts[first..end] {
-    invariant starts.size == old starts.size
-    invariant every done in 0..starts.size {
-      every k in 0..n {
-        cell(starts, done, k)
-          == cell(old starts, done, k) - Int(first <= done < first + at and k > child)
-      }
-    }
-
-    lower(edit row, child, C.of_int(1))
-  }
+  for edit row in starts[first..end] { lower(edit row, child, C.of_int(1)) }
 }
 
 inline fn raise<C: Count, n>(edit starts: [C; n], child: Int, amount: C) {
@@ -548,7 +489,6 @@ internal inline fn Counts.split<C: Count, n, S: Tally>(edit self, child: Int, it
 
   proof totals_rise(self)
   for level, importance in @importances {
-    invariant @starts.size == old @starts.size
     invariant every done in 0..@starts.size {
       every k in 0..n {
         cell(@starts, done, k)
@@ -566,7 +506,6 @@ internal inline fn Counts.split<C: Count, n, S: Tally>(edit self, child: Int, it
     starts[child + 1] = starts[child] + C.of_int(items.shown_at(importance))
   }
 
-  proof covered_at_levels(old self, child, items)
   prove every other in 0..n - 1 {
     every threshold in 0..=256 {
       @within(other, threshold)
@@ -588,7 +527,6 @@ internal fn Counts.join(edit self, child: Int) {
   claim never panics
 
   for level, edit starts in @starts {
-    invariant @starts.size == old @starts.size
     invariant every done in 0..@starts.size {
       every k in 0..n {
         cell(@starts, done, k)
@@ -632,23 +570,7 @@ internal simd fn Counts.remove_children(edit self, first: Int, end: Int) {
   claim never panics
 
   proof totals_rise(self)
-  for level, edit starts in @starts {
-    invariant @starts.size == old @starts.size
-    invariant every done in 0..@starts.size {
-      every k in 0..n {
-        cell(@starts, done, k)
-          == if done >= level or k < first {
-            cell(old @starts, done, k)
-          } else {
-            cell(old @starts, done, min(k + end - first, n - 1))
-              - cell(old @starts, done, end)
-              + cell(old @starts, done, first)
-          }
-      }
-    }
-
-    cut_row(edit starts, first, end)
-  }
+  for edit starts in @starts { cut_row(edit starts, first, end) }
 
   prove every child in 0..n - 1 {
     every threshold in 0..=256 {
@@ -687,9 +609,6 @@ inline fn cut_row<C: Count, n>(edit starts: [C; n], first: Int, end: Int) {
   total = starts[n - 1]
   starts.copy_items(end, first, n - end)
   starts[first + n - end..].fill(total)
-  prove every k in 0..n {
-    starts[k] == (old starts)[if k < first { k } else { min(k + end - first, n - 1) }]
-  }
 
   if first > 0 {
     lower(edit starts, first - 1, gone)
@@ -703,8 +622,6 @@ inline fn Counts.remove_empty_levels(edit self) {
   claim never panics
 
   for level in reverse 0..@starts.size {
-    invariant level <= @starts.size and @counts_the_same(old self)
-
     higher: C = if @starts.get(level + 1) is some(starts) { starts[n - 1] } else { 0 }
     if @starts[level][n - 1] == higher { @remove_level(level) }
   }
@@ -728,7 +645,6 @@ internal fn Counts.append(edit self, width: Int, next: Counts<C, n>) {
   proof totals_rise(self)
   proof totals_rise(next)
   for level, importance in @importances {
-    invariant @starts.size == leveled.starts.size
     invariant every done in 0..@starts.size {
       every k in 0..n {
         cell(@starts, done, k)
@@ -773,12 +689,6 @@ inline fn append_row<C: Count, n>(
   claim never panics
 
   for child in width + 1..n {
-    invariant every k in 0..n {
-      starts[k].as_int()
-        == (old starts)[k].as_int()
-          + if width < k < child { next.before(k - width, importance) } else { 0 }
-    }
-
     starts[child] += C.of_int(next.visible_before(child - width, importance))
   }
 }
@@ -788,12 +698,7 @@ inline fn Counts.make_levels(edit self, importances: [u8]) {
   claim every importance in importances { @has_level(importance) }
   claim never panics
 
-  for at, importance in importances {
-    invariant @counts_the_same(old self)
-    invariant every done in 0..at { @has_level(importances[done]) }
-
-    @make_level(importance)
-  }
+  for importance in importances { @make_level(importance) }
 }
 
 inline fn Counts.make_level(edit self, importance: Importance) {
@@ -825,26 +730,6 @@ fn Counts.insert_level(edit self, importance: Importance) {
   @starts.reserve_exact(1)
   @starts.insert(level, higher)
   list_level(edit @importances, edit @level_at, importance)
-  proof levels_are_few(@importances)
-  prove every other in 0..=256 {
-    every k in 0..n {
-      cell(@starts, other, k) == cell(old @starts, other - Int(other > level), k)
-    }
-  }
-
-  prove every threshold in 0..256 {
-    if threshold > importance {
-      (old @level_at)[threshold] >= level
-    } else {
-      (old @level_at)[threshold] <= level
-    }
-  } by {
-    levels_rise(old self, min(threshold, importance), max(threshold, importance))
-  }
-
-  prove every k in 0..n {
-    every threshold in 0..=256 { @before(k, threshold) == (old self).before(k, threshold) }
-  }
 }
 
 inline fn list_level(edit importances: List<u8>, edit level_at: [u8; 256], importance: Importance) {
@@ -861,9 +746,6 @@ inline fn list_level(edit importances: List<u8>, edit level_at: [u8; 256], impor
 
   importances.insert(Int(level_at[importance]), u8(importance))
   proof levels_are_few(importances)
-  prove every threshold in importance + 1..256 { level_at[threshold] < 255 } by {
-    prove importances[level_at[threshold]] < threshold
-  }
 
   for edit later in level_at[importance + 1..] { later += 1 }
 }
@@ -878,9 +760,6 @@ fn Counts.remove_level(edit self, level: Int) {
   proof empty_level_repeats(self, level)
   @starts.remove(level)
   unlist_level(edit @importances, edit @level_at, level)
-  prove every k in 0..n {
-    every threshold in 0..=256 { @before(k, threshold) == (old self).before(k, threshold) }
-  }
 }
 
 inline fn unlist_level(edit importances: List<u8>, edit level_at: [u8; 256], level: Int) {

@@ -82,13 +82,9 @@ proof fn next_level<C: Count, n>(counts: Counts<C, n>, importance: Int) {
     == counts.level_at[importance] + Int(counts.has_level(importance))
 
   spec level = Int(counts.level_at[importance])
-  spec next = min(level_of(counts.level_at, importance + 1), counts.starts.size)
-  if level < counts.importances.size { prove counts.importances[level] >= importance }
   if level + 1 < counts.importances.size {
     prove counts.importances[level + 1] > counts.importances[level]
   }
-
-  if next < counts.importances.size { prove counts.importances[next] > importance }
 }
 
 internal proof fn levels_are_listed<C: Count, n>(counts: Counts<C, n>) {
@@ -104,8 +100,6 @@ proof fn counted_has_level<C: Count, n>(counts: Counts<C, n>, child: Int, import
   require 0 <= importance < 256,
     counts.within(child, importance) != counts.within(child, importance + 1)
   claim counts.has_level(importance)
-
-  next_level(counts, importance)
 }
 
 // The thresholds that show an importance are those of its level and the ones below.
@@ -115,14 +109,6 @@ proof fn level_is_shown<C: Count, n>(counts: Counts<C, n>, importance: Int) {
     (level_of(counts.level_at, threshold) <= counts.level_at[importance])
       == (threshold <= importance)
   }
-}
-
-proof fn levels_rise<C: Count, n>(counts: Counts<C, n>, low: Int, high: Int) {
-  require 0 <= low <= high < 256
-  claim counts.level_at[low] <= counts.level_at[high]
-
-  spec level = counts.level_at[high]
-  if level < counts.importances.size { prove counts.importances[level] >= high }
 }
 
 proof fn levels_are_their_own<C: Count, n>(counts: Counts<C, n>) {
@@ -144,10 +130,7 @@ proof fn totals_differ<C: Count, n>(
   claim counts.before(end, low) - counts.before(first, low)
     >= counts.before(end, high) - counts.before(first, high)
 
-  if first < end {
-    totals_differ(counts, low, high, first, end - 1)
-    prove counts.within(end - 1, low) >= counts.within(end - 1, high)
-  }
+  if first < end { totals_differ(counts, low, high, first, end - 1) }
 }
 
 // Each row of totals rises from 0, and none passes the number of items.
@@ -177,12 +160,6 @@ proof fn totals_rise<C: Count, n>(counts: Counts<C, n>) {
   prove every level in 0..starts.size { cell(starts, level, n - 1) <= counts.before(n - 1, 0) } by {
     totals_differ(counts, 0, counts.importances[level], 0, n - 1)
   }
-
-  prove every level in 0..starts.size {
-    every k in 0..n {
-      cell(starts, level, 0) <= cell(starts, level, k) <= cell(starts, level, n - 1)
-    }
-  }
 }
 
 proof fn empty_level_repeats<C: Count, n>(counts: Counts<C, n>, level: Int) {
@@ -193,7 +170,6 @@ proof fn empty_level_repeats<C: Count, n>(counts: Counts<C, n>, level: Int) {
   claim every k in 0..n { cell(starts, level, k) == cell(starts, level + 1, k) }
 
   spec importance = counts.importances[level]
-  levels_are_their_own(counts)
   next_level(counts, importance)
   prove every k in 0..n { cell(starts, level, k) == cell(starts, level + 1, k) } by {
     totals_differ(counts, importance, importance + 1, 0, k)
@@ -211,10 +187,7 @@ proof fn same_up_to_a_level<C: Count, n, S: Tally>(counts: Counts<C, n>, items: 
   decreases 256 - threshold
   claim items.shown(threshold) == items.shown(counts.rounded(threshold))
 
-  if threshold < 256 {
-    next_level(counts, threshold)
-    same_up_to_a_level(counts, items, threshold + 1)
-  }
+  if threshold < 256 { same_up_to_a_level(counts, items, threshold + 1) }
 }
 
 proof fn rounding_keeps_the_level<C: Count, n>(counts: Counts<C, n>, threshold: Int) {
@@ -223,8 +196,6 @@ proof fn rounding_keeps_the_level<C: Count, n>(counts: Counts<C, n>, threshold: 
   claim every k in 0..n {
     counts.before(k, threshold) == counts.before(k, counts.rounded(threshold))
   }
-
-  levels_are_their_own(counts)
 }
 
 proof fn covered_at_levels<C: Count, n, S: Tally>(counts: Counts<C, n>, child: Int, items: S) {
@@ -233,7 +204,6 @@ proof fn covered_at_levels<C: Count, n, S: Tally>(counts: Counts<C, n>, child: I
     items.shown(threshold) == items.shown(counts.rounded(threshold))
   } by {
     rounding_keeps_the_level(counts, threshold)
-    prove counts.within(child, threshold) == counts.within(child, counts.rounded(threshold))
   }
 }
 
@@ -260,7 +230,6 @@ proof fn same_at_a_level<C: Count, n>(
   claim next.before(k, threshold) == next.before(k, counts.rounded(threshold))
 
   if threshold < 256 {
-    next_level(counts, threshold)
     next_level(next, threshold)
     same_at_a_level(counts, next, threshold + 1, k)
   }

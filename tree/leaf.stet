@@ -78,8 +78,6 @@ proof fn bits_count_the_shown(
   decreases end
   claim ones_below(word, end) == shown_before(importances, end, threshold)
 
-  unfold ones_below(word, end)
-  unfold shown_before(importances, end, threshold)
   if end > 0 { bits_count_the_shown(word, importances, end - 1, threshold) }
 }
 
@@ -91,24 +89,7 @@ internal proof fn prefix_shows_its_items<T: Owned>(
   require every offset in 0..items.size { importances[offset] == items[offset].importance }
   claim every threshold in 0..=256 {
     shown_before(importances, items.size, threshold) == count_visible(items, threshold)
-  } by {
-    shown_before_counts(importances, items, items.size, threshold)
   }
-}
-
-proof fn shown_before_counts<T: Owned>(
-  importances: [u8; leaf_capacity],
-  items: [Item<T>],
-  end: Int,
-  threshold: Int,
-) {
-  require 0 <= end <= items.size <= leaf_capacity
-  require every offset in 0..items.size { importances[offset] == items[offset].importance }
-  decreases end
-  claim shown_before(importances, end, threshold) == count_visible(items[..end], threshold)
-
-  unfold shown_before(importances, end, threshold)
-  if end > 0 { shown_before_counts(importances, items, end - 1, threshold) }
 }
 
 internal inline fn Leaf.insert(edit self, offset: Bit, importance: Importance, slot: Slot) {

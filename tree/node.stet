@@ -183,7 +183,6 @@ internal fn Node.empty() -> Node<T, twigs, nodes> {
   claim result.is_root() and result.items().size == 0 and result.depth() == 1 and result.span() == 0
   claim never panics
 
-  proof parts.few_parts<T>([])
   :lower(Branch { children: [], counts: Counts.new(), height: 1 })
 }
 
@@ -211,7 +210,6 @@ internal inline fn Node.twig_at(
   claim terminates
 
   var node: read Node<T, twigs, nodes> = self, left = position, rows = 0
-  proof runs.whole_is_a_run(@items(), threshold)
   loop {
     invariant 0 <= left < node.items().size
     invariant is_run(node.items(), @items(), position - left, threshold, rows)
@@ -244,7 +242,6 @@ internal inline fn Node.twig_with_row(
   claim terminates
 
   var node: read Node<T, twigs, nodes> = self, left = row, start = 0
-  proof runs.whole_is_a_run(@items(), threshold)
   loop {
     invariant 0 <= left < count_visible(node.items(), threshold)
     invariant is_run(node.items(), @items(), start, threshold, row - left)
@@ -325,12 +322,10 @@ inline fn push_to_nodes<T: Owned, twigs, nodes, n>(
   prove branch.child_width(last) == branch.children[last].span() >= 2
   proof parts.totals(branch.counts, branch.parts)
   proof parts.last_part_extended(branch.parts, tail.items)
-  proof runs.counts_fall(tail.items)
   branch.counts.add_many(last, importances, tail)
   check_is_lower(branch.children[last].depth(), branch.height)
   branch.children[last].push_below(tail, importances)
   branch.parts = proof_only(branch.parts.with_item_at(last, branch.children[last].items()))
-  prove every other in 0..last { branch.child_width(other) == (old branch).child_width(other) }
   if branch.children[last].is_overfull() {
     branch.split_child(last, branch.width_of(last) - branch.least_width_of(last))
   }
@@ -347,13 +342,8 @@ inline fn start_twig<T: Owned, twigs>(edit branch: Branch<Twig<T>, u32, twigs>) 
 
   if branch.children.last() is some(twig) and twig.has_room_to_push() { return }
   fresh = if branch.children.is_empty() { Twig<T>.new() } else { Twig<T>.with_room() }
-  proof parts.joined_in_turn(branch.parts, [fresh.items()])
-  proof parts.few_parts([fresh.items()])
   branch.parts = proof_only(branch.parts + [fresh.items()])
   branch.children.push(fresh)
-  prove every other in 0..old branch.children.size {
-    branch.child_width(other) == (old branch).child_width(other)
-  }
 }
 
 // The last twig has room for a tail, and the others are balanced.
@@ -385,7 +375,6 @@ inline fn push_to_twigs<T: Owned, twigs>(
   branch.counts.add_many(last, importances, tail)
   branch.children[last].push(tail, importances)
   branch.parts = proof_only(branch.parts.with_item_at(last, branch.children[last].items()))
-  prove every other in 0..last { branch.child_width(other) == (old branch).child_width(other) }
 }
 
 // Splits the root, and puts a new one above the two parts.
@@ -404,8 +393,6 @@ fn Node.add_height(edit self, width: Int) {
 
   proof importances_are_listed(self)
   proof height_is_logarithmic(self)
-  proof runs.counts_fall(@items())
-  proof parts.few_parts<T>([])
   proof parts.totals<T, Int, max(nodes, least_n)>(counts, [])
   counts.add_many(0, importances, self)
   proof parts.few_parts([@items()])
@@ -435,15 +422,9 @@ proof fn height_is_logarithmic<T: Owned, twigs, nodes>(node: Node<T, twigs, node
   decreases node.depth()
   claim 1 << node.depth() <= node.items().size
 
-  if node is :lower(branch) {
-    prove branch.child_width(0) == branch.children[0].span()
-    twig.wide_twig_has_items(branch.children[0])
-    parts.two_parts_fit(branch.parts, 0)
-  }
+  if node is :lower(branch) { parts.two_parts_fit(branch.parts, 0) }
 
   if node is :upper(branch) {
-    prove branch.child_width(0) == branch.children[0].span()
-      and branch.child_width(1) == branch.children[1].span()
     height_is_logarithmic(branch.children[0])
     height_is_logarithmic(branch.children[1])
     parts.two_parts_fit(branch.parts, 0)
@@ -523,7 +504,6 @@ fn Node.drop_spare_height(edit self) {
   claim never panics
   claim terminates
 
-  proof runs.thresholds_at_the_ends(@items())
   if @visible_count(0) == 0 {
     self = Node.empty()
     return
@@ -533,10 +513,7 @@ fn Node.drop_spare_height(edit self) {
     invariant @is_in_order() and identical(@items(), (old self).items())
 
     proof parts.few_parts(branch.parts)
-    prove branch.child_width(0) == branch.children[0].span()
     only_child = branch.children.remove(0)
     self = only_child
   }
-
-  proof if self is :upper(root) { parts.few_parts(root.parts) }
 }

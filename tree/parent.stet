@@ -268,11 +268,8 @@ internal fn Parent.cut_out(edit self, start: Int, end: Int) {
     prove start_in(twice, first_dropped) == start
     prove start_in(twice, end_of_dropped) == start + last_cut - first_cut
     @drop_children(first_dropped, end_of_dropped)
-  } else {
-    prove first_cut == last_cut
   }
 
-  prove identical(joined(@parts()), spliced(joined(twice), start, start + last_cut - first_cut, []))
   proof parts.three_cuts_are_one(all, start, first_cut, last_cut, end)
   @mend()
 }

@@ -46,37 +46,16 @@ internal proof fn few_parts<T: Owned>(parts: Parts<T>) {
   claim if parts.size == 0 { joined(parts).size == 0 }
   claim if parts.size == 1 { identical(joined(parts), parts[0]) }
   claim if parts.size == 2 { identical(joined(parts), parts[0] + parts[1]) }
-
-  unfold joined(parts)
 }
 
 internal proof fn joined_in_turn<T: Owned>(first: Parts<T>, second: Parts<T>) {
   claim identical(joined(first + second), joined(first) + joined(second))
-
-  unfold joined(first + second)
-  unfold joined(first)
-  unfold joined(second)
 }
 
 internal proof fn cut_at<T: Owned>(parts: Parts<T>, index: Int) {
   require 0 <= index <= parts.size
   claim identical(joined(parts), joined(parts[..index]) + joined(parts[index..]))
   claim start_in(parts, index) == joined(parts[..index]).size
-
-  prove identical(parts, parts[..index] + parts[index..])
-
-  joined_in_turn(parts[..index], parts[index..])
-  unfold start_in(parts, index)
-}
-
-proof fn one_more_part<T: Owned>(parts: Parts<T>, index: Int) {
-  require 0 <= index < parts.size
-  claim identical(joined(parts[..index + 1]), joined(parts[..index]) + parts[index])
-
-  prove identical(parts[..index + 1], parts[..index] + [parts[index]])
-
-  joined_in_turn(parts[..index], [parts[index]])
-  few_parts([parts[index]])
 }
 
 internal proof fn cut_around<T: Owned>(parts: Parts<T>, index: Int) {
@@ -84,31 +63,6 @@ internal proof fn cut_around<T: Owned>(parts: Parts<T>, index: Int) {
   claim identical(joined(parts), joined(parts[..index]) + parts[index] + joined(parts[index + 1..]))
   claim start_in(parts, index) == joined(parts[..index]).size
   claim start_in(parts, index + 1) == start_in(parts, index) + parts[index].size
-
-  cut_at(parts, index)
-  cut_at(parts, index + 1)
-  one_more_part(parts, index)
-}
-
-// Putting some parts in place of others does the same with their items.
-internal proof fn parts_replaced<T: Owned>(
-  parts: Parts<T>,
-  first: Int,
-  end: Int,
-  others: Parts<T>,
-) {
-  spec (earlier, later) = (joined(parts[..first]), joined(parts[end..]))
-
-  require 0 <= first <= end <= parts.size
-
-  claim identical(joined(parts), earlier + joined(parts[first..end]) + later)
-  claim identical(joined(parts[..first] + others + parts[end..]), earlier + joined(others) + later)
-
-  prove identical(parts, parts[..first] + parts[first..end] + parts[end..])
-  joined_in_turn(parts[..first], parts[first..end])
-  joined_in_turn(parts[..first] + parts[first..end], parts[end..])
-  joined_in_turn(parts[..first], others)
-  joined_in_turn(parts[..first] + others, parts[end..])
 }
 
 internal spec fn with_part_split<T: Owned>(parts: Parts<T>, index: Int, size: Int) -> Parts<T> {
@@ -132,24 +86,11 @@ internal spec fn with_parts_joined<T: Owned>(parts: Parts<T>, index: Int) -> Par
 internal proof fn splitting_keeps_the_items<T: Owned>(parts: Parts<T>, index: Int, size: Int) {
   require 0 <= index < parts.size, 0 <= size <= parts[index].size
   claim identical(joined(with_part_split(parts, index, size)), joined(parts))
-
-  spec halves: Parts<T> = [parts[index][..size], parts[index][size..]]
-  parts_replaced(parts, index, index + 1, halves)
-  few_parts(halves)
-  few_parts(parts[index..index + 1])
-  prove identical(joined(halves), joined(parts[index..index + 1]))
 }
 
 internal proof fn joining_keeps_the_items<T: Owned>(parts: Parts<T>, index: Int) {
   require 0 <= index < parts.size - 1
   claim identical(joined(with_parts_joined(parts, index)), joined(parts))
-
-  unfold with_parts_joined(parts, index)
-  spec whole: Parts<T> = [parts[index] + parts[index + 1]]
-  parts_replaced(parts, index, index + 2, whole)
-  few_parts(whole)
-  few_parts(parts[index..index + 2])
-  prove identical(joined(whole), joined(parts[index..index + 2]))
 }
 
 internal proof fn joining_keeps_the_counts<T: Owned, C: Count, n>(
@@ -160,11 +101,6 @@ internal proof fn joining_keeps_the_counts<T: Owned, C: Count, n>(
 ) {
   require are_counts_of(before, parts), 0 <= index < parts.size - 1, after.are_joined(before, index)
   claim are_counts_of(after, with_parts_joined(parts, index))
-
-  prove every threshold in 0..=256 {
-    count_visible(with_parts_joined(parts, index)[index], threshold)
-      == before.within(index, threshold) + before.within(index + 1, threshold)
-  }
 }
 
 // An edit of one part is the same edit of all the items.
@@ -182,34 +118,6 @@ internal proof fn part_spliced<T: Owned>(
 
   claim 0 <= offset and offset + parts[index].size <= joined(parts).size
   claim identical(joined(after), spliced(joined(parts), offset + start, offset + end, added))
-
-  cut_around(parts, index)
-  cut_around(after, index)
-  prove identical(after[..index], parts[..index])
-    and identical(after[index + 1..], parts[index + 1..])
-  spliced_in_the_middle(
-    joined(parts[..index]),
-    parts[index],
-    joined(parts[index + 1..]),
-    start,
-    end,
-    added,
-  )
-}
-
-internal proof fn spliced_in_the_middle<T: Owned>(
-  earlier: [Item<T>],
-  inner: [Item<T>],
-  later: [Item<T>],
-  start: Int,
-  end: Int,
-  added: [Item<T>],
-) {
-  require 0 <= start <= end <= inner.size
-  claim identical(
-    earlier + spliced(inner, start, end, added) + later,
-    spliced(earlier + inner + later, earlier.size + start, earlier.size + end, added),
-  )
 }
 
 internal proof fn starts_rise<T: Owned>(parts: Parts<T>) {
@@ -218,35 +126,12 @@ internal proof fn starts_rise<T: Owned>(parts: Parts<T>) {
     every first in 0..=end {
       0 <= start_in(parts, first) <= start_in(parts, end) <= joined(parts).size
     }
-  } by {
-    start_rises(parts, first, end)
-    cut_at(parts, first)
-    cut_at(parts, end)
-  }
-
-  cut_at(parts, 0)
-  cut_at(parts, parts.size)
-  few_parts(parts[..0])
-  few_parts(parts[parts.size..])
-}
-
-proof fn start_rises<T: Owned>(parts: Parts<T>, first: Int, end: Int) {
-  require 0 <= first <= end <= parts.size
-  decreases end
-  claim start_in(parts, first) <= start_in(parts, end)
-
-  if first < end {
-    start_rises(parts, first, end - 1)
-    cut_around(parts, end - 1)
   }
 }
 
 internal proof fn two_parts_fit<T: Owned>(parts: Parts<T>, index: Int) {
   require 0 <= index < parts.size - 1
   claim parts[index].size + parts[index + 1].size <= joined(parts).size
-
-  cut_around(parts, index)
-  cut_around(parts, index + 1)
 }
 
 internal proof fn size_is_bounded<T: Owned>(parts: Parts<T>, most: Int) {
@@ -254,12 +139,7 @@ internal proof fn size_is_bounded<T: Owned>(parts: Parts<T>, most: Int) {
   decreases parts.size
   claim joined(parts).size <= parts.size * most
 
-  few_parts(parts)
-  if parts.size > 0 {
-    size_is_bounded(parts[..parts.size - 1], most)
-    one_more_part(parts, parts.size - 1)
-    prove identical(parts[..parts.size], parts)
-  }
+  if parts.size > 0 { size_is_bounded(parts[..parts.size - 1], most) }
 }
 
 internal proof fn part_trimmed<T: Owned>(parts: Parts<T>, index: Int, start: Int, end: Int) {
@@ -272,14 +152,6 @@ internal proof fn part_trimmed<T: Owned>(parts: Parts<T>, index: Int, start: Int
   claim identical(joined(after), spliced(joined(parts), offset + start, offset + end, []))
   claim every other in 0..=parts.size {
     start_in(after, other) == start_in(parts, other) - if other > index { end - start } else { 0 }
-  } by {
-    cut_at(after, other)
-    cut_at(parts, other)
-    prove if other > index {
-      identical(after[other..], parts[other..])
-    } else {
-      identical(after[..other], parts[..other])
-    }
   }
 
   part_spliced(parts, index, start, end, [])
@@ -292,11 +164,6 @@ internal proof fn last_part_extended<T: Owned>(parts: Parts<T>, added: [Item<T>]
   require parts.size > 0
 
   claim identical(joined(after), joined(parts) + added) and parts[last].size <= joined(parts).size
-
-  one_more_part(parts, last)
-  one_more_part(after, last)
-  prove identical(after[..last], parts[..last])
-  prove identical(after[..last + 1], after) and identical(parts[..last + 1], parts)
 }
 
 internal proof fn parts_dropped<T: Owned>(parts: Parts<T>, first: Int, end: Int) {
@@ -307,10 +174,7 @@ internal proof fn parts_dropped<T: Owned>(parts: Parts<T>, first: Int, end: Int)
     spliced(joined(parts), start_in(parts, first), start_in(parts, end), []),
   )
 
-  starts_rise(parts)
-  cut_at(parts, first)
   cut_at(parts, end)
-  joined_in_turn(parts[..first], parts[end..])
 }
 
 // A range can be removed by taking off its end, then its start, and then what was between.
@@ -380,9 +244,7 @@ internal proof fn first_half_is_covered<T: Owned, C: Count, n, S: Tally>(
       == counts.within(index, threshold) - half.shown(threshold)
   }
 
-  prove identical(spliced(part, size, part.size, []), part[..size])
   rest_is_covered(counts, parts, index, size, part.size, half)
-  prove identical(part, part[..size] + part[size..])
 }
 
 internal proof fn item_replaced<T: Owned>(parts: Parts<T>, index: Int, offset: Int, item: Item<T>) {
@@ -404,7 +266,6 @@ internal proof fn item_replaced<T: Owned>(parts: Parts<T>, index: Int, offset: I
         - Int(threshold <= part[offset].importance)
   }
 
-  prove identical(part.with_item_at(offset, item), spliced(part, offset, offset + 1, [item]))
   part_spliced(parts, index, offset, offset + 1, [item])
 }
 
@@ -417,10 +278,6 @@ internal proof fn item_is_counted<T: Owned>(items: [Item<T>], position: Int) {
   claim every threshold in 0..=256 {
     count_visible(items[position..position + 1], threshold) == Int(threshold <= importance)
   }
-
-  prove identical(items[position..position + 1], [items[position]])
-  splicing_counts(items, position, position + 1, [])
-  rows.counts_fall(spliced(items, position, position + 1, []))
 }
 
 internal proof fn splicing_counts<T: Owned>(
@@ -436,8 +293,6 @@ internal proof fn splicing_counts<T: Owned>(
         - count_visible(items[start..end], threshold)
         + count_visible(added, threshold)
   }
-
-  prove identical(items, items[..start] + items[start..end] + items[end..])
 }
 
 proof fn totals_before<T: Owned, C: Count, n>(
@@ -451,13 +306,10 @@ proof fn totals_before<T: Owned, C: Count, n>(
   claim counts.before(index, threshold)
     == count_visible(joined(parts[..min(index, parts.size)]), threshold)
 
-  if index == 0 {
-    few_parts(parts[..0])
-  } else {
+  if index > 0 {
     totals_before(counts, parts, index - 1, threshold)
     prove counts.within(index - 1, threshold)
       == counts.before(index, threshold) - counts.before(index - 1, threshold)
-    if index <= parts.size { one_more_part(parts, index - 1) }
   }
 }
 
@@ -467,12 +319,9 @@ internal proof fn totals<T: Owned, C: Count, n>(counts: Counts<C, n>, parts: Par
     counts.before(n - 1, threshold) == count_visible(joined(parts), threshold)
   } by {
     totals_before(counts, parts, n - 1, threshold)
-    prove identical(parts[..parts.size], parts)
   }
 
-  claim counts.before(n - 1, 0) == joined(parts).size by {
-    rows.thresholds_at_the_ends(joined(parts))
-  }
+  claim counts.before(n - 1, 0) == joined(parts).size
 }
 
 internal proof fn start_is_counted<T: Owned, C: Count, n>(
@@ -484,8 +333,6 @@ internal proof fn start_is_counted<T: Owned, C: Count, n>(
   claim counts.before(index, 0) == start_in(parts, index)
 
   totals_before(counts, parts, index, 0)
-  cut_at(parts, index)
-  rows.thresholds_at_the_ends(joined(parts[..index]))
 }
 
 internal proof fn size_is_counted<T: Owned, C: Count, n>(
@@ -495,8 +342,6 @@ internal proof fn size_is_counted<T: Owned, C: Count, n>(
 ) {
   require are_counts_of(counts, parts), 0 <= index < parts.size
   claim counts.within(index, 0) == parts[index].size
-
-  rows.thresholds_at_the_ends(parts[index])
 }
 
 // What the counts say about a part, once a search has found a row or a position in it.

@@ -31,8 +31,6 @@ pub proof fn row_has_its_place<T: Owned>(
   claim place(items, threshold, row) == position and 0 <= row < count_visible(items, threshold)
 
   item.row_is_the_count_before(items, position, threshold)
-  item.filtering_keeps_the_count(items, threshold)
-  unfold place(items, threshold, row)
 }
 
 pub proof fn place_has_its_row<T: Owned>(items: [Item<T>], threshold: Int, row: Int) {
@@ -54,8 +52,6 @@ proof fn some_item_has_the_row<T: Owned>(items: [Item<T>], threshold: Int, row: 
 
   if row < count_visible(items[..end - 1], threshold) {
     some_item_has_the_row(items, threshold, row, end - 1)
-  } else {
-    prove is_row(items, threshold, row, end - 1)
   }
 }
 
@@ -73,8 +69,6 @@ pub proof fn rows_are_places<T: Owned>(items: [Item<T>], threshold: Int) {
     place_has_its_row(items, threshold, row)
     item.row_is_the_count_before(items, place(items, threshold, row), threshold)
   }
-
-  item.filtering_keeps_the_count(items, threshold)
 }
 
 pub proof fn places_at_the_ends<T: Owned>(items: [Item<T>], threshold: Int) {
@@ -93,20 +87,8 @@ pub proof fn gap_is_hidden<T: Owned>(items: [Item<T>], threshold: Int, row: Int)
   claim -1 <= earlier < later <= items.size
   claim every position in earlier + 1..later { items[position].importance < threshold }
 
-  places_at_the_ends(items, threshold)
   if row > 0 { place_has_its_row(items, threshold, row - 1) }
   if row < count_visible(items, threshold) { place_has_its_row(items, threshold, row) }
-  item.counts_only_grow(items, threshold)
-}
-
-pub proof fn counts_are_bounded<T: Owned>(items: [Item<T>], threshold: Int, end: Int) {
-  require 0 <= end <= items.size
-  claim 0 <= count_visible(items[..end], threshold) <= end
-  claim 0
-    <= count_visible(items, threshold) - count_visible(items[..end], threshold)
-    <= items.size - end
-
-  prove identical(items, items[..end] + items[end..])
 }
 
 pub proof fn thresholds_at_the_ends<T: Owned>(items: [Item<T>]) {
@@ -117,27 +99,12 @@ pub proof fn counts_fall<T: Owned>(items: [Item<T>]) {
   claim count_visible(items, 0) == items.size and count_visible(items, 256) == 0
   claim every high in 0..=256 {
     every low in 0..=high { count_visible(items, low) >= count_visible(items, high) }
-  } by {
-    item.lower_thresholds_show_more(items, high)
   }
-
-  thresholds_at_the_ends(items)
-}
-
-pub proof fn counts_skip_an_unused_importance<T: Owned>(items: [Item<T>], importance: Int) {
-  claim count_visible(items, importance) == count_visible(items, importance + 1)
-    or any position in 0..items.size { items[position].importance == importance }
 }
 
 pub proof fn rows_are_positions<T: Owned>(items: [Item<T>], threshold: Int, row: Int) {
   require count_visible(items, threshold) == items.size, -1 <= row < items.size
   claim place(items, threshold, row) == row
-
-  places_at_the_ends(items, threshold)
-  if row >= 0 {
-    place_has_its_row(items, threshold, row)
-    counts_are_bounded(items, threshold, place(items, threshold, row))
-  }
 }
 
 // `inner` is the run of the items from position `start` on, and its first row is `first_row`.
@@ -155,12 +122,6 @@ pub spec fn is_run<T: Owned>(
     and count_visible(items[..start], threshold) == first_row
 }
 
-pub proof fn whole_is_a_run<T: Owned>(items: [Item<T>], threshold: Int) {
-  claim is_run(items, items, 0, threshold, 0)
-
-  unfold is_run(items, items, 0, threshold, 0)
-}
-
 pub proof fn middle_is_a_run<T: Owned>(
   earlier: [Item<T>],
   inner: [Item<T>],
@@ -169,9 +130,6 @@ pub proof fn middle_is_a_run<T: Owned>(
 ) {
   spec all = earlier + inner + later
   claim is_run(inner, all, earlier.size, threshold, count_visible(earlier, threshold))
-
-  prove identical(all[..earlier.size], earlier)
-  unfold is_run(inner, all, earlier.size, threshold, count_visible(earlier, threshold))
 }
 
 pub proof fn position_in_a_run<T: Owned>(
@@ -187,9 +145,6 @@ pub proof fn position_in_a_run<T: Owned>(
   claim count_visible(items[..start + offset], threshold)
     == first_row + count_visible(inner[..offset], threshold)
   claim if offset < inner.size { identical(items[start + offset], inner[offset]) }
-
-  unfold is_run(inner, items, start, threshold, first_row)
-  prove identical(items[..start + offset], items[..start] + inner[..offset])
 }
 
 pub proof fn run_fits<T: Owned>(
@@ -202,9 +157,6 @@ pub proof fn run_fits<T: Owned>(
   require is_run(inner, items, start, threshold, first_row)
   claim 0 <= first_row <= start and start + inner.size <= items.size
   claim first_row + count_visible(inner, threshold) <= count_visible(items, threshold) <= items.size
-
-  position_in_a_run(inner, items, start, threshold, first_row, inner.size)
-  counts_are_bounded(items, threshold, start + inner.size)
 }
 
 pub proof fn row_in_a_run<T: Owned>(
@@ -225,7 +177,6 @@ pub proof fn row_in_a_run<T: Owned>(
   claim identical(items[start + offset], inner[offset])
 
   place_has_its_row(inner, threshold, row)
-  position_in_a_run(inner, items, start, threshold, first_row, offset)
   row_has_its_place(items, threshold, first_row + row, start + offset)
 }
 
@@ -239,13 +190,9 @@ pub proof fn no_gap_while_all_are_visible<T: Owned>(
     0 <= row < count_visible(first, threshold) == first.size
   claim gap_before(items, threshold, row) == 0
 
-  places_at_the_ends(items, threshold)
   rows_are_positions(first, threshold, row)
   row_in_a_run(first, items, 0, threshold, 0, row)
-  if row > 0 {
-    rows_are_positions(first, threshold, row - 1)
-    row_in_a_run(first, items, 0, threshold, 0, row - 1)
-  }
+  if row > 0 { row_in_a_run(first, items, 0, threshold, 0, row - 1) }
 }
 
 pub proof fn run_in_a_run<T: Owned>(
@@ -261,11 +208,6 @@ pub proof fn run_in_a_run<T: Owned>(
   require is_run(inner, middle, offset, threshold, inner_row)
   require is_run(middle, items, start, threshold, first_row)
   claim is_run(inner, items, start + offset, threshold, first_row + inner_row)
-
-  unfold is_run(inner, middle, offset, threshold, inner_row)
-  unfold is_run(middle, items, start, threshold, first_row)
-  position_in_a_run(middle, items, start, threshold, first_row, offset)
-  unfold is_run(inner, items, start + offset, threshold, first_row + inner_row)
 }
 
 // A word has a bit for each visible item. Its bits past the last item may be anything.
@@ -280,7 +222,6 @@ pub proof fn marks_count<T: Owned>(word: u64, items: [Item<T>], threshold: Int, 
   decreases end
   claim ones_below(word, end) == count_visible(items[..end], threshold)
 
-  unfold ones_below(word, end)
   if end > 0 { marks_count(word, items, threshold, end - 1) }
 }
 
@@ -308,7 +249,6 @@ pub proof fn first_mark_left<T: Owned>(
 
   gap_is_hidden(items, threshold, row)
   place_has_its_row(items, threshold, row)
-  prove has_bit(word, place(items, threshold, row))
 }
 
 // A row's mark is the only one that has that many others below it.

@@ -88,7 +88,6 @@ internal inline fn Tail.list_importances(self, edit found: [u8; leaf_capacity]) 
 
   var unseen = bits.lowest(@items.size), count = 0
   while unseen != 0 {
-    invariant 0 <= count <= @items.size
     invariant every offset in 0..leaf_capacity {
       if has_bit(unseen, offset) { count <= offset < @items.size }
     }
@@ -103,14 +102,6 @@ internal inline fn Tail.list_importances(self, edit found: [u8; leaf_capacity]) 
     found[count] = importance
     count += 1
     unseen = bits.both(unseen, masks.bitmask_x64(offset => @importances[offset] != importance))
-  }
-
-  proof zero_has_no_bits()
-  prove every offset in 0..@items.size { lists(found[..count], @items[offset].importance) }
-  prove every threshold in 0..256 {
-    @shown(threshold) == @shown(threshold + 1) or lists(found[..count], threshold)
-  } by {
-    rows.counts_skip_an_unused_importance(@items, threshold)
   }
 
   count

@@ -45,7 +45,6 @@ pub simd fn Tree.visible_count(self, threshold: Importance) -> Int {
   claim result == count_visible(@items(), threshold)
   claim never panics
 
-  proof root_then_tail(self, threshold)
   @root.visible_count(threshold) + @tail.visible_count(threshold)
 }
 
@@ -66,7 +65,6 @@ pub simd fn Tree.visible_before(self, position: Int, threshold: Importance) -> I
   claim result == count_visible(@items()[..position], threshold)
   claim never panics
 
-  proof root_then_tail(self, threshold)
   rows_in_root = @root.visible_count(threshold)
   if position >= @root_size {
     proof runs.position_in_a_run(
@@ -80,8 +78,6 @@ pub simd fn Tree.visible_before(self, position: Int, threshold: Importance) -> I
     return rows_in_root + @tail.visible_before(position - @root_size, threshold)
   }
 
-  proof runs.position_in_a_run(@root.items(), @items(), 0, threshold, 0, position)
-  proof runs.counts_are_bounded(@root.items(), threshold, position)
   if rows_in_root == 0 { return 0 }
   if rows_in_root == @root_size { return position }
   (twig, offset, rows) = @root.twig_at(position, threshold)
@@ -103,7 +99,6 @@ pub simd fn Tree.nth_visible(self, row: Int, threshold: Importance) -> read Item
   claim never panics
 
   simd512.enable()
-  proof root_then_tail(self, threshold)
   rows = @root.visible_count(threshold)
   if row >= rows {
     offset = try @tail.offset_of(row - rows, threshold)
@@ -135,7 +130,6 @@ pub simd fn Tree.position_of(self, row: Int, threshold: Importance) -> Int? {
   }
 
   if rows == @root_size {
-    proof runs.rows_are_positions(@root.items(), threshold, row)
     proof runs.row_in_a_run(@root.items(), @items(), 0, threshold, 0, row)
     return row
   }
@@ -153,7 +147,6 @@ pub simd fn Tree.hidden_before(self, row: Int, threshold: Importance) -> Int? {
   claim never panics
 
   simd512.enable()
-  proof root_then_tail(self, threshold)
   rows = @root.visible_count(threshold)
   if row < rows {
     if rows == @root_size {
@@ -240,17 +233,6 @@ inline fn Tree.twig_with_row(self, row: Int, threshold: Importance) -> (read Twi
   claim never panics
 
   (twig, inner_row, start) = @root.twig_with_row(row, threshold)
-  proof root_then_tail(self, threshold)
-  proof runs.run_in_a_run(
-    twig.items(),
-    @root.items(),
-    @items(),
-    threshold,
-    start,
-    row - inner_row,
-    0,
-    0,
-  )
   (twig, inner_row, start)
 }
 
@@ -269,9 +251,6 @@ proof fn root_then_tail<T: Owned>(tree: Tree<T>, threshold: Int) {
   claim count_visible(tree.items(), threshold) == rows + count_visible(tree.tail.items, threshold)
   claim 0 <= rows <= in_root.size
     and 0 <= count_visible(tree.tail.items, threshold) <= tree.tail.items.size
-
-  runs.middle_is_a_run([], in_root, tree.tail.items, threshold)
-  runs.middle_is_a_run(in_root, tree.tail.items, [], threshold)
 }
 
 pub inline fn Tree.push(edit self, take item: Item<T>) {

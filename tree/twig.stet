@@ -66,7 +66,6 @@ internal fn Twig.new() -> Twig<T> {
   claim result.is_tidy() and result.breadth() == 0 and result.items().size == 0
   claim never panics
 
-  proof parts.few_parts<T>([])
   Twig { pool: [], leaves: [], counts: Counts.new() }
 }
 
@@ -76,7 +75,6 @@ internal fn Twig.with_room() -> Twig<T> {
   claim never panics
 
   var twig = Twig<T>.new()
-  proof unfold twig.is_tidy()
   twig.make_room(pushed_capacity * tail_capacity)
   twig.leaves.reserve_exact(twig_capacity + 1)
   twig
@@ -94,7 +92,6 @@ inline fn Twig.visible_bits(self, index: Int, threshold: Importance) -> u64 {
   claim marks(result, @parts[index], threshold)
   claim never panics
 
-  proof unfold @is_tidy()
   prove every offset in 0..@parts[index].size {
     @importance_of(index, offset) == @parts[index][offset].importance
   }
@@ -124,7 +121,6 @@ inline fn Twig.item_at(self, index: Int, offset: Int) -> read Item<T> {
   claim identical(result, @parts[index][offset])
   claim never panics
 
-  proof unfold @is_tidy()
   @pool[Int(@slot_at(index, offset))]
 }
 
@@ -140,7 +136,6 @@ inline fn Twig.leaf_at(self, position: Int) -> (Int, Int) {
   proof parts.totals(@counts, @parts)
   (index, offset) = @counts.child_at(position)
   proof parts.part_is_a_run(@counts, @parts, index, 0)
-  proof parts.cut_around(@parts, index)
   (index, offset)
 }
 
@@ -155,8 +150,6 @@ inline fn Twig.leaf_with_row(self, row: Int, threshold: Importance) -> (Int, Int
     == row - result.1 + count_visible(all[result.0], threshold)
   claim never panics
 
-  proof counts_are_right(self)
-  proof parts.totals(@counts, all)
   (index, inner_row) = @counts.child_with_row(row, threshold)
   proof parts.part_is_a_run(@counts, all, index, threshold)
   (index, inner_row)
@@ -178,7 +171,6 @@ internal inline fn Twig.get(self, position: Int) -> read Item<T> {
   claim identical(result, @items()[position])
   claim never panics
 
-  proof counts_are_right(self)
   (index, offset) = @leaf_at(position)
   @item_at(index, offset)
 }
@@ -189,9 +181,7 @@ internal inline fn Twig.visible_before(self, position: Int, threshold: Importanc
   claim result == count_visible(@items()[..position], threshold)
   claim never panics
 
-  proof counts_are_right(self)
   (index, offset) = @leaf_at(position)
-  proof parts.size_is_counted(@counts, @parts, index)
   proof parts.part_is_a_run(@counts, @parts, index, threshold)
   earlier = @counts.visible_before(index, threshold)
   visible = @visible_bits(index, threshold)
@@ -234,7 +224,6 @@ internal inline fn Twig.nth_visible(self, row: Int, threshold: Importance) -> re
   claim never panics
 
   if @counts.shows_all(threshold) {
-    proof counts_are_right(self)
     proof parts.totals(@counts, @parts)
     proof rows.rows_are_positions(@items(), threshold, row)
     return @get(row)
@@ -387,15 +376,12 @@ internal inline fn Twig.insert(edit self, position: Int, take item: Item<T>) {
   claim identical(@items(), spliced((old self).items(), position, position, [old item]))
   claim never panics
 
-  proof unfold @is_tidy()
   (index, offset) = @leaf_at(position)
   @leaves.prefetch(index)
-  proof parts.size_is_counted(@counts, @parts, index)
   fills_leaf = @counts.size_of(index) == leaf_capacity - 1
   proof parts.part_spliced(@parts, index, offset, offset, [item])
   @insert_later(index, offset, item)
   if fills_leaf { @halve_full_leaf(index) }
-  proof unfold @is_tidy()
 }
 
 inline fn Twig.insert_later(edit self, index: Int, offset: Bit, take item: Item<T>) {
@@ -458,7 +444,6 @@ simd fn Twig.halve_full_leaf(edit self, index: Int) {
 
   @catch_up()
   @halve_child(index)
-  prove every other in 0..@parts.size { @parts[other].size == @child_width(other) }
 }
 
 // Every edit of the leaves has to begin with this.
@@ -509,13 +494,11 @@ internal inline fn Twig.push(edit self, take tail: Tail<T>, importances: [u8]) {
   claim identical(@items(), (old self).items() + old tail.items)
   claim never panics
 
-  proof unfold @is_tidy()
   @catch_up()
   @push_leaf(tail, importances)
 
   // The first leaf may be sparse for as long as it's alone.
   if @leaves.size == 2 { @mend_leaves() }
-  proof unfold @is_tidy()
 }
 
 inline fn Twig.push_leaf(edit self, take tail: Tail<T>, importances: [u8]) {
@@ -526,7 +509,6 @@ inline fn Twig.push_leaf(edit self, take tail: Tail<T>, importances: [u8]) {
 
   proof parts.totals(@counts, @parts)
   proof parts.size_is_bounded(@parts, leaf_capacity)
-  proof rows.counts_fall(tail.items)
   proof parts.joined_in_turn(@parts, [tail.items])
   proof parts.few_parts([tail.items])
   @counts.add_many(@leaves.size, importances, tail)
@@ -534,22 +516,6 @@ inline fn Twig.push_leaf(edit self, take tail: Tail<T>, importances: [u8]) {
   @parts = proof_only(@parts + [tail.items])
   @make_room(tail.items.size)
   @pool.append(tail.into_items())
-  prove every index in 0..@parts.size {
-    every offset in 0..@parts[index].size {
-      @slot_of(index, offset)
-        == if index < old @parts.size {
-          (old self).slot_of(index, offset)
-        } else {
-          old @pool.size + offset
-        }
-    }
-  }
-
-  prove every index in 0..old @parts.size {
-    every offset in 0..@parts[index].size {
-      @importance_of(index, offset) == (old self).importance_of(index, offset)
-    }
-  }
 }
 
 inline fn Twig.mend_leaves(edit self) {
@@ -560,7 +526,6 @@ inline fn Twig.mend_leaves(edit self) {
   claim never panics
 
   @mend()
-  prove every index in 0..@parts.size { @parts[index].size == @child_width(index) }
 }
 
 internal inline fn Twig.set_value(edit self, position: Int, take value: T) -> T {
@@ -571,14 +536,11 @@ internal inline fn Twig.set_value(edit self, position: Int, take value: T) -> T 
   claim identical(@items(), spliced((old self).items(), position, position + 1, [item]))
   claim never panics
 
-  proof unfold @is_tidy()
   (index, offset) = @leaf_at(position)
   slot = @slot_at(index, offset)
   proof parts.item_replaced(@parts, index, offset, item)
   @parts = proof_only(@parts.with_item_at(index, @parts[index].with_item_at(offset, item)))
   replaced = replace(edit @pool[Int(slot)].value, value)
-  prove identical(@pool, (old @pool).with_item_at(Int(slot), item))
-  proof unfold @is_tidy()
   replaced
 }
 
@@ -600,7 +562,6 @@ internal inline fn Twig.set_importance(
   spec ready = self
   (index, offset) = @leaf_at(position)
   proof parts.totals(@counts, @parts)
-  proof parts.item_is_counted(@parts[index], offset)
   proof parts.item_replaced(@parts, index, offset, item)
   previous = Int(@leaves[index].importances[offset])
   prove previous == ready.importance_of(index, offset)
@@ -615,17 +576,6 @@ internal inline fn Twig.set_importance(
     every at in 0..@parts[other].size { @slot_of(other, at) == ready.slot_of(other, at) }
   }
 
-  prove every other in 0..@parts.size {
-    every at in 0..@parts[other].size {
-      @importance_of(other, at)
-        == if other == index and at == offset {
-          Int(importance)
-        } else {
-          ready.importance_of(other, at)
-        }
-    }
-  }
-
   proof unfold @is_tidy()
   previous
 }
@@ -637,14 +587,12 @@ internal simd fn Twig.remove(edit self, position: Int) -> Item<T> {
   claim identical(@items(), spliced((old self).items(), position, position + 1, []))
   claim never panics
 
-  proof unfold @is_tidy()
   @catch_up()
   (index, offset) = @leaf_at(position)
   proof parts.part_spliced(@parts, index, offset, offset + 1, [])
   item = @remove_from_leaf(index, offset)
   if @is_sparse(index) { @mend_leaves() }
   @give_back_room()
-  proof unfold @is_tidy()
   item
 }
 
@@ -670,12 +618,9 @@ internal fn Twig.remove_range(edit self, start: Int, end: Int) {
   claim identical(@items(), spliced((old self).items(), start, end, []))
   claim never panics
 
-  proof unfold @is_tidy()
   @catch_up()
   @cut_out(start, end)
-  prove every index in 0..@parts.size { @parts[index].size == @child_width(index) }
   @give_back_room()
-  proof unfold @is_tidy()
 }
 
 // Keeps the first `width` leaves, and returns the rest. Their pool has room for as many items as
@@ -687,7 +632,6 @@ internal simd fn Twig.split_off(edit self, width: Int) -> Twig<T> {
   claim identical(@items() + result.items(), (old self).items())
   claim never panics
 
-  proof unfold @is_tidy()
   @catch_up()
   boundary = @move_to_end_of_pool(width, @leaves.size)
   proof parts.starts_rise(@parts)
@@ -702,17 +646,10 @@ internal simd fn Twig.split_off(edit self, width: Int) -> Twig<T> {
   rest.leaves.extend(@leaves[width..])
   @leaves.truncate(width)
   @parts = proof_only(@parts[..width])
-  prove every index in 0..rest.parts.size {
-    every offset in 0..rest.parts[index].size {
-      rest.slot_of(index, offset) == whole.slot_of(width + index, offset)
-    }
-  }
 
   rest.shift_slots(-boundary)
   proof first_leaves_are_valid(whole, self, width)
   proof last_leaves_are_valid(whole, rest, width)
-  proof unfold @is_tidy()
-  proof unfold rest.is_tidy()
   rest
 }
 
@@ -722,15 +659,12 @@ internal simd fn Twig.append(edit self, take next: Twig<T>) {
   claim identical(@items(), (old self).items() + (old next).items())
   claim never panics
 
-  proof unfold @is_tidy()
-  proof unfold next.is_tidy()
   @catch_up()
   next.catch_up()
   @append_leaves(next)
 
   // Either of the two may have had a sparse leaf with no neighbor.
   @mend_leaves()
-  proof unfold @is_tidy()
 }
 
 inline fn Twig.append_leaves(edit self, take next: Twig<T>) {
@@ -740,7 +674,6 @@ inline fn Twig.append_leaves(edit self, take next: Twig<T>) {
   claim never panics
 
   proof parts.totals(@counts, @parts)
-  proof parts.totals(next.counts, next.parts)
   proof parts.size_is_bounded(@parts, leaf_capacity)
   proof parts.size_is_bounded(next.parts, leaf_capacity)
   proof parts.joined_in_turn(@parts, next.parts)
@@ -759,17 +692,6 @@ inline fn Twig.append_leaves(edit self, take next: Twig<T>) {
           (old self).slot_of(index, offset)
         } else {
           (old next).slot_of(index - width, offset) + old @pool.size
-        }
-    }
-  }
-
-  prove every index in 0..@parts.size {
-    every offset in 0..@parts[index].size {
-      @importance_of(index, offset)
-        == if index < width {
-          (old self).importance_of(index, offset)
-        } else {
-          (old next).importance_of(index - width, offset)
         }
     }
   }
@@ -804,14 +726,10 @@ pub Twig<T: Owned> is Parent {
 
   fn index_at(self, position: Int) -> Int {
     (index, _) = @leaf_at(position)
-    proof parts.cut_around(@parts, index)
     index
   }
 
-  fn width_of(self, index: Int) -> Int {
-    proof parts.size_is_counted(@counts, @parts, index)
-    @counts.size_of(index)
-  }
+  fn width_of(self, index: Int) -> Int { @counts.size_of(index) }
 
   fn greatest_width_of(self, _index: Int) -> Int { leaf_capacity - 1 }
   fn least_width_of(self, _index: Int) -> Int { least_leaf_width }
@@ -831,15 +749,6 @@ pub Twig<T: Owned> is Parent {
     prove every other in 0..@parts.size {
       every at in 0..@parts[other].size {
         @slot_of(other, at) == (old self).slot_of(
-          other - Int(other > index),
-          if other == index + 1 { at + width } else { at },
-        )
-      }
-    }
-
-    prove every other in 0..@parts.size {
-      every at in 0..@parts[other].size {
-        @importance_of(other, at) == (old self).importance_of(
           other - Int(other > index),
           if other == index + 1 { at + width } else { at },
         )

@@ -73,20 +73,11 @@ inline fn Twig.replace_slot(edit self, slot: Slot, new_slot: Slot) {
   // Pushing gives the last slots to the last leaves.
   for index in reverse 0..@leaves.size {
     invariant identical(self, old self)
-    invariant every other in index..@parts.size {
-      every offset in 0..@parts[other].size { @slot_of(other, offset) != slot }
-    }
 
     found = @leaves[index].with_slot(@counts.size_of(index), slot)
     if found != 0 {
       offset = masks.first_set_bit(found)
-      prove offset < @parts[index].size and @slot_of(index, offset) == slot
       return @set_slot(index, offset, new_slot)
-    }
-
-    proof zero_has_no_bits()
-    prove every offset in 0..@parts[index].size {
-      not has_bit(found, offset) and @slot_of(index, offset) != slot
     }
   }
 }
@@ -129,15 +120,6 @@ inline fn Twig.close_gap(edit self, index: Int, start: Int, end: Int) {
       )
     }
   }
-
-  prove every other in 0..@parts.size {
-    every at in 0..@parts[other].size {
-      @importance_of(other, at) == (old self).importance_of(
-        other,
-        if other == index and at >= start { at + end - start } else { at },
-      )
-    }
-  }
 }
 
 // Swaps items until those of the leaves from `first` up to `end` have the pool's last slots, and
@@ -157,12 +139,9 @@ simd fn Twig.move_to_end_of_pool(edit self, first: Int, end: Int) -> Int {
 
   proof parts.starts_rise(@parts)
   proof parts.start_is_counted(@counts, @parts, first)
-  proof parts.start_is_counted(@counts, @parts, end)
   boundary = Slot(@pool.size - (@counts.start_of(end) - @counts.start_of(first)))
   var blockers = @blockers(first, end, boundary)
   for index in first..end {
-    invariant @is_moving(old self, blockers, first, end, boundary, index, 0)
-
     proof parts.size_is_counted(@counts, @parts, index)
     var early = @leaves[index].with_slots_below(@counts.size_of(index), boundary)
     spec var next = 0
@@ -179,11 +158,6 @@ simd fn Twig.move_to_end_of_pool(edit self, first: Int, end: Int) -> Int {
       @swap_with_blocker(index, offset, edit blockers, proof_only(Move { first, end, boundary }))
       early = masks.clear_first_set_bit(early)
       spec next = offset + 1
-    }
-
-    proof zero_has_no_bits()
-    prove every at in 0..@parts[index].size {
-      not has_bit(early, at) and @slot_of(index, at) >= boundary
     }
   }
 
@@ -202,8 +176,6 @@ inline fn Twig.blockers(self, first: Int, end: Int, boundary: Slot) -> List<(u8,
   var blockers = List<(u8, u8)>()
   blockers.reserve_exact(@pool.size - boundary)
   for index, other in @leaves {
-    invariant are_blockers(blockers, @leaves, @parts, first, end, boundary, (index, 0))
-
     if first <= index < end { continue }
     var late = other.with_slots_from(@counts.size_of(index), boundary)
     spec var next = 0
@@ -225,11 +197,6 @@ inline fn Twig.blockers(self, first: Int, end: Int, boundary: Slot) -> List<(u8,
       blockers.push((u8(index), u8(offset)))
       late = masks.clear_first_set_bit(late)
       spec next = offset + 1
-    }
-
-    proof zero_has_no_bits()
-    prove every at in next..@parts[index].size {
-      not has_bit(late, at) and @slot_of(index, at) < boundary
     }
   }
 
@@ -315,20 +282,5 @@ inline fn Twig.shift_slots(edit self, amount: Int) {
 
   claim never panics
 
-  proof sizes_are_counted(@counts, @parts)
-  for index in 0..@leaves.size {
-    invariant @only_slots_differ(old self)
-    invariant every other in 0..@parts.size {
-      every offset in 0..@parts[other].size {
-        @slot_of(other, offset)
-          == (old self).slot_of(other, offset) + if other < index { amount } else { 0 }
-      }
-    }
-
-    prove every offset in 0..@parts[index].size {
-      @leaves[index].slots[offset] == @slot_of(index, offset)
-    }
-
-    @leaves[index].shift_slots(@counts.size_of(index), amount)
-  }
+  for index in 0..@leaves.size { @leaves[index].shift_slots(@counts.size_of(index), amount) }
 }

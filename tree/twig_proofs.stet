@@ -110,19 +110,9 @@ spec fn Twig.keeps_the_counts(self, before: Twig<T>) -> Bool {
     and @leaves.size == before.leaves.size
 }
 
-internal proof fn wide_twig_has_items<T: Owned>(twig: Twig<T>) {
-  require twig.is_tidy() and twig.breadth() >= 2
-  claim twig.items().size >= 2 * least_leaf_width
-
-  unfold twig.is_tidy()
-  parts.two_parts_fit(twig.parts, 0)
-}
-
 proof fn sizes_are_counted<T: Owned>(counts: Counts<u16, twig_capacity + 2>, all: Parts<T>) {
   require are_counts_of(counts, all)
-  claim every index in 0..all.size { counts.within(index, 0) == all[index].size } by {
-    parts.size_is_counted(counts, all, index)
-  }
+  claim every index in 0..all.size { counts.within(index, 0) == all[index].size }
 }
 
 // The items that the leaves before `limit` have, either of those from `first` up to `end`, or else
@@ -179,22 +169,11 @@ proof fn slots_need_room<T: Owned>(
   claim others.size + chosen_size(all, first, end, is_inside, limit) <= high - low
 
   if limit == 0 {
-    parts.starts_rise(all)
     pigeonhole_in_range(others, slot => slot, low, high)
   } else {
-    parts.cut_around(all, limit - 1)
     if (first < limit <= end) == is_inside {
       spec more = others
         + range_list(0, all[limit - 1].size).map(offset => slot_in(leaves, none, limit - 1, offset))
-      prove more.size == others.size + all[limit - 1].size
-      prove every at in 0..more.size {
-        more[at]
-          == if at < others.size {
-            others[at]
-          } else {
-            slot_in(leaves, none, limit - 1, at - others.size)
-          }
-      }
 
       slots_need_room(leaves, all, first, end, is_inside, limit - 1, more, low, high)
     } else {
@@ -238,7 +217,6 @@ proof fn one_side_places_both<T: Owned>(
 
   claim are_placed(twig.leaves, all, first, end, boundary, not is_inside)
 
-  parts.starts_rise(all)
   spec (low, high) = if is_inside { (boundary, twig.pool.size) } else { (0, boundary) }
   prove every index in 0..all.size {
     every offset in 0..all[index].size {
@@ -335,10 +313,6 @@ proof fn one_more_blocker<T: Owned>(
     boundary,
     (index, offset + 1),
   )
-
-  spec more = blockers + [(u8(index), u8(offset))]
-  prove more[blockers.size].0 == index and more[blockers.size].1 == offset
-  prove every at in 0..blockers.size { more[at] == blockers[at] }
 }
 
 spec data Move { first: Int, end: Int, boundary: Int }
@@ -393,8 +367,6 @@ spec fn Twig.lacks(self, index: Int, start: Int, end: Int) -> Bool {
 proof fn counts_are_right<T: Owned>(twig: Twig<T>) {
   require twig.is_tidy()
   claim are_counts_of(twig.counts, twig.parts) and twig.items().size <= max_twig_items
-
-  unfold twig.is_tidy()
 }
 
 // The leaves from `width` on have the pool's last slots.
@@ -414,7 +386,6 @@ proof fn first_leaves_are_valid<T: Owned>(whole: Twig<T>, twig: Twig<T>, width: 
     identical(twig.pool, whole.pool[..twig.pool.size])
   claim twig.is_valid()
 
-  parts.cut_at(whole.parts, width)
   prove every index in 0..width {
     every offset in 0..twig.parts[index].size {
       twig.slot_of(index, offset) == whole.slot_of(index, offset)
@@ -437,6 +408,4 @@ proof fn last_leaves_are_valid<T: Owned>(whole: Twig<T>, twig: Twig<T>, width: I
   }
 
   claim twig.is_valid()
-
-  parts.cut_at(whole.parts, width)
 }
