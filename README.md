@@ -54,7 +54,7 @@ A question returns none for a row that doesn't exist, or if there's no visible i
 ## Speed
 The items are in one B-tree, whose nodes count their visible items at each importance that they hold. `size` and `visible_count` take constant time, and the other calls take logarithmic time. `visible_rows` takes at most that for each row, and `remove_range` also has to drop each item. Edits and memory grow with the number of different importances, but not with how large they are. The top of tree/tree.stet describes the layout.
 
-bench/session.stet runs a viewer's session of 100,000 frames, as TICKET.md describes it. These times include making the items, and are from a shared machine with AVX-512, where they vary by a quarter.
+bench/session.stet runs a viewer's session of 100,000 frames, on a log and then on a timeline. These times include making the items, and are from a shared machine with AVX-512, where they vary by a quarter.
 
 | Session | With `visible_rows` | With three calls for each row | Peak memory |
 |-|-|-|-|
@@ -64,14 +64,24 @@ bench/session.stet runs a viewer's session of 100,000 frames, as TICKET.md descr
 bench/main.stet times single calls at random places. With ten million Ints on 8 levels, a push took 15 ns, and a question or another edit of one item took 0.2 to 0.8 µs, where filtering a List once took about 50 ms. With all 256 levels equally common, a question took up to 1 µs, and such an edit 3 to 5 µs.
 
 ## What's proved
-Very little is proved since the tree was rewritten for speed: only that a range whose items all fit the budget gets threshold 0.
-
-The rest of the rules are written as `tested claim`s, in thresholds.stet and proved.stet. So these are only tested:
+These are claims on the calls above, in thresholds.stet, and hold for a list of any size after any edits. Each compares the call with `items()`, the list as a plain sequence, so your own proofs can rest on them.
 - Each edit changes just the items that it names, and keeps the rest in order.
-- After any edits, the visible counts, the rows, their positions and the number hidden between neighbors are those of the filtered list.
+- The visible counts, the rows, their positions and the number hidden between neighbors are those of the filtered list. That includes each row of `visible_rows`, which leaves out only the rows that don't exist.
 - The chosen threshold fits the budget, and no lower one does.
 - A reader whose item is visible stays on it. Otherwise they move to the nearest visible item, and to the earlier one on a tie. They only have no place if nothing is visible, or their row didn't exist.
-- The tree stays balanced, and its counts are right.
-- Given valid arguments, no call panics.
 
-The tests also compare every call with a plain List, and try values that can't be copied. test/session.sh checks a checksum of the answers in both sessions, at full size, against the one that the earlier, proved tree gave. A caller's arguments, and the indexes and sums inside the package, are checked as the program runs. Time and memory are only measured.
+These are proved too, in proved.stet and tree/:
+- Given valid arguments, every call ends, and no question panics. An edit can only panic if the list has about 2^56 items, or if it runs out of stack, which it uses a little of for each level of the tree.
+- The tree stays balanced. Its twigs are all at one depth, no node is overfull, and its height is at most the logarithm of the list's size, to base 2, or else 1.
+
+The compiler also checks that no question allocates, apart from `visible_rows`, so none of those builds a view of a level.
+
+**Where the proofs stop.** They're checked here for lists of Text and of Int, and the ones in proved.stet just for Text. If your program's claims or `must` lines rely on them, your release proves them again for your type, which takes a minute or two. Otherwise it proves none. They don't cover running out of memory. A caller's arguments are checked as the program runs, and so are most indexes and sums inside the package, although those are proved.
+
+**Only tested:**
+- Time. test/scaling.sh fails if a question or an edit of one item takes 15 times as long on 8,000,000 items as on 20,000. The times under Speed, and that of removing a long range, are only measured.
+- Memory. tests/memory.tests checks that a drained list gives most of its memory back. The peaks under Speed are only measured.
+- The optimized build, with its vector instructions. test/session.sh checks a checksum of the answers in both sessions, at full size, against the one that the earlier, plain tree gave.
+- That a program which imports the package can be released. test/release.sh does that in the gate. slow/release_with_claims.sh does it for a program with claims of its own, so run it after changing a proof.
+
+The tests also compare every call with a plain List, on up to 6,500,000 items and three levels of branches, and try values that can't be copied.

@@ -1,4 +1,4 @@
-// Times a viewer's session, first on a log and then on a timeline, as TICKET.md describes them.
+// Times a viewer's session, first on a log and then on a timeline.
 // Each prints a checksum of every answer, so that two builds can be compared.
 
 import random { Rng }
