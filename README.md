@@ -76,7 +76,7 @@ These are proved too, in proved.stet and tree/:
 
 The compiler also checks that no question allocates, apart from `visible_rows`, so none of those builds a view of a level.
 
-**Where the proofs stop.** They're checked here for lists of Text and of Int, and the ones in proved.stet just for Text. If your program's claims or `must` lines rely on them, your release proves them again for your type, which takes a minute or two. Otherwise it proves none. They don't cover running out of memory. A caller's arguments are checked as the program runs, and so are most indexes and sums inside the package, although those are proved.
+**Where the proofs stop.** They're checked here for lists of Text and of Int, and the ones in proved.stet just for Text. If your program's claims or `must` lines rely on them, your release proves them again for your type, which takes two or three minutes on four cores. Otherwise it proves none. They don't cover running out of memory. A caller's arguments are checked as the program runs, and so are most indexes and sums inside the package, although those are proved.
 
 **Only tested:**
 - Time. test/scaling.sh fails if a question or an edit of one item takes 15 times as long on 8,000,000 items as on 20,000. The times under Speed, and that of removing a long range, are only measured.
