@@ -109,6 +109,14 @@ test "when nothing is visible, the whole list is one gap" {
   expect list_of([]).hidden_before(0, threshold) == 0
 }
 
+test "the greatest Int is a threshold that shows nothing" {
+  list = list_of([0, 255, 7])
+  threshold = each((1 << 56) + 1, Int.max_value())
+  expect list.visible_count(threshold) == 0 and list.visible_in(0, 3, threshold) == 0
+  expect list.visible_rows(0, 3, threshold).is_empty() and list.hidden_before(0, threshold) == 3
+  expect list.keep_place(0, 0, threshold) is none and list.keep_place(0, threshold, 0) is none
+}
+
 test "there's no row far outside the list" {
   list = list_of([1])
   row = each(Int.min_value(), -1, 2, Int.max_value())
@@ -139,6 +147,11 @@ test "only the items in the range count against the budget" {
 
 test "the budget is kept even when too many items have the highest importance" {
   expect list_of([255, 255]).threshold_to_fit(0, 2, 1) == 256
+}
+
+test "the greatest Int is a budget that everything fits" {
+  budget = each((1 << 56) + 1, Int.max_value())
+  expect list_of([0, 255, 7]).threshold_to_fit(0, 3, budget) == 0
 }
 
 test "a hidden place moves to the nearest visible item, and to the earlier one on a tie" {
