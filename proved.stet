@@ -2,20 +2,25 @@
 //
 // A `must only panic explicitly` line in thresholds.stet would be shorter, but a user's release
 // would then be refused, since it doesn't prove the guards that need this package's claims.
+//
+// The arguments here are plain Ints, with the ranges that README.md gives. If they had the
+// package's own types, a type that was too narrow would narrow these claims with it.
 
-import ./thresholds { Importance, Threshold, ThresholdList }
+import ./thresholds { ThresholdList }
 import ./tree/tree
 
 // No question panics or runs forever if its arguments are in range.
 pub fn ask_everything(
   list: ThresholdList<Text>,
-  start: Size,
-  end: Size,
+  start: Int,
+  end: Int,
   row: Int,
-  threshold: Threshold,
-  other: Size,
+  threshold: Int,
+  new_threshold: Int,
+  budget: Int,
 ) {
-  require start <= end <= list.size()
+  require 0 <= start <= end <= list.size()
+  require threshold >= 0, new_threshold >= 0, budget >= 0
   claim never panics
   claim terminates
 
@@ -29,9 +34,9 @@ pub fn ask_everything(
   _ = list.visible_before(end, threshold)
   _ = list.visible_in(start, end, threshold)
   _ = list.hidden_before(row, threshold)
-  _ = list.threshold_to_fit(start, end, other)
+  _ = list.threshold_to_fit(start, end, budget)
   _ = list.nearest_visible(end, threshold)
-  _ = list.keep_place(row, threshold, other)
+  _ = list.keep_place(row, threshold, new_threshold)
 }
 
 pub fn make_a_list() -> ThresholdList<Text> {
@@ -42,7 +47,8 @@ pub fn make_a_list() -> ThresholdList<Text> {
 }
 
 // This only allocates the rows that it returns.
-pub fn read_a_screen(list: ThresholdList<Text>, start: Int, end: Int, threshold: Threshold) {
+pub fn read_a_screen(list: ThresholdList<Text>, start: Int, end: Int, threshold: Int) {
+  require threshold >= 0
   claim never panics
   claim terminates
 
@@ -58,7 +64,8 @@ pub type Edit =
   | set_importance(Size)
 
 // Nor does an edit, unless the stack is already nearly full, or the list has about 2^56 items.
-pub fn make_edit(edit list: ThresholdList<Text>, change: Edit, importance: Importance) {
+pub fn make_edit(edit list: ThresholdList<Text>, change: Edit, importance: Int) {
+  require 0 <= importance <= 255
   claim never panics except ["deep recursion", tree.count_more]
   claim terminates
 
