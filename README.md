@@ -41,7 +41,7 @@ An **importance** is from 0 to 255, and an item is visible if its importance is 
 | `visible_in(start, end, threshold)` | The number of visible items in a range |
 | `hidden_before(row, threshold)` | The number hidden between a row and the one before it. Row 0 gives those at the start, and the row just past the last gives those at the end |
 | `visible_rows(start_row, end_row, threshold)` | A List of those rows, each with its `item`, `position` and `hidden_before`. It leaves out `end_row`, and any rows that don't exist. Use it to draw a screen, since it's much quicker than asking about each row |
-| `threshold_to_fit(start, end, budget)` | The lowest threshold that shows at most `budget` items of a range. If even its most important items are too many, that shows none |
+| `threshold_to_fit(start, end, budget)` | The lowest threshold that shows at most `budget` items of a range. If even its most important items are too many, that shows none. A budget of `Int.max_value()` is no limit |
 | `nearest_visible(position, threshold)` | The position of the nearest visible item, and the earlier one on a tie |
 | `keep_place(row, old_threshold, new_threshold)` | The same, from a row at one threshold to a row at another |
 

@@ -15,6 +15,9 @@ pub type Importance = items.Importance
 // The least importance that's shown. So 0 shows everything, and 256 or more shows nothing.
 pub type Threshold = items.Threshold
 
+// The most items to show. `Int.max_value()` is no limit.
+pub type Budget = Int where it >= 0
+
 // A `value` and its `importance`.
 pub type Item<T: Owned> = items.Item<T>
 
@@ -152,7 +155,7 @@ pub fn ThresholdList.visible_rows(
 
 // Returns the lowest threshold that shows at most `budget` of the items from position `start` up
 // to, but not including, `end`. If the most important of them are too many, it shows none.
-pub fn ThresholdList.threshold_to_fit(self, start: Int, end: Int, budget: Size) -> Threshold {
+pub fn ThresholdList.threshold_to_fit(self, start: Int, end: Int, budget: Budget) -> Threshold {
   require 0 <= start <= end <= @size()
   spec range = @items()[start..end]
 

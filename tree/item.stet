@@ -4,7 +4,7 @@
 pub type Importance = Int where 0 <= it <= 255
 
 // The least importance that's shown. So 0 shows everything, and 256 or more shows nothing.
-pub type Threshold = Size
+pub type Threshold = Int where it >= 0
 
 // The most items that a list can count. No machine has the memory for so many.
 pub const max_items = 1 << 56
