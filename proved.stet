@@ -79,3 +79,12 @@ pub fn make_edit(edit list: ThresholdList<Text>, change: Edit, importance: Int) 
     :set_importance(position) => if position < size { list.set_importance(position, importance) }
   }
 }
+
+// The claim above would let `count_more` panic at any size. This one says how large the list has to
+// be for that, with a number of its own.
+pub fn make_edit_with_room(edit list: ThresholdList<Text>, change: Edit, importance: Int) {
+  require 0 <= importance <= 255, list.size() < (1 << 56) - 1000
+  claim never panics except ["deep recursion"]
+
+  make_edit(edit list, change, importance)
+}
