@@ -81,7 +81,7 @@ The compiler also checks that no question allocates, apart from `visible_rows`, 
 **Only tested:**
 - Time. test/scaling.sh fails if a question or an edit of one item takes 15 times as long on 8,000,000 items as on 20,000. The times under Speed, and that of removing a long range, are only measured.
 - Memory. tests/memory.tests checks that a drained list gives most of its memory back. The peaks under Speed are only measured.
-- The optimized build, with its vector instructions. test/session.sh checks a checksum of the answers in both sessions, at full size, against the one that the earlier, plain tree gave.
+- The optimized build, with its vector instructions. test/session.sh checks a checksum of the answers in both sessions, at full size, with and without AVX-512, against the one that the earlier, plain tree gave.
 - That a program which imports the package can be released. test/release.sh does that in the gate. slow/release_with_claims.sh does it for a program with claims of its own, so run it after changing a proof.
 
 The tests also compare every call with a plain List, on up to 6,500,000 items and three levels of branches, and try values that can't be copied.

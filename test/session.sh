@@ -7,11 +7,14 @@ mkdir -p tmp
 expected='log: checksum 3532343893717712622
 timeline: checksum -1297917597747042743'
 
-stet build bench/session.stet -o tmp/test-session
-for reading in by-screen by-row; do
-  found=$(tmp/test-session "$reading")
-  if [ "$found" != "$expected" ]; then
-    echo "reading $reading gave: $found"
-    exit 1
-  fi
+# A machine with AVX-512 would otherwise never run the code that most others do.
+for flags in "" --no-avx512; do
+  stet build bench/session.stet $flags -o tmp/test-session
+  for reading in by-screen by-row; do
+    found=$(tmp/test-session "$reading")
+    if [ "$found" != "$expected" ]; then
+      echo "reading $reading, in a build with flags '$flags', gave: $found"
+      exit 1
+    fi
+  done
 done
