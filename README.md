@@ -76,12 +76,17 @@ These are proved too, in proved.stet and tree/:
 
 The compiler also checks that no question allocates, apart from `visible_rows`, so none of those builds a view of a level.
 
-**Where the proofs stop.** They're checked here for lists of Text and of Int, and the ones in proved.stet just for Text. If your program's claims or `must` lines rely on them, your release proves them again for your type, which takes two or three minutes on four cores. Otherwise it proves none. They don't cover running out of memory. A caller's arguments are checked as the program runs, and so are most indexes and sums inside the package, although those are proved.
+**Where the proofs stop.** They're checked here for lists of Text and of Int, and the ones in proved.stet just for Text. If your program's claims rely on them, your release proves them again for your type, which takes two or three minutes on four cores. A `must` line can make it do that too. Otherwise it proves none. They don't cover running out of memory. A caller's arguments are checked as the program runs, and so are most indexes and sums inside the package, although those are proved.
+
+**If your program has a `must` line.** Stet doesn't use these claims to clear your program's run-time checks, so:
+- `must not panic` refuses nearly every call. Write `claim never panics` on your function instead. If it edits the list, add `except ["deep recursion"]`, and keep `size()` below a limit of your own when you add an item.
+- `must only panic explicitly` needs you to compare a position with `size()` before you pass it, even if it's 0 or came from `position_of`.
+- `must terminate` needs nothing of you.
 
 **Only tested:**
 - Time. test/scaling.sh fails if a question or an edit of one item takes 15 times as long on 8,000,000 items as on 20,000. The times under Speed, and that of removing a long range, are only measured.
 - Memory. tests/memory.tests checks that a drained list gives most of its memory back. The peaks under Speed are only measured.
 - The optimized build, with its vector instructions. test/session.sh checks a checksum of the answers in both sessions, at full size, with and without AVX-512, against the one that the earlier, plain tree gave.
-- That a program which imports the package can be released. test/release.sh does that in the gate. slow/release_with_claims.sh does it for a program with claims of its own, so run it after changing a proof.
+- That a program which imports the package can be released. test/release.sh does that in the gate. The scripts in slow/ do it for a program with claims of its own and for one with `must only panic explicitly`, so run them after changing a proof.
 
 The tests also compare every call with a plain List, on up to 6,500,000 items and three levels of branches, and try values that can't be copied.
