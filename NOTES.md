@@ -9,6 +9,9 @@
   the chosen threshold is one above their importance, and nothing in the range is visible.
 - **Should a place follow its item through edits?** The spec only keeps it through a change of
   threshold. A place is a position, so a caller who inserts or removes before it has to shift it.
+- **How much memory may a list keep once it's been thinned out?** The spec sets no limit, and we
+  favor quick edits. With all 256 importances in use, a list that's left with one Int in 25 keeps
+  about 300 bytes for each, which is five times what a new list of those items takes.
 
 ## Rules that must always hold
 1. An edit changes just the item that I named. No other item is lost, repeated, moved out of order

@@ -52,7 +52,7 @@ A question returns none for a row that doesn't exist, or if there's no visible i
 `keep_place` doesn't remember where a reader started. To return them to their item when they slide back, keep its position and ask `nearest_visible`, as the demo does.
 
 ## Speed
-The items are in one B-tree, whose nodes count their visible items at each importance that they hold. `size` and `visible_count` take constant time, and the other calls take logarithmic time. `visible_rows` takes at most that for each row, and `remove_range` also has to drop each item. Edits and memory grow with the number of different importances, but not with how large they are. The top of tree/tree.stet describes the layout.
+The items are in one B-tree, whose nodes count their visible items at each importance that they hold, or have held. `size` and `visible_count` take constant time, and the other calls take logarithmic time. `visible_rows` takes at most that for each row, and `remove_range` also has to drop each item. Edits and memory grow with the number of different importances, but not with how large they are. The top of tree/tree.stet describes the layout.
 
 bench/session.stet runs a viewer's session of 100,000 frames, on a log and then on a timeline. These times include making the items, and are from a shared machine with AVX-512, where they vary by a quarter.
 
@@ -62,6 +62,8 @@ bench/session.stet runs a viewer's session of 100,000 frames, on a log and then 
 | A timeline of a million Texts, with ten million more inserted anywhere | 2.5 s | 3.7 s | 100 MB |
 
 bench/main.stet times single calls at random places. With ten million Ints on 8 levels, a push took 15 ns, and a question or another edit of one item took 0.2 to 0.8 µs, where filtering a List once took about 50 ms. With all 256 levels equally common, a question took up to 1 µs, and such an edit 3 to 5 µs.
+
+A list that's thinned out gives back less memory if it has many importances. When seven of every eight Ints were removed, one with 8 levels kept a third of its memory, and one with all 256 kept over half.
 
 ## What's proved
 These are claims on the calls above, in thresholds.stet, and hold for a list of any size after any edits. Each compares the call with `items()`, the list as a plain sequence, so your own proofs can rest on them.
@@ -85,7 +87,7 @@ The compiler also checks that no question allocates, apart from `visible_rows`, 
 
 **Only tested:**
 - Time. test/scaling.sh fails if a question or an edit of one item takes 15 times as long on 8,000,000 items as on 20,000. The times under Speed, and that of removing a long range, are only measured.
-- Memory. tests/memory.tests checks that a drained list gives most of its memory back. The peaks under Speed are only measured.
+- Memory. tests/memory.tests checks that a drained list with one importance gives most of its memory back. The memory under Speed is only measured.
 - The optimized build, with its vector instructions. test/session.sh checks a checksum of the answers in both sessions, at full size, with and without AVX-512, against the one that the earlier, plain tree gave.
 - That a program which imports the package can be released. test/release.sh does that in the gate. The scripts in slow/ do it for a program with claims of its own and for one with `must only panic explicitly`, so run them after changing a proof.
 
