@@ -1,17 +1,7 @@
 # Notes
 
 ## Open questions about the spec
-- **How small is "a small integer importance"?** We take 0 to 255, which covers syslog's,
-  OpenTelemetry's and Python's severities and a map's zoom levels. Higher is more important.
-- **By what measure is a visible item "nearest"?** We count positions in the whole list, hidden
-  items included, and not rows of the view that the reader had before.
-- **What if the most important items alone exceed the budget?** We follow the spec to the letter:
-  the chosen threshold is one above their importance, and nothing in the range is visible.
-- **Should a place follow its item through edits?** The spec only keeps it through a change of
-  threshold. A place is a position, so a caller who inserts or removes before it has to shift it.
-- **How much memory may a list keep once it's been thinned out?** The spec sets no limit, and we
-  favor quick edits. With all 256 importances in use, a list that's left with one Int in 25 keeps
-  about 300 bytes for each, which is five times what a new list of those items takes.
+None.
 
 ## Rules that must always hold
 1. An edit changes just the item that I named. No other item is lost, repeated, moved out of order
@@ -24,3 +14,18 @@
    visible item, and to the earlier one on a tie.
 6. Moving the slider stays quick on a long list: no answer and no edit of one item walks the list,
    and no view is built for a level.
+7. Until I drop it or its item is removed, my bookmark is on the very item that I marked, whatever
+   else is edited. It's displaced exactly when that item has been removed.
+8. Bookmarks change no item and no other answer.
+
+## Other rules
+- The nearest visible item is the nearest by position, so hidden items count toward the distance.
+- When its item is removed, a bookmark moves to the nearest surviving item, hidden or not, and to
+  the earlier one on a tie. Distance is in positions just before that removal. If no item survives,
+  it has no position until one is added, and then it goes to that one.
+- A bookmark's row is its item's, or else the nearest visible item's. Asking never moves it.
+- Bookmarks are listed in order of position, and oldest first on one item.
+- A dropped bookmark answers none to every question, and never comes to mean a later one.
+- A copy of a list has the same bookmarks, and from then on each list keeps its own.
+- No question, edit of one item, or making or dropping of a bookmark walks all the bookmarks.
+  Replacing one forever doesn't grow memory, and a list without any is no slower or larger for them.
