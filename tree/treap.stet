@@ -137,3 +137,71 @@ fn replace_link(edit nodes: [Node], edit root: Slot?, slot: Slot, link: Slot?) {
     root = link
   }
 }
+
+// Adds a distance to each key from `start` on. That mustn't take one below an earlier key, or 0.
+pub fn Treap.shift(edit self, start: Int, distance: Int) {
+  var link = @root, base = 0
+  for _ in 0..=@nodes.size {
+    edit node = @nodes[link else return]
+    if base + node.offset >= start {
+      node.offset += distance
+      link = node.left
+    } else {
+      base += node.offset
+      link = node.right
+    }
+  }
+
+  panic("a path ends at a leaf")
+}
+
+// Cuts a stretch out of the number line. The keys from `start` to `start + length` all become
+// `start`, and the later ones fall by `length`. Keys that are equal move together, in one shift.
+pub fn Treap.collapse(edit self, start: Int, length: Int) {
+  var left = length
+  while left > 0 {
+    next = @first_from(start + 1) else return
+    if next <= start { panic("the search began after `start`") }
+    step = min(next - start, left)
+    @shift(start + 1, -step)
+    left -= step
+  }
+}
+
+// Returns the least key that's at least `start`.
+pub fn Treap.first_from(self, start: Int) -> Int? { @key_of(try @gap_at(start).after) }
+
+// Returns the greatest key that's less than `end`.
+pub fn Treap.last_before(self, end: Int) -> Int? { @key_of(try @gap_at(end).before) }
+
+// Returns the slots of the keys from `start` up to, but not including, `end`.
+pub fn Treap.slots_in(self, start: Int, end: Int) -> List<Slot> {
+  var slots = List<Slot>(), link = @gap_at(start).after
+  for _ in 0..=@nodes.size {
+    slot = link else return slots
+    if @key_of(slot) >= end { return slots }
+    slots.push(slot)
+    link = @next_after(slot)
+  }
+
+  panic("no slot is visited twice")
+}
+
+// Returns the slot that's next in the tree's order.
+fn Treap.next_after(self, slot: Slot) -> Slot? {
+  if @nodes[slot].right is some(right) { return @first_under(right) }
+  var at = slot
+  for _ in 0..@nodes.size {
+    parent = try @nodes[at].parent
+    if @nodes[parent].left == at { return parent }
+    at = parent
+  }
+
+  panic("a path ends at the root")
+}
+
+fn Treap.first_under(self, slot: Slot) -> Slot {
+  var at = slot
+  for _ in 0..@nodes.size { at = @nodes[at].left else return at }
+  panic("a path ends at a leaf")
+}

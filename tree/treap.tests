@@ -2,7 +2,7 @@ import random
 
 // A step's u8 picks a key that's there. There are few values of a key, so that many repeat.
 type SmallKey = Int where 0 <= it <= 20
-type Step = add(SmallKey) | remove(u8)
+type Step = add(SmallKey) | remove(u8) | shift(SmallKey, SmallKey) | collapse(SmallKey, SmallKey)
 
 // Makes the same edits to a treap and to a plain list of slots and their keys.
 type Pair { treap: Treap = Treap.new(), model: List<(Slot, Int)> = [] }
@@ -17,12 +17,31 @@ fn Pair.apply(edit self, step: Step) {
     :remove(pick) => if not @model.is_empty() {
       @treap.remove(@model.remove(Int(pick) % @model.size).0)
     }
+    :shift(start, distance) => {
+      @treap.shift(start, distance)
+      for edit entry in @model {
+        if entry.1 >= start { entry.1 += distance }
+      }
+    }
+    :collapse(start, length) => {
+      @treap.collapse(start, length)
+      for edit entry in @model {
+        if entry.1 > start { entry.1 = max(entry.1 - length, start) }
+      }
+    }
   }
 }
 
 fn Pair.expect_same(self) {
   expect @treap.is_empty() == @model.is_empty()
   for (slot, key) in @model { expect @treap.key_of(slot) == key }
+  keys = @model.map(((_, key)) => key)
+  for edge in 0..=(keys.max() else 0) + 1 {
+    expect @treap.first_from(edge) == keys.filter(key => key >= edge).min()
+    expect @treap.last_before(edge) == keys.filter(key => key < edge).max()
+    inside = @model.filter(((_, key)) => edge <= key < edge + 5).map(((slot, _)) => slot)
+    expect @treap.slots_in(edge, edge + 5).sorted() == inside.sorted()
+  }
 }
 
 test "a treap agrees with a plain list" (steps: List<Step>) {
