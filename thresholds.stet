@@ -5,6 +5,7 @@
 
 pub module
 
+import ./tree/bookmarks { Bookmarks }
 import ./tree/item as items { count_visible, filtered, is_nearest, visible_positions }
 import ./tree/rows
 import ./tree/tree { Tree }
@@ -24,10 +25,14 @@ pub type Item<T: Owned> = items.Item<T>
 // A visible `item`, its `position`, and the number of items that are `hidden_before` it.
 pub type Row<T: Owned> = items.Row<T>
 
+// A small value that stands for one bookmark. It can be compared with `==`, or be a Map's key. Use
+// it only with the list that made it, or with a copy that was made later.
+pub type Bookmark = bookmarks.Bookmark
+
 // This is above every importance.
 const hide_everything = 256
 
-pub type ThresholdList<T: Owned> { tree: Tree<T> }
+pub type ThresholdList<T: Owned> { tree: Tree<T>, bookmarks: Bookmarks }
 
 // All the items, in order. The claims below compare each call with this plain list.
 pub spec fn ThresholdList.items(self) -> [Item<T>] { @tree.items() }
@@ -35,7 +40,7 @@ pub spec fn ThresholdList.items(self) -> [Item<T>] { @tree.items() }
 pub fn ThresholdList.new() -> ThresholdList<T> {
   claim result.items().size == 0
 
-  ThresholdList { tree: Tree.new() }
+  ThresholdList { tree: Tree.new(), bookmarks: Bookmarks.new() }
 }
 
 // The number of items, whether visible or hidden.
@@ -246,6 +251,7 @@ pub fn ThresholdList.insert(edit self, position: Int, take value: T, importance:
     before[..position] + [Item { value: old value, importance }] + before[position..],
   )
 
+  @bookmarks.follow_insert(position, @tree.size())
   @tree.insert(position, Item { value, importance })
 }
 
@@ -262,6 +268,7 @@ pub fn ThresholdList.remove(edit self, position: Int) -> ignorable Item<T> {
   claim identical(result, (old self).items()[position])
   claim identical(@items(), (old self).items().without(position))
 
+  @bookmarks.follow_removal(position, position + 1, @tree.size())
   @tree.remove(position)
 }
 
@@ -270,6 +277,7 @@ pub fn ThresholdList.remove_range(edit self, start: Int, end: Int) {
   require 0 <= start <= end <= @size()
   claim identical(@items(), (old self).items()[..start] + (old self).items()[end..])
 
+  @bookmarks.follow_removal(start, end, @tree.size())
   @tree.remove_range(start, end)
 }
 
@@ -292,4 +300,24 @@ pub fn ThresholdList.set_importance(edit self, position: Int, importance: Import
   claim identical(@items(), before.with_item_at(position, Item { ..before[position], importance }))
 
   @tree.set_importance(position, importance)
+}
+
+// Makes a bookmark on the item at a position. It follows that item until it's dropped.
+pub fn ThresholdList.add_bookmark(edit self, position: Int) -> Bookmark {
+  require 0 <= position < @size()
+
+  @bookmarks.add(position)
+}
+
+// Drops a bookmark, so that every question about it returns none. Dropping it again does nothing.
+pub fn ThresholdList.drop_bookmark(edit self, bookmark: Bookmark) { @bookmarks.drop(bookmark) }
+
+// Returns the position of a bookmark's item, or none if it was dropped or the list is empty.
+pub fn ThresholdList.bookmark_position(self, bookmark: Bookmark) -> Size? {
+  if @size() > 0 { @bookmarks.find(bookmark)?.position } else { none }
+}
+
+// Returns whether the item that a bookmark was made on has been removed, or none if it was dropped.
+pub fn ThresholdList.is_displaced(self, bookmark: Bookmark) -> Bool? {
+  @bookmarks.find(bookmark)?.is_displaced
 }

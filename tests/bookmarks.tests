@@ -1,0 +1,107 @@
+// Cases of what a bookmark does.
+
+import sim
+import tasks
+import thresholds { Bookmark, Importance, ThresholdList }
+
+// A to H are at positions 0 to 7.
+fn letters() -> ThresholdList<Text> {
+  importances: List<Importance> = [1, 0, 2, 0, 1, 0, 3, 0]
+  var list = ThresholdList<Text>.new()
+  for at, letter in "ABCDEFGH".char_list() { list.push("{letter}", importances[at]) }
+  list
+}
+
+// Each bookmark's position, and whether it's displaced.
+fn places(list: ThresholdList<Text>, bookmarks: [Bookmark]) -> List<(Size?, Bool?)> {
+  bookmarks.map(bookmark => (list.bookmark_position(bookmark), list.is_displaced(bookmark)))
+}
+
+test "a bookmark stays on its item through every edit" {
+  var list = letters()
+  d = list.add_bookmark(3)
+  list.insert(3, "X", 0)
+  expect list.bookmark_position(d) == 4
+  list.insert(5, "Y", 0)
+  list.push("Z", 0)
+  expect list.bookmark_position(d) == 4
+  list.remove(0)
+  expect list.bookmark_position(d) == 3
+  expect list.set_value(3, "d") == "D"
+  list.set_importance(3, 3)
+  expect places(list, [d]) == [(3, false)]
+}
+
+test "a removed item's bookmark goes to the nearest survivor, and to the earlier one on a tie" {
+  var list = letters()
+  b_to_g = List.filled_by(6, at => list.add_bookmark(at + 1))
+  list.remove_range(2, 5)
+  expect places(list, b_to_g)
+    == [(1, false), (1, true), (1, true), (2, true), (2, false), (3, false)]
+}
+
+test "a bookmark at the end of the list goes back to the last survivor" {
+  var list = letters()
+  h = list.add_bookmark(7)
+  list.remove_range(1, 8)
+  list.push("X", 0)
+  expect places(list, [h]) == [(0, true)]
+}
+
+test "removing an empty range displaces nothing" {
+  var list = letters()
+  ends = [list.add_bookmark(0), list.add_bookmark(3), list.add_bookmark(7)]
+  position = each(0..=8)
+  list.remove_range(position, position)
+  expect places(list, ends) == [(0, false), (3, false), (7, false)]
+}
+
+test "when no item survives, a bookmark waits for the next one that's added" {
+  var list = letters()
+  both = [list.add_bookmark(1), list.add_bookmark(6)]
+  list.remove_range(0, 3)
+  expect places(list, both) == [(0, true), (3, false)]
+  list.insert(0, "X", 0)
+  expect places(list, both) == [(1, true), (4, false)]
+  list.remove_range(0, 6)
+  expect places(list, both) == [(none, true), (none, true)]
+  if each(true, false) { list.push("Y", 0) } else { list.insert(0, "Y", 0) }
+  list.insert(0, "Z", 0)
+  expect places(list, both) == [(1, true), (1, true)]
+}
+
+test "a dropped bookmark never comes to mean a later one" {
+  var list = letters()
+
+  // Dropping the last bookmark frees all their memory, and dropping another just frees its slot.
+  if each(true, false) { _ = list.add_bookmark(7) }
+  p = list.add_bookmark(2)
+  list.drop_bookmark(p)
+  q = list.add_bookmark(2)
+  expect p != q and Set.of([p, q, q]).size == 2
+  expect places(list, [p]) == [(none, none)]
+  list.drop_bookmark(p)
+  expect places(list, [q]) == [(2, false)]
+}
+
+fn add_bookmark_to(size: Size, position: Int) {
+  var list = letters()
+  list.remove_range(size, 8)
+  _ = list.add_bookmark(position)
+}
+
+test "making a bookmark where there's no item panics" {
+  (size, position) = each((8, 8), (8, -1), (0, 0))
+  sim.allow_panics(1)
+  expect tasks.isolated(() => add_bookmark_to(size, position)) fails tasks.StopReport { .. }
+}
+
+test "a copy has the same bookmarks, and then keeps its own" {
+  var original = letters()
+  p = original.add_bookmark(4)
+  var copied = copy original
+  copied.remove(0)
+  expect copied.bookmark_position(p) == 3 and original.bookmark_position(p) == 4
+  original.drop_bookmark(p)
+  expect copied.bookmark_position(p) == 3 and original.bookmark_position(p) is none
+}
