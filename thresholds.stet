@@ -29,6 +29,9 @@ pub type Row<T: Owned> = items.Row<T>
 // it only with the list that made it, or with a copy that was made later.
 pub type Bookmark = bookmarks.Bookmark
 
+// A `bookmark`, its `position`, and whether it `is_displaced`.
+pub type Mark = bookmarks.Mark
+
 // This is above every importance.
 const hide_everything = 256
 
@@ -320,4 +323,33 @@ pub fn ThresholdList.bookmark_position(self, bookmark: Bookmark) -> Size? {
 // Returns whether the item that a bookmark was made on has been removed, or none if it was dropped.
 pub fn ThresholdList.is_displaced(self, bookmark: Bookmark) -> Bool? {
   @bookmarks.find(bookmark)?.is_displaced
+}
+
+// Returns the row of a bookmark's item, or else of the nearest visible one. It's none if the
+// bookmark was dropped, or if nothing is visible.
+pub fn ThresholdList.bookmark_row(self, bookmark: Bookmark, threshold: Threshold) -> Size? {
+  position = try @bookmark_position(bookmark)
+  @visible_before(try @nearest_visible(position, threshold), threshold)
+}
+
+// Returns the bookmarks from position `start` up to, but not including, `end`. They're in order of
+// position, and oldest first on one item.
+pub fn ThresholdList.bookmarks_in(self, start: Int, end: Int) -> List<Mark> {
+  require 0 <= start <= end <= @size()
+
+  @bookmarks.in_range(start, end)
+}
+
+// Returns the first position that has a bookmark, at or after the given one.
+pub fn ThresholdList.next_bookmarked(self, position: Int) -> Size? {
+  require 0 <= position <= @size()
+
+  if position < @size() { @bookmarks.first_from(position) } else { none }
+}
+
+// Returns the last position that has a bookmark, before the given one.
+pub fn ThresholdList.previous_bookmarked(self, position: Int) -> Size? {
+  require 0 <= position <= @size()
+
+  @bookmarks.last_before(position)
 }

@@ -29,7 +29,18 @@ test "a bookmark stays on its item through every edit" {
   expect list.bookmark_position(d) == 3
   expect list.set_value(3, "d") == "D"
   list.set_importance(3, 3)
-  expect places(list, [d]) == [(3, false)]
+  expect places(list, [d]) == [(3, false)] and list.bookmark_row(d, 3) == 0
+}
+
+test "a reader who slides up and back returns to their line" {
+  var list = letters()
+  d = list.add_bookmark(3)
+  rows: List<(Int, Size?)> = [(0, 3), (1, 1), (2, 0), (3, 0), (4, none), (0, 3)]
+  for (threshold, row) in rows {
+    expect list.bookmark_row(d, threshold) == row and list.bookmark_position(d) == 3
+  }
+
+  expect list.bookmark_row(d, Int.max_value()) is none
 }
 
 test "a removed item's bookmark goes to the nearest survivor, and to the earlier one on a tie" {
@@ -65,23 +76,74 @@ test "when no item survives, a bookmark waits for the next one that's added" {
   expect places(list, both) == [(1, true), (4, false)]
   list.remove_range(0, 6)
   expect places(list, both) == [(none, true), (none, true)]
+  expect both.all(bookmark => list.bookmark_row(bookmark, 0) is none)
+  expect list.bookmarks_in(0, 0).is_empty()
+  expect list.next_bookmarked(0) is none and list.previous_bookmarked(0) is none
   if each(true, false) { list.push("Y", 0) } else { list.insert(0, "Y", 0) }
   list.insert(0, "Z", 0)
   expect places(list, both) == [(1, true), (1, true)]
+}
+
+fn listing(list: ThresholdList<Text>, start: Int, end: Int) -> List<(Bookmark, Size, Bool)> {
+  list.bookmarks_in(start, end).map(mark => (mark.bookmark, mark.position, mark.is_displaced))
+}
+
+test "bookmarks are found in order of position, and oldest first on one item" {
+  var list = letters()
+  p = list.add_bookmark(5)
+  q = list.add_bookmark(3)
+  r = list.add_bookmark(5)
+  s = list.add_bookmark(2)
+  expect listing(list, 0, 8) == [(s, 2, false), (q, 3, false), (p, 5, false), (r, 5, false)]
+  expect listing(list, 3, 5) == [(q, 3, false)]
+  expect [3, 4, 6, 8].map(position => list.next_bookmarked(position)) == [3, 5, none, none]
+  expect [8, 3, 2].map(position => list.previous_bookmarked(position)) == [5, 2, none]
+  list.remove(3)
+  expect listing(list, 0, 7) == [(q, 2, true), (s, 2, false), (p, 4, false), (r, 4, false)]
+}
+
+type Search = list(Int, Int) | next(Int) | previous(Int)
+
+fn search_letters(search: Search) {
+  match search {
+    :list(start, end) => _ = letters().bookmarks_in(start, end)
+    :next(position) => _ = letters().next_bookmarked(position)
+    :previous(position) => _ = letters().previous_bookmarked(position)
+  }
+}
+
+test "a search outside the list panics" {
+  mistakes: List<Search> = [
+    :list(-1, 0),
+    :list(3, 2),
+    :list(0, 9),
+    :next(-1),
+    :next(9),
+    :previous(-1),
+    :previous(9),
+  ]
+
+  sim.allow_panics(mistakes.size)
+  for mistake in mistakes {
+    expect tasks.isolated(() => search_letters(mistake)) fails tasks.StopReport { .. }
+  }
 }
 
 test "a dropped bookmark never comes to mean a later one" {
   var list = letters()
 
   // Dropping the last bookmark frees all their memory, and dropping another just frees its slot.
-  if each(true, false) { _ = list.add_bookmark(7) }
+  has_another = each(false, true)
+  if has_another { _ = list.add_bookmark(7) }
   p = list.add_bookmark(2)
   list.drop_bookmark(p)
   q = list.add_bookmark(2)
   expect p != q and Set.of([p, q, q]).size == 2
-  expect places(list, [p]) == [(none, none)]
+  expect places(list, [p]) == [(none, none)] and list.bookmark_row(p, 0) is none
   list.drop_bookmark(p)
   expect places(list, [q]) == [(2, false)]
+  expect list.bookmarks_in(0, 8).first()?.bookmark == q
+  expect list.bookmarks_in(0, 8).size == 1 + Int(has_another)
 }
 
 fn add_bookmark_to(size: Size, position: Int) {

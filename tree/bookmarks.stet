@@ -28,17 +28,38 @@ pub fn Bookmarks.new() -> Bookmarks { Bookmarks { table: none, next_serial: 0 } 
 // The least of a position's three keys.
 fn first_key(position: Int) -> Int { 3 * position }
 
-fn mark_at(bookmark: Bookmark, key: Int) -> Mark {
-  Mark { bookmark, position: key / 3, is_displaced: key % 3 != 1 }
-}
-
 fn Table.has(self, bookmark: Bookmark) -> Bool {
   bookmark.slot < @serials.size and @serials[bookmark.slot] == bookmark.serial
 }
 
 pub fn Bookmarks.find(self, bookmark: Bookmark) -> Mark? {
   table = try @table
-  if table.has(bookmark) { mark_at(bookmark, table.keys.key_of(bookmark.slot)) } else { none }
+  if table.has(bookmark) { table.mark_in(bookmark.slot) } else { none }
+}
+
+pub fn Bookmarks.in_range(self, start: Int, end: Int) -> List<Mark> {
+  table = @table else return []
+  var marks = table.keys.slots_in(first_key(start), first_key(end)).map(slot => table.mark_in(slot))
+  marks.sort_by(mark => (mark.position, mark.bookmark.serial))
+  marks
+}
+
+fn Table.mark_in(self, slot: Slot) -> Mark {
+  serial = @serials[slot] else panic("each key has a serial number")
+  key = @keys.key_of(slot)
+  Mark { bookmark: Bookmark { serial, slot }, position: key / 3, is_displaced: key % 3 != 1 }
+}
+
+pub fn Bookmarks.first_from(self, position: Int) -> Size? {
+  table = try @table
+  key = try table.keys.first_from(first_key(position))
+  key / 3
+}
+
+pub fn Bookmarks.last_before(self, position: Int) -> Size? {
+  table = try @table
+  key = try table.keys.last_before(first_key(position))
+  key / 3
 }
 
 pub fn Bookmarks.add(edit self, position: Int) -> Bookmark {
