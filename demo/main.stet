@@ -1,7 +1,7 @@
 // A log viewer that uses the package. It fits a log to a small screen, and keeps the reader's place
 // as the severity slider moves.
 
-import thresholds { Importance, Threshold, ThresholdList }
+import thresholds { Bookmark, Importance, Threshold, ThresholdList }
 
 table Severity | importance: Importance {
   debug        | 0
@@ -22,15 +22,15 @@ const lines: List<(Severity, Text)> = [
 ]
 
 // Draws the visible lines, with an arrow at the one that's nearest to the reader's place.
-fn draw(log: ThresholdList<Text>, threshold: Threshold, place: Size) {
-  marked = log.nearest_visible(place, threshold)
+fn draw(log: ThresholdList<Text>, threshold: Threshold, place: Bookmark) {
+  marked = log.bookmark_row(place, threshold)
   for row in 0..=log.visible_count(threshold) {
     if log.hidden_before(row, threshold) is some(hidden) and hidden > 0 {
       Console.print("    ({hidden} hidden)")
     }
 
     if log.nth_visible(row, threshold) is some(line) {
-      arrow = if log.position_of(row, threshold) == marked { ">" } else { " " }
+      arrow = if row == marked { ">" } else { " " }
       Console.print("{arrow} {line.value}")
     }
   }
@@ -40,9 +40,9 @@ fn main() {
   var log = ThresholdList<Text>.new()
   for (severity, message) in lines { log.push("{severity.name}: {message}", severity.importance) }
 
-  // The reader is on "opening the journal". The viewer keeps that position while the slider moves,
-  // so sliding back returns them to the same line.
-  place = 3
+  // The reader is on "opening the journal". Their bookmark stays there while the slider moves, so
+  // sliding back returns them to the same line.
+  place = log.add_bookmark(3)
   Console.print("Everything:")
   draw(log, Severity.debug.importance, place)
 
@@ -54,8 +54,8 @@ fn main() {
   log.set_importance(2, Severity.error.importance)
   draw(log, Severity.error.importance, place)
 
-  // A place is a position, so it has to be shifted when earlier lines go.
+  // The bookmark follows its line when earlier ones go.
   Console.print("\nEverything, once the three oldest lines have been dropped:")
   log.remove_range(0, 3)
-  draw(log, Severity.debug.importance, place - 3)
+  draw(log, Severity.debug.importance, place)
 }
