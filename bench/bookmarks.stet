@@ -1,0 +1,155 @@
+// Times each call on ten million items, with 250 bookmarks and with 100,000, and fails if it's much
+// slower with more. A call that walked them would be. It then checks and times a long session.
+
+import thresholds { Bookmark, ThresholdList }
+
+const size = 10_000_000
+const few = 250
+const many = 400 * few
+
+// Most calls take up to four times as long with many, and one that keeps to a single path of the
+// treap can take ten. A walk would take hundreds.
+const greatest_ratio = 40
+
+const places = 16
+const calls_in_a_round = 1024
+
+// Other work on the machine can only slow a round, so the quickest is the one that counts.
+const rounds = 20
+
+// Bookmarks are evenly spaced, or else they've all been displaced onto the first item, as they are
+// when a live log has dropped their lines.
+type Layout = spread | piled
+
+type Call =
+  | bookmark_position
+  | is_displaced
+  | bookmark_row
+  | bookmarks_in
+  | next_bookmarked
+  | previous_bookmarked
+  | replace_a_bookmark
+  | replace_at_the_start
+  | insert_and_remove
+  | insert_and_remove_range
+  | remove_the_first
+  | displace_onto_the_first
+  | set_value_and_importance
+
+type Marked { list: ThresholdList<Int>, bookmarks: List<Bookmark> }
+
+fn Marked.new(count: Size, layout: Layout) -> Marked {
+  var list = ThresholdList<Int>.new()
+  for value in 0..size { list.push(value, value % 8) }
+  bookmarks = List.filled_by(count, index => list.add_bookmark(size / count * index))
+  if layout is :piled {
+    list.remove_range(0, size)
+    for value in 0..size { list.push(value, value % 8) }
+  }
+
+  Marked { list, bookmarks }
+}
+
+fn Marked.make_call(edit self, call: Call, turn: Size) -> Int {
+  edit list = @list
+  position = size / places * (turn % places) + size / places / 2
+  edit bookmark = @bookmarks[@bookmarks.size / places * (turn % places)]
+  match call {
+    :bookmark_position => return list.bookmark_position(bookmark) else 0
+    :is_displaced => return Int(list.is_displaced(bookmark) else false)
+    :bookmark_row => return list.bookmark_row(bookmark, turn % 8) else 0
+    :bookmarks_in => {
+      start = list.next_bookmarked(position) else position
+      return list.bookmarks_in(start, start + 60).size
+    }
+    :next_bookmarked => return list.next_bookmarked(position) else 0
+    :previous_bookmarked => return list.previous_bookmarked(position) else 0
+    :replace_a_bookmark => {
+      place = list.bookmark_position(bookmark) else 0
+      list.drop_bookmark(bookmark)
+      bookmark = list.add_bookmark(place)
+    }
+    :replace_at_the_start => list.drop_bookmark(list.add_bookmark(0))
+    :insert_and_remove => {
+      list.insert(position, 0, 0)
+      list.remove(position)
+    }
+    :insert_and_remove_range => {
+      list.insert(0, 0, 0)
+      list.remove_range(0, 1)
+    }
+    :remove_the_first => {
+      list.insert(1, 0, 0)
+      list.remove(0)
+    }
+    :displace_onto_the_first => {
+      list.insert(1, 0, 0)
+      displaced = list.add_bookmark(1)
+      list.remove(1)
+      list.drop_bookmark(displaced)
+    }
+    :set_value_and_importance => list.set_importance(0, list.set_value(0, turn) % 8)
+  }
+
+  0
+}
+
+// Adds the answers to a sum, so that the compiler can't drop the work.
+fn Marked.time_a_round(edit self, call: Call, edit sum: Int) -> Duration {
+  start = Clock.monotonic()
+  for turn in 0..calls_in_a_round { sum +%= @make_call(call, turn) }
+  Clock.monotonic() - start
+}
+
+fn calls_scale(layout: Layout) -> Bool {
+  var with_few = Marked.new(few, layout), with_many = Marked.new(many, layout)
+  var sum = 0, is_quick = true
+  Console.print("{calls_in_a_round} calls, with the bookmarks {layout.name}:")
+  for call in Call.all {
+    var few_time = 1h, many_time = 1h
+    for _ in 0..rounds {
+      few_time = min(few_time, with_few.time_a_round(call, edit sum))
+      many_time = min(many_time, with_many.time_a_round(call, edit sum))
+    }
+
+    // The clock may only count microseconds.
+    is_slow = many_time > (few_time + 1us) * greatest_ratio
+    verdict = if is_slow { "  TOO SLOW" } else { "" }
+    Console.print("  {call.name.pad_end(26)}{few_time} and {many_time}{verdict}")
+    if is_slow { is_quick = false }
+  }
+
+  Console.print("  (sum {sum})")
+  is_quick
+}
+
+// A search leaves a bookmark on every hundredth item. A million items then go in at the start, and
+// two million come out.
+fn session_is_right() -> Bool {
+  start = Clock.monotonic()
+  var marked = Marked.new(many, :spread)
+  edit list = marked.list
+  middle = marked.bookmarks[5_000_000 / 100]
+  early = marked.bookmarks[1_000_100 / 100]
+  for value in 0..1_000_000 { list.insert(0, value, 0) }
+  is_shifted = list.bookmark_position(middle) == 6_000_000
+
+  list.remove_range(0, 2_000_050)
+  pile = list.bookmarks_in(0, 1)
+  is_right = is_shifted
+    and list.bookmark_position(middle) == 3_999_950
+    and list.bookmark_position(early) == 50
+    and pile.map(mark => mark.bookmark) == marked.bookmarks[..10_001]
+    and pile.all(mark => mark.position == 0 and mark.is_displaced)
+
+  time = Clock.monotonic() - start
+  Console.print(
+    "The session took {time}, and its answers were {if is_right { "right" } else { "WRONG" }}."
+  )
+  is_right and time < 5s
+}
+
+fn main() -> u8 {
+  verdicts = [calls_scale(:spread), calls_scale(:piled), session_is_right()]
+  u8(verdicts.has(false))
+}
