@@ -6,7 +6,7 @@
 // The arguments here are plain Ints, with the ranges that README.md gives. If they had the
 // package's own types, a type that was too narrow would narrow these claims with it.
 
-import ./thresholds { ThresholdList }
+import ./thresholds { Bookmark, ThresholdList }
 import ./tree/tree
 
 // No question panics or runs forever if its arguments are in range.
@@ -18,6 +18,7 @@ pub fn ask_everything(
   threshold: Int,
   new_threshold: Int,
   budget: Int,
+  bookmark: Bookmark,
 ) {
   require 0 <= start <= end <= list.size()
   require threshold >= 0, new_threshold >= 0, budget >= 0
@@ -37,6 +38,11 @@ pub fn ask_everything(
   _ = list.threshold_to_fit(start, end, budget)
   _ = list.nearest_visible(end, threshold)
   _ = list.keep_place(row, threshold, new_threshold)
+  _ = list.bookmark_position(bookmark)
+  _ = list.is_displaced(bookmark)
+  _ = list.bookmark_row(bookmark, threshold)
+  _ = list.next_bookmarked(end)
+  _ = list.previous_bookmarked(end)
 }
 
 pub fn make_a_list() -> ThresholdList<Text> {
@@ -53,6 +59,31 @@ pub fn read_a_screen(list: ThresholdList<Text>, start: Int, end: Int, threshold:
   claim terminates
 
   _ = list.visible_rows(start, end, threshold)
+}
+
+pub fn list_bookmarks(list: ThresholdList<Text>, start: Int, end: Int) {
+  require 0 <= start <= end <= list.size()
+  claim never panics
+  claim terminates
+
+  _ = list.bookmarks_in(start, end)
+}
+
+// Making a bookmark only panics once the list has made as many as an Int can count.
+pub fn make_a_bookmark(edit list: ThresholdList<Text>, position: Int) {
+  require 0 <= position < list.size()
+  proved require list.bookmarks_made() < Int.max_value()
+  claim never panics
+  claim terminates
+
+  _ = list.add_bookmark(position)
+}
+
+pub fn drop_a_bookmark(edit list: ThresholdList<Text>, bookmark: Bookmark) {
+  claim never panics
+  claim terminates
+
+  list.drop_bookmark(bookmark)
 }
 
 pub type Edit =

@@ -8,7 +8,10 @@ pub module
 import ./tree/bookmarks { Bookmarks }
 import ./tree/item as items { count_visible, filtered, is_nearest, visible_positions }
 import ./tree/rows
+import ./tree/spot { after_insert, follows_removal }
 import ./tree/tree { Tree }
+
+pub type Spot = spot.Spot
 
 // From 0 to 255. A higher number is more important.
 pub type Importance = items.Importance
@@ -36,12 +39,41 @@ pub type Mark = bookmarks.Mark
 const hide_everything = 256
 
 pub type ThresholdList<T: Owned> { tree: Tree<T>, bookmarks: Bookmarks }
+  claim @bookmarks.are_in_list(@tree.items().size)
 
 // All the items, in order. The claims below compare each call with this plain list.
 pub spec fn ThresholdList.items(self) -> [Item<T>] { @tree.items() }
 
+// A bookmark's `position` and whether it `is_displaced`, or none if it was dropped. The claims
+// below say what each call does to that.
+pub spec fn ThresholdList.spot(self, bookmark: Bookmark) -> Spot? { @bookmarks.spot(bookmark) }
+
+// The number of bookmarks that were ever made. Each has the next `number()`, from 0.
+pub spec fn ThresholdList.bookmarks_made(self) -> Int { @bookmarks.made() }
+
+pub spec fn ThresholdList.has_bookmark_at(self, position: Int) -> Bool {
+  any bookmark: Bookmark { @spot(bookmark) is some(at) and at.position == position }
+}
+
+pub spec fn ThresholdList.has_bookmarks_of(self, before: ThresholdList<T>) -> Bool {
+  @bookmarks_made() == before.bookmarks_made()
+    and every bookmark: Bookmark { @spot(bookmark) == before.spot(bookmark) }
+}
+
+pub spec fn ThresholdList.bookmarks_followed_removal(
+  self,
+  before: ThresholdList<T>,
+  start: Int,
+  end: Int,
+) -> Bool {
+  @bookmarks_made() == before.bookmarks_made() and every bookmark: Bookmark {
+    follows_removal(before.spot(bookmark), @spot(bookmark), start, end, before.items().size)
+  }
+}
+
 pub fn ThresholdList.new() -> ThresholdList<T> {
   claim result.items().size == 0
+  claim every bookmark: Bookmark { result.spot(bookmark) is none }
 
   ThresholdList { tree: Tree.new(), bookmarks: Bookmarks.new() }
 }
@@ -253,6 +285,10 @@ pub fn ThresholdList.insert(edit self, position: Int, take value: T, importance:
     @items(),
     before[..position] + [Item { value: old value, importance }] + before[position..],
   )
+  claim @bookmarks_made() == (old self).bookmarks_made()
+  claim every bookmark: Bookmark {
+    @spot(bookmark) == after_insert((old self).spot(bookmark), position, before.size)
+  }
 
   @bookmarks.follow_insert(position, @tree.size())
   @tree.insert(position, Item { value, importance })
@@ -261,6 +297,7 @@ pub fn ThresholdList.insert(edit self, position: Int, take value: T, importance:
 // Adds an item at the end.
 pub fn ThresholdList.push(edit self, take value: T, importance: Importance) {
   claim identical(@items(), (old self).items() + [Item { value: old value, importance }])
+  claim @has_bookmarks_of(old self)
 
   @tree.push(Item { value, importance })
 }
@@ -270,6 +307,7 @@ pub fn ThresholdList.remove(edit self, position: Int) -> ignorable Item<T> {
   require 0 <= position < @size()
   claim identical(result, (old self).items()[position])
   claim identical(@items(), (old self).items().without(position))
+  claim @bookmarks_followed_removal(old self, position, position + 1)
 
   @bookmarks.follow_removal(position, position + 1, @tree.size())
   @tree.remove(position)
@@ -279,6 +317,7 @@ pub fn ThresholdList.remove(edit self, position: Int) -> ignorable Item<T> {
 pub fn ThresholdList.remove_range(edit self, start: Int, end: Int) {
   require 0 <= start <= end <= @size()
   claim identical(@items(), (old self).items()[..start] + (old self).items()[end..])
+  claim @bookmarks_followed_removal(old self, start, end)
 
   @bookmarks.follow_removal(start, end, @tree.size())
   @tree.remove_range(start, end)
@@ -293,6 +332,7 @@ pub fn ThresholdList.set_value(edit self, position: Int, take value: T) -> ignor
     @items(),
     before.with_item_at(position, Item { ..before[position], value: old value }),
   )
+  claim @has_bookmarks_of(old self)
 
   @tree.set_value(position, value)
 }
@@ -301,6 +341,7 @@ pub fn ThresholdList.set_importance(edit self, position: Int, importance: Import
   require 0 <= position < @size()
   spec before = (old self).items()
   claim identical(@items(), before.with_item_at(position, Item { ..before[position], importance }))
+  claim @has_bookmarks_of(old self)
 
   @tree.set_importance(position, importance)
 }
@@ -308,34 +349,73 @@ pub fn ThresholdList.set_importance(edit self, position: Int, importance: Import
 // Makes a bookmark on the item at a position. It follows that item until it's dropped.
 pub fn ThresholdList.add_bookmark(edit self, position: Int) -> Bookmark {
   require 0 <= position < @size()
+  claim (old self).spot(result) is none and @spot(result) == Spot { position, is_displaced: false }
+  claim result.number() == (old self).bookmarks_made() and @bookmarks_made() == result.number() + 1
+  claim every other: Bookmark { other == result or @spot(other) == (old self).spot(other) }
+  claim identical(@items(), (old self).items())
 
   @bookmarks.add(position)
 }
 
 // Drops a bookmark, so that every question about it returns none. Dropping it again does nothing.
-pub fn ThresholdList.drop_bookmark(edit self, bookmark: Bookmark) { @bookmarks.drop(bookmark) }
+pub fn ThresholdList.drop_bookmark(edit self, bookmark: Bookmark) {
+  claim @spot(bookmark) is none and @bookmarks_made() == (old self).bookmarks_made()
+  claim every other: Bookmark { other == bookmark or @spot(other) == (old self).spot(other) }
+  claim identical(@items(), (old self).items())
+
+  @bookmarks.drop(bookmark)
+}
 
 // Returns the position of a bookmark's item, or none if it was dropped or the list is empty.
 pub fn ThresholdList.bookmark_position(self, bookmark: Bookmark) -> Size? {
+  claim (result is none) == (@spot(bookmark) is none or @items().size == 0)
+  claim if result is some(position) {
+    position < @items().size and @spot(bookmark) is some(at) and at.position == position
+  }
+
   if @size() > 0 { @bookmarks.find(bookmark)?.position } else { none }
 }
 
 // Returns whether the item that a bookmark was made on has been removed, or none if it was dropped.
 pub fn ThresholdList.is_displaced(self, bookmark: Bookmark) -> Bool? {
+  claim (result is none) == (@spot(bookmark) is none)
+  claim if @spot(bookmark) is some(at) { result == at.is_displaced }
+
   @bookmarks.find(bookmark)?.is_displaced
 }
 
 // Returns the row of a bookmark's item, or else of the nearest visible one. It's none if the
 // bookmark was dropped, or if nothing is visible.
 pub fn ThresholdList.bookmark_row(self, bookmark: Bookmark, threshold: Threshold) -> Size? {
+  spec shown = visible_positions(@items(), threshold)
+
+  claim (result is none) == (@spot(bookmark) is none or shown.size == 0)
+  claim if result is some(row) and @spot(bookmark) is some(at) {
+    row < shown.size and is_nearest(@items(), at.position, threshold, shown[row])
+  }
+
+  proof items.filtering_keeps_the_count(@items(), threshold)
   position = try @bookmark_position(bookmark)
-  @visible_before(try @nearest_visible(position, threshold), threshold)
+  nearest = try @nearest_visible(position, threshold)
+  proof items.row_is_the_count_before(@items(), nearest, threshold)
+  @visible_before(nearest, threshold)
 }
 
 // Returns the bookmarks from position `start` up to, but not including, `end`. They're in order of
 // position, and oldest first on one item.
 pub fn ThresholdList.bookmarks_in(self, start: Int, end: Int) -> List<Mark> {
   require 0 <= start <= end <= @size()
+  claim every mark in result {
+    start <= mark.position < end and @spot(mark.bookmark) == mark.spot()
+  }
+
+  claim every bookmark: Bookmark {
+    if @spot(bookmark) is some(at) and start <= at.position < end {
+      any mark in result { mark.bookmark == bookmark }
+    }
+  }
+
+  claim bookmarks.are_in_order(result)
 
   @bookmarks.in_range(start, end)
 }
@@ -343,6 +423,11 @@ pub fn ThresholdList.bookmarks_in(self, start: Int, end: Int) -> List<Mark> {
 // Returns the first position that has a bookmark, at or after the given one.
 pub fn ThresholdList.next_bookmarked(self, position: Int) -> Size? {
   require 0 <= position <= @size()
+  claim if result is some(found) {
+    position <= found < @items().size and @has_bookmark_at(found)
+  }
+
+  claim every skipped in position..(result else @items().size) { not @has_bookmark_at(skipped) }
 
   if position < @size() { @bookmarks.first_from(position) } else { none }
 }
@@ -350,6 +435,8 @@ pub fn ThresholdList.next_bookmarked(self, position: Int) -> Size? {
 // Returns the last position that has a bookmark, before the given one.
 pub fn ThresholdList.previous_bookmarked(self, position: Int) -> Size? {
   require 0 <= position <= @size()
+  claim if result is some(found) { found < position and @has_bookmark_at(found) }
+  claim every skipped in (result else -1) + 1..position { not @has_bookmark_at(skipped) }
 
   @bookmarks.last_before(position)
 }

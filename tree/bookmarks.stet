@@ -8,6 +8,8 @@
 //
 // In an empty list every key is 0, which is already right for the first item that's added.
 
+import ./item { max_items }
+import ./spot { Spot, after_insert, follows_removal, is_in_list }
 import ./treap { Slot, Treap }
 
 // A slot is used again once its bookmark is dropped, but a serial number never is.
@@ -15,15 +17,75 @@ pub type Bookmark { serial: Int, slot: Slot }
 
 pub Bookmark is Equal
 
+// The number of bookmarks that its list had made before it.
+pub spec fn Bookmark.number(self) -> Int { @serial }
+
 // Where a bookmark is. Its position only means something if the list has an item.
 pub data Mark { bookmark: Bookmark, position: Size, is_displaced: Bool }
 
+pub spec fn Mark.spot(self) -> Spot { Spot { position: @position, is_displaced: @is_displaced } }
+
+// In order of position, and oldest first on one item. So no bookmark is there twice.
+pub spec fn are_in_order(marks: [Mark]) -> Bool {
+  every j in 0..marks.size {
+    every i in 0..j {
+      marks[i].position < marks[j].position
+        or (marks[i].position == marks[j].position
+          and marks[i].bookmark.number() < marks[j].bookmark.number())
+    }
+  }
+}
+
 type Table { keys: Treap, serials: List<Int?> }
+  claim every slot: Slot {
+    @keys.has(slot) == (slot < @serials.size and @serials[slot] is not none)
+  }
+  claim every j in 0..@serials.size {
+    every i in 0..j { @serials[i] is none or @serials[i] != @serials[j] }
+  }
 
 // There's only a table while there's a bookmark, so other lists don't pay for one.
 pub type Bookmarks { table: Box<Table>?, next_serial: Int }
+  claim if @table is some(table) {
+    every serial in table.serials {
+      if serial is some(number) { number < @next_serial }
+    }
+  }
 
-pub fn Bookmarks.new() -> Bookmarks { Bookmarks { table: none, next_serial: 0 } }
+pub spec fn Bookmarks.made(self) -> Int { @next_serial }
+
+pub spec fn Bookmarks.spot(self, bookmark: Bookmark) -> Spot? {
+  table = @table else return none
+  if table.has(bookmark) { spot_of(table.keys.key(bookmark.slot)) } else { none }
+}
+
+spec fn spot_of(key: Int) -> Spot { Spot { position: key / 3, is_displaced: key % 3 != 1 } }
+
+pub spec fn Bookmarks.are_in_list(self, size: Int) -> Bool {
+  size < max_items and every bookmark: Bookmark { is_in_list(@spot(bookmark), size) }
+}
+
+pub spec fn Bookmarks.has_one_at(self, position: Int) -> Bool {
+  any bookmark: Bookmark { @spot(bookmark) is some(at) and at.position == position }
+}
+
+// This takes what's known of every bookmark to every key, and back.
+proof fn each_key_is_a_bookmark(all: Bookmarks) {
+  claim if all.table is some(table) {
+    every slot: Slot {
+      if table.keys.has(slot) {
+        all.spot(Bookmark { serial: table.serials[slot] else 0, slot })
+          == spot_of(table.keys.key(slot))
+      }
+    }
+  }
+}
+
+pub fn Bookmarks.new() -> Bookmarks {
+  claim result.made() == 0 and every bookmark: Bookmark { result.spot(bookmark) is none }
+
+  Bookmarks { table: none, next_serial: 0 }
+}
 
 // The least of a position's three keys.
 fn first_key(position: Int) -> Int { 3 * position }
@@ -33,11 +95,30 @@ fn Table.has(self, bookmark: Bookmark) -> Bool {
 }
 
 pub fn Bookmarks.find(self, bookmark: Bookmark) -> Mark? {
+  proved require is_in_list(@spot(bookmark), max_items)
+  claim (result is none) == (@spot(bookmark) is none)
+  claim if result is some(mark) { @spot(bookmark) == mark.spot() }
+  claim never panics
+
   table = try @table
   if table.has(bookmark) { table.mark_in(bookmark.slot) } else { none }
 }
 
 pub fn Bookmarks.in_range(self, start: Int, end: Int) -> List<Mark> {
+  proved require 0 <= start <= end <= max_items
+  claim every mark in result {
+    start <= mark.position < end and @spot(mark.bookmark) == mark.spot()
+  }
+
+  claim every bookmark: Bookmark {
+    if @spot(bookmark) is some(at) and start <= at.position < end {
+      any mark in result { mark.bookmark == bookmark }
+    }
+  }
+
+  claim are_in_order(result)
+  claim never panics
+
   table = @table else return []
   var marks = table.keys.slots_in(first_key(start), first_key(end)).map(slot => table.mark_in(slot))
   marks.sort_by(mark => (mark.position, mark.bookmark.serial))
@@ -45,24 +126,57 @@ pub fn Bookmarks.in_range(self, start: Int, end: Int) -> List<Mark> {
 }
 
 fn Table.mark_in(self, slot: Slot) -> Mark {
+  proved require @keys.has(slot) and @keys.key(slot) / 3 < max_items
+  claim result.bookmark.slot == slot and @has(result.bookmark)
+  claim result.spot() == spot_of(@keys.key(slot))
+  claim never panics
+
   serial = @serials[slot] else panic("each key has a serial number")
   key = @keys.key_of(slot)
   Mark { bookmark: Bookmark { serial, slot }, position: key / 3, is_displaced: key % 3 != 1 }
 }
 
 pub fn Bookmarks.first_from(self, position: Int) -> Size? {
+  proved require 0 <= position <= max_items and @are_in_list(max_items - 1)
+  claim if result is some(found) { found >= position and @has_one_at(found) }
+  claim every bookmark: Bookmark {
+    if @spot(bookmark) is some(at) and at.position >= position {
+      result is some(found) and found <= at.position
+    }
+  }
+
+  claim never panics
+
+  proof each_key_is_a_bookmark(self)
   table = try @table
   key = try table.keys.first_from(first_key(position))
   key / 3
 }
 
 pub fn Bookmarks.last_before(self, position: Int) -> Size? {
+  proved require 0 <= position <= max_items
+  claim if result is some(found) { found < position and @has_one_at(found) }
+  claim every bookmark: Bookmark {
+    if @spot(bookmark) is some(at) and at.position < position {
+      result is some(found) and found >= at.position
+    }
+  }
+
+  claim never panics
+
+  proof each_key_is_a_bookmark(self)
   table = try @table
   key = try table.keys.last_before(first_key(position))
   key / 3
 }
 
 pub fn Bookmarks.add(edit self, position: Int) -> Bookmark {
+  proved require 0 <= position < max_items
+  claim result.number() == (old self).made() and @made() == (old self).made() + 1
+  claim (old self).spot(result) is none and @spot(result) == Spot { position, is_displaced: false }
+  claim every other: Bookmark { other == result or @spot(other) == (old self).spot(other) }
+  claim never panics except [out_of_serials]
+
   serial = @next_serial
   @next_serial = serial.checked_add(1) else out_of_serials()
   var table = @table.take() else Box.of(Table { keys: Treap.new(), serials: [] })
@@ -77,6 +191,10 @@ pub fn Bookmarks.add(edit self, position: Int) -> Bookmark {
 fn out_of_serials() -> never { panic("the list has made too many bookmarks to count") }
 
 pub fn Bookmarks.drop(edit self, bookmark: Bookmark) {
+  claim @spot(bookmark) is none and @made() == (old self).made()
+  claim every other: Bookmark { other == bookmark or @spot(other) == (old self).spot(other) }
+  claim never panics
+
   edit table = @table else return
   if not table.has(bookmark) { return }
   table.keys.remove(bookmark.slot)
@@ -86,15 +204,43 @@ pub fn Bookmarks.drop(edit self, bookmark: Bookmark) {
 
 // Follows an insert into a list that had `size` items.
 pub inline fn Bookmarks.follow_insert(edit self, position: Int, size: Int) {
+  proved require 0 <= position <= size and @are_in_list(size)
+  claim @made() == (old self).made()
+  claim every bookmark: Bookmark {
+    @spot(bookmark) == after_insert((old self).spot(bookmark), position, size)
+  }
+
+  claim never panics
+
+  proof each_key_is_a_bookmark(self)
   if edit @table is some(table) and position < size { table.keys.shift(first_key(position), 3) }
 }
 
 // Follows the removal of a range from a list that had `size` items.
 pub inline fn Bookmarks.follow_removal(edit self, start: Int, end: Int, size: Int) {
+  proved require 0 <= start <= end <= size and @are_in_list(size)
+  claim @made() == (old self).made() and @are_in_list(size - (end - start))
+  claim every bookmark: Bookmark {
+    follows_removal((old self).spot(bookmark), @spot(bookmark), start, end, size)
+  }
+
+  claim never panics
+
   if edit @table is some(table) { displace(edit table.keys, start, end, size) }
 }
 
 fn displace(edit keys: Treap, start: Int, end: Int, size: Int) {
+  proved require 0 <= start <= end <= size < max_items
+  claim every slot: Slot { keys.has(slot) == (old keys).has(slot) }
+  claim every slot: Slot {
+    was = spot_of((old keys).key(slot))
+    if keys.has(slot) and is_in_list(was, size) {
+      follows_removal(was, spot_of(keys.key(slot)), start, end, size)
+    }
+  }
+
+  claim never panics
+
   // The bookmarks before `middle` go to the item before the range, and the rest to the one after.
   middle = if start == 0 { start } else if end == size { end } else { (start + end + 1) / 2 }
   keys.collapse(first_key(middle), first_key(end) - first_key(middle))

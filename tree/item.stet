@@ -46,7 +46,7 @@ pub spec fn is_nearest<T: Owned>(
     }
 }
 
-spec fn distance(a: Int, b: Int) -> Int {
+pub spec fn distance(a: Int, b: Int) -> Int {
   if a < b { b - a } else { a - b }
 }
 
