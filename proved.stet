@@ -6,7 +6,7 @@
 // The arguments here are plain Ints, with the ranges that README.md gives. If they had the
 // package's own types, a type that was too narrow would narrow these claims with it.
 
-import ./thresholds { Bookmark, ThresholdList }
+import ./thresholds { Bookmark, Importance, ThresholdList }
 import ./tree/tree
 
 // No question panics or runs forever if its arguments are in range.
@@ -118,4 +118,65 @@ pub fn make_edit_with_room(edit list: ThresholdList<Text>, change: Edit, importa
   claim never panics except ["deep recursion"]
 
   make_edit(edit list, change, importance)
+}
+
+// The two claims below say what a reader must never see, without the rules for shifting positions.
+
+// Anything that can happen to a list while a reader holds a bookmark, apart from dropping that one.
+pub type Event = edit_items(Edit, Importance) | add_bookmark(Size) | drop_bookmark(Bookmark)
+
+// A blank line stays blank and any other stays written, and only blank ones are added.
+inline fn let_happen(edit list: ThresholdList<Text>, event: Event, held: Bookmark) {
+  match event {
+    :edit_items(:set_value(position), _) => if list.get(position) is some(item) {
+      list.set_value(position, if item.value.is_empty() { "" } else { "changed" })
+    }
+    :edit_items(change, importance) => make_edit(edit list, change, importance)
+    :add_bookmark(position) => if position < list.size() { _ = list.add_bookmark(position) }
+    :drop_bookmark(other) => if other != held { list.drop_bookmark(other) }
+  }
+}
+
+// The bookmark is on the one line that's written, and it's displaced if there's no such line.
+spec fn marks_the_written_line(list: ThresholdList<Text>, bookmark: Bookmark) -> Bool {
+  at = list.spot(bookmark) else return false
+  (at.is_displaced or at.position < list.items().size) and every position, item in list.items() {
+    (item.value.size > 0) == (not at.is_displaced and position == at.position)
+  }
+}
+
+// A bookmark never passes off another line as the marked one, and never gives up on a line that's
+// still there. The marked line is told from the others by being the only one that's written.
+pub fn mark_then_edit(edit list: ThresholdList<Text>, marked: Size, events: [Event]) -> Bookmark {
+  require marked < list.size()
+  proved require every position, item in list.items() {
+    (item.value.size > 0) == (position == marked)
+  }
+
+  claim marks_the_written_line(list, result)
+
+  bookmark = list.add_bookmark(marked)
+  for event in events {
+    invariant marks_the_written_line(list, bookmark)
+
+    let_happen(edit list, event, bookmark)
+  }
+
+  bookmark
+}
+
+// A dropped bookmark never comes back to life, or equals one that's made later.
+pub fn drop_then_edit(edit list: ThresholdList<Text>, marked: Size, events: [Event]) -> Bookmark {
+  require marked < list.size()
+  claim list.spot(result) is none and result.number() < list.bookmarks_made()
+
+  bookmark = list.add_bookmark(marked)
+  list.drop_bookmark(bookmark)
+  for event in events {
+    invariant list.spot(bookmark) is none and bookmark.number() < list.bookmarks_made()
+
+    let_happen(edit list, event, bookmark)
+  }
+
+  bookmark
 }
