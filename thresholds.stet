@@ -5,10 +5,10 @@
 
 pub module
 
-import ./tree/bookmarks { Bookmarks }
+import ./bookmarks { Bookmarks }
 import ./tree/item as items { count_visible, filtered, is_nearest, visible_positions }
 import ./tree/rows
-import ./tree/spot { after_insert, follows_removal }
+import ./spot { after_insert, follows_removal }
 import ./tree/tree { Tree }
 
 pub type Spot = spot.Spot

@@ -55,13 +55,31 @@ fn can_follow(queue: ThresholdList<Ticket>, row: Size, from: Size, to: Size) -> 
     and queue.hidden_before(new_row, to) is not none
 }
 
+// A bookmark stays on its ticket when an urgent one goes in above it, and is gone once dropped.
+fn stays_marked(edit queue: ThresholdList<Ticket>, position: Size, take ticket: Ticket) -> Bool {
+  require position < queue.size()
+  claim result
+
+  bookmark = queue.add_bookmark(position)
+  queue.insert(0, ticket, 9)
+  is_there = queue.bookmark_position(bookmark) == position + 1
+    and queue.is_displaced(bookmark) == false
+    and queue.next_bookmarked(0) is not none
+    and not queue.bookmarks_in(0, queue.size()).is_empty()
+
+  queue.drop_bookmark(bookmark)
+  is_there and queue.bookmark_row(bookmark, 0) is none
+}
+
 fn main() {
   var queue = ThresholdList<Ticket>.new()
   for number in 0..3 { add_urgent(edit queue, Ticket { number, title: "" }) }
   shuffle_the_top(edit queue, Ticket { number: 3, title: "" })
   Console.print("{rows_that_fit(queue, 1)} {can_follow(queue, 0, 0, 5)}")
+  Console.print("{stays_marked(edit queue, 1, Ticket { number: 4, title: "" })}")
 }
 END
 
 stet release
-[ "$(out/main)" = "1 true" ]
+[ "$(out/main)" = "1 true
+true" ]

@@ -27,14 +27,26 @@ fn hide(edit readings: ThresholdList<F64>, row: Int) {
   readings.set_importance(position, 0)
 }
 
+fn mark_and_remove(edit readings: ThresholdList<F64>, position: Size) -> Int {
+  if position >= readings.size() { panic("the position is in the list") }
+  bookmark = readings.add_bookmark(position)
+  if position >= readings.size() { panic("a bookmark removes nothing") }
+  readings.remove(position)
+  row = readings.bookmark_row(bookmark, 0) else 0
+  readings.drop_bookmark(bookmark)
+  if readings.bookmarks_in(0, readings.size()).is_empty() { row } else { -1 }
+}
+
 fn main() {
   var readings = ThresholdList<F64>.new()
   for reading in [1.5, 2.5, 3.5] { add(edit readings, 0, reading) }
   hide(edit readings, 0)
   threshold = readings.threshold_to_fit(0, readings.size(), 2)
   Console.print("{readings.nth_visible(0, threshold)?.value else 0.0}")
+  Console.print("{mark_and_remove(edit readings, 2)}")
 }
 END
 
 stet release
-[ "$(out/main)" = "2.5" ]
+[ "$(out/main)" = "2.5
+1" ]

@@ -13,13 +13,15 @@ stet add "$package" local/thresholds >add.log 2>&1 || { cat add.log; exit 1; }
 if grep 'may not terminate' add.log; then exit 1; fi
 
 cat >src/main.stet <<'END'
-import local/thresholds { ThresholdList }
+import local/thresholds { Bookmark, Mark, ThresholdList }
 
 unique type Ticket { number: Int }
 
 fn main() {
   var log = ThresholdList<Text>.new()
   for value in 0..5000 { log.push("line {value}", value % 4) }
+  kept = log.add_bookmark(4500)
+  lost = log.add_bookmark(3000)
   log.insert(1, "inserted", 9)
   log.set_value(0, "first")
   log.set_importance(0, 9)
@@ -30,6 +32,14 @@ fn main() {
   Console.print("{log.visible_count(3)} {log.visible_in(0, 10, 3)} {log.visible_before(10, 3)}")
   Console.print("{log.position_of(2, 3) else -1} {log.hidden_before(2, 3) else -1}")
   Console.print("{log.nearest_visible(2, 3) else -1} {log.keep_place(2, 0, 3) else -1}")
+
+  names = Map<Bookmark, Text>.of_pairs([(kept, "kept"), (lost, "lost")])
+  marks: List<Mark> = log.bookmarks_in(0, log.size())
+  for mark in marks { Console.print("{names[mark.bookmark]} {mark.position} {mark.is_displaced}") }
+  Console.print("{log.next_bookmarked(11) else -1} {log.previous_bookmarked(11) else -1}")
+  log.drop_bookmark(lost)
+  Console.print("{log.bookmark_position(kept) else -1} {log.bookmark_row(kept, 9) else -1}")
+  Console.print("{log.is_displaced(lost) is none} {kept == lost}")
 
   var tickets = ThresholdList<Ticket>.new()
   tickets.push(Ticket { number: 7 }, 1)
@@ -42,6 +52,11 @@ inserted
 254 4 4
 3 1
 1 1
+lost 10 true
+kept 510 false
+510 10
+510 1
+true false
 7 1'
 
 stet release >release.log 2>&1 || { cat release.log; exit 1; }

@@ -19,13 +19,13 @@ part treap_proofs
 
 import splitmix
 
-pub type Slot = Size
+internal type Slot = Size
 
-pub const max_key = 1 << 60
+internal const max_key = 1 << 60
 
 type Node { offset: Int, parent: Slot?, left: Slot? = none, right: Slot? = none }
 
-pub type Treap { nodes: List<Node>, root: Slot?, vacant: List<Slot>, shape: ProofOnly<Shape> }
+internal type Treap { nodes: List<Node>, root: Slot?, vacant: List<Slot>, shape: ProofOnly<Shape> }
   claim are_in_order(@shape.keys)
   claim are_inside(@shape.spans, @shape.keys.size)
   claim are_nested(@shape.spans)
@@ -37,21 +37,21 @@ pub type Treap { nodes: List<Node>, root: Slot?, vacant: List<Slot>, shape: Proo
   claim @shape.keys.size - 1 + @vacant.size == @nodes.size
 
 // To a caller's claims, a treap is just the slots that it has, and the key in each.
-pub spec fn Treap.has(self, slot: Int) -> Bool { is_used(@shape.spans, slot) }
-pub spec fn Treap.key(self, slot: Int) -> Int { key_at(@shape.keys, @span(slot).rank) }
+internal spec fn Treap.has(self, slot: Int) -> Bool { is_used(@shape.spans, slot) }
+internal spec fn Treap.key(self, slot: Int) -> Int { key_at(@shape.keys, @span(slot).rank) }
 
-pub spec fn Treap.is_same_at(self, other: Treap, slot: Int) -> Bool {
+internal spec fn Treap.is_same_at(self, other: Treap, slot: Int) -> Bool {
   @has(slot) == other.has(slot) and if @has(slot) { @key(slot) == other.key(slot) }
 }
 
-pub fn Treap.new() -> Treap {
+internal fn Treap.new() -> Treap {
   claim every slot: Slot { not result.has(slot) }
   claim never panics
 
   Treap { nodes: [], root: none, vacant: [], shape: proof_only(Shape { spans: [], keys: [0] }) }
 }
 
-pub fn Treap.is_empty(self) -> Bool {
+internal fn Treap.is_empty(self) -> Bool {
   claim result == every slot: Slot { not @has(slot) }
 
   @root is none
@@ -60,7 +60,7 @@ pub fn Treap.is_empty(self) -> Bool {
 // Mixing twice keeps the priorities unrelated to keys that a caller draws from the same generator.
 fn priority(slot: Slot) -> u64 { splitmix.mix(splitmix.mix(u64(slot) +% splitmix.increment)) }
 
-pub fn Treap.key_of(self, slot: Slot) -> Int {
+internal fn Treap.key_of(self, slot: Slot) -> Int {
   proved require @has(slot)
   claim result == @key(slot) and 0 <= result <= max_key
   claim never panics
@@ -103,7 +103,7 @@ fn Treap.gap_at(self, key: Int) -> Gap {
 }
 
 // Adds a key, and returns its slot. That's one that was vacated, if there is one.
-pub fn Treap.add(edit self, key: Int) -> Slot {
+internal fn Treap.add(edit self, key: Int) -> Slot {
   proved require 0 <= key <= max_key
   claim not (old self).has(result) and @has(result) and @key(result) == key
   claim every other: Slot { other == result or @is_same_at(old self, other) }
@@ -160,7 +160,7 @@ fn Treap.add_leaf(edit self, key: Int) -> Slot {
 }
 
 // Removes the key in a slot.
-pub fn Treap.remove(edit self, slot: Slot) {
+internal fn Treap.remove(edit self, slot: Slot) {
   proved require @has(slot)
   claim not @has(slot)
   claim every other: Slot { other == slot or @is_same_at(old self, other) }
@@ -254,7 +254,7 @@ fn replace_link(edit nodes: [Node], edit root: Slot?, slot: Slot, link: Slot?) {
 }
 
 // Adds a distance to each key from `start` on. That mustn't take one below an earlier key, or 0.
-pub fn Treap.shift(edit self, start: Int, distance: Int) {
+internal fn Treap.shift(edit self, start: Int, distance: Int) {
   spec keys = (old @shape).keys
   spec spans = (old @shape).spans
   proved require every slot: Slot {
@@ -316,7 +316,7 @@ pub fn Treap.shift(edit self, start: Int, distance: Int) {
 
 // Cuts a stretch out of the number line. The keys from `start` to `start + length` all become
 // `start`, and the later ones fall by `length`. Keys that are equal move together, in one shift.
-pub fn Treap.collapse(edit self, start: Int, length: Int) {
+internal fn Treap.collapse(edit self, start: Int, length: Int) {
   proved require 0 <= start <= max_key and length >= 0
   claim every slot: Slot { @has(slot) == (old self).has(slot) }
   claim every slot: Slot {
@@ -343,12 +343,12 @@ pub fn Treap.collapse(edit self, start: Int, length: Int) {
   }
 }
 
-pub spec fn collapsed(key: Int, start: Int, length: Int) -> Int {
+internal spec fn collapsed(key: Int, start: Int, length: Int) -> Int {
   if key <= start { key } else { max(key - length, start) }
 }
 
 // Returns the least key that's at least `start`.
-pub fn Treap.first_from(self, start: Int) -> Int? {
+internal fn Treap.first_from(self, start: Int) -> Int? {
   claim if result is some(key) {
     start <= key and 0 <= key <= max_key and any slot: Slot { @has(slot) and @key(slot) == key }
   }
@@ -363,7 +363,7 @@ pub fn Treap.first_from(self, start: Int) -> Int? {
 }
 
 // Returns the greatest key that's less than `end`.
-pub fn Treap.last_before(self, end: Int) -> Int? {
+internal fn Treap.last_before(self, end: Int) -> Int? {
   claim if result is some(key) {
     0 <= key < end and key <= max_key and any slot: Slot { @has(slot) and @key(slot) == key }
   }
@@ -378,7 +378,7 @@ pub fn Treap.last_before(self, end: Int) -> Int? {
 }
 
 // Returns the slots of the keys from `start` up to, but not including, `end`.
-pub fn Treap.slots_in(self, start: Int, end: Int) -> List<Slot> {
+internal fn Treap.slots_in(self, start: Int, end: Int) -> List<Slot> {
   claim every slot in result { @has(slot) and start <= @key(slot) < end }
   claim every slot: Slot {
     if @has(slot) and start <= @key(slot) < end { result.has(slot) }

@@ -1,7 +1,7 @@
 // What each edit does to a bookmark. Claims use these definitions, which share nothing with the
 // code. None of this is compiled.
 
-import ./item { distance }
+import ./tree/item { distance }
 
 // Where a bookmark is, or none if it was dropped. In an empty list it waits at position 0.
 pub spec data Spot { position: Int, is_displaced: Bool }

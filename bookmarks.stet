@@ -7,8 +7,12 @@
 // have piled up on one item move together, however many there are.
 //
 // In an empty list every key is 0, which is already right for the first item that's added.
+//
+// A `proved require` on a `pub` function would have each user's release prove the whole package
+// again. So these functions and the treap's are `internal`, and in the same folder as their
+// callers.
 
-import ./item { max_items }
+import ./tree/item { max_items }
 import ./spot { Spot, after_insert, follows_removal, is_in_list }
 import ./treap { Slot, Treap }
 
@@ -45,27 +49,27 @@ type Table { keys: Treap, serials: List<Int?> }
   }
 
 // There's only a table while there's a bookmark, so other lists don't pay for one.
-pub type Bookmarks { table: Box<Table>?, next_serial: Int }
+internal type Bookmarks { table: Box<Table>?, next_serial: Int }
   claim if @table is some(table) {
     every serial in table.serials {
       if serial is some(number) { number < @next_serial }
     }
   }
 
-pub spec fn Bookmarks.made(self) -> Int { @next_serial }
+internal spec fn Bookmarks.made(self) -> Int { @next_serial }
 
-pub spec fn Bookmarks.spot(self, bookmark: Bookmark) -> Spot? {
+internal spec fn Bookmarks.spot(self, bookmark: Bookmark) -> Spot? {
   table = @table else return none
   if table.has(bookmark) { spot_of(table.keys.key(bookmark.slot)) } else { none }
 }
 
 spec fn spot_of(key: Int) -> Spot { Spot { position: key / 3, is_displaced: key % 3 != 1 } }
 
-pub spec fn Bookmarks.are_in_list(self, size: Int) -> Bool {
+internal spec fn Bookmarks.are_in_list(self, size: Int) -> Bool {
   size < max_items and every bookmark: Bookmark { is_in_list(@spot(bookmark), size) }
 }
 
-pub spec fn Bookmarks.has_one_at(self, position: Int) -> Bool {
+internal spec fn Bookmarks.has_one_at(self, position: Int) -> Bool {
   any bookmark: Bookmark { @spot(bookmark) is some(at) and at.position == position }
 }
 
@@ -81,7 +85,7 @@ proof fn each_key_is_a_bookmark(all: Bookmarks) {
   }
 }
 
-pub fn Bookmarks.new() -> Bookmarks {
+internal fn Bookmarks.new() -> Bookmarks {
   claim result.made() == 0 and every bookmark: Bookmark { result.spot(bookmark) is none }
 
   Bookmarks { table: none, next_serial: 0 }
@@ -94,7 +98,7 @@ fn Table.has(self, bookmark: Bookmark) -> Bool {
   bookmark.slot < @serials.size and @serials[bookmark.slot] == bookmark.serial
 }
 
-pub fn Bookmarks.find(self, bookmark: Bookmark) -> Mark? {
+internal fn Bookmarks.find(self, bookmark: Bookmark) -> Mark? {
   proved require is_in_list(@spot(bookmark), max_items)
   claim (result is none) == (@spot(bookmark) is none)
   claim if result is some(mark) { @spot(bookmark) == mark.spot() }
@@ -104,7 +108,7 @@ pub fn Bookmarks.find(self, bookmark: Bookmark) -> Mark? {
   if table.has(bookmark) { table.mark_in(bookmark.slot) } else { none }
 }
 
-pub fn Bookmarks.in_range(self, start: Int, end: Int) -> List<Mark> {
+internal fn Bookmarks.in_range(self, start: Int, end: Int) -> List<Mark> {
   proved require 0 <= start <= end <= max_items
   claim every mark in result {
     start <= mark.position < end and @spot(mark.bookmark) == mark.spot()
@@ -136,7 +140,7 @@ fn Table.mark_in(self, slot: Slot) -> Mark {
   Mark { bookmark: Bookmark { serial, slot }, position: key / 3, is_displaced: key % 3 != 1 }
 }
 
-pub fn Bookmarks.first_from(self, position: Int) -> Size? {
+internal fn Bookmarks.first_from(self, position: Int) -> Size? {
   proved require 0 <= position <= max_items and @are_in_list(max_items - 1)
   claim if result is some(found) { found >= position and @has_one_at(found) }
   claim every bookmark: Bookmark {
@@ -153,7 +157,7 @@ pub fn Bookmarks.first_from(self, position: Int) -> Size? {
   key / 3
 }
 
-pub fn Bookmarks.last_before(self, position: Int) -> Size? {
+internal fn Bookmarks.last_before(self, position: Int) -> Size? {
   proved require 0 <= position <= max_items
   claim if result is some(found) { found < position and @has_one_at(found) }
   claim every bookmark: Bookmark {
@@ -170,7 +174,7 @@ pub fn Bookmarks.last_before(self, position: Int) -> Size? {
   key / 3
 }
 
-pub fn Bookmarks.add(edit self, position: Int) -> Bookmark {
+internal fn Bookmarks.add(edit self, position: Int) -> Bookmark {
   proved require 0 <= position < max_items
   claim result.number() == (old self).made() and @made() == (old self).made() + 1
   claim (old self).spot(result) is none and @spot(result) == Spot { position, is_displaced: false }
@@ -190,7 +194,7 @@ pub fn Bookmarks.add(edit self, position: Int) -> Bookmark {
 // It would take centuries to make so many.
 fn out_of_serials() -> never { panic("the list has made too many bookmarks to count") }
 
-pub fn Bookmarks.drop(edit self, bookmark: Bookmark) {
+internal fn Bookmarks.drop(edit self, bookmark: Bookmark) {
   claim @spot(bookmark) is none and @made() == (old self).made()
   claim every other: Bookmark { other == bookmark or @spot(other) == (old self).spot(other) }
   claim never panics
@@ -203,7 +207,7 @@ pub fn Bookmarks.drop(edit self, bookmark: Bookmark) {
 }
 
 // Follows an insert into a list that had `size` items.
-pub inline fn Bookmarks.follow_insert(edit self, position: Int, size: Int) {
+internal inline fn Bookmarks.follow_insert(edit self, position: Int, size: Int) {
   proved require 0 <= position <= size and @are_in_list(size)
   claim @made() == (old self).made()
   claim every bookmark: Bookmark {
@@ -217,7 +221,7 @@ pub inline fn Bookmarks.follow_insert(edit self, position: Int, size: Int) {
 }
 
 // Follows the removal of a range from a list that had `size` items.
-pub inline fn Bookmarks.follow_removal(edit self, start: Int, end: Int, size: Int) {
+internal inline fn Bookmarks.follow_removal(edit self, start: Int, end: Int, size: Int) {
   proved require 0 <= start <= end <= size and @are_in_list(size)
   claim @made() == (old self).made() and @are_in_list(size - (end - start))
   claim every bookmark: Bookmark {
