@@ -73,7 +73,7 @@ pub spec fn ThresholdList.bookmarks_followed_removal(
 
 pub fn ThresholdList.new() -> ThresholdList<T> {
   claim result.items().size == 0
-  claim every bookmark: Bookmark { result.spot(bookmark) is none }
+  claim result.bookmarks_made() == 0 and every bookmark: Bookmark { result.spot(bookmark) is none }
 
   ThresholdList { tree: Tree.new(), bookmarks: Bookmarks.new() }
 }
