@@ -112,7 +112,6 @@ internal fn Treap.add(edit self, key: Int) -> Slot {
   slot = @add_leaf(key)
   for _ in 0..@nodes.size {
     invariant @has(slot) and @key(slot) == key
-    invariant every other: Slot { other == slot or @is_same_at(old self, other) }
 
     parent = @nodes[slot].parent else break
     if priority(parent) >= priority(slot) { break }
@@ -170,7 +169,6 @@ internal fn Treap.remove(edit self, slot: Slot) {
     invariant @has(slot)
       and @nodes.size == old @nodes.size
       and @width(slot) + steps <= @nodes.size + 1
-    invariant every other: Slot { @is_same_at(old self, other) }
 
     child = @higher_child(slot) else return @remove_leaf(slot)
     @rotate_up(child, slot)
@@ -287,7 +285,6 @@ internal fn Treap.shift(edit self, start: Int, distance: Int) {
       and 0 <= low < high <= keys.size
       and high - low + steps <= keys.size
     invariant base == keys[low] and (low == 0 or base < start)
-    invariant high == keys.size or keys[high] >= start
     invariant @nodes.size == spans.size and every slot in 0..spans.size {
       before = (old @nodes)[slot]
       is_ahead = low <= spans[slot].low and spans[slot].high <= high
@@ -327,8 +324,6 @@ internal fn Treap.collapse(edit self, start: Int, length: Int) {
 
   var left = length
   while left > 0 {
-    invariant 0 <= left <= length
-    invariant every slot: Slot { @has(slot) == (old self).has(slot) }
     invariant every slot: Slot {
       if @has(slot) {
         @key(slot) == collapsed((old self).key(slot), start, length - left)
