@@ -49,7 +49,34 @@ The edits are `push(value, importance)`, `insert(position, value, importance)`, 
 
 A question returns none for a row that doesn't exist, or if there's no visible item to move to, and so does `get` outside the list. In any other call, a position or a range outside the list is the caller's mistake, and panics. So does a negative threshold or budget, or an importance outside 0 to 255.
 
-`keep_place` doesn't remember where a reader started. To return them to their item when they slide back, keep its position and ask `nearest_visible`, as the demo does.
+`keep_place` doesn't remember where a reader started. To return them to their item when they slide back, give them a bookmark and ask `bookmark_row`, as the demo does.
+
+## Bookmarks
+A bookmark stays on its item through every edit, so it can hold a reader's place, a selection or a search hit. A `Bookmark` is a small value that you can compare with `==`, or use as a Map's key. An item may have several.
+
+```stet
+place = log.add_bookmark(2)  // "backup started"
+log.remove(0)                // Now log.bookmark_position(place) is 1.
+log.remove(1)                // Now it's 0, on "cache warmed", and log.is_displaced(place) is true.
+log.drop_bookmark(place)
+```
+
+| Call | What it does |
+|-|-|
+| `add_bookmark(position)` | Makes a bookmark on the item there. It panics if there's no such item |
+| `drop_bookmark(bookmark)` | Ends it. Every question about it then returns none, dropping it again does nothing, and it never comes to mean a later bookmark |
+| `bookmark_position(bookmark)` | Its item's position, or none while the list is empty |
+| `is_displaced(bookmark)` | Whether the item that it was made on has been removed |
+| `bookmark_row(bookmark, threshold)` | Its item's row, or else the nearest visible item's, as `nearest_visible` chooses it. It's none if nothing is visible. Asking never moves the bookmark |
+| `bookmarks_in(start, end)` | A List with a `Mark` for each bookmark in a range, which has its `bookmark`, `position` and `is_displaced`. They're in order of position, and oldest first on one item |
+| `next_bookmarked(position)` | The first bookmarked position at or after a position, or none |
+| `previous_bookmarked(position)` | The last one before it, or none |
+
+The last three ignore the threshold. Their positions may be the list's size, and one outside the list panics.
+
+**When its item is removed,** alone or in a range, a bookmark moves to the nearest surviving item, hidden or not, and to the earlier one on a tie. It follows that item from then on, and is *displaced* for good. If no item survives, it has no position until one is added, and then it goes to that one.
+
+**A copy of a list** has the same bookmarks, and from then on each list keeps its own. Using a bookmark that some other list made is the caller's mistake, and so is using one that a copy made after the two parted. That isn't detected: it may answer none, or be taken for one of this list's bookmarks.
 
 ## Speed
 The items are in one B-tree, whose nodes count their visible items at each importance that they hold, or have held. `size` and `visible_count` take constant time, and the other calls take logarithmic time. `visible_rows` takes at most that for each row, and `remove_range` also has to drop each item. Edits and memory grow with the number of different importances, but not with how large they are. The top of tree/tree.stet describes the layout.
@@ -65,30 +92,38 @@ bench/main.stet times single calls at random places. With ten million Ints on 8 
 
 A list that's thinned out gives back less memory if it has many importances. When seven of every eight Ints were removed, one with 8 levels kept a third of its memory, and one with all 256 kept over half.
 
+Bookmarks are in a tree of their own, which the tops of bookmarks.stet and treap.stet describe. It's balanced by pseudo-random priorities, so its calls are expected to take time for the logarithm of the number of bookmarks, and so are the extra steps in an insert or a removal. `bookmarks_in` takes that for each bookmark that it returns. A removal takes it for each bookmarked item that goes, however many bookmarks have piled up on that item. With 100,000 at random places on ten million Ints, making one or asking its position took 0.2 µs, an insert took 0.2 µs longer and a removal 0.8 µs longer, and listing them all took 20 ms.
+
+A bookmark takes about 100 bytes. A dropped one's memory is used for the next, and it's all given back when the last is dropped. A list without any only has two more words, and its edits only check that it has none.
+
 ## What's proved
 These are claims on the calls above, in thresholds.stet, and hold for a list of any size after any edits. Each compares the call with `items()`, the list as a plain sequence, so your own proofs can rest on them.
 - Each edit changes just the items that it names, and keeps the rest in order.
 - The visible counts, the rows, their positions and the number hidden between neighbors are those of the filtered list. That includes each row of `visible_rows`, which leaves out only the rows that don't exist.
 - The chosen threshold fits the budget, and no lower one does.
 - A reader whose item is visible stays on it. Otherwise they move to the nearest visible item, and to the earlier one on a tie. They only have no place if nothing is visible, or their row didn't exist.
+- A bookmark starts on the item that was named, and stays on it through every edit until that item is removed. It's displaced exactly from then on, and moves as described above, even through an empty list.
+- Making or dropping a bookmark changes no item and no other bookmark. So it changes none of the answers above, which depend only on the items. A dropped bookmark stays dropped, and a new one equals none that the list made before.
+- A bookmark's row is that of its item, or else of the nearest visible one. A listing has each bookmark in the range once, in order, and no others, and the jumps skip no bookmarked position and stop at no other.
 
 These are proved too, in proved.stet and tree/:
-- Given valid arguments, every call ends, and no question panics. An edit can only panic if the list has about 2^56 items, or if it runs out of stack, which it uses a little of for each level of the tree.
-- The tree stays balanced. Its twigs are all at one depth, no node is overfull, and its height is at most the logarithm of the list's size, to base 2, or else 1.
+- Given valid arguments, every call ends, and no question panics. An edit can only panic if the list has about 2^56 items, or if it runs out of stack, which it uses a little of for each level of the tree. Dropping a bookmark never panics, and making one only does once the list has made 2^63 - 1.
+- The items' tree stays balanced. Its twigs are all at one depth, no node is overfull, and its height is at most the logarithm of the list's size, to base 2, or else 1.
 
-The compiler also checks that no question allocates, apart from `visible_rows`, so none of those builds a view of a level.
+The compiler also checks that no question allocates, apart from `visible_rows` and `bookmarks_in`, so none of those builds a view of a level.
 
 **Where the proofs stop.** They're checked here for lists of Text and of Int, and the ones in proved.stet just for Text. If your program's claims rely on them, your release proves them again for your type, which takes two or three minutes on four cores. A `must` line can make it do that too. Otherwise it proves none. They don't cover running out of memory. A caller's arguments are checked as the program runs, and so are most indexes and sums inside the package, although those are proved.
 
 **If your program has a `must` line.** Stet doesn't use these claims to clear your program's run-time checks, so:
-- `must not panic` refuses nearly every call. Write `claim never panics` on your function instead. If it edits the list, add `except ["deep recursion"]`, and keep `size()` below a limit of your own when you add an item.
+- `must not panic` refuses nearly every call. Write `claim never panics` on your function instead. If it edits the list, add `except ["deep recursion"]`, and keep `size()` below a limit of your own when you add an item. To make a bookmark, it has to know that `bookmarks_made()` is below `Int.max_value()`.
 - `must only panic explicitly` needs you to compare a position with `size()` before you pass it, even if it's 0 or came from `position_of`.
 - `must terminate` needs nothing of you.
 
 **Only tested:**
 - Time. test/scaling.sh fails if a question or an edit of one item takes 15 times as long on 8,000,000 items as on 20,000. The times under Speed, and that of removing a long range, are only measured.
-- Memory. tests/memory.tests checks that a drained list with one importance gives most of its memory back. The memory under Speed is only measured.
+- The bookmarks' time. test/bookmarks.sh fails if a call takes 40 times as long with 100,000 bookmarks as with 250, whether they're spread out or piled on one item. treap.tests checks that their tree stays shallow. That a list without bookmarks is no slower is only measured.
+- Memory. tests/memory.tests checks that a drained list with one importance gives most of its memory back, that replacing a bookmark again and again doesn't grow it, and that dropping the last one frees them all. The memory under Speed is only measured.
 - The optimized build, with its vector instructions. test/session.sh checks a checksum of the answers in both sessions, at full size, with and without AVX-512, against the one that the earlier, plain tree gave.
 - That a program which imports the package can be released. test/release.sh does that in the gate. The scripts in slow/ do it for a program with claims of its own and for one with `must only panic explicitly`, so run them after changing a proof.
 
-The tests also compare every call with a plain List, on up to 6,500,000 items and three levels of branches, and try values that can't be copied.
+The tests also compare every call with a plain List, on up to 6,500,000 items and three levels of branches, and try values that can't be copied. They compare bookmarks with a model that searches for each one's item, and check that a copy keeps its own.

@@ -6,12 +6,10 @@
 pub module
 
 import ./bookmarks { Bookmarks }
+import ./spot { after_insert, follows_removal }
 import ./tree/item as items { count_visible, filtered, is_nearest, visible_positions }
 import ./tree/rows
-import ./spot { after_insert, follows_removal }
 import ./tree/tree { Tree }
-
-pub type Spot = spot.Spot
 
 // From 0 to 255. A higher number is more important.
 pub type Importance = items.Importance
@@ -35,6 +33,9 @@ pub type Bookmark = bookmarks.Bookmark
 // A `bookmark`, its `position`, and whether it `is_displaced`.
 pub type Mark = bookmarks.Mark
 
+// A bookmark's `position` and whether it `is_displaced`, for claims.
+pub type Spot = spot.Spot
+
 // This is above every importance.
 const hide_everything = 256
 
@@ -44,8 +45,8 @@ pub type ThresholdList<T: Owned> { tree: Tree<T>, bookmarks: Bookmarks }
 // All the items, in order. The claims below compare each call with this plain list.
 pub spec fn ThresholdList.items(self) -> [Item<T>] { @tree.items() }
 
-// A bookmark's `position` and whether it `is_displaced`, or none if it was dropped. The claims
-// below say what each call does to that.
+// Where a bookmark is, or none if it was dropped. In an empty list it waits at position 0. The
+// claims below say what each call does to that.
 pub spec fn ThresholdList.spot(self, bookmark: Bookmark) -> Spot? { @bookmarks.spot(bookmark) }
 
 // The number of bookmarks that were ever made. Each has the next `number()`, from 0.
