@@ -20,12 +20,5 @@ None.
 
 ## Other rules
 - The nearest visible item is the nearest by position, so hidden items count toward the distance.
-- When its item is removed, a bookmark moves to the nearest surviving item, hidden or not, and to
-  the earlier one on a tie. Distance is in positions just before that removal. If no item survives,
-  it has no position until one is added, and then it goes to that one.
-- A bookmark's row is its item's, or else the nearest visible item's. Asking never moves it.
-- Bookmarks are listed in order of position, and oldest first on one item.
-- A dropped bookmark answers none to every question, and never comes to mean a later one.
-- A copy of a list has the same bookmarks, and from then on each list keeps its own.
-- No question, edit of one item, or making or dropping of a bookmark walks all the bookmarks.
-  Replacing one forever doesn't grow memory, and a list without any is no slower or larger for them.
+- So is the nearest surviving item, for a displaced bookmark. That's in positions just before the
+  removal, so removing a range at once can move it elsewhere than removing its items one by one.
