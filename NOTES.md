@@ -17,8 +17,14 @@ None.
 7. Until I drop it or its item is removed, my bookmark is on the very item that I marked, whatever
    else is edited. It's displaced exactly when that item has been removed.
 8. Bookmarks change no item and no other answer.
+9. A move changes only the order. No item is lost, repeated or given another value or importance,
+   and the other items keep their order among themselves.
+10. A move stays quick on a long list, however far the item goes.
 
 ## Other rules
 - The nearest visible item is the nearest by position, so hidden items count toward the distance.
 - So is the nearest surviving item, for a displaced bookmark. That's in positions just before the
   removal, so removing a range at once can move it elsewhere than removing its items one by one.
+- A move isn't a removal, so by rule 7 the item takes its bookmarks along, and none is displaced.
+  Those that were displaced onto it go too, and stay displaced.
+- A move doesn't walk the bookmarks, whether they're on the items that it passes or piled on its own.
