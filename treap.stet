@@ -1,5 +1,6 @@
-// A set of numbers, called keys, in which all those from some point on can be shifted at once. Keys
-// may repeat. Each has a slot, which it keeps until it's removed.
+// A set of numbers, called keys, in which all those from some point on can be shifted at once, and
+// two neighboring stretches can trade places. Keys may repeat. Each has a slot, which it keeps
+// until it's removed.
 //
 // It's a treap: a binary search tree in which a node is above those of a lower priority. The
 // priorities are as good as random, so a path from the root is about 2 ln n nodes long, whatever
@@ -340,6 +341,43 @@ internal fn Treap.collapse(edit self, start: Int, length: Int) {
 
 internal spec fn collapsed(key: Int, start: Int, length: Int) -> Int {
   if key <= start { key } else { max(key - length, start) }
+}
+
+// Makes two stretches of the number line trade places: the one from `start` up to `middle`, and the
+// one from there up to `end`. That takes a few walks up and down, however many keys they hold.
+internal fn Treap.swap_stretches(edit self, start: Int, middle: Int, end: Int) {
+  // A temporary key at each edge is lifted to the top. That leaves the middle one with just the two
+  // stretches under it, one on each side.
+  first = @add_leaf(start)
+  pivot = @add_leaf(middle)
+  last = @add_leaf(end)
+  @lift(pivot)
+  @lift(first)
+  @lift(last)
+  @swap_children(pivot, end - middle)
+
+  // The pivot is the lowest and `last` is the root. Removing them from the bottom up keeps the
+  // other nodes in order of priority.
+  @remove(pivot)
+  @remove(first)
+  @remove(last)
+}
+
+// Makes a node the root, whatever its priority. No key changes.
+fn Treap.lift(edit self, slot: Slot) {
+  for steps in 0..@nodes.size {
+    parent = @nodes[slot].parent else return
+    @rotate_up(slot, parent)
+  }
+
+  panic("a path ends at the root")
+}
+
+// Swaps a node's subtrees, and gives it a new offset. Their own offsets don't change, since each
+// subtree just takes the other's place after a base.
+fn Treap.swap_children(edit self, slot: Slot, offset: Int) {
+  node = @nodes[slot]
+  @nodes[slot] = Node { ..node, offset, left: node.right, right: node.left }
 }
 
 // Returns the least key that's at least `start`.

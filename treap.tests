@@ -2,7 +2,13 @@ import random
 
 // A step's u8 picks a key that's there. There are few values of a key, so that many repeat.
 type SmallKey = Int where 0 <= it <= 20
-type Step = add(SmallKey) | remove(u8) | shift(SmallKey, SmallKey) | collapse(SmallKey, SmallKey)
+
+type Step =
+  | add(SmallKey)
+  | remove(u8)
+  | shift(SmallKey, SmallKey)
+  | collapse(SmallKey, SmallKey)
+  | swap_stretches(SmallKey, SmallKey, SmallKey)
 
 // Makes the same edits to a treap and to a plain list of slots and their keys.
 type Pair { treap: Treap = Treap.new(), model: List<(Slot, Int)> = [] }
@@ -27,6 +33,18 @@ fn Pair.apply(edit self, step: Step) {
       @treap.collapse(start, length)
       for edit entry in @model {
         if entry.1 > start { entry.1 = max(entry.1 - length, start) }
+      }
+    }
+    :swap_stretches(start, first_length, second_length) => if first_length > 0
+        and second_length > 0 {
+      middle = start + first_length
+      @treap.swap_stretches(start, middle, middle + second_length)
+      for edit entry in @model {
+        if start <= entry.1 < middle {
+          entry.1 += second_length
+        } else if middle <= entry.1 < middle + second_length {
+          entry.1 -= first_length
+        }
       }
     }
   }
@@ -82,4 +100,22 @@ test "a treap stays shallow, whatever order its keys come and go in" {
 
   for index in 0..count / 2 { _ = treap.add(key_in(order, index, count, edit rng)) }
   expect treap.height_from(treap.root) <= 55 and treap.nodes.size == count
+}
+
+test "swapping stretches leaves each node above those of a lower priority, and no slot in use" {
+  order = each(Order.all)
+  count = 2000
+  var treap = Treap.new(), rng = random.new(0)
+  slots = List.filled_by(count, index => treap.add(key_in(order, index, count, edit rng)))
+  for _ in 0..5000 {
+    start = rng.below(count)
+    middle = start + 1 + (rng.below(count) >> rng.below(12))
+    treap.swap_stretches(start, middle, middle + 1 + (rng.below(count) >> rng.below(12)))
+  }
+
+  for slot in slots {
+    if treap.nodes[slot].parent is some(parent) { expect priority(parent) > priority(slot) }
+  }
+
+  expect treap.nodes.size == count + 3 and treap.vacant.size == 3
 }
