@@ -3,8 +3,9 @@
 //
 // Each bookmark is a key in a treap, and each position has three keys. The middle one is for the
 // bookmarks that were made on that item, and those on either side are for the ones that were
-// displaced onto it from that side. So no edit changes the order of the keys, and bookmarks that
-// have piled up on one item move together, however many there are.
+// displaced onto it from that side. So no insert or removal changes the order of the keys, and a
+// move only has two stretches of them trade places. Bookmarks that have piled up on one item move
+// together, however many there are.
 //
 // In an empty list every key is 0, which is already right for the first item that's added.
 //
@@ -218,6 +219,14 @@ internal inline fn Bookmarks.follow_insert(edit self, position: Int, size: Int) 
 
   proof each_key_is_a_bookmark(self)
   if edit @table is some(table) and position < size { table.keys.shift(first_key(position), 3) }
+}
+
+// Follows a move, in which an item trades places with the ones that it passes.
+internal inline fn Bookmarks.follow_move(edit self, from: Int, to: Int) {
+  if edit @table is some(table) {
+    (start, middle, end) = if from < to { (from, from + 1, to + 1) } else { (to, from, from + 1) }
+    table.keys.swap_stretches(first_key(start), first_key(middle), first_key(end))
+  }
 }
 
 // Follows the removal of a range from a list that had `size` items.

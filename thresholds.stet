@@ -324,6 +324,17 @@ pub fn ThresholdList.remove_range(edit self, start: Int, end: Int) {
   @tree.remove_range(start, end)
 }
 
+// Moves the item at `from`, with its bookmarks, so that it ends up at `to`. The items that it
+// passes each shift by one, toward the place that it left. Both positions must have an item.
+pub fn ThresholdList.move(edit self, from: Int, to: Int) {
+  require 0 <= from < @size(), 0 <= to < @size()
+
+  if from == to { return }
+  @bookmarks.follow_move(from, to)
+  item = @tree.remove(from)
+  @tree.insert(to, item)
+}
+
 // Replaces the value at a position, keeping its importance, and returns the value that it had.
 pub fn ThresholdList.set_value(edit self, position: Int, take value: T) -> ignorable T {
   require 0 <= position < @size()
