@@ -68,6 +68,7 @@ type Step =
   | push(Importance)
   | remove(u16)
   | remove_range(u16, u8)
+  | move(u16, u16)
   | set_value(u16)
   | set_importance(u16, Importance)
   | add_bookmark(u16)
@@ -102,6 +103,11 @@ fn Pair.apply(edit self, step: Step) {
       start = Int(pick) % (size + 1)
       @list.remove_range(start, min(start + length, size))
       @model.remove_range(start, min(start + length, size))
+    }
+    :move(from, to) => if size > 0 {
+      @list.move(Int(from) % size, Int(to) % size)
+      item = @model.items.remove(Int(from) % size)
+      @model.items.insert(Int(to) % size, item)
     }
     :set_value(pick) => if size > 0 {
       previous = @list.set_value(Int(pick) % size, value)
@@ -173,6 +179,20 @@ test "bookmarks on every item match the model after any two removals from a shor
   }
 }
 
+test "bookmarks on every item match the model after any removal and then any move" {
+  var marked = Pair.of_size(each(1..=6))
+  for position in reverse 0..marked.list.size() { marked.apply(:add_bookmark(u16(position))) }
+  for pair in after_each_removal(marked) {
+    for from in 0..pair.list.size() {
+      for to in 0..pair.list.size() {
+        var moved = copy pair
+        moved.apply(:move(u16(from), u16(to)))
+        moved.expect_same(1)
+      }
+    }
+  }
+}
+
 fn after_each_removal(pair: Pair) -> List<Pair> {
   var pairs = List<Pair>()
   for end in 0..=pair.list.size() {
@@ -188,7 +208,7 @@ fn after_each_removal(pair: Pair) -> List<Pair> {
 
 fn random_step(edit rng: random.Rng) -> Step {
   pick = u16(rng.below(1 << 16))
-  match rng.below(16) {
+  match rng.below(18) {
     0 => :push(rng.below(4))
     1 => :remove(pick)
     2 => :remove_range(pick, u8(rng.below(8)))
@@ -196,13 +216,14 @@ fn random_step(edit rng: random.Rng) -> Step {
     4 => :set_importance(pick, rng.below(4))
     5..=7 => :drop_bookmark(pick)
     8..=11 => :add_bookmark(pick)
+    12..=13 => :move(pick, u16(rng.below(1 << 16)))
     else => :insert(pick, rng.below(4))
   }
 }
 
 test "hundreds of bookmarks match the model through a long session" {
   var rng = random.new(each(1, 2, 3)), pair = Pair.of_size(200)
-  for turn in 1..=4000 {
+  for turn in 1..=4600 {
     pair.apply(random_step(edit rng))
     if turn % 200 == 0 { pair.expect_same(rng.below(5)) }
   }

@@ -45,6 +45,14 @@ fn Model.new_row(self, row: Int, old_threshold: Int, new_threshold: Int) -> Int?
   try @shown(new_threshold).find(try @nearest(position, new_threshold))
 }
 
+// The items that it passes each shift by one, toward the place that it left.
+fn Model.move(edit self, from: Int, to: Int) {
+  item = @items[from]
+  for at in from..to { @items[at] = @items[at + 1] }
+  for at in reverse to..from { @items[at + 1] = @items[at] }
+  @items[to] = item
+}
+
 fn expect_same_rows(list: ThresholdList<Int>, model: Model, threshold: Size) {
   shown = model.shown(threshold)
   gaps = model.gaps(threshold)
@@ -117,6 +125,7 @@ type Step =
   | push(Importance)
   | remove(u16)
   | remove_run(u16, u8)
+  | move(u16, u16)
   | set_value(u16)
   | set_importance(u16, Importance)
 
@@ -153,6 +162,10 @@ fn Pair.apply(edit self, step: Step) {
       @list.remove_range(start, end)
       @model.items.remove_range(start, end)
     }
+    :move(from, to) => if size > 0 {
+      @list.move(Int(from) % size, Int(to) % size)
+      @model.move(Int(from) % size, Int(to) % size)
+    }
     :set_value(pick) => if size > 0 {
       value = @new_value()
       expect @list.set_value(Int(pick) % size, value) == @model.items[Int(pick) % size].value
@@ -184,19 +197,20 @@ fn rare_importance(edit rng: random.Rng) -> Importance {
 
 fn random_step(edit rng: random.Rng) -> Step {
   pick = u16(rng.below(1 << 16))
-  match rng.below(10) {
+  match rng.below(11) {
     0 => :push(rare_importance(edit rng))
     1 => :remove(pick)
     2 => :remove_run(pick, u8(rng.below(8)))
     3 => :set_value(pick)
     4 => :set_importance(pick, rare_importance(edit rng))
+    5 => :move(pick, u16(rng.below(1 << 16)))
     else => :insert_run(pick, u8(rng.below(4)), rare_importance(edit rng))
   }
 }
 
 test "every answer matches filtering, on a long list" {
   var rng = random.new(3), pair = Pair.new()
-  for _ in 0..40_000 { pair.apply(random_step(edit rng)) }
+  for _ in 0..44_000 { pair.apply(random_step(edit rng)) }
   expect pair.list.size() > 30_000
   for threshold in 0..20 { expect_same_rows(pair.list, pair.model, threshold) }
   for _ in 0..200 {
@@ -206,7 +220,7 @@ test "every answer matches filtering, on a long list" {
 }
 
 // A tall list's edits come in runs that are long enough to split and join its branches.
-type Run = insert | push | remove | remove_range | set_value | set_importance
+type Run = insert | push | remove | remove_range | move | set_value | set_importance
 
 fn Pair.edit_a_run(edit self, run: Run, edit rng: random.Rng) {
   size = @model.items.size
@@ -221,6 +235,7 @@ fn Pair.edit_a_run(edit self, run: Run, edit rng: random.Rng) {
     }
     :remove_range =>
       @remove_range(start, start + (rng.below(size - start + 1) >> (3 + rng.below(9))))
+    :move => @move_many(start, end, rng.below(size - (end - start) + 1))
     :set_value => for position in start..end by 7 {
       value = @new_value()
       expect @list.set_value(position, value) == replace(edit @model.items[position].value, value)
@@ -250,6 +265,19 @@ fn Pair.insert_many(edit self, start: Size, count: Size, edit rng: random.Rng) {
   added = List.filled_by(count, _ => @new_item(edit rng))
   for offset, item in added { @list.insert(start + offset, item.value, item.importance) }
   @model.items.replace_range(start, start, added)
+}
+
+// Moves the items of a range one at a time, so that it then starts at `to`.
+fn Pair.move_many(edit self, start: Int, end: Int, to: Int) {
+  if to < start {
+    for offset in 0..end - start { @list.move(start + offset, to + offset) }
+  } else {
+    for offset in reverse 0..end - start { @list.move(start + offset, to + offset) }
+  }
+
+  moved = copy @model.items[start..end]
+  @model.items.remove_range(start, end)
+  @model.items.replace_range(to, to, moved)
 }
 
 fn Pair.remove_range(edit self, start: Int, end: Int) {
