@@ -34,6 +34,8 @@ type Call =
   | insert_and_remove_range
   | remove_the_first
   | displace_onto_the_first
+  | move_the_first_and_back
+  | move_the_last_and_back
   | set_value_and_importance
 
 type Marked { list: ThresholdList<Int>, bookmarks: List<Bookmark> }
@@ -87,6 +89,15 @@ fn Marked.make_call(edit self, call: Call, turn: Size) -> Int {
       displaced = list.add_bookmark(1)
       list.remove(1)
       list.drop_bookmark(displaced)
+    }
+    // The first item takes its bookmarks along, which may be all of them. The last has none.
+    :move_the_first_and_back => {
+      list.move(0, position)
+      list.move(position, 0)
+    }
+    :move_the_last_and_back => {
+      list.move(size - 1, 0)
+      list.move(0, size - 1)
     }
     :set_value_and_importance => list.set_importance(0, list.set_value(0, turn) % 8)
   }

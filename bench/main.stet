@@ -44,6 +44,11 @@ fn run(size: Size, levels: Size) {
   })
 
   time("remove", calls, () => list.remove(rng.below(size)).value)
+  time("move", calls, () => {
+    list.move(rng.below(size), rng.below(size))
+    1
+  })
+
   time("set_importance", calls, () => {
     list.set_importance(rng.below(size), rng.below(levels))
     1

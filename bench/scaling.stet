@@ -1,5 +1,6 @@
 // Times each call on a short list and on one that's 400 times as long, and fails if the long one is
-// much slower. A call that walked the list, or even just its twigs, would be.
+// much slower. A call that walked the list, or even just its twigs, would be. It then checks and
+// times a million moves on ten million items.
 
 import random
 import thresholds { Importance, ThresholdList }
@@ -38,6 +39,7 @@ type Call =
   | push_and_remove
   | insert_and_remove
   | insert_and_remove_range
+  | move_far_and_back
   | set_value
   | set_importance
   | edit_and_slide
@@ -90,6 +92,12 @@ fn make_call(edit list: ThresholdList<Int>, call: Call, turn: Size) -> Int {
       list.remove_range(position, position + 1)
       0
     }
+    :move_far_and_back => {
+      opposite = (position + size / 2) % size
+      list.move(position, opposite)
+      list.move(opposite, position)
+      0
+    }
     :set_value => list.set_value(position, turn)
     :set_importance => {
       list.set_importance(position, threshold)
@@ -110,6 +118,22 @@ fn time_a_round(edit list: ThresholdList<Int>, call: Call, edit sum: Int) -> Dur
   Clock.monotonic() - start
 }
 
+// The first of ten million items goes to the end, a million times.
+fn rotation_is_right() -> Bool {
+  start = Clock.monotonic()
+  var list = ThresholdList<Int>.new()
+  for value in 0..10_000_000 { list.push(value, value % 8) }
+  for _ in 0..1_000_000 { list.move(0, 9_999_999) }
+  values = [0, 8_999_999, 9_000_000, 9_999_999].map(position => list.get(position)?.value)
+  is_right = list.size() == 10_000_000 and values == [1_000_000, 9_999_999, 0, 999_999]
+
+  time = Clock.monotonic() - start
+  Console.print(
+    "The moves took {time}, and the order was {if is_right { "right" } else { "WRONG" }}."
+  )
+  is_right and time < 5s
+}
+
 fn main() -> u8 {
   var short = list_of(short_size), long = list_of(long_size), sum = 0, has_failed = false
   for call in Call.all {
@@ -127,5 +151,6 @@ fn main() -> u8 {
   }
 
   Console.print("(sum {sum})")
+  if not rotation_is_right() { has_failed = true }
   u8(has_failed)
 }
