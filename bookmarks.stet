@@ -14,7 +14,7 @@
 // callers.
 
 import ./tree/item { max_items }
-import ./spot { Spot, after_insert, follows_removal, is_in_list }
+import ./spot { Spot, after_insert, after_move, follows_removal, is_in_list }
 import ./treap { Slot, Treap }
 
 // A slot is used again once its bookmark is dropped, but a serial number never is.
@@ -223,6 +223,14 @@ internal inline fn Bookmarks.follow_insert(edit self, position: Int, size: Int) 
 
 // Follows a move, in which an item trades places with the ones that it passes.
 internal inline fn Bookmarks.follow_move(edit self, from: Int, to: Int) {
+  proved require 0 <= from < max_items and 0 <= to < max_items and from != to
+  claim @made() == (old self).made()
+  claim every bookmark: Bookmark {
+    @spot(bookmark) == after_move((old self).spot(bookmark), from, to)
+  }
+
+  claim never panics
+
   if edit @table is some(table) {
     (start, middle, end) = if from < to { (from, from + 1, to + 1) } else { (to, from, from + 1) }
     table.keys.swap_stretches(first_key(start), first_key(middle), first_key(end))

@@ -91,6 +91,7 @@ pub type Edit =
   | insert(Size)
   | remove(Size)
   | remove_range(Size, Size)
+  | move(Size, Size)
   | set_value(Size)
   | set_importance(Size)
 
@@ -106,6 +107,7 @@ pub fn make_edit(edit list: ThresholdList<Text>, change: Edit, importance: Int) 
     :insert(position) => if position <= size { list.insert(position, "", importance) }
     :remove(position) => if position < size { list.remove(position) }
     :remove_range(start, end) => if start <= end <= size { list.remove_range(start, end) }
+    :move(from, to) => if from < size and to < size { list.move(from, to) }
     :set_value(position) => if position < size { list.set_value(position, "") }
     :set_importance(position) => if position < size { list.set_importance(position, importance) }
   }

@@ -18,6 +18,25 @@ pub spec fn after_insert(spot: Spot?, position: Int, size: Int) -> Spot? {
   if size > 0 and at.position >= position { Spot { ..at, position: at.position + 1 } } else { at }
 }
 
+// The item at `from` was moved to `to`.
+pub spec fn after_move(spot: Spot?, from: Int, to: Int) -> Spot? {
+  at = spot else return none
+  Spot { ..at, position: position_after_move(at.position, from, to) }
+}
+
+// The items that it passed each shift by one, toward the place that it left.
+pub spec fn position_after_move(position: Int, from: Int, to: Int) -> Int {
+  if position == from {
+    to
+  } else if from < position <= to {
+    position - 1
+  } else if to <= position < from {
+    position + 1
+  } else {
+    position
+  }
+}
+
 // The items from `start` up to `end` were removed, from a list that had `size` of them.
 pub spec fn follows_removal(before: Spot?, after: Spot?, start: Int, end: Int, size: Int) -> Bool {
   was = before else return after is none

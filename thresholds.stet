@@ -6,7 +6,7 @@
 pub module
 
 import ./bookmarks { Bookmarks }
-import ./spot { after_insert, follows_removal }
+import ./spot { after_insert, after_move, follows_removal, position_after_move }
 import ./tree/item as items { count_visible, filtered, is_nearest, visible_positions }
 import ./tree/rows
 import ./tree/tree { Tree }
@@ -328,11 +328,29 @@ pub fn ThresholdList.remove_range(edit self, start: Int, end: Int) {
 // passes each shift by one, toward the place that it left. Both positions must have an item.
 pub fn ThresholdList.move(edit self, from: Int, to: Int) {
   require 0 <= from < @size(), 0 <= to < @size()
+  spec before = (old self).items()
+  claim @items().size == before.size and every position, item in before {
+    identical(@items()[position_after_move(position, from, to)], item)
+  }
+
+  claim @bookmarks_made() == (old self).bookmarks_made()
+  claim every bookmark: Bookmark {
+    @spot(bookmark) == after_move((old self).spot(bookmark), from, to)
+  }
+
+  // No item is lost, repeated or changed, and the others keep their order.
+  claim identical(@items()[to], before[from])
+    and identical(@items().without(to), before.without(from))
+  claim every threshold: Threshold {
+    filtered(@items(), threshold).size == filtered(before, threshold).size
+  }
 
   if from == to { return }
   @bookmarks.follow_move(from, to)
   item = @tree.remove(from)
   @tree.insert(to, item)
+  proof items.one_item_counts_once(before, from)
+  proof items.one_item_counts_once(@items(), to)
 }
 
 // Replaces the value at a position, keeping its importance, and returns the value that it had.

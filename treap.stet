@@ -126,6 +126,13 @@ fn Treap.add_leaf(edit self, key: Int) -> Slot {
   proved require 0 <= key <= max_key
   claim not (old self).has(result) and @has(result) and @key(result) == key
   claim every other: Slot { other == result or @is_same_at(old self, other) }
+  claim @is_first_with_its_key(result)
+  claim every other: Slot {
+    if (old self).has(other) and @key(other) < key {
+      @span(other).rank == (old self).span(other).rank
+    }
+  }
+
   claim never panics
 
   gap = @gap_at(key)
@@ -211,6 +218,18 @@ fn Treap.rotate_up(edit self, child: Slot, parent: Slot) {
   proved require @has(parent) and (@nodes[parent].left == child or @nodes[parent].right == child)
   claim every slot: Slot { @is_same_at(old self, slot) }
   claim @nodes.size == old @nodes.size and @width(parent) < (old self).width(parent)
+  claim @shape.keys == (old @shape).keys
+  claim every slot: Slot {
+    @span(slot)
+      == if slot == child {
+        Span { ..(old self).span(parent), rank: (old self).span(child).rank }
+      } else if slot == parent {
+        cut_at((old self).span(parent), (old self).span(child).rank)
+      } else {
+        (old self).span(slot)
+      }
+  }
+
   claim never panics
 
   spec upper = @span(parent)
@@ -346,6 +365,16 @@ internal spec fn collapsed(key: Int, start: Int, length: Int) -> Int {
 // Makes two stretches of the number line trade places: the one from `start` up to `middle`, and the
 // one from there up to `end`. That takes a few walks up and down, however many keys they hold.
 internal fn Treap.swap_stretches(edit self, start: Int, middle: Int, end: Int) {
+  proved require 0 <= start < middle < end <= max_key
+  claim every slot: Slot { @has(slot) == (old self).has(slot) }
+  claim every slot: Slot {
+    if @has(slot) {
+      @key(slot) == swapped((old self).key(slot), start, middle, end)
+    }
+  }
+
+  claim never panics
+
   // A temporary key at each edge is lifted to the top. That leaves the middle one with just the two
   // stretches under it, one on each side.
   first = @add_leaf(start)
@@ -363,9 +392,38 @@ internal fn Treap.swap_stretches(edit self, start: Int, middle: Int, end: Int) {
   @remove(last)
 }
 
+internal spec fn swapped(key: Int, start: Int, middle: Int, end: Int) -> Int {
+  if start <= key < middle {
+    key + (end - middle)
+  } else if middle <= key < end {
+    key - (middle - start)
+  } else {
+    key
+  }
+}
+
 // Makes a node the root, whatever its priority. No key changes.
 fn Treap.lift(edit self, slot: Slot) {
+  spec rank = (old self).span(slot).rank
+  proved require @has(slot)
+  claim @shape.keys == (old @shape).keys and @root == slot
+  claim every other: Slot { @span(other).rank == (old self).span(other).rank }
+  claim every other: Slot {
+    if @has(other) and other != slot { @span(other) == cut_at((old self).span(other), rank) }
+  }
+
+  claim never panics
+
   for steps in 0..@nodes.size {
+    invariant @has(slot) and @width(slot) >= steps + 2 and @nodes.size == old @nodes.size
+    invariant @shape.keys == (old @shape).keys
+    invariant every other: Slot { @span(other).rank == (old self).span(other).rank }
+    invariant every other: Slot {
+      if @has(other) and other != slot {
+        cut_at(@span(other), rank) == cut_at((old self).span(other), rank)
+      }
+    }
+
     parent = @nodes[slot].parent else return
     @rotate_up(slot, parent)
   }
@@ -376,8 +434,23 @@ fn Treap.lift(edit self, slot: Slot) {
 // Swaps a node's subtrees, and gives it a new offset. Their own offsets don't change, since each
 // subtree just takes the other's place after a base.
 fn Treap.swap_children(edit self, slot: Slot, offset: Int) {
+  spec top = (old self).span(slot)
+  spec keys = (old @shape).keys
+  proved require @has(slot) and top.high < keys.size
+  proved require offset == keys[top.high] - keys[top.rank]
+  claim every other: Slot { @has(other) == (old self).has(other) }
+  claim every other: Slot {
+    if @has(other) and other != slot {
+      @key(other) == key_after_swap(keys, top, (old self).span(other).rank)
+    }
+  }
+
+  claim never panics
+
   node = @nodes[slot]
   @nodes[slot] = Node { ..node, offset, left: node.right, right: node.left }
+  @shape =
+    proof_only(Shape { spans: swapped_spans(@shape.spans, top), keys: swapped_keys(keys, top) })
 }
 
 // Returns the least key that's at least `start`.

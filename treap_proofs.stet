@@ -157,3 +157,61 @@ spec fn Treap.slot_with(self, link: Slot?, low: Int, high: Int, rank: Int) -> In
     @slot_with(@nodes[slot].right, middle, high, rank)
   }
 }
+
+spec fn Treap.is_first_with_its_key(self, slot: Int) -> Bool {
+  rank = @span(slot).rank
+  rank == 1 or key_at(@shape.keys, rank - 1) < @key(slot)
+}
+
+// What's left of a node's span once the node with another rank is above it.
+spec fn cut_at(span: Span, rank: Int) -> Span {
+  if span.rank < rank {
+    Span { ..span, high: min(span.high, rank) }
+  } else {
+    Span { ..span, low: max(span.low, rank) }
+  }
+}
+
+// The definitions below are for a swap of the two subtrees under `top`.
+
+spec fn swapped_spans(spans: [Span], top: Span) -> [Span] {
+  spans.map(span => swapped_span(span, top))
+}
+
+spec fn swapped_span(span: Span, top: Span) -> Span {
+  if span.rank == top.rank {
+    Span { ..span, rank: top.low + top.high - top.rank }
+  } else if top.low < span.rank < top.high {
+    step = if span.rank < top.rank { top.high - top.rank } else { top.low - top.rank }
+    Span { low: span.low + step, rank: span.rank + step, high: span.high + step }
+  } else {
+    span
+  }
+}
+
+// The new key of the node that had a rank.
+spec fn key_after_swap(keys: [Int], top: Span, rank: Int) -> Int {
+  if top.low < rank < top.rank {
+    key_at(keys, rank) + key_at(keys, top.high) - key_at(keys, top.rank)
+  } else if top.rank < rank < top.high {
+    key_at(keys, rank) + key_at(keys, top.low) - key_at(keys, top.rank)
+  } else {
+    key_at(keys, rank)
+  }
+}
+
+spec fn swapped_keys(keys: [Int], top: Span) -> [Int] {
+  range_list(0, keys.size).map(rank => swapped_key(keys, top, rank))
+}
+
+// The key that a rank has afterward.
+spec fn swapped_key(keys: [Int], top: Span, rank: Int) -> Int {
+  middle = top.low + top.high - top.rank
+  if top.low < rank <= middle {
+    key_at(keys, rank + top.rank - top.low) + key_at(keys, top.low) - key_at(keys, top.rank)
+  } else if middle < rank < top.high {
+    key_at(keys, rank + top.rank - top.high) + key_at(keys, top.high) - key_at(keys, top.rank)
+  } else {
+    key_at(keys, rank)
+  }
+}

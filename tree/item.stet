@@ -83,6 +83,19 @@ pub proof fn lower_thresholds_show_more<T: Owned>(items: [Item<T>], threshold: I
   }
 }
 
+// A list shows what it would without one of its items, and that item if it's visible.
+pub proof fn one_item_counts_once<T: Owned>(items: [Item<T>], position: Int) {
+  require 0 <= position < items.size
+  claim every threshold: Threshold {
+    filtered(items, threshold).size
+      == filtered(items.without(position), threshold).size
+        + Int(items[position].importance >= threshold)
+  }
+
+  prove identical(items, items[..position] + [items[position]] + items[position + 1..])
+  prove identical(items.without(position), items[..position] + items[position + 1..])
+}
+
 // The count of visible items never falls along the list, and it rises past each visible item.
 pub proof fn counts_only_grow<T: Owned>(items: [Item<T>], threshold: Int) {
   claim every end in 0..=items.size {
