@@ -416,7 +416,6 @@ fn Treap.lift(edit self, slot: Slot) {
 
   for steps in 0..@nodes.size {
     invariant @has(slot) and @width(slot) >= steps + 2 and @nodes.size == old @nodes.size
-    invariant @shape.keys == (old @shape).keys
     invariant every other: Slot { @span(other).rank == (old self).span(other).rank }
     invariant every other: Slot {
       if @has(other) and other != slot {

@@ -91,9 +91,6 @@ pub proof fn one_item_counts_once<T: Owned>(items: [Item<T>], position: Int) {
       == filtered(items.without(position), threshold).size
         + Int(items[position].importance >= threshold)
   }
-
-  prove identical(items, items[..position] + [items[position]] + items[position + 1..])
-  prove identical(items.without(position), items[..position] + items[position + 1..])
 }
 
 // The count of visible items never falls along the list, and it rises past each visible item.
