@@ -71,15 +71,26 @@ fn stays_marked(edit queue: ThresholdList<Ticket>, position: Size, take ticket: 
   is_there and queue.bookmark_row(bookmark, 0) is none
 }
 
+// A ticket that's moved to the top takes its bookmark along, and the screen keeps its size.
+fn promote(edit queue: ThresholdList<Ticket>, position: Size) -> Bool {
+  require position < queue.size()
+  claim result
+
+  shown = queue.visible_count(5)
+  bookmark = queue.add_bookmark(position)
+  queue.move(position, 0)
+  queue.bookmark_position(bookmark) == 0 and queue.visible_count(5) == shown
+}
+
 fn main() {
   var queue = ThresholdList<Ticket>.new()
   for number in 0..3 { add_urgent(edit queue, Ticket { number, title: "" }) }
   shuffle_the_top(edit queue, Ticket { number: 3, title: "" })
   Console.print("{rows_that_fit(queue, 1)} {can_follow(queue, 0, 0, 5)}")
-  Console.print("{stays_marked(edit queue, 1, Ticket { number: 4, title: "" })}")
+  Console.print("{stays_marked(edit queue, 1, Ticket { number: 4, title: "" })} {promote(edit queue, 2)}")
 }
 END
 
 stet release
 [ "$(out/main)" = "1 true
-true" ]
+true true" ]

@@ -37,6 +37,11 @@ fn mark_and_remove(edit readings: ThresholdList<F64>, position: Size) -> Int {
   if readings.bookmarks_in(0, readings.size()).is_empty() { row } else { -1 }
 }
 
+fn move_to_the_top(edit readings: ThresholdList<F64>, position: Size) {
+  if position >= readings.size() { panic("the position is in the list") }
+  readings.move(position, 0)
+}
+
 fn main() {
   var readings = ThresholdList<F64>.new()
   for reading in [1.5, 2.5, 3.5] { add(edit readings, 0, reading) }
@@ -44,9 +49,12 @@ fn main() {
   threshold = readings.threshold_to_fit(0, readings.size(), 2)
   Console.print("{readings.nth_visible(0, threshold)?.value else 0.0}")
   Console.print("{mark_and_remove(edit readings, 2)}")
+  move_to_the_top(edit readings, 1)
+  Console.print("{readings.get(0)?.value else 0.0}")
 }
 END
 
 stet release
 [ "$(out/main)" = "2.5
-1" ]
+1
+2.5" ]

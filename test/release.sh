@@ -40,9 +40,13 @@ fn main() {
   log.drop_bookmark(lost)
   Console.print("{log.bookmark_position(kept) else -1} {log.bookmark_row(kept, 9) else -1}")
   Console.print("{log.is_displaced(lost) is none} {kept == lost}")
+  log.move(510, 3)
+  Console.print("{log.get(3)?.value else ""} {log.bookmark_position(kept) else -1}")
 
   var tickets = ThresholdList<Ticket>.new()
+  tickets.push(Ticket { number: 8 }, 0)
   tickets.push(Ticket { number: 7 }, 1)
+  tickets.move(1, 0)
   Console.print("{tickets.get(0)?.value.number else 0} {tickets.nth_visible(0, 1)?.importance else 0}")
 }
 END
@@ -57,6 +61,7 @@ kept 510 false
 510 10
 510 1
 true false
+line 4500 3
 7 1'
 
 stet release >release.log 2>&1 || { cat release.log; exit 1; }
