@@ -25,6 +25,3 @@ None.
 - The nearest visible item is the nearest by position, so hidden items count toward the distance.
 - So is the nearest surviving item, for a displaced bookmark. That's in positions just before the
   removal, so removing a range at once can move it elsewhere than removing its items one by one.
-- A move isn't a removal, so by rule 7 the item takes its bookmarks along, and none is displaced.
-  Those that were displaced onto it go too, and stay displaced.
-- A move doesn't walk the bookmarks, whether they're on the items that it passes or piled on its own.

@@ -45,7 +45,9 @@ An **importance** is from 0 to 255, and an item is visible if its importance is 
 | `nearest_visible(position, threshold)` | The position of the nearest visible item, and the earlier one on a tie |
 | `keep_place(row, old_threshold, new_threshold)` | The same, from a row at one threshold to a row at another |
 
-The edits are `push(value, importance)`, `insert(position, value, importance)`, `remove(position)`, `remove_range(start, end)`, `set_value(position, value)` and `set_importance(position, importance)`.
+The edits are `push(value, importance)`, `insert(position, value, importance)`, `remove(position)`, `remove_range(start, end)`, `move(from, to)`, `set_value(position, value)` and `set_importance(position, importance)`.
+
+After `move(from, to)`, the item that was at `from` is at `to`, with its value, its importance and its bookmarks. The items that it passed each shift by one, toward the place that it left. Both positions must have an item, so to move one to the end, give `size() - 1`. Moving an item to its own position does nothing.
 
 A question returns none for a row that doesn't exist, or if there's no visible item to move to, and so does `get` outside the list. In any other call, a position or a range outside the list is the caller's mistake, and panics. So does a negative threshold or budget, or an importance outside 0 to 255.
 
@@ -76,6 +78,8 @@ The last three ignore the threshold. Their positions may be the list's size, and
 
 **When its item is removed,** alone or in a range, a bookmark moves to the nearest surviving item, hidden or not, and to the earlier one on a tie. It follows that item from then on, and is *displaced* for good. If no item survives, it has no position until one is added, and then it goes to that one.
 
+**When its item is moved,** a bookmark goes with it, and that doesn't displace it. One that was displaced onto the item goes too, and stays displaced.
+
 **A copy of a list** has the same bookmarks, and from then on each list keeps its own. Using a bookmark that some other list made is the caller's mistake, and so is using one that a copy made after the two parted. That isn't detected: it may answer none, or be taken for one of this list's bookmarks.
 
 ## Speed
@@ -88,21 +92,22 @@ bench/session.stet runs a viewer's session of 100,000 frames, on a log and then 
 | A log of ten million Ints, which are pushed | 0.6 s | 0.9 s | 205 MB |
 | A timeline of a million Texts, with ten million more inserted anywhere | 2.5 s | 3.7 s | 100 MB |
 
-bench/main.stet times single calls at random places. With ten million Ints on 8 levels, a push took 15 ns, and a question or another edit of one item took 0.2 to 0.8 µs, where filtering a List once took about 50 ms. With all 256 levels equally common, a question took up to 1 µs, and such an edit 3 to 5 µs.
+bench/main.stet times single calls at random places. With ten million Ints on 8 levels, a push took 15 ns, and a question or another edit of one item took 0.2 to 0.8 µs, where filtering a List once took about 50 ms. With all 256 levels equally common, a question took up to 1 µs, and such an edit 3 to 5 µs. A move is a removal and an insert, however far the item goes, and took 1 to 2 µs on 8 levels and 9 µs on 256.
 
 A list that's thinned out gives back less memory if it has many importances. When seven of every eight Ints were removed, one with 8 levels kept a third of its memory, and one with all 256 kept over half.
 
-Bookmarks are in a tree of their own, which the tops of bookmarks.stet and treap.stet describe. It's balanced by pseudo-random priorities, so its calls are expected to take time for the logarithm of the number of bookmarks, and so are the extra steps in an insert or a removal. `bookmarks_in` takes that for each bookmark that it returns. A removal takes it for each bookmarked item that goes, however many bookmarks have piled up on that item. With 100,000 at random places on ten million Ints, making one or asking its position took 0.2 µs, an insert took 0.2 µs longer and a removal 0.8 µs longer, and listing them all took 20 ms.
+Bookmarks are in a tree of their own, which the tops of bookmarks.stet and treap.stet describe. It's balanced by pseudo-random priorities, so its calls are expected to take time for the logarithm of the number of bookmarks, and so are the extra steps in an insert, a removal or a move. That holds however many bookmarks a move passes or takes along. `bookmarks_in` takes that for each bookmark that it returns. A removal takes it for each bookmarked item that goes, however many bookmarks have piled up on that item. With 100,000 at random places on ten million Ints, making one or asking its position took 0.2 µs, an insert took 0.2 µs longer, a removal 0.8 µs longer and a move 4 µs longer, and listing them all took 20 ms.
 
 A bookmark takes about 100 bytes. A dropped one's memory is used for the next, and it's all given back when the last is dropped. A list without any only has two more words, and its edits only check that it has none.
 
 ## What's proved
 These are claims on the calls above, in thresholds.stet, and hold for a list of any size after any edits. Each compares the call with `items()`, the list as a plain sequence, so your own proofs can rest on them.
 - Each edit changes just the items that it names, and keeps the rest in order.
+- A move puts its item at the second position, and changes only the order. So the size and the visible count at every threshold are as before.
 - The visible counts, the rows, their positions and the number hidden between neighbors are those of the filtered list. That includes each row of `visible_rows`, which leaves out only the rows that don't exist.
 - The chosen threshold fits the budget, and no lower one does.
 - A reader whose item is visible stays on it. Otherwise they move to the nearest visible item, and to the earlier one on a tie. They only have no place if nothing is visible, or their row didn't exist.
-- A bookmark starts on the item that was named, and stays on it through every edit until that item is removed. It's displaced exactly from then on, and moves as described above, even through an empty list.
+- A bookmark starts on the item that was named, and stays on it through every edit, including a move, until that item is removed. It's displaced exactly from then on, and moves as described above, even through an empty list.
 - Making or dropping a bookmark changes no item and no other bookmark. So it changes none of the answers above, which depend only on the items. A dropped bookmark stays dropped, and a new one equals none that the list made before.
 - A bookmark's row is that of its item, or else of the nearest visible one. A listing has each bookmark in the range once, in order, and no others, and the jumps skip no bookmarked position and stop at no other.
 
@@ -120,8 +125,8 @@ The compiler also checks that no question allocates, apart from `visible_rows` a
 - `must terminate` needs nothing of you.
 
 **Only tested:**
-- Time. test/scaling.sh fails if a question or an edit of one item takes 15 times as long on 8,000,000 items as on 20,000. The times under Speed, and that of removing a long range, are only measured.
-- The bookmarks' time. test/bookmarks.sh fails if a call takes 40 times as long with 100,000 bookmarks as with 250, whether they're spread out or piled on one item. treap.tests checks that their tree stays shallow. That a list without bookmarks is no slower is only measured.
+- Time. test/scaling.sh fails if a question or an edit of one item takes 15 times as long on 8,000,000 items as on 20,000. That includes a move across half of the list. It also fails if making ten million items and moving a million of them to the end takes five seconds. The times under Speed, and that of removing a long range, are only measured.
+- The bookmarks' time. test/bookmarks.sh fails if a call takes 40 times as long with 100,000 bookmarks as with 250, whether they're spread out or piled on one item. treap.tests checks that their tree stays shallow, and that moves keep it in the order of its priorities. That a list without bookmarks is no slower is only measured.
 - Memory. tests/memory.tests checks that a drained list with one importance gives most of its memory back, that replacing a bookmark again and again doesn't grow it, and that dropping the last one frees them all. The memory under Speed is only measured.
 - The optimized build, with its vector instructions. test/session.sh checks a checksum of the answers in both sessions, at full size, with and without AVX-512, against the one that the earlier, plain tree gave.
 - That a program which imports the package can be released. test/release.sh does that in the gate. The scripts in slow/ do it for a program with claims of its own and for one with `must only panic explicitly`, so run them after changing a proof.
