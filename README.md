@@ -105,22 +105,26 @@ These are claims on the calls above, in thresholds.stet, and hold for a list of 
 - Each edit changes just the items that it names, and keeps the rest in order.
 - A move puts its item at the second position, and changes only the order. So the size and the visible count at every threshold are as before.
 - The visible counts, the rows, their positions and the number hidden between neighbors are those of the filtered list. That includes each row of `visible_rows`, which leaves out only the rows that don't exist.
-- The chosen threshold fits the budget, and no lower one does.
+- The threshold from `threshold_to_fit` fits the budget, and no lower one does.
 - A reader whose item is visible stays on it. Otherwise they move to the nearest visible item, and to the earlier one on a tie. They only have no place if nothing is visible, or their row didn't exist.
-- A bookmark starts on the item that was named, and stays on it through every edit, including a move, until that item is removed. It's displaced exactly from then on, and moves as described above, even through an empty list.
-- Making or dropping a bookmark changes no item and no other bookmark. So it changes none of the answers above, which depend only on the items. A dropped bookmark stays dropped, and a new one equals none that the list made before.
-- A bookmark's row is that of its item, or else of the nearest visible one. A listing has each bookmark in the range once, in order, and no others, and the jumps skip no bookmarked position and stop at no other.
+- A bookmark starts on the item that was named, and stays on it through every edit, including a move, until that item is removed. Then, and only then, it's displaced. It goes to the nearest surviving item, or waits for the next one that's added if none survives.
+- Making or dropping a bookmark changes no item and no other bookmark. So it changes no count, row or chosen threshold. A dropped bookmark stays dropped, and a new one equals none that the list made before.
+- A bookmark's row is that of its item, or else of the nearest visible one. `bookmarks_in` gives each bookmark in the range once, in order, and no others. `next_bookmarked` and `previous_bookmarked` give the closest bookmarked position in their direction, and none only if there isn't one.
 
 These are proved too, in proved.stet and tree/:
 - Given valid arguments, every call ends, and no question panics. An edit can only panic if the list has about 2^56 items, or if it runs out of stack, which it uses a little of for each level of the tree. Dropping a bookmark never panics, and making one only does once the list has made 2^63 - 1.
-- The items' tree stays balanced. Its twigs are all at one depth, no node is overfull, and its height is at most the logarithm of the list's size, to base 2, or else 1.
+- The items' tree stays balanced. Every item is at the same depth, apart from up to 59 at the list's end that are kept outside the tree, and no node has too many children. It has one level of branches, or at most log2 of the list's size.
 
 The compiler also checks that no question allocates, apart from `visible_rows` and `bookmarks_in`, so none of those builds a view of a level.
 
-**Where the proofs stop.** They're checked here for lists of Text and of Int, and the ones in proved.stet just for Text. If your program's claims rely on them, your release proves them again for your type, which takes two or three minutes on four cores. A `must` line can make it do that too. Otherwise it proves none. They don't cover running out of memory. A caller's arguments are checked as the program runs, and so are most indexes and sums inside the package, although those are proved.
+**Where the proofs stop.**
+- They're checked here for lists of Text and of Int, and the ones in proved.stet just for Text. Your release proves them again for your own type only if your claims rely on them, or a `must` line needs them. That takes two or three minutes on four cores.
+- The bookmarks' rules follow one list through its edits, and don't cover going back to an earlier copy, as an undo might. That brings back any bookmark that was dropped since, and one that was made since may be taken for a new bookmark on another item.
+- They don't cover running out of memory.
+- Your arguments are checked as the program runs. So are most indexes and sums inside the package, although those are proved.
 
 **If your program has a `must` line.** Stet doesn't use these claims to clear your program's run-time checks, so:
-- `must not panic` refuses nearly every call. Write `claim never panics` on your function instead. If it edits the list, add `except ["deep recursion"]`, and keep `size()` below a limit of your own when you add an item. To make a bookmark, it has to know that `bookmarks_made()` is below `Int.max_value()`.
+- `must not panic` refuses nearly every call. Write `claim never panics` on your function instead. If it edits the list, add `except ["deep recursion"]`, and keep `size()` below a limit of your own when you add or move an item. If it makes a bookmark, the prover has to know that `bookmarks_made()` is below `Int.max_value()`.
 - `must only panic explicitly` needs you to compare a position with `size()` before you pass it, even if it's 0 or came from `position_of`.
 - `must terminate` needs nothing of you.
 
