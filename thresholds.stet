@@ -376,6 +376,11 @@ pub fn ThresholdList.set_importance(edit self, position: Int, importance: Import
   @tree.set_importance(position, importance)
 }
 
+// Replaces the list with another, such as a saved copy or a newly loaded list.
+pub fn ThresholdList.replace_with(edit self, take replacement: ThresholdList<T>) {
+  self = replacement
+}
+
 // Makes a bookmark on the item at a position. It follows that item until it's dropped.
 pub fn ThresholdList.add_bookmark(edit self, position: Int) -> Bookmark {
   require 0 <= position < @size()

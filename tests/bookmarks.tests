@@ -167,3 +167,85 @@ test "a copy has the same bookmarks, and then keeps its own" {
   original.drop_bookmark(p)
   expect copied.bookmark_position(p) == 3 and original.bookmark_position(p) is none
 }
+
+fn has_ended(list: ThresholdList<Text>, bookmark: Bookmark) -> Bool {
+  places(list, [bookmark]) == [(none, none)] and list.bookmark_row(bookmark, 0) is none
+}
+
+// The values that are visible at a threshold, joined.
+fn shown(list: ThresholdList<Text>, threshold: Importance) -> Text {
+  list.visible_rows(0, list.size(), threshold).map(row => row.item.value).join("")
+}
+
+test "after an undo, a bookmark that was made since isn't taken for a new one" {
+  var list = letters()
+  saved = copy list
+  p = list.add_bookmark(1)
+  list.replace_with(saved)
+  q = list.add_bookmark(6)
+  expect p != q and has_ended(list, p)
+  list.drop_bookmark(p)
+  expect places(list, [q]) == [(6, false)] and listing(list, 0, 8) == [(q, 6, false)]
+}
+
+test "after a reload, an old bookmark isn't taken for a new one" {
+  var list = letters(), loaded = ThresholdList<Text>.new()
+  p = list.add_bookmark(1)
+  loaded.push("X", 2)
+  loaded.push("Y", 0)
+  loaded.push("Z", 1)
+  list.replace_with(loaded)
+  q = list.add_bookmark(2)
+  expect list.size() == 3 and shown(list, 1) == "XZ"
+  expect p != q and has_ended(list, p)
+  list.drop_bookmark(p)
+  expect list.bookmark_position(q) == 2 and list.bookmark_row(q, 1) == 1
+}
+
+test "an undo puts bookmarks back on their items, no longer displaced" {
+  var list = letters()
+  both = [list.add_bookmark(3), list.add_bookmark(6)]
+  saved = copy list
+  list.remove_range(2, 5)
+  list.move(3, 0)
+  expect shown(list, 0) == "GABFH" and places(list, both) == [(2, true), (0, false)]
+  list.replace_with(saved)
+  expect shown(list, 0) == "ABCDEFGH" and places(list, both) == [(3, false), (6, false)]
+}
+
+test "an undo doesn't bring back a dropped bookmark" {
+  var list = letters()
+  p = list.add_bookmark(2)
+  r = list.add_bookmark(4)
+  saved = copy list
+  list.drop_bookmark(p)
+  list.replace_with(saved)
+  expect has_ended(list, p) and listing(list, 0, 8) == [(r, 4, false)]
+  expect list.next_bookmarked(0) == 4
+}
+
+test "a redo doesn't bring back a bookmark that the undo ended" {
+  var list = letters()
+  r = list.add_bookmark(4)
+  first = copy list
+  list.remove(0)
+  p = list.add_bookmark(0)
+  second = copy list
+  list.replace_with(first)
+  expect list.size() == 8 and list.bookmark_position(r) == 4 and has_ended(list, p)
+  q = list.add_bookmark(0)
+  list.replace_with(second)
+  expect list.size() == 7 and list.bookmark_position(r) == 3
+  expect has_ended(list, p) and has_ended(list, q)
+  s = list.add_bookmark(0)
+  expect list.bookmark_position(s) == 0 and not [p, q, r].has(s)
+}
+
+test "a bookmark that an empty replacement ended doesn't wait for an item" {
+  var list = letters()
+  p = list.add_bookmark(1)
+  list.replace_with(ThresholdList<Text>.new())
+  expect list.size() == 0 and has_ended(list, p)
+  list.push("X", 0)
+  expect has_ended(list, p) and list.bookmarks_in(0, 1).is_empty()
+}
