@@ -182,3 +182,44 @@ pub fn drop_then_edit(edit list: ThresholdList<Text>, marked: Size, events: [Eve
 
   bookmark
 }
+
+// What a viewer with undo does. To undo, redo or reload, it replaces its list with one that it has
+// put aside.
+pub type Turn = event(Event) | save | replace_with(Size)
+
+// The lists that are put aside at the start may hold any lines. They can be newly loaded ones, or
+// earlier copies, since neither has made more bookmarks than the viewer's list.
+//
+// However often the list is replaced, a bookmark never passes off another line as the marked one.
+pub fn mark_then_replace(
+  edit list: ThresholdList<Text>,
+  edit aside: List<ThresholdList<Text>>,
+  marked: Size,
+  turns: [Turn],
+) -> Bookmark {
+  require marked < list.size()
+  proved require every other in aside { other.bookmarks_made() <= list.bookmarks_made() }
+  proved require every position, item in list.items() {
+    (item.value.size > 0) == (position == marked)
+  }
+
+  claim list.has_ended(result) or marks_the_written_line(list, result)
+
+  bookmark = list.add_bookmark(marked)
+  for turn in turns {
+    invariant bookmark.number() < list.bookmarks_made()
+    invariant list.spot(bookmark) is none or marks_the_written_line(list, bookmark)
+    invariant every other in aside {
+      other.spot(bookmark) is none or marks_the_written_line(other, bookmark)
+    }
+
+    match turn {
+      :event(:drop_bookmark(dropped)) => list.drop_bookmark(dropped)
+      :event(event) => let_happen(edit list, event, bookmark)
+      :save => aside.push(list)
+      :replace_with(index) => if index < aside.size { list.replace_with(aside[index]) }
+    }
+  }
+
+  bookmark
+}

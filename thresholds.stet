@@ -41,6 +41,12 @@ const hide_everything = 256
 
 pub type ThresholdList<T: Owned> { tree: Tree<T>, bookmarks: Bookmarks }
   claim @bookmarks.are_in_list(@tree.items().size)
+  // No call lets a bookmark's number be used again, or brings back one that has ended.
+  claim every pub method {
+    @bookmarks_made() >= (old self).bookmarks_made() and every bookmark: Bookmark {
+      if (old self).has_ended(bookmark) { @has_ended(bookmark) }
+    }
+  }
 
 // All the items, in order. The claims below compare each call with this plain list.
 pub spec fn ThresholdList.items(self) -> [Item<T>] { @tree.items() }
@@ -51,6 +57,11 @@ pub spec fn ThresholdList.spot(self, bookmark: Bookmark) -> Spot? { @bookmarks.s
 
 // The number of bookmarks that were ever made. Each has the next `number()`, from 0.
 pub spec fn ThresholdList.bookmarks_made(self) -> Int { @bookmarks.made() }
+
+// It isn't in the list, and no bookmark that's made from now on will equal it.
+pub spec fn ThresholdList.has_ended(self, bookmark: Bookmark) -> Bool {
+  @spot(bookmark) is none and bookmark.number() < @bookmarks_made()
+}
 
 pub spec fn ThresholdList.has_bookmark_at(self, position: Int) -> Bool {
   any bookmark: Bookmark { @spot(bookmark) is some(at) and at.position == position }
@@ -378,6 +389,14 @@ pub fn ThresholdList.set_importance(edit self, position: Int, importance: Import
 
 // Replaces the list with another, such as a saved copy or a newly loaded list.
 pub fn ThresholdList.replace_with(edit self, take replacement: ThresholdList<T>) {
+  claim identical(@items(), (old replacement).items())
+  claim every bookmark: Bookmark {
+    @spot(bookmark)
+      == if (old self).spot(bookmark) is none { none } else { (old replacement).spot(bookmark) }
+  }
+
+  claim @bookmarks_made() == max((old self).bookmarks_made(), (old replacement).bookmarks_made())
+
   self = replacement
 }
 

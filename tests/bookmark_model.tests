@@ -230,3 +230,81 @@ test "hundreds of bookmarks match the model through a long session" {
 
   expect pair.list.bookmarks_in(0, pair.list.size()).size > 300
 }
+
+// The replacement's marks are those that had been made when it was copied, so they line up with the
+// first of these.
+fn Model.replace_with(edit self, replacement: Model) {
+  @items = replacement.items
+  for index, edit mark in @marks {
+    if not mark.is_dropped and replacement.marks.get(index) is some(there) {
+      mark = there
+    } else {
+      mark.is_dropped = true
+    }
+  }
+}
+
+fn Pair.replace_with(edit self, replacement: Pair) {
+  @list.replace_with(replacement.list)
+  @model.replace_with(replacement.model)
+  @last_value = max(@last_value, replacement.last_value)
+}
+
+// A turn's u8 picks one of the saved copies, or a new list's size.
+type Turn = step(Step) | save | go_back(u8) | edit_a_copy(u8, Step) | reload(u8)
+
+type Viewer { pair: Pair, saved: List<Pair> }
+
+fn Viewer.of_size(size: Size) -> Viewer {
+  pair = Pair.of_size(size)
+  Viewer { pair, saved: [pair] }
+}
+
+fn Viewer.apply(edit self, turn: Turn) {
+  match turn {
+    :step(step) => @pair.apply(step)
+    :save => @saved.push(@pair)
+    :go_back(pick) => @pair.replace_with(@saved[Int(pick) % @saved.size])
+    // A replacement's own bookmarks may be taken for the list's, as README.md says.
+    :edit_a_copy(_, :add_bookmark(_)) => {}
+    :edit_a_copy(pick, step) => @saved[Int(pick) % @saved.size].apply(step)
+    :reload(size) => @pair.replace_with(Pair.of_size(size % 16))
+  }
+}
+
+test "bookmarks match the model after each of any edits, undos and reloads" (
+  turns: List<Turn>,
+  level: Importance,
+) {
+  var viewer = Viewer.of_size(6)
+  for position in [1, 4] { viewer.apply(:step(:add_bookmark(u16(position)))) }
+  for turn in turns {
+    viewer.apply(turn)
+    viewer.pair.expect_same(level)
+  }
+}
+
+// It goes back to one of the last few copies, which still share most of the list's bookmarks.
+fn random_turn(edit rng: random.Rng, copies: Size) -> Turn {
+  recent = u8(max(copies - 1 - rng.below(3), 0))
+  match rng.below(60) {
+    0..=1 => :save
+    2 => :go_back(recent)
+    3..=5 => :edit_a_copy(recent, random_step(edit rng))
+    else => :step(random_step(edit rng))
+  }
+}
+
+test "bookmarks match the model through a long session of undos and redos" {
+  var rng = random.new(each(1, 2, 3)), viewer = Viewer.of_size(100), survivors = 0
+  for _ in 0..3000 {
+    turn = random_turn(edit rng, viewer.saved.size)
+    viewer.apply(turn)
+    if turn is :go_back(_) {
+      viewer.pair.expect_same(rng.below(5))
+      survivors += viewer.pair.model.listing().size
+    }
+  }
+
+  expect survivors > 500
+}
