@@ -207,6 +207,34 @@ internal fn Bookmarks.drop(edit self, bookmark: Bookmark) {
   if table.keys.is_empty() { @table = none }
 }
 
+// Takes on the replacement's bookmarks, apart from those that aren't here too. The serial numbers
+// carry on after both.
+internal fn Bookmarks.replace_with(edit self, take replacement: Bookmarks) {
+  proved require replacement.are_in_list(max_items - 1)
+  claim @made() == max((old self).made(), (old replacement).made())
+  claim every bookmark: Bookmark {
+    @spot(bookmark)
+      == if (old self).spot(bookmark) is none { none } else { (old replacement).spot(bookmark) }
+  }
+
+  claim never panics
+
+  marks = replacement.in_range(0, max_items)
+  for done, mark in marks {
+    invariant replacement.made() == (old replacement).made()
+    invariant every bookmark: Bookmark {
+      has_ended = not @has(bookmark) and any at in 0..done { marks[at].bookmark == bookmark }
+      replacement.spot(bookmark) == if has_ended { none } else { (old replacement).spot(bookmark) }
+    }
+
+    if not @has(mark.bookmark) { replacement.drop(mark.bookmark) }
+  }
+
+  self = Bookmarks { ..replacement, next_serial: max(@next_serial, replacement.next_serial) }
+}
+
+fn Bookmarks.has(self, bookmark: Bookmark) -> Bool { @table is some(table) and table.has(bookmark) }
+
 // Follows an insert into a list that had `size` items.
 internal inline fn Bookmarks.follow_insert(edit self, position: Int, size: Int) {
   proved require 0 <= position <= size and @are_in_list(size)

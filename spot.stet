@@ -3,7 +3,7 @@
 
 import ./tree/item { distance }
 
-// Where a bookmark is, or none if it was dropped. In an empty list it waits at position 0.
+// Where a bookmark is, or none if it has ended. In an empty list it waits at position 0.
 pub spec data Spot { position: Int, is_displaced: Bool }
 
 // The list has an item there, or else it's empty and the bookmark is waiting for one.

@@ -51,11 +51,12 @@ pub type ThresholdList<T: Owned> { tree: Tree<T>, bookmarks: Bookmarks }
 // All the items, in order. The claims below compare each call with this plain list.
 pub spec fn ThresholdList.items(self) -> [Item<T>] { @tree.items() }
 
-// Where a bookmark is, or none if it was dropped. In an empty list it waits at position 0. The
-// claims below say what each call does to that.
+// Where a bookmark is, or none if it has ended. In an empty list it waits at position 0. The claims
+// below say what each call does to that.
 pub spec fn ThresholdList.spot(self, bookmark: Bookmark) -> Spot? { @bookmarks.spot(bookmark) }
 
-// The number of bookmarks that were ever made. Each has the next `number()`, from 0.
+// The number of bookmarks that were ever made. Each has the next `number()`, from 0. After
+// `replace_with`, it's the greater of the two lists' numbers.
 pub spec fn ThresholdList.bookmarks_made(self) -> Int { @bookmarks.made() }
 
 // It isn't in the list, and no bookmark that's made from now on will equal it.
@@ -387,7 +388,12 @@ pub fn ThresholdList.set_importance(edit self, position: Int, importance: Import
   @tree.set_importance(position, importance)
 }
 
-// Replaces the list with another, such as a saved copy or a newly loaded list.
+// Replaces the list with another, such as a saved copy or a newly loaded list. A bookmark that both
+// have is then as it was in the replacement, and every other one ends, as if it were dropped. Use
+// this for an undo or a reload, since after a plain assignment an old bookmark may equal a new one.
+//
+// Bookmarks that the replacement made for itself may be taken for this list's, so make them
+// afterward.
 pub fn ThresholdList.replace_with(edit self, take replacement: ThresholdList<T>) {
   claim identical(@items(), (old replacement).items())
   claim every bookmark: Bookmark {
@@ -397,10 +403,12 @@ pub fn ThresholdList.replace_with(edit self, take replacement: ThresholdList<T>)
 
   claim @bookmarks_made() == max((old self).bookmarks_made(), (old replacement).bookmarks_made())
 
-  self = replacement
+  @bookmarks.replace_with(take replacement.bookmarks)
+  @tree = take replacement.tree
 }
 
-// Makes a bookmark on the item at a position. It follows that item until it's dropped.
+// Makes a bookmark on the item at a position. It follows that item until it's dropped, or
+// `replace_with` ends it.
 pub fn ThresholdList.add_bookmark(edit self, position: Int) -> Bookmark {
   require 0 <= position < @size()
   claim (old self).spot(result) is none and @spot(result) == Spot { position, is_displaced: false }
@@ -420,7 +428,7 @@ pub fn ThresholdList.drop_bookmark(edit self, bookmark: Bookmark) {
   @bookmarks.drop(bookmark)
 }
 
-// Returns the position of a bookmark's item, or none if it was dropped or the list is empty.
+// Returns the position of a bookmark's item, or none if it has ended or the list is empty.
 pub fn ThresholdList.bookmark_position(self, bookmark: Bookmark) -> Size? {
   claim (result is none) == (@spot(bookmark) is none or @items().size == 0)
   claim if result is some(position) {
@@ -430,7 +438,7 @@ pub fn ThresholdList.bookmark_position(self, bookmark: Bookmark) -> Size? {
   if @size() > 0 { @bookmarks.find(bookmark)?.position } else { none }
 }
 
-// Returns whether the item that a bookmark was made on has been removed, or none if it was dropped.
+// Returns whether the item that a bookmark was made on has been removed, or none if it has ended.
 pub fn ThresholdList.is_displaced(self, bookmark: Bookmark) -> Bool? {
   claim (result is none) == (@spot(bookmark) is none)
   claim if @spot(bookmark) is some(at) { result == at.is_displaced }
@@ -439,7 +447,7 @@ pub fn ThresholdList.is_displaced(self, bookmark: Bookmark) -> Bool? {
 }
 
 // Returns the row of a bookmark's item, or else of the nearest visible one. It's none if the
-// bookmark was dropped, or if nothing is visible.
+// bookmark has ended, or if nothing is visible.
 pub fn ThresholdList.bookmark_row(self, bookmark: Bookmark, threshold: Threshold) -> Size? {
   spec shown = visible_positions(@items(), threshold)
 

@@ -92,6 +92,16 @@ test "the list can hold values that can't be copied" {
   expect list.remove(0).importance == 3
 }
 
+test "a list of values that can't be copied can be replaced" {
+  var list = ThresholdList<Ticket>.new(), loaded = ThresholdList<Ticket>.new()
+  for number in 0..3000 { list.push(Ticket { number: -number }, 9) }
+  for number in 0..2000 { loaded.push(Ticket { number }, number % 4) }
+  place = list.add_bookmark(1)
+  list.replace_with(loaded)
+  expect list.size() == 2000 and list.visible_count(3) == 500 and list.visible_count(4) == 0
+  expect list.nth_visible(499, 3)?.value.number == 1999 and list.bookmark_position(place) is none
+}
+
 test "rows skip the items that are below the threshold" {
   list = list_of([0, 3, 1, 1, 2, 2, 0])
   expect list.visible_count(2) == 3

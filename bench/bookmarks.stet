@@ -1,5 +1,6 @@
 // Times each call on ten million items, with 250 bookmarks and with 100,000, and fails if it's much
-// slower with more. A call that walked them would be. It then checks and times a long session.
+// slower with more. A call that walked them would be. It then checks and times a long session
+// and an undo.
 
 import thresholds { Bookmark, ThresholdList }
 
@@ -160,7 +161,31 @@ fn session_is_right() -> Bool {
   is_right and time < 5s
 }
 
+// Every other bookmark is dropped, and half of the items are removed. An undo brings back the
+// items, but not those bookmarks.
+fn undo_is_right() -> Bool {
+  start = Clock.monotonic()
+  var marked = Marked.new(many, :spread)
+  edit list = marked.list
+  saved = copy list
+  for index in 1..many by 2 { list.drop_bookmark(marked.bookmarks[index]) }
+  list.remove_range(0, 5_000_000)
+  before_the_call = Clock.monotonic()
+  list.replace_with(saved)
+  call_time = Clock.monotonic() - before_the_call
+
+  is_right = list.size() == size
+    and list.bookmarks_in(0, size)
+        .map(mark => (mark.bookmark, Int(mark.position), mark.is_displaced))
+      == List.filled_by(50_000, index => (marked.bookmarks[2 * index], 200 * index, false))
+
+  time = Clock.monotonic() - start
+  verdict = if is_right { "right" } else { "WRONG" }
+  Console.print("The undo took {call_time}, of {time} in all, and its answers were {verdict}.")
+  is_right and time < 5s
+}
+
 fn main() -> u8 {
-  verdicts = [calls_scale(:spread), calls_scale(:piled), session_is_right()]
+  verdicts = [calls_scale(:spread), calls_scale(:piled), session_is_right(), undo_is_right()]
   u8(verdicts.has(false))
 }

@@ -249,3 +249,37 @@ test "a bookmark that an empty replacement ended doesn't wait for an item" {
   list.push("X", 0)
   expect has_ended(list, p) and list.bookmarks_in(0, 1).is_empty()
 }
+
+test "a new bookmark equals none that the list or its replacement made" {
+  var list = letters(), other = letters()
+  ours = List.filled_by(each(0..4), at => list.add_bookmark(at))
+  theirs = List.filled_by(each(0..4), at => other.add_bookmark(at))
+  if each(false, true) {
+    for bookmark in theirs { other.drop_bookmark(bookmark) }
+  }
+
+  list.replace_with(other)
+  expect theirs[min(ours.size, theirs.size)..].all(bookmark => has_ended(list, bookmark))
+  later = List.filled_by(4, at => list.add_bookmark(at))
+  expect not later.any(bookmark => ours.has(bookmark) or theirs.has(bookmark))
+}
+
+test "a bookmark that was waiting in an empty copy waits again after an undo" {
+  var list = letters()
+  p = list.add_bookmark(1)
+  list.remove_range(0, 8)
+  saved = copy list
+  list.push("X", 0)
+  list.replace_with(saved)
+  expect places(list, [p]) == [(none, true)]
+  list.push("Y", 0)
+  expect places(list, [p]) == [(0, true)]
+}
+
+test "replacing a list with itself changes nothing" {
+  var list = letters()
+  both = [list.add_bookmark(1), list.add_bookmark(6)]
+  list.remove(1)
+  list.replace_with(list)
+  expect shown(list, 0) == "ACDEFGH" and places(list, both) == [(0, true), (5, false)]
+}
