@@ -86,6 +86,13 @@ pub fn drop_a_bookmark(edit list: ThresholdList<Text>, bookmark: Bookmark) {
   list.drop_bookmark(bookmark)
 }
 
+pub fn replace_a_list(edit list: ThresholdList<Text>, take replacement: ThresholdList<Text>) {
+  claim never panics
+  claim terminates
+
+  list.replace_with(replacement)
+}
+
 pub type Edit =
   | push
   | insert(Size)
@@ -122,7 +129,7 @@ pub fn make_edit_with_room(edit list: ThresholdList<Text>, change: Edit, importa
   make_edit(edit list, change, importance)
 }
 
-// The two claims below say what a reader must never see, without the rules for shifting positions.
+// The claims below say what a reader must never see, without the rules for shifting positions.
 
 // Anything that can happen to a list while a reader holds a bookmark, apart from dropping that one.
 pub type Event = edit_items(Edit, Importance) | add_bookmark(Size) | drop_bookmark(Bookmark)

@@ -82,15 +82,29 @@ fn promote(edit queue: ThresholdList<Ticket>, position: Size) -> Bool {
   queue.bookmark_position(bookmark) == 0 and queue.visible_count(5) == shown
 }
 
+// A reload leaves no bookmark on the old tickets, and a new one isn't taken for it.
+fn reload(edit queue: ThresholdList<Ticket>, take ticket: Ticket) -> Bool {
+  require queue.size() > 0
+  claim result
+
+  previous = queue.add_bookmark(0)
+  var loaded = ThresholdList<Ticket>.new()
+  loaded.push(ticket, 0)
+  queue.replace_with(loaded)
+  queue.add_bookmark(0) != previous and queue.bookmark_position(previous) is none
+}
+
 fn main() {
   var queue = ThresholdList<Ticket>.new()
   for number in 0..3 { add_urgent(edit queue, Ticket { number, title: "" }) }
   shuffle_the_top(edit queue, Ticket { number: 3, title: "" })
   Console.print("{rows_that_fit(queue, 1)} {can_follow(queue, 0, 0, 5)}")
   Console.print("{stays_marked(edit queue, 1, Ticket { number: 4, title: "" })} {promote(edit queue, 2)}")
+  Console.print("{reload(edit queue, Ticket { number: 5, title: "" })}")
 }
 END
 
 stet release
 [ "$(out/main)" = "1 true
-true true" ]
+true true
+true" ]

@@ -49,7 +49,10 @@ fn main() {
   threshold = readings.threshold_to_fit(0, readings.size(), 2)
   Console.print("{readings.nth_visible(0, threshold)?.value else 0.0}")
   Console.print("{mark_and_remove(edit readings, 2)}")
+  saved = copy readings
   move_to_the_top(edit readings, 1)
+  Console.print("{readings.get(0)?.value else 0.0}")
+  readings.replace_with(saved)
   Console.print("{readings.get(0)?.value else 0.0}")
 }
 END
@@ -57,4 +60,5 @@ END
 stet release
 [ "$(out/main)" = "2.5
 1
-2.5" ]
+2.5
+3.5" ]

@@ -42,12 +42,19 @@ fn main() {
   Console.print("{log.is_displaced(lost) is none} {kept == lost}")
   log.move(510, 3)
   Console.print("{log.get(3)?.value else ""} {log.bookmark_position(kept) else -1}")
+  saved = copy log
+  since = log.add_bookmark(0)
+  log.remove(0)
+  log.replace_with(saved)
+  Console.print("{log.bookmark_position(kept) else -1} {log.add_bookmark(0) == since}")
 
   var tickets = ThresholdList<Ticket>.new()
   tickets.push(Ticket { number: 8 }, 0)
   tickets.push(Ticket { number: 7 }, 1)
   tickets.move(1, 0)
   Console.print("{tickets.get(0)?.value.number else 0} {tickets.nth_visible(0, 1)?.importance else 0}")
+  tickets.replace_with(ThresholdList<Ticket>.new())
+  Console.print("{tickets.size()}")
 }
 END
 
@@ -62,7 +69,9 @@ kept 510 false
 510 1
 true false
 line 4500 3
-7 1'
+3 false
+7 1
+0'
 
 stet release >release.log 2>&1 || { cat release.log; exit 1; }
 if grep -q '^Proved .* claims' release.log; then
