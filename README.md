@@ -92,11 +92,37 @@ bench/session.stet runs a viewer's session of 100,000 frames, on a log and then 
 | A log of ten million Ints, which are pushed | 0.6 s | 0.9 s | 205 MB |
 | A timeline of a million Texts, with ten million more inserted anywhere | 2.5 s | 3.7 s | 100 MB |
 
+That log is only pushed to. A list that's edited all over can take twice as much, as Memory shows below.
+
 bench/main.stet times single calls at random places. With ten million Ints on 8 levels, a push took 15 ns, and a question or another edit of one item took 0.2 to 0.8 µs, where filtering a List once took about 50 ms. With all 256 levels equally common, a question took up to 1 µs, and such an edit 3 to 5 µs. A move is a removal and an insert, however far the item goes, and took 1 to 2 µs on 8 levels and 9 µs on 256.
 
-A list that's thinned out gives back less memory if it has many importances. When seven of every eight Ints were removed, one with 8 levels kept a third of its memory, and one with all 256 kept over half.
-
 Bookmarks are in a tree of their own, which the tops of bookmarks.stet and treap.stet describe. It's balanced by pseudo-random priorities, so its calls are expected to take time for the logarithm of the number of bookmarks, and so are the extra steps in an insert, a removal or a move. That holds however many bookmarks a move passes or takes along. `bookmarks_in` takes that for each bookmark that it returns. A removal takes it for each bookmarked item that goes, however many bookmarks have piled up on that item. With 100,000 at random places on ten million Ints, making one or asking its position took 0.2 µs, an insert took 0.2 µs longer, a removal 0.8 µs longer and a move 4 µs longer, and listing them all took 20 ms.
+
+## Memory
+These are peaks for lists of Ints, whose levels are equally common. bench/memory.stet makes the lists, and says how to measure them. An MB is 2^20 bytes.
+
+**An edited list can take twice the memory of a pushed one, or more,** even if its size never changes. Pushing fills the tree's nodes, and an insert or a move splits a full one in two.
+
+| Ten million items | On 8 levels | On 256 levels |
+|-|-|-|
+| Pushed | 198 MB | 288 MB |
+| Then three million random moves, or as many removals and inserts | 395 MB | 577 MB |
+| Or thirty million of either | 396 MB | 578 MB |
+| Or reversed by moves | 441 MB | 769 MB |
+
+**Many short lists take far more for each item than one long one.** Up to 59 pushed items are kept in a plain array. At 60 a list gets its tree, and the tree's counts take room for each level.
+
+| 10,000 lists, with this many pushed to each | On 8 levels | On 256 levels |
+|-|-|-|
+| 1 | 5 MB | 5 MB |
+| 59 | 15 MB | 15 MB |
+| 60 | 93 MB | 263 MB |
+| 500 | 151 MB | 956 MB |
+| 2,000 | 439 MB | 1,490 MB |
+
+**To plan** for lists of Ints that are edited, short or both, allow 10 KB for each list and 55 bytes for each item on 8 levels, or 100 KB and 85 bytes on 256. That covered every size and pattern of edits that bench/memory.stet was run on, but it isn't a proved limit. A saved copy counts as another list.
+
+A list that's thinned out gives back less memory if it has many importances. When seven of every eight Ints were removed, one with 8 levels kept a third of its memory, and one with all 256 kept over half.
 
 A bookmark takes about 100 bytes. A dropped one's memory is used for the next, and it's all given back when the last is dropped. A list without any only has two more words, and its edits only check that it has none.
 
@@ -131,7 +157,7 @@ The compiler also checks that no question allocates, apart from `visible_rows` a
 **Only tested:**
 - Time. test/scaling.sh fails if a question or an edit of one item takes 15 times as long on 8,000,000 items as on 20,000. That includes a move across half of the list. It also fails if making ten million items and moving a million of them to the end takes five seconds. The times under Speed, and that of removing a long range, are only measured.
 - The bookmarks' time. test/bookmarks.sh fails if a call takes 40 times as long with 100,000 bookmarks as with 250, whether they're spread out or piled on one item. treap.tests checks that their tree stays shallow, and that moves keep it in the order of its priorities. That a list without bookmarks is no slower is only measured.
-- Memory. tests/memory.tests checks that a drained list with one importance gives most of its memory back, that replacing a bookmark again and again doesn't grow it, and that dropping the last one frees them all. The memory under Speed is only measured.
+- Memory. tests/memory.tests checks that a drained list with one importance gives most of its memory back, that replacing a bookmark again and again doesn't grow it, and that dropping the last one frees them all. The figures for memory, under Speed and Memory, are only measured.
 - The optimized build, with its vector instructions. test/session.sh checks a checksum of the answers in both sessions, at full size, with and without AVX-512, against the one that the earlier, plain tree gave.
 - That a program which imports the package can be released. test/release.sh does that in the gate. The scripts in slow/ do it for a program with claims of its own and for one with `must only panic explicitly`, so run them after changing a proof.
 
