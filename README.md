@@ -45,7 +45,7 @@ An **importance** is from 0 to 255, and an item is visible if its importance is 
 | `nearest_visible(position, threshold)` | The position of the nearest visible item, and the earlier one on a tie |
 | `keep_place(row, old_threshold, new_threshold)` | The same, from a row at one threshold to a row at another |
 
-The edits are `push(value, importance)`, `insert(position, value, importance)`, `remove(position)`, `remove_range(start, end)`, `move(from, to)`, `set_value(position, value)` and `set_importance(position, importance)`.
+The edits are `push(value, importance)`, `insert(position, value, importance)`, `remove(position)`, `remove_range(start, end)`, `move(from, to)`, `set_value(position, value)` and `set_importance(position, importance)`. To replace the whole list, call `replace_with(other)`, which Undo and reload describes below.
 
 After `move(from, to)`, the item that was at `from` is at `to`, with its value, its importance and its bookmarks. The items that it passed each shift by one, toward the place that it left. Both positions must have an item, so to move one to the end, give `size() - 1`. Moving an item to its own position does nothing.
 
@@ -76,11 +76,40 @@ log.drop_bookmark(place)
 
 The last three ignore the threshold. Their positions may be the list's size, and one outside the list panics.
 
-**When its item is removed,** alone or in a range, a bookmark moves to the nearest surviving item, hidden or not, and to the earlier one on a tie. It follows that item from then on, and is *displaced* for good. If no item survives, it has no position until one is added, and then it goes to that one.
+**When its item is removed,** alone or in a range, a bookmark moves to the nearest surviving item, hidden or not, and to the earlier one on a tie. It follows that item from then on, and is *displaced* for good, unless `replace_with` undoes the removal. If no item survives, it has no position until one is added, and then it goes to that one.
 
 **When its item is moved,** a bookmark goes with it, and that doesn't displace it. One that was displaced onto the item goes too, and stays displaced.
 
 **A copy of a list** has the same bookmarks, and from then on each list keeps its own. Using a bookmark that some other list made is the caller's mistake, and so is using one that a copy made after the two parted. That isn't detected: it may answer none, or be taken for one of this list's bookmarks.
+
+## Undo and reload
+To go back to a saved copy, or on to a newly loaded list, call `list.replace_with(other)`, and don't assign it.
+
+```stet
+// An undo.
+reader = log.add_bookmark(1)
+saved = copy log
+log.remove(1)            // This displaces the reader.
+hit = log.add_bookmark(0)
+log.replace_with(saved)  // The reader is back on their line, and `hit` has ended.
+
+// A reload. The new list gets its bookmarks only after it has replaced the old one.
+var loaded = ThresholdList<Text>.new()
+loaded.push("server restarted", 1)
+log.replace_with(loaded)  // Now `reader` has ended too.
+new_reader = log.add_bookmark(0)
+log.drop_bookmark(reader)  // This does nothing, so `new_reader` is safe.
+```
+
+For a redo, copy the list just before the undo, and later replace it with that copy.
+- The list then has the replacement's items, with their importances. It takes the replacement, so the values needn't be ones that can be copied.
+- A bookmark survives only if both lists have it. It's then as it was in the replacement: on that item, and displaced only if it was there.
+- Every other bookmark ends, as if it were dropped. So one that was made since the copy answers none, even after a redo, and one that was dropped since doesn't come back.
+- A bookmark that's made afterward equals none that either list made before.
+
+**There are two limits, and neither is detected.**
+1. **A plain assignment tells the list nothing.** After `log = saved` or `log = loaded`, an old bookmark may equal a new one. It then answers with the new one's line, and dropping it drops the new one. Bookmarks that were dropped since the copy come back, too. The same goes for `swap`, and for assigning a record that holds the list.
+2. **A replacement's own bookmarks may be taken for this list's.** The first bookmarks of any two new lists are equal, for example. So don't call `add_bookmark` on a saved copy or a newly loaded list. Call it on your list, after `replace_with`.
 
 ## Speed
 The items are in one B-tree, whose nodes count their visible items at each importance that they hold, or have held. `size` and `visible_count` take constant time, and the other calls take logarithmic time. `visible_rows` takes at most that for each row, and `remove_range` also has to drop each item. Edits and memory grow with the number of different importances, but not with how large they are. The top of tree/tree.stet describes the layout.
@@ -97,6 +126,8 @@ That log is only pushed to. A list that's edited all over can take twice as much
 bench/main.stet times single calls at random places. With ten million Ints on 8 levels, a push took 15 ns, and a question or another edit of one item took 0.2 to 0.8 µs, where filtering a List once took about 50 ms. With all 256 levels equally common, a question took up to 1 µs, and such an edit 3 to 5 µs. A move is a removal and an insert, however far the item goes, and took 1 to 2 µs on 8 levels and 9 µs on 256.
 
 Bookmarks are in a tree of their own, which the tops of bookmarks.stet and treap.stet describe. It's balanced by pseudo-random priorities, so its calls are expected to take time for the logarithm of the number of bookmarks, and so are the extra steps in an insert, a removal or a move. That holds however many bookmarks a move passes or takes along. `bookmarks_in` takes that for each bookmark that it returns. A removal takes it for each bookmarked item that goes, however many bookmarks have piled up on that item. With 100,000 at random places on ten million Ints, making one or asking its position took 0.2 µs, an insert took 0.2 µs longer, a removal 0.8 µs longer and a move 4 µs longer, and listing them all took 20 ms.
+
+`replace_with` lists the replacement's bookmarks, drops those that end, and lets the old items go. It doesn't walk the new items. Going back to a copy of that list took 30 ms, with half of its bookmarks ending.
 
 ## Memory
 These are peaks for lists of Ints, whose levels are equally common. bench/memory.stet makes the lists, and says how to measure them. An MB is 2^20 bytes.
@@ -133,19 +164,22 @@ These are claims on the calls above, in thresholds.stet, and hold for a list of 
 - The visible counts, the rows, their positions and the number hidden between neighbors are those of the filtered list. That includes each row of `visible_rows`, which leaves out only the rows that don't exist.
 - The threshold from `threshold_to_fit` fits the budget, and no lower one does.
 - A reader whose item is visible stays on it. Otherwise they move to the nearest visible item, and to the earlier one on a tie. They only have no place if nothing is visible, or their row didn't exist.
-- A bookmark starts on the item that was named, and stays on it through every edit, including a move, until that item is removed. Then, and only then, it's displaced. It goes to the nearest surviving item, or waits for the next one that's added if none survives.
-- Making or dropping a bookmark changes no item and no other bookmark. So it changes no count, row or chosen threshold. A dropped bookmark stays dropped, and a new one equals none that the list made before.
+- A bookmark starts on the item that was named, and stays on it through every edit of the items, including a move, until that item is removed. Then, and only then, it's displaced. It goes to the nearest surviving item, or waits for the next one that's added if none survives.
+- Making or dropping a bookmark changes no item and no other bookmark. So it changes no count, row or chosen threshold. A new bookmark equals none that the list made before.
+- `replace_with` follows the four rules under Undo and reload.
+- No call brings back a bookmark that has ended, whether it was dropped or `replace_with` ended it.
 - A bookmark's row is that of its item, or else of the nearest visible one. `bookmarks_in` gives each bookmark in the range once, in order, and no others. `next_bookmarked` and `previous_bookmarked` give the closest bookmarked position in their direction, and none only if there isn't one.
 
 These are proved too, in proved.stet and tree/:
-- Given valid arguments, every call ends, and no question panics. An edit can only panic if the list has about 2^56 items, or if it runs out of stack, which it uses a little of for each level of the tree. Dropping a bookmark never panics, and making one only does once the list has made 2^63 - 1.
+- Given valid arguments, every call ends, and no question panics. An edit can only panic if the list has about 2^56 items, or if it runs out of stack, which it uses a little of for each level of the tree. Replacing a list and dropping a bookmark never panic, and making a bookmark only does once the list has made 2^63 - 1.
+- Through any mix of edits, saves, undos, redos and reloads, a bookmark that hasn't ended is on the line that was marked, or else is displaced and that line is gone. That's for a viewer that doesn't change a list once it has put it aside. Replacing with a copy that has been edited since is covered by the four rules, and by tests.
 - The items' tree stays balanced. Every item is at the same depth, apart from up to 59 at the list's end that are kept outside the tree, and no node has too many children. It has one level of branches, or at most log2 of the list's size.
 
 The compiler also checks that no question allocates, apart from `visible_rows` and `bookmarks_in`, so none of those builds a view of a level.
 
 **Where the proofs stop.**
 - They're checked here for lists of Text and of Int, and the ones in proved.stet just for Text. Your release proves them again for your own type only if your claims rely on them, or a `must` line needs them. That takes two or three minutes on four cores.
-- The bookmarks' rules follow one list through its edits, and don't cover going back to an earlier copy, as an undo might. That brings back any bookmark that was dropped since, and one that was made since may be taken for a new bookmark on another item.
+- The bookmarks' rules follow one list through its calls, so they don't cover a plain assignment. And if a replacement has made a bookmark that equals one of the list's, they count it as one that both lists have.
 - They don't cover running out of memory.
 - Your arguments are checked as the program runs. So are most indexes and sums inside the package, although those are proved.
 
@@ -156,9 +190,9 @@ The compiler also checks that no question allocates, apart from `visible_rows` a
 
 **Only tested:**
 - Time. test/scaling.sh fails if a question or an edit of one item takes 15 times as long on 8,000,000 items as on 20,000. That includes a move across half of the list. It also fails if making ten million items and moving a million of them to the end takes five seconds. The times under Speed, and that of removing a long range, are only measured.
-- The bookmarks' time. test/bookmarks.sh fails if a call takes 40 times as long with 100,000 bookmarks as with 250, whether they're spread out or piled on one item. treap.tests checks that their tree stays shallow, and that moves keep it in the order of its priorities. That a list without bookmarks is no slower is only measured.
+- The bookmarks' time. test/bookmarks.sh fails if a call takes 40 times as long with 100,000 bookmarks as with 250, whether they're spread out or piled on one item. It also fails if making ten million items with 100,000 bookmarks, editing them and undoing that takes five seconds. treap.tests checks that their tree stays shallow, and that moves keep it in the order of its priorities. That a list without bookmarks is no slower is only measured.
 - Memory. tests/memory.tests checks that a drained list with one importance gives most of its memory back, that replacing a bookmark again and again doesn't grow it, and that dropping the last one frees them all. The figures for memory, under Speed and Memory, are only measured.
 - The optimized build, with its vector instructions. test/session.sh checks a checksum of the answers in both sessions, at full size, with and without AVX-512, against the one that the earlier, plain tree gave.
 - That a program which imports the package can be released. test/release.sh does that in the gate. The scripts in slow/ do it for a program with claims of its own and for one with `must only panic explicitly`, so run them after changing a proof.
 
-The tests also compare every call with a plain List, on up to 6,500,000 items and three levels of branches, and try values that can't be copied. They compare bookmarks with a model that searches for each one's item, and check that a copy keeps its own.
+The tests also compare every call with a plain List, on up to 6,500,000 items and three levels of branches, and try values that can't be copied. They compare bookmarks with a model that searches for each one's item, through undos and reloads too, and check that a copy keeps its own.
