@@ -112,7 +112,7 @@ For a redo, copy the list just before the undo, and later replace it with that c
 2. **A replacement's own bookmarks may be taken for this list's.** The first bookmarks of any two new lists are equal, for example. So don't call `add_bookmark` on a saved copy or a newly loaded list. Call it on your list, after `replace_with`.
 
 ## Speed
-The items are in one B-tree, whose nodes count their visible items at each importance that they hold, or have held. `size` and `visible_count` take constant time, and the other calls take logarithmic time. `visible_rows` takes at most that for each row, and `remove_range` also has to drop each item. Edits and memory grow with the number of different importances, but not with how large they are. The top of tree/tree.stet describes the layout.
+The items are in one B-tree, whose nodes count their visible items at each importance that they hold, or have held. `size` and `visible_count` take constant time, and the other calls take logarithmic time, apart from `replace_with`. `visible_rows` takes at most that for each row, and `remove_range` also has to drop each item. Edits and memory grow with the number of different importances, but not with how large they are. The top of tree/tree.stet describes the layout.
 
 bench/session.stet runs a viewer's session of 100,000 frames, on a log and then on a timeline. These times include making the items, and are from a shared machine with AVX-512, where they vary by a quarter.
 
@@ -172,7 +172,7 @@ These are claims on the calls above, in thresholds.stet, and hold for a list of 
 
 These are proved too, in proved.stet and tree/:
 - Given valid arguments, every call ends, and no question panics. An edit can only panic if the list has about 2^56 items, or if it runs out of stack, which it uses a little of for each level of the tree. Replacing a list and dropping a bookmark never panic, and making a bookmark only does once the list has made 2^63 - 1.
-- Through any mix of edits, saves, undos, redos and reloads, a bookmark that hasn't ended is on the line that was marked, or else is displaced and that line is gone. That's for a viewer that doesn't change a list once it has put it aside. Replacing with a copy that has been edited since is covered by the four rules, and by tests.
+- Through any mix of edits, saves, undos, redos and reloads, a bookmark that hasn't ended is on the line that was marked, or else is displaced and that line is gone. That's within the two limits, and for a viewer that doesn't change a list once it has put it aside. Replacing with a copy that has been edited since is covered by the four rules, and by tests.
 - The items' tree stays balanced. Every item is at the same depth, apart from up to 59 at the list's end that are kept outside the tree, and no node has too many children. It has one level of branches, or at most log2 of the list's size.
 
 The compiler also checks that no question allocates, apart from `visible_rows` and `bookmarks_in`, so none of those builds a view of a level.

@@ -221,7 +221,6 @@ internal fn Bookmarks.replace_with(edit self, take replacement: Bookmarks) {
 
   marks = replacement.in_range(0, max_items)
   for done, mark in marks {
-    invariant replacement.made() == (old replacement).made()
     invariant every bookmark: Bookmark {
       has_ended = not @has(bookmark) and any at in 0..done { marks[at].bookmark == bookmark }
       replacement.spot(bookmark) == if has_ended { none } else { (old replacement).spot(bookmark) }

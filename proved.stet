@@ -194,10 +194,10 @@ pub fn drop_then_edit(edit list: ThresholdList<Text>, marked: Size, events: [Eve
 // put aside.
 pub type Turn = event(Event) | save | replace_with(Size)
 
+// However often the list is replaced, a bookmark never passes off another line as the marked one.
+//
 // The lists that are put aside at the start may hold any lines. They can be newly loaded ones, or
 // earlier copies, since neither has made more bookmarks than the viewer's list.
-//
-// However often the list is replaced, a bookmark never passes off another line as the marked one.
 pub fn mark_then_replace(
   edit list: ThresholdList<Text>,
   edit aside: List<ThresholdList<Text>>,
@@ -221,6 +221,7 @@ pub fn mark_then_replace(
     }
 
     match turn {
+      // Here the marked line's bookmark may be dropped too.
       :event(:drop_bookmark(dropped)) => list.drop_bookmark(dropped)
       :event(event) => let_happen(edit list, event, bookmark)
       :save => aside.push(list)
