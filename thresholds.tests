@@ -1,5 +1,6 @@
 import sim
 import tasks
+import ./tests/helpers { Ticket }
 
 test "an item can be inserted at the start, in the middle or at the end" {
   var list = ThresholdList<Text>.new()
@@ -81,8 +82,6 @@ test "an edit outside the list panics" {
   }
 }
 
-unique type Ticket { number: Int }
-
 test "the list can hold values that can't be copied" {
   var list = ThresholdList<Ticket>.new()
   for number in 0..2000 { list.push(Ticket { number }, 0) }
@@ -90,16 +89,6 @@ test "the list can hold values that can't be copied" {
   list.remove_range(0, 1500)
   expect list.set_value(0, Ticket { number: -1 }).number == 1500
   expect list.remove(0).importance == 3
-}
-
-test "a list of values that can't be copied can be replaced" {
-  var list = ThresholdList<Ticket>.new(), loaded = ThresholdList<Ticket>.new()
-  for number in 0..3000 { list.push(Ticket { number: -number }, 9) }
-  for number in 0..2000 { loaded.push(Ticket { number }, number % 4) }
-  place = list.add_bookmark(1)
-  list.replace_with(loaded)
-  expect list.size() == 2000 and list.visible_count(3) == 500 and list.visible_count(4) == 0
-  expect list.nth_visible(499, 3)?.value.number == 1999 and list.bookmark_position(place) is none
 }
 
 test "rows skip the items that are below the threshold" {

@@ -4,18 +4,18 @@
 import random
 import thresholds { Bookmark, Importance, Item, ThresholdList }
 
-// `on` is none while the list is empty.
-data ModelMark { bookmark: Bookmark, made_on: Int, on: Int?, is_dropped: Bool = false }
+// `on` is none while the list is empty. A mark ends when it's dropped, or a replacement lacks it.
+data ModelMark { bookmark: Bookmark, made_on: Int, on: Int?, has_ended: Bool = false }
 
 // The marks are in the order that they were made.
 type Model { items: List<Item<Int>> = [], marks: List<ModelMark> = [] }
 
 fn Model.position(self, mark: ModelMark) -> Size? {
-  if mark.is_dropped { none } else { @items.find_where(item => item.value == mark.on) }
+  if mark.has_ended { none } else { @items.find_where(item => item.value == mark.on) }
 }
 
 fn Model.is_displaced(self, mark: ModelMark) -> Bool? {
-  if mark.is_dropped { none } else { not @items.any(item => item.value == mark.made_on) }
+  if mark.has_ended { none } else { not @items.any(item => item.value == mark.made_on) }
 }
 
 // Looks outward from a position, and at the earlier side first.
@@ -38,7 +38,7 @@ fn Model.listing(self) -> List<(Bookmark, Size, Bool?)> {
   var found = List<(Bookmark, Size, Bool?)>()
   for position, item in @items {
     for mark in @marks {
-      if not mark.is_dropped and mark.on == item.value {
+      if not mark.has_ended and mark.on == item.value {
         found.push((mark.bookmark, position, @is_displaced(mark)))
       }
     }
@@ -130,7 +130,7 @@ fn Pair.apply(edit self, step: Step) {
     :drop_bookmark(pick) => if not @model.marks.is_empty() {
       edit mark = @model.marks[Int(pick) % @model.marks.size]
       @list.drop_bookmark(mark.bookmark)
-      mark.is_dropped = true
+      mark.has_ended = true
     }
   }
 }
@@ -236,10 +236,10 @@ test "hundreds of bookmarks match the model through a long session" {
 fn Model.replace_with(edit self, replacement: Model) {
   @items = replacement.items
   for index, edit mark in @marks {
-    if not mark.is_dropped and replacement.marks.get(index) is some(there) {
+    if not mark.has_ended and replacement.marks.get(index) is some(there) {
       mark = there
     } else {
-      mark.is_dropped = true
+      mark.has_ended = true
     }
   }
 }

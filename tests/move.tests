@@ -2,19 +2,8 @@
 
 import sim
 import tasks
-import thresholds { Bookmark, Importance, Item, ThresholdList }
-
-// A to H are at positions 0 to 7.
-fn letters() -> ThresholdList<Text> {
-  importances: List<Importance> = [1, 0, 2, 0, 1, 0, 3, 0]
-  var list = ThresholdList<Text>.new()
-  for at, letter in "ABCDEFGH".char_list() { list.push("{letter}", importances[at]) }
-  list
-}
-
-fn order(list: ThresholdList<Text>) -> Text {
-  list.visible_rows(0, list.size(), 0).map(row => copy row.item.value).join("")
-}
+import thresholds { ThresholdList }
+import ./helpers { Ticket, letters, places, shown }
 
 // Each row's value and position, and the number hidden before it.
 fn rows(list: ThresholdList<Text>, threshold: Size) -> List<(Text, Size, Size)> {
@@ -25,7 +14,7 @@ fn rows(list: ThresholdList<Text>, threshold: Size) -> List<(Text, Size, Size)> 
 test "an item that's moved later ends up at the second position, with its importance" {
   var list = letters()
   list.move(2, 5)
-  expect order(list) == "ABDEFCGH" and list.get(5)?.importance == 2
+  expect shown(list, 0) == "ABDEFCGH" and list.get(5)?.importance == 2
   expect rows(list, 1) == [("A", 0, 0), ("E", 3, 2), ("C", 5, 1), ("G", 6, 0)]
   expect list.hidden_before(4, 1) == 1
 }
@@ -34,14 +23,14 @@ test "the threshold that fits a range is that of the new order" {
   var list = letters()
   expect list.threshold_to_fit(0, 4, 1) == 2
   list.move(6, 1)
-  expect order(list) == "AGBCDEFH" and list.threshold_to_fit(0, 4, 1) == 3
+  expect shown(list, 0) == "AGBCDEFH" and list.threshold_to_fit(0, 4, 1) == 3
   expect rows(list, 2) == [("G", 1, 1), ("C", 3, 1)] and list.hidden_before(2, 2) == 4
 }
 
 test "a hidden item moves like any other" {
   var list = letters()
   list.move(3, 0)
-  expect order(list) == "DABCEFGH"
+  expect shown(list, 0) == "DABCEFGH"
   expect rows(list, 1) == [("A", 1, 1), ("C", 3, 1), ("E", 4, 0), ("G", 6, 1)]
   expect List.filled_by(5, threshold => list.visible_count(threshold)) == [8, 4, 2, 1, 0]
 }
@@ -49,20 +38,20 @@ test "a hidden item moves like any other" {
 test "an item can move to either end, past a neighbor or to its own position" {
   var list = letters()
   list.move(0, 7)
-  expect order(list) == "BCDEFGHA"
+  expect shown(list, 0) == "BCDEFGHA"
   list.move(7, 0)
-  expect order(list) == "ABCDEFGH"
+  expect shown(list, 0) == "ABCDEFGH"
   list.move(3, 4)
-  expect order(list) == "ABCEDFGH"
+  expect shown(list, 0) == "ABCEDFGH"
   list.move(4, 4)
-  expect order(list) == "ABCEDFGH"
+  expect shown(list, 0) == "ABCEDFGH"
 }
 
 fn move_among(size: Size, from: Int, to: Int) -> Text {
   var list = letters()
   list.remove_range(size, 8)
   list.move(from, to)
-  order(list)
+  shown(list, 0)
 }
 
 test "a move from or to a position that has no item panics" {
@@ -73,8 +62,6 @@ test "a move from or to a position that has no item panics" {
 
 test "the only item can move to its own position" { expect move_among(1, 0, 0) == "A" }
 
-unique type Ticket { number: Int }
-
 test "a value that can't be copied moves like any other" {
   var list = ThresholdList<Ticket>.new()
   for number in 0..2000 { list.push(Ticket { number }, number % 4) }
@@ -84,17 +71,12 @@ test "a value that can't be copied moves like any other" {
   expect list.get(0)?.value.number == 1999 and list.size() == 2000
 }
 
-// Each bookmark's position, and whether it's displaced.
-fn places(list: ThresholdList<Text>, bookmarks: [Bookmark]) -> List<(Size?, Bool?)> {
-  bookmarks.map(bookmark => (list.bookmark_position(bookmark), list.is_displaced(bookmark)))
-}
-
 test "each bookmark stays on its item through a move, and none is displaced" {
   var list = letters()
   bookmarks = List.filled_by(8, position => list.add_bookmark(position))
   list.move(each(0..8), each(0..8))
   for at, letter in "ABCDEFGH".bytes {
-    expect places(list, [bookmarks[at]]) == [(order(list).find(letter), false)]
+    expect places(list, [bookmarks[at]]) == [(shown(list, 0).find(letter), false)]
   }
 }
 
@@ -106,7 +88,7 @@ test "bookmarks that were displaced onto an item move with it, and stay displace
   list.remove(0)
   list.remove(1)
   list.move(0, 4)
-  expect order(list) == "DEFGBH"
+  expect shown(list, 0) == "DEFGBH"
   expect places(list, a_to_d) == [(4, true), (4, false), (4, true), (0, false)]
   expect list.bookmarks_in(4, 5).map(mark => mark.bookmark) == a_to_d[..3]
   list.move(4, 1)
