@@ -1,6 +1,6 @@
 import sim
 import tasks
-import ./tests/helpers { Ticket }
+import ./tests/helpers { Ticket, letters }
 
 test "an item can be inserted at the start, in the middle or at the end" {
   var list = ThresholdList<Text>.new()
@@ -164,6 +164,12 @@ test "a reader keeps their item when its row changes" {
   expect list.keep_place(1, 1, 0) == 3 and list.keep_place(3, 0, 2) == 0
 }
 
+test "a reader who was moved doesn't go back when the threshold does" {
+  list = letters()
+  expect list.keep_place(3, 0, 1) == 1 and list.nth_visible(1, 1)?.value == "C"
+  expect list.keep_place(1, 1, 0) == 2 and list.nth_visible(2, 0)?.value == "C"
+}
+
 test "distance counts hidden items too, and not the rows that the reader had" {
   // At threshold 1 the reader has an important row on each side, but the later one is closer.
   expect list_of([2, 0, 0, 1, 2]).keep_place(1, 1, 2) == 1
@@ -174,4 +180,59 @@ test "there's no place when nothing is visible, or the row doesn't exist" {
   expect list.nearest_visible(0, 2) is none and list.keep_place(0, 0, 2) is none
   expect list.keep_place(1, 1, 0) is none
   expect list_of([]).nearest_visible(0, 0) is none
+}
+
+// These hold plain Ints, so it's the call that has to refuse them, as the program runs.
+type Call =
+  | count_at_threshold(Int)
+  | fit_to_budget(Int)
+  | push_importance(Int)
+  | set_importance(Int)
+  | visible_before(Int)
+  | visible_in(Int, Int)
+  | fit_range(Int, Int)
+  | nearest_visible(Int)
+
+fn call_on_letters(call: Call) {
+  var list = letters()
+  match call {
+    :count_at_threshold(threshold) => _ = list.visible_count(threshold)
+    :fit_to_budget(budget) => _ = list.threshold_to_fit(0, 8, budget)
+    :push_importance(importance) => list.push("X", importance)
+    :set_importance(importance) => list.set_importance(0, importance)
+    :visible_before(position) => _ = list.visible_before(position, 1)
+    :visible_in(start, end) => _ = list.visible_in(start, end, 1)
+    :fit_range(start, end) => _ = list.threshold_to_fit(start, end, 1)
+    :nearest_visible(position) => _ = list.nearest_visible(position, 1)
+  }
+}
+
+fn expect_each_panics(mistakes: [Call]) {
+  sim.allow_panics(mistakes.size)
+  for mistake in mistakes {
+    expect tasks.isolated(() => call_on_letters(mistake)) fails tasks.StopReport { .. }
+  }
+}
+
+test "a negative threshold or budget panics, and so does an importance outside 0 to 255" {
+  expect_each_panics([
+    :count_at_threshold(-1),
+    :fit_to_budget(-1),
+    :push_importance(256),
+    :set_importance(-1),
+  ])
+}
+
+test "a question about a position or a range outside the list panics" {
+  expect_each_panics([
+    :visible_before(9),
+    :visible_in(3, 2),
+    :fit_range(0, 9),
+    :nearest_visible(9),
+    :nearest_visible(-1),
+  ])
+}
+
+test "a question may be about the position just past the last item" {
+  expect letters().visible_before(8, 1) == 4 and letters().nearest_visible(8, 1) == 6
 }

@@ -2,7 +2,7 @@
 
 import sim
 import tasks
-import ./helpers { letters, listing, places }
+import ./helpers { letters, listing, places, shown }
 
 test "a bookmark stays on its item through every edit" {
   var list = letters()
@@ -36,6 +36,17 @@ test "a removed item's bookmark goes to the nearest survivor, and to the earlier
   list.remove_range(2, 5)
   expect places(list, b_to_g)
     == [(1, false), (1, true), (1, true), (2, true), (2, false), (3, false)]
+}
+
+test "removing a range at once can displace a bookmark elsewhere than removing it item by item" {
+  var at_once = letters(), one_by_one = letters()
+  p = at_once.add_bookmark(4)
+  at_once.remove_range(2, 6)
+  expect shown(at_once, 0) == "ABGH" and places(at_once, [p]) == [(2, true)]
+
+  q = one_by_one.add_bookmark(4)
+  for _ in 0..4 { one_by_one.remove(2) }
+  expect shown(one_by_one, 0) == "ABGH" and places(one_by_one, [q]) == [(1, true)]
 }
 
 test "a bookmark at the end of the list goes back to the last survivor" {
@@ -83,6 +94,15 @@ test "bookmarks are found in order of position, and oldest first on one item" {
   expect [8, 3, 2].map(position => list.previous_bookmarked(position)) == [5, 2, none]
   list.remove(3)
   expect listing(list, 0, 7) == [(q, 2, true), (s, 2, false), (p, 4, false), (r, 4, false)]
+}
+
+test "a bookmark that's made after an older one was dropped is still listed last" {
+  var list = letters()
+  p = list.add_bookmark(2)
+  q = list.add_bookmark(2)
+  list.drop_bookmark(p)
+  r = list.add_bookmark(2)
+  expect listing(list, 2, 3) == [(q, 2, false), (r, 2, false)]
 }
 
 type Search = list(Int, Int) | next(Int) | previous(Int)

@@ -71,6 +71,43 @@ test "a redo doesn't bring back a bookmark that the undo ended" {
   expect list.bookmark_position(s) == 0 and not [p, q, r].has(s)
 }
 
+test "a redo displaces a bookmark again" {
+  var list = letters()
+  p = list.add_bookmark(3)
+  first = copy list
+  list.remove(3)
+  second = copy list
+  list.replace_with(first)
+  expect places(list, [p]) == [(3, false)]
+  list.replace_with(second)
+  expect places(list, [p]) == [(2, true)]
+}
+
+test "an undo puts back a marked item's value and importance" {
+  var list = letters()
+  p = list.add_bookmark(1)
+  saved = copy list
+  list.set_value(1, "X")
+  list.set_importance(1, 3)
+  expect list.visible_count(3) == 2 and list.bookmark_row(p, 3) == 0
+  list.replace_with(saved)
+  expect list.get(1)?.value == "B" and list.get(1)?.importance == 0
+  expect places(list, [p]) == [(1, false)]
+  expect list.visible_count(3) == 1 and shown(list, 3) == "G"
+}
+
+test "what was done to a copy reaches the list's bookmarks only when it replaces the list" {
+  var list = letters()
+  p = list.add_bookmark(3)
+  q = list.add_bookmark(6)
+  var edited = copy list
+  edited.remove(3)
+  edited.drop_bookmark(q)
+  expect places(list, [p, q]) == [(3, false), (6, false)]
+  list.replace_with(edited)
+  expect list.size() == 7 and places(list, [p]) == [(2, true)] and has_ended(list, q)
+}
+
 test "a bookmark that an empty replacement ended doesn't wait for an item" {
   var list = letters()
   p = list.add_bookmark(1)
