@@ -3,6 +3,7 @@
 // and an undo.
 
 import thresholds { Bookmark, ThresholdList }
+import ./speed_check { Comparison, calls_in_a_round, finish_job }
 
 const size = 10_000_000
 const few = 250
@@ -12,11 +13,8 @@ const many = 400 * few
 // treap can take ten. A walk would take hundreds.
 const greatest_ratio = 40
 
-const places = 16
-const calls_in_a_round = 1024
-
-// Other work on the machine can only slow a round, so the quickest is the one that counts.
 const rounds = 20
+const places = 16
 
 // Bookmarks are evenly spaced, or else they've all been displaced onto the first item, as they are
 // when a live log has dropped their lines.
@@ -29,8 +27,8 @@ type Call =
   | bookmarks_in
   | next_bookmarked
   | previous_bookmarked
-  | replace_a_bookmark
-  | replace_at_the_start
+  | drop_and_add_again
+  | add_and_drop_at_the_start
   | insert_and_remove
   | insert_and_remove_range
   | remove_the_first
@@ -67,12 +65,12 @@ fn Marked.make_call(edit self, call: Call, turn: Size) -> Int {
     }
     :next_bookmarked => return list.next_bookmarked(position) else 0
     :previous_bookmarked => return list.previous_bookmarked(position) else 0
-    :replace_a_bookmark => {
+    :drop_and_add_again => {
       place = list.bookmark_position(bookmark) else 0
       list.drop_bookmark(bookmark)
       bookmark = list.add_bookmark(place)
     }
-    :replace_at_the_start => list.drop_bookmark(list.add_bookmark(0))
+    :add_and_drop_at_the_start => list.drop_bookmark(list.add_bookmark(0))
     :insert_and_remove => {
       list.insert(position, 0, 0)
       list.remove(position)
@@ -106,33 +104,17 @@ fn Marked.make_call(edit self, call: Call, turn: Size) -> Int {
   0
 }
 
-// Adds the answers to a sum, so that the compiler can't drop the work.
-fn Marked.time_a_round(edit self, call: Call, edit sum: Int) -> Duration {
-  start = Clock.monotonic()
-  for turn in 0..calls_in_a_round { sum +%= @make_call(call, turn) }
-  Clock.monotonic() - start
-}
-
 fn calls_scale(layout: Layout) -> Bool {
   var with_few = Marked.new(few, layout), with_many = Marked.new(many, layout)
-  var sum = 0, is_quick = true
+  var comparison = Comparison { rounds, greatest_ratio }
   Console.print("{calls_in_a_round} calls, with the bookmarks {layout.name}:")
   for call in Call.all {
-    var few_time = 1h, many_time = 1h
-    for _ in 0..rounds {
-      few_time = min(few_time, with_few.time_a_round(call, edit sum))
-      many_time = min(many_time, with_many.time_a_round(call, edit sum))
-    }
-
-    // The clock may only count microseconds.
-    is_slow = many_time > (few_time + 1us) * greatest_ratio
-    verdict = if is_slow { "  TOO SLOW" } else { "" }
-    Console.print("  {call.name.pad_end(26)}{few_time} and {many_time}{verdict}")
-    if is_slow { is_quick = false }
+    comparison.time(call.name, edit with_few, edit with_many, (edit marked, turn) => {
+      marked.make_call(call, turn)
+    })
   }
 
-  Console.print("  (sum {sum})")
-  is_quick
+  comparison.finish()
 }
 
 // A search leaves a bookmark on every hundredth item. A million items then go in at the start, and
@@ -154,11 +136,7 @@ fn session_is_right() -> Bool {
     and pile.map(mark => mark.bookmark) == marked.bookmarks[..10_001]
     and pile.all(mark => mark.position == 0 and mark.is_displaced)
 
-  time = Clock.monotonic() - start
-  Console.print(
-    "The session took {time}, and its answers were {if is_right { "right" } else { "WRONG" }}."
-  )
-  is_right and time < 5s
+  finish_job("session", start, is_right)
 }
 
 // Every other bookmark is dropped, and half of the items are removed. An undo brings back the
@@ -179,10 +157,8 @@ fn undo_is_right() -> Bool {
         .map(mark => (mark.bookmark, Int(mark.position), mark.is_displaced))
       == List.filled_by(50_000, index => (marked.bookmarks[2 * index], 200 * index, false))
 
-  time = Clock.monotonic() - start
-  verdict = if is_right { "right" } else { "WRONG" }
-  Console.print("The undo took {call_time}, of {time} in all, and its answers were {verdict}.")
-  is_right and time < 5s
+  Console.print("The call of replace_with took {call_time}.")
+  finish_job("undo", start, is_right)
 }
 
 fn main() -> u8 {

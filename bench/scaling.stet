@@ -4,6 +4,7 @@
 
 import random
 import thresholds { Importance, ThresholdList }
+import ./speed_check { Comparison, calls_in_a_round, finish_job }
 
 const short_size = 20_000
 const long_size = 400 * short_size
@@ -12,12 +13,10 @@ const long_size = 400 * short_size
 // two to four times as long. Most would take a hundred times as long if they walked its twigs.
 const greatest_ratio = 15
 
+const rounds = 40
+
 // The calls keep to a few places, so that the times show the work and not the cache misses.
 const places = 16
-const calls_in_a_round = 1024
-
-// Other work on the machine can only slow a round, so the quickest is the one that counts.
-const rounds = 40
 
 // Only the items at the two ends have this, so it leaves a gap as long as the list.
 const rare: Importance = 200
@@ -111,11 +110,17 @@ fn make_call(edit list: ThresholdList<Int>, call: Call, turn: Size) -> Int {
   }
 }
 
-// Adds the answers to a sum, so that the compiler can't drop the work.
-fn time_a_round(edit list: ThresholdList<Int>, call: Call, edit sum: Int) -> Duration {
-  start = Clock.monotonic()
-  for turn in 0..calls_in_a_round { sum +%= make_call(edit list, call, turn) }
-  Clock.monotonic() - start
+fn calls_scale() -> Bool {
+  var short = list_of(short_size), long = list_of(long_size)
+  var comparison = Comparison { rounds, greatest_ratio }
+  Console.print("{calls_in_a_round} calls, on the short list and on the long one:")
+  for call in Call.all {
+    comparison.time(call.name, edit short, edit long, (edit list, turn) => {
+      make_call(edit list, call, turn)
+    })
+  }
+
+  comparison.finish()
 }
 
 // The first of ten million items goes to the end, a million times.
@@ -126,31 +131,10 @@ fn rotation_is_right() -> Bool {
   for _ in 0..1_000_000 { list.move(0, 9_999_999) }
   values = [0, 8_999_999, 9_000_000, 9_999_999].map(position => list.get(position)?.value)
   is_right = list.size() == 10_000_000 and values == [1_000_000, 9_999_999, 0, 999_999]
-
-  time = Clock.monotonic() - start
-  Console.print(
-    "The moves took {time}, and the order was {if is_right { "right" } else { "WRONG" }}."
-  )
-  is_right and time < 5s
+  finish_job("rotation", start, is_right)
 }
 
 fn main() -> u8 {
-  var short = list_of(short_size), long = list_of(long_size), sum = 0, has_failed = false
-  for call in Call.all {
-    var short_time = 1h, long_time = 1h
-    for _ in 0..rounds {
-      short_time = min(short_time, time_a_round(edit short, call, edit sum))
-      long_time = min(long_time, time_a_round(edit long, call, edit sum))
-    }
-
-    // The clock may only count microseconds.
-    is_slow = long_time > (short_time + 1us) * greatest_ratio
-    verdict = if is_slow { "  TOO SLOW" } else { "" }
-    Console.print("{call.name.pad_end(24)}{short_time} and {long_time}{verdict}")
-    if is_slow { has_failed = true }
-  }
-
-  Console.print("(sum {sum})")
-  if not rotation_is_right() { has_failed = true }
-  u8(has_failed)
+  verdicts = [calls_scale(), rotation_is_right()]
+  u8(verdicts.has(false))
 }
