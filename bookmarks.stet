@@ -17,13 +17,13 @@ import ./tree/item { max_items }
 import ./spot { Spot, after_insert, after_move, follows_removal, is_in_list }
 import ./treap { Slot, Treap }
 
-// A slot is used again once its bookmark is dropped, but a serial number never is.
-pub type Bookmark { serial: Int, slot: Slot }
+// A slot is used again once its bookmark is dropped, but a number never is.
+pub type Bookmark { number: Int, slot: Slot }
 
 pub Bookmark is Equal
 
 // The number of bookmarks that its list had made before it.
-pub spec fn Bookmark.number(self) -> Int { @serial }
+pub spec fn Bookmark.number(self) -> Int { @number }
 
 // Where a bookmark is. Its position only means something if the list has an item.
 pub data Mark { bookmark: Bookmark, position: Size, is_displaced: Bool }
@@ -41,34 +41,41 @@ pub spec fn are_in_order(marks: [Mark]) -> Bool {
   }
 }
 
-type Table { keys: Treap, serials: List<Int?> }
+// For each slot that has a bookmark, its key and its number.
+type Table { keys: Treap, numbers: List<Int?> }
   claim every slot: Slot {
-    @keys.has(slot) == (slot < @serials.size and @serials[slot] is not none)
+    @keys.has(slot) == (slot < @numbers.size and @numbers[slot] is not none)
   }
-  claim every j in 0..@serials.size {
-    every i in 0..j { @serials[i] is none or @serials[i] != @serials[j] }
+  claim every j in 0..@numbers.size {
+    every i in 0..j { @numbers[i] is none or @numbers[i] != @numbers[j] }
   }
 
-// There's only a table while there's a bookmark, so other lists don't pay for one.
-internal type Bookmarks { table: Box<Table>?, next_serial: Int }
+// There's only a table while there's a bookmark, so other lists don't pay for one. `made` counts
+// the bookmarks that were ever made, so it's the next one's number.
+internal type Bookmarks { table: Box<Table>?, made: Int }
   claim if @table is some(table) {
-    every serial in table.serials {
-      if serial is some(number) { number < @next_serial }
+    every entry in table.numbers {
+      if entry is some(number) { number < @made }
     }
   }
 
-internal spec fn Bookmarks.made(self) -> Int { @next_serial }
+internal spec fn Bookmarks.made(self) -> Int { @made }
 
 internal spec fn Bookmarks.spot(self, bookmark: Bookmark) -> Spot? {
   table = @table else return none
   if table.has(bookmark) { spot_of(table.keys.key(bookmark.slot)) } else { none }
 }
 
+// What a key means, for claims. The code reads a key by its own functions, below.
 spec fn spot_of(key: Int) -> Spot { Spot { position: key / 3, is_displaced: key % 3 != 1 } }
 
 internal spec fn Bookmarks.are_in_list(self, size: Int) -> Bool {
   size < max_items and every bookmark: Bookmark { is_in_list(@spot(bookmark), size) }
 }
+
+// The bookmarks are in the longest list that there can be. A function that isn't told its list's
+// size needs this, to know that each position is below `max_items`.
+internal spec fn Bookmarks.are_in_longest_list(self) -> Bool { @are_in_list(max_items - 1) }
 
 internal spec fn Bookmarks.has_one_at(self, position: Int) -> Bool {
   any bookmark: Bookmark { @spot(bookmark) is some(at) and at.position == position }
@@ -79,7 +86,7 @@ proof fn each_key_is_a_bookmark(all: Bookmarks) {
   claim if all.table is some(table) {
     every slot: Slot {
       if table.keys.has(slot) {
-        all.spot(Bookmark { serial: table.serials[slot] else 0, slot })
+        all.spot(Bookmark { number: table.numbers[slot] else 0, slot })
           == spot_of(table.keys.key(slot))
       }
     }
@@ -89,14 +96,24 @@ proof fn each_key_is_a_bookmark(all: Bookmarks) {
 internal fn Bookmarks.new() -> Bookmarks {
   claim result.made() == 0 and every bookmark: Bookmark { result.spot(bookmark) is none }
 
-  Bookmarks { table: none, next_serial: 0 }
+  Bookmarks { table: none, made: 0 }
 }
 
-// The least of a position's three keys.
-fn first_key(position: Int) -> Int { 3 * position }
+const keys_per_position = 3
+
+// A position's keys, in order. They're for the bookmarks that were displaced onto its item from
+// earlier in the list, those that were made on it, and those that were displaced from later.
+fn first_key(position: Int) -> Int { keys_per_position * position }
+fn own_key(position: Int) -> Int { first_key(position) + 1 }
+fn last_key(position: Int) -> Int { first_key(position) + 2 }
+
+fn position_of(key: Int) -> Int { key / keys_per_position }
+fn is_displaced(key: Int) -> Bool { key != own_key(position_of(key)) }
+
+fn Bookmarks.has(self, bookmark: Bookmark) -> Bool { @table is some(table) and table.has(bookmark) }
 
 fn Table.has(self, bookmark: Bookmark) -> Bool {
-  bookmark.slot < @serials.size and @serials[bookmark.slot] == bookmark.serial
+  bookmark.slot < @numbers.size and @numbers[bookmark.slot] == bookmark.number
 }
 
 internal fn Bookmarks.find(self, bookmark: Bookmark) -> Mark? {
@@ -126,23 +143,27 @@ internal fn Bookmarks.in_range(self, start: Int, end: Int) -> List<Mark> {
 
   table = @table else return []
   var marks = table.keys.slots_in(first_key(start), first_key(end)).map(slot => table.mark_in(slot))
-  marks.sort_by(mark => (mark.position, mark.bookmark.serial))
+  marks.sort_by(mark => (mark.position, mark.bookmark.number))
   marks
 }
 
 fn Table.mark_in(self, slot: Slot) -> Mark {
-  proved require @keys.has(slot) and @keys.key(slot) / 3 < max_items
+  proved require @keys.has(slot) and spot_of(@keys.key(slot)).position < max_items
   claim result.bookmark.slot == slot and @has(result.bookmark)
   claim result.spot() == spot_of(@keys.key(slot))
   claim never panics
 
-  serial = @serials[slot] else panic("each key has a serial number")
+  number = @numbers[slot] else panic("each key has a number")
   key = @keys.key_of(slot)
-  Mark { bookmark: Bookmark { serial, slot }, position: key / 3, is_displaced: key % 3 != 1 }
+  Mark {
+    bookmark: Bookmark { number, slot },
+    position: position_of(key),
+    is_displaced: is_displaced(key),
+  }
 }
 
 internal fn Bookmarks.first_from(self, position: Int) -> Size? {
-  proved require 0 <= position <= max_items and @are_in_list(max_items - 1)
+  proved require 0 <= position <= max_items and @are_in_longest_list()
   claim if result is some(found) { found >= position and @has_one_at(found) }
   claim every bookmark: Bookmark {
     if @spot(bookmark) is some(at) and at.position >= position {
@@ -155,7 +176,7 @@ internal fn Bookmarks.first_from(self, position: Int) -> Size? {
   proof each_key_is_a_bookmark(self)
   table = try @table
   key = try table.keys.first_from(first_key(position))
-  key / 3
+  position_of(key)
 }
 
 internal fn Bookmarks.last_before(self, position: Int) -> Size? {
@@ -172,7 +193,7 @@ internal fn Bookmarks.last_before(self, position: Int) -> Size? {
   proof each_key_is_a_bookmark(self)
   table = try @table
   key = try table.keys.last_before(first_key(position))
-  key / 3
+  position_of(key)
 }
 
 internal fn Bookmarks.add(edit self, position: Int) -> Bookmark {
@@ -180,20 +201,20 @@ internal fn Bookmarks.add(edit self, position: Int) -> Bookmark {
   claim result.number() == (old self).made() and @made() == (old self).made() + 1
   claim (old self).spot(result) is none and @spot(result) == Spot { position, is_displaced: false }
   claim every other: Bookmark { other == result or @spot(other) == (old self).spot(other) }
-  claim never panics except [out_of_serials]
+  claim never panics except [out_of_numbers]
 
-  serial = @next_serial
-  @next_serial = serial.checked_add(1) else out_of_serials()
-  var table = @table.take() else Box.of(Table { keys: Treap.new(), serials: [] })
-  slot = table.keys.add(first_key(position) + 1)
-  table.serials.grow_to(slot + 1, none)
-  table.serials[slot] = serial
+  number = @made
+  @made = number.checked_add(1) else out_of_numbers()
+  var table = @table.take() else Box.of(Table { keys: Treap.new(), numbers: [] })
+  slot = table.keys.add(own_key(position))
+  table.numbers.grow_to(slot + 1, none)
+  table.numbers[slot] = number
   @table = table
-  Bookmark { serial, slot }
+  Bookmark { number, slot }
 }
 
 // It would take centuries to make so many.
-fn out_of_serials() -> never { panic("the list has made too many bookmarks to count") }
+fn out_of_numbers() -> never { panic("the list has made too many bookmarks to count") }
 
 internal fn Bookmarks.drop(edit self, bookmark: Bookmark) {
   claim @spot(bookmark) is none and @made() == (old self).made()
@@ -203,14 +224,14 @@ internal fn Bookmarks.drop(edit self, bookmark: Bookmark) {
   edit table = @table else return
   if not table.has(bookmark) { return }
   table.keys.remove(bookmark.slot)
-  table.serials[bookmark.slot] = none
+  table.numbers[bookmark.slot] = none
   if table.keys.is_empty() { @table = none }
 }
 
-// Takes on the replacement's bookmarks, apart from those that aren't here too. The serial numbers
-// carry on after both.
+// Takes on the replacement's bookmarks, apart from those that aren't here too. The numbers carry on
+// after both.
 internal fn Bookmarks.replace_with(edit self, take replacement: Bookmarks) {
-  proved require replacement.are_in_list(max_items - 1)
+  proved require replacement.are_in_longest_list()
   claim @made() == max((old self).made(), (old replacement).made())
   claim every bookmark: Bookmark {
     @spot(bookmark)
@@ -229,10 +250,8 @@ internal fn Bookmarks.replace_with(edit self, take replacement: Bookmarks) {
     if not @has(mark.bookmark) { replacement.drop(mark.bookmark) }
   }
 
-  self = Bookmarks { ..replacement, next_serial: max(@next_serial, replacement.next_serial) }
+  self = Bookmarks { ..replacement, made: max(@made, replacement.made) }
 }
-
-fn Bookmarks.has(self, bookmark: Bookmark) -> Bool { @table is some(table) and table.has(bookmark) }
 
 // Follows an insert into a list that had `size` items.
 internal inline fn Bookmarks.follow_insert(edit self, position: Int, size: Int) {
@@ -245,7 +264,9 @@ internal inline fn Bookmarks.follow_insert(edit self, position: Int, size: Int) 
   claim never panics
 
   proof each_key_is_a_bookmark(self)
-  if edit @table is some(table) and position < size { table.keys.shift(first_key(position), 3) }
+  if edit @table is some(table) and position < size {
+    table.keys.shift(first_key(position), keys_per_position)
+  }
 }
 
 // Follows a move, in which an item trades places with the ones that it passes.
@@ -277,6 +298,7 @@ internal inline fn Bookmarks.follow_removal(edit self, start: Int, end: Int, siz
   if edit @table is some(table) { displace(edit table.keys, start, end, size) }
 }
 
+// Moves each bookmark in the range to the nearer of the two items around it, and closes the gap.
 fn displace(edit keys: Treap, start: Int, end: Int, size: Int) {
   proved require 0 <= start <= end <= size < max_items
   claim every slot: Slot { keys.has(slot) == (old keys).has(slot) }
@@ -290,9 +312,16 @@ fn displace(edit keys: Treap, start: Int, end: Int, size: Int) {
   claim never panics
 
   // The bookmarks before `middle` go to the item before the range, and the rest to the one after.
+  // At an end of the list there's only one of those. Otherwise they're at `start - 1` and `end`,
+  // and rounding up puts a position that's equally near to both before `middle`.
   middle = if start == 0 { start } else if end == size { end } else { (start + end + 1) / 2 }
+
+  // The item after the range comes down to `middle`, and the later half lands on its first key.
   keys.collapse(first_key(middle), first_key(end) - first_key(middle))
+
+  // The earlier half lands on the last key of the item before the range. So neither half passes the
+  // bookmarks that are already on its new item, and neither is on that item's own key.
   if start < middle {
-    keys.collapse(first_key(start) - 1, first_key(middle) - first_key(start))
+    keys.collapse(last_key(start - 1), first_key(middle) - first_key(start))
   }
 }
