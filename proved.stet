@@ -1,233 +1,5 @@
-// This file is only here for its claims, and the package's users can't import it.
-//
-// A `must only panic explicitly` line in thresholds.stet would be shorter, but a user's release
-// would then be refused, since it doesn't prove the guards that need this package's claims.
-//
-// The arguments here are plain Ints, with the ranges that README.md gives. If they had the
-// package's own types, a type that was too narrow would narrow these claims with it.
+// Stet looks for a file of this name, and proves the modules that it imports together, as a
+// library. These are only here for their claims, and the package's users can't import them.
 
-import ./thresholds { Bookmark, Importance, ThresholdList }
-import ./tree/tree
-
-// No question panics or runs forever if its arguments are in range.
-pub fn ask_everything(
-  list: ThresholdList<Text>,
-  start: Int,
-  end: Int,
-  row: Int,
-  threshold: Int,
-  new_threshold: Int,
-  budget: Int,
-  bookmark: Bookmark,
-) {
-  require 0 <= start <= end <= list.size()
-  require threshold >= 0, new_threshold >= 0, budget >= 0
-  claim never panics
-  claim terminates
-
-  // So none of them builds a view of a level.
-  claim never allocates
-
-  _ = list.get(row)
-  _ = list.visible_count(threshold)
-  _ = list.nth_visible(row, threshold)
-  _ = list.position_of(row, threshold)
-  _ = list.visible_before(end, threshold)
-  _ = list.visible_in(start, end, threshold)
-  _ = list.hidden_before(row, threshold)
-  _ = list.threshold_to_fit(start, end, budget)
-  _ = list.nearest_visible(end, threshold)
-  _ = list.keep_place(row, threshold, new_threshold)
-  _ = list.bookmark_position(bookmark)
-  _ = list.is_displaced(bookmark)
-  _ = list.bookmark_row(bookmark, threshold)
-  _ = list.next_bookmarked(end)
-  _ = list.previous_bookmarked(end)
-}
-
-pub fn make_a_list() -> ThresholdList<Text> {
-  claim never panics
-  claim terminates
-
-  ThresholdList<Text>.new()
-}
-
-// This only allocates the rows that it returns.
-pub fn read_a_screen(list: ThresholdList<Text>, start: Int, end: Int, threshold: Int) {
-  require threshold >= 0
-  claim never panics
-  claim terminates
-
-  _ = list.visible_rows(start, end, threshold)
-}
-
-pub fn list_bookmarks(list: ThresholdList<Text>, start: Int, end: Int) {
-  require 0 <= start <= end <= list.size()
-  claim never panics
-  claim terminates
-
-  _ = list.bookmarks_in(start, end)
-}
-
-// Making a bookmark only panics once the list has made as many as an Int can count.
-pub fn make_a_bookmark(edit list: ThresholdList<Text>, position: Int) {
-  require 0 <= position < list.size()
-  proved require list.bookmarks_made() < Int.max_value()
-  claim never panics
-  claim terminates
-
-  _ = list.add_bookmark(position)
-}
-
-pub fn drop_a_bookmark(edit list: ThresholdList<Text>, bookmark: Bookmark) {
-  claim never panics
-  claim terminates
-
-  list.drop_bookmark(bookmark)
-}
-
-pub fn replace_a_list(edit list: ThresholdList<Text>, take replacement: ThresholdList<Text>) {
-  claim never panics
-  claim terminates
-
-  list.replace_with(replacement)
-}
-
-pub type Edit =
-  | push
-  | insert(Size)
-  | remove(Size)
-  | remove_range(Size, Size)
-  | move(Size, Size)
-  | set_value(Size)
-  | set_importance(Size)
-
-// Nor does an edit, unless the stack is already nearly full, or the list has about 2^56 items.
-pub fn make_edit(edit list: ThresholdList<Text>, change: Edit, importance: Int) {
-  require 0 <= importance <= 255
-  claim never panics except ["deep recursion", tree.count_more]
-  claim terminates
-
-  size = list.size()
-  match change {
-    :push => list.push("", importance)
-    :insert(position) => if position <= size { list.insert(position, "", importance) }
-    :remove(position) => if position < size { list.remove(position) }
-    :remove_range(start, end) => if start <= end <= size { list.remove_range(start, end) }
-    :move(from, to) => if from < size and to < size { list.move(from, to) }
-    :set_value(position) => if position < size { list.set_value(position, "") }
-    :set_importance(position) => if position < size { list.set_importance(position, importance) }
-  }
-}
-
-// The claim above would let `count_more` panic at any size. This one says how large the list has to
-// be for that, with a number of its own.
-pub fn make_edit_with_room(edit list: ThresholdList<Text>, change: Edit, importance: Int) {
-  require 0 <= importance <= 255, list.size() < (1 << 56) - 1000
-  claim never panics except ["deep recursion"]
-
-  make_edit(edit list, change, importance)
-}
-
-// The claims below say what a reader must never see, without the rules for shifting positions.
-
-// Anything that can happen to a list while a reader holds a bookmark, apart from dropping that one.
-pub type Event = edit_items(Edit, Importance) | add_bookmark(Size) | drop_bookmark(Bookmark)
-
-// A blank line stays blank and any other stays written, and only blank ones are added.
-inline fn let_happen(edit list: ThresholdList<Text>, event: Event, held: Bookmark) {
-  match event {
-    :edit_items(:set_value(position), _) => if list.get(position) is some(item) {
-      list.set_value(position, if item.value.is_empty() { "" } else { "changed" })
-    }
-    :edit_items(change, importance) => make_edit(edit list, change, importance)
-    :add_bookmark(position) => if position < list.size() { _ = list.add_bookmark(position) }
-    :drop_bookmark(other) => if other != held { list.drop_bookmark(other) }
-  }
-}
-
-// The bookmark is on the one line that's written, and it's displaced if there's no such line.
-spec fn marks_the_written_line(list: ThresholdList<Text>, bookmark: Bookmark) -> Bool {
-  at = list.spot(bookmark) else return false
-  (at.is_displaced or at.position < list.items().size) and every position, item in list.items() {
-    (item.value.size > 0) == (not at.is_displaced and position == at.position)
-  }
-}
-
-// A bookmark never passes off another line as the marked one, and never gives up on a line that's
-// still there. The marked line is told from the others by being the only one that's written.
-pub fn mark_then_edit(edit list: ThresholdList<Text>, marked: Size, events: [Event]) -> Bookmark {
-  require marked < list.size()
-  proved require every position, item in list.items() {
-    (item.value.size > 0) == (position == marked)
-  }
-
-  claim marks_the_written_line(list, result)
-
-  bookmark = list.add_bookmark(marked)
-  for event in events {
-    invariant marks_the_written_line(list, bookmark)
-
-    let_happen(edit list, event, bookmark)
-  }
-
-  bookmark
-}
-
-// A dropped bookmark never comes back to life, or equals one that's made later.
-pub fn drop_then_edit(edit list: ThresholdList<Text>, marked: Size, events: [Event]) -> Bookmark {
-  require marked < list.size()
-  claim list.spot(result) is none and result.number() < list.bookmarks_made()
-
-  bookmark = list.add_bookmark(marked)
-  list.drop_bookmark(bookmark)
-  for event in events {
-    invariant list.spot(bookmark) is none and bookmark.number() < list.bookmarks_made()
-
-    let_happen(edit list, event, bookmark)
-  }
-
-  bookmark
-}
-
-// What a viewer with undo does. To undo, redo or reload, it replaces its list with one that it has
-// put aside.
-pub type Turn = event(Event) | save | replace_with(Size)
-
-// However often the list is replaced, a bookmark never passes off another line as the marked one.
-//
-// The lists that are put aside at the start may hold any lines. They can be newly loaded ones, or
-// earlier copies, since neither has made more bookmarks than the viewer's list.
-pub fn mark_then_replace(
-  edit list: ThresholdList<Text>,
-  edit aside: List<ThresholdList<Text>>,
-  marked: Size,
-  turns: [Turn],
-) -> Bookmark {
-  require marked < list.size()
-  proved require every other in aside { other.bookmarks_made() <= list.bookmarks_made() }
-  proved require every position, item in list.items() {
-    (item.value.size > 0) == (position == marked)
-  }
-
-  claim list.has_ended(result) or marks_the_written_line(list, result)
-
-  bookmark = list.add_bookmark(marked)
-  for turn in turns {
-    invariant bookmark.number() < list.bookmarks_made()
-    invariant list.spot(bookmark) is none or marks_the_written_line(list, bookmark)
-    invariant every other in aside {
-      other.spot(bookmark) is none or marks_the_written_line(other, bookmark)
-    }
-
-    match turn {
-      // Here the marked line's bookmark may be dropped too.
-      :event(:drop_bookmark(dropped)) => list.drop_bookmark(dropped)
-      :event(event) => let_happen(edit list, event, bookmark)
-      :save => aside.push(list)
-      :replace_with(index) => if index < aside.size { list.replace_with(aside[index]) }
-    }
-  }
-
-  bookmark
-}
+import ./proved/bookmark_sessions
+import ./proved/no_panics
