@@ -9,7 +9,7 @@ import ./speed_check { Comparison, calls_in_a_round, finish_job }
 const short_size = 20_000
 const long_size = 400 * short_size
 
-// The long list's tree has three levels of branches and the short one's has one, so its calls take
+// The long list's tree has a height of three and the short one's of one, so its calls take
 // two to four times as long. Most would take a hundred times as long if they walked its twigs.
 const greatest_ratio = 15
 

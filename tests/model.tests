@@ -2,7 +2,7 @@
 
 import random
 import thresholds { Importance, Item, ThresholdList }
-import /tree/node { items_for_three_levels, items_for_two_levels }
+import /tree/node { items_for_height_three, items_for_height_two }
 
 type Model { items: List<Item<Int>> = [] }
 
@@ -314,14 +314,14 @@ fn Pair.expect_same_when_tall(self, edit rng: random.Rng) {
 test "every answer matches filtering, on a list that's tall enough for upper branches" {
   set_time_limit(300s)
   var rng = random.new(6), pair = Pair.new()
-  pair.push_many(each(items_for_two_levels, items_for_three_levels), edit rng)
+  pair.push_many(each(items_for_height_two, items_for_height_three), edit rng)
   for _ in 0..8 {
     for run in Run.all { pair.edit_a_run(run, edit rng) }
   }
 
   pair.expect_same_when_tall(edit rng)
 
-  // It then loses its levels again, one at a time.
+  // It then loses its height again, a step at a time.
   while pair.list.size() > 100 {
     size = pair.list.size()
     start = rng.below(size / 16)
@@ -335,7 +335,7 @@ test "every answer matches filtering, on a tall list that was made by inserting"
   var rng = random.new(7), pair = Pair.new()
 
   // A twig that's split by an insert is half full, so this is taller than if it were pushed.
-  while pair.list.size() < items_for_two_levels {
+  while pair.list.size() < items_for_height_two {
     pair.insert_many(rng.below(pair.list.size() + 1), rng.below(4000), edit rng)
   }
 

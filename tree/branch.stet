@@ -8,7 +8,7 @@ part of node
 // Any narrower, and half of a full branch could be sparse.
 const least_n = 6
 
-// The number of branches on the way from a node down to any of its twigs.
+// A branch's height. A twig's is 0.
 type Height = Int where 1 <= it <= 64
 
 internal type Branch<Child: Subtree, C: Count, n> {
@@ -21,10 +21,10 @@ internal type Branch<Child: Subtree, C: Count, n> {
   // The counts are never stale.
   claim @parts.size == @children.size and are_counts_of(@counts, @parts)
   claim every index in 0..@children.size { identical(@children[index].contents(), @parts[index]) }
-  // All that's below the children is balanced, and the twigs are all at one depth.
-  claim Child.can_have_depth(@height - 1)
+  // All that's below the children is balanced, and the children all have the same height.
+  claim Child.can_have_height(@height - 1)
   claim every index in 0..@children.size {
-    @children[index].is_sound() and @children[index].depth() == @height - 1
+    @children[index].is_sound() and @children[index].height() == @height - 1
   }
 
 // What a branch needs of its children. An edit may leave one sparse or overfull, for the branch to
@@ -34,36 +34,35 @@ internal trait Subtree: Owned + Tally {
 
   spec contents(self) -> [Item<Self.Value>]
 
-  // The number of its own children.
-  spec span(self) -> Int
+  spec spec_width(self) -> Int
 
   // Its counts are right, and its own children are balanced.
   spec is_sound(self) -> Bool
 
-  spec can_have_depth(depth: Int) -> Bool
-  spec greatest_span(depth: Int) -> Int
+  spec can_have_height(height: Int) -> Bool
+  spec spec_greatest_width(height: Int) -> Int
 
-  // Its height, which is 0 for a twig.
-  depth(self) -> Int
+  height(self) -> Int
 
   greatest_width(self) -> Int
-    claim result == Self.greatest_span(@depth())
+    claim result == Self.spec_greatest_width(@height())
     claim never panics
 
-  child_count(self) -> Int
-    claim result == @span()
+  width(self) -> Int
+    claim result == @spec_width()
     claim never panics
 
   // Inserts an item before the one that's at a position.
   put(edit self, position: Int, take item: Item<Self.Value>)
     proved require @is_in_order() and 0 <= position < @contents().size < max_items
     claim @is_edit_of(old self, position, position, [old item])
-      and 0 <= @span() - (old self).span() <= 1
+      and 0 <= @spec_width() - (old self).spec_width() <= 1
     claim never panics except ["deep recursion"]
 
   take_out(edit self, position: Int) -> Item<Self.Value>
     proved require @is_in_order() and 0 <= position < @contents().size
-    claim @is_edit_of(old self, position, position + 1, []) and @span() <= (old self).span()
+    claim @is_edit_of(old self, position, position + 1, [])
+      and @spec_width() <= (old self).spec_width()
     claim identical(result, (old self).contents()[position])
     claim never panics except ["deep recursion"]
 
@@ -73,7 +72,8 @@ internal trait Subtree: Owned + Tally {
     claim @is_edit_of(old self, position, position + 1, [
       Item { ..(old self).contents()[position], value: old value },
     ])
-    claim identical(result, (old self).contents()[position].value) and @span() == (old self).span()
+    claim identical(result, (old self).contents()[position].value)
+      and @spec_width() == (old self).spec_width()
     claim never panics except ["deep recursion"]
 
   replace_importance(edit self, position: Int, importance: Importance) -> Importance
@@ -81,25 +81,26 @@ internal trait Subtree: Owned + Tally {
     claim @is_edit_of(old self, position, position + 1, [
       Item { ..(old self).contents()[position], importance },
     ])
-    claim result == (old self).contents()[position].importance and @span() == (old self).span()
+    claim result == (old self).contents()[position].importance
+      and @spec_width() == (old self).spec_width()
     claim never panics except ["deep recursion"]
 
   // Keeps the first `width` of its children, and returns the rest.
   cut(edit self, width: Int) -> Self
-    proved require @is_sound() and 0 < width < @span()
-    claim @is_sound() and @depth() == (old self).depth() and @span() == width
+    proved require @is_sound() and 0 < width < @spec_width()
+    claim @is_sound() and @height() == (old self).height() and @spec_width() == width
     claim result.is_sound()
-      and result.depth() == @depth()
-      and result.span() == (old self).span() - width
+      and result.height() == @height()
+      and result.spec_width() == (old self).spec_width() - width
     claim identical(@contents() + result.contents(), (old self).contents())
     claim never panics
 
   // These two have defaults for the same reason as Parent's recursive members.
   join(edit self, take next: Self) {
-    proved require @is_sound() and next.is_sound() and @depth() == next.depth()
-    proved require @span() + next.span() <= Self.greatest_span(@depth())
+    proved require @is_sound() and next.is_sound() and @height() == next.height()
+    proved require @spec_width() + next.spec_width() <= Self.spec_greatest_width(@height())
     proved require @contents().size + next.contents().size <= Int.max_value()
-    decreases 6 * @depth() + 5
+    decreases 6 * @height() + 5
 
     panic("each line answers for this")
   }
@@ -107,14 +108,14 @@ internal trait Subtree: Owned + Tally {
   // Removes a range of the items under it.
   trim(edit self, start: Int, end: Int) {
     proved require @is_in_order() and 0 <= start < end <= @contents().size
-    decreases 6 * @depth() + 5
+    decreases 6 * @height() + 5
 
     panic("each line answers for this")
   }
 }
 
 spec fn Subtree.is_in_order(self) -> Bool {
-  @is_sound() and @span() <= Self.greatest_span(@depth())
+  @is_sound() and @spec_width() <= Self.spec_greatest_width(@height())
 }
 
 spec fn Subtree.is_edit_of(
@@ -125,23 +126,23 @@ spec fn Subtree.is_edit_of(
   added: [Item<Self.Value>],
 ) -> Bool {
   @is_sound()
-    and @depth() == before.depth()
+    and @height() == before.height()
     and 0 <= start <= end <= before.contents().size
     and identical(@contents(), spliced(before.contents(), start, end, added))
 }
 
 fn Subtree.is_overfull(self) -> Bool {
-  claim result == (@span() > Self.greatest_span(@depth()))
+  claim result == (@spec_width() > Self.spec_greatest_width(@height()))
   claim never panics
 
-  @child_count() > @greatest_width()
+  @width() > @greatest_width()
 }
 
 fn least_width(greatest_width: Int) -> Int { max(greatest_width / 8, 2) }
 
 // A child that isn't sparse is at least an eighth full, rounded down, and has two children of its
 // own.
-spec fn least_span(greatest_span: Int) -> Int { max(greatest_span / 8, 2) }
+spec fn spec_least_width(greatest_width: Int) -> Int { max(greatest_width / 8, 2) }
 
 spec fn Branch.items(self) -> [Item<Child.Value>] { joined(@parts) }
 
@@ -150,7 +151,7 @@ spec fn Branch.items(self) -> [Item<Child.Value>] { joined(@parts) }
 spec fn Branch.is_settled(self) -> Bool {
   @has_no_overfull_child()
     and (@children.size == 1 or every index in 0..@children.size {
-      @child_width(index) >= least_span(Child.greatest_span(@height() - 1))
+      @child_width(index) >= spec_least_width(Child.spec_greatest_width(@height() - 1))
         or (@height() == 1 and index == @children.size - 1 and @parts[index].size > 0)
     })
 }
@@ -282,7 +283,7 @@ inline fn Branch.insert(edit self, position: Int, take item: Item<Child.Value>) 
   proof branch_totals(self)
   proof parts.part_spliced(@parts, index, offset, offset, [item])
   proof parts.splicing_counts(@parts[index], offset, offset, [item])
-  prove @child_width(index) == @children[index].span()
+  prove @child_width(index) == @children[index].spec_width()
   @counts.add(index, item.importance)
   @children[index].put(offset, item)
   @parts = proof_only(@parts.with_item_at(index, @children[index].contents()))
@@ -402,11 +403,14 @@ Branch<Child: Subtree, C: Count, n> is Parent {
   fn height(self) -> Int { @height }
 
   spec fn child_width(self, index: Int) -> Int {
-    if 0 <= index < @children.size { @children[index].span() } else { 0 }
+    if 0 <= index < @children.size { @children[index].spec_width() } else { 0 }
   }
 
-  spec fn greatest_child_width(height: Int) -> Int { Child.greatest_span(height - 1) }
-  spec fn least_child_width(height: Int) -> Int { least_span(Child.greatest_span(height - 1)) }
+  spec fn greatest_child_width(height: Int) -> Int { Child.spec_greatest_width(height - 1) }
+
+  spec fn least_child_width(height: Int) -> Int {
+    spec_least_width(Child.spec_greatest_width(height - 1))
+  }
 
   fn width(self) -> Int {
     claim terminates
@@ -432,7 +436,7 @@ Branch<Child: Subtree, C: Count, n> is Parent {
   fn width_of(self, index: Int) -> Int {
     claim terminates
 
-    @children[index].child_count()
+    @children[index].width()
   }
 
   fn greatest_width_of(self, index: Int) -> Int {
@@ -472,7 +476,7 @@ Branch<Child: Subtree, C: Count, n> is Parent {
 
     proof parts.joining_keeps_the_items(@parts, index)
     next = @children.remove(index + 1)
-    check_is_lower(@children[index].depth(), @height)
+    check_is_lower(@children[index].height(), @height)
     @children[index].join(next)
     @counts.join(index)
     proof parts.joining_keeps_the_counts(old @counts, @counts, @parts, index)
@@ -485,7 +489,7 @@ Branch<Child: Subtree, C: Count, n> is Parent {
     claim never panics except ["deep recursion"]
     claim terminates
 
-    check_is_lower(@children[index].depth(), @height)
+    check_is_lower(@children[index].height(), @height)
     @children[index].trim(start, end)
     proof parts.rest_is_covered(@counts, @parts, index, start, end, @children[index])
     @counts.shrink(index, @children[index])

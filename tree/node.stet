@@ -24,18 +24,19 @@ internal type Node<T: Owned, twigs, nodes> =
 // The widths that a list uses. Tests use narrower ones too.
 internal type WideNode<T: Owned> = Node<T, 64, 32>
 
+// A dot finds a twig's own method before a trait's member of that name, so none of these recurses.
 Twig<T: Owned> is Subtree {
   Value = T
 
   spec fn contents(self) -> [Item<T>] { @items() }
-  fn depth(self) -> Int { 0 }
-  spec fn span(self) -> Int { @breadth() }
+  fn height(self) -> Int { 0 }
+  spec fn spec_width(self) -> Int { @spec_width() }
   spec fn is_sound(self) -> Bool { @is_tidy() }
-  spec fn can_have_depth(depth: Int) -> Bool { depth == 0 }
-  spec fn greatest_span(_depth: Int) -> Int { twig_capacity }
+  spec fn can_have_height(height: Int) -> Bool { height == 0 }
+  spec fn spec_greatest_width(_height: Int) -> Int { twig_capacity }
 
   fn greatest_width(self) -> Int { twig_capacity }
-  fn child_count(self) -> Int { @leaf_count() }
+  fn width(self) -> Int { @width() }
   inline fn put(edit self, position: Int, take item: Item<T>) { @insert(position, item) }
   inline fn take_out(edit self, position: Int) -> Item<T> { @remove(position) }
 
@@ -64,14 +65,14 @@ Node<T: Owned, twigs, nodes> is Subtree {
 
   spec fn contents(self) -> [Item<T>] { @items() }
 
-  fn depth(self) -> Int {
+  fn height(self) -> Int {
     match self {
       :lower(branch) => branch.height
       :upper(branch) => branch.height
     }
   }
 
-  spec fn span(self) -> Int {
+  spec fn spec_width(self) -> Int {
     match self {
       :lower(branch) => branch.children.size
       :upper(branch) => branch.children.size
@@ -85,17 +86,17 @@ Node<T: Owned, twigs, nodes> is Subtree {
     }
   }
 
-  spec fn can_have_depth(depth: Int) -> Bool { depth >= 1 }
+  spec fn can_have_height(height: Int) -> Bool { height >= 1 }
 
-  spec fn greatest_span(depth: Int) -> Int {
-    if depth == 1 { max(twigs, least_n) - 2 } else { max(nodes, least_n) - 2 }
+  spec fn spec_greatest_width(height: Int) -> Int {
+    if height == 1 { max(twigs, least_n) - 2 } else { max(nodes, least_n) - 2 }
   }
 
   fn greatest_width(self) -> Int {
     if self is :lower(_) { max(twigs, least_n) - 2 } else { max(nodes, least_n) - 2 }
   }
 
-  fn child_count(self) -> Int {
+  fn width(self) -> Int {
     match self {
       :lower(branch) => branch.children.size
       :upper(branch) => branch.children.size
@@ -138,10 +139,10 @@ Node<T: Owned, twigs, nodes> is Subtree {
   }
 
   fn join(edit self, take next: Node<T, twigs, nodes>) {
-    decreases 6 * @depth() + 4
+    decreases 6 * @height() + 4
     claim @is_sound()
-      and @depth() == (old self).depth()
-      and @span() <= (old self).span() + (old next).span()
+      and @height() == (old self).height()
+      and @spec_width() <= (old self).spec_width() + (old next).spec_width()
     claim identical(@items(), (old self).items() + (old next).items())
     claim never panics except ["deep recursion"]
 
@@ -154,8 +155,8 @@ Node<T: Owned, twigs, nodes> is Subtree {
   }
 
   fn trim(edit self, start: Int, end: Int) {
-    decreases 6 * @depth() + 4
-    claim @is_edit_of(old self, start, end, []) and @span() <= (old self).span()
+    decreases 6 * @height() + 4
+    claim @is_edit_of(old self, start, end, []) and @spec_width() <= (old self).spec_width()
     claim never panics except ["deep recursion"]
 
     match edit self {
@@ -174,13 +175,18 @@ internal spec fn Node.items(self) -> [Item<T>] {
 }
 
 // With the claims on a Branch, this says that the whole tree is balanced. The root may be nearly
-// empty, but it has no level that it could do without.
+// empty, but its only child is never a branch, which could take its place.
 internal spec fn Node.is_root(self) -> Bool {
-  @is_in_order() and (@depth() == 1 or @span() >= 2) and (@span() == 0 or @items().size > 0)
+  @is_in_order()
+    and (@height() == 1 or @spec_width() >= 2)
+    and (@spec_width() == 0 or @items().size > 0)
 }
 
 internal fn Node.empty() -> Node<T, twigs, nodes> {
-  claim result.is_root() and result.items().size == 0 and result.depth() == 1 and result.span() == 0
+  claim result.is_root()
+    and result.items().size == 0
+    and result.height() == 1
+    and result.spec_width() == 0
   claim never panics
 
   :lower(Branch { children: [], counts: Counts.new(), height: 1 })
@@ -269,7 +275,7 @@ internal inline fn Node.insert(edit self, position: Int, take item: Item<T>) {
   claim never panics except ["deep recursion"]
 
   @put(position, item)
-  if @is_overfull() { @add_height(@child_count() / 2) }
+  if @is_overfull() { @add_height(@width() / 2) }
 }
 
 // Adds a full tail's items after all the others under the root.
@@ -281,16 +287,20 @@ internal simd fn Node.push(edit self, take tail: Tail<T>) {
   var importances = [u8(0); leaf_capacity]
   count = tail.list_importances(edit importances)
   @push_below(tail, importances[..count])
-  if @is_overfull() { @add_height(@child_count() - least_width(@greatest_width())) }
+  if @is_overfull() { @add_height(@width() - least_width(@greatest_width())) }
 }
 
 // This may leave the node overfull. It's then split near its end, since a list that's pushed to
 // would never fill the first half.
 simd fn Node.push_below(edit self, take tail: Tail<T>, importances: [u8]) {
-  proved require @is_in_order() and (@depth() == 1 or @span() >= 2) and @items().size < max_items
+  proved require @is_in_order()
+    and (@height() == 1 or @spec_width() >= 2)
+    and @items().size < max_items
   proved require tail.items.size == tail_capacity and has_only(tail, importances)
-  decreases 2 * @depth() + 1
-  claim @is_sound() and @depth() == (old self).depth() and 0 <= @span() - (old self).span() <= 1
+  decreases 2 * @height() + 1
+  claim @is_sound()
+    and @height() == (old self).height()
+    and 0 <= @spec_width() - (old self).spec_width() <= 1
   claim identical(@items(), (old self).items() + old tail.items)
   claim never panics except ["deep recursion"]
 
@@ -319,11 +329,11 @@ inline fn push_to_nodes<T: Owned, twigs, nodes, n>(
   claim never panics except ["deep recursion"]
 
   last = branch.children.size - 1
-  prove branch.child_width(last) == branch.children[last].span() >= 2
+  prove branch.child_width(last) == branch.children[last].spec_width() >= 2
   proof parts.totals(branch.counts, branch.parts)
   proof parts.last_part_extended(branch.parts, tail.items)
   branch.counts.add_many(last, importances, tail)
-  check_is_lower(branch.children[last].depth(), branch.height)
+  check_is_lower(branch.children[last].height(), branch.height)
   branch.children[last].push_below(tail, importances)
   branch.parts = proof_only(branch.parts.with_item_at(last, branch.children[last].items()))
   if branch.children[last].is_overfull() {
@@ -350,7 +360,7 @@ inline fn start_twig<T: Owned, twigs>(edit branch: Branch<Twig<T>, u32, twigs>) 
 spec fn is_open<T: Owned, twigs>(branch: Branch<Twig<T>, u32, twigs>) -> Bool {
   last = branch.children.size - 1
   last >= 0 and branch.child_width(last) < pushed_capacity and every index in 0..last {
-    least_span(twig_capacity) <= branch.child_width(index) <= twig_capacity
+    spec_least_width(twig_capacity) <= branch.child_width(index) <= twig_capacity
   }
 }
 
@@ -379,9 +389,9 @@ inline fn push_to_twigs<T: Owned, twigs>(
 
 // Splits the root, and puts a new one above the two parts.
 fn Node.add_height(edit self, width: Int) {
-  spec greatest = Node<T, twigs, nodes>.greatest_span((old self).depth())
-  proved require @is_sound() and @span() == greatest + 1 and 0 < @items().size < 2 * max_items
-  proved require least_span(greatest) <= width <= @span() - least_span(greatest)
+  spec greatest = Node<T, twigs, nodes>.spec_greatest_width((old self).height())
+  proved require @is_sound() and @spec_width() == greatest + 1 and 0 < @items().size < 2 * max_items
+  proved require spec_least_width(greatest) <= width <= @spec_width() - spec_least_width(greatest)
   claim @is_root() and identical(@items(), (old self).items())
   claim never panics
 
@@ -398,7 +408,7 @@ fn Node.add_height(edit self, width: Int) {
   proof parts.few_parts([@items()])
   var root = Branch<Node<T, twigs, nodes>, Int, max(nodes, least_n)> {
     parts: proof_only([@items()]),
-    height: @depth() + 1,
+    height: @height() + 1,
     children: [replace(edit self, Node.empty())],
     counts,
   }
@@ -407,20 +417,21 @@ fn Node.add_height(edit self, width: Int) {
   self = :upper(root)
 }
 
-internal spec fn Node.levels(self) -> Int { @depth() }
+// Other modules can't call Subtree's `height` on a node.
+internal spec fn Node.spec_height(self) -> Int { @height() }
 
 internal proof fn root_is_shallow<T: Owned>(root: WideNode<T>) {
   require root.is_root()
-  claim root.levels() == 1 or 1 << root.levels() <= root.items().size
+  claim root.spec_height() == 1 or 1 << root.spec_height() <= root.items().size
 
-  if root.depth() > 1 { height_is_logarithmic(root) }
+  if root.height() > 1 { height_is_logarithmic(root) }
 }
 
-// Each level has at least twice the items of the one below.
+// A node has at least twice the items of the smaller of its first two children.
 proof fn height_is_logarithmic<T: Owned, twigs, nodes>(node: Node<T, twigs, nodes>) {
-  require node.is_sound() and node.span() >= 2
-  decreases node.depth()
-  claim 1 << node.depth() <= node.items().size
+  require node.is_sound() and node.spec_width() >= 2
+  decreases node.height()
+  claim 1 << node.height() <= node.items().size
 
   if node is :lower(branch) { parts.two_parts_fit(branch.parts, 0) }
 

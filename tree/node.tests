@@ -181,9 +181,9 @@ test "the counts at every height follow a change of importance" {
   expect_same(root, model)
 }
 
-// Pushing this many items gives a list one upper level of branches, or two.
-pub const items_for_two_levels = 450_000
-pub const items_for_three_levels = 6_500_000
+// Pushing this many items gives a list's tree a height of two, or of three.
+pub const items_for_height_two = 450_000
+pub const items_for_height_three = 6_500_000
 
 fn height_after_pushing(size: Size) -> Int {
   var root = WideNode<Int>.empty()
@@ -193,11 +193,11 @@ fn height_after_pushing(size: Size) -> Int {
     root.push(tail)
   }
 
-  root.depth()
+  root.height()
 }
 
 test "the tall lists that other tests make are as tall as they think" {
   set_time_limit(120s)
-  expect height_after_pushing(items_for_two_levels) == 2
-  expect height_after_pushing(items_for_three_levels) == 3
+  expect height_after_pushing(items_for_height_two) == 2
+  expect height_after_pushing(items_for_height_three) == 3
 }

@@ -1,6 +1,6 @@
 // The edits that keep a node's children balanced, whether those are leaves or other nodes.
 //
-// A child's width is the number of its own items or children, and not of all that's under it.
+// The top of tree.stet says what the words here mean.
 
 import ./item { Item }
 import ./parts { Parts, joined, spliced, start_in, with_part_split, with_parts_joined }
@@ -21,7 +21,6 @@ internal trait Parent {
   spec greatest_child_width(height: Int) -> Int
   spec least_child_width(height: Int) -> Int
 
-  // The number of branches on the way from here down to any twig.
   height(self) -> Int
 
   width(self) -> Int

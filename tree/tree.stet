@@ -6,10 +6,17 @@
 // - leaves (leaf.stet), which each give the order and the importances of up to 63 of those.
 // Each branch and twig counts the items before each of its children (counts.stet).
 //
+// The files here keep to one word for each of these ideas:
+// - A *width* is the number of a branch's or a twig's own children, or of a leaf's items.
+// - A *height* is the number of branches on the way down to any twig, so a twig's is 0.
+// - A *level* is an importance that a twig or a branch keeps counts for. It's never a height.
+// - A child is *sparse* if it's narrower than its parent allows, and *overfull* if it's wider.
+// Where a spec function would have the name of the code that it checks, it begins with `spec_`.
+//
 // A function that would have no version for AVX-512 asks for one, where that was measured to help.
 //
 // For the proofs, each twig and branch also remembers its *parts*, which are the items under each
-// of its children. That's never compiled. Each level claims that its edits do to those what they
+// of its children. That's never compiled. Each of them claims that its edits do to those what they
 // would to a plain list, and that its answers are what that list would give (parts.stet and
 // rows.stet).
 
@@ -236,9 +243,9 @@ inline fn Tree.twig_with_row(self, row: Int, threshold: Importance) -> (read Twi
   (twig, inner_row, start)
 }
 
-// A search goes through one branch at each level, so this keeps it short.
+// A search goes through one branch at each height, so this keeps it short.
 pub proof fn tree_is_shallow<T: Owned>(tree: Tree<T>) {
-  claim tree.root.levels() == 1 or 1 << tree.root.levels() <= tree.items().size
+  claim tree.root.spec_height() == 1 or 1 << tree.root.spec_height() <= tree.items().size
 
   node.root_is_shallow(tree.root)
 }

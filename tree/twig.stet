@@ -45,7 +45,7 @@ internal type Twig<T: Owned> {
 // The items, in order.
 internal spec fn Twig.items(self) -> [Item<T>] { joined(@parts) }
 
-internal spec fn Twig.breadth(self) -> Int { @leaves.size }
+internal spec fn Twig.spec_width(self) -> Int { @leaves.size }
 
 // The leaves are balanced, they list each of the pool's items once, and the counts are right.
 internal spec fn Twig.is_tidy(self) -> Bool {
@@ -53,7 +53,7 @@ internal spec fn Twig.is_tidy(self) -> Bool {
 
   claim if result {
     @items().size <= max_twig_items
-      and @breadth() <= twig_capacity + 1
+      and @spec_width() <= twig_capacity + 1
       and every threshold in 0..=256 { @shown(threshold) == count_visible(@items(), threshold) }
   } by {
     parts.totals(@counts, @parts)
@@ -63,7 +63,7 @@ internal spec fn Twig.is_tidy(self) -> Bool {
 }
 
 internal fn Twig.new() -> Twig<T> {
-  claim result.is_tidy() and result.breadth() == 0 and result.items().size == 0
+  claim result.is_tidy() and result.spec_width() == 0 and result.items().size == 0
   claim never panics
 
   Twig { pool: [], leaves: [], counts: Counts.new() }
@@ -71,7 +71,7 @@ internal fn Twig.new() -> Twig<T> {
 
 // This allocates once for all that will be pushed, where a new twig would grow in steps.
 internal fn Twig.with_room() -> Twig<T> {
-  claim result.is_tidy() and result.breadth() == 0 and result.items().size == 0
+  claim result.is_tidy() and result.spec_width() == 0 and result.items().size == 0
   claim never panics
 
   var twig = Twig<T>.new()
@@ -80,8 +80,8 @@ internal fn Twig.with_room() -> Twig<T> {
   twig
 }
 
-internal inline fn Twig.leaf_count(self) -> Int {
-  claim result == @breadth()
+internal inline fn Twig.width(self) -> Int {
+  claim result == @spec_width()
 
   @leaves.size
 }
@@ -371,8 +371,8 @@ inline fn Twig.show_leaf(
 
 // Inserts an item before the one that's at a position. That may leave the twig overfull.
 internal inline fn Twig.insert(edit self, position: Int, take item: Item<T>) {
-  proved require @is_tidy() and @breadth() <= twig_capacity and 0 <= position < @items().size
-  claim @is_tidy() and 0 <= @breadth() - (old self).breadth() <= 1
+  proved require @is_tidy() and @spec_width() <= twig_capacity and 0 <= position < @items().size
+  claim @is_tidy() and 0 <= @spec_width() - (old self).spec_width() <= 1
   claim identical(@items(), spliced((old self).items(), position, position, [old item]))
   claim never panics
 
@@ -481,16 +481,16 @@ inline fn Twig.apply_deferred(edit self) {
 }
 
 internal fn Twig.has_room_to_push(self) -> Bool {
-  claim result == (@breadth() < pushed_capacity)
+  claim result == (@spec_width() < pushed_capacity)
 
   @leaves.size < pushed_capacity
 }
 
 // Adds a leaf at the end, with a full tail's items and the importances that they have.
 internal inline fn Twig.push(edit self, take tail: Tail<T>, importances: [u8]) {
-  proved require @is_tidy() and @breadth() < pushed_capacity
+  proved require @is_tidy() and @spec_width() < pushed_capacity
   proved require tail.items.size == tail_capacity and has_only(tail, importances)
-  claim @is_tidy() and @breadth() <= pushed_capacity
+  claim @is_tidy() and @spec_width() <= pushed_capacity
   claim identical(@items(), (old self).items() + old tail.items)
   claim never panics
 
@@ -532,7 +532,9 @@ internal inline fn Twig.set_value(edit self, position: Int, take value: T) -> T 
   spec previous = (old self).items()[position]
   spec item = Item { ..previous, value: old value }
   proved require @is_tidy() and 0 <= position < @items().size
-  claim @is_tidy() and @breadth() == (old self).breadth() and identical(result, previous.value)
+  claim @is_tidy()
+    and @spec_width() == (old self).spec_width()
+    and identical(result, previous.value)
   claim identical(@items(), spliced((old self).items(), position, position + 1, [item]))
   claim never panics
 
@@ -553,7 +555,7 @@ internal inline fn Twig.set_importance(
   spec before = (old self).items()[position]
   spec item = Item { ..before, importance }
   proved require @is_tidy() and 0 <= position < @items().size
-  claim @is_tidy() and @breadth() == (old self).breadth() and result == before.importance
+  claim @is_tidy() and @spec_width() == (old self).spec_width() and result == before.importance
   claim identical(@items(), spliced((old self).items(), position, position + 1, [item]))
   claim never panics
 
@@ -581,8 +583,8 @@ internal inline fn Twig.set_importance(
 }
 
 internal simd fn Twig.remove(edit self, position: Int) -> Item<T> {
-  proved require @is_tidy() and @breadth() <= twig_capacity and 0 <= position < @items().size
-  claim @is_tidy() and @breadth() <= (old self).breadth()
+  proved require @is_tidy() and @spec_width() <= twig_capacity and 0 <= position < @items().size
+  claim @is_tidy() and @spec_width() <= (old self).spec_width()
   claim identical(result, (old self).items()[position])
   claim identical(@items(), spliced((old self).items(), position, position + 1, []))
   claim never panics
@@ -613,8 +615,8 @@ inline fn Twig.remove_from_leaf(edit self, index: Int, offset: Bit) -> Item<T> {
 }
 
 internal fn Twig.remove_range(edit self, start: Int, end: Int) {
-  proved require @is_tidy() and @breadth() <= twig_capacity and 0 <= start < end <= @items().size
-  claim @is_tidy() and @breadth() <= (old self).breadth()
+  proved require @is_tidy() and @spec_width() <= twig_capacity and 0 <= start < end <= @items().size
+  claim @is_tidy() and @spec_width() <= (old self).spec_width()
   claim identical(@items(), spliced((old self).items(), start, end, []))
   claim never panics
 
@@ -626,9 +628,9 @@ internal fn Twig.remove_range(edit self, start: Int, end: Int) {
 // Keeps the first `width` leaves, and returns the rest. Their pool has room for as many items as
 // this one had, since they'll probably grow to that.
 internal simd fn Twig.split_off(edit self, width: Int) -> Twig<T> {
-  proved require @is_tidy() and 0 < width < @breadth()
-  claim @is_tidy() and @breadth() == width
-  claim result.is_tidy() and result.breadth() == (old self).breadth() - width
+  proved require @is_tidy() and 0 < width < @spec_width()
+  claim @is_tidy() and @spec_width() == width
+  claim result.is_tidy() and result.spec_width() == (old self).spec_width() - width
   claim identical(@items() + result.items(), (old self).items())
   claim never panics
 
@@ -654,8 +656,10 @@ internal simd fn Twig.split_off(edit self, width: Int) -> Twig<T> {
 }
 
 internal simd fn Twig.append(edit self, take next: Twig<T>) {
-  proved require @is_tidy() and next.is_tidy() and @breadth() + next.breadth() <= twig_capacity
-  claim @is_tidy() and @breadth() <= (old self).breadth() + (old next).breadth()
+  proved require @is_tidy()
+    and next.is_tidy()
+    and @spec_width() + next.spec_width() <= twig_capacity
+  claim @is_tidy() and @spec_width() <= (old self).spec_width() + (old next).spec_width()
   claim identical(@items(), (old self).items() + (old next).items())
   claim never panics
 
