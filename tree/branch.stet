@@ -21,10 +21,10 @@ internal type Branch<Child: Subtree, C: Count, n> {
   // The counts are never stale.
   claim @parts.size == @children.size and are_counts_of(@counts, @parts)
   claim every index in 0..@children.size { identical(@children[index].contents(), @parts[index]) }
-  // All that's below the children is balanced, and the children all have the same height.
+  // Each child is balanced, and they all have the same height.
   claim Child.can_have_height(@height - 1)
   claim every index in 0..@children.size {
-    @children[index].is_sound() and @children[index].height() == @height - 1
+    @children[index].is_balanced() and @children[index].height() == @height - 1
   }
 
 // What a branch needs of its children. An edit may leave one sparse or overfull, for the branch to
@@ -36,8 +36,8 @@ internal trait Subtree: Owned + Tally {
 
   spec spec_width(self) -> Int
 
-  // Its counts are right, and its own children are balanced.
-  spec is_sound(self) -> Bool
+  // It's consistent and mended, and so is all that's below it. It may itself be sparse or overfull.
+  spec is_balanced(self) -> Bool
 
   spec can_have_height(height: Int) -> Bool
   spec spec_greatest_width(height: Int) -> Int
@@ -54,13 +54,13 @@ internal trait Subtree: Owned + Tally {
 
   // Inserts an item before the one that's at a position.
   put(edit self, position: Int, take item: Item<Self.Value>)
-    proved require @is_in_order() and 0 <= position < @contents().size < max_items
+    proved require @is_balanced_and_fits() and 0 <= position < @contents().size < max_items
     claim @is_edit_of(old self, position, position, [old item])
       and 0 <= @spec_width() - (old self).spec_width() <= 1
     claim never panics except ["deep recursion"]
 
   take_out(edit self, position: Int) -> Item<Self.Value>
-    proved require @is_in_order() and 0 <= position < @contents().size
+    proved require @is_balanced_and_fits() and 0 <= position < @contents().size
     claim @is_edit_of(old self, position, position + 1, [])
       and @spec_width() <= (old self).spec_width()
     claim identical(result, (old self).contents()[position])
@@ -68,7 +68,7 @@ internal trait Subtree: Owned + Tally {
 
   // These return what the item had.
   replace_value(edit self, position: Int, take value: Self.Value) -> Self.Value
-    proved require @is_sound() and 0 <= position < @contents().size
+    proved require @is_balanced() and 0 <= position < @contents().size
     claim @is_edit_of(old self, position, position + 1, [
       Item { ..(old self).contents()[position], value: old value },
     ])
@@ -77,7 +77,7 @@ internal trait Subtree: Owned + Tally {
     claim never panics except ["deep recursion"]
 
   replace_importance(edit self, position: Int, importance: Importance) -> Importance
-    proved require @is_sound() and 0 <= position < @contents().size <= max_items
+    proved require @is_balanced() and 0 <= position < @contents().size <= max_items
     claim @is_edit_of(old self, position, position + 1, [
       Item { ..(old self).contents()[position], importance },
     ])
@@ -87,9 +87,9 @@ internal trait Subtree: Owned + Tally {
 
   // Keeps the first `width` of its children, and returns the rest.
   cut(edit self, width: Int) -> Self
-    proved require @is_sound() and 0 < width < @spec_width()
-    claim @is_sound() and @height() == (old self).height() and @spec_width() == width
-    claim result.is_sound()
+    proved require @is_balanced() and 0 < width < @spec_width()
+    claim @is_balanced() and @height() == (old self).height() and @spec_width() == width
+    claim result.is_balanced()
       and result.height() == @height()
       and result.spec_width() == (old self).spec_width() - width
     claim identical(@contents() + result.contents(), (old self).contents())
@@ -97,7 +97,7 @@ internal trait Subtree: Owned + Tally {
 
   // These two have defaults for the same reason as Parent's recursive members.
   join(edit self, take next: Self) {
-    proved require @is_sound() and next.is_sound() and @height() == next.height()
+    proved require @is_balanced() and next.is_balanced() and @height() == next.height()
     proved require @spec_width() + next.spec_width() <= Self.spec_greatest_width(@height())
     proved require @contents().size + next.contents().size <= Int.max_value()
     decreases 6 * @height() + 5
@@ -107,15 +107,15 @@ internal trait Subtree: Owned + Tally {
 
   // Removes a range of the items under it.
   trim(edit self, start: Int, end: Int) {
-    proved require @is_in_order() and 0 <= start < end <= @contents().size
+    proved require @is_balanced_and_fits() and 0 <= start < end <= @contents().size
     decreases 6 * @height() + 5
 
     panic("each line answers for this")
   }
 }
 
-spec fn Subtree.is_in_order(self) -> Bool {
-  @is_sound() and @spec_width() <= Self.spec_greatest_width(@height())
+spec fn Subtree.is_balanced_and_fits(self) -> Bool {
+  @is_balanced() and @spec_width() <= Self.spec_greatest_width(@height())
 }
 
 spec fn Subtree.is_edit_of(
@@ -125,7 +125,7 @@ spec fn Subtree.is_edit_of(
   end: Int,
   added: [Item<Self.Value>],
 ) -> Bool {
-  @is_sound()
+  @is_balanced()
     and @height() == before.height()
     and 0 <= start <= end <= before.contents().size
     and identical(@contents(), spliced(before.contents(), start, end, added))
@@ -148,7 +148,7 @@ spec fn Branch.items(self) -> [Item<Child.Value>] { joined(@parts) }
 
 // No child is overfull. One may only be sparse if it has no neighbor, or if it's the last twig,
 // since that's where a new one starts.
-spec fn Branch.is_settled(self) -> Bool {
+spec fn Branch.is_balanced(self) -> Bool {
   @has_no_overfull_child()
     and (@children.size == 1 or every index in 0..@children.size {
       @child_width(index) >= spec_least_width(Child.spec_greatest_width(@height() - 1))
@@ -164,7 +164,7 @@ spec fn Branch.is_edit_of(
   end: Int,
   added: [Item<Child.Value>],
 ) -> Bool {
-  @is_settled()
+  @is_balanced()
     and @height() == before.height()
     and 0 <= start <= end <= before.items().size
     and identical(@items(), spliced(before.items(), start, end, added))
@@ -272,7 +272,7 @@ inline fn Branch.step_to_row(
 }
 
 inline fn Branch.insert(edit self, position: Int, take item: Item<Child.Value>) {
-  proved require @is_settled()
+  proved require @is_balanced()
     and @children.size <= n - 2
     and 0 <= position < @items().size < max_items
   claim @is_edit_of(old self, position, position, [old item])
@@ -295,7 +295,7 @@ inline fn Branch.insert(edit self, position: Int, take item: Item<Child.Value>) 
 }
 
 inline fn Branch.remove(edit self, position: Int) -> Item<Child.Value> {
-  proved require @is_settled() and @children.size <= n - 2 and 0 <= position < @items().size
+  proved require @is_balanced() and @children.size <= n - 2 and 0 <= position < @items().size
   claim @is_edit_of(old self, position, position + 1, []) and @children.size <= old @children.size
   claim identical(result, (old self).items()[position])
   claim never panics except ["deep recursion"]
@@ -315,7 +315,7 @@ inline fn Branch.remove(edit self, position: Int) -> Item<Child.Value> {
 inline fn Branch.set_value(edit self, position: Int, take value: Child.Value) -> Child.Value {
   spec previous = (old self).items()[position]
   spec item = Item { ..previous, value: old value }
-  proved require @is_settled() and 0 <= position < @items().size
+  proved require @is_balanced() and 0 <= position < @items().size
   claim @is_edit_of(old self, position, position + 1, [item])
     and @children.size == old @children.size
   claim identical(result, previous.value)
@@ -331,7 +331,7 @@ inline fn Branch.set_value(edit self, position: Int, take value: Child.Value) ->
 inline fn Branch.set_importance(edit self, position: Int, importance: Importance) -> Importance {
   spec before = (old self).items()[position]
   spec item = Item { ..before, importance }
-  proved require @is_settled() and 0 <= position < @items().size <= max_items
+  proved require @is_balanced() and 0 <= position < @items().size <= max_items
   claim @is_edit_of(old self, position, position + 1, [item])
     and @children.size == old @children.size
   claim result == before.importance
@@ -348,9 +348,9 @@ inline fn Branch.set_importance(edit self, position: Int, importance: Importance
 }
 
 fn Branch.split_off(edit self, width: Int) -> Branch<Child, C, n> {
-  proved require @is_settled() and 0 < width < @children.size
-  claim @is_settled() and @height() == (old self).height() and @children.size == width
-  claim result.is_settled()
+  proved require @is_balanced() and 0 < width < @children.size
+  claim @is_balanced() and @height() == (old self).height() and @children.size == width
+  claim result.is_balanced()
     and result.height() == @height()
     and result.children.size == old @children.size - width
   claim identical(@items() + result.items(), (old self).items())
@@ -378,7 +378,7 @@ fn Branch.append(edit self, take next: Branch<Child, C, n>) {
   proved require @children.size + next.children.size <= n - 2
   proved require @items().size + next.items().size <= Int.max_value()
   decreases 6 * @height() + 3
-  claim @is_settled() and @height() == (old self).height()
+  claim @is_balanced() and @height() == (old self).height()
   claim @children.size <= old @children.size + old next.children.size
   claim identical(@items(), (old self).items() + (old next).items())
   claim never panics except ["deep recursion"]
@@ -399,7 +399,7 @@ Branch<Child: Subtree, C: Count, n> is Parent {
   capacity = n - 2
 
   spec fn parts(self) -> Parts<Child.Value> { @parts }
-  spec fn is_ready(self) -> Bool { true }
+  spec fn is_caught_up(self) -> Bool { true }
   fn height(self) -> Int { @height }
 
   spec fn child_width(self, index: Int) -> Int {

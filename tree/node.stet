@@ -31,7 +31,7 @@ Twig<T: Owned> is Subtree {
   spec fn contents(self) -> [Item<T>] { @items() }
   fn height(self) -> Int { 0 }
   spec fn spec_width(self) -> Int { @spec_width() }
-  spec fn is_sound(self) -> Bool { @is_tidy() }
+  spec fn is_balanced(self) -> Bool { @is_balanced() }
   spec fn can_have_height(height: Int) -> Bool { height == 0 }
   spec fn spec_greatest_width(_height: Int) -> Int { twig_capacity }
 
@@ -79,10 +79,10 @@ Node<T: Owned, twigs, nodes> is Subtree {
     }
   }
 
-  spec fn is_sound(self) -> Bool {
+  spec fn is_balanced(self) -> Bool {
     match self {
-      :lower(branch) => branch.is_settled()
-      :upper(branch) => branch.is_settled()
+      :lower(branch) => branch.is_balanced()
+      :upper(branch) => branch.is_balanced()
     }
   }
 
@@ -140,7 +140,7 @@ Node<T: Owned, twigs, nodes> is Subtree {
 
   fn join(edit self, take next: Node<T, twigs, nodes>) {
     decreases 6 * @height() + 4
-    claim @is_sound()
+    claim @is_balanced()
       and @height() == (old self).height()
       and @spec_width() <= (old self).spec_width() + (old next).spec_width()
     claim identical(@items(), (old self).items() + (old next).items())
@@ -177,7 +177,7 @@ internal spec fn Node.items(self) -> [Item<T>] {
 // With the claims on a Branch, this says that the whole tree is balanced. The root may be nearly
 // empty, but its only child is never a branch, which could take its place.
 internal spec fn Node.is_root(self) -> Bool {
-  @is_in_order()
+  @is_balanced_and_fits()
     and (@height() == 1 or @spec_width() >= 2)
     and (@spec_width() == 0 or @items().size > 0)
 }
@@ -210,7 +210,7 @@ internal inline fn Node.twig_at(
   threshold: Importance,
 ) -> (read Twig<T>, Int, Int) {
   proved require 0 <= position < @items().size
-  claim result.0.is_tidy() and 0 <= result.1 < result.0.items().size
+  claim result.0.is_balanced() and 0 <= result.1 < result.0.items().size
   claim is_run(result.0.items(), @items(), position - result.1, threshold, result.2)
   claim never panics
   claim terminates
@@ -242,7 +242,7 @@ internal inline fn Node.twig_with_row(
   threshold: Importance,
 ) -> (read Twig<T>, Int, Int) {
   proved require 0 <= row < count_visible(@items(), threshold) and @items().size <= max_items
-  claim result.0.is_tidy() and 0 <= result.1 < count_visible(result.0.items(), threshold)
+  claim result.0.is_balanced() and 0 <= result.1 < count_visible(result.0.items(), threshold)
   claim is_run(result.0.items(), @items(), result.2, threshold, row - result.1)
   claim never panics
   claim terminates
@@ -293,12 +293,12 @@ internal simd fn Node.push(edit self, take tail: Tail<T>) {
 // This may leave the node overfull. It's then split near its end, since a list that's pushed to
 // would never fill the first half.
 simd fn Node.push_below(edit self, take tail: Tail<T>, importances: [u8]) {
-  proved require @is_in_order()
+  proved require @is_balanced_and_fits()
     and (@height() == 1 or @spec_width() >= 2)
     and @items().size < max_items
   proved require tail.items.size == tail_capacity and has_only(tail, importances)
   decreases 2 * @height() + 1
-  claim @is_sound()
+  claim @is_balanced()
     and @height() == (old self).height()
     and 0 <= @spec_width() - (old self).spec_width() <= 1
   claim identical(@items(), (old self).items() + old tail.items)
@@ -318,12 +318,12 @@ inline fn push_to_nodes<T: Owned, twigs, nodes, n>(
   take tail: Tail<T>,
   importances: [u8],
 ) {
-  proved require branch.is_settled()
+  proved require branch.is_balanced()
     and 2 <= branch.children.size <= n - 2
     and branch.items().size < max_items
   proved require tail.items.size == tail_capacity and has_only(tail, importances)
   decreases 2 * branch.height
-  claim branch.is_settled() and branch.height == old branch.height
+  claim branch.is_balanced() and branch.height == old branch.height
   claim 0 <= branch.children.size - old branch.children.size <= 1
   claim identical(branch.items(), (old branch).items() + old tail.items)
   claim never panics except ["deep recursion"]
@@ -343,7 +343,7 @@ inline fn push_to_nodes<T: Owned, twigs, nodes, n>(
 
 // Adds an empty twig at the end, unless the last one has room.
 inline fn start_twig<T: Owned, twigs>(edit branch: Branch<Twig<T>, u32, twigs>) {
-  proved require branch.is_settled() and branch.children.size <= twigs - 2
+  proved require branch.is_balanced() and branch.children.size <= twigs - 2
   claim is_open(branch)
     and identical(branch.items(), (old branch).items())
     and branch.height == old branch.height
@@ -356,7 +356,7 @@ inline fn start_twig<T: Owned, twigs>(edit branch: Branch<Twig<T>, u32, twigs>) 
   branch.children.push(fresh)
 }
 
-// The last twig has room for a tail, and the others are balanced.
+// The last twig has room for a tail, and no other is sparse or overfull.
 spec fn is_open<T: Owned, twigs>(branch: Branch<Twig<T>, u32, twigs>) -> Bool {
   last = branch.children.size - 1
   last >= 0 and branch.child_width(last) < pushed_capacity and every index in 0..last {
@@ -372,7 +372,7 @@ inline fn push_to_twigs<T: Owned, twigs>(
   proved require is_open(branch)
     and tail.items.size == tail_capacity
     and has_only(tail, importances)
-  claim branch.is_settled()
+  claim branch.is_balanced()
     and branch.height == old branch.height
     and branch.children.size == old branch.children.size
   claim identical(branch.items(), (old branch).items() + old tail.items)
@@ -390,7 +390,9 @@ inline fn push_to_twigs<T: Owned, twigs>(
 // Splits the root, and puts a new one above the two parts.
 fn Node.add_height(edit self, width: Int) {
   spec greatest = Node<T, twigs, nodes>.spec_greatest_width((old self).height())
-  proved require @is_sound() and @spec_width() == greatest + 1 and 0 < @items().size < 2 * max_items
+  proved require @is_balanced()
+    and @spec_width() == greatest + 1
+    and 0 < @items().size < 2 * max_items
   proved require spec_least_width(greatest) <= width <= @spec_width() - spec_least_width(greatest)
   claim @is_root() and identical(@items(), (old self).items())
   claim never panics
@@ -429,7 +431,7 @@ internal proof fn root_is_shallow<T: Owned>(root: WideNode<T>) {
 
 // A node has at least twice the items of the smaller of its first two children.
 proof fn height_is_logarithmic<T: Owned, twigs, nodes>(node: Node<T, twigs, nodes>) {
-  require node.is_sound() and node.spec_width() >= 2
+  require node.is_balanced() and node.spec_width() >= 2
   decreases node.height()
   claim 1 << node.height() <= node.items().size
 
@@ -510,7 +512,7 @@ internal fn Node.remove_range(edit self, start: Int, end: Int) {
 }
 
 fn Node.drop_spare_height(edit self) {
-  proved require @is_in_order()
+  proved require @is_balanced_and_fits()
   claim @is_root() and identical(@items(), (old self).items())
   claim never panics
   claim terminates
@@ -521,7 +523,7 @@ fn Node.drop_spare_height(edit self) {
   }
 
   while edit self is :upper(branch) and branch.children.size == 1 {
-    invariant @is_in_order() and identical(@items(), (old self).items())
+    invariant @is_balanced_and_fits() and identical(@items(), (old self).items())
 
     proof parts.few_parts(branch.parts)
     only_child = branch.children.remove(0)

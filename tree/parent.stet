@@ -1,4 +1,5 @@
-// The edits that keep a node's children balanced, whether those are leaves or other nodes.
+// The edits that keep a node's children from being sparse or overfull, whether those are leaves or
+// other nodes.
 //
 // The top of tree.stet says what the words here mean.
 
@@ -14,8 +15,8 @@ internal trait Parent {
   // The items under each child.
   spec parts(self) -> Parts<Self.Value>
 
-  // Its counts are right, and all that's below its children is balanced.
-  spec is_ready(self) -> Bool
+  // It's consistent, and has put off no insert. Its children may be sparse or overfull.
+  spec is_caught_up(self) -> Bool
 
   spec child_width(self, index: Int) -> Int
   spec greatest_child_width(height: Int) -> Int
@@ -24,42 +25,42 @@ internal trait Parent {
   height(self) -> Int
 
   width(self) -> Int
-    proved require @is_ready()
+    proved require @is_caught_up()
     claim result == @parts().size and result <= Self.capacity + 1 and @height() >= 0
     claim never panics
 
   // The position of a child's first item, and the child that has a position.
   start_of(self, index: Int) -> Int
-    proved require @is_ready() and 0 <= index <= @parts().size
+    proved require @is_caught_up() and 0 <= index <= @parts().size
     claim result == start_in(@parts(), index)
     claim never panics
 
   index_at(self, position: Int) -> Int
-    proved require @is_ready() and 0 <= position < joined(@parts()).size
+    proved require @is_caught_up() and 0 <= position < joined(@parts()).size
     claim 0 <= result < @parts().size
     claim start_in(@parts(), result) <= position < start_in(@parts(), result + 1)
     claim never panics
 
   width_of(self, index: Int) -> Int
-    proved require @is_ready() and 0 <= index < @parts().size
+    proved require @is_caught_up() and 0 <= index < @parts().size
     claim result == @child_width(index) and 0 <= result <= 64
     claim never panics
 
   greatest_width_of(self, index: Int) -> Int
-    proved require @is_ready() and 0 <= index < @parts().size
+    proved require @is_caught_up() and 0 <= index < @parts().size
     claim result == Self.greatest_child_width(@height())
     claim never panics
 
   // A split usually leaves a child half full. This is well below that, so that inserting and
   // removing at one spot doesn't split and join the same children over and over.
   least_width_of(self, index: Int) -> Int
-    proved require @is_ready() and 0 <= index < @parts().size
+    proved require @is_caught_up() and 0 <= index < @parts().size
     claim result == Self.least_child_width(@height())
     claim never panics
 
   // Makes two children of one, with `width` in the first.
   split_child(edit self, index: Int, width: Int)
-    proved require @is_ready() and 0 <= index < @parts().size <= Self.capacity
+    proved require @is_caught_up() and 0 <= index < @parts().size <= Self.capacity
     proved require 0 < width < @child_width(index)
     claim @is_split(old self, index, width)
     claim never panics
@@ -70,7 +71,7 @@ internal trait Parent {
 
   // Makes one child of a child and the next.
   join_children(edit self, index: Int) {
-    proved require @is_ready() and 0 <= index < @parts().size - 1
+    proved require @is_caught_up() and 0 <= index < @parts().size - 1
     proved require @child_width(index) + @child_width(index + 1)
       <= Self.greatest_child_width(@height())
     decreases 6 * @height() + 1
@@ -80,7 +81,7 @@ internal trait Parent {
 
   // Removes some of a child's items but not all, by their positions in that child.
   trim_child(edit self, index: Int, start: Int, end: Int) {
-    proved require @is_ready() and 0 <= index < @parts().size and @has_no_overfull_child()
+    proved require @is_caught_up() and 0 <= index < @parts().size and @has_no_overfull_child()
     proved require 0 <= start < end <= @parts()[index].size
     decreases 6 * @height() + 1
 
@@ -88,8 +89,10 @@ internal trait Parent {
   }
 
   drop_children(edit self, first: Int, end: Int)
-    proved require @is_ready() and 0 <= first < end <= @parts().size and @has_no_overfull_child()
-    claim @is_ready() and @height() == (old self).height() and @has_no_overfull_child()
+    proved require @is_caught_up()
+      and 0 <= first < end <= @parts().size
+      and @has_no_overfull_child()
+    claim @is_caught_up() and @height() == (old self).height() and @has_no_overfull_child()
     claim identical(@parts(), (old self).parts()[..first] + (old self).parts()[end..])
     claim never panics
 }
@@ -99,7 +102,7 @@ internal spec fn Parent.has_no_overfull_child(self) -> Bool {
 }
 
 // A child may be sparse if it has no neighbor to join.
-internal spec fn Parent.is_balanced(self) -> Bool {
+internal spec fn Parent.is_mended(self) -> Bool {
   @has_no_overfull_child()
     and (@parts().size == 1 or every index in 0..@parts().size {
       @child_width(index) >= Self.least_child_width(@height())
@@ -107,7 +110,7 @@ internal spec fn Parent.is_balanced(self) -> Bool {
 }
 
 internal spec fn Parent.has_same_items(self, before: Self) -> Bool {
-  @is_ready()
+  @is_caught_up()
     and @height() == before.height()
     and identical(joined(@parts()), joined(before.parts()))
 }
@@ -137,7 +140,7 @@ internal spec fn Parent.is_joined(self, before: Self, index: Int) -> Bool {
 }
 
 internal spec fn Parent.is_trimmed(self, before: Self, index: Int, start: Int, end: Int) -> Bool {
-  @is_ready()
+  @is_caught_up()
     and @height() == before.height()
     and @has_no_overfull_child()
     and 0 <= index < before.parts().size
@@ -149,7 +152,7 @@ internal spec fn Parent.is_trimmed(self, before: Self, index: Int, start: Int, e
 }
 
 internal fn Parent.is_sparse(self, index: Int) -> Bool {
-  proved require @is_ready() and 0 <= index < @parts().size
+  proved require @is_caught_up() and 0 <= index < @parts().size
   claim result == (@child_width(index) < Self.least_child_width(@height()))
   claim never panics
 
@@ -157,7 +160,7 @@ internal fn Parent.is_sparse(self, index: Int) -> Bool {
 }
 
 internal fn Parent.halve_child(edit self, index: Int) {
-  proved require @is_ready() and 0 <= index < @parts().size <= Self.capacity
+  proved require @is_caught_up() and 0 <= index < @parts().size <= Self.capacity
   proved require @child_width(index) >= 2
   claim @is_split(old self, index, (old self).child_width(index) / 2)
   claim never panics
@@ -173,9 +176,9 @@ spec fn Parent.is_crowded(self, index: Int) -> Bool {
 
 // Joins each sparse child to a neighbor, unless it has none.
 internal fn Parent.mend(edit self) {
-  proved require @is_ready() and @parts().size <= Self.capacity and @has_no_overfull_child()
+  proved require @is_caught_up() and @parts().size <= Self.capacity and @has_no_overfull_child()
   decreases 6 * @height() + 2
-  claim @has_same_items(old self) and @is_balanced() and @parts().size <= (old self).parts().size
+  claim @has_same_items(old self) and @is_mended() and @parts().size <= (old self).parts().size
   claim never panics except ["deep recursion"]
   claim terminates
 
@@ -214,10 +217,10 @@ internal fn Parent.mend(edit self) {
 internal fn Parent.cut_out(edit self, start: Int, end: Int) {
   spec all = joined((old self).parts())
   require start < end
-  proved require @is_ready() and @parts().size <= Self.capacity and @has_no_overfull_child()
+  proved require @is_caught_up() and @parts().size <= Self.capacity and @has_no_overfull_child()
   proved require 0 <= start < end <= all.size
   decreases 6 * @height() + 3
-  claim @is_ready() and @height() == (old self).height() and @is_balanced()
+  claim @is_caught_up() and @height() == (old self).height() and @is_mended()
   claim @parts().size <= (old self).parts().size
   claim identical(joined(@parts()), spliced(all, start, end, []))
   claim never panics except ["deep recursion"]

@@ -13,6 +13,18 @@
 // - A child is *sparse* if it's narrower than its parent allows, and *overfull* if it's wider.
 // Where a spec function would have the name of the code that it checks, it begins with `spec_`.
 //
+// These are the conditions that the edits need and restore.
+// - `is_consistent`: its counts are right, and a twig's leaves list each of its items once. A
+//   branch always is, and its children are always balanced, by the claims on its type.
+// - `is_caught_up`: it's consistent, and has no insert still to make in a leaf. Only a twig puts
+//   one off. The edits in parent.stet need this.
+// - `is_mended`: none of its children is overfull, and none is sparse unless it's alone. This is
+//   only about their widths, and it's what `mend` leaves.
+// - `is_balanced`: it's consistent and mended, except that a branch's last twig may be sparse. That
+//   holds all the way down, but says nothing of its own width, which its parent has to mend.
+// - `is_balanced_and_fits`: it's balanced and isn't overfull, so it can take another edit.
+// - `is_root`: it's balanced and fits, and has no height to spare. A Tree's root always is.
+//
 // A function that would have no version for AVX-512 asks for one, where that was measured to help.
 //
 // For the proofs, each twig and branch also remembers its *parts*, which are the items under each
@@ -235,7 +247,7 @@ pub simd fn Tree.visible_rows(self, first: Int, end: Int, threshold: Importance)
 // Returns the twig that has a row, the row there, and the position of the twig's first item.
 inline fn Tree.twig_with_row(self, row: Int, threshold: Importance) -> (read Twig<T>, Int, Int) {
   proved require 0 <= row < count_visible(@root.items(), threshold)
-  claim result.0.is_tidy() and 0 <= result.1 < count_visible(result.0.items(), threshold)
+  claim result.0.is_balanced() and 0 <= result.1 < count_visible(result.0.items(), threshold)
   claim is_run(result.0.items(), @items(), result.2, threshold, row - result.1)
   claim never panics
 

@@ -47,8 +47,8 @@ internal spec fn Twig.items(self) -> [Item<T>] { joined(@parts) }
 
 internal spec fn Twig.spec_width(self) -> Int { @leaves.size }
 
-// The leaves are balanced, they list each of the pool's items once, and the counts are right.
-internal spec fn Twig.is_tidy(self) -> Bool {
+// The leaves are mended, they list each of the pool's items once, and the counts are right.
+internal spec fn Twig.is_balanced(self) -> Bool {
   opaque
 
   claim if result {
@@ -59,11 +59,11 @@ internal spec fn Twig.is_tidy(self) -> Bool {
     parts.totals(@counts, @parts)
   }
 
-  @is_valid() and are_balanced(@parts)
+  @is_consistent() and are_mended(@parts)
 }
 
 internal fn Twig.new() -> Twig<T> {
-  claim result.is_tidy() and result.spec_width() == 0 and result.items().size == 0
+  claim result.is_balanced() and result.spec_width() == 0 and result.items().size == 0
   claim never panics
 
   Twig { pool: [], leaves: [], counts: Counts.new() }
@@ -71,7 +71,7 @@ internal fn Twig.new() -> Twig<T> {
 
 // This allocates once for all that will be pushed, where a new twig would grow in steps.
 internal fn Twig.with_room() -> Twig<T> {
-  claim result.is_tidy() and result.spec_width() == 0 and result.items().size == 0
+  claim result.is_balanced() and result.spec_width() == 0 and result.items().size == 0
   claim never panics
 
   var twig = Twig<T>.new()
@@ -88,7 +88,7 @@ internal inline fn Twig.width(self) -> Int {
 
 // Has a bit for each of a leaf's visible items. The bits past its last item mean nothing.
 inline fn Twig.visible_bits(self, index: Int, threshold: Importance) -> u64 {
-  proved require @is_tidy() and 0 <= index < @parts.size
+  proved require @is_balanced() and 0 <= index < @parts.size
   claim marks(result, @parts[index], threshold)
   claim never panics
 
@@ -117,7 +117,7 @@ inline fn Twig.slot_at(self, index: Int, offset: Bit) -> Slot {
 }
 
 inline fn Twig.item_at(self, index: Int, offset: Int) -> read Item<T> {
-  proved require @is_tidy() and 0 <= index < @parts.size and 0 <= offset < @parts[index].size
+  proved require @is_balanced() and 0 <= index < @parts.size and 0 <= offset < @parts[index].size
   claim identical(result, @parts[index][offset])
   claim never panics
 
@@ -142,7 +142,7 @@ inline fn Twig.leaf_at(self, position: Int) -> (Int, Int) {
 // Returns the leaf that has a row, and the row there.
 inline fn Twig.leaf_with_row(self, row: Int, threshold: Importance) -> (Int, Int) {
   spec all = @parts
-  proved require @is_tidy() and 0 <= row < count_visible(@items(), threshold)
+  proved require @is_balanced() and 0 <= row < count_visible(@items(), threshold)
   claim 0 <= result.0 < all.size <= twig_capacity + 1
     and 0 <= result.1 < count_visible(all[result.0], threshold)
   claim is_run(all[result.0], @items(), @counts.before(result.0, 0), threshold, row - result.1)
@@ -167,7 +167,7 @@ inline fn Twig.offset_of(self, index: Int, visible: u64, row: Int, threshold: Im
 }
 
 internal inline fn Twig.get(self, position: Int) -> read Item<T> {
-  proved require @is_tidy() and 0 <= position < @items().size
+  proved require @is_balanced() and 0 <= position < @items().size
   claim identical(result, @items()[position])
   claim never panics
 
@@ -177,7 +177,7 @@ internal inline fn Twig.get(self, position: Int) -> read Item<T> {
 
 // Counts the visible items that come before a position.
 internal inline fn Twig.visible_before(self, position: Int, threshold: Importance) -> Int {
-  proved require @is_tidy() and 0 <= position < @items().size
+  proved require @is_balanced() and 0 <= position < @items().size
   claim result == count_visible(@items()[..position], threshold)
   claim never panics
 
@@ -200,7 +200,7 @@ internal inline fn Twig.visible_before(self, position: Int, threshold: Importanc
 // Returns the leaf that has a row, and the offset of its item.
 inline fn Twig.find(self, row: Int, threshold: Importance) -> (Int, Bit) {
   spec position = place(@items(), threshold, row)
-  proved require @is_tidy() and 0 <= row < count_visible(@items(), threshold)
+  proved require @is_balanced() and 0 <= row < count_visible(@items(), threshold)
   claim 0 <= result.0 < @parts.size <= twig_capacity + 1 and result.1 < @parts[result.0].size
   claim position == @counts.before(result.0, 0) + result.1 and 0 <= position < @items().size
   claim identical(@items()[position], @parts[result.0][result.1])
@@ -219,7 +219,7 @@ inline fn Twig.find(self, row: Int, threshold: Importance) -> (Int, Bit) {
 }
 
 internal inline fn Twig.nth_visible(self, row: Int, threshold: Importance) -> read Item<T> {
-  proved require @is_tidy() and 0 <= row < count_visible(@items(), threshold)
+  proved require @is_balanced() and 0 <= row < count_visible(@items(), threshold)
   claim identical(some(result), @items().get(place(@items(), threshold, row)))
   claim never panics
 
@@ -234,7 +234,7 @@ internal inline fn Twig.nth_visible(self, row: Int, threshold: Importance) -> re
 }
 
 internal inline fn Twig.position_of(self, row: Int, threshold: Importance) -> Int {
-  proved require @is_tidy() and 0 <= row < count_visible(@items(), threshold)
+  proved require @is_balanced() and 0 <= row < count_visible(@items(), threshold)
   claim result == place(@items(), threshold, row) and 0 <= result < @items().size
   claim never panics
 
@@ -244,7 +244,7 @@ internal inline fn Twig.position_of(self, row: Int, threshold: Importance) -> In
 
 // Counts the items that are hidden before a row, back to the previous row or the twig's start.
 internal inline fn Twig.hidden_before(self, row: Int, threshold: Importance) -> Int {
-  proved require @is_tidy() and 0 <= row < count_visible(@items(), threshold)
+  proved require @is_balanced() and 0 <= row < count_visible(@items(), threshold)
   claim result == gap_before(@items(), threshold, row)
   claim never panics
 
@@ -280,7 +280,7 @@ internal inline fn Twig.show_rows(
   spec all = (old screen).view.items
   spec skipped = (old screen).next_row() - first
   require first < end
-  proved require @is_tidy() and 0 <= first <= end <= count_visible(@items(), threshold)
+  proved require @is_balanced() and 0 <= first <= end <= count_visible(@items(), threshold)
   proved require screen.view.threshold == threshold and all.size <= max_items
   proved require is_run(@items(), all, start, threshold, skipped)
   claim identical(screen.view, old screen.view) and screen.next_row() == skipped + end
@@ -339,7 +339,7 @@ inline fn Twig.show_leaf(
   spec skipped = (old screen).next_row() - first
   spec part = @parts[index]
   require first < end
-  proved require @is_tidy() and 0 <= index < @parts.size
+  proved require @is_balanced() and 0 <= index < @parts.size
   proved require 0 <= first < end <= count_visible(part, threshold)
   proved require screen.view.threshold == threshold and all.size <= max_items
   proved require is_run(part, all, start, threshold, skipped)
@@ -371,8 +371,8 @@ inline fn Twig.show_leaf(
 
 // Inserts an item before the one that's at a position. That may leave the twig overfull.
 internal inline fn Twig.insert(edit self, position: Int, take item: Item<T>) {
-  proved require @is_tidy() and @spec_width() <= twig_capacity and 0 <= position < @items().size
-  claim @is_tidy() and 0 <= @spec_width() - (old self).spec_width() <= 1
+  proved require @is_balanced() and @spec_width() <= twig_capacity and 0 <= position < @items().size
+  claim @is_balanced() and 0 <= @spec_width() - (old self).spec_width() <= 1
   claim identical(@items(), spliced((old self).items(), position, position, [old item]))
   claim never panics
 
@@ -386,10 +386,10 @@ internal inline fn Twig.insert(edit self, position: Int, take item: Item<T>) {
 
 inline fn Twig.insert_later(edit self, index: Int, offset: Bit, take item: Item<T>) {
   spec part = (old @parts)[index]
-  proved require @is_valid()
+  proved require @is_consistent()
     and 0 <= index < @parts.size <= twig_capacity
     and offset < part.size < leaf_capacity
-  claim @is_valid()
+  claim @is_consistent()
   claim identical(@parts, (old @parts).with_item_at(index, spliced(part, offset, offset, [
     old item,
   ])))
@@ -431,14 +431,14 @@ inline fn Twig.insert_later(edit self, index: Int, offset: Bit, take item: Item<
 }
 
 simd fn Twig.halve_full_leaf(edit self, index: Int) {
-  proved require @is_valid()
+  proved require @is_consistent()
     and 0 <= index < @parts.size <= twig_capacity
     and @parts[index].size == leaf_capacity
   proved require every other in 0..@parts.size {
     other == index or least_leaf_width <= @parts[other].size < leaf_capacity
   }
 
-  claim @is_valid() and are_balanced(@parts) and @parts.size == old @parts.size + 1
+  claim @is_consistent() and are_mended(@parts) and @parts.size == old @parts.size + 1
   claim identical(@items(), (old self).items())
   claim never panics
 
@@ -448,8 +448,8 @@ simd fn Twig.halve_full_leaf(edit self, index: Int) {
 
 // Every edit of the leaves has to begin with this.
 inline fn Twig.catch_up(edit self) {
-  proved require @is_valid()
-  claim @is_ready() and @keeps_the_counts(old self) and @pool.size == old @pool.size
+  proved require @is_consistent()
+  claim @is_caught_up() and @keeps_the_counts(old self) and @pool.size == old @pool.size
   claim never panics
 
   @apply_deferred()
@@ -488,9 +488,9 @@ internal fn Twig.has_room_to_push(self) -> Bool {
 
 // Adds a leaf at the end, with a full tail's items and the importances that they have.
 internal inline fn Twig.push(edit self, take tail: Tail<T>, importances: [u8]) {
-  proved require @is_tidy() and @spec_width() < pushed_capacity
+  proved require @is_balanced() and @spec_width() < pushed_capacity
   proved require tail.items.size == tail_capacity and has_only(tail, importances)
-  claim @is_tidy() and @spec_width() <= pushed_capacity
+  claim @is_balanced() and @spec_width() <= pushed_capacity
   claim identical(@items(), (old self).items() + old tail.items)
   claim never panics
 
@@ -502,8 +502,8 @@ internal inline fn Twig.push(edit self, take tail: Tail<T>, importances: [u8]) {
 }
 
 inline fn Twig.push_leaf(edit self, take tail: Tail<T>, importances: [u8]) {
-  proved require @is_ready() and @parts.size < pushed_capacity and has_only(tail, importances)
-  claim @is_ready() and identical(@parts, old @parts + [old tail.items])
+  proved require @is_caught_up() and @parts.size < pushed_capacity and has_only(tail, importances)
+  claim @is_caught_up() and identical(@parts, old @parts + [old tail.items])
   claim identical(@items(), (old self).items() + old tail.items)
   claim never panics
 
@@ -519,9 +519,9 @@ inline fn Twig.push_leaf(edit self, take tail: Tail<T>, importances: [u8]) {
 }
 
 inline fn Twig.mend_leaves(edit self) {
-  proved require @is_ready() and @parts.size <= twig_capacity
+  proved require @is_caught_up() and @parts.size <= twig_capacity
   proved require every index in 0..@parts.size { @parts[index].size < leaf_capacity }
-  claim @is_ready() and are_balanced(@parts) and @parts.size <= old @parts.size
+  claim @is_caught_up() and are_mended(@parts) and @parts.size <= old @parts.size
   claim identical(@items(), (old self).items())
   claim never panics
 
@@ -531,8 +531,8 @@ inline fn Twig.mend_leaves(edit self) {
 internal inline fn Twig.set_value(edit self, position: Int, take value: T) -> T {
   spec previous = (old self).items()[position]
   spec item = Item { ..previous, value: old value }
-  proved require @is_tidy() and 0 <= position < @items().size
-  claim @is_tidy()
+  proved require @is_balanced() and 0 <= position < @items().size
+  claim @is_balanced()
     and @spec_width() == (old self).spec_width()
     and identical(result, previous.value)
   claim identical(@items(), spliced((old self).items(), position, position + 1, [item]))
@@ -554,37 +554,37 @@ internal inline fn Twig.set_importance(
 ) -> Importance {
   spec before = (old self).items()[position]
   spec item = Item { ..before, importance }
-  proved require @is_tidy() and 0 <= position < @items().size
-  claim @is_tidy() and @spec_width() == (old self).spec_width() and result == before.importance
+  proved require @is_balanced() and 0 <= position < @items().size
+  claim @is_balanced() and @spec_width() == (old self).spec_width() and result == before.importance
   claim identical(@items(), spliced((old self).items(), position, position + 1, [item]))
   claim never panics
 
-  proof unfold @is_tidy()
+  proof unfold @is_balanced()
   @catch_up()
-  spec ready = self
+  spec caught_up = self
   (index, offset) = @leaf_at(position)
   proof parts.totals(@counts, @parts)
   proof parts.item_replaced(@parts, index, offset, item)
   previous = Int(@leaves[index].importances[offset])
-  prove previous == ready.importance_of(index, offset)
+  prove previous == caught_up.importance_of(index, offset)
   @leaves[index].set_importance(offset, importance)
   slot = Int(@leaves[index].slots[offset])
-  prove slot == ready.slot_of(index, offset)
+  prove slot == caught_up.slot_of(index, offset)
   @pool[slot].importance = importance
   @counts.change(index, previous, importance)
   @parts = proof_only(@parts.with_item_at(index, @parts[index].with_item_at(offset, item)))
-  prove identical(@pool, ready.pool.with_item_at(slot, item))
+  prove identical(@pool, caught_up.pool.with_item_at(slot, item))
   prove every other in 0..@parts.size {
-    every at in 0..@parts[other].size { @slot_of(other, at) == ready.slot_of(other, at) }
+    every at in 0..@parts[other].size { @slot_of(other, at) == caught_up.slot_of(other, at) }
   }
 
-  proof unfold @is_tidy()
+  proof unfold @is_balanced()
   previous
 }
 
 internal simd fn Twig.remove(edit self, position: Int) -> Item<T> {
-  proved require @is_tidy() and @spec_width() <= twig_capacity and 0 <= position < @items().size
-  claim @is_tidy() and @spec_width() <= (old self).spec_width()
+  proved require @is_balanced() and @spec_width() <= twig_capacity and 0 <= position < @items().size
+  claim @is_balanced() and @spec_width() <= (old self).spec_width()
   claim identical(result, (old self).items()[position])
   claim identical(@items(), spliced((old self).items(), position, position + 1, []))
   claim never panics
@@ -600,8 +600,8 @@ internal simd fn Twig.remove(edit self, position: Int) -> Item<T> {
 
 inline fn Twig.remove_from_leaf(edit self, index: Int, offset: Bit) -> Item<T> {
   spec part = (old @parts)[index]
-  proved require @is_ready() and 0 <= index < @parts.size and offset < part.size
-  claim @is_ready() and identical(result, part[offset])
+  proved require @is_caught_up() and 0 <= index < @parts.size and offset < part.size
+  claim @is_caught_up() and identical(result, part[offset])
   claim identical(@parts, (old @parts).with_item_at(index, spliced(part, offset, offset + 1, [])))
   claim never panics
 
@@ -615,8 +615,10 @@ inline fn Twig.remove_from_leaf(edit self, index: Int, offset: Bit) -> Item<T> {
 }
 
 internal fn Twig.remove_range(edit self, start: Int, end: Int) {
-  proved require @is_tidy() and @spec_width() <= twig_capacity and 0 <= start < end <= @items().size
-  claim @is_tidy() and @spec_width() <= (old self).spec_width()
+  proved require @is_balanced()
+    and @spec_width() <= twig_capacity
+    and 0 <= start < end <= @items().size
+  claim @is_balanced() and @spec_width() <= (old self).spec_width()
   claim identical(@items(), spliced((old self).items(), start, end, []))
   claim never panics
 
@@ -628,9 +630,9 @@ internal fn Twig.remove_range(edit self, start: Int, end: Int) {
 // Keeps the first `width` leaves, and returns the rest. Their pool has room for as many items as
 // this one had, since they'll probably grow to that.
 internal simd fn Twig.split_off(edit self, width: Int) -> Twig<T> {
-  proved require @is_tidy() and 0 < width < @spec_width()
-  claim @is_tidy() and @spec_width() == width
-  claim result.is_tidy() and result.spec_width() == (old self).spec_width() - width
+  proved require @is_balanced() and 0 < width < @spec_width()
+  claim @is_balanced() and @spec_width() == width
+  claim result.is_balanced() and result.spec_width() == (old self).spec_width() - width
   claim identical(@items() + result.items(), (old self).items())
   claim never panics
 
@@ -650,16 +652,16 @@ internal simd fn Twig.split_off(edit self, width: Int) -> Twig<T> {
   @parts = proof_only(@parts[..width])
 
   rest.shift_slots(-boundary)
-  proof first_leaves_are_valid(whole, self, width)
-  proof last_leaves_are_valid(whole, rest, width)
+  proof first_leaves_are_consistent(whole, self, width)
+  proof last_leaves_are_consistent(whole, rest, width)
   rest
 }
 
 internal simd fn Twig.append(edit self, take next: Twig<T>) {
-  proved require @is_tidy()
-    and next.is_tidy()
+  proved require @is_balanced()
+    and next.is_balanced()
     and @spec_width() + next.spec_width() <= twig_capacity
-  claim @is_tidy() and @spec_width() <= (old self).spec_width() + (old next).spec_width()
+  claim @is_balanced() and @spec_width() <= (old self).spec_width() + (old next).spec_width()
   claim identical(@items(), (old self).items() + (old next).items())
   claim never panics
 
@@ -672,8 +674,10 @@ internal simd fn Twig.append(edit self, take next: Twig<T>) {
 }
 
 inline fn Twig.append_leaves(edit self, take next: Twig<T>) {
-  proved require @is_ready() and next.is_ready() and @parts.size + next.parts.size <= twig_capacity
-  claim @is_ready() and identical(@parts, old @parts + old next.parts)
+  proved require @is_caught_up()
+    and next.is_caught_up()
+    and @parts.size + next.parts.size <= twig_capacity
+  claim @is_caught_up() and identical(@parts, old @parts + old next.parts)
   claim identical(@items(), (old self).items() + (old next).items())
   claim never panics
 
@@ -711,7 +715,7 @@ pub Twig<T: Owned> is Parent {
   capacity = twig_capacity
 
   spec fn parts(self) -> Parts<T> { @parts }
-  spec fn is_ready(self) -> Bool { @is_valid() and @deferred is none }
+  spec fn is_caught_up(self) -> Bool { @is_consistent() and @deferred is none }
   fn height(self) -> Int { 0 }
 
   spec fn child_width(self, index: Int) -> Int {

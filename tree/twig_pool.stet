@@ -125,8 +125,8 @@ inline fn Twig.close_gap(edit self, index: Int, start: Int, end: Int) {
 // Swaps items until those of the leaves from `first` up to `end` have the pool's last slots, and
 // returns the first of those slots.
 simd fn Twig.move_to_end_of_pool(edit self, first: Int, end: Int) -> Int {
-  proved require @is_ready() and 0 <= first <= end <= @parts.size
-  claim @is_ready() and @keeps_the_counts(old self) and @pool.size == old @pool.size
+  proved require @is_caught_up() and 0 <= first <= end <= @parts.size
+  claim @is_caught_up() and @keeps_the_counts(old self) and @pool.size == old @pool.size
   claim result == @pool.size - (start_in(@parts, end) - start_in(@parts, first))
   claim every index in 0..@parts.size {
     every offset in 0..@parts[index].size {
@@ -167,7 +167,7 @@ simd fn Twig.move_to_end_of_pool(edit self, first: Int, end: Int) -> Int {
 
 // The other leaves' items that are in the way.
 inline fn Twig.blockers(self, first: Int, end: Int, boundary: Slot) -> List<(u8, u8)> {
-  proved require @is_ready()
+  proved require @is_caught_up()
   claim are_blockers(result, @leaves, @parts, first, end, boundary, (@parts.size, 0))
   claim never panics
   claim terminates
@@ -213,11 +213,11 @@ inline fn Twig.swap_with_blocker(
   spec first = move.first
   spec end = move.end
   spec boundary = move.boundary
-  proved require @is_ready() and 0 <= first <= index < end <= @parts.size
+  proved require @is_caught_up() and 0 <= first <= index < end <= @parts.size
   proved require boundary == @pool.size - (start_in(@parts, end) - start_in(@parts, first))
   proved require offset < @parts[index].size and @slot_of(index, offset) < boundary
   proved require are_blockers(blockers, @leaves, @parts, first, end, boundary, (@parts.size, 0))
-  claim @is_ready() and @keeps_the_counts(old self) and @pool.size == old @pool.size
+  claim @is_caught_up() and @keeps_the_counts(old self) and @pool.size == old @pool.size
   claim are_blockers(blockers, @leaves, @parts, first, end, boundary, (@parts.size, 0))
   claim @slot_of(index, offset) >= boundary
   claim every other in first..end {
@@ -235,12 +235,12 @@ inline fn Twig.swap_with_blocker(
 }
 
 inline fn Twig.swap_items(edit self, index: Int, offset: Bit, other: Int, other_offset: Bit) {
-  proved require @is_ready()
+  proved require @is_caught_up()
     and 0 <= index < @parts.size
     and 0 <= other < @parts.size
     and index != other
   proved require offset < @parts[index].size and other_offset < @parts[other].size
-  claim @is_ready() and @keeps_the_counts(old self) and @pool.size == old @pool.size
+  claim @is_caught_up() and @keeps_the_counts(old self) and @pool.size == old @pool.size
   claim every any_leaf in 0..@parts.size {
     every at in 0..leaf_capacity {
       @slot_of(any_leaf, at)

@@ -84,7 +84,7 @@ spec fn Twig.is_listed(self) -> Bool {
 }
 
 // The leaves list each of the pool's items once, and the counts are right.
-spec fn Twig.is_valid(self) -> Bool {
+spec fn Twig.is_consistent(self) -> Bool {
   @is_listed()
     and has_no_vacancy(@leaves, @deferred, @parts)
     and @pool.size == joined(@parts).size
@@ -97,8 +97,8 @@ spec fn Twig.is_valid(self) -> Bool {
     }
 }
 
-// No leaf is full, and none is sparse unless it's alone.
-spec fn are_balanced<T: Owned>(parts: Parts<T>) -> Bool {
+// What `is_mended` says of a twig's leaves: none is full, and none is sparse unless it's alone.
+spec fn are_mended<T: Owned>(parts: Parts<T>) -> Bool {
   every index in 0..parts.size {
     parts[index].size < leaf_capacity and (parts.size == 1 or parts[index].size >= least_leaf_width)
   }
@@ -211,7 +211,7 @@ proof fn one_side_places_both<T: Owned>(
 ) {
   spec all = twig.parts
 
-  require twig.is_valid(), twig.deferred is none, 0 <= first <= end <= all.size
+  require twig.is_consistent(), twig.deferred is none, 0 <= first <= end <= all.size
   require boundary == twig.pool.size - (start_in(all, end) - start_in(all, first))
   require are_placed(twig.leaves, all, first, end, boundary, is_inside)
 
@@ -328,7 +328,7 @@ spec fn Twig.is_moving(
   index: Int,
   offset: Int,
 ) -> Bool {
-  @is_ready()
+  @is_caught_up()
     and @keeps_the_counts(before)
     and @pool.size == before.pool.size
     and are_blockers(blockers, @leaves, @parts, first, end, boundary, (@parts.size, 0))
@@ -352,7 +352,7 @@ spec fn Twig.only_slots_differ(self, before: Twig<T>) -> Bool {
     }
 }
 
-// The twig is valid, except that a range of one leaf's items has been taken out of the pool.
+// The twig is consistent, except that a range of one leaf's items has been taken out of the pool.
 spec fn Twig.lacks(self, index: Int, start: Int, end: Int) -> Bool {
   @is_listed()
     and @deferred is none
@@ -365,26 +365,26 @@ spec fn Twig.lacks(self, index: Int, start: Int, end: Int) -> Bool {
 }
 
 proof fn counts_are_right<T: Owned>(twig: Twig<T>) {
-  require twig.is_tidy()
+  require twig.is_balanced()
   claim are_counts_of(twig.counts, twig.parts) and twig.items().size <= max_twig_items
 }
 
 // The leaves from `width` on have the pool's last slots.
 spec fn Twig.is_parted(self, width: Int) -> Bool {
-  @is_ready() and 0 <= width <= @parts.size and every index in 0..@parts.size {
+  @is_caught_up() and 0 <= width <= @parts.size and every index in 0..@parts.size {
     every offset in 0..@parts[index].size {
       (@slot_of(index, offset) >= start_in(@parts, width)) == (index >= width)
     }
   }
 }
 
-proof fn first_leaves_are_valid<T: Owned>(whole: Twig<T>, twig: Twig<T>, width: Int) {
+proof fn first_leaves_are_consistent<T: Owned>(whole: Twig<T>, twig: Twig<T>, width: Int) {
   require whole.is_parted(width), twig.deferred is none, are_counts_of(twig.counts, twig.parts)
   require identical(twig.parts, whole.parts[..width]), identical(twig.leaves, whole.leaves[..width])
   require twig.pool.size == start_in(whole.parts, width),
     twig.pool.size <= whole.pool.size,
     identical(twig.pool, whole.pool[..twig.pool.size])
-  claim twig.is_valid()
+  claim twig.is_consistent()
 
   prove every index in 0..width {
     every offset in 0..twig.parts[index].size {
@@ -394,7 +394,7 @@ proof fn first_leaves_are_valid<T: Owned>(whole: Twig<T>, twig: Twig<T>, width: 
   }
 }
 
-proof fn last_leaves_are_valid<T: Owned>(whole: Twig<T>, twig: Twig<T>, width: Int) {
+proof fn last_leaves_are_consistent<T: Owned>(whole: Twig<T>, twig: Twig<T>, width: Int) {
   spec boundary = start_in(whole.parts, width)
 
   require whole.is_parted(width), twig.deferred is none, are_counts_of(twig.counts, twig.parts)
@@ -407,5 +407,5 @@ proof fn last_leaves_are_valid<T: Owned>(whole: Twig<T>, twig: Twig<T>, width: I
     }
   }
 
-  claim twig.is_valid()
+  claim twig.is_consistent()
 }
