@@ -95,22 +95,26 @@ internal trait Subtree: Owned + Tally {
     claim identical(@contents() + result.contents(), (old self).contents())
     claim never panics
 
-  // These two have defaults for the same reason as Parent's recursive members.
+  // The next two are part of a recursion (stage.stet), so they need a `decreases`, and Stet only
+  // lets a member have one if it has a default body. These bodies never run, since Twig and Node
+  // each have their own.
+
+  // Adds the next sibling's children after its own.
   join(edit self, take next: Self) {
     proved require @is_balanced() and next.is_balanced() and @height() == next.height()
     proved require @spec_width() + next.spec_width() <= Self.spec_greatest_width(@height())
     proved require @contents().size + next.contents().size <= Int.max_value()
-    decreases 6 * @height() + 5
+    decreases (@height(), stage.subtree_member)
 
-    panic("each line answers for this")
+    panic("this default never runs, since Twig and Node each have their own")
   }
 
   // Removes a range of the items under it.
   trim(edit self, start: Int, end: Int) {
     proved require @is_balanced_and_fits() and 0 <= start < end <= @contents().size
-    decreases 6 * @height() + 5
+    decreases (@height(), stage.subtree_member)
 
-    panic("each line answers for this")
+    panic("this default never runs, since Twig and Node each have their own")
   }
 }
 
@@ -377,7 +381,7 @@ fn Branch.append(edit self, take next: Branch<Child, C, n>) {
     and @height() == next.height()
   proved require @children.size + next.children.size <= n - 2
   proved require @items().size + next.items().size <= Int.max_value()
-  decreases 6 * @height() + 3
+  decreases (@height(), stage.branch_edit)
   claim @is_balanced() and @height() == (old self).height()
   claim @children.size <= old @children.size + old next.children.size
   claim identical(@items(), (old self).items() + (old next).items())
@@ -464,7 +468,7 @@ Branch<Child: Subtree, C: Count, n> is Parent {
   }
 
   fn join_children(edit self, index: Int) {
-    decreases 6 * @height()
+    decreases (@height(), stage.child_edit)
     claim @is_joined(old self, index)
     claim never panics except ["deep recursion"]
     claim terminates
@@ -484,7 +488,7 @@ Branch<Child: Subtree, C: Count, n> is Parent {
   }
 
   simd fn trim_child(edit self, index: Int, start: Int, end: Int) {
-    decreases 6 * @height()
+    decreases (@height(), stage.child_edit)
     claim @is_trimmed(old self, index, start, end)
     claim never panics except ["deep recursion"]
     claim terminates

@@ -5,6 +5,7 @@
 
 import ./item { Item }
 import ./parts { Parts, joined, spliced, start_in, with_part_split, with_parts_joined }
+import ./stage
 
 internal trait Parent {
   type Value: Owned
@@ -65,27 +66,27 @@ internal trait Parent {
     claim @is_split(old self, index, width)
     claim never panics
 
-  // The next two are recursive. A member needs a `decreases` for the compiler to see that such a
-  // recursion ends, and can only have one in a default, which no line uses. What answers for them
-  // claims `is_joined` or `is_trimmed`.
+  // The next two are part of a recursion (stage.stet), so they need a `decreases`, and Stet only
+  // lets a member have one if it has a default body. These bodies never run, since Twig and Branch
+  // each have their own. Those are what claim `is_joined` and `is_trimmed`.
 
   // Makes one child of a child and the next.
   join_children(edit self, index: Int) {
     proved require @is_caught_up() and 0 <= index < @parts().size - 1
     proved require @child_width(index) + @child_width(index + 1)
       <= Self.greatest_child_width(@height())
-    decreases 6 * @height() + 1
+    decreases (@height(), stage.parent_member)
 
-    panic("each line answers for this")
+    panic("this default never runs, since Twig and Branch each have their own")
   }
 
   // Removes some of a child's items but not all, by their positions in that child.
   trim_child(edit self, index: Int, start: Int, end: Int) {
     proved require @is_caught_up() and 0 <= index < @parts().size and @has_no_overfull_child()
     proved require 0 <= start < end <= @parts()[index].size
-    decreases 6 * @height() + 1
+    decreases (@height(), stage.parent_member)
 
-    panic("each line answers for this")
+    panic("this default never runs, since Twig and Branch each have their own")
   }
 
   drop_children(edit self, first: Int, end: Int)
@@ -177,7 +178,7 @@ spec fn Parent.is_crowded(self, index: Int) -> Bool {
 // Joins each sparse child to a neighbor, unless it has none.
 internal fn Parent.mend(edit self) {
   proved require @is_caught_up() and @parts().size <= Self.capacity and @has_no_overfull_child()
-  decreases 6 * @height() + 2
+  decreases (@height(), stage.mending)
   claim @has_same_items(old self) and @is_mended() and @parts().size <= (old self).parts().size
   claim never panics except ["deep recursion"]
   claim terminates
@@ -219,7 +220,7 @@ internal fn Parent.cut_out(edit self, start: Int, end: Int) {
   require start < end
   proved require @is_caught_up() and @parts().size <= Self.capacity and @has_no_overfull_child()
   proved require 0 <= start < end <= all.size
-  decreases 6 * @height() + 3
+  decreases (@height(), stage.branch_edit)
   claim @is_caught_up() and @height() == (old self).height() and @is_mended()
   claim @parts().size <= (old self).parts().size
   claim identical(joined(@parts()), spliced(all, start, end, []))
