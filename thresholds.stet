@@ -221,7 +221,7 @@ pub fn ThresholdList.threshold_to_fit(self, start: Int, end: Int, budget: Budget
   if end - start <= budget { return 0 }
 
   // The highest threshold always fits.
-  proof rows.thresholds_at_the_ends(range)
+  proof rows.counts_fall(range)
   var low: Threshold = 0, high: Threshold = hide_everything
   while low < high {
     // The answer is always from `low` to `high`.

@@ -101,12 +101,6 @@ internal fn Counts.new() -> Counts<C, n> {
   Counts { importances: [], starts: [], level_at: [0; 256] }
 }
 
-internal inline fn Counts.size(self) -> Int {
-  claim result == @before(n - 1, 0)
-
-  @start_of(n - 1)
-}
-
 internal inline fn Counts.visible_count(self, threshold: Importance) -> Int {
   claim result == @before(n - 1, threshold)
 

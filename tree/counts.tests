@@ -23,9 +23,12 @@ fn counts_of<C: Count>(children: Children) -> Counts<C, places> {
   counts
 }
 
+// The number of items under all the children.
+internal fn total<C: Count, n>(counts: Counts<C, n>) -> Int { counts.start_of(n - 1) }
+
 fn expect_same<C: Count>(counts: Counts<C, places>, children: Children) {
   all = children.flatten()
-  expect counts.size() == all.size
+  expect total(counts) == all.size
   for threshold in Set.of(all.flat_map(level => [level, min(level + 1, 255)]) + [0, 255]) {
     var row = 0
     for child, importances in children {

@@ -1,4 +1,5 @@
 import random
+import ./counts { total }
 import ./tail { tail_capacity }
 
 // Narrow branches make a tall tree from few items.
@@ -52,7 +53,7 @@ fn expect_counts<Child: Subtree, C: Count, n>(
 }
 
 fn items_of(twig: Twig<Int>) -> List<Item<Int>> {
-  List.filled_by(twig.counts.size(), position => twig.get(position))
+  List.filled_by(total(twig.counts), position => twig.get(position))
 }
 
 fn flattened(node: Root) -> List<Item<Int>> {

@@ -91,10 +91,6 @@ pub proof fn gap_is_hidden<T: Owned>(items: [Item<T>], threshold: Int, row: Int)
   if row < count_visible(items, threshold) { place_has_its_row(items, threshold, row) }
 }
 
-pub proof fn thresholds_at_the_ends<T: Owned>(items: [Item<T>]) {
-  claim count_visible(items, 0) == items.size and count_visible(items, 256) == 0
-}
-
 pub proof fn counts_fall<T: Owned>(items: [Item<T>]) {
   claim count_visible(items, 0) == items.size and count_visible(items, 256) == 0
   claim every high in 0..=256 {

@@ -1,7 +1,8 @@
 import random
+import ./counts { total }
 
 fn expect_same(twig: Twig<Int>, model: [Item<Int>], threshold: Importance) {
-  expect twig.counts.size() == model.size and twig.pool.size == model.size
+  expect total(twig.counts) == model.size and twig.pool.size == model.size
   var row = 0, gap_start = 0
   for position, item in model {
     expect twig.get(position) == item and twig.visible_before(position, threshold) == row
@@ -74,7 +75,7 @@ test "a twig matches a plain List" (steps: Steps, threshold: Importance) {
       }
       :split_and_join(pick) => if twig.width() > 1 {
         rest = twig.split_off(1 + Int(pick) % (twig.width() - 1))
-        expect_same(rest, model[twig.counts.size()..], threshold)
+        expect_same(rest, model[total(twig.counts)..], threshold)
         twig.append(rest)
       }
     }
