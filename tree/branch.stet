@@ -104,7 +104,7 @@ internal trait Subtree: Owned + Tally {
     proved require @is_balanced() and next.is_balanced() and @height() == next.height()
     proved require @spec_width() + next.spec_width() <= Self.spec_greatest_width(@height())
     proved require @contents().size + next.contents().size <= Int.max_value()
-    decreases (@height(), stage.subtree_member)
+    decreases stage.per_height * @height() + stage.subtree_member
 
     panic("this default never runs, since Twig and Node each have their own")
   }
@@ -112,7 +112,7 @@ internal trait Subtree: Owned + Tally {
   // Removes a range of the items under it.
   trim(edit self, start: Int, end: Int) {
     proved require @is_balanced_and_fits() and 0 <= start < end <= @contents().size
-    decreases (@height(), stage.subtree_member)
+    decreases stage.per_height * @height() + stage.subtree_member
 
     panic("this default never runs, since Twig and Node each have their own")
   }
@@ -381,7 +381,7 @@ fn Branch.append(edit self, take next: Branch<Child, C, n>) {
     and @height() == next.height()
   proved require @children.size + next.children.size <= n - 2
   proved require @items().size + next.items().size <= Int.max_value()
-  decreases (@height(), stage.branch_edit)
+  decreases stage.per_height * @height() + stage.branch_edit
   claim @is_balanced() and @height() == (old self).height()
   claim @children.size <= old @children.size + old next.children.size
   claim identical(@items(), (old self).items() + (old next).items())
@@ -468,7 +468,7 @@ Branch<Child: Subtree, C: Count, n> is Parent {
   }
 
   fn join_children(edit self, index: Int) {
-    decreases (@height(), stage.child_edit)
+    decreases stage.per_height * @height() + stage.child_edit
     claim @is_joined(old self, index)
     claim never panics except ["deep recursion"]
     claim terminates
@@ -488,7 +488,7 @@ Branch<Child: Subtree, C: Count, n> is Parent {
   }
 
   simd fn trim_child(edit self, index: Int, start: Int, end: Int) {
-    decreases (@height(), stage.child_edit)
+    decreases stage.per_height * @height() + stage.child_edit
     claim @is_trimmed(old self, index, start, end)
     claim never panics except ["deep recursion"]
     claim terminates

@@ -140,7 +140,7 @@ Node<T: Owned, twigs, nodes> is Subtree {
   }
 
   fn join(edit self, take next: Node<T, twigs, nodes>) {
-    decreases (@height(), stage.node_edit)
+    decreases stage.per_height * @height() + stage.node_edit
     claim @is_balanced()
       and @height() == (old self).height()
       and @spec_width() <= (old self).spec_width() + (old next).spec_width()
@@ -156,7 +156,7 @@ Node<T: Owned, twigs, nodes> is Subtree {
   }
 
   fn trim(edit self, start: Int, end: Int) {
-    decreases (@height(), stage.node_edit)
+    decreases stage.per_height * @height() + stage.node_edit
     claim @is_edit_of(old self, start, end, []) and @spec_width() <= (old self).spec_width()
     claim never panics except ["deep recursion"]
 
@@ -299,8 +299,8 @@ simd fn Node.push_below(edit self, take tail: Tail<T>, importances: [u8]) {
     and @items().size < max_items
   proved require tail.items.size == tail_capacity and has_only(tail, importances)
 
-  // This calls `push_to_nodes` at the same height, and that calls this again for a child.
-  decreases (@height(), 1)
+  // There are two calls at each height: this one, and then `push_to_nodes`, which goes to a child.
+  decreases 2 * @height() + 1
   claim @is_balanced()
     and @height() == (old self).height()
     and 0 <= @spec_width() - (old self).spec_width() <= 1
@@ -325,7 +325,7 @@ inline fn push_to_nodes<T: Owned, twigs, nodes, n>(
     and 2 <= branch.children.size <= n - 2
     and branch.items().size < max_items
   proved require tail.items.size == tail_capacity and has_only(tail, importances)
-  decreases (branch.height, 0)
+  decreases 2 * branch.height
   claim branch.is_balanced() and branch.height == old branch.height
   claim 0 <= branch.children.size - old branch.children.size <= 1
   claim identical(branch.items(), (old branch).items() + old tail.items)

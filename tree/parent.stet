@@ -75,7 +75,7 @@ internal trait Parent {
     proved require @is_caught_up() and 0 <= index < @parts().size - 1
     proved require @child_width(index) + @child_width(index + 1)
       <= Self.greatest_child_width(@height())
-    decreases (@height(), stage.parent_member)
+    decreases stage.per_height * @height() + stage.parent_member
 
     panic("this default never runs, since Twig and Branch each have their own")
   }
@@ -84,7 +84,7 @@ internal trait Parent {
   trim_child(edit self, index: Int, start: Int, end: Int) {
     proved require @is_caught_up() and 0 <= index < @parts().size and @has_no_overfull_child()
     proved require 0 <= start < end <= @parts()[index].size
-    decreases (@height(), stage.parent_member)
+    decreases stage.per_height * @height() + stage.parent_member
 
     panic("this default never runs, since Twig and Branch each have their own")
   }
@@ -178,7 +178,7 @@ spec fn Parent.is_crowded(self, index: Int) -> Bool {
 // Joins each sparse child to a neighbor, unless it has none.
 internal fn Parent.mend(edit self) {
   proved require @is_caught_up() and @parts().size <= Self.capacity and @has_no_overfull_child()
-  decreases (@height(), stage.mending)
+  decreases stage.per_height * @height() + stage.mending
   claim @has_same_items(old self) and @is_mended() and @parts().size <= (old self).parts().size
   claim never panics except ["deep recursion"]
   claim terminates
@@ -220,7 +220,7 @@ internal fn Parent.cut_out(edit self, start: Int, end: Int) {
   require start < end
   proved require @is_caught_up() and @parts().size <= Self.capacity and @has_no_overfull_child()
   proved require 0 <= start < end <= all.size
-  decreases (@height(), stage.branch_edit)
+  decreases stage.per_height * @height() + stage.branch_edit
   claim @is_caught_up() and @height() == (old self).height() and @is_mended()
   claim @parts().size <= (old self).parts().size
   claim identical(joined(@parts()), spliced(all, start, end, []))

@@ -1,9 +1,14 @@
 // Why joining two nodes, or removing a range, comes to an end.
 //
-// Those edits recurse through several functions at each height, and a `decreases` has to fall at
-// every call. So each function's is its node's height and then its stage. A call goes on to a later
-// stage at the same height, or else down to a child, where the stages start again. They're listed
-// here in the order that they run, and a call of a trait's member is a stage of its own.
+// Those edits recurse through six stages at each height, and a `decreases` has to fall at every
+// call. So each function's is `per_height` times its node's height, plus its stage. A call goes on
+// to a lower stage at the same height, or else down to a child, where the stages start again. A
+// call of a trait's member counts as a stage of its own.
+//
+// A tuple of the height and the stage would also show that the recursion ends. But it takes a
+// single number to show the compiler that it's shallow.
+
+internal const per_height = 6
 
 // Subtree's `join` and `trim`, and then a Node's own.
 internal const subtree_member = 5
