@@ -332,7 +332,6 @@ inline fn push_to_nodes<T: Owned, twigs, nodes, n>(
   claim never panics except ["deep recursion"]
 
   last = branch.children.size - 1
-  prove branch.child_width(last) == branch.children[last].spec_width() >= 2
   proof parts.totals(branch.counts, branch.parts)
   proof parts.last_part_extended(branch.parts, tail.items)
   branch.counts.add_many(last, importances, tail)
@@ -384,7 +383,6 @@ inline fn push_to_twigs<T: Owned, twigs>(
   last = branch.children.size - 1
   proof branch_totals(branch)
   proof parts.last_part_extended(branch.parts, tail.items)
-  proof runs.counts_fall(tail.items)
   branch.counts.add_many(last, importances, tail)
   branch.children[last].push(tail, importances)
   branch.parts = proof_only(branch.parts.with_item_at(last, branch.children[last].items()))

@@ -153,8 +153,6 @@ internal proof fn part_trimmed<T: Owned>(parts: Parts<T>, index: Int, start: Int
   claim every other in 0..=parts.size {
     start_in(after, other) == start_in(parts, other) - if other > index { end - start } else { 0 }
   }
-
-  part_spliced(parts, index, start, end, [])
 }
 
 internal proof fn last_part_extended<T: Owned>(parts: Parts<T>, added: [Item<T>]) {
@@ -173,8 +171,6 @@ internal proof fn parts_dropped<T: Owned>(parts: Parts<T>, first: Int, end: Int)
     joined(parts[..first] + parts[end..]),
     spliced(joined(parts), start_in(parts, first), start_in(parts, end), []),
   )
-
-  cut_at(parts, end)
 }
 
 // A range can be removed by taking off its end, then its start, and then what was between.
@@ -215,7 +211,6 @@ internal proof fn rest_is_covered<T: Owned, C: Count, n, S: Tally>(
 
   claim counts.covers(index, rest)
 
-  splicing_counts(parts[index], start, end, [])
   rows.counts_fall(kept)
   rows.counts_fall(parts[index][start..end])
   prove every threshold in 0..=256 {
@@ -243,8 +238,6 @@ internal proof fn first_half_is_covered<T: Owned, C: Count, n, S: Tally>(
     count_visible(part[size..], threshold)
       == counts.within(index, threshold) - half.shown(threshold)
   }
-
-  rest_is_covered(counts, parts, index, size, part.size, half)
 }
 
 internal proof fn item_replaced<T: Owned>(parts: Parts<T>, index: Int, offset: Int, item: Item<T>) {
@@ -306,11 +299,7 @@ proof fn totals_before<T: Owned, C: Count, n>(
   claim counts.before(index, threshold)
     == count_visible(joined(parts[..min(index, parts.size)]), threshold)
 
-  if index > 0 {
-    totals_before(counts, parts, index - 1, threshold)
-    prove counts.within(index - 1, threshold)
-      == counts.before(index, threshold) - counts.before(index - 1, threshold)
-  }
+  if index > 0 { totals_before(counts, parts, index - 1, threshold) }
 }
 
 internal proof fn totals<T: Owned, C: Count, n>(counts: Counts<C, n>, parts: Parts<T>) {

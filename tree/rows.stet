@@ -87,7 +87,10 @@ pub proof fn gap_is_hidden<T: Owned>(items: [Item<T>], threshold: Int, row: Int)
   claim -1 <= earlier < later <= items.size
   claim every position in earlier + 1..later { items[position].importance < threshold }
 
+  // The gap's two ends have consecutive rows, so nothing between them is counted.
   if row > 0 { place_has_its_row(items, threshold, row - 1) }
+
+  // The later end is a row too, unless it's the end of the list.
   if row < count_visible(items, threshold) { place_has_its_row(items, threshold, row) }
 }
 
@@ -188,7 +191,6 @@ pub proof fn no_gap_while_all_are_visible<T: Owned>(
 
   rows_are_positions(first, threshold, row)
   row_in_a_run(first, items, 0, threshold, 0, row)
-  if row > 0 { row_in_a_run(first, items, 0, threshold, 0, row - 1) }
 }
 
 pub proof fn run_in_a_run<T: Owned>(

@@ -574,9 +574,6 @@ internal inline fn Twig.set_importance(
   @counts.change(index, previous, importance)
   @parts = proof_only(@parts.with_item_at(index, @parts[index].with_item_at(offset, item)))
   prove identical(@pool, caught_up.pool.with_item_at(slot, item))
-  prove every other in 0..@parts.size {
-    every at in 0..@parts[other].size { @slot_of(other, at) == caught_up.slot_of(other, at) }
-  }
 
   proof unfold @is_balanced()
   previous

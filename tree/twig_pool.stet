@@ -72,8 +72,6 @@ inline fn Twig.replace_slot(edit self, slot: Slot, new_slot: Slot) {
 
   // Pushing gives the last slots to the last leaves.
   for index in reverse 0..@leaves.size {
-    invariant identical(self, old self)
-
     found = @leaves[index].with_slot(@counts.size_of(index), slot)
     if found != 0 {
       offset = masks.first_set_bit(found)
@@ -172,7 +170,6 @@ inline fn Twig.blockers(self, first: Int, end: Int, boundary: Slot) -> List<(u8,
   claim never panics
   claim terminates
 
-  proof sizes_are_counted(@counts, @parts)
   var blockers = List<(u8, u8)>()
   blockers.reserve_exact(@pool.size - boundary)
   for index, other in @leaves {
