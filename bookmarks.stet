@@ -101,11 +101,11 @@ internal fn Bookmarks.new() -> Bookmarks {
 
 const keys_per_position = 3
 
-// A position's keys, in order. They're for the bookmarks that were displaced onto its item from
-// earlier in the list, those that were made on it, and those that were displaced from later.
+// A position's first key is for the bookmarks that were displaced onto its item from earlier in the
+// list. Its own key is for those that were made on it, and its last for those displaced from later.
 fn first_key(position: Int) -> Int { keys_per_position * position }
 fn own_key(position: Int) -> Int { first_key(position) + 1 }
-fn last_key(position: Int) -> Int { first_key(position) + 2 }
+fn last_key_before(position: Int) -> Int { first_key(position) - 1 }
 
 fn position_of(key: Int) -> Int { key / keys_per_position }
 fn is_displaced(key: Int) -> Bool { key != own_key(position_of(key)) }
@@ -322,6 +322,6 @@ fn displace(edit keys: Treap, start: Int, end: Int, size: Int) {
   // The earlier half lands on the last key of the item before the range. So neither half passes the
   // bookmarks that are already on its new item, and neither is on that item's own key.
   if start < middle {
-    keys.collapse(last_key(start - 1), first_key(middle) - first_key(start))
+    keys.collapse(last_key_before(start), first_key(middle) - first_key(start))
   }
 }
