@@ -87,10 +87,10 @@ pub proof fn gap_is_hidden<T: Owned>(items: [Item<T>], threshold: Int, row: Int)
   claim -1 <= earlier < later <= items.size
   claim every position in earlier + 1..later { items[position].importance < threshold }
 
-  // The gap's two ends have consecutive rows, so nothing between them is counted.
+  // Each end of the gap is a row, or else an end of the list. So no item between them is counted.
   if row > 0 { place_has_its_row(items, threshold, row - 1) }
 
-  // The later end is a row too, unless it's the end of the list.
+  // The prover can find this end for itself, but a reader needs both.
   if row < count_visible(items, threshold) { place_has_its_row(items, threshold, row) }
 }
 
